@@ -51,6 +51,17 @@ pub fn Tree.new(nodes: [Node]) -> Tree fails TreeError {
 
 pub fn Tree.total_weight(self) -> Int { @branch_weights[@root] }
 
+// Returns the ids of these nodes, followed by those of all the nodes below them.
+internal fn Tree.branch_members(self, tops: [Int]) -> List<Int> {
+  var members = copy tops, at = 0
+  while at < members.size {
+    members.extend(@children[members[at]])
+    at += 1
+  }
+
+  members
+}
+
 // Once this has passed, no sum of some of the weights can overflow.
 fn check_weights(nodes: [Node]) fails TreeError {
   var total = 0

@@ -1,6 +1,4 @@
-fn tree_of(rows: [(Int?, Int)]) -> Tree {
-  Tree.new(rows.map(((parent, weight)) => Node { parent, weight }))
-}
+import ./helpers { tree_of }
 
 test "a branch weighs what all of its nodes do, in whatever order they come" {
   tree = tree_of([(3, 5), (2, 7), (none, 1), (2, 0), (3, 4)])

@@ -1,0 +1,46 @@
+import ./helpers { tree_of }
+
+// The root's branches weigh 9 (node 1), 4 (nodes 2 and 3) and 1 (node 4).
+fn sample() -> Tree {
+  tree_of([(none, 2), (0, 3), (0, 4), (0, 1), (0, 1), (1, 6), (3, 3)])
+}
+
+fn outline(tree: Tree, plan: [(Int, Cut?)]) -> List<(Int?, Int, List<Int>)> {
+  lay_out(tree, Map.of_pairs(plan)).boxes.map(box => (box.parent, box.weight, box.members(tree)))
+}
+
+test "with nothing opened, one box holds the whole tree" {
+  expect outline(sample(), []) == [(none, 20, [0, 1, 2, 3, 4, 5, 6])]
+}
+
+test "an opened node keeps its own weight, and its children follow it" {
+  expect outline(sample(), [(0, none), (3, none)])
+    == [(none, 2, [0]), (0, 9, [1, 5]), (0, 4, [2]), (0, 1, [3]), (0, 1, [4]), (3, 3, [6])]
+}
+
+test "the lightest children are lumped with all that's below them" {
+  expect outline(sample(), [(0, Cut { heaviest: 1, rest: 2 })])
+    == [(none, 2, [0]), (0, 9, [1, 5]), (0, 9, [2, 3, 4, 6])]
+}
+
+test "a cut can lump the first of two siblings that tie, and show the second" {
+  tree = sample()
+  boxes = lay_out(tree, Map.of_pairs([(0, some(Cut { heaviest: 1, rest: 3 }))])).boxes
+  expect boxes[2].contents == :folded(3)
+  expect boxes[3].contents is :others(others)
+    and others.parent == 0
+    and others.count == 2
+    and others.siblings(tree) == [2, 4]
+}
+
+test "a cut is unfair if it lumps a heavier child than it shows, or only one" {
+  expect not is_fair(sample(), 0, Cut { heaviest: 0, rest: 2 })
+  expect not is_fair(sample(), 0, Cut { heaviest: 3, rest: 4 })
+}
+
+test "entropy is in bits, and boxes with no weight add none" {
+  plan: Plan = Map.of_pairs([(0, none)])
+  expect lay_out(tree_of([(none, 0), (0, 2), (0, 1), (0, 1)]), plan).entropy() == 1.5
+  expect lay_out(tree_of([(none, 0), (0, 7)]), plan).entropy() == 0.0
+  expect lay_out(tree_of([(none, 0), (0, 0)]), plan).entropy() == 0.0
+}
