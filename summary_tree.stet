@@ -1,14 +1,41 @@
-// Condenses a large weighted tree to a chosen number of boxes.
+// Condenses a large weighted tree to a chosen number of boxes. It decides which branches to open,
+// and how many of each node's lightest children to lump together as others, so that the weight is
+// spread over the boxes as evenly as it can be.
 
 pub module
 
-import ./summary
-import ./tree
+import ./search { Search }
+import ./summary as summaries
+import ./tree as trees
 
-pub type Node = tree.Node
-pub type Tree = tree.Tree
-pub type TreeError = tree.TreeError
-pub type Summary = summary.Summary
-pub type SummaryBox = summary.SummaryBox
-pub type Contents = summary.Contents
-pub type Others = summary.Others
+pub type Node = trees.Node
+pub type Tree = trees.Tree
+pub type TreeError = trees.TreeError
+pub type Summary = summaries.Summary
+pub type SummaryBox = summaries.SummaryBox
+pub type Contents = summaries.Contents
+pub type Others = summaries.Others
+
+// The most boxes that a summary may have. Check a number from outside with `Budget.of(n)`.
+pub type Budget = Int where it >= 1
+
+// Returns the best summary with one box, the best with two, and so on up to the budget. The list
+// ends sooner if the tree has fewer nodes than that.
+pub fn summarize(tree: Tree, budget: Budget) -> List<Summary> {
+  largest = min(budget, tree.nodes.size)
+  search = Search.new(tree, largest)
+  List.filled_by(largest, at => summary_of_size(tree, search, at + 1))
+}
+
+// Returns the last summary that `summarize` would, without laying out the smaller ones. None of
+// those has more entropy.
+pub fn best_summary(tree: Tree, budget: Budget) -> Summary {
+  size = min(budget, tree.nodes.size)
+  summary_of_size(tree, Search.new(tree, size), size)
+}
+
+fn summary_of_size(tree: Tree, search: Search, size: Int) -> Summary {
+  summary = summaries.lay_out(tree, search.plan(tree, size))
+  if summary.boxes.size != size { panic("the search planned the wrong number of boxes") }
+  summary
+}

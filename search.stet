@@ -1,0 +1,152 @@
+// Finds the plans whose summaries have the most entropy.
+//
+// Entropy is a sum with one term for each box, so the best way to spend some boxes on a branch
+// doesn't depend on the rest of the tree. The search works up from the leaves. For each branch, it
+// finds the best score for each number of spare boxes, which are those beyond the one that the
+// branch needs anyway. It records its choices, and a plan follows those back down from the root.
+
+import ./summary { Cut, Plan, entropy_term }
+import ./tree { Tree }
+
+// The root's branch is first. Branches that are too deep or too far down their parent's list to get
+// a box are left out, which is nearly all of them if the budget is small.
+internal type Search { branches: List<Branch> }
+
+type Branch {
+  id: Int,
+  max_spare: Int,
+  // The positions in `Search.branches` of the children that could get a box.
+  children_from: Int = 0,
+  children_to: Int = 0,
+  choices: Choices = Choices {},
+}
+
+type Choices {
+  // How many boxes go directly under the node, for each number of spare ones. If that's fewer than
+  // it has children, the last of them is an others group.
+  widths: List<u32> = [],
+  // `shares[at][spare]` is what the child at `at` gets, if it and those before it share `spare`.
+  shares: List<List<u32>> = [],
+}
+
+// For each number of spare boxes from 0 up, the best score so far and the choice that gave it.
+type Best { scores: List<F64>, choices: List<u32> }
+
+internal fn Search.new(tree: Tree, budget: Int) -> Search {
+  var branches = branches_in_reach(tree, budget)
+  var scores = List.filled(branches.size, List<F64>())
+  for at in reverse 0..branches.size {
+    edit branch = branches[at]
+    child_scores = scores[branch.children_from..branch.children_to]
+    (own_scores, choices) = solve(tree, branch.id, branch.max_spare, child_scores)
+    branch.choices = choices
+    scores[at] = own_scores
+    for child in branch.children_from..branch.children_to { scores[child] = [] }
+  }
+
+  Search { branches }
+}
+
+fn branches_in_reach(tree: Tree, budget: Int) -> List<Branch> {
+  var branches: List<Branch> = [Branch { id: tree.root, max_spare: budget - 1 }], at = 0
+  while at < branches.size {
+    children = tree.children[branches[at].id]
+    max_spare = branches[at].max_spare
+    branches[at].children_from = branches.size
+    for position, id in children.first_items(max_spare) {
+      // To show a child takes a box for it, and one for each sibling before it.
+      branches.push(Branch { id, max_spare: max_spare - position - 1 })
+    }
+
+    branches[at].children_to = branches.size
+    at += 1
+  }
+
+  branches
+}
+
+// Returns a branch's best score for each number of spare boxes, and the choices that give them.
+fn solve(tree: Tree, id: Int, max_spare: Int, child_scores: [List<F64>]) -> (List<F64>, Choices) {
+  total = tree.total_weight()
+  children = tree.children[id]
+  opened_score = entropy_term(tree.nodes[id].weight, total)
+  var best = Best { scores: [entropy_term(tree.branch_weights[id], total)], choices: [0] }
+  var shares = List<List<u32>>()
+
+  // The scores of the children so far if all are shown, and what the remaining ones weigh.
+  var all_shown: List<F64> = [0.0]
+  var remaining_weight = tree.branch_weights[id] - tree.nodes[id].weight
+  for at, scores in child_scores {
+    width = at + 1
+    limit = max_spare - width
+    with_child = share_out(all_shown, scores, limit)
+    if width == children.size {
+      best.offer(width, opened_score, with_child.scores)
+    } else {
+      others_score = entropy_term(remaining_weight, total)
+      best.offer(width, opened_score + others_score, all_shown.first_items(limit + 1))
+    }
+
+    all_shown = with_child.scores
+    shares.push(with_child.choices)
+    remaining_weight -= tree.branch_weights[children[at]]
+  }
+
+  (best.scores, Choices { widths: best.choices, shares })
+}
+
+// Tries opening a node with `width` boxes under it. `fixed` is the score of its own box and of any
+// others group, and `shown` has the scores of the children that are shown.
+fn Best.offer(edit self, width: Int, fixed: F64, shown: [F64]) {
+  for shown_spare, shown_score in shown {
+    spare = width + shown_spare
+    score = fixed + shown_score
+    if spare == @scores.size {
+      @scores.push(score)
+      @choices.push(u32(width))
+    } else if score > @scores[spare] {
+      @scores[spare] = score
+      @choices[spare] = u32(width)
+    }
+  }
+}
+
+// Finds the best way to divide up to `limit` spare boxes between a child and the siblings before
+// it. Each choice is the child's share. Scores needn't rise by less with each box, since one box
+// may only open the way to a rich branch, so every division has to be tried.
+fn share_out(siblings: [F64], child: [F64], limit: Int) -> Best {
+  size = min(siblings.size + child.size - 1, limit + 1)
+  var scores = List.filled(size, -F64.infinity()), choices = List.filled(size, u32(0))
+  for share, child_score in child.first_items(size) {
+    for siblings_share, siblings_score in siblings.first_items(size - share) {
+      spare = share + siblings_share
+      if child_score + siblings_score > scores[spare] {
+        scores[spare] = child_score + siblings_score
+        choices[spare] = u32(share)
+      }
+    }
+  }
+
+  Best { scores, choices }
+}
+
+// Returns the best plan for exactly `size` boxes, which can't exceed the budget or the tree's size.
+internal fn Search.plan(self, tree: Tree, size: Int) -> Plan {
+  var plan = Plan(), pending: List<(Int, Int)> = [(0, size - 1)]
+  while pending.pop() is some((position, spare)) {
+    if spare == 0 { continue }
+    branch = @branches[position]
+    width = Int(branch.choices.widths[spare])
+    has_others = width < tree.children[branch.id].size
+    plan[branch.id] = if has_others { Cut { heaviest: width - 1, rest: width } } else { none }
+
+    var left = spare - width
+    for at in reverse 0..width - Int(has_others) {
+      share = Int(branch.choices.shares[at][left])
+      pending.push((branch.children_from + at, share))
+      left -= share
+    }
+  }
+
+  plan
+}

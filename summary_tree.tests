@@ -1,0 +1,51 @@
+import ./helpers { tree_of }
+
+// Lists the nodes in each box.
+fn groups(tree: Tree, summary: Summary) -> List<List<Int>> {
+  summary.boxes.map(box => box.members(tree).sorted())
+}
+
+test "there's a summary of each size, with the lightest children lumped" {
+  tree = tree_of([(none, 0), (0, 1), (0, 8), (0, 2), (0, 4)])
+  expect summarize(tree, 4).map(summary => groups(tree, summary))
+    == [[[0, 1, 2, 3, 4]], [[0], [1, 2, 3, 4]], [[0], [2], [1, 3, 4]], [[0], [2], [4], [1, 3]]]
+}
+
+test "the summaries stop when every node has its own box" {
+  tree = tree_of([(none, 1), (0, 1), (1, 1)])
+  summaries_found = summarize(tree, each(3, 4, Int.max_value()))
+  expect summaries_found.map(summary => summary.boxes.size) == [1, 2, 3]
+  expect groups(tree, best_summary(tree, Int.max_value())) == [[0], [1], [2]]
+}
+
+test "a lone node is its own summary" {
+  tree = tree_of([(none, 5)])
+  expect summarize(tree, 20).map(summary => summary.boxes)
+    == [[SummaryBox { parent: none, weight: 5, contents: :folded(0) }]]
+}
+
+test "a lighter branch is opened if it divides more evenly" {
+  tree = tree_of([(none, 0), (0, 99), (0, 30), (1, 1), (2, 30)])
+  expect groups(tree, best_summary(tree, 4)) == [[0], [1, 3], [2], [4]]
+}
+
+test "a larger summary may fold a branch that a smaller one opened" {
+  // Node 1 gains nothing from its first spare box, and a lot from its second.
+  tree = tree_of([(none, 0), (0, 0), (0, 5), (1, 50), (1, 50), (2, 5)])
+  expect groups(tree, best_summary(tree, 4)) == [[0], [1, 3, 4], [2], [5]]
+  expect groups(tree, best_summary(tree, 5)) == [[0], [1], [2, 5], [3], [4]]
+}
+
+test "a tree with no weight still has a summary of each size" {
+  tree = tree_of([(none, 0), (0, 0), (0, 0), (0, 0), (1, 0)])
+  expect summarize(tree, 5).map(summary => (summary.boxes.size, summary.entropy()))
+    == [(1, 0.0), (2, 0.0), (3, 0.0), (4, 0.0), (5, 0.0)]
+}
+
+test "weights that a float can't tell apart stay exact, and in order" {
+  large = 1 << 61
+  tree = tree_of([(none, 1), (0, large), (0, large + 2), (0, large + 1)])
+  expect best_summary(tree, 3).boxes.map(box => box.weight) == [1, large + 2, 2 * large + 1]
+}
+
+expect Budget.of(0) is none
