@@ -6,3 +6,21 @@ import ./tree { Node, Tree }
 pub fn tree_of(rows: [(Int?, Int)]) -> Tree {
   Tree.new(rows.map(((parent, weight)) => Node { parent, weight }))
 }
+
+// Any numbers make a tree, since they're only used to choose among the valid ones.
+pub data Sprout { parent: u8, weight: u16 }
+pub type Sprouts = List<Sprout> where 1 <= it.size <= 10
+
+// Small weights give many ties and zeros. The root is the last node, so children come first.
+pub fn grow(sprouts: [Sprout], max_weight: Int) -> List<Node> {
+  List.filled_by(sprouts.size, id => {
+    later = sprouts.size - 1 - id
+    parent = if later == 0 {
+      none
+    } else {
+      some(sprouts.size - 1 - Int(sprouts[id].parent) % later)
+    }
+
+    Node { parent, weight: Int(sprouts[id].weight) % (max_weight + 1) }
+  })
+}

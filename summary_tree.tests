@@ -1,4 +1,5 @@
-import ./helpers { tree_of }
+import ./helpers { Sprouts, grow, tree_of }
+import ./model
 
 // Lists the nodes in each box.
 fn groups(tree: Tree, summary: Summary) -> List<List<Int>> {
@@ -49,3 +50,16 @@ test "weights that a float can't tell apart stay exact, and in order" {
 }
 
 expect Budget.of(0) is none
+
+test "every summary keeps the rules" (sprouts: Sprouts, budget: Budget) {
+  nodes = grow(sprouts, each(1, 4, 65_535))
+  tree = Tree.new(nodes)
+  found = summarize(tree, budget)
+  expect found.size == min(budget, nodes.size)
+  for at, summary in found {
+    expect summary.boxes.size == at + 1
+    model.expect_rules_hold(nodes, tree, summary)
+  }
+
+  expect best_summary(tree, budget) == found[found.size - 1]
+}
