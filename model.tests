@@ -56,3 +56,60 @@ pub fn expect_rules_hold(nodes: [Node], tree: Tree, summary: Summary) {
   expect placed.sorted() == List.filled_by(nodes.size, id => id)
   expect summary.boxes.sum(box => box.weight) == nodes.sum(node => node.weight)
 }
+
+// Returns the box weights of every summary of a branch that the spec allows. It tries each subset
+// of the children as the others group.
+fn all_summaries(nodes: [Node], id: Int) -> List<List<Int>> {
+  var found: List<List<Int>> = [[branch_weight(nodes, id)]]
+  children = children_of(nodes, id)
+  if children.is_empty() { return found }
+
+  for subset in 0..1 << children.size {
+    var shown = List<Int>(), lumped = List<Int>()
+    for at, child in children {
+      if ((subset >> at) & 1) == 1 { lumped.push(child) } else { shown.push(child) }
+    }
+
+    if lumped.size == 1 or not is_never_lighter(nodes, shown, lumped) { continue }
+    var ways: List<List<Int>> = [[nodes[id].weight]]
+    if not lumped.is_empty() {
+      ways[0].push(lumped.sum(child => branch_weight(nodes, child)))
+    }
+
+    for child in shown {
+      child_ways = all_summaries(nodes, child)
+      ways = ways.flat_map(way => child_ways.map(child_way => way + child_way))
+    }
+
+    found.append(ways)
+  }
+
+  found
+}
+
+fn entropy_of(weights: [Int]) -> F64 {
+  var bits = 0.0
+  for weight in weights {
+    share = F64(weight) / F64(weights.sum())
+    if weight > 0 { bits -= share * share.ln() / F64(2).ln() }
+  }
+
+  bits
+}
+
+// The two sides add their terms in different orders, so their last digits can differ.
+const rounding = 1e-12
+
+pub fn expect_best(nodes: [Node], summaries: [Summary]) {
+  root = nodes.find_where(node => node.parent is none) else panic("a tree has a root")
+  var best = List.filled(nodes.size + 1, -1.0)
+  for weights in all_summaries(nodes, root) {
+    best[weights.size] = max(best[weights.size], entropy_of(weights))
+  }
+
+  for summary in summaries {
+    bits = entropy_of(summary.boxes.map(box => box.weight))
+    expect (bits - best[summary.boxes.size]).abs() < rounding
+    expect (bits - summary.entropy()).abs() < rounding
+  }
+}

@@ -4,6 +4,13 @@
 // doesn't depend on the rest of the tree. The search works up from the leaves. For each branch, it
 // finds the best score for each number of spare boxes, which are those beyond the one that the
 // branch needs anyway. It records its choices, and a plan follows those back down from the root.
+//
+// Children are taken heaviest first, and an others group has all from some point on. Where siblings
+// tie, though, it matters which are lumped, since one may be worth opening and another not. So the
+// group's heaviest member can be any of those that tie. One such choice is enough: if a group has
+// two that tie at weight w, taking one out gains at least 2w, counting in bits times weight, and a
+// box that's spent inside a third gains at most w. So none of them is opened, and any order will
+// do.
 
 import ./summary { Cut, Plan, entropy_term }
 import ./tree { Tree }
@@ -27,7 +34,12 @@ type Choices {
   widths: List<u32> = [],
   // `shares[at][spare]` is what the child at `at` gets, if it and those before it share `spare`.
   shares: List<List<u32>> = [],
+  // The same, if one of those children is lumped. It's `is_lumped` if that's the one at `at`, and
+  // the list is empty if it has to be, because that child is lighter than the one before.
+  tied_shares: List<List<u32>> = [],
 }
+
+const is_lumped = u32.max_value()
 
 // For each number of spare boxes from 0 up, the best score so far and the choice that gave it.
 type Best { scores: List<F64>, choices: List<u32> }
@@ -71,28 +83,37 @@ fn solve(tree: Tree, id: Int, max_spare: Int, child_scores: [List<F64>]) -> (Lis
   children = tree.children[id]
   opened_score = entropy_term(tree.nodes[id].weight, total)
   var best = Best { scores: [entropy_term(tree.branch_weights[id], total)], choices: [0] }
-  var shares = List<List<u32>>()
+  var shares = List<List<u32>>(), tied_shares = List<List<u32>>()
 
-  // The scores of the children so far if all are shown, and what the remaining ones weigh.
-  var all_shown: List<F64> = [0.0]
+  // The scores of the children so far if all are shown, and if one of the lightest is lumped.
+  var all_shown: List<F64> = [0.0], one_lumped = List<F64>()
   var remaining_weight = tree.branch_weights[id] - tree.nodes[id].weight
   for at, scores in child_scores {
     width = at + 1
     limit = max_spare - width
+    weight = tree.branch_weights[children[at]]
     with_child = share_out(all_shown, scores, limit)
+
+    var with_lumped = Best { scores: all_shown.first_items(limit + 1), choices: [] }
+    if at > 0 and weight == tree.branch_weights[children[at - 1]] {
+      with_lumped = better_of(with_lumped.scores, share_out(one_lumped, scores, limit))
+    }
+
     if width == children.size {
       best.offer(width, opened_score, with_child.scores)
     } else {
       others_score = entropy_term(remaining_weight, total)
-      best.offer(width, opened_score + others_score, all_shown.first_items(limit + 1))
+      best.offer(width, opened_score + others_score, with_lumped.scores)
     }
 
     all_shown = with_child.scores
     shares.push(with_child.choices)
-    remaining_weight -= tree.branch_weights[children[at]]
+    one_lumped = with_lumped.scores
+    tied_shares.push(with_lumped.choices)
+    remaining_weight -= weight
   }
 
-  (best.scores, Choices { widths: best.choices, shares })
+  (best.scores, Choices { widths: best.choices, shares, tied_shares })
 }
 
 // Tries opening a node with `width` boxes under it. `fixed` is the score of its own box and of any
@@ -130,6 +151,21 @@ fn share_out(siblings: [F64], child: [F64], limit: Int) -> Best {
   Best { scores, choices }
 }
 
+// Chooses between lumping a child, and showing it while an earlier one that ties with it is lumped.
+fn better_of(if_lumped: [F64], take if_shown: Best) -> Best {
+  var best = if_shown
+  best.scores.grow_to(if_lumped.size, -F64.infinity())
+  best.choices.grow_to(if_lumped.size, is_lumped)
+  for spare, score in if_lumped {
+    if score >= best.scores[spare] {
+      best.scores[spare] = score
+      best.choices[spare] = is_lumped
+    }
+  }
+
+  best
+}
+
 // Returns the best plan for exactly `size` boxes, which can't exceed the budget or the tree's size.
 internal fn Search.plan(self, tree: Tree, size: Int) -> Plan {
   var plan = Plan(), pending: List<(Int, Int)> = [(0, size - 1)]
@@ -138,14 +174,25 @@ internal fn Search.plan(self, tree: Tree, size: Int) -> Plan {
     branch = @branches[position]
     width = Int(branch.choices.widths[spare])
     has_others = width < tree.children[branch.id].size
-    plan[branch.id] = if has_others { Cut { heaviest: width - 1, rest: width } } else { none }
 
-    var left = spare - width
-    for at in reverse 0..width - Int(has_others) {
-      share = Int(branch.choices.shares[at][left])
-      pending.push((branch.children_from + at, share))
-      left -= share
+    var left = spare - width, cut: Cut? = none
+    for at in reverse 0..width {
+      share = if has_others and cut is none {
+        tied_shares = branch.choices.tied_shares[at]
+        if tied_shares.is_empty() { is_lumped } else { tied_shares[left] }
+      } else {
+        branch.choices.shares[at][left]
+      }
+
+      if share == is_lumped {
+        cut = Cut { heaviest: at, rest: width }
+      } else {
+        pending.push((branch.children_from + at, Int(share)))
+        left -= share
+      }
     }
+
+    plan[branch.id] = cut
   }
 
   plan

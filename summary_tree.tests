@@ -63,3 +63,42 @@ test "every summary keeps the rules" (sprouts: Sprouts, budget: Budget) {
 
   expect best_summary(tree, budget) == found[found.size - 1]
 }
+
+test "no allowed summary has more entropy" (sprouts: Sprouts) {
+  nodes = grow(sprouts, each(1, 4, 65_535))
+  tree = Tree.new(nodes)
+  for budget in 1..=nodes.size { model.expect_best(nodes, summarize(tree, budget)) }
+}
+
+test "of two siblings that tie, the one that's worth opening is shown, whichever comes first" {
+  // Nodes 1 and 2 both weigh 100. Only one of them has a child.
+  (plain, rich) = each((1, 2), (2, 1))
+  var rows: List<(Int?, Int)> = [(none, 0), (0, 100), (0, 100), (0, 1), (rich, 50)]
+  rows[rich] = (0, 50)
+  tree = tree_of(rows)
+  expect groups(tree, best_summary(tree, 4)) == [[0], [rich], [plain, 3], [4]]
+}
+
+// Ways for a branch to weigh 12: its own weight, and then its children's.
+const twelves: List<List<Int>> = [[12], [6, 6], [0, 6, 6], [4, 4, 4]]
+
+// Generated trees seldom have ties among branches that can be opened.
+test "the best is found among up to four siblings that tie, with heavier and lighter ones" {
+  set_time_limit(120s)
+  tied = [each(0..4), each(0..4), each(0..4)].map(shape => twelves[shape])
+  extras: [List<List<Int>>; 5] = [[], [[1]], [[1], [2]], [[7, 7], [1]], [[11, 1], [0]]]
+  var nodes: List<Node> = [Node { parent: none, weight: 0 }]
+  for branch in tied + extras[each(0..5)] {
+    top = nodes.size
+    nodes.push(Node { parent: 0, weight: branch[0] })
+    for weight in branch[1..] { nodes.push(Node { parent: top, weight }) }
+  }
+
+  tree = Tree.new(nodes)
+  found = summarize(tree, nodes.size)
+  model.expect_best(nodes, found)
+  for at, summary in found {
+    model.expect_rules_hold(nodes, tree, summary)
+    expect best_summary(tree, at + 1) == summary
+  }
+}
