@@ -1,0 +1,71 @@
+// A program that uses the package. It condenses a town's spending to a few sizes of chart.
+
+import summary_tree { Node, Summary, SummaryBox, Tree }
+
+// Each path comes after its parent's here, though the package takes nodes in any order.
+const spending: List<(Text, Int)> = [
+  ("Town", 40),
+  ("Town/Schools", 150),
+  ("Town/Schools/Primary", 1900),
+  ("Town/Schools/Secondary", 1700),
+  ("Town/Schools/Meals", 300),
+  ("Town/Schools/Buses", 250),
+  ("Town/Safety", 60),
+  ("Town/Safety/Police", 1300),
+  ("Town/Safety/Fire", 900),
+  ("Town/Pensions", 0),
+  ("Town/Pensions/Payments", 2400),
+  ("Town/Pensions/Fees", 20),
+  ("Town/Roads", 30),
+  ("Town/Roads/Repairs", 600),
+  ("Town/Roads/Lighting", 120),
+  ("Town/Parks", 110),
+  ("Town/Library", 90),
+  ("Town/Elections", 30),
+]
+
+fn spending_tree() -> Tree {
+  var ids = Map<Text, Int>(), nodes = List<Node>()
+  for (path, weight) in spending {
+    (folder, name) = path.cut_last('/')
+    ids[path] = nodes.size
+    nodes.push(Node { parent: if name is none { none } else { ids[folder] }, weight })
+  }
+
+  Tree.new(nodes)
+}
+
+fn name_of(id: Int) -> Text {
+  (folder, name) = spending[id].0.cut_last('/')
+  name else folder
+}
+
+fn label(box: SummaryBox) -> Text {
+  match box.contents {
+    :opened(id) => "{name_of(id)} itself"
+    :folded(id) => name_of(id)
+    :others(others) => "{others.count} others"
+  }
+}
+
+fn print_outline(tree: Tree, summary: Summary, at: Int, depth: Int) {
+  decreases summary.boxes.size - at
+
+  box = summary.boxes[at]
+  title = "  ".repeat(depth) + label(box)
+  bar = "#".repeat(box.weight * 50 / tree.total_weight())
+  Console.print("{title.pad_end(20)} {box.weight.with_commas().pad_start(6)} {bar}".trim_end())
+  for child in at + 1..summary.boxes.size {
+    if summary.boxes[child].parent == at { print_outline(tree, summary, child, depth + 1) }
+  }
+}
+
+fn main() {
+  tree = spending_tree()
+  summaries = summary_tree.summarize(tree, 10)
+  for size in [4, 7, 10] {
+    summary = summaries[size - 1]
+    Console.print("{size} boxes, {summary.entropy().to_fixed(2)} bits")
+    print_outline(tree, summary, 0, 1)
+  }
+}

@@ -1,0 +1,33 @@
+import system { FakeLog, FakeStdout }
+
+test "the town's spending is charted at three sizes" {
+  var stdout = FakeStdout.new()
+  code = with Console = edit stdout, Log = FakeLog.new() { main() }
+  expect code == 0
+  expect stdout.out.utf8_lossy().trim_end() == """
+    4 boxes, 1.58 bits
+      Town itself            40
+        Schools           4,300 #####################
+        Pensions          2,420 ############
+        5 others          3,240 ################
+    7 boxes, 2.37 bits
+      Town itself            40
+        Schools itself      150
+          Primary         1,900 #########
+          3 others        2,250 ###########
+        Pensions          2,420 ############
+        Safety            2,260 ###########
+        4 others            980 ####
+    10 boxes, 2.81 bits
+      Town itself            40
+        Schools itself      150
+          Primary         1,900 #########
+          Secondary       1,700 ########
+          2 others          550 ##
+        Pensions          2,420 ############
+        Safety itself        60
+          Police          1,300 ######
+          Fire              900 ####
+        4 others            980 ####
+    """
+}
