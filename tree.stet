@@ -3,6 +3,8 @@
 // A node's id is its position in the list that the tree was made from. Its branch is the node
 // itself and everything below it.
 
+part proofs/tree
+
 // The weight is the node's own, and leaves out its children's. Only the root has no parent.
 pub data Node { parent: Int?, weight: Int }
 
@@ -34,19 +36,31 @@ pub type Tree {
   // Each node's children, with the heaviest branch first. Those that tie are in order of id.
   pub readonly children: List<List<Int>>,
   pub readonly branch_weights: List<Int>,
+  // Each node has a lower rank than its parent, which shows that there's no cycle.
+  ranks: ProofOnly<List<Int>>,
 }
+  claim is_ranked(@nodes, @ranks)
+  claim 0 <= @root < @nodes.size
+  claim every id, node in @nodes { (node.parent is none) == (id == @root) }
+  claim lists_children(@nodes, @children)
+  claim adds_up(@nodes, @children, @branch_weights)
+  claim every siblings in @children { is_heaviest_first(siblings, @branch_weights) }
 
 // The nodes may be in any order, so a child can come before its parent.
 pub fn Tree.new(nodes: [Node]) -> Tree fails TreeError {
+  claim if succeeds {
+    result.nodes == nodes and every node in nodes { node.weight >= 0 }
+  }
+
   check_weights(nodes)
   check_parents(nodes)
-  order = bottom_up(nodes)
+  (order, ranks) = bottom_up(nodes)
   root = order.last() else fail :empty
 
   var children = children_by_parent(nodes)
-  branch_weights = weigh_branches(nodes, children, order)
-  for edit siblings in children { siblings.sort_by_int(id => -branch_weights[id]) }
-  Tree { nodes, root, children, branch_weights }
+  branch_weights = weigh_branches(nodes, children, order, ranks)
+  sort_children(edit children, branch_weights)
+  Tree { nodes, root, children, branch_weights, ranks }
 }
 
 pub fn Tree.total_weight(self) -> Int { @branch_weights[@root] }
@@ -64,6 +78,10 @@ internal fn Tree.branch_members(self, tops: [Int]) -> List<Int> {
 
 // Once this has passed, no sum of some of the weights can overflow.
 fn check_weights(nodes: [Node]) fails TreeError {
+  claim if succeeds {
+    every node in nodes { node.weight >= 0 }
+  }
+
   var total = 0
   for id, node in nodes {
     if node.weight < 0 { fail :negative_weight(id) }
@@ -72,8 +90,17 @@ fn check_weights(nodes: [Node]) fails TreeError {
 }
 
 fn check_parents(nodes: [Node]) fails TreeError {
+  claim if succeeds { has_known_parents(nodes) }
+  claim if succeeds {
+    every a in 0..nodes.size {
+      every b in 0..a { nodes[a].parent is not none or nodes[b].parent is not none }
+    }
+  }
+
   var root: Int? = none
   for id, node in nodes {
+    invariant every earlier in 0..id { nodes[earlier].parent is not none or root == earlier }
+
     if node.parent is some(parent) {
       if not 0 <= parent < nodes.size { fail :unknown_parent(id) }
     } else {
@@ -83,17 +110,38 @@ fn check_parents(nodes: [Node]) fails TreeError {
   }
 }
 
-// Lists the ids so that each comes before its parent's.
-fn bottom_up(nodes: [Node]) -> List<Int> fails TreeError {
+// Lists the ids so that each comes before its parent's. A node's rank is its place in that order.
+fn bottom_up(nodes: [Node]) -> (List<Int>, ProofOnly<List<Int>>) fails TreeError {
+  proved require has_known_parents(nodes)
+  claim if succeeds {
+    is_ranked(nodes, result.1) and is_in_rank_order(result.0, result.1)
+  }
+
   var unlisted_children = List.filled(nodes.size, 0)
-  for node in nodes {
+  for at, node in nodes {
+    invariant unlisted_children.size == nodes.size
+    invariant every id in 0..nodes.size {
+      unlisted_children[id] == range_list(0, at).count(child => nodes[child].parent == id)
+    }
+
     if node.parent is some(parent) { unlisted_children[parent] += 1 }
   }
 
   var order = List<Int>(), is_listed = List.filled(nodes.size, false)
+  spec var ranks = nodes.map(_ => 0)
   for start in 0..nodes.size {
+    invariant is_listed_so_far(nodes, order, ranks, is_listed)
+    invariant counts_unlisted(nodes, is_listed, unlisted_children)
+
     var id = start
     while not is_listed[id] and unlisted_children[id] == 0 {
+      invariant 0 <= id < nodes.size
+      invariant is_listed_so_far(nodes, order, ranks, is_listed)
+      invariant counts_unlisted(nodes, is_listed, unlisted_children)
+      decreases is_listed.count(listed => not listed)
+
+      proof listing_one(nodes, is_listed, id)
+      spec ranks = ranks.with_item_at(id, order.size)
       order.push(id)
       is_listed[id] = true
       id = nodes[id].parent else break
@@ -103,23 +151,121 @@ fn bottom_up(nodes: [Node]) -> List<Int> fails TreeError {
 
   // The nodes of a cycle wait for each other, and those that only hang from one have been listed.
   if is_listed.find(false) is some(id) { fail :cycle(id) }
-  order
+  (order, proof_only(ranks))
 }
 
 fn children_by_parent(nodes: [Node]) -> List<List<Int>> {
+  proved require has_known_parents(nodes)
+  claim lists_children(nodes, result)
+
   var children = List.filled(nodes.size, List<Int>())
   for id, node in nodes {
+    invariant children.size == nodes.size
+    invariant every parent, siblings in children {
+      every child in siblings { 0 <= child < id and nodes[child].parent == parent }
+    }
+
+    invariant every child in 0..id {
+      if nodes[child].parent is some(parent) { children[parent].count_of(child) == 1 }
+    }
+
     if node.parent is some(parent) { children[parent].push(id) }
   }
 
   children
 }
 
-fn weigh_branches(nodes: [Node], children: [List<Int>], order: [Int]) -> List<Int> {
+fn weigh_branches(
+  nodes: [Node],
+  children: [List<Int>],
+  order: [Int],
+  ranks: ProofOnly<List<Int>>,
+) -> List<Int> {
+  proved require is_ranked(nodes, ranks) and is_in_rank_order(order, ranks)
+  proved require lists_children(nodes, children)
+  claim adds_up(nodes, children, result)
+
   var weights = List.filled(nodes.size, 0)
-  for id in order {
+  for at, id in order {
+    invariant weights.size == nodes.size
+    invariant every done in 0..nodes.size {
+      if ranks[done] < at {
+        weights[done] == nodes[done].weight + weight_of(children[done], weights)
+      }
+    }
+
+    spec before = weights
     weights[id] = nodes[id].weight + children[id].sum(child => weights[child])
+    prove every done in 0..nodes.size {
+      if ranks[done] <= at {
+        weight_of(children[done], weights) == weight_of(children[done], before)
+      }
+    }
   }
 
   weights
+}
+
+fn sort_children(edit children: [List<Int>], weights: [Int]) {
+  proved require every siblings in children {
+    every id in siblings { 0 <= id < weights.size }
+  }
+
+  claim every id, siblings in children {
+    is_permutation(siblings, (old children)[id]) and is_heaviest_first(siblings, weights)
+  }
+
+  for edit siblings in children { sort_heaviest_first(edit siblings, weights) }
+}
+
+fn sort_heaviest_first(edit ids: [Int], weights: [Int]) {
+  proved require every id in ids { 0 <= id < weights.size }
+  claim is_permutation(ids, old ids) and is_heaviest_first(ids, weights)
+
+  ids.sort_by(id => -weights[id])
+}
+
+// The claims above are written in terms of these definitions.
+
+spec fn has_known_parents(nodes: [Node]) -> Bool {
+  every node in nodes {
+    if node.parent is some(parent) { 0 <= parent < nodes.size }
+  }
+}
+
+spec fn is_ranked(nodes: [Node], ranks: [Int]) -> Bool {
+  ranks.size == nodes.size and has_known_parents(nodes) and every id, node in nodes {
+    ranks[id] >= 0 and if node.parent is some(parent) { ranks[id] < ranks[parent] }
+  }
+}
+
+spec fn is_in_rank_order(order: [Int], ranks: [Int]) -> Bool {
+  (every rank, id in order { 0 <= id < ranks.size and ranks[id] == rank })
+    and every id, rank in ranks { 0 <= rank < order.size and order[rank] == id }
+}
+
+// Each node is listed once under its parent, and nowhere else.
+spec fn lists_children(nodes: [Node], children: [List<Int>]) -> Bool {
+  children.size == nodes.size
+    and has_known_parents(nodes)
+    and (every id, siblings in children {
+      every child in siblings { 0 <= child < nodes.size and nodes[child].parent == id }
+    })
+    and every id, node in nodes {
+      if node.parent is some(parent) { children[parent].count_of(id) == 1 }
+    }
+}
+
+pub spec fn weight_of(ids: [Int], weights: [Int]) -> Int { ids.sum(id => weights.get(id) else 0) }
+
+spec fn adds_up(nodes: [Node], children: [List<Int>], weights: [Int]) -> Bool {
+  children.size == nodes.size and weights.size == nodes.size and every id, node in nodes {
+    weights[id] == node.weight + weight_of(children[id], weights)
+  }
+}
+
+spec fn is_heaviest_first(ids: [Int], weights: [Int]) -> Bool {
+  (every id in ids { 0 <= id < weights.size }) and every later in 0..ids.size {
+    every earlier in 0..later { weights[ids[earlier]] >= weights[ids[later]] }
+  }
 }

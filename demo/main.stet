@@ -56,6 +56,7 @@ fn print_outline(tree: Tree, summary: Summary, at: Int, depth: Int) {
   bar = "#".repeat(box.weight * 50 / tree.total_weight())
   Console.print("{title.pad_end(20)} {box.weight.with_commas().pad_start(6)} {bar}".trim_end())
   for child in at + 1..summary.boxes.size {
+    // allow(deep-input): a summary is no deeper than its budget.
     if summary.boxes[child].parent == at { print_outline(tree, summary, child, depth + 1) }
   }
 }
