@@ -63,12 +63,33 @@ pub fn Tree.new(nodes: [Node]) -> Tree fails TreeError {
   Tree { nodes, root, children, branch_weights, ranks }
 }
 
-pub fn Tree.total_weight(self) -> Int { @branch_weights[@root] }
+pub fn Tree.total_weight(self) -> Int {
+  claim result == @nodes.sum(node => node.weight) by { @root_weighs_all() }
+
+  @branch_weights[@root]
+}
 
 // Returns the ids of these nodes, followed by those of all the nodes below them.
 internal fn Tree.branch_members(self, tops: [Int]) -> List<Int> {
+  require every top in tops { 0 <= top < @nodes.size }
+  claim every id in result { @has(id) }
+  claim every id in 0..@nodes.size { result.count_of(id) == @branches_holding(tops, id) }
+
   var members = copy tops, at = 0
   while at < members.size {
+    invariant 0 <= at <= members.size and every id in members { @has(id) }
+    invariant every id in 0..@nodes.size {
+      members[..at].count_of(id) + @branches_holding(members[at..], id)
+        == @branches_holding(tops, id)
+    }
+
+    prove every id in 0..@nodes.size {
+      Int(@is_within(id, members[at]))
+        == Int(id == members[at]) + @branches_holding(@children[members[at]], id)
+    } by {
+      @branch_splits(id, members[at])
+    }
+
     members.extend(@children[members[at]])
     at += 1
   }
@@ -225,7 +246,26 @@ fn sort_heaviest_first(edit ids: [Int], weights: [Int]) {
   ids.sort_by(id => -weights[id])
 }
 
-// The claims above are written in terms of these definitions.
+// The claims are written in terms of these definitions.
+
+pub spec fn Tree.has(self, id: Int) -> Bool { 0 <= id < @nodes.size }
+
+// Whether `id` is `top` or lies below it, going by the parents that the caller gave.
+pub spec fn Tree.is_within(self, id: Int, top: Int) -> Bool {
+  decreases if @has(id) { @nodes.size - @ranks[id] } else { 0 }
+
+  @has(id) and (id == top or (@nodes[id].parent is some(parent) and @is_within(parent, top)))
+}
+
+// How many of these nodes have `id` in their branch.
+pub spec fn Tree.branches_holding(self, tops: [Int], id: Int) -> Int {
+  tops.count(top => @is_within(id, top))
+}
+
+// What the nodes in a branch weigh, going by the weights that the caller gave.
+pub spec fn Tree.weight_within(self, top: Int) -> Int {
+  range_list(0, @nodes.size).sum(id => if @is_within(id, top) { @nodes[id].weight } else { 0 })
+}
 
 spec fn has_known_parents(nodes: [Node]) -> Bool {
   every node in nodes {
@@ -235,7 +275,7 @@ spec fn has_known_parents(nodes: [Node]) -> Bool {
 
 spec fn is_ranked(nodes: [Node], ranks: [Int]) -> Bool {
   ranks.size == nodes.size and has_known_parents(nodes) and every id, node in nodes {
-    ranks[id] >= 0 and if node.parent is some(parent) { ranks[id] < ranks[parent] }
+    0 <= ranks[id] < nodes.size and if node.parent is some(parent) { ranks[id] < ranks[parent] }
   }
 }
 

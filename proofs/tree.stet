@@ -5,6 +5,7 @@ part of tree
 spec fn is_listed_so_far(nodes: [Node], order: [Int], ranks: [Int], is_listed: [Bool]) -> Bool {
   ranks.size == nodes.size
     and is_listed.size == nodes.size
+    and order.size == is_listed.count(listed => listed)
     and has_known_parents(nodes)
     and (every rank, id in order { 0 <= id < nodes.size and is_listed[id] and ranks[id] == rank })
     and (every id, rank in ranks {
@@ -37,4 +38,88 @@ proof fn listing_one(nodes: [Node], is_listed: [Bool], id: Int) {
     unlisted_under(nodes, is_listed.with_item_at(id, true), parent)
       == unlisted_under(nodes, is_listed, parent) - Int(nodes[id].parent == parent)
   }
+}
+
+proof fn Tree.ranks_rise(self, id: Int, top: Int) {
+  require @is_within(id, top)
+  decreases @nodes.size - @ranks[id]
+  claim @has(top) and @ranks[id] <= @ranks[top]
+
+  if id != top and @nodes[id].parent is some(parent) { @ranks_rise(parent, top) }
+}
+
+pub proof fn Tree.root_holds(self, id: Int) {
+  require @has(id)
+  decreases @nodes.size - @ranks[id]
+  claim @is_within(id, @root)
+
+  if @nodes[id].parent is some(parent) { @root_holds(parent) }
+}
+
+// A branch is its top node and its children's branches, and those don't overlap.
+pub proof fn Tree.branch_splits(self, id: Int, top: Int) {
+  require @has(id), @has(top)
+  decreases @nodes.size - @ranks[id]
+  claim Int(@is_within(id, top)) == Int(id == top) + @branches_holding(@children[top], id)
+
+  if @nodes[id].parent is some(parent) {
+    @branch_splits(parent, top)
+    if @is_within(parent, id) { @ranks_rise(parent, id) }
+    @holding_steps_up(@children[top], id, parent)
+  }
+}
+
+proof fn Tree.holding_steps_up(self, tops: [Int], id: Int, parent: Int) {
+  require @has(id), @nodes[id].parent == parent, not @is_within(parent, id)
+  claim @branches_holding(tops, id) == tops.count_of(id) + @branches_holding(tops, parent)
+}
+
+// The weight that's kept for a branch is what the nodes in it weigh.
+pub proof fn Tree.branch_weighs(self, top: Int) {
+  require @has(top)
+  decreases @ranks[top]
+  claim @branch_weights[top] == @weight_within(top)
+
+  prove every child in @children[top] { @branch_weights[child] == @weight_within(child) } by {
+    @branch_weighs(child)
+  }
+
+  @weight_splits(top, @nodes.size)
+  sum_same(
+    @children[top],
+    child => @branch_weights.get(child) else 0,
+    child => @weight_before(child, @nodes.size),
+  )
+}
+
+// `weight_within`, counting only the ids below `end`.
+spec fn Tree.weight_before(self, top: Int, end: Int) -> Int {
+  range_list(0, end).sum(id => if @is_within(id, top) { @nodes[id].weight } else { 0 })
+}
+
+proof fn Tree.weight_splits(self, top: Int, end: Int) {
+  require @has(top), 0 <= end <= @nodes.size
+  decreases end
+  claim @weight_before(top, end)
+    == (if top < end { @nodes[top].weight } else { 0 })
+      + @children[top].sum(child => @weight_before(child, end))
+
+  if end > 0 {
+    @weight_splits(top, end - 1)
+    @branch_splits(end - 1, top)
+    @weighs_one_more(@children[top], end - 1)
+  }
+}
+
+proof fn Tree.weighs_one_more(self, tops: [Int], id: Int) {
+  require @has(id)
+  claim tops.sum(top => @weight_before(top, id + 1))
+    == tops.sum(top => @weight_before(top, id)) + @branches_holding(tops, id) * @nodes[id].weight
+}
+
+pub proof fn Tree.root_weighs_all(self) {
+  claim @branch_weights[@root] == @nodes.sum(node => node.weight)
+
+  @branch_weighs(@root)
+  prove every id in 0..@nodes.size { @is_within(id, @root) } by { @root_holds(id) }
 }
