@@ -1,7 +1,9 @@
 // Summaries, and how one is laid out from a plan. Nothing here depends on the plan being a good
 // one, so a mistake in the search can't lose a node or any weight.
 
-import ./tree { Tree }
+part proofs/summary
+
+import ./tree { Tree, weight_of }
 
 // The numbers are the ids of the tree's nodes.
 pub type Contents =
@@ -27,12 +29,25 @@ pub data Cut { heaviest: Int, rest: Int } where 0 <= heaviest < rest
 pub type Plan = Map<Int, Cut?>
 
 internal fn lay_out(tree: Tree, plan: Plan) -> Summary {
+  claim keeps_the_rules(tree, result.boxes)
+
   var boxes: List<SummaryBox> = [folded_box(tree, tree.root, none)], at = 0
+  proof one_box_keeps_the_rules(tree, boxes)
   while at < boxes.size {
+    invariant 0 <= at <= boxes.size
+    invariant keeps_the_rules(tree, boxes)
+
     if boxes[at].contents is :folded(id) and plan.get(id) is some(cut) {
-      boxes[at].contents = :opened(id)
-      boxes[at].weight = tree.nodes[id].weight
-      boxes.append(child_boxes(tree, id, cut, at))
+      under = child_boxes(tree, id, cut, at)
+      opened = SummaryBox {
+        parent: boxes[at].parent,
+        weight: tree.nodes[id].weight,
+        contents: :opened(id),
+      }
+
+      proof opening_keeps_the_rules(tree, boxes, at, id, opened, under)
+      boxes[at] = opened
+      boxes.append(under)
     }
 
     at += 1
@@ -48,9 +63,14 @@ fn folded_box(tree: Tree, id: Int, parent: Int?) -> SummaryBox {
 // Returns the boxes that go under the node `id`, whose own box is at the position `at`.
 fn child_boxes(tree: Tree, id: Int, lumping: Cut?, at: Int) -> List<SummaryBox> {
   require lumping is not some(cut) or is_fair(tree, id, cut)
+  claim tree.has(id) and are_child_boxes(tree, id, at, result)
 
   children = tree.children[id]
-  cut = lumping else return children.map(child => folded_box(tree, child, at))
+  cut = lumping else {
+    unlumped = children.map(child => folded_box(tree, child, at))
+    proof showing_all(tree, id, at, unlumped)
+    return unlumped
+  }
 
   shown = children[..cut.heaviest] + children[cut.heaviest + 1..cut.rest]
   var boxes = shown.map(child => folded_box(tree, child, at))
@@ -58,7 +78,9 @@ fn child_boxes(tree: Tree, id: Int, lumping: Cut?, at: Int) -> List<SummaryBox> 
   // Subtracting takes no longer when a million siblings are lumped.
   weight = tree.branch_weights[id] - tree.nodes[id].weight - boxes.sum(box => box.weight)
   others = Others { parent: id, count: children.size - shown.size, cut }
-  boxes.push(SummaryBox { parent: at, weight, contents: :others(others) })
+  group = SummaryBox { parent: at, weight, contents: :others(others) }
+  proof lumping_some(tree, id, at, others, shown, boxes, group)
+  boxes.push(group)
   boxes
 }
 
@@ -87,15 +109,105 @@ internal fn entropy_term(weight: Int, total: Int) -> F64 {
 // Returns the ids of the siblings that were lumped, heaviest first. `tree` has to be the one that
 // was summarized.
 pub fn Others.siblings(self, tree: Tree) -> List<Int> {
+  claim result == @lumped(tree)
+
   children = tree.children[@parent]
   [children[@cut.heaviest]] + children[@cut.rest..]
 }
 
 // Returns the ids of all the nodes in this box. `tree` has to be the one that was summarized.
 pub fn SummaryBox.members(self, tree: Tree) -> List<Int> {
+  claim every id in 0..tree.nodes.size { result.count_of(id) == @times_holding(tree, id) }
+
   match @contents {
     :opened(id) => [id]
     :folded(id) => tree.branch_members([id])
     :others(others) => tree.branch_members(others.siblings(tree))
+  }
+}
+
+// The spec's rules. They go by the parents and weights that the caller gave.
+
+pub spec fn keeps_the_rules(tree: Tree, boxes: [SummaryBox]) -> Bool {
+  places_each_node_once(tree, boxes)
+    and weighs_exactly(tree, boxes)
+    and follows_the_tree(tree, boxes)
+    and has_one_others_per_parent(boxes)
+    and lumps_the_lightest(tree, boxes)
+}
+
+pub spec fn places_each_node_once(tree: Tree, boxes: [SummaryBox]) -> Bool {
+  every id in 0..tree.nodes.size { boxes.sum(box => box.times_holding(tree, id)) == 1 }
+}
+
+pub spec fn weighs_exactly(tree: Tree, boxes: [SummaryBox]) -> Bool {
+  (every box in boxes { box.weight == box.weight_held(tree) })
+    and boxes.sum(box => box.weight) == tree.nodes.sum(node => node.weight)
+}
+
+// Each box hangs from an earlier one, in which its nodes' parent is opened.
+pub spec fn follows_the_tree(tree: Tree, boxes: [SummaryBox]) -> Bool {
+  every at, box in boxes {
+    if box.parent is some(above) {
+      0 <= above < at
+        and boxes[above].contents is :opened(parent)
+        and every top in box.tops(tree) { tree.has(top) and tree.nodes[top].parent == parent }
+    } else {
+      at == 0 and box.tops(tree) == [tree.root]
+    }
+  }
+}
+
+pub spec fn has_one_others_per_parent(boxes: [SummaryBox]) -> Bool {
+  every later in 0..boxes.size {
+    every earlier in 0..later {
+      if boxes[earlier].is_others() and boxes[later].is_others() {
+        boxes[earlier].parent != boxes[later].parent
+      }
+    }
+  }
+}
+
+pub spec fn lumps_the_lightest(tree: Tree, boxes: [SummaryBox]) -> Bool {
+  every shown in boxes {
+    every group in boxes {
+      if group.is_others() and not shown.is_others() and shown.parent == group.parent {
+        is_never_lighter(tree, shown.tops(tree), group.tops(tree))
+      }
+    }
+  }
+}
+
+spec fn is_never_lighter(tree: Tree, shown: [Int], lumped: [Int]) -> Bool {
+  every a in shown {
+    every b in lumped { tree.weight_within(a) >= tree.weight_within(b) }
+  }
+}
+
+spec fn SummaryBox.is_others(self) -> Bool { @contents is :others(_) }
+
+// The nodes that a box stands for, not counting those that are hidden below them.
+pub spec fn SummaryBox.tops(self, tree: Tree) -> [Int] {
+  match @contents {
+    :opened(id) | :folded(id) => [id]
+    :others(others) => others.lumped(tree)
+  }
+}
+
+pub spec fn Others.lumped(self, tree: Tree) -> [Int] {
+  children = tree.children.get(@parent) else return []
+  if @cut.rest > children.size { return [] }
+  [children[@cut.heaviest]] + children[@cut.rest..]
+}
+
+pub spec fn SummaryBox.times_holding(self, tree: Tree, id: Int) -> Int {
+  if @contents is :opened(own) { Int(id == own) } else { tree.branches_holding(@tops(tree), id) }
+}
+
+pub spec fn SummaryBox.weight_held(self, tree: Tree) -> Int {
+  if @contents is :opened(own) {
+    tree.nodes.get(own)?.weight else 0
+  } else {
+    @tops(tree).sum(top => tree.weight_within(top))
   }
 }

@@ -22,6 +22,11 @@ pub type Budget = Int where it >= 1
 // Returns the best summary with one box, the best with two, and so on up to the budget. The list
 // ends sooner if the tree has fewer nodes than that.
 pub fn summarize(tree: Tree, budget: Budget) -> List<Summary> {
+  claim result.size == min(budget, tree.nodes.size)
+  claim every at, summary in result {
+    summary.boxes.size == at + 1 and summaries.keeps_the_rules(tree, summary.boxes)
+  }
+
   largest = min(budget, tree.nodes.size)
   search = Search.new(tree, largest)
   List.filled_by(largest, at => summary_of_size(tree, search, at + 1))
@@ -30,11 +35,16 @@ pub fn summarize(tree: Tree, budget: Budget) -> List<Summary> {
 // Returns the last summary that `summarize` would, without laying out the smaller ones. None of
 // those has more entropy.
 pub fn best_summary(tree: Tree, budget: Budget) -> Summary {
+  claim result.boxes.size == min(budget, tree.nodes.size)
+  claim summaries.keeps_the_rules(tree, result.boxes)
+
   size = min(budget, tree.nodes.size)
   summary_of_size(tree, Search.new(tree, size), size)
 }
 
 fn summary_of_size(tree: Tree, search: Search, size: Int) -> Summary {
+  claim result.boxes.size == size and summaries.keeps_the_rules(tree, result.boxes)
+
   summary = summaries.lay_out(tree, search.plan(tree, size))
   if summary.boxes.size != size { panic("the search planned the wrong number of boxes") }
   summary

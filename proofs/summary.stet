@@ -1,0 +1,149 @@
+// The steps of summary.stet's proofs that its callers don't need to read.
+
+part of summary
+
+spec fn is_folded_box(tree: Tree, box: SummaryBox, id: Int, parent: Int?) -> Bool {
+  tree.has(id)
+    and box.parent == parent
+    and box.weight == tree.branch_weights[id]
+    and box.contents is :folded(own)
+    and own == id
+}
+
+spec fn are_folded_boxes(tree: Tree, boxes: [SummaryBox], ids: [Int], at: Int) -> Bool {
+  boxes.size == ids.size and every i, box in boxes { is_folded_box(tree, box, ids[i], at) }
+}
+
+// What the boxes under an opened node have to be like, for the whole summary to keep the rules.
+spec fn are_child_boxes(tree: Tree, id: Int, at: Int, boxes: [SummaryBox]) -> Bool {
+  tree.has(id)
+    and (every held in 0..tree.nodes.size {
+      boxes.sum(box => box.times_holding(tree, held))
+        == tree.branches_holding(tree.children[id], held)
+    })
+    and (every box in boxes { box.parent == at and box.weight == box.weight_held(tree) })
+    and boxes.sum(box => box.weight) == tree.branch_weights[id] - tree.nodes[id].weight
+    and (every box in boxes {
+      every top in box.tops(tree) { tree.has(top) and tree.nodes[top].parent == id }
+    })
+    and has_one_others_per_parent(boxes)
+    and lumps_the_lightest(tree, boxes)
+}
+
+proof fn one_box_keeps_the_rules(tree: Tree, boxes: [SummaryBox]) {
+  require boxes.size == 1, is_folded_box(tree, boxes[0], tree.root, none)
+  claim keeps_the_rules(tree, boxes)
+
+  tree.branch_weighs(tree.root)
+  tree.root_weighs_all()
+  prove every id in 0..tree.nodes.size { tree.is_within(id, tree.root) } by { tree.root_holds(id) }
+}
+
+proof fn folding_each(tree: Tree, ids: [Int], at: Int, boxes: [SummaryBox]) {
+  require are_folded_boxes(tree, boxes, ids, at)
+  decreases ids.size
+  claim every held in 0..tree.nodes.size {
+    boxes.sum(box => box.times_holding(tree, held)) == tree.branches_holding(ids, held)
+  }
+
+  claim every box in boxes { box.weight == box.weight_held(tree) }
+  claim boxes.sum(box => box.weight) == weight_of(ids, tree.branch_weights)
+
+  if ids.size > 0 {
+    last = ids.size - 1
+    folding_each(tree, ids[..last], at, boxes[..last])
+    tree.branch_weighs(ids[last])
+  }
+}
+
+proof fn showing_all(tree: Tree, id: Int, at: Int, boxes: [SummaryBox]) {
+  require tree.has(id), are_folded_boxes(tree, boxes, tree.children[id], at)
+  claim are_child_boxes(tree, id, at, boxes)
+
+  folding_each(tree, tree.children[id], at, boxes)
+}
+
+proof fn cut_divides(children: [Int], cut: Cut, shown: [Int], lumped: [Int]) {
+  require cut.rest <= children.size
+  require shown == children[..cut.heaviest] + children[cut.heaviest + 1..cut.rest]
+  require lumped == [children[cut.heaviest]] + children[cut.rest..]
+  claim is_permutation(children, shown + lumped)
+
+  prove children
+    == children[..cut.heaviest]
+      + [children[cut.heaviest]]
+      + children[cut.heaviest + 1..cut.rest]
+      + children[cut.rest..]
+}
+
+proof fn lumping_some(
+  tree: Tree,
+  id: Int,
+  at: Int,
+  others: Others,
+  shown: [Int],
+  boxes: [SummaryBox],
+  group: SummaryBox,
+) {
+  require tree.has(id), others.parent == id, is_fair(tree, id, others.cut)
+  require shown
+    == tree.children[id][..others.cut.heaviest]
+      + tree.children[id][others.cut.heaviest + 1..others.cut.rest]
+  require are_folded_boxes(tree, boxes, shown, at)
+  require group.parent == at, group.contents == :others(others)
+  require group.weight
+    == tree.branch_weights[id] - tree.nodes[id].weight - boxes.sum(box => box.weight)
+  claim are_child_boxes(tree, id, at, boxes + [group])
+
+  children = tree.children[id]
+  lumped = others.lumped(tree)
+  folding_each(tree, shown, at, boxes)
+  prove every child in children { tree.branch_weights[child] == tree.weight_within(child) } by {
+    tree.branch_weighs(child)
+  }
+
+  prove every child in shown + lumped { children.has(child) }
+  cut_divides(children, others.cut, shown, lumped)
+  prove every held in 0..tree.nodes.size {
+    tree.branches_holding(children, held) == tree.branches_holding(shown + lumped, held)
+  }
+
+  prove weight_of(children, tree.branch_weights) == weight_of(shown + lumped, tree.branch_weights)
+  prove weight_of(lumped, tree.branch_weights) == lumped.sum(top => tree.weight_within(top))
+  prove every a in shown {
+    tree.weight_within(a) >= tree.weight_within(children[others.cut.heaviest])
+  }
+
+  prove every b in lumped {
+    tree.weight_within(b) <= tree.weight_within(children[others.cut.heaviest])
+  }
+}
+
+proof fn opening_keeps_the_rules(
+  tree: Tree,
+  boxes: [SummaryBox],
+  at: Int,
+  id: Int,
+  opened: SummaryBox,
+  under: [SummaryBox],
+) {
+  require keeps_the_rules(tree, boxes), are_child_boxes(tree, id, at, under)
+  require 0 <= at < boxes.size, boxes[at].contents is :folded(top) and top == id
+  require opened.parent == boxes[at].parent, opened.weight == tree.nodes[id].weight
+  require opened.contents is :opened(own) and own == id
+  claim keeps_the_rules(tree, boxes.with_item_at(at, opened) + under)
+
+  after = boxes.with_item_at(at, opened) + under
+  tree.branch_weighs(id)
+  prove every held in 0..tree.nodes.size {
+    after.sum(box => box.times_holding(tree, held)) == 1
+  } by {
+    tree.branch_splits(held, id)
+  }
+
+  prove weighs_exactly(tree, after)
+  prove every box in boxes { box.parent != at }
+  prove follows_the_tree(tree, after)
+  prove has_one_others_per_parent(after)
+  prove lumps_the_lightest(tree, after)
+}
