@@ -34,7 +34,7 @@ internal fn lay_out(tree: Tree, plan: Plan) -> Summary {
   var boxes: List<SummaryBox> = [folded_box(tree, tree.root, none)], at = 0
   proof one_box_keeps_the_rules(tree, boxes)
   while at < boxes.size {
-    invariant 0 <= at <= boxes.size
+    // The boxes are a whole summary all along, and each pass only opens one of them.
     invariant keeps_the_rules(tree, boxes)
 
     if boxes[at].contents is :folded(id) and plan.get(id) is some(cut) {

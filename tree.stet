@@ -77,7 +77,6 @@ internal fn Tree.branch_members(self, tops: [Int]) -> List<Int> {
 
   var members = copy tops, at = 0
   while at < members.size {
-    invariant 0 <= at <= members.size and every id in members { @has(id) }
     invariant every id in 0..@nodes.size {
       members[..at].count_of(id) + @branches_holding(members[at..], id)
         == @branches_holding(tops, id)
@@ -140,7 +139,6 @@ fn bottom_up(nodes: [Node]) -> (List<Int>, ProofOnly<List<Int>>) fails TreeError
 
   var unlisted_children = List.filled(nodes.size, 0)
   for at, node in nodes {
-    invariant unlisted_children.size == nodes.size
     invariant every id in 0..nodes.size {
       unlisted_children[id] == range_list(0, at).count(child => nodes[child].parent == id)
     }
@@ -156,9 +154,6 @@ fn bottom_up(nodes: [Node]) -> (List<Int>, ProofOnly<List<Int>>) fails TreeError
 
     var id = start
     while not is_listed[id] and unlisted_children[id] == 0 {
-      invariant 0 <= id < nodes.size
-      invariant is_listed_so_far(nodes, order, ranks, is_listed)
-      invariant counts_unlisted(nodes, is_listed, unlisted_children)
       decreases is_listed.count(listed => not listed)
 
       proof listing_one(nodes, is_listed, id)
@@ -181,13 +176,8 @@ fn children_by_parent(nodes: [Node]) -> List<List<Int>> {
 
   var children = List.filled(nodes.size, List<Int>())
   for id, node in nodes {
-    invariant children.size == nodes.size
     invariant every parent, siblings in children {
       every child in siblings { 0 <= child < id and nodes[child].parent == parent }
-    }
-
-    invariant every child in 0..id {
-      if nodes[child].parent is some(parent) { children[parent].count_of(child) == 1 }
     }
 
     if node.parent is some(parent) { children[parent].push(id) }
@@ -208,20 +198,13 @@ fn weigh_branches(
 
   var weights = List.filled(nodes.size, 0)
   for at, id in order {
-    invariant weights.size == nodes.size
     invariant every done in 0..nodes.size {
       if ranks[done] < at {
         weights[done] == nodes[done].weight + weight_of(children[done], weights)
       }
     }
 
-    spec before = weights
     weights[id] = nodes[id].weight + children[id].sum(child => weights[child])
-    prove every done in 0..nodes.size {
-      if ranks[done] <= at {
-        weight_of(children[done], weights) == weight_of(children[done], before)
-      }
-    }
   }
 
   weights

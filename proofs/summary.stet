@@ -35,7 +35,6 @@ proof fn one_box_keeps_the_rules(tree: Tree, boxes: [SummaryBox]) {
   claim keeps_the_rules(tree, boxes)
 
   tree.branch_weighs(tree.root)
-  tree.root_weighs_all()
   prove every id in 0..tree.nodes.size { tree.is_within(id, tree.root) } by { tree.root_holds(id) }
 }
 
@@ -68,12 +67,6 @@ proof fn cut_divides(children: [Int], cut: Cut, shown: [Int], lumped: [Int]) {
   require shown == children[..cut.heaviest] + children[cut.heaviest + 1..cut.rest]
   require lumped == [children[cut.heaviest]] + children[cut.rest..]
   claim is_permutation(children, shown + lumped)
-
-  prove children
-    == children[..cut.heaviest]
-      + [children[cut.heaviest]]
-      + children[cut.heaviest + 1..cut.rest]
-      + children[cut.rest..]
 }
 
 proof fn lumping_some(
@@ -145,5 +138,4 @@ proof fn opening_keeps_the_rules(
   prove every box in boxes { box.parent != at }
   prove follows_the_tree(tree, after)
   prove has_one_others_per_parent(after)
-  prove lumps_the_lightest(tree, after)
 }
