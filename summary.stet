@@ -21,6 +21,9 @@ pub type Summary { pub readonly boxes: List<SummaryBox> }
 // `count` of the children of the node `parent`. There may be very many, so they aren't listed.
 pub type Others { pub readonly parent: Int, pub readonly count: Int, cut: Cut }
 
+// This lets other packages compare boxes and summaries.
+Others is Equal
+
 // Which of a node's children are lumped, by their positions in `Tree.children`: the one at
 // `heaviest`, and all from `rest` on. Any that lie between those two have to tie with the first.
 pub data Cut { heaviest: Int, rest: Int } where 0 <= heaviest < rest
