@@ -13,3 +13,10 @@
 5. A sibling that's shown separately is never lighter than one that was lumped.
 6. No summary of the same size that keeps these rules spreads the weight more evenly.
 7. Input that isn't a weighted tree is refused, with the reason.
+
+## Other rules
+- The same nodes in the same order always give the same summaries, and a summary of one size doesn't depend on the budget.
+- Siblings whose branches weigh the same are shown in order of id.
+- A leaf's box is `folded`, never `opened`.
+- A tree whose weights are all 0 still has a summary of each size, with an entropy of 0.
+- A `cycle` error names a node that's on the cycle, and not one that only hangs from it.
