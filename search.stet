@@ -16,7 +16,7 @@ import ./summary { Cut, Plan, entropy_term }
 import ./tree { Tree }
 
 // The root's branch is first. Branches that are too deep or too far down their parent's list to get
-// a box are left out, which is nearly all of them if the budget is small.
+// a box are left out.
 internal type Search { branches: List<Branch> }
 
 type Branch {
