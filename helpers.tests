@@ -24,3 +24,11 @@ pub fn grow(sprouts: [Sprout], max_weight: Int) -> List<Node> {
     Node { parent, weight: Int(sprouts[id].weight) % (max_weight + 1) }
   })
 }
+
+// Scales small weights up and adds 0 to 2 to each, so that branches often differ by less than a
+// float can show. Ten nodes still fit in an Int.
+pub fn grow_near_ties(sprouts: [Sprout]) -> List<Node> {
+  var nodes = grow(sprouts, 8)
+  for edit node in nodes { node.weight = ((node.weight / 3) << 58) + node.weight % 3 }
+  nodes
+}

@@ -1,4 +1,4 @@
-import ./helpers { Sprouts, grow, tree_of }
+import ./helpers { Sprouts, grow, grow_near_ties, tree_of }
 import ./model
 
 // Lists the nodes in each box.
@@ -47,6 +47,20 @@ test "weights that a float can't tell apart stay exact, and in order" {
   large = 1 << 61
   tree = tree_of([(none, 1), (0, large), (0, large + 2), (0, large + 1)])
   expect best_summary(tree, 3).boxes.map(box => box.weight) == [1, large + 2, 2 * large + 1]
+}
+
+test "siblings that differ by less than a float can show don't tie" {
+  // Node 2 is the one worth opening, but it's lighter than node 1, so it can't be shown first.
+  tree = tree_of([(none, 0), (0, (1 << 60) + 1), (0, 1 << 59), (0, 1), (2, 1 << 59)])
+  expect groups(tree, best_summary(tree, 4)) == [[0], [1], [2, 4], [3]]
+}
+
+test "the best is found, within the rules, among huge siblings that nearly tie" (sprouts: Sprouts) {
+  nodes = grow_near_ties(sprouts)
+  tree = Tree.new(nodes)
+  found = summarize(tree, nodes.size)
+  model.expect_best(nodes, found)
+  for summary in found { model.expect_rules_hold(nodes, tree, summary) }
 }
 
 expect Budget.of(0) is none
