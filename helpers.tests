@@ -1,5 +1,6 @@
 // Ways for the tests to make trees.
 
+import random
 import ./tree { Node, Tree }
 
 // Each row is a node's parent and its weight.
@@ -31,4 +32,51 @@ pub fn grow_near_ties(sprouts: [Sprout]) -> List<Node> {
   var nodes = grow(sprouts, 8)
   for edit node in nodes { node.weight = ((node.weight / 3) << 58) + node.weight % 3 }
   nodes
+}
+
+pub type Shape = bushy | top_heavy | deep | two_levels
+pub type Weights = even | skewed | tied | near_ties
+
+// Returns a tree that's too large to shrink usefully, so it's drawn from a seed.
+pub fn draw(seed: Int, size: Int, shape: Shape, weights: Weights) -> List<Node> {
+  var rng = random.new(seed), nodes = List<Node>()
+  for id in 0..size {
+    weight = match weights {
+      :even => rng.below(1_000_000)
+      :skewed => rng.below(1 << rng.below(20))
+      :tied | :near_ties => rng.below(3)
+    }
+
+    nodes.push(Node {
+      parent: if id == 0 { none } else { draw_parent(edit rng, id, shape) },
+      weight,
+    })
+  }
+
+  if weights is :tied | :near_ties { make_ties(edit nodes) }
+  if weights == :near_ties {
+    scale = (1 << 62) / max(nodes.sum(node => node.weight), 1)
+    for edit node in nodes { node.weight = node.weight * scale + rng.below(2) }
+  }
+
+  nodes
+}
+
+fn draw_parent(edit rng: random.Rng, id: Int, shape: Shape) -> Int {
+  match shape {
+    :bushy => rng.below(id)
+    :top_heavy => rng.below(1 + rng.below(1 + rng.below(id)))
+    :deep => id - 1 - rng.below(min(id, 4))
+    :two_levels => if id <= 20 { 0 } else { rng.below(21) }
+  }
+}
+
+// Tops up each node until its branch weighs a multiple of 8, so that siblings often tie though
+// they divide differently. Parents have to come before their children.
+fn make_ties(edit nodes: [Node]) {
+  var below = List.filled(nodes.size, 0)
+  for id in reverse 0..nodes.size {
+    if below[id] > 0 { nodes[id].weight = below[id].round_up(8) - below[id] }
+    if nodes[id].parent is some(parent) { below[parent] += below[id] + nodes[id].weight }
+  }
 }

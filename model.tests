@@ -2,6 +2,7 @@
 // and the summaries, and share no code with the package.
 
 import ./summary_tree { Node, Summary, Tree }
+import ./test/reference
 
 fn children_of(nodes: [Node], id: Int) -> List<Int> {
   List.filled_by(nodes.size, child => child).filter(child => nodes[child].parent == id)
@@ -100,16 +101,31 @@ fn entropy_of(weights: [Int]) -> F64 {
 // The two sides add their terms in different orders, so their last digits can differ.
 const rounding = 1e-12
 
-pub fn expect_best(nodes: [Node], summaries: [Summary]) {
+// Returns the entropy of the best summary with one box, with two, and so on.
+fn best_of_all(nodes: [Node]) -> List<F64> {
   root = nodes.find_where(node => node.parent is none) else panic("a tree has a root")
-  var best = List.filled(nodes.size + 1, -1.0)
+  var best = List.filled(nodes.size, -1.0)
   for weights in all_summaries(nodes, root) {
-    best[weights.size] = max(best[weights.size], entropy_of(weights))
+    best[weights.size - 1] = max(best[weights.size - 1], entropy_of(weights))
   }
 
+  best
+}
+
+pub fn expect_entropies(summaries: [Summary], best: [F64]) {
   for summary in summaries {
     bits = entropy_of(summary.boxes.map(box => box.weight))
-    expect (bits - best[summary.boxes.size]).abs() < rounding
+    expect (bits - best[summary.boxes.size - 1]).abs() < rounding
     expect (bits - summary.entropy()).abs() < rounding
   }
+}
+
+// This also checks the reference, which larger trees are compared with.
+pub fn expect_best(nodes: [Node], summaries: [Summary]) {
+  best = best_of_all(nodes)
+  expect_entropies(summaries, best)
+
+  referenced = reference.best_entropies(nodes, summaries.size)
+  expect referenced.size == summaries.size
+  for at, bits in referenced { expect (bits - best[at]).abs() < rounding }
 }

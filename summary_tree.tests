@@ -1,5 +1,6 @@
-import ./helpers { Sprouts, grow, grow_near_ties, tree_of }
+import ./helpers { Shape, Sprouts, Weights, draw, grow, grow_near_ties, tree_of }
 import ./model
+import ./test/reference
 
 // Lists the nodes in each box.
 fn groups(tree: Tree, summary: Summary) -> List<List<Int>> {
@@ -115,4 +116,25 @@ test "the best is found among up to four siblings that tie, with heavier and lig
     model.expect_rules_hold(nodes, tree, summary)
     expect best_summary(tree, at + 1) == summary
   }
+}
+
+type Dozens = Int where 20 <= it <= 150
+
+test "the best is found at every size, in trees of dozens of nodes" (seed: Int, size: Dozens) {
+  set_time_limit(120s)
+  nodes = draw(seed, size, each(Shape.all), each(Weights.all))
+  model.expect_entropies(summarize(Tree.new(nodes), size), reference.best_entropies(nodes, size))
+}
+
+test "a budget that leaves most of a tree out of reach changes no summary" (seed: Int) {
+  set_time_limit(120s)
+  nodes = draw(seed, 60, each(Shape.all), each(Weights.all))
+  tree = Tree.new(nodes)
+  found = summarize(tree, nodes.size)
+  for budget in [5, 13, 20, 40] {
+    expect summarize(tree, budget) == found[..budget]
+    expect best_summary(tree, budget) == found[budget - 1]
+  }
+
+  model.expect_rules_hold(nodes, tree, found[19])
 }
