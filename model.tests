@@ -20,6 +20,10 @@ fn is_never_lighter(nodes: [Node], shown: [Int], lumped: [Int]) -> Bool {
   shown.all(a => lumped.all(b => branch_weight(nodes, a) >= branch_weight(nodes, b)))
 }
 
+fn is_in_order(nodes: [Node], ids: [Int]) -> Bool {
+  ids.map(id => (-branch_weight(nodes, id), id)).is_sorted()
+}
+
 pub fn expect_rules_hold(nodes: [Node], tree: Tree, summary: Summary) {
   // The nodes that each box stands for, not counting those that are hidden below them.
   tops = summary.boxes.map(box => match box.contents {
@@ -44,7 +48,15 @@ pub fn expect_rules_hold(nodes: [Node], tree: Tree, summary: Summary) {
       expect at == 0 and tops[at].all(id => nodes[id].parent is none)
     }
 
+    // Siblings are together, with the heaviest branch first and those that tie in order of id.
+    if summary.boxes[..at].any(earlier => earlier.parent == box.parent) {
+      expect summary.boxes[at - 1].parent == box.parent
+      if box.contents is not :others(_) { expect is_in_order(nodes, tops[at - 1] + tops[at]) }
+    }
+
+    if box.contents is :opened(id) { expect not children_of(nodes, id).is_empty() }
     if box.contents is :others(others) {
+      expect is_in_order(nodes, tops[at])
       expect others.count == tops[at].size and others.count >= 2
       for other_at, other in summary.boxes {
         if other_at == at or other.parent != box.parent { continue }

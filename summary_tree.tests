@@ -123,7 +123,9 @@ type Dozens = Int where 20 <= it <= 150
 test "the best is found at every size, in trees of dozens of nodes" (seed: Int, size: Dozens) {
   set_time_limit(120s)
   nodes = draw(seed, size, each(Shape.all), each(Weights.all))
-  model.expect_entropies(summarize(Tree.new(nodes), size), reference.best_entropies(nodes, size))
+  tree = Tree.new(nodes)
+  best = reference.best_entropies(nodes, size)
+  for budget in [13, 20, nodes.size] { model.expect_entropies(summarize(tree, budget), best) }
 }
 
 test "a budget that leaves most of a tree out of reach changes no summary" (seed: Int) {
@@ -137,4 +139,10 @@ test "a budget that leaves most of a tree out of reach changes no summary" (seed
   }
 
   model.expect_rules_hold(nodes, tree, found[19])
+}
+
+test "however many siblings tie, they're shown in order of id" (seed: Int) {
+  nodes = draw(seed, 100, each(Shape.top_heavy, :two_levels), :tied)
+  tree = Tree.new(nodes)
+  model.expect_rules_hold(nodes, tree, best_summary(tree, each(50, 100)))
 }
