@@ -168,7 +168,7 @@ fn better_of(if_lumped: [F64], take if_shown: Best) -> Best {
 
 // Returns the best plan for exactly `size` boxes, which can't exceed the budget or the tree's size.
 internal fn Search.plan(self, tree: Tree, size: Int) -> Plan {
-  var plan = Plan(), pending: List<(Int, Int)> = [(0, size - 1)]
+  var cuts = Map<Int, Cut?>(), pending: List<(Int, Int)> = [(0, size - 1)]
   while pending.pop() is some((position, spare)) {
     if spare == 0 { continue }
     branch = @branches[position]
@@ -192,8 +192,8 @@ internal fn Search.plan(self, tree: Tree, size: Int) -> Plan {
       }
     }
 
-    plan[branch.id] = cut
+    cuts[branch.id] = cut
   }
 
-  plan
+  Plan { cuts }
 }

@@ -28,19 +28,27 @@ Others is Equal
 // `heaviest`, and all from `rest` on. Any that lie between those two have to tie with the first.
 pub data Cut { heaviest: Int, rest: Int } where 0 <= heaviest < rest
 
-// The nodes to open, each with its cut, or with none if all of its children are shown.
-pub type Plan = Map<Int, Cut?>
+pub data Plan {
+  // The nodes to open, each with its cut, or with none if all of its children are shown.
+  cuts: Map<Int, Cut?>,
+  // How many boxes are meant to go below each node, which shows how large the summary will be.
+  spares: ProofOnly<List<Int>> = proof_only([]),
+}
 
 internal fn lay_out(tree: Tree, plan: Plan) -> Summary {
   claim keeps_the_rules(tree, result.boxes)
+  claim if spends_exactly(tree, plan) { result.boxes.size == 1 + plan.spares[tree.root] }
 
   var boxes: List<SummaryBox> = [folded_box(tree, tree.root, none)], at = 0
   proof one_box_keeps_the_rules(tree, boxes)
   while at < boxes.size {
     // The boxes are a whole summary all along, and each pass only opens one of them.
     invariant keeps_the_rules(tree, boxes)
+    invariant if spends_exactly(tree, plan) {
+      boxes.size + boxes_to_come(boxes[at..], plan.spares) == 1 + plan.spares[tree.root]
+    }
 
-    if boxes[at].contents is :folded(id) and plan.get(id) is some(cut) {
+    if boxes[at].contents is :folded(id) and plan.cuts.get(id) is some(cut) {
       under = child_boxes(tree, id, cut, at)
       opened = SummaryBox {
         parent: boxes[at].parent,
@@ -49,6 +57,7 @@ internal fn lay_out(tree: Tree, plan: Plan) -> Summary {
       }
 
       proof opening_keeps_the_rules(tree, boxes, at, id, opened, under)
+      proof opening_costs(tree, id, cut, plan.spares, boxes, at, opened, under)
       boxes[at] = opened
       boxes.append(under)
     }
@@ -67,6 +76,7 @@ fn folded_box(tree: Tree, id: Int, parent: Int?) -> SummaryBox {
 fn child_boxes(tree: Tree, id: Int, lumping: Cut?, at: Int) -> List<SummaryBox> {
   require lumping is not some(cut) or is_fair(tree, id, cut)
   claim tree.has(id) and are_child_boxes(tree, id, at, result)
+  claim follows_the_cut(tree, id, lumping, at, result)
 
   children = tree.children[id]
   cut = lumping else {
@@ -127,6 +137,29 @@ pub fn SummaryBox.members(self, tree: Tree) -> List<Int> {
     :folded(id) => tree.branch_members([id])
     :others(others) => tree.branch_members(others.siblings(tree))
   }
+}
+
+// Whether the cuts put just as many boxes below each node as the plan means to.
+pub spec fn spends_exactly(tree: Tree, plan: Plan) -> Bool {
+  plan.spares.size == tree.nodes.size and every id, spare in plan.spares {
+    if plan.cuts.has(id) {
+      spare == cost_of_opening(tree.children[id], plan.cuts[id], plan.spares)
+    } else {
+      spare == 0
+    }
+  }
+}
+
+// Opening a node takes a box for each child that's shown, those below it, and one for any others.
+pub spec fn cost_of_opening(children: [Int], lumping: Cut?, spares: [Int]) -> Int {
+  shown = shown_children(children, lumping)
+  shown.size + weight_of(shown, spares) + Int(lumping is not none)
+}
+
+pub spec fn shown_children(children: [Int], lumping: Cut?) -> [Int] {
+  cut = lumping else return children
+  if cut.rest > children.size { return [] }
+  children[..cut.heaviest] + children[cut.heaviest + 1..cut.rest]
 }
 
 // The spec's rules. They go by the parents and weights that the caller gave.

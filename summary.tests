@@ -5,8 +5,10 @@ fn sample() -> Tree {
   tree_of([(none, 2), (0, 3), (0, 4), (0, 1), (0, 1), (1, 6), (3, 3)])
 }
 
-fn outline(tree: Tree, plan: [(Int, Cut?)]) -> List<(Int?, Int, List<Int>)> {
-  lay_out(tree, Map.of_pairs(plan)).boxes.map(box => (box.parent, box.weight, box.members(tree)))
+fn plan_of(cuts: [(Int, Cut?)]) -> Plan { Plan { cuts: Map.of_pairs(cuts) } }
+
+fn outline(tree: Tree, cuts: [(Int, Cut?)]) -> List<(Int?, Int, List<Int>)> {
+  lay_out(tree, plan_of(cuts)).boxes.map(box => (box.parent, box.weight, box.members(tree)))
 }
 
 test "with nothing opened, one box holds the whole tree" {
@@ -25,7 +27,7 @@ test "the lightest children are lumped with all that's below them" {
 
 test "a cut can lump the first of two siblings that tie, and show the second" {
   tree = sample()
-  boxes = lay_out(tree, Map.of_pairs([(0, some(Cut { heaviest: 1, rest: 3 }))])).boxes
+  boxes = lay_out(tree, plan_of([(0, some(Cut { heaviest: 1, rest: 3 }))])).boxes
   expect boxes[2].contents == :folded(3)
   expect boxes[3].contents is :others(others)
     and others.parent == 0
@@ -39,7 +41,7 @@ test "a cut is unfair if it lumps a heavier child than it shows, or only one" {
 }
 
 test "entropy is in bits, and boxes with no weight add none" {
-  plan: Plan = Map.of_pairs([(0, none)])
+  plan = plan_of([(0, none)])
   expect lay_out(tree_of([(none, 0), (0, 2), (0, 1), (0, 1)]), plan).entropy() == 1.5
   expect lay_out(tree_of([(none, 0), (0, 7)]), plan).entropy() == 0.0
   expect lay_out(tree_of([(none, 0), (0, 0)]), plan).entropy() == 0.0

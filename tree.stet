@@ -250,6 +250,11 @@ pub spec fn Tree.weight_within(self, top: Int) -> Int {
   range_list(0, @nodes.size).sum(id => if @is_within(id, top) { @nodes[id].weight } else { 0 })
 }
 
+// How many nodes there are in a branch.
+pub spec fn Tree.size_within(self, top: Int) -> Int {
+  range_list(0, @nodes.size).count(id => @is_within(id, top))
+}
+
 spec fn has_known_parents(nodes: [Node]) -> Bool {
   every node in nodes {
     if node.parent is some(parent) { 0 <= parent < nodes.size }

@@ -139,3 +139,47 @@ proof fn opening_keeps_the_rules(
   prove follows_the_tree(tree, after)
   prove has_one_others_per_parent(after)
 }
+
+// The boxes under an opened node are its shown children's, and then any others group.
+spec fn follows_the_cut(tree: Tree, id: Int, lumping: Cut?, at: Int, boxes: [SummaryBox]) -> Bool {
+  if not tree.has(id) { return false }
+  shown = shown_children(tree.children[id], lumping)
+  boxes.size == shown.size + Int(lumping is not none)
+    and are_folded_boxes(tree, boxes[..shown.size], shown, at)
+    and (lumping is none or boxes[shown.size].is_others())
+}
+
+// How many more boxes are planned below these.
+spec fn boxes_to_come(boxes: [SummaryBox], spares: [Int]) -> Int {
+  boxes.sum(box => if box.contents is :folded(id) { spares.get(id) else 0 } else { 0 })
+}
+
+proof fn to_come_below_each(tree: Tree, ids: [Int], at: Int, boxes: [SummaryBox], spares: [Int]) {
+  require are_folded_boxes(tree, boxes, ids, at)
+  decreases ids.size
+  claim boxes_to_come(boxes, spares) == weight_of(ids, spares)
+
+  last = ids.size - 1
+  if last >= 0 {
+    to_come_below_each(tree, ids[..last], at, boxes[..last], spares)
+  }
+}
+
+proof fn opening_costs(
+  tree: Tree,
+  id: Int,
+  lumping: Cut?,
+  spares: [Int],
+  boxes: [SummaryBox],
+  at: Int,
+  opened: SummaryBox,
+  under: [SummaryBox],
+) {
+  require 0 <= at < boxes.size, follows_the_cut(tree, id, lumping, at, under)
+  claim under.size + boxes_to_come((boxes.with_item_at(at, opened) + under)[at + 1..], spares)
+    == cost_of_opening(tree.children[id], lumping, spares) + boxes_to_come(boxes[at + 1..], spares)
+
+  shown = shown_children(tree.children[id], lumping)
+  to_come_below_each(tree, shown, at, under[..shown.size], spares)
+  prove (boxes.with_item_at(at, opened) + under)[at + 1..] == boxes[at + 1..] + under
+}

@@ -123,3 +123,43 @@ pub proof fn Tree.root_weighs_all(self) {
   @branch_weighs(@root)
   prove every id in 0..@nodes.size { @is_within(id, @root) } by { @root_holds(id) }
 }
+
+// A branch has one node more than its children's branches do.
+pub proof fn Tree.branch_counts(self, top: Int) {
+  require @has(top)
+  claim @size_within(top) == 1 + @children[top].sum(child => @size_within(child))
+  claim every child in @children[top] { @size_within(child) < @size_within(top) }
+
+  @size_splits(top, @nodes.size)
+  sum_same(@children[top], child => @size_within(child), child => @size_before(child, @nodes.size))
+}
+
+// `size_within`, counting only the ids below `end`.
+spec fn Tree.size_before(self, top: Int, end: Int) -> Int {
+  range_list(0, end).count(id => @is_within(id, top))
+}
+
+proof fn Tree.size_splits(self, top: Int, end: Int) {
+  require @has(top), 0 <= end <= @nodes.size
+  decreases end
+  claim @size_before(top, end)
+    == Int(top < end) + @children[top].sum(child => @size_before(child, end))
+
+  if end > 0 {
+    @size_splits(top, end - 1)
+    @branch_splits(end - 1, top)
+    @counts_one_more(@children[top], end - 1)
+  }
+}
+
+proof fn Tree.counts_one_more(self, tops: [Int], id: Int) {
+  require @has(id)
+  claim tops.sum(top => @size_before(top, id + 1))
+    == tops.sum(top => @size_before(top, id)) + @branches_holding(tops, id)
+}
+
+pub proof fn Tree.root_counts_all(self) {
+  claim @size_within(@root) == @nodes.size
+
+  prove every id in 0..@nodes.size { @is_within(id, @root) } by { @root_holds(id) }
+}
