@@ -12,6 +12,8 @@
 // box that's spent inside a third gains at most w. So none of them is opened, and any order will
 // do.
 
+part proofs/search
+
 import ./summary { Cut, Plan, entropy_term }
 import ./tree { Tree }
 
@@ -41,27 +43,47 @@ type Choices {
 
 const is_lumped = u32.max_value()
 
+// Choices are kept in 32 bits, and no share may be mistaken for `is_lumped`.
+internal const max_boxes = Int(u32.max_value())
+
 // For each number of spare boxes from 0 up, the best score so far and the choice that gave it.
 type Best { scores: List<F64>, choices: List<u32> }
 
 internal fn Search.new(tree: Tree, budget: Int) -> Search {
+  proved require 1 <= budget <= max_boxes
+  claim result.is_of(tree, budget)
+
   var branches = branches_in_reach(tree, budget)
+  spec reached = branches
   var scores = List.filled(branches.size, List<F64>())
   for at in reverse 0..branches.size {
+    invariant is_solved_from(tree, reached, branches, scores, at)
+
     edit branch = branches[at]
     child_scores = scores[branch.children_from..branch.children_to]
     (own_scores, choices) = solve(tree, branch.id, branch.max_spare, child_scores)
     branch.choices = choices
     scores[at] = own_scores
-    for child in branch.children_from..branch.children_to { scores[child] = [] }
+    spec kept = scores
+    for child in branch.children_from..branch.children_to {
+      invariant scores.size == kept.size
+      invariant every other in 0..branch.children_from { scores[other].size == kept[other].size }
+
+      scores[child] = []
+    }
   }
 
   Search { branches }
 }
 
 fn branches_in_reach(tree: Tree, budget: Int) -> List<Branch> {
+  proved require budget >= 1
+  claim are_in_reach(tree, budget, result, result.size)
+
   var branches: List<Branch> = [Branch { id: tree.root, max_spare: budget - 1 }], at = 0
   while at < branches.size {
+    invariant are_in_reach(tree, budget, branches, at)
+
     children = tree.children[branches[at].id]
     max_spare = branches[at].max_spare
     branches[at].children_from = branches.size
@@ -79,6 +101,15 @@ fn branches_in_reach(tree: Tree, budget: Int) -> List<Branch> {
 
 // Returns a branch's best score for each number of spare boxes, and the choices that give them.
 fn solve(tree: Tree, id: Int, max_spare: Int, child_scores: [List<F64>]) -> (List<F64>, Choices) {
+  proved require tree.has(id) and 0 <= max_spare < max_boxes
+  proved require child_scores.size == min(tree.children[id].size, max_spare)
+  proved require every at, scores in child_scores {
+    scores.size == spare_counts(tree, tree.children[id][at], max_spare - at - 1)
+  }
+
+  claim result.0.size == spare_counts(tree, id, max_spare)
+  claim result.1.can_be_followed(tree, id, max_spare)
+
   total = tree.total_weight()
   children = tree.children[id]
   opened_score = entropy_term(tree.nodes[id].weight, total)
@@ -88,7 +119,18 @@ fn solve(tree: Tree, id: Int, max_spare: Int, child_scores: [List<F64>]) -> (Lis
   // The scores of the children so far if all are shown, and if one of the lightest is lumped.
   var all_shown: List<F64> = [0.0], one_lumped = List<F64>()
   var remaining_weight = tree.branch_weights[id] - tree.nodes[id].weight
+  proof tree.branch_counts(id)
   for at, scores in child_scores {
+    invariant shares.size == at and are_shares(tree, id, max_spare, shares, tied_shares)
+    invariant are_widths(children.size, best.choices, shares, tied_shares)
+    invariant all_shown.size == all_shown_counts(shares, at)
+    invariant min(at, 1) <= one_lumped.size <= one_lumped_counts(shares, tied_shares, at)
+    invariant one_lumped.size <= all_shown.size
+    invariant at + all_shown.size == 1 + min(nodes_in(tree, children[..at]), max_spare)
+    invariant at < best.scores.size <= at + all_shown.size and best.choices.size == best.scores.size
+    invariant if at == children.size { best.scores.size == at + all_shown.size }
+
+    proof tree.branch_counts(children[at])
     width = at + 1
     limit = max_spare - width
     weight = tree.branch_weights[children[at]]
@@ -119,7 +161,14 @@ fn solve(tree: Tree, id: Int, max_spare: Int, child_scores: [List<F64>]) -> (Lis
 // Tries opening a node with `width` boxes under it. `fixed` is the score of its own box and of any
 // others group, and `shown` has the scores of the children that are shown.
 fn Best.offer(edit self, width: Int, fixed: F64, shown: [F64]) {
+  proved require 0 <= width <= @scores.size == @choices.size
+  claim @scores.size == @choices.size == max(old @scores.size, width + shown.size)
+  claim keeps_or_sets(old @choices, @choices, width, shown.size)
+
   for shown_spare, shown_score in shown {
+    invariant @scores.size == @choices.size == max(old @scores.size, width + shown_spare)
+    invariant keeps_or_sets(old @choices, @choices, width, shown_spare)
+
     spare = width + shown_spare
     score = fixed + shown_score
     if spare == @scores.size {
@@ -136,10 +185,21 @@ fn Best.offer(edit self, width: Int, fixed: F64, shown: [F64]) {
 // it. Each choice is the child's share. Scores needn't rise by less with each box, since one box
 // may only open the way to a rich branch, so every division has to be tried.
 fn share_out(siblings: [F64], child: [F64], limit: Int) -> Best {
+  proved require siblings.size >= 1 and child.size >= 1 and 0 <= limit < max_boxes
+  claim result.scores.size == result.choices.size == min(siblings.size + child.size - 1, limit + 1)
+  claim are_divisions(result.choices, child.size, siblings.size)
+
   size = min(siblings.size + child.size - 1, limit + 1)
-  var scores = List.filled(size, -F64.infinity()), choices = List.filled(size, u32(0))
+  var scores = List.filled(size, -F64.infinity())
+
+  // Each choice starts as one that can be followed, so that no score can spoil a summary's size.
+  var choices = List.filled_by(size, spare => u32(max(spare - siblings.size + 1, 0)))
   for share, child_score in child.first_items(size) {
+    invariant are_divisions(choices, child.size, siblings.size)
+
     for siblings_share, siblings_score in siblings.first_items(size - share) {
+      invariant are_divisions(choices, child.size, siblings.size)
+
       spare = share + siblings_share
       if child_score + siblings_score > scores[spare] {
         scores[spare] = child_score + siblings_score
@@ -153,10 +213,17 @@ fn share_out(siblings: [F64], child: [F64], limit: Int) -> Best {
 
 // Chooses between lumping a child, and showing it while an earlier one that ties with it is lumped.
 fn better_of(if_lumped: [F64], take if_shown: Best) -> Best {
+  proved require if_shown.scores.size == if_shown.choices.size
+  claim result.scores.size == result.choices.size == max(if_lumped.size, old if_shown.scores.size)
+  claim keeps_or_lumps(old if_shown.choices, result.choices, if_lumped.size)
+
+  spec offered = if_shown.choices
   var best = if_shown
   best.scores.grow_to(if_lumped.size, -F64.infinity())
   best.choices.grow_to(if_lumped.size, is_lumped)
   for spare, score in if_lumped {
+    invariant keeps_or_lumps(offered, best.choices, if_lumped.size)
+
     if score >= best.scores[spare] {
       best.scores[spare] = score
       best.choices[spare] = is_lumped

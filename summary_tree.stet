@@ -4,7 +4,7 @@
 
 pub module
 
-import ./search { Search }
+import ./search { Search, max_boxes }
 import ./summary as summaries
 import ./tree as trees
 
@@ -22,6 +22,7 @@ pub type Budget = Int where it >= 1
 // Returns the best summary with one box, the best with two, and so on up to the budget. The list
 // ends sooner if the tree has fewer nodes than that.
 pub fn summarize(tree: Tree, budget: Budget) -> List<Summary> {
+  require min(budget, tree.nodes.size) <= max_boxes
   claim result.size == min(budget, tree.nodes.size)
   claim every at, summary in result {
     summary.boxes.size == at + 1 and summaries.keeps_the_rules(tree, summary.boxes)
@@ -35,6 +36,7 @@ pub fn summarize(tree: Tree, budget: Budget) -> List<Summary> {
 // Returns the last summary that `summarize` would, without laying out the smaller ones. None of
 // those has more entropy.
 pub fn best_summary(tree: Tree, budget: Budget) -> Summary {
+  require min(budget, tree.nodes.size) <= max_boxes
   claim result.boxes.size == min(budget, tree.nodes.size)
   claim summaries.keeps_the_rules(tree, result.boxes)
 
