@@ -14,8 +14,10 @@
 
 part proofs/search
 
-import ./summary { Cut, Plan, entropy_term }
-import ./tree { Tree }
+import ./summary {
+  Cut, Plan, cost_of_opening, cuts_fairly, entropy_term, is_fair, shown_children, spends_exactly,
+}
+import ./tree { Tree, weight_of }
 
 // The root's branch is first. Branches that are too deep or too far down their parent's list to get
 // a box are left out.
@@ -51,7 +53,7 @@ type Best { scores: List<F64>, choices: List<u32> }
 
 internal fn Search.new(tree: Tree, budget: Int) -> Search {
   proved require 1 <= budget <= max_boxes
-  claim result.is_of(tree, budget)
+  claim result.is_of(tree) and result.budget() == budget
 
   var branches = branches_in_reach(tree, budget)
   spec reached = branches
@@ -235,32 +237,93 @@ fn better_of(if_lumped: [F64], take if_shown: Best) -> Best {
 
 // Returns the best plan for exactly `size` boxes, which can't exceed the budget or the tree's size.
 internal fn Search.plan(self, tree: Tree, size: Int) -> Plan {
-  var cuts = Map<Int, Cut?>(), pending: List<(Int, Int)> = [(0, size - 1)]
+  proved require @is_of(tree) and 1 <= size <= min(@budget(), tree.nodes.size)
+  claim spends_exactly(tree, result) and result.spares[tree.root] == size - 1
+  claim cuts_fairly(tree, result.cuts)
+
+  var cuts = Map<Int, Cut?>(), pending: List<(Int, Int)> = [(0, size - 1)], shares = List<Int>()
+  spec var waiting: List<Int> = [tree.root]
+  spec var spares = tree.nodes.map(_ => 0).with_item_at(tree.root, size - 1)
+  proof tree.root_counts_all()
   while pending.pop() is some((position, spare)) {
-    if spare == 0 { continue }
-    branch = @branches[position]
-    width = Int(branch.choices.widths[spare])
-    has_others = width < tree.children[branch.id].size
+    invariant is_under_way(tree, cuts, waiting, spares) and spares[tree.root] == size - 1
+    invariant are_pending(@branches, pending, waiting, spares)
+    invariant cuts_fairly(tree, cuts)
+    invariant every count in spares { 0 <= count <= max_boxes }
 
-    var left = spare - width, cut: Cut? = none
-    for at in reverse 0..width {
-      share = if has_others and cut is none {
-        tied_shares = branch.choices.tied_shares[at]
-        if tied_shares.is_empty() { is_lumped } else { tied_shares[left] }
-      } else {
-        branch.choices.shares[at][left]
-      }
-
-      if share == is_lumped {
-        cut = Cut { heaviest: at, rest: width }
-      } else {
-        pending.push((branch.children_from + at, Int(share)))
-        left -= share
-      }
+    if spare == 0 {
+      proof leaving_folded(tree, cuts, waiting, spares)
+      spec waiting = waiting[..pending.size]
+      continue
     }
 
+    branch = @branches[position]
+    cut = branch.divide(tree, spare, edit shares)
+    spec earlier_cuts = cuts
     cuts[branch.id] = cut
+
+    proof opening_one(tree, earlier_cuts, cuts, waiting, spares, branch.id, cut, shares)
+    spec spares = handed_down(tree, branch.id, shares, spares)
+    spec waiting = waiting[..pending.size] + tree.children[branch.id][..shares.size]
+    for at, share in shares {
+      invariant pending.size + shares.size - at == waiting.size
+      invariant are_pending(@branches, pending, waiting[..pending.size], spares)
+
+      proof child_is_pending(self, tree, position, at, share)
+      pending.push((branch.children_from + at, share))
+    }
   }
 
-  Plan { cuts }
+  Plan { cuts, spares: proof_only(spares) }
+}
+
+// Follows a branch's choices for `spare` boxes, and returns which children are lumped. It fills
+// `shares` with the spare boxes that each of the first children gets, which is 0 if it's lumped.
+fn Branch.divide(self, tree: Tree, spare: Int, edit shares: List<Int>) -> Cut? {
+  proved require @choices.can_be_followed(tree, @id, @max_spare) and @max_spare < max_boxes
+  proved require 1 <= spare < @choices.widths.size
+  claim is_division(tree, @id, spare, result, shares)
+  claim shares.size <= @choices.shares.size and fit_children(tree, @id, @max_spare, shares)
+
+  width = Int(@choices.widths[spare])
+  has_others = width < tree.children[@id].size
+  shares.clear()
+  shares.grow_to(width, 0)
+
+  var left = spare - width, cut: Cut? = none
+  for at in reverse 0..width {
+    invariant shares.size == width and shares.sum() + left == spare - width
+    invariant every earlier in 0..at { shares[earlier] == 0 }
+    invariant fit_children(tree, @id, @max_spare, shares)
+    invariant if has_others and cut is none {
+      0 <= left < one_lumped_counts(@choices.shares, @choices.tied_shares, at)
+        and tree.branch_weights[tree.children[@id][at - 1]]
+          == tree.branch_weights[tree.children[@id][width - 1]]
+    } else {
+      0 <= left < all_shown_counts(@choices.shares, at)
+    }
+
+    invariant if cut is some(made) {
+      made.heaviest >= at
+        and made.rest == width
+        and shares[made.heaviest] == 0
+        and is_fair(tree, @id, made)
+    }
+
+    share = if has_others and cut is none {
+      tied_shares = @choices.tied_shares[at]
+      if tied_shares.is_empty() { is_lumped } else { tied_shares[left] }
+    } else {
+      @choices.shares[at][left]
+    }
+
+    if share == is_lumped {
+      cut = Cut { heaviest: at, rest: width }
+    } else {
+      shares[at] = share
+      left -= share
+    }
+  }
+
+  cut
 }

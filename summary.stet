@@ -36,6 +36,7 @@ pub data Plan {
 }
 
 internal fn lay_out(tree: Tree, plan: Plan) -> Summary {
+  proved require cuts_fairly(tree, plan.cuts)
   claim keeps_the_rules(tree, result.boxes)
   claim if spends_exactly(tree, plan) { result.boxes.size == 1 + plan.spares[tree.root] }
 
@@ -74,7 +75,7 @@ fn folded_box(tree: Tree, id: Int, parent: Int?) -> SummaryBox {
 
 // Returns the boxes that go under the node `id`, whose own box is at the position `at`.
 fn child_boxes(tree: Tree, id: Int, lumping: Cut?, at: Int) -> List<SummaryBox> {
-  require lumping is not some(cut) or is_fair(tree, id, cut)
+  proved require tree.has(id) and (lumping is not some(cut) or is_fair(tree, id, cut))
   claim tree.has(id) and are_child_boxes(tree, id, at, result)
   claim follows_the_cut(tree, id, lumping, at, result)
 
@@ -98,7 +99,7 @@ fn child_boxes(tree: Tree, id: Int, lumping: Cut?, at: Int) -> List<SummaryBox> 
 }
 
 // Whether a cut lumps at least two children, and leaves out none that's lighter than those.
-fn is_fair(tree: Tree, id: Int, cut: Cut) -> Bool {
+internal fn is_fair(tree: Tree, id: Int, cut: Cut) -> Bool {
   children = tree.children[id]
   cut.rest < children.size
     and tree.branch_weights[children[cut.heaviest]] == tree.branch_weights[children[cut.rest - 1]]
@@ -136,6 +137,12 @@ pub fn SummaryBox.members(self, tree: Tree) -> List<Int> {
     :opened(id) => [id]
     :folded(id) => tree.branch_members([id])
     :others(others) => tree.branch_members(others.siblings(tree))
+  }
+}
+
+pub spec fn cuts_fairly(tree: Tree, cuts: Map<Int, Cut?>) -> Bool {
+  every id in 0..tree.nodes.size {
+    if cuts.has(id) and cuts[id] is some(cut) { is_fair(tree, id, cut) }
   }
 }
 

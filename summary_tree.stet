@@ -45,9 +45,8 @@ pub fn best_summary(tree: Tree, budget: Budget) -> Summary {
 }
 
 fn summary_of_size(tree: Tree, search: Search, size: Int) -> Summary {
+  proved require search.is_of(tree) and 1 <= size <= min(search.budget(), tree.nodes.size)
   claim result.boxes.size == size and summaries.keeps_the_rules(tree, result.boxes)
 
-  summary = summaries.lay_out(tree, search.plan(tree, size))
-  if summary.boxes.size != size { panic("the search planned the wrong number of boxes") }
-  summary
+  summaries.lay_out(tree, search.plan(tree, size))
 }
