@@ -85,11 +85,17 @@ fn branches_in_reach(tree: Tree, budget: Int) -> List<Branch> {
   var branches: List<Branch> = [Branch { id: tree.root, max_spare: budget - 1 }], at = 0
   while at < branches.size {
     invariant are_in_reach(tree, budget, branches, at)
+    decreases nodes_in(tree, branches[at..].map(branch => branch.id))
 
+    proof tree.branch_counts(branches[at].id)
+    spec later_ids = branches[at + 1..].map(branch => branch.id)
     children = tree.children[branches[at].id]
     max_spare = branches[at].max_spare
     branches[at].children_from = branches.size
     for position, id in children.first_items(max_spare) {
+      invariant branches.size > at
+        and branches[at + 1..].map(branch => branch.id) == later_ids + children[..position]
+
       // To show a child takes a box for it, and one for each sibling before it.
       branches.push(Branch { id, max_spare: max_spare - position - 1 })
     }
@@ -112,6 +118,7 @@ fn solve(tree: Tree, id: Int, max_spare: Int, child_scores: [List<F64>]) -> (Lis
   claim result.0.size == spare_counts(tree, id, max_spare)
   claim result.1.can_be_followed(tree, id, max_spare)
 
+  proof tree.none_is_negative(id)
   total = tree.total_weight()
   children = tree.children[id]
   opened_score = entropy_term(tree.nodes[id].weight, total)
@@ -131,6 +138,7 @@ fn solve(tree: Tree, id: Int, max_spare: Int, child_scores: [List<F64>]) -> (Lis
     invariant at + all_shown.size == 1 + min(nodes_in(tree, children[..at]), max_spare)
     invariant at < best.scores.size <= at + all_shown.size and best.choices.size == best.scores.size
     invariant if at == children.size { best.scores.size == at + all_shown.size }
+    invariant remaining_weight == weight_of(children[at..], tree.branch_weights)
 
     proof tree.branch_counts(children[at])
     width = at + 1
@@ -163,7 +171,7 @@ fn solve(tree: Tree, id: Int, max_spare: Int, child_scores: [List<F64>]) -> (Lis
 // Tries opening a node with `width` boxes under it. `fixed` is the score of its own box and of any
 // others group, and `shown` has the scores of the children that are shown.
 fn Best.offer(edit self, width: Int, fixed: F64, shown: [F64]) {
-  proved require 0 <= width <= @scores.size == @choices.size
+  proved require 0 <= width <= @scores.size == @choices.size and width <= max_boxes
   claim @scores.size == @choices.size == max(old @scores.size, width + shown.size)
   claim keeps_or_sets(old @choices, @choices, width, shown.size)
 
@@ -250,6 +258,7 @@ internal fn Search.plan(self, tree: Tree, size: Int) -> Plan {
     invariant are_pending(@branches, pending, waiting, spares)
     invariant cuts_fairly(tree, cuts)
     invariant every count in spares { 0 <= count <= max_boxes }
+    decreases steps_left(pending)
 
     if spare == 0 {
       proof leaving_folded(tree, cuts, waiting, spares)
@@ -265,7 +274,9 @@ internal fn Search.plan(self, tree: Tree, size: Int) -> Plan {
     proof opening_one(tree, earlier_cuts, cuts, waiting, spares, branch.id, cut, shares)
     spec spares = handed_down(tree, branch.id, shares, spares)
     spec waiting = waiting[..pending.size] + tree.children[branch.id][..shares.size]
+    spec other_steps = steps_left(pending)
     for at, share in shares {
+      invariant steps_left(pending) == other_steps + at + shares[..at].sum()
       invariant pending.size + shares.size - at == waiting.size
       invariant are_pending(@branches, pending, waiting[..pending.size], spares)
 

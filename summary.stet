@@ -49,6 +49,8 @@ internal fn lay_out(tree: Tree, plan: Plan) -> Summary {
       boxes.size + boxes_to_come(boxes[at..], plan.spares) == 1 + plan.spares[tree.root]
     }
 
+    decreases most_boxes(tree, boxes[at..])
+
     if boxes[at].contents is :folded(id) and plan.cuts.get(id) is some(cut) {
       under = child_boxes(tree, id, cut, at)
       opened = SummaryBox {
@@ -59,6 +61,7 @@ internal fn lay_out(tree: Tree, plan: Plan) -> Summary {
 
       proof opening_keeps_the_rules(tree, boxes, at, id, opened, under)
       proof opening_costs(tree, id, cut, plan.spares, boxes, at, opened, under)
+      proof opening_leaves_less(tree, id, cut, boxes, at, opened, under)
       boxes[at] = opened
       boxes.append(under)
     }
@@ -88,6 +91,8 @@ fn child_boxes(tree: Tree, id: Int, lumping: Cut?, at: Int) -> List<SummaryBox> 
 
   shown = children[..cut.heaviest] + children[cut.heaviest + 1..cut.rest]
   var boxes = shown.map(child => folded_box(tree, child, at))
+
+  proof shown_weigh_no_more(tree, id, cut, at, boxes)
 
   // Subtracting takes no longer when a million siblings are lumped.
   weight = tree.branch_weights[id] - tree.nodes[id].weight - boxes.sum(box => box.weight)

@@ -23,6 +23,8 @@ pub type Budget = Int where it >= 1
 // ends sooner if the tree has fewer nodes than that.
 pub fn summarize(tree: Tree, budget: Budget) -> List<Summary> {
   require min(budget, tree.nodes.size) <= max_boxes
+  claim never panics
+  claim terminates
   claim result.size == min(budget, tree.nodes.size)
   claim every at, summary in result {
     summary.boxes.size == at + 1 and summaries.keeps_the_rules(tree, summary.boxes)
@@ -37,6 +39,8 @@ pub fn summarize(tree: Tree, budget: Budget) -> List<Summary> {
 // those has more entropy.
 pub fn best_summary(tree: Tree, budget: Budget) -> Summary {
   require min(budget, tree.nodes.size) <= max_boxes
+  claim never panics
+  claim terminates
   claim result.boxes.size == min(budget, tree.nodes.size)
   claim summaries.keeps_the_rules(tree, result.boxes)
 

@@ -40,6 +40,7 @@ pub type Tree {
   ranks: ProofOnly<List<Int>>,
 }
   claim is_ranked(@nodes, @ranks)
+  claim every node in @nodes { node.weight >= 0 }
   claim 0 <= @root < @nodes.size
   claim every id, node in @nodes { (node.parent is none) == (id == @root) }
   claim lists_children(@nodes, @children)

@@ -211,6 +211,9 @@ spec fn are_pending(
   }
 }
 
+// Each box is taken from `pending` at most once.
+spec fn steps_left(pending: [(Int, Int)]) -> Int { pending.sum(entry => 1 + entry.1) }
+
 // The spare boxes of each node, once the children of `parent` have their shares.
 spec fn handed_down(tree: Tree, parent: Int, shares: [Int], spares: [Int]) -> [Int] {
   decreases shares.size

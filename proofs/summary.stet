@@ -183,3 +183,68 @@ proof fn opening_costs(
   to_come_below_each(tree, shown, at, under[..shown.size], spares)
   prove (boxes.with_item_at(at, opened) + under)[at + 1..] == boxes[at + 1..] + under
 }
+
+proof fn shown_weigh_no_more(tree: Tree, id: Int, cut: Cut, at: Int, boxes: [SummaryBox]) {
+  require tree.has(id), cut.rest <= tree.children[id].size
+  require are_folded_boxes(tree, boxes, shown_children(tree.children[id], cut), at)
+  claim tree.nodes[id].weight >= 0 and every box in boxes { box.weight >= 0 }
+  claim boxes.sum(box => box.weight) <= tree.branch_weights[id] - tree.nodes[id].weight
+
+  children = tree.children[id]
+  shown = shown_children(children, cut)
+  lumped = [children[cut.heaviest]] + children[cut.rest..]
+  tree.none_is_negative(id)
+  folding_each(tree, shown, at, boxes)
+  cut_divides(children, cut, shown, lumped)
+  prove weight_of(children, tree.branch_weights) == weight_of(shown + lumped, tree.branch_weights)
+  prove weight_of(lumped, tree.branch_weights) >= 0
+}
+
+// The most boxes that these could become, if every node in them were opened.
+spec fn most_boxes(tree: Tree, boxes: [SummaryBox]) -> Int {
+  boxes.sum(box => if box.contents is :folded(id) { max(tree.size_within(id), 1) } else { 1 })
+}
+
+proof fn most_boxes_of_each(tree: Tree, ids: [Int], at: Int, boxes: [SummaryBox]) {
+  require are_folded_boxes(tree, boxes, ids, at)
+  decreases ids.size
+  claim most_boxes(tree, boxes) == ids.sum(id => tree.size_within(id))
+
+  last = ids.size - 1
+  if last >= 0 {
+    most_boxes_of_each(tree, ids[..last], at, boxes[..last])
+    tree.branch_counts(ids[last])
+  }
+}
+
+proof fn opening_leaves_less(
+  tree: Tree,
+  id: Int,
+  lumping: Cut?,
+  boxes: [SummaryBox],
+  at: Int,
+  opened: SummaryBox,
+  under: [SummaryBox],
+) {
+  require 0 <= at < boxes.size, boxes[at].contents is :folded(top) and top == id
+  require follows_the_cut(tree, id, lumping, at, under)
+  require lumping is not some(cut) or is_fair(tree, id, cut)
+  claim most_boxes(tree, (boxes.with_item_at(at, opened) + under)[at + 1..])
+    < most_boxes(tree, boxes[at..])
+
+  children = tree.children[id]
+  shown = shown_children(children, lumping)
+  tree.branch_counts(id)
+  most_boxes_of_each(tree, shown, at, under[..shown.size])
+  if lumping is some(cut) {
+    lumped = [children[cut.heaviest]] + children[cut.rest..]
+    cut_divides(children, cut, shown, lumped)
+    tree.branch_counts(children[cut.heaviest])
+    prove children.sum(child => tree.size_within(child))
+      == (shown + lumped).sum(child => tree.size_within(child))
+    prove lumped.sum(child => tree.size_within(child)) >= 1
+  }
+
+  prove most_boxes(tree, under) < tree.size_within(id)
+  prove (boxes.with_item_at(at, opened) + under)[at + 1..] == boxes[at + 1..] + under
+}

@@ -92,6 +92,14 @@ pub proof fn Tree.branch_weighs(self, top: Int) {
   )
 }
 
+pub proof fn Tree.none_is_negative(self, top: Int) {
+  require @has(top)
+  claim every child in @children[top] { @branch_weights[child] >= 0 }
+  claim 0 <= @nodes[top].weight <= @branch_weights[top]
+
+  prove every child in @children[top] { @branch_weights[child] >= 0 } by { @branch_weighs(child) }
+}
+
 // `weight_within`, counting only the ids below `end`.
 spec fn Tree.weight_before(self, top: Int, end: Int) -> Int {
   range_list(0, end).sum(id => if @is_within(id, top) { @nodes[id].weight } else { 0 })
