@@ -53,11 +53,15 @@ pub fn Tree.new(nodes: [Node]) -> Tree fails TreeError {
     result.nodes == nodes and every node in nodes { node.weight >= 0 }
   }
 
+  claim succeeds == is_weighted_tree(nodes)
+  claim if fails TreeError(reason) { reason.is_true_of(nodes) }
+
   check_weights(nodes)
   check_parents(nodes)
   (order, ranks) = bottom_up(nodes)
   root = order.last() else fail :empty
 
+  proof ranked_has_no_cycle(nodes, ranks)
   var children = children_by_parent(nodes)
   branch_weights = weigh_branches(nodes, children, order, ranks)
   sort_children(edit children, branch_weights)
@@ -99,28 +103,27 @@ internal fn Tree.branch_members(self, tops: [Int]) -> List<Int> {
 
 // Once this has passed, no sum of some of the weights can overflow.
 fn check_weights(nodes: [Node]) fails TreeError {
-  claim if succeeds {
-    every node in nodes { node.weight >= 0 }
-  }
+  claim succeeds == has_usable_weights(nodes)
+  claim if fails TreeError(reason) { reason.is_true_of(nodes) }
 
   var total = 0
   for id, node in nodes {
+    invariant total == nodes[..id].sum(earlier => earlier.weight)
+    invariant total == nodes[..id].sum(earlier => max(earlier.weight, 0))
+
     if node.weight < 0 { fail :negative_weight(id) }
     total = total.checked_add(node.weight) else fail :too_heavy
   }
 }
 
 fn check_parents(nodes: [Node]) fails TreeError {
-  claim if succeeds { has_known_parents(nodes) }
-  claim if succeeds {
-    every a in 0..nodes.size {
-      every b in 0..a { nodes[a].parent is not none or nodes[b].parent is not none }
-    }
-  }
+  claim succeeds == (has_known_parents(nodes) and has_no_second_root(nodes))
+  claim if fails TreeError(reason) { reason.is_true_of(nodes) }
 
   var root: Int? = none
   for id, node in nodes {
     invariant every earlier in 0..id { nodes[earlier].parent is not none or root == earlier }
+    invariant if root is some(first) { 0 <= first < id and nodes[first].parent is none }
 
     if node.parent is some(parent) {
       if not 0 <= parent < nodes.size { fail :unknown_parent(id) }
@@ -138,6 +141,8 @@ fn bottom_up(nodes: [Node]) -> (List<Int>, ProofOnly<List<Int>>) fails TreeError
     is_ranked(nodes, result.1) and is_in_rank_order(result.0, result.1)
   }
 
+  claim if fails { fails :cycle(id) and is_own_ancestor(nodes, id) }
+
   var unlisted_children = List.filled(nodes.size, 0)
   for at, node in nodes {
     invariant every id in 0..nodes.size {
@@ -152,10 +157,14 @@ fn bottom_up(nodes: [Node]) -> (List<Int>, ProofOnly<List<Int>>) fails TreeError
   for start in 0..nodes.size {
     invariant is_listed_so_far(nodes, order, ranks, is_listed)
     invariant counts_unlisted(nodes, is_listed, unlisted_children)
+    invariant every id in 0..start { is_listed[id] or unlisted_children[id] > 0 }
 
     var id = start
     while not is_listed[id] and unlisted_children[id] == 0 {
       decreases is_listed.count(listed => not listed)
+      invariant every other in 0..=start {
+        other == id or is_listed[other] or unlisted_children[other] > 0
+      }
 
       proof listing_one(nodes, is_listed, id)
       spec ranks = ranks.with_item_at(id, order.size)
@@ -167,7 +176,11 @@ fn bottom_up(nodes: [Node]) -> (List<Int>, ProofOnly<List<Int>>) fails TreeError
   }
 
   // The nodes of a cycle wait for each other, and those that only hang from one have been listed.
-  if is_listed.find(false) is some(id) { fail :cycle(id) }
+  if is_listed.find(false) is some(id) {
+    proof unlisted_is_on_cycle(nodes, is_listed, [id])
+    fail :cycle(id)
+  }
+
   (order, proof_only(ranks))
 }
 
@@ -231,6 +244,48 @@ fn sort_heaviest_first(edit ids: [Int], weights: [Int]) {
 }
 
 // The claims are written in terms of these definitions.
+
+pub spec fn is_weighted_tree(nodes: [Node]) -> Bool {
+  nodes.size >= 1
+    and has_usable_weights(nodes)
+    and has_known_parents(nodes)
+    and has_no_second_root(nodes)
+    and every id in 0..nodes.size { not is_own_ancestor(nodes, id) }
+}
+
+pub spec fn TreeError.is_true_of(self, nodes: [Node]) -> Bool {
+  match self {
+    :empty => nodes.size == 0
+    :negative_weight(id) => 0 <= id < nodes.size and nodes[id].weight < 0
+    :too_heavy => nodes.sum(node => max(node.weight, 0)) > Int.max_value()
+    :unknown_parent(id) => nodes.get(id)?.parent is some(parent) and not 0 <= parent < nodes.size
+    :two_roots(a, b) =>
+      0 <= a < b < nodes.size and nodes[a].parent is none and nodes[b].parent is none
+    :cycle(id) => is_own_ancestor(nodes, id)
+  }
+}
+
+spec fn has_usable_weights(nodes: [Node]) -> Bool {
+  (every node in nodes { node.weight >= 0 }) and nodes.sum(node => node.weight) <= Int.max_value()
+}
+
+spec fn has_no_second_root(nodes: [Node]) -> Bool {
+  every a in 0..nodes.size {
+    every b in 0..a { nodes[a].parent is not none or nodes[b].parent is not none }
+  }
+}
+
+spec fn is_own_ancestor(nodes: [Node], id: Int) -> Bool {
+  0 <= id < nodes.size and any steps in 1..=nodes.size { leads_up(nodes, id, steps, id) }
+}
+
+// Whether going to the parent `steps` times leads from `id` to `top`.
+spec fn leads_up(nodes: [Node], id: Int, steps: Int, top: Int) -> Bool {
+  if steps <= 0 { return id == top }
+  0 <= id < nodes.size
+    and nodes[id].parent is some(parent)
+    and leads_up(nodes, parent, steps - 1, top)
+}
 
 pub spec fn Tree.has(self, id: Int) -> Bool { 0 <= id < @nodes.size }
 

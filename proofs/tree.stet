@@ -40,6 +40,53 @@ proof fn listing_one(nodes: [Node], is_listed: [Bool], id: Int) {
   }
 }
 
+// Every unlisted node has an unlisted child, so a path down through them has to come back to its
+// start. It can't join itself anywhere else, since a node has only one parent.
+proof fn unlisted_is_on_cycle(nodes: [Node], is_listed: [Bool], path: [Int]) {
+  require is_listed.size == nodes.size, path.size >= 1
+  require every id in 0..nodes.size { is_listed[id] or unlisted_under(nodes, is_listed, id) > 0 }
+  require every id in path { 0 <= id < nodes.size and not is_listed[id] }
+  require path.all_distinct(id => id)
+  require every at in 1..path.size { nodes[path[at]].parent == path[at - 1] }
+  require leads_up(nodes, path[path.size - 1], path.size - 1, path[0])
+  decreases nodes.size + 1 - path.size
+  claim is_own_ancestor(nodes, path[0])
+
+  pigeonhole_in_range(path, id => id, 0, nodes.size)
+  last = path[path.size - 1]
+  found = range_list(0, nodes.size)
+    .find_where(id => nodes[id].parent == last and is_listed.get(id) == false)
+  prove found is not none
+  if found is some(child) {
+    prove leads_up(nodes, child, path.size, path[0])
+    if child != path[0] {
+      prove every at in 1..path.size { path[at] != child }
+      unlisted_is_on_cycle(nodes, is_listed, path + [child])
+    }
+  }
+}
+
+proof fn ranked_has_no_cycle(nodes: [Node], ranks: [Int]) {
+  require is_ranked(nodes, ranks)
+  claim every id in 0..nodes.size { not is_own_ancestor(nodes, id) }
+
+  prove every id in 0..nodes.size {
+    every steps in 1..=nodes.size { not leads_up(nodes, id, steps, id) }
+  } by {
+    steps_raise_rank(nodes, ranks, id, steps, id)
+  }
+}
+
+proof fn steps_raise_rank(nodes: [Node], ranks: [Int], id: Int, steps: Int, top: Int) {
+  require is_ranked(nodes, ranks), 0 <= id < nodes.size, 0 <= top < nodes.size, steps >= 0
+  decreases steps
+  claim if leads_up(nodes, id, steps, top) { ranks[id] + steps <= ranks[top] }
+
+  if steps > 0 and nodes[id].parent is some(parent) {
+    steps_raise_rank(nodes, ranks, parent, steps - 1, top)
+  }
+}
+
 proof fn Tree.ranks_rise(self, id: Int, top: Int) {
   require @is_within(id, top)
   decreases @nodes.size - @ranks[id]
