@@ -55,6 +55,8 @@ pub fn Tree.new(nodes: [Node]) -> Tree fails TreeError {
 
   claim succeeds == is_weighted_tree(nodes)
   claim if fails TreeError(reason) { reason.is_true_of(nodes) }
+  claim never panics
+  claim terminates
 
   check_weights(nodes)
   check_parents(nodes)
@@ -207,10 +209,11 @@ fn weigh_branches(
   ranks: ProofOnly<List<Int>>,
 ) -> List<Int> {
   proved require is_ranked(nodes, ranks) and is_in_rank_order(order, ranks)
-  proved require lists_children(nodes, children)
-  claim adds_up(nodes, children, result)
+  proved require lists_children(nodes, children) and has_usable_weights(nodes)
+  claim adds_up(nodes, children, result) and every weight in result { weight >= 0 }
 
   var weights = List.filled(nodes.size, 0)
+  spec var held = nodes.map(node => node.weight)
   for at, id in order {
     invariant every done in 0..nodes.size {
       if ranks[done] < at {
@@ -218,6 +221,10 @@ fn weigh_branches(
       }
     }
 
+    invariant is_passed_up_to(nodes, ranks, weights, held, at)
+
+    proof passing_up(nodes, children, ranks, weights, held, id)
+    spec held = gathered(held, children[id], id)
     weights[id] = nodes[id].weight + children[id].sum(child => weights[child])
   }
 
@@ -229,6 +236,7 @@ fn sort_children(edit children: [List<Int>], weights: [Int]) {
     every id in siblings { 0 <= id < weights.size }
   }
 
+  proved require every weight in weights { weight >= 0 }
   claim every id, siblings in children {
     is_permutation(siblings, (old children)[id]) and is_heaviest_first(siblings, weights)
   }
@@ -237,7 +245,7 @@ fn sort_children(edit children: [List<Int>], weights: [Int]) {
 }
 
 fn sort_heaviest_first(edit ids: [Int], weights: [Int]) {
-  proved require every id in ids { 0 <= id < weights.size }
+  proved require every id in ids { 0 <= id < weights.size and weights[id] >= 0 }
   claim is_permutation(ids, old ids) and is_heaviest_first(ids, weights)
 
   ids.sort_by(id => -weights[id])

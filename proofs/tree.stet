@@ -87,6 +87,81 @@ proof fn steps_raise_rank(nodes: [Node], ranks: [Int], id: Int, steps: Int, top:
   }
 }
 
+// To show that no branch's weight overflows, think of each node as taking over what its children
+// hold when it's weighed. The total that's held never changes.
+spec fn is_passed_up_to(
+  nodes: [Node],
+  ranks: [Int],
+  weights: [Int],
+  held: [Int],
+  rank: Int,
+) -> Bool {
+  is_ranked(nodes, ranks)
+    and nodes.size == weights.size == held.size
+    and held.sum() <= Int.max_value()
+    and every id, node in nodes {
+      held[id] >= 0
+        and weights[id] >= 0
+        and if ranks[id] >= rank {
+          held[id] == node.weight
+        } else {
+          held[id] == weights[id] or (node.parent is some(parent) and ranks[parent] < rank)
+        }
+    }
+}
+
+spec fn gathered(held: [Int], children: [Int], id: Int) -> [Int] {
+  decreases children.size
+  claim result.size == held.size
+
+  child = children.last() else return held
+  before = gathered(held, children[..children.size - 1], id)
+  if not (0 <= id < held.size and 0 <= child < held.size) { return before }
+  before.with_item_at(child, 0).with_item_at(id, before[id] + before[child])
+}
+
+proof fn gathering(held: [Int], children: [Int], id: Int) {
+  require 0 <= id < held.size
+  require every child in children {
+    0 <= child < held.size and child != id and children.count_of(child) == 1
+  }
+
+  decreases children.size
+
+  spec after = gathered(held, children, id)
+
+  claim after.sum() == held.sum() and after[id] == held[id] + weight_of(children, held)
+  claim every other in 0..held.size {
+    other == id or after[other] == if children.has(other) { 0 } else { held[other] }
+  }
+
+  if children.size > 0 { gathering(held, children[..children.size - 1], id) }
+}
+
+proof fn passing_up(
+  nodes: [Node],
+  children: [List<Int>],
+  ranks: [Int],
+  weights: [Int],
+  held: [Int],
+  id: Int,
+) {
+  require is_ranked(nodes, ranks), lists_children(nodes, children), 0 <= id < nodes.size
+  require every other, rank in ranks { other == id or rank != ranks[id] }
+  require is_passed_up_to(nodes, ranks, weights, held, ranks[id])
+
+  spec weight = nodes[id].weight + weight_of(children[id], weights)
+  spec after = gathered(held, children[id], id)
+
+  claim 0 <= nodes[id].weight <= weight <= Int.max_value()
+  claim is_passed_up_to(nodes, ranks, weights.with_item_at(id, weight), after, ranks[id] + 1)
+
+  gathering(held, children[id], id)
+  sum_same(children[id], child => held.get(child) else 0, child => weights.get(child) else 0)
+  prove after[id] == weight
+  prove every amount in after { amount >= 0 }
+}
+
 proof fn Tree.ranks_rise(self, id: Int, top: Int) {
   require @is_within(id, top)
   decreases @nodes.size - @ranks[id]
