@@ -137,6 +137,9 @@ pub fn Others.siblings(self, tree: Tree) -> List<Int> {
 // Returns the ids of all the nodes in this box. `tree` has to be the one that was summarized.
 pub fn SummaryBox.members(self, tree: Tree) -> List<Int> {
   claim every id in 0..tree.nodes.size { result.count_of(id) == @times_holding(tree, id) }
+  claim if is_well_formed(tree, [self]) {
+    every id in result { tree.has(id) }
+  }
 
   match @contents {
     :opened(id) => [id]
@@ -145,9 +148,12 @@ pub fn SummaryBox.members(self, tree: Tree) -> List<Int> {
   }
 }
 
+// Only nodes with children are opened, and each cut is fair.
 pub spec fn cuts_fairly(tree: Tree, cuts: Map<Int, Cut?>) -> Bool {
   every id in 0..tree.nodes.size {
-    if cuts.has(id) and cuts[id] is some(cut) { is_fair(tree, id, cut) }
+    if cuts.has(id) {
+      tree.children[id].size >= 1 and (cuts[id] is not some(cut) or is_fair(tree, id, cut))
+    }
   }
 }
 
@@ -182,6 +188,7 @@ pub spec fn keeps_the_rules(tree: Tree, boxes: [SummaryBox]) -> Bool {
     and follows_the_tree(tree, boxes)
     and has_one_others_per_parent(boxes)
     and lumps_the_lightest(tree, boxes)
+    and is_well_formed(tree, boxes)
 }
 
 pub spec fn places_each_node_once(tree: Tree, boxes: [SummaryBox]) -> Bool {
@@ -222,6 +229,17 @@ pub spec fn lumps_the_lightest(tree: Tree, boxes: [SummaryBox]) -> Bool {
       if group.is_others() and not shown.is_others() and shown.parent == group.parent {
         is_never_lighter(tree, shown.tops(tree), group.tops(tree))
       }
+    }
+  }
+}
+
+// No leaf is opened, and an others group has two or more siblings, as many as it says.
+pub spec fn is_well_formed(tree: Tree, boxes: [SummaryBox]) -> Bool {
+  every box in boxes {
+    match box.contents {
+      :opened(id) => tree.has(id) and tree.children[id].size >= 1
+      :folded(id) => tree.has(id)
+      :others(others) => others.count >= 2 and others.count == others.lumped(tree).size
     }
   }
 }

@@ -28,6 +28,7 @@ spec fn are_child_boxes(tree: Tree, id: Int, at: Int, boxes: [SummaryBox]) -> Bo
     })
     and has_one_others_per_parent(boxes)
     and lumps_the_lightest(tree, boxes)
+    and is_well_formed(tree, boxes)
 }
 
 proof fn one_box_keeps_the_rules(tree: Tree, boxes: [SummaryBox]) {
@@ -83,6 +84,7 @@ proof fn lumping_some(
     == tree.children[id][..others.cut.heaviest]
       + tree.children[id][others.cut.heaviest + 1..others.cut.rest]
   require are_folded_boxes(tree, boxes, shown, at)
+  require others.count == tree.children[id].size - shown.size
   require group.parent == at, group.contents == :others(others)
   require group.weight
     == tree.branch_weights[id] - tree.nodes[id].weight - boxes.sum(box => box.weight)
@@ -123,7 +125,7 @@ proof fn opening_keeps_the_rules(
   require keeps_the_rules(tree, boxes), are_child_boxes(tree, id, at, under)
   require 0 <= at < boxes.size, boxes[at].contents is :folded(top) and top == id
   require opened.parent == boxes[at].parent, opened.weight == tree.nodes[id].weight
-  require opened.contents is :opened(own) and own == id
+  require opened.contents is :opened(own) and own == id, tree.children[id].size >= 1
   claim keeps_the_rules(tree, boxes.with_item_at(at, opened) + under)
 
   after = boxes.with_item_at(at, opened) + under
