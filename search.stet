@@ -174,10 +174,12 @@ fn Best.offer(edit self, width: Int, fixed: F64, shown: [F64]) {
   proved require 0 <= width <= @scores.size == @choices.size and width <= max_boxes
   claim @scores.size == @choices.size == max(old @scores.size, width + shown.size)
   claim keeps_or_sets(old @choices, @choices, width, shown.size)
+  claim keeps_the_better(old self, self, width, fixed, shown)
 
   for shown_spare, shown_score in shown {
     invariant @scores.size == @choices.size == max(old @scores.size, width + shown_spare)
     invariant keeps_or_sets(old @choices, @choices, width, shown_spare)
+    invariant keeps_the_better(old self, self, width, fixed, shown[..shown_spare])
 
     spare = width + shown_spare
     score = fixed + shown_score
@@ -198,6 +200,8 @@ fn share_out(siblings: [F64], child: [F64], limit: Int) -> Best {
   proved require siblings.size >= 1 and child.size >= 1 and 0 <= limit < max_boxes
   claim result.scores.size == result.choices.size == min(siblings.size + child.size - 1, limit + 1)
   claim are_divisions(result.choices, child.size, siblings.size)
+  claim are_scores_of(result.scores, result.choices, child, siblings)
+  claim no_division_beats(result.scores, child, siblings)
 
   size = min(siblings.size + child.size - 1, limit + 1)
   var scores = List.filled(size, -F64.infinity())
@@ -206,9 +210,16 @@ fn share_out(siblings: [F64], child: [F64], limit: Int) -> Best {
   var choices = List.filled_by(size, spare => u32(max(spare - siblings.size + 1, 0)))
   for share, child_score in child.first_items(size) {
     invariant are_divisions(choices, child.size, siblings.size)
+    invariant are_scores_of(scores, choices, child, siblings)
+    invariant no_division_beats(scores, child[..share], siblings)
 
     for siblings_share, siblings_score in siblings.first_items(size - share) {
       invariant are_divisions(choices, child.size, siblings.size)
+      invariant are_scores_of(scores, choices, child, siblings)
+      invariant no_division_beats(scores, child[..share], siblings)
+      invariant every tried in 0..siblings_share {
+        not (child_score + siblings[tried] > scores[share + tried])
+      }
 
       spare = share + siblings_share
       if child_score + siblings_score > scores[spare] {
@@ -224,15 +235,17 @@ fn share_out(siblings: [F64], child: [F64], limit: Int) -> Best {
 // Chooses between lumping a child, and showing it while an earlier one that ties with it is lumped.
 fn better_of(if_lumped: [F64], take if_shown: Best) -> Best {
   proved require if_shown.scores.size == if_shown.choices.size
-  claim result.scores.size == result.choices.size == max(if_lumped.size, old if_shown.scores.size)
-  claim keeps_or_lumps(old if_shown.choices, result.choices, if_lumped.size)
+  claim result.scores.size == result.choices.size == max(if_lumped.size, if_shown.scores.size)
+  claim keeps_or_lumps(if_shown.choices, result.choices, if_lumped.size)
+  claim lumps_if_no_worse(if_lumped, if_shown, result)
 
-  spec offered = if_shown.choices
+  spec offered = if_shown
   var best = if_shown
   best.scores.grow_to(if_lumped.size, -F64.infinity())
   best.choices.grow_to(if_lumped.size, is_lumped)
   for spare, score in if_lumped {
-    invariant keeps_or_lumps(offered, best.choices, if_lumped.size)
+    invariant keeps_or_lumps(offered.choices, best.choices, if_lumped.size)
+    invariant lumps_if_no_worse(if_lumped[..spare], offered, best)
 
     if score >= best.scores[spare] {
       best.scores[spare] = score

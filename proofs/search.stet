@@ -1,4 +1,4 @@
-// The steps of search.stet's proofs. They show that its choices can always be followed, whatever
+// The steps of search.stet's proofs. Most show that its choices can always be followed, whatever
 // the scores are.
 
 part of search
@@ -358,4 +358,54 @@ proof fn child_is_pending(search: Search, tree: Tree, position: Int, at: Int, sh
 
   prove lists_children_at(tree, search.branches, position)
   tree.branch_counts(search.branches[child].id)
+}
+
+// What each step of the search does with its scores. These don't add up to a proof that a summary
+// is the best, which also rests on how `solve` combines them, and on the argument about ties.
+
+spec fn no_division_beats(scores: [F64], child: [F64], siblings: [F64]) -> Bool {
+  every share, child_score in child {
+    every rest, siblings_score in siblings {
+      share + rest >= scores.size or not (child_score + siblings_score > scores[share + rest])
+    }
+  }
+}
+
+// Each score is the one that its choice gives, unless nothing has beaten the score it began with.
+spec fn are_scores_of(scores: [F64], shares: [u32], child: [F64], siblings: [F64]) -> Bool {
+  scores.size == shares.size
+    and are_divisions(shares, child.size, siblings.size)
+    and every spare, share in shares {
+      scores[spare] == -F64.infinity() or scores[spare] == child[share] + siblings[spare - share]
+    }
+}
+
+spec fn Best.holds(self, spare: Int, score: F64, choice: Int) -> Bool {
+  0 <= spare < min(@scores.size, @choices.size)
+    and identical(@scores[spare], score)
+    and @choices[spare] == choice
+}
+
+// An offer is taken wherever it's the first or it scores more, and nothing else changes.
+spec fn keeps_the_better(before: Best, after: Best, width: Int, fixed: F64, shown: [F64]) -> Bool {
+  before.scores.size == before.choices.size and every spare in 0..after.scores.size {
+    is_new = spare >= before.scores.size
+    if 0 <= spare - width < shown.size
+        and (is_new or fixed + shown[spare - width] > before.scores[spare]) {
+      after.holds(spare, fixed + shown[spare - width], width)
+    } else {
+      not is_new and after.holds(spare, before.scores[spare], before.choices[spare])
+    }
+  }
+}
+
+spec fn lumps_if_no_worse(if_lumped: [F64], if_shown: Best, best: Best) -> Bool {
+  every spare in 0..best.scores.size {
+    shown_score = if_shown.scores.get(spare) else -F64.infinity()
+    if spare < if_lumped.size and if_lumped[spare] >= shown_score {
+      best.holds(spare, if_lumped[spare], is_lumped)
+    } else {
+      best.holds(spare, shown_score, if_shown.choices.get(spare) else is_lumped)
+    }
+  }
 }
