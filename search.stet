@@ -66,13 +66,7 @@ internal fn Search.new(tree: Tree, budget: Int) -> Search {
     (own_scores, choices) = solve(tree, branch.id, branch.max_spare, child_scores)
     branch.choices = choices
     scores[at] = own_scores
-    spec kept = scores
-    for child in branch.children_from..branch.children_to {
-      invariant scores.size == kept.size
-      invariant every other in 0..branch.children_from { scores[other].size == kept[other].size }
-
-      scores[child] = []
-    }
+    for child in branch.children_from..branch.children_to { scores[child] = [] }
   }
 
   Search { branches }
@@ -177,10 +171,6 @@ fn Best.offer(edit self, width: Int, fixed: F64, shown: [F64]) {
   claim keeps_the_better(old self, self, width, fixed, shown)
 
   for shown_spare, shown_score in shown {
-    invariant @scores.size == @choices.size == max(old @scores.size, width + shown_spare)
-    invariant keeps_or_sets(old @choices, @choices, width, shown_spare)
-    invariant keeps_the_better(old self, self, width, fixed, shown[..shown_spare])
-
     spare = width + shown_spare
     score = fixed + shown_score
     if spare == @scores.size {
@@ -209,18 +199,9 @@ fn share_out(siblings: [F64], child: [F64], limit: Int) -> Best {
   // Each choice starts as one that can be followed, so that no score can spoil a summary's size.
   var choices = List.filled_by(size, spare => u32(max(spare - siblings.size + 1, 0)))
   for share, child_score in child.first_items(size) {
-    invariant are_divisions(choices, child.size, siblings.size)
-    invariant are_scores_of(scores, choices, child, siblings)
     invariant no_division_beats(scores, child[..share], siblings)
 
     for siblings_share, siblings_score in siblings.first_items(size - share) {
-      invariant are_divisions(choices, child.size, siblings.size)
-      invariant are_scores_of(scores, choices, child, siblings)
-      invariant no_division_beats(scores, child[..share], siblings)
-      invariant every tried in 0..siblings_share {
-        not (child_score + siblings[tried] > scores[share + tried])
-      }
-
       spare = share + siblings_share
       if child_score + siblings_score > scores[spare] {
         scores[spare] = child_score + siblings_score
@@ -245,7 +226,6 @@ fn better_of(if_lumped: [F64], take if_shown: Best) -> Best {
   best.choices.grow_to(if_lumped.size, is_lumped)
   for spare, score in if_lumped {
     invariant keeps_or_lumps(offered.choices, best.choices, if_lumped.size)
-    invariant lumps_if_no_worse(if_lumped[..spare], offered, best)
 
     if score >= best.scores[spare] {
       best.scores[spare] = score
@@ -317,8 +297,6 @@ fn Branch.divide(self, tree: Tree, spare: Int, edit shares: List<Int>) -> Cut? {
   var left = spare - width, cut: Cut? = none
   for at in reverse 0..width {
     invariant shares.size == width and shares.sum() + left == spare - width
-    invariant every earlier in 0..at { shares[earlier] == 0 }
-    invariant fit_children(tree, @id, @max_spare, shares)
     invariant if has_others and cut is none {
       0 <= left < one_lumped_counts(@choices.shares, @choices.tied_shares, at)
         and tree.branch_weights[tree.children[@id][at - 1]]

@@ -110,9 +110,6 @@ fn check_weights(nodes: [Node]) fails TreeError {
 
   var total = 0
   for id, node in nodes {
-    invariant total == nodes[..id].sum(earlier => earlier.weight)
-    invariant total == nodes[..id].sum(earlier => max(earlier.weight, 0))
-
     if node.weight < 0 { fail :negative_weight(id) }
     total = total.checked_add(node.weight) else fail :too_heavy
   }

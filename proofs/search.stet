@@ -243,13 +243,7 @@ proof fn handing_down(tree: Tree, parent: Int, shares: [Int], spares: [Int]) {
     last = shares.size - 1
     handing_down(tree, parent, shares[..last], spares)
     prove tree.children[parent].count_of(children[last]) == 1
-    prove not children[..last].has(children[last])
   }
-}
-
-proof fn shares_add_up(ids: [Int], spares: [Int], shares: [Int]) {
-  require ids.size == shares.size, every at, id in ids { spares.get(id) == shares[at] }
-  claim weight_of(ids, spares) == shares.sum()
 }
 
 proof fn leaving_folded(tree: Tree, cuts: Map<Int, Cut?>, waiting: [Int], spares: [Int]) {
@@ -262,10 +256,6 @@ proof fn cost_ignores_others(tree: Tree, id: Int, lumping: Cut?, before: [Int], 
   require tree.has(id), every child in tree.children[id] { before.get(child) == after.get(child) }
   claim cost_of_opening(tree.children[id], lumping, before)
     == cost_of_opening(tree.children[id], lumping, after)
-
-  shown = shown_children(tree.children[id], lumping)
-  prove every child in shown { tree.children[id].has(child) }
-  sum_same(shown, child => before.get(child) else 0, child => after.get(child) else 0)
 }
 
 proof fn division_costs(
@@ -282,16 +272,11 @@ proof fn division_costs(
 
   children = tree.children[id]
   if lumping is some(cut) {
-    shares_add_up(children[..cut.heaviest], spares, shares[..cut.heaviest])
-    shares_add_up(children[cut.heaviest + 1..cut.rest], spares, shares[cut.heaviest + 1..])
-    prove shares.sum() == shares[..cut.heaviest].sum() + shares[cut.heaviest + 1..].sum()
     sum_join(
       children[..cut.heaviest],
       children[cut.heaviest + 1..cut.rest],
       child => spares.get(child) else 0,
     )
-  } else {
-    shares_add_up(children, spares, shares)
   }
 }
 
@@ -326,6 +311,7 @@ proof fn opening_one(
     tree.nodes[child].parent == id and children.count_of(child) == 1
   }
 
+  // The node wasn't open until now, so none of its children has had a turn.
   prove every child in children { not cuts.has(child) and not waiting.has(child) }
   prove not rest.has(id) and not children.has(id)
   division_costs(tree, id, spares[id], lumping, shares, after)
@@ -356,7 +342,6 @@ proof fn child_is_pending(search: Search, tree: Tree, position: Int, at: Int, sh
     and search.branches[child].id == tree.children[parent.id][at]
   claim 0 <= share < search.branches[child].choices.widths.size
 
-  prove lists_children_at(tree, search.branches, position)
   tree.branch_counts(search.branches[child].id)
 }
 

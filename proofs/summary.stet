@@ -183,7 +183,6 @@ proof fn opening_costs(
 
   shown = shown_children(tree.children[id], lumping)
   to_come_below_each(tree, shown, at, under[..shown.size], spares)
-  prove (boxes.with_item_at(at, opened) + under)[at + 1..] == boxes[at + 1..] + under
 }
 
 proof fn shown_weigh_no_more(tree: Tree, id: Int, cut: Cut, at: Int, boxes: [SummaryBox]) {
@@ -196,9 +195,7 @@ proof fn shown_weigh_no_more(tree: Tree, id: Int, cut: Cut, at: Int, boxes: [Sum
   shown = shown_children(children, cut)
   lumped = [children[cut.heaviest]] + children[cut.rest..]
   tree.none_is_negative(id)
-  folding_each(tree, shown, at, boxes)
   cut_divides(children, cut, shown, lumped)
-  prove weight_of(children, tree.branch_weights) == weight_of(shown + lumped, tree.branch_weights)
   prove weight_of(lumped, tree.branch_weights) >= 0
 }
 

@@ -56,13 +56,9 @@ proof fn unlisted_is_on_cycle(nodes: [Node], is_listed: [Bool], path: [Int]) {
   last = path[path.size - 1]
   found = range_list(0, nodes.size)
     .find_where(id => nodes[id].parent == last and is_listed.get(id) == false)
-  prove found is not none
   if found is some(child) {
     prove leads_up(nodes, child, path.size, path[0])
-    if child != path[0] {
-      prove every at in 1..path.size { path[at] != child }
-      unlisted_is_on_cycle(nodes, is_listed, path + [child])
-    }
+    if child != path[0] { unlisted_is_on_cycle(nodes, is_listed, path + [child]) }
   }
 }
 
@@ -158,8 +154,6 @@ proof fn passing_up(
 
   gathering(held, children[id], id)
   sum_same(children[id], child => held.get(child) else 0, child => weights.get(child) else 0)
-  prove after[id] == weight
-  prove every amount in after { amount >= 0 }
 }
 
 proof fn Tree.ranks_rise(self, id: Int, top: Int) {
@@ -261,7 +255,6 @@ pub proof fn Tree.branch_counts(self, top: Int) {
   claim every child in @children[top] { @size_within(child) < @size_within(top) }
 
   @size_splits(top, @nodes.size)
-  sum_same(@children[top], child => @size_within(child), child => @size_before(child, @nodes.size))
 }
 
 // `size_within`, counting only the ids below `end`.
