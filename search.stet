@@ -46,7 +46,7 @@ type Choices {
 const is_lumped = u32.max_value()
 
 // Choices are kept in 32 bits, and no share may be mistaken for `is_lumped`.
-internal const max_boxes = Int(u32.max_value())
+const max_boxes = Int(u32.max_value())
 
 // For each number of spare boxes from 0 up, the best score so far and the choice that gave it.
 type Best { scores: List<F64>, choices: List<u32> }
@@ -243,6 +243,8 @@ internal fn Search.plan(self, tree: Tree, size: Int) -> Plan {
   claim cuts_fairly(tree, result.cuts)
 
   var cuts = Map<Int, Cut?>(), pending: List<(Int, Int)> = [(0, size - 1)], shares = List<Int>()
+
+  // For the proof: the ids of the branches in `pending`, and the spare boxes given to each node.
   spec var waiting: List<Int> = [tree.root]
   spec var spares = tree.nodes.map(_ => 0).with_item_at(tree.root, size - 1)
   proof tree.root_counts_all()

@@ -4,7 +4,7 @@
 
 pub module
 
-import ./search { Search, max_boxes }
+import ./search { Search }
 import ./summary as summaries
 import ./tree as trees
 
@@ -20,9 +20,9 @@ pub type Others = summaries.Others
 pub type Budget = Int where it >= 1
 
 // Returns the best summary with one box, the best with two, and so on up to the budget. The list
-// ends sooner if the tree has fewer nodes than that.
+// ends sooner if the tree has fewer nodes than that. The search counts boxes in 32 bits.
 pub fn summarize(tree: Tree, budget: Budget) -> List<Summary> {
-  require min(budget, tree.nodes.size) <= max_boxes
+  require min(budget, tree.nodes.size) < 1 << 32
   claim never panics
   claim terminates
   claim result.size == min(budget, tree.nodes.size)
@@ -38,7 +38,7 @@ pub fn summarize(tree: Tree, budget: Budget) -> List<Summary> {
 // Returns the last summary that `summarize` would, without laying out the smaller ones. None of
 // those has more entropy.
 pub fn best_summary(tree: Tree, budget: Budget) -> Summary {
-  require min(budget, tree.nodes.size) <= max_boxes
+  require min(budget, tree.nodes.size) < 1 << 32
   claim never panics
   claim terminates
   claim result.boxes.size == min(budget, tree.nodes.size)
