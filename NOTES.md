@@ -20,3 +20,4 @@
 - A leaf's box is `folded`, never `opened`.
 - A tree whose weights are all 0 still has a summary of each size, with an entropy of 0.
 - A `cycle` error names a node that's on the cycle, and not one that only hangs from it.
+- If the nodes have several faults, the error gives one of them. `too_heavy` leaves negative weights out of the total.

@@ -52,7 +52,7 @@ An opened node has a box of its own, even if its own weight is 0. An others grou
 
 ## Speed
 
-After sorting, the search's time and memory grow at worst with nodes × budget. `summarize` also returns about budget² / 2 boxes, so prefer `best_summary` for a budget of many thousands. These are the times for the slowest of the five shapes of tree in test/large.stet, including `Tree.new`:
+After sorting, the search's time and memory grow at worst with nodes × budget. `summarize` also returns about budget² / 2 boxes, so prefer `best_summary` for a budget of many thousands. These are the times for the slowest of the seven shapes of tree in test/large.stet, including `Tree.new`:
 
 | Nodes | Budget | Time |
 |-:|-:|-:|
@@ -62,19 +62,29 @@ After sorting, the search's time and memory grow at worst with nodes × budget. 
 
 ## What's proved, and what isn't
 
-**Proved,** of every summary that's returned:
+**Proved,** for every list of nodes:
+- `Tree.new` accepts it just if it's a weighted tree: it has a root and no second one, every parent is in the list, there's no cycle, no weight is negative, and the total fits in an Int.
+- A refusal's reason is true. For instance, `cycle` names a node that is its own ancestor.
+- `Tree.new` always ends, and never panics.
+
+**Proved,** for every tree and budget:
+- `summarize` and `best_summary` always end, and never panic.
+- There's one summary of each size, up to the budget or the number of nodes, and each has exactly that many boxes.
 - Every node is in exactly one box, and `members` lists just that box's nodes.
 - A box weighs exactly what its nodes do, and the boxes add up to the tree's total.
-- Each box but the first hangs from the one in which its nodes' parent is opened.
-- No parent has two others groups.
+- Each box but the first hangs from the one in which its nodes' parent is opened. No leaf is opened.
+- No parent has two others groups. A group has at least two siblings, and `count` says how many.
+- A sibling that's shown is never lighter than one that was lumped, going by their whole branches' exact weights.
 
-It's also proved that whatever `Tree.new` accepts has one root, no cycle and no negative weight.
-
-**Checked on every call,** which would panic before it returned a summary that broke one of these:
-- Each summary has exactly its size, so none exceeds the budget.
-- A sibling that's shown is never lighter than one that was lumped. Siblings are proved to be in order of their whole branches' weights, so the check is only that any that the search takes out of turn weigh the same.
+**Where the proofs stop:**
+- They cover summaries of fewer than 2³² boxes. Asking for more, of a tree that has that many nodes, panics at once. That's the only rule that rests on a check at run time.
+- They suppose that memory doesn't run out. They also rely on the standard library's claims, one of which is assumed and not proved: that a sort only asks for the keys of the items that it's sorting.
+- They don't show that a summary is the best. Each step of the search is proved to keep the best of the scores that it's given, such as by trying every way to divide boxes between siblings. But the scores themselves, how the steps are combined, and the argument that one choice among tied siblings is enough are only tested.
 
 **Only tested:**
-- That each summary is the best. Small trees are compared with a model that tries every allowed summary. Entropy is a float, so summaries within about 10⁻¹² bits count as equally good. Weights are never rounded.
-- That every valid tree is accepted and summarized without a panic, and that a refusal gives the right reason.
-- `entropy()`, `others.count`, that a group has at least two siblings, and the order of siblings' boxes.
+- That each summary is the best. Entropy is a float, so summaries within about 10⁻¹² bits count as equally good. Weights are never rounded.
+  - Trees of up to about fifteen nodes are compared with a model that tries every allowed summary (model.tests).
+  - Larger ones are compared with a plain search that takes none of the package's shortcuts (test/reference.stet), and which is itself compared with that model. That covers every size of summary for generated trees of up to 150 nodes, including ties and weights that a float can't tell apart, and every summary of the large trees that are timed above.
+- That a summary of one size doesn't depend on the budget, so that `best_summary` agrees with `summarize`.
+- `entropy()`, the order of siblings' boxes, and the wording of errors.
+- That `members` and `siblings` return without a panic, given the tree that was summarized.
