@@ -56,6 +56,13 @@ test "siblings that differ by less than a float can show don't tie" {
   expect groups(tree, best_summary(tree, 4)) == [[0], [1], [2, 4], [3]]
 }
 
+test "a box isn't wasted on an empty node because other branches are far heavier" {
+  // Opening node 3 gains nothing, and opening node 4 halves it.
+  heavy = each(100, 1_000_000_000_000_000_000)
+  tree = tree_of([(none, 0), (0, heavy), (0, heavy), (0, 21), (0, 10), (3, 0), (4, 10)])
+  expect groups(tree, best_summary(tree, 6)) == [[0], [1], [2], [3, 5], [4], [6]]
+}
+
 test "the best is found, within the rules, among huge siblings that nearly tie" (sprouts: Sprouts) {
   nodes = grow_near_ties(sprouts)
   tree = Tree.new(nodes)
