@@ -34,6 +34,17 @@ pub fn grow_near_ties(sprouts: [Sprout]) -> List<Node> {
   nodes
 }
 
+// Makes about a third of the nodes up to 2^59 times heavier than the rest. Their weights are drawn
+// at random, so that no two ways to divide them come close to a tie.
+pub fn grow_lopsided(sprouts: [Sprout], max_light: Int, seed: Int) -> List<Node> {
+  var rng = random.new(seed), nodes = grow(sprouts, max_light)
+  for edit node in nodes {
+    if rng.below(3) == 0 { node.weight = rng.between(1 << 50, 1 << 59) }
+  }
+
+  nodes
+}
+
 pub type Shape = bushy | top_heavy | deep | two_levels
 pub type Weights = even | skewed | tied | near_ties
 

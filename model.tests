@@ -141,3 +141,47 @@ pub fn expect_best(nodes: [Node], summaries: [Summary]) {
   expect referenced.size == summaries.size
   for at, bits in referenced { expect (bits - best[at]).abs() < rounding }
 }
+
+// Returns weight × log2(weight), in units of 2^-50. It uses no floats: each squaring of a number
+// from 1 to 2 gives the next binary digit of its logarithm.
+fn weight_bits(weight: Int) -> i128 {
+  if weight == 0 { return 0 }
+  one = i128(1) << 120
+  whole = weight.to_radix(2, 1).size - 1
+  var log = i128(whole), rest = i128(weight) << (120 - whole)
+  for _ in 0..112 {
+    rest = rest.mul_div(rest, one, :floor) else panic("it's less than 4")
+    log *= 2
+    if rest >= 2 * one {
+      rest /= 2
+      log += 1
+    }
+  }
+
+  log.mul_div(weight, i128(1) << 62, :floor) else panic("it's less than 2^119")
+}
+
+expect weight_bits(8) == i128(24) << 50
+expect weight_bits(1_000_000_000_000_000_000) >> 50 == 59_794_705_707_972_522_261
+
+// How unevenly these boxes divide their weight. The total weight times the entropy is
+// `weight_bits` of the total, less this.
+fn unevenness(weights: [Int], edit known: Map<Int, i128>) -> i128 {
+  var sum = i128(0)
+  for weight in weights {
+    sum += known.get_or_insert_by(weight, () => weight_bits(weight))
+  }
+
+  sum
+}
+
+// `expect_best` overlooks a mistake that's small beside the tree's total. This doesn't: halving a
+// box that weighs 2 gains two million times what it allows, however heavy the rest is.
+pub fn expect_exactly_best(nodes: [Node], summaries: [Summary]) {
+  root = nodes.find_where(node => node.parent is none) else panic("a tree has a root")
+  var known = Map<Int, i128>()
+  for weights in all_summaries(nodes, root) {
+    found = summaries[weights.size - 1].boxes.map(box => box.weight)
+    expect unevenness(found, edit known) - unevenness(weights, edit known) < 1 << 30
+  }
+}

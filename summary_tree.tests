@@ -1,4 +1,4 @@
-import ./helpers { Shape, Sprouts, Weights, draw, grow, grow_near_ties, tree_of }
+import ./helpers { Shape, Sprouts, Weights, draw, grow, grow_lopsided, grow_near_ties, tree_of }
 import ./model
 import ./test/reference
 
@@ -61,6 +61,11 @@ test "a box isn't wasted on an empty node because other branches are far heavier
   heavy = each(100, 1_000_000_000_000_000_000)
   tree = tree_of([(none, 0), (0, heavy), (0, heavy), (0, 21), (0, 10), (3, 0), (4, 10)])
   expect groups(tree, best_summary(tree, 6)) == [[0], [1], [2], [3, 5], [4], [6]]
+}
+
+test "light nodes are divided in the best way beside heavy ones" (sprouts: Sprouts, seed: Int) {
+  nodes = grow_lopsided(sprouts, each(4, 100, 65_535), seed)
+  model.expect_exactly_best(nodes, summarize(Tree.new(nodes), nodes.size))
 }
 
 test "the best is found, within the rules, among huge siblings that nearly tie" (sprouts: Sprouts) {
