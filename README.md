@@ -57,8 +57,8 @@ After sorting, the search's time and memory grow at worst with nodes × budget. 
 | Nodes | Budget | Time |
 |-:|-:|-:|
 | 50,000 | 20 | 0.04 s |
-| 50,000 | 1,000 | 0.1 s |
-| 1,000,000 | 100 | 1 s |
+| 50,000 | 1,000 | 0.3 s |
+| 1,000,000 | 100 | 1.3 s |
 
 ## What's proved, and what isn't
 
@@ -82,9 +82,9 @@ After sorting, the search's time and memory grow at worst with nodes × budget. 
 - They don't show that a summary is the best. Each step of the search is proved to keep the best of the scores that it's given, such as by trying every way to divide boxes between siblings. But the scores themselves, how the steps are combined, and the argument that one choice among tied siblings is enough are only tested.
 
 **Only tested:**
-- That each summary is the best. Entropy is a float, so summaries within about 10⁻¹² bits count as equally good. Weights are never rounded.
-  - Trees of up to about fifteen nodes are compared with a model that tries every allowed summary (model.tests).
-  - Larger ones are compared with a plain search that takes none of the package's shortcuts (test/reference.stet), and which is itself compared with that model. That covers every size of summary for generated trees of up to 150 nodes, including ties and weights that a float can't tell apart, and every summary of the large trees that are timed above.
+- That each summary is the best. What each split of a box gains is worked out to about 15 digits, and the gains are added exactly. So two summaries can only be mistaken for each other if the splits in which they differ gain the same to about that many digits. Weights are never rounded.
+  - Trees of up to about fifteen nodes are compared with a model that tries every allowed summary (model.tests). For trees that mix tiny weights with huge ones, it uses no floats.
+  - Larger ones are compared with a plain search that takes none of the package's shortcuts (test/reference.stet), and which is itself compared with that model. They have to agree to 10⁻¹² bits. That covers every size of summary for generated trees of up to 150 nodes, including ties and weights that a float can't tell apart, and every summary of the large trees that are timed above.
 - That a summary of one size doesn't depend on the budget, so that `best_summary` agrees with `summarize`.
 - `entropy()`, the order of siblings' boxes, and the wording of errors.
 - That `members` and `siblings` return without a panic, given the tree that was summarized.

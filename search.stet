@@ -1,6 +1,6 @@
 // Finds the plans whose summaries have the most entropy.
 //
-// Entropy is a sum with one term for each box, so the best way to spend some boxes on a branch
+// A score is a sum with one term for each split, so the best way to spend some boxes on a branch
 // doesn't depend on the rest of the tree. The search works up from the leaves. For each branch, it
 // finds the best score for each number of spare boxes, which are those beyond the one that the
 // branch needs anyway. It records its choices, and a plan follows those back down from the root.
@@ -14,8 +14,9 @@
 
 part proofs/search
 
+import ./score { Score, max_gain, split_gain }
 import ./summary {
-  Cut, Plan, cost_of_opening, cuts_fairly, entropy_term, is_fair, shown_children, spends_exactly,
+  Cut, Plan, cost_of_opening, cuts_fairly, is_fair, shown_children, spends_exactly,
 }
 import ./tree { Tree, weight_of }
 
@@ -49,7 +50,7 @@ const is_lumped = u32.max_value()
 const max_boxes = Int(u32.max_value())
 
 // For each number of spare boxes from 0 up, the best score so far and the choice that gave it.
-type Best { scores: List<F64>, choices: List<u32> }
+type Best { scores: List<Score>, choices: List<u32> }
 
 internal fn Search.new(tree: Tree, budget: Int) -> Search {
   proved require 1 <= budget <= max_boxes
@@ -57,9 +58,10 @@ internal fn Search.new(tree: Tree, budget: Int) -> Search {
 
   var branches = branches_in_reach(tree, budget)
   spec reached = branches
-  var scores = List.filled(branches.size, List<F64>())
+  var scores = List.filled(branches.size, List<Score>())
   for at in reverse 0..branches.size {
     invariant is_solved_from(tree, reached, branches, scores, at)
+    invariant every solved in scores { are_bounded(solved) }
 
     edit branch = branches[at]
     child_scores = scores[branch.children_from..branch.children_to]
@@ -102,26 +104,35 @@ fn branches_in_reach(tree: Tree, budget: Int) -> List<Branch> {
 }
 
 // Returns a branch's best score for each number of spare boxes, and the choices that give them.
-fn solve(tree: Tree, id: Int, max_spare: Int, child_scores: [List<F64>]) -> (List<F64>, Choices) {
+fn solve(
+  tree: Tree,
+  id: Int,
+  max_spare: Int,
+  child_scores: [List<Score>],
+) -> (List<Score>, Choices) {
   proved require tree.has(id) and 0 <= max_spare < max_boxes
   proved require child_scores.size == min(tree.children[id].size, max_spare)
   proved require every at, scores in child_scores {
     scores.size == spare_counts(tree, tree.children[id][at], max_spare - at - 1)
   }
 
-  claim result.0.size == spare_counts(tree, id, max_spare)
+  proved require every scores in child_scores { are_bounded(scores) }
+  claim result.0.size == spare_counts(tree, id, max_spare) and are_bounded(result.0)
   claim result.1.can_be_followed(tree, id, max_spare)
 
   proof tree.none_is_negative(id)
   total = tree.total_weight()
   children = tree.children[id]
-  opened_score = entropy_term(tree.nodes[id].weight, total)
-  var best = Best { scores: [entropy_term(tree.branch_weights[id], total)], choices: [0] }
+  var best = Best { scores: [0], choices: [0] }
   var shares = List<List<u32>>(), tied_shares = List<List<u32>>()
 
   // The scores of the children so far if all are shown, and if one of the lightest is lumped.
-  var all_shown: List<F64> = [0.0], one_lumped = List<F64>()
+  var all_shown: List<Score> = [0], one_lumped = List<Score>()
   var remaining_weight = tree.branch_weights[id] - tree.nodes[id].weight
+
+  // The gain from opening the node, and splitting each child so far from the remaining ones. It's
+  // the same whichever of those that tie is lumped.
+  var opening_gain = split_gain(tree.nodes[id].weight, remaining_weight, total)
   proof tree.branch_counts(id)
   for at, scores in child_scores {
     invariant shares.size == at and are_shares(tree, id, max_spare, shares, tied_shares)
@@ -132,6 +143,8 @@ fn solve(tree: Tree, id: Int, max_spare: Int, child_scores: [List<F64>]) -> (Lis
     invariant at + all_shown.size == 1 + min(nodes_in(tree, children[..at]), max_spare)
     invariant at < best.scores.size <= at + all_shown.size and best.choices.size == best.scores.size
     invariant if at == children.size { best.scores.size == at + all_shown.size }
+    invariant are_bounded(best.scores) and are_bounded(all_shown) and are_bounded(one_lumped)
+    invariant 0 <= opening_gain <= (at + 1) * max_gain
     invariant remaining_weight == weight_of(children[at..], tree.branch_weights)
 
     proof tree.branch_counts(children[at])
@@ -145,27 +158,26 @@ fn solve(tree: Tree, id: Int, max_spare: Int, child_scores: [List<F64>]) -> (Lis
       with_lumped = better_of(with_lumped.scores, share_out(one_lumped, scores, limit))
     }
 
-    if width == children.size {
-      best.offer(width, opened_score, with_child.scores)
-    } else {
-      others_score = entropy_term(remaining_weight, total)
-      best.offer(width, opened_score + others_score, with_lumped.scores)
-    }
+    shown = if width == children.size { with_child.scores } else { with_lumped.scores }
+    best.offer(width, opening_gain, shown)
 
     all_shown = with_child.scores
     shares.push(with_child.choices)
     one_lumped = with_lumped.scores
     tied_shares.push(with_lumped.choices)
     remaining_weight -= weight
+    opening_gain += split_gain(weight, remaining_weight, total)
   }
 
   (best.scores, Choices { widths: best.choices, shares, tied_shares })
 }
 
-// Tries opening a node with `width` boxes under it. `fixed` is the score of its own box and of any
-// others group, and `shown` has the scores of the children that are shown.
-fn Best.offer(edit self, width: Int, fixed: F64, shown: [F64]) {
-  proved require 0 <= width <= @scores.size == @choices.size and width <= max_boxes
+// Tries opening a node with `width` boxes under it. `fixed` is the gain from making those boxes,
+// and `shown` has the scores of what can be done inside them.
+fn Best.offer(edit self, width: Int, fixed: Score, shown: [Score]) {
+  proved require 0 <= width <= @scores.size == @choices.size and width + shown.size <= max_boxes
+  proved require are_bounded(@scores) and are_bounded(shown) and 0 <= fixed <= width * max_gain
+  claim are_bounded(@scores)
   claim @scores.size == @choices.size == max(old @scores.size, width + shown.size)
   claim keeps_or_sets(old @choices, @choices, width, shown.size)
   claim keeps_the_better(old self, self, width, fixed, shown)
@@ -186,18 +198,21 @@ fn Best.offer(edit self, width: Int, fixed: F64, shown: [F64]) {
 // Finds the best way to divide up to `limit` spare boxes between a child and the siblings before
 // it. Each choice is the child's share. Scores needn't rise by less with each box, since one box
 // may only open the way to a rich branch, so every division has to be tried.
-fn share_out(siblings: [F64], child: [F64], limit: Int) -> Best {
+fn share_out(siblings: [Score], child: [Score], limit: Int) -> Best {
   proved require siblings.size >= 1 and child.size >= 1 and 0 <= limit < max_boxes
+  proved require are_bounded(siblings) and are_bounded(child)
+  claim are_bounded(result.scores)
   claim result.scores.size == result.choices.size == min(siblings.size + child.size - 1, limit + 1)
   claim are_divisions(result.choices, child.size, siblings.size)
   claim are_scores_of(result.scores, result.choices, child, siblings)
   claim no_division_beats(result.scores, child, siblings)
 
   size = min(siblings.size + child.size - 1, limit + 1)
-  var scores = List.filled(size, -F64.infinity())
 
-  // Each choice starts as one that can be followed, so that no score can spoil a summary's size.
+  // Each choice starts as the smallest share that the child can have.
   var choices = List.filled_by(size, spare => u32(max(spare - siblings.size + 1, 0)))
+  var scores =
+    List.filled_by(size, spare => child[choices[spare]] + siblings[spare - choices[spare]])
   for share, child_score in child.first_items(size) {
     invariant no_division_beats(scores, child[..share], siblings)
 
@@ -214,15 +229,17 @@ fn share_out(siblings: [F64], child: [F64], limit: Int) -> Best {
 }
 
 // Chooses between lumping a child, and showing it while an earlier one that ties with it is lumped.
-fn better_of(if_lumped: [F64], take if_shown: Best) -> Best {
+fn better_of(if_lumped: [Score], take if_shown: Best) -> Best {
   proved require if_shown.scores.size == if_shown.choices.size
+  proved require are_bounded(if_lumped) and are_bounded(if_shown.scores)
+  claim are_bounded(result.scores)
   claim result.scores.size == result.choices.size == max(if_lumped.size, if_shown.scores.size)
   claim keeps_or_lumps(if_shown.choices, result.choices, if_lumped.size)
   claim lumps_if_no_worse(if_lumped, if_shown, result)
 
   spec offered = if_shown
   var best = if_shown
-  best.scores.grow_to(if_lumped.size, -F64.infinity())
+  best.scores.grow_to(if_lumped.size, 0)
   best.choices.grow_to(if_lumped.size, is_lumped)
   for spare, score in if_lumped {
     invariant keeps_or_lumps(offered.choices, best.choices, if_lumped.size)

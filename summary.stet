@@ -120,7 +120,7 @@ pub fn Summary.entropy(self) -> F64 {
 }
 
 // What one box adds to a summary's entropy.
-internal fn entropy_term(weight: Int, total: Int) -> F64 {
+fn entropy_term(weight: Int, total: Int) -> F64 {
   if weight == 0 { return 0.0 }
   F64(weight) / F64(total) * (F64(total) / F64(weight)).log2()
 }

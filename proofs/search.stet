@@ -125,7 +125,7 @@ spec fn is_solved_from(
   tree: Tree,
   reached: [Branch],
   branches: [Branch],
-  scores: [List<F64>],
+  scores: [List<Score>],
   from: Int,
 ) -> Bool {
   0 <= from <= branches.size
@@ -345,34 +345,43 @@ proof fn child_is_pending(search: Search, tree: Tree, position: Int, at: Int, sh
   tree.branch_counts(search.branches[child].id)
 }
 
+// Each spare box pays for one split, which is why no sum of scores overflows.
+spec fn are_bounded(scores: [Score]) -> Bool {
+  every spare, score in scores { 0 <= score <= spare * max_gain }
+}
+
 // What each step of the search does with its scores. These don't add up to a proof that a summary
 // is the best, which also rests on how `solve` combines them, and on the argument about ties.
 
-spec fn no_division_beats(scores: [F64], child: [F64], siblings: [F64]) -> Bool {
+spec fn no_division_beats(scores: [Score], child: [Score], siblings: [Score]) -> Bool {
   every share, child_score in child {
     every rest, siblings_score in siblings {
-      share + rest >= scores.size or not (child_score + siblings_score > scores[share + rest])
+      share + rest >= scores.size or child_score + siblings_score <= scores[share + rest]
     }
   }
 }
 
-// Each score is the one that its choice gives, unless nothing has beaten the score it began with.
-spec fn are_scores_of(scores: [F64], shares: [u32], child: [F64], siblings: [F64]) -> Bool {
+// Each score is the one that its choice gives.
+spec fn are_scores_of(scores: [Score], shares: [u32], child: [Score], siblings: [Score]) -> Bool {
   scores.size == shares.size
     and are_divisions(shares, child.size, siblings.size)
-    and every spare, share in shares {
-      scores[spare] == -F64.infinity() or scores[spare] == child[share] + siblings[spare - share]
-    }
+    and every spare, share in shares { scores[spare] == child[share] + siblings[spare - share] }
 }
 
-spec fn Best.holds(self, spare: Int, score: F64, choice: Int) -> Bool {
+spec fn Best.holds(self, spare: Int, score: Int, choice: Int) -> Bool {
   0 <= spare < min(@scores.size, @choices.size)
-    and identical(@scores[spare], score)
+    and @scores[spare] == score
     and @choices[spare] == choice
 }
 
 // An offer is taken wherever it's the first or it scores more, and nothing else changes.
-spec fn keeps_the_better(before: Best, after: Best, width: Int, fixed: F64, shown: [F64]) -> Bool {
+spec fn keeps_the_better(
+  before: Best,
+  after: Best,
+  width: Int,
+  fixed: Score,
+  shown: [Score],
+) -> Bool {
   before.scores.size == before.choices.size and every spare in 0..after.scores.size {
     is_new = spare >= before.scores.size
     if 0 <= spare - width < shown.size
@@ -384,9 +393,9 @@ spec fn keeps_the_better(before: Best, after: Best, width: Int, fixed: F64, show
   }
 }
 
-spec fn lumps_if_no_worse(if_lumped: [F64], if_shown: Best, best: Best) -> Bool {
+spec fn lumps_if_no_worse(if_lumped: [Score], if_shown: Best, best: Best) -> Bool {
   every spare in 0..best.scores.size {
-    shown_score = if_shown.scores.get(spare) else -F64.infinity()
+    shown_score = if_shown.scores.get(spare) else 0
     if spare < if_lumped.size and if_lumped[spare] >= shown_score {
       best.holds(spare, if_lumped[spare], is_lumped)
     } else {
