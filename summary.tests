@@ -46,3 +46,8 @@ test "entropy is in bits, and boxes with no weight add none" {
   expect lay_out(tree_of([(none, 0), (0, 7)]), plan).entropy() == 0.0
   expect lay_out(tree_of([(none, 0), (0, 0)]), plan).entropy() == 0.0
 }
+
+test "fifty thousand equal boxes have an entropy of log2(50,000)" {
+  tree = tree_of(List.filled_by(50_000, id => (if id == 0 { none } else { some(0) }, 1)))
+  expect (lay_out(tree, plan_of([(0, none)])).entropy() - F64(50_000).log2()).abs() < 1e-14
+}
