@@ -185,3 +185,11 @@ pub fn expect_exactly_best(nodes: [Node], summaries: [Summary]) {
     expect unevenness(found, edit known) - unevenness(weights, edit known) < 1 << 30
   }
 }
+
+// This only rounds at the end, so it's as accurate for many boxes as for few.
+pub fn exact_entropy(weights: [Int]) -> F64 {
+  total = weights.sum()
+  if total == 0 { return 0.0 }
+  var known = Map<Int, i128>()
+  F64(weight_bits(total) - unevenness(weights, edit known)).ldexp(-50) / F64(total)
+}

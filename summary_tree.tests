@@ -158,3 +158,14 @@ test "however many siblings tie, they're shown in order of id" (seed: Int) {
   tree = Tree.new(nodes)
   model.expect_rules_hold(nodes, tree, best_summary(tree, each(50, 100)))
 }
+
+type Thousands = Int where 1 <= it <= 5000
+
+// Rounding piles up fastest where the same few weights are repeated.
+test "entropy is as accurate for many boxes as for few" (sprouts: Sprouts, size: Thousands) {
+  weights = each(grow(sprouts, 4), grow_near_ties(sprouts)).map(node => node.weight / size + 1)
+  tree = tree_of([(none, 0)] + List.filled_by(size, at => (some(0), weights[at % weights.size])))
+  summary = best_summary(tree, tree.nodes.size)
+  expect (summary.entropy() - model.exact_entropy(summary.boxes.map(box => box.weight))).abs()
+    < 1e-14
+}
