@@ -44,7 +44,7 @@ demo/main.stet charts a town's spending as an outline. Build it with `stet build
 | `summarize(tree, budget)` | Returns the best summary with 1 box, with 2, and so on up to the budget, or to the number of nodes if that's less. A budget is at least 1, so check one from outside with `Budget.of(n)`. |
 | `best_summary(tree, budget)` | Returns just the last of those. |
 | `summary.boxes` | The boxes, root first. Each has a `weight`, its `contents`, and a `parent`, which is a position in this list. Siblings are together, heaviest branch first and others last. |
-| `summary.entropy()` | How evenly the weight is spread, in bits. See where it levels off to choose a size. |
+| `summary.entropy()` | How evenly the weight is spread, in bits, to within about 10⁻¹⁴. See where it levels off to choose a size. |
 | `box.members(tree)` | The ids of all the nodes in a box. |
 | `others.count`, `others.siblings(tree)` | How many siblings were lumped, and their ids. |
 

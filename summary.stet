@@ -114,8 +114,16 @@ internal fn is_fair(tree: Tree, id: Int, cut: Cut) -> Bool {
 // log2(n) if n boxes have equal shares.
 pub fn Summary.entropy(self) -> F64 {
   total = @boxes.sum(box => box.weight)
-  var bits = 0.0
-  for box in @boxes { bits += entropy_term(box.weight, total) }
+
+  // This is Kahan's sum. Each step makes up for the last one's rounding, which would else pile up.
+  var bits = 0.0, excess = 0.0
+  for box in @boxes {
+    term = entropy_term(box.weight, total) - excess
+    sum = bits + term
+    excess = (sum - bits) - term
+    bits = sum
+  }
+
   bits
 }
 
