@@ -68,7 +68,7 @@ After sorting, the search's time and memory grow at worst with nodes × budget. 
 - `Tree.new` always ends, and never panics.
 
 **Proved,** for every tree and budget:
-- `summarize` and `best_summary` always end, and never panic.
+- `summarize` and `best_summary` always end, and never panic. So do `entropy`, `members` and `siblings`, given the tree that was summarized.
 - There's one summary of each size, up to the budget or the number of nodes, and each has exactly that many boxes.
 - Every node is in exactly one box, and `members` lists just that box's nodes.
 - A box weighs exactly what its nodes do, and the boxes add up to the tree's total.
@@ -86,5 +86,4 @@ After sorting, the search's time and memory grow at worst with nodes × budget. 
   - Trees of up to about fifteen nodes are compared with a model that tries every allowed summary (model.tests). For trees that mix tiny weights with huge ones, it uses no floats.
   - Larger ones are compared with a plain search that takes none of the package's shortcuts (test/reference.stet), and which is itself compared with that model. They have to agree to 10⁻¹² bits. That covers every size of summary for generated trees of up to 150 nodes, including ties and weights that a float can't tell apart, and every summary of the large trees that are timed above.
 - That a summary of one size doesn't depend on the budget, so that `best_summary` agrees with `summarize`.
-- `entropy()`, the order of siblings' boxes, and the wording of errors.
-- That `members` and `siblings` return without a panic, given the tree that was summarized.
+- The value of `entropy()`, the order of siblings' boxes, and the wording of errors.

@@ -79,6 +79,8 @@ pub fn Tree.total_weight(self) -> Int {
 // Returns the ids of these nodes, followed by those of all the nodes below them.
 internal fn Tree.branch_members(self, tops: [Int]) -> List<Int> {
   require every top in tops { 0 <= top < @nodes.size }
+  claim never panics
+  claim terminates
   claim every id in result { @has(id) }
   claim every id in 0..@nodes.size { result.count_of(id) == @branches_holding(tops, id) }
 
@@ -89,6 +91,9 @@ internal fn Tree.branch_members(self, tops: [Int]) -> List<Int> {
         == @branches_holding(tops, id)
     }
 
+    decreases members[at..].sum(top => @size_within(top))
+
+    proof @branch_counts(members[at])
     prove every id in 0..@nodes.size {
       Int(@is_within(id, members[at]))
         == Int(id == members[at]) + @branches_holding(@children[members[at]], id)
