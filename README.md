@@ -74,6 +74,7 @@ After sorting, the search's time and memory grow at worst with nodes × budget. 
 - A box weighs exactly what its nodes do, and the boxes add up to the tree's total.
 - Each box but the first hangs from the one in which its nodes' parent is opened. No leaf is opened.
 - No parent has two others groups. A group has at least two siblings, and `count` says how many.
+- Siblings' boxes are together, with the heaviest branch first and the others group last.
 - A sibling that's shown is never lighter than one that was lumped, going by their whole branches' exact weights.
 
 **Where the proofs stop:**
@@ -86,4 +87,4 @@ After sorting, the search's time and memory grow at worst with nodes × budget. 
   - Trees of up to about fifteen nodes are compared with a model that tries every allowed summary (model.tests). For trees that mix tiny weights with huge ones, it uses no floats.
   - Larger ones are compared with a plain search that takes none of the package's shortcuts (test/reference.stet), and which is itself compared with that model. They have to agree to 10⁻¹² bits. That covers every size of summary for generated trees of up to 150 nodes, including ties and weights that a float can't tell apart, and every summary of the large trees that are timed above.
 - That a summary of one size doesn't depend on the budget, so that `best_summary` agrees with `summarize`.
-- The value of `entropy()`, the order of siblings' boxes, and the wording of errors.
+- The value of `entropy()`, the order of siblings that tie, the order in which `siblings` lists a group, and the wording of errors.

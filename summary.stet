@@ -37,7 +37,7 @@ pub data Plan {
 
 internal fn lay_out(tree: Tree, plan: Plan) -> Summary {
   proved require cuts_fairly(tree, plan.cuts)
-  claim keeps_the_rules(tree, result.boxes)
+  claim keeps_the_rules(tree, result.boxes) and is_in_order(tree, result.boxes)
   claim if spends_exactly(tree, plan) { result.boxes.size == 1 + plan.spares[tree.root] }
 
   var boxes: List<SummaryBox> = [folded_box(tree, tree.root, none)], at = 0
@@ -45,6 +45,7 @@ internal fn lay_out(tree: Tree, plan: Plan) -> Summary {
   while at < boxes.size {
     // The boxes are a whole summary all along, and each pass only opens one of them.
     invariant keeps_the_rules(tree, boxes)
+    invariant is_in_order(tree, boxes) and every box in boxes { box.above() < at }
     invariant if spends_exactly(tree, plan) {
       boxes.size + boxes_to_come(boxes[at..], plan.spares) == 1 + plan.spares[tree.root]
     }
@@ -60,6 +61,8 @@ internal fn lay_out(tree: Tree, plan: Plan) -> Summary {
       }
 
       proof opening_keeps_the_rules(tree, boxes, at, id, opened, under)
+      proof cut_is_in_order(tree, id, cut, at, under)
+      proof opening_keeps_the_order(tree, boxes, at, id, opened, under)
       proof opening_costs(tree, id, cut, plan.spares, boxes, at, opened, under)
       proof opening_leaves_less(tree, id, cut, boxes, at, opened, under)
       boxes[at] = opened
@@ -251,6 +254,20 @@ pub spec fn is_well_formed(tree: Tree, boxes: [SummaryBox]) -> Bool {
     }
   }
 }
+
+// Siblings are together, in the order of their parents' boxes. Among them, the heaviest branch is
+// first and the others group is last.
+pub spec fn is_in_order(tree: Tree, boxes: [SummaryBox]) -> Bool {
+  every at in 1..boxes.size { may_follow(tree, boxes[at - 1], boxes[at]) }
+}
+
+spec fn may_follow(tree: Tree, earlier: SummaryBox, later: SummaryBox) -> Bool {
+  if earlier.parent != later.parent { return earlier.above() < later.above() }
+  not earlier.is_others()
+    and (later.is_others() or is_never_lighter(tree, earlier.tops(tree), later.tops(tree)))
+}
+
+spec fn SummaryBox.above(self) -> Int { @parent else -1 }
 
 spec fn is_never_lighter(tree: Tree, shown: [Int], lumped: [Int]) -> Bool {
   every a in shown {

@@ -30,6 +30,8 @@ pub fn summarize(tree: Tree, budget: Budget) -> List<Summary> {
     summary.boxes.size == at + 1 and summaries.keeps_the_rules(tree, summary.boxes)
   }
 
+  claim every summary in result { summaries.is_in_order(tree, summary.boxes) }
+
   largest = min(budget, tree.nodes.size)
   search = Search.new(tree, largest)
   List.filled_by(largest, at => summary_of_size(tree, search, at + 1))
@@ -43,6 +45,7 @@ pub fn best_summary(tree: Tree, budget: Budget) -> Summary {
   claim terminates
   claim result.boxes.size == min(budget, tree.nodes.size)
   claim summaries.keeps_the_rules(tree, result.boxes)
+  claim summaries.is_in_order(tree, result.boxes)
 
   size = min(budget, tree.nodes.size)
   summary_of_size(tree, Search.new(tree, size), size)
@@ -51,6 +54,7 @@ pub fn best_summary(tree: Tree, budget: Budget) -> Summary {
 fn summary_of_size(tree: Tree, search: Search, size: Int) -> Summary {
   proved require search.is_of(tree) and 1 <= size <= min(search.budget(), tree.nodes.size)
   claim result.boxes.size == size and summaries.keeps_the_rules(tree, result.boxes)
+  claim summaries.is_in_order(tree, result.boxes)
 
   summaries.lay_out(tree, search.plan(tree, size))
 }

@@ -151,6 +151,37 @@ spec fn follows_the_cut(tree: Tree, id: Int, lumping: Cut?, at: Int, boxes: [Sum
     and (lumping is none or boxes[shown.size].is_others())
 }
 
+proof fn cut_is_in_order(tree: Tree, id: Int, lumping: Cut?, at: Int, boxes: [SummaryBox]) {
+  require follows_the_cut(tree, id, lumping, at, boxes), every box in boxes { box.parent == at }
+  claim is_in_order(tree, boxes)
+
+  shown = shown_children(tree.children[id], lumping)
+  prove every child in shown { tree.branch_weights[child] == tree.weight_within(child) } by {
+    tree.branch_weighs(child)
+  }
+
+  prove every i in 1..shown.size {
+    tree.branch_weights[shown[i - 1]] >= tree.branch_weights[shown[i]]
+  }
+}
+
+proof fn opening_keeps_the_order(
+  tree: Tree,
+  boxes: [SummaryBox],
+  at: Int,
+  id: Int,
+  opened: SummaryBox,
+  under: [SummaryBox],
+) {
+  require is_in_order(tree, boxes), every box in boxes { box.above() < at }
+  require is_in_order(tree, under), every box in under { box.parent == at }
+  require 0 <= at < boxes.size, boxes[at].contents is :folded(top) and top == id
+  require opened.parent == boxes[at].parent, opened.contents is :opened(own) and own == id
+  claim is_in_order(tree, boxes.with_item_at(at, opened) + under)
+
+  prove is_in_order(tree, boxes.with_item_at(at, opened))
+}
+
 // How many more boxes are planned below these.
 spec fn boxes_to_come(boxes: [SummaryBox], spares: [Int]) -> Int {
   boxes.sum(box => if box.contents is :folded(id) { spares.get(id) else 0 } else { 0 })
