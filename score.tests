@@ -9,3 +9,11 @@ test "halving a box gains its share of one bit, however small that is" {
 test "splitting off nothing gains nothing" {
   expect split_gain(0, 7, 7) == 0 and split_gain(7, 0, 7) == 0 and split_gain(0, 0, 0) == 0
 }
+
+test "splitting 1 from a huge box gains the right amount" {
+  // That's the 60 bits of the light box, and log2(e) for making the heavy one a little lighter.
+  heavy = 1 << 60
+  (a, b) = each((1, heavy), (heavy, 1))
+  gained = bits_of(split_gain(a, b, heavy + 1)) * F64(heavy)
+  expect (gained - (60.0 + 1.0 / F64(2).ln())).abs() < 1e-9
+}

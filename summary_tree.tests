@@ -106,6 +106,14 @@ test "of two siblings that tie, the one that's worth opening is shown, whichever
   expect groups(tree, best_summary(tree, 4)) == [[0], [rich], [plain, 3], [4]]
 }
 
+test "of a thousand siblings that tie, the last is shown if it's the one that's worth opening" {
+  // Node 1000 is half its own weight and half its child's, and any other can be lumped with 1002.
+  tree = tree_of([(none, 0)] + List.filled(999, (some(0), 100)) + [(0, 50), (1000, 50), (0, 1)])
+  found = groups(tree, best_summary(tree, 1002))
+  expect found.has([1000]) and found.has([1001])
+  expect found[..1000].map(ids => ids[0]).is_sorted()
+}
+
 // Ways for a branch to weigh 12: its own weight, and then its children's.
 const twelves: List<List<Int>> = [[12], [6, 6], [0, 6, 6], [4, 4, 4]]
 
