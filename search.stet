@@ -237,13 +237,10 @@ fn better_of(if_lumped: [Score], take if_shown: Best) -> Best {
   claim keeps_or_lumps(if_shown.choices, result.choices, if_lumped.size)
   claim lumps_if_no_worse(if_lumped, if_shown, result)
 
-  spec offered = if_shown
   var best = if_shown
   best.scores.grow_to(if_lumped.size, 0)
   best.choices.grow_to(if_lumped.size, is_lumped)
   for spare, score in if_lumped {
-    invariant keeps_or_lumps(offered.choices, best.choices, if_lumped.size)
-
     if score >= best.scores[spare] {
       best.scores[spare] = score
       best.choices[spare] = is_lumped

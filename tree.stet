@@ -166,6 +166,8 @@ fn bottom_up(nodes: [Node]) -> (List<Int>, ProofOnly<List<Int>>) fails TreeError
     var id = start
     while not is_listed[id] and unlisted_children[id] == 0 {
       decreases is_listed.count(listed => not listed)
+
+      // Of the nodes so far, only the one in hand can be ready to list and not yet listed.
       invariant every other in 0..=start {
         other == id or is_listed[other] or unlisted_children[other] > 0
       }

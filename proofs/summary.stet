@@ -159,10 +159,6 @@ proof fn cut_is_in_order(tree: Tree, id: Int, lumping: Cut?, at: Int, boxes: [Su
   prove every child in shown { tree.branch_weights[child] == tree.weight_within(child) } by {
     tree.branch_weighs(child)
   }
-
-  prove every i in 1..shown.size {
-    tree.branch_weights[shown[i - 1]] >= tree.branch_weights[shown[i]]
-  }
 }
 
 proof fn opening_keeps_the_order(
@@ -178,8 +174,6 @@ proof fn opening_keeps_the_order(
   require 0 <= at < boxes.size, boxes[at].contents is :folded(top) and top == id
   require opened.parent == boxes[at].parent, opened.contents is :opened(own) and own == id
   claim is_in_order(tree, boxes.with_item_at(at, opened) + under)
-
-  prove is_in_order(tree, boxes.with_item_at(at, opened))
 }
 
 // How many more boxes are planned below these.
