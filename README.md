@@ -48,11 +48,11 @@ demo/main.stet charts a town's spending as an outline. Build it with `stet build
 | `box.members(tree)` | The ids of all the nodes in a box. |
 | `others.count`, `others.siblings(tree)` | How many siblings were lumped, and their ids. |
 
-An opened node has a box of its own, even if its own weight is 0. An others group has at least two siblings. Each size is chosen afresh, so a larger summary may fold a branch that a smaller one opened. Pass `members` and `siblings` the tree that was summarized.
+An opened node has a box of its own, even if its own weight is 0. An others group has at least two siblings. Each size is chosen afresh, so a larger summary may fold a branch that a smaller one opened. Pass `members` and `siblings` the tree that was summarized. They don't check, and with another they may panic or list the wrong nodes, even if only its weights differ.
 
 ## Speed
 
-After sorting, the search's time and memory grow at worst with nodes × budget. `summarize` also returns about budget² / 2 boxes, so prefer `best_summary` for a budget of many thousands. These are the times for the slowest of the seven shapes of tree in test/large.stet, including `Tree.new`:
+After sorting, the search's time and memory grow at worst with nodes × budget. `summarize` also returns about budget² / 2 boxes, so prefer `best_summary` for a budget of many thousands. Even that isn't cheap if the budget is near the size of the tree: a chain of 20,000 nodes takes 2 GB at a budget of 20,000. These are the times for the slowest of the seven shapes of tree in test/large.stet, including `Tree.new`:
 
 | Nodes | Budget | Time |
 |-:|-:|-:|
@@ -68,7 +68,7 @@ After sorting, the search's time and memory grow at worst with nodes × budget. 
 - `Tree.new` always ends, and never panics.
 
 **Proved,** for every tree and budget:
-- `summarize` and `best_summary` always end, and never panic. So do `entropy`, `members` and `siblings`, given the tree that was summarized.
+- `summarize` and `best_summary` always end, and never panic. The same goes for `entropy`, `members` and `siblings`, given the tree that was summarized.
 - There's one summary of each size, up to the budget or the number of nodes, and each has exactly that many boxes.
 - Every node is in exactly one box, and `members` lists just that box's nodes.
 - A box weighs exactly what its nodes do, and the boxes add up to the tree's total.
