@@ -2,23 +2,29 @@
 
 import summary_tree { Node, Tree }
 
-fn sample() -> Tree {
-  Tree.new([
-    Node { parent: none, weight: 0 },
-    Node { parent: 0, weight: 50 },
-    Node { parent: 0, weight: 30 },
-    Node { parent: 0, weight: 15 },
-    Node { parent: 0, weight: 5 },
-  ])
+// A root that weighs nothing, with a leaf for each of these weights.
+fn leaves(weights: [Int]) -> Tree {
+  Tree.new([Node { parent: none, weight: 0 }] + weights.map(weight => Node { parent: 0, weight }))
 }
 
+fn plan() -> Tree { leaves([50, 30, 15, 5]) }
+
+fn actuals() -> Tree { leaves([5, 15, 30, 50]) }
+
 test "an importer can compare summaries and what their boxes hold" {
-  summaries = summary_tree.summarize(sample(), 4)
-  expect summaries[3] == summary_tree.best_summary(sample(), 4)
+  summaries = summary_tree.summarize(plan(), 4)
+  expect summaries[3] == summary_tree.best_summary(plan(), 4)
   expect summaries[3].boxes[1].contents == :folded(1)
   expect summaries[2].boxes[2].contents != summaries[3].boxes[3].contents
 }
 
 test "an importer can tell why a tree was refused" {
   expect Tree.new([Node { parent: 7, weight: 1 }]) fails summary_tree.TreeError.unknown_parent(0)
+}
+
+test "a box lists its own nodes, though another tree has the same hierarchy" {
+  planned = summary_tree.best_summary(plan(), 4)
+  spent = summary_tree.best_summary(actuals(), 4)
+  expect planned.boxes.map(box => box.members(actuals())) == [[0], [1], [2], [3, 4]]
+  expect spent.boxes.map(box => box.members(actuals())) == [[0], [4], [3], [2, 1]]
 }
