@@ -3,18 +3,27 @@
 import ./summary { keeps_the_rules }
 import ./summary_tree { Summary, Tree }
 
-// A summary can be read in every way, given the tree that was summarized. `summarize` and
-// `best_summary` are both proved to return what this requires.
-pub fn read_all_of(summary: Summary, tree: Tree) {
-  proved require keeps_the_rules(tree, summary.boxes)
+// Reads a summary in every way, with any arguments that the calls accept, and returns all the ids
+// that its boxes list. Those are the nodes of the tree that was summarized, once each.
+pub fn read_all_of(summary: Summary, summarized: Tree, passed: Tree) -> List<Int> {
+  proved require keeps_the_rules(summarized, summary.boxes)
   claim never panics
   claim terminates
+  claim every id in 0..summarized.nodes.size { result.count_of(id) == 1 }
+  claim every id in result { summarized.has(id) }
 
-  proof tree.root_weighs_all()
+  proof summarized.root_weighs_all()
   prove every box in summary.boxes { box.weight >= 0 }
   _ = summary.entropy()
-  for box in summary.boxes {
-    _ = box.members(tree)
-    if box.contents is :others(others) { _ = others.siblings(tree) }
+  var listed = List<Int>()
+  for at, box in summary.boxes {
+    invariant every id in 0..summarized.nodes.size {
+      listed.count_of(id) == summary.boxes[..at].sum(done => done.times_holding(summarized, id))
+    }
+
+    listed.append(box.members(passed))
+    if box.contents is :others(others) { _ = others.siblings(passed) }
   }
+
+  listed
 }
