@@ -4,7 +4,7 @@
 None.
 
 ## Rules that must always hold
-1. Every node of my tree is in exactly one box of a summary.
+1. However I read a summary, every node of the tree that was summarized is listed in exactly one box, and reading never panics. No call that reads one takes a tree, or pairs a summary with a box.
 2. A box weighs exactly what the nodes in it weigh, so the boxes add up to my tree's total.
 3. I get one summary of each size, up to my budget or the size of my tree, and none is larger.
 4. No parent has two others groups.

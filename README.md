@@ -24,7 +24,7 @@ fn main() {
     match box.contents {
       :opened(id) => Console.print("node {id} alone: {box.weight}")
       :folded(id) => Console.print("node {id} and all below it: {box.weight}")
-      :others(others) => Console.print("others {others.siblings(tree)}: {box.weight}")
+      :others(others) => Console.print("others {others.siblings()}: {box.weight}")
     }
   }
 }
@@ -45,10 +45,12 @@ demo/main.stet charts a town's spending as an outline. Build it with `stet build
 | `best_summary(tree, budget)` | Returns just the last of those. |
 | `summary.boxes` | The boxes, root first. Each has a `weight`, its `contents`, and a `parent`, which is a position in this list. Siblings are together, heaviest branch first and others last. |
 | `summary.entropy()` | How evenly the weight is spread, in bits, to within about 10⁻¹⁴. See where it levels off to choose a size. |
-| `box.members(tree)` | The ids of all the nodes in a box. |
-| `others.count`, `others.siblings(tree)` | How many siblings were lumped, and their ids. |
+| `box.members()` | The ids of all the nodes in a box. |
+| `others.count`, `others.siblings()` | How many siblings were lumped, and their ids. |
 
-An opened node has a box of its own, even if its own weight is 0. An others group has at least two siblings. Each size is chosen afresh, so a larger summary may fold a branch that a smaller one opened. Pass `members` and `siblings` the tree that was summarized. They don't check, and with another they may panic or list the wrong nodes, even if only its weights differ.
+An opened node has a box of its own, even if its own weight is 0. An others group has at least two siblings. Each size is chosen afresh, so a larger summary may fold a branch that a smaller one opened.
+
+A box knows its own nodes, so you can read it after the tree and the summary are gone. It shares the tree's lists of children without copying them, and those stay in memory until the last box is dropped. You can't make a box yourself, or change its fields.
 
 ## Speed
 

@@ -24,18 +24,18 @@ fn is_in_order(nodes: [Node], ids: [Int]) -> Bool {
   ids.map(id => (-branch_weight(nodes, id), id)).is_sorted()
 }
 
-pub fn expect_rules_hold(nodes: [Node], tree: Tree, summary: Summary) {
+pub fn expect_rules_hold(nodes: [Node], summary: Summary) {
   // The nodes that each box stands for, not counting those that are hidden below them.
   tops = summary.boxes.map(box => match box.contents {
     :opened(id) | :folded(id) => [id]
-    :others(others) => others.siblings(tree)
+    :others(others) => others.siblings()
   })
 
   var placed = List<Int>()
   for at, box in summary.boxes {
     is_open = box.contents is :opened(_)
     members = if is_open { tops[at] } else { tops[at].flat_map(id => branch_of(nodes, id)) }
-    expect box.members(tree).sorted() == members.sorted()
+    expect box.members().sorted() == members.sorted()
     expect box.weight == weight_of(nodes, members)
     placed.extend(members)
 

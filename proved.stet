@@ -1,12 +1,12 @@
 // Claims about several calls, each on a function that makes them.
 
-import ./summary { keeps_the_rules }
-import ./summary_tree { Summary, Tree }
+import ./summary_tree { Summary }
 
-// Reads a summary in every way, with any arguments that the calls accept, and returns all the ids
-// that its boxes list. Those are the nodes of the tree that was summarized, once each.
-pub fn read_all_of(summary: Summary, summarized: Tree, passed: Tree) -> List<Int> {
-  proved require keeps_the_rules(summarized, summary.boxes)
+// Reads a summary in every way, and returns all the ids that its boxes list. Those are the nodes of
+// the tree that was summarized, once each.
+pub fn read_all_of(summary: Summary) -> List<Int> {
+  spec summarized = summary.tree()
+
   claim never panics
   claim terminates
   claim every id in 0..summarized.nodes.size { result.count_of(id) == 1 }
@@ -21,8 +21,8 @@ pub fn read_all_of(summary: Summary, summarized: Tree, passed: Tree) -> List<Int
       listed.count_of(id) == summary.boxes[..at].sum(done => done.times_holding(summarized, id))
     }
 
-    listed.append(box.members(passed))
-    if box.contents is :others(others) { _ = others.siblings(passed) }
+    listed.append(box.members())
+    if box.contents is :others(others) { _ = others.siblings() }
   }
 
   listed

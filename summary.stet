@@ -3,7 +3,7 @@
 
 part proofs/summary
 
-import ./tree { Tree, weight_of }
+import ./tree { Hierarchy, Tree, weight_of }
 
 // The numbers are the ids of the tree's nodes.
 pub type Contents =
@@ -11,18 +11,41 @@ pub type Contents =
   | folded(Int)     // This node and all that's below it. A leaf is always folded.
   | others(Others)  // Two or more siblings, and all that's below them.
 
-// The parent is a position in the summary's boxes. Only the first box has none.
-pub data SummaryBox { parent: Int?, weight: Int, contents: Contents }
+// The parent is a position in the summary's boxes. Only the first box has none. A box keeps its own
+// tree's hierarchy, and no other module can make or change one, so it can't be read with another.
+pub type SummaryBox {
+  pub readonly parent: Int?,
+  pub readonly weight: Int,
+  pub readonly contents: Contents,
+  hierarchy: Hierarchy,
+}
+  claim @contents.is_of(@hierarchy.tree)
+
+SummaryBox is Equal {
+  fn equals(self, other: Self) -> Bool {
+    @parent == other.parent and @weight == other.weight and @contents == other.contents
+  }
+}
 
 // A box comes after its parent. Siblings are next to each other, with the heaviest branch first and
 // the others group last.
 pub type Summary { pub readonly boxes: List<SummaryBox> }
+  claim @boxes.size >= 1 and keeps_the_rules(@boxes[0].tree(), @boxes)
 
 // `count` of the children of the node `parent`. There may be very many, so they aren't listed.
-pub type Others { pub readonly parent: Int, pub readonly count: Int, cut: Cut }
+pub type Others {
+  pub readonly parent: Int,
+  pub readonly count: Int,
+  cut: Cut,
+  hierarchy: Hierarchy,
+}
+  claim @hierarchy.tree.has(@parent) and @cut.rest < @hierarchy.children[@parent].size
 
-// This lets other packages compare boxes and summaries.
-Others is Equal
+Others is Equal {
+  fn equals(self, other: Self) -> Bool {
+    @parent == other.parent and @count == other.count and @cut == other.cut
+  }
+}
 
 // Which of a node's children are lumped, by their positions in `Tree.children`: the one at
 // `heaviest`, and all from `rest` on. Any that lie between those two have to tie with the first.
@@ -58,6 +81,7 @@ internal fn lay_out(tree: Tree, plan: Plan) -> Summary {
         parent: boxes[at].parent,
         weight: tree.nodes[id].weight,
         contents: :opened(id),
+        hierarchy: tree.hierarchy(),
       }
 
       proof opening_keeps_the_rules(tree, boxes, at, id, opened, under)
@@ -76,7 +100,12 @@ internal fn lay_out(tree: Tree, plan: Plan) -> Summary {
 }
 
 fn folded_box(tree: Tree, id: Int, parent: Int?) -> SummaryBox {
-  SummaryBox { parent, weight: tree.branch_weights[id], contents: :folded(id) }
+  SummaryBox {
+    parent,
+    weight: tree.branch_weights[id],
+    contents: :folded(id),
+    hierarchy: tree.hierarchy(),
+  }
 }
 
 // Returns the boxes that go under the node `id`, whose own box is at the position `at`.
@@ -99,9 +128,16 @@ fn child_boxes(tree: Tree, id: Int, lumping: Cut?, at: Int) -> List<SummaryBox> 
 
   // Subtracting takes no longer when a million siblings are lumped.
   weight = tree.branch_weights[id] - tree.nodes[id].weight - boxes.sum(box => box.weight)
-  others = Others { parent: id, count: children.size - shown.size, cut }
-  group = SummaryBox { parent: at, weight, contents: :others(others) }
-  proof lumping_some(tree, id, at, others, shown, boxes, group)
+  others = Others {
+    parent: id,
+    count: children.size - shown.size,
+    cut,
+    hierarchy: tree.hierarchy(),
+  }
+
+  spec lumped = others
+  group = SummaryBox { parent: at, weight, contents: :others(others), hierarchy: tree.hierarchy() }
+  proof lumping_some(tree, id, at, lumped, shown, boxes, group)
   boxes.push(group)
   boxes
 }
@@ -136,26 +172,37 @@ fn entropy_term(weight: Int, total: Int) -> F64 {
   F64(weight) / F64(total) * (F64(total) / F64(weight)).log2()
 }
 
-// Returns the ids of the siblings that were lumped, heaviest first. `tree` has to be the one that
-// was summarized.
-pub fn Others.siblings(self, tree: Tree) -> List<Int> {
-  claim result == @lumped(tree)
+// Returns the ids of the siblings that were lumped, heaviest first.
+pub fn Others.siblings(self) -> List<Int> {
+  claim never panics
+  claim result == @lumped(@tree())
 
-  children = tree.children[@parent]
+  children = @hierarchy.children[@parent]
   [children[@cut.heaviest]] + children[@cut.rest..]
 }
 
-// Returns the ids of all the nodes in this box. `tree` has to be the one that was summarized.
-pub fn SummaryBox.members(self, tree: Tree) -> List<Int> {
-  claim every id in 0..tree.nodes.size { result.count_of(id) == @times_holding(tree, id) }
-  claim if is_well_formed(tree, [self]) {
-    every id in result { tree.has(id) }
-  }
+// Returns the ids of all the nodes in this box.
+pub fn SummaryBox.members(self) -> List<Int> {
+  claim never panics
+  claim every id in 0..@tree().nodes.size { result.count_of(id) == @times_holding(@tree(), id) }
+  claim every id in result { @tree().has(id) }
 
   match @contents {
     :opened(id) => [id]
-    :folded(id) => tree.branch_members([id])
-    :others(others) => tree.branch_members(others.siblings(tree))
+    :folded(id) => @hierarchy.branch_members([id])
+    :others(others) => @hierarchy.branch_members(others.siblings())
+  }
+}
+
+// The tree that was summarized.
+pub spec fn Summary.tree(self) -> Tree { @boxes[0].tree() }
+pub spec fn SummaryBox.tree(self) -> Tree { @hierarchy.tree }
+pub spec fn Others.tree(self) -> Tree { @hierarchy.tree }
+
+spec fn Contents.is_of(self, tree: Tree) -> Bool {
+  match self {
+    :opened(id) | :folded(id) => tree.has(id)
+    :others(others) => identical(others.tree(), tree)
   }
 }
 
@@ -194,12 +241,18 @@ pub spec fn shown_children(children: [Int], lumping: Cut?) -> [Int] {
 // The spec's rules. They go by the parents and weights that the caller gave.
 
 pub spec fn keeps_the_rules(tree: Tree, boxes: [SummaryBox]) -> Bool {
-  places_each_node_once(tree, boxes)
+  are_read_from(tree, boxes)
+    and places_each_node_once(tree, boxes)
     and weighs_exactly(tree, boxes)
     and follows_the_tree(tree, boxes)
     and has_one_others_per_parent(boxes)
     and lumps_the_lightest(tree, boxes)
     and is_well_formed(tree, boxes)
+}
+
+// It's this tree's nodes that `members` and `siblings` list.
+pub spec fn are_read_from(tree: Tree, boxes: [SummaryBox]) -> Bool {
+  every box in boxes { identical(box.tree(), tree) }
 }
 
 pub spec fn places_each_node_once(tree: Tree, boxes: [SummaryBox]) -> Bool {

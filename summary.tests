@@ -8,7 +8,7 @@ fn sample() -> Tree {
 fn plan_of(cuts: [(Int, Cut?)]) -> Plan { Plan { cuts: Map.of_pairs(cuts) } }
 
 fn outline(tree: Tree, cuts: [(Int, Cut?)]) -> List<(Int?, Int, List<Int>)> {
-  lay_out(tree, plan_of(cuts)).boxes.map(box => (box.parent, box.weight, box.members(tree)))
+  lay_out(tree, plan_of(cuts)).boxes.map(box => (box.parent, box.weight, box.members()))
 }
 
 test "with nothing opened, one box holds the whole tree" {
@@ -32,7 +32,7 @@ test "a cut can lump the first of two siblings that tie, and show the second" {
   expect boxes[3].contents is :others(others)
     and others.parent == 0
     and others.count == 2
-    and others.siblings(tree) == [2, 4]
+    and others.siblings() == [2, 4]
 }
 
 test "a cut is unfair if it lumps a heavier child than it shows, or only one" {

@@ -3,13 +3,11 @@ import ./model
 import ./test/reference
 
 // Lists the nodes in each box.
-fn groups(tree: Tree, summary: Summary) -> List<List<Int>> {
-  summary.boxes.map(box => box.members(tree).sorted())
-}
+fn groups(summary: Summary) -> List<List<Int>> { summary.boxes.map(box => box.members().sorted()) }
 
 test "there's a summary of each size, with the lightest children lumped" {
   tree = tree_of([(none, 0), (0, 1), (0, 8), (0, 2), (0, 4)])
-  expect summarize(tree, 4).map(summary => groups(tree, summary))
+  expect summarize(tree, 4).map(summary => groups(summary))
     == [[[0, 1, 2, 3, 4]], [[0], [1, 2, 3, 4]], [[0], [2], [1, 3, 4]], [[0], [2], [4], [1, 3]]]
 }
 
@@ -17,25 +15,27 @@ test "the summaries stop when every node has its own box" {
   tree = tree_of([(none, 1), (0, 1), (1, 1)])
   summaries_found = summarize(tree, each(3, 4, Int.max_value()))
   expect summaries_found.map(summary => summary.boxes.size) == [1, 2, 3]
-  expect groups(tree, best_summary(tree, Int.max_value())) == [[0], [1], [2]]
+  expect groups(best_summary(tree, Int.max_value())) == [[0], [1], [2]]
 }
 
 test "a lone node is its own summary" {
   tree = tree_of([(none, 5)])
-  expect summarize(tree, 20).map(summary => summary.boxes)
-    == [[SummaryBox { parent: none, weight: 5, contents: :folded(0) }]]
+  expect summarize(tree, 20).map(summary => summary.boxes) is [[box]]
+    and box.parent is none
+    and box.weight == 5
+    and box.contents == :folded(0)
 }
 
 test "a lighter branch is opened if it divides more evenly" {
   tree = tree_of([(none, 0), (0, 99), (0, 30), (1, 1), (2, 30)])
-  expect groups(tree, best_summary(tree, 4)) == [[0], [1, 3], [2], [4]]
+  expect groups(best_summary(tree, 4)) == [[0], [1, 3], [2], [4]]
 }
 
 test "a larger summary may fold a branch that a smaller one opened" {
   // Node 1 gains nothing from its first spare box, and a lot from its second.
   tree = tree_of([(none, 0), (0, 0), (0, 5), (1, 50), (1, 50), (2, 5)])
-  expect groups(tree, best_summary(tree, 4)) == [[0], [1, 3, 4], [2], [5]]
-  expect groups(tree, best_summary(tree, 5)) == [[0], [1], [2, 5], [3], [4]]
+  expect groups(best_summary(tree, 4)) == [[0], [1, 3, 4], [2], [5]]
+  expect groups(best_summary(tree, 5)) == [[0], [1], [2, 5], [3], [4]]
 }
 
 test "a tree with no weight still has a summary of each size" {
@@ -53,14 +53,14 @@ test "weights that a float can't tell apart stay exact, and in order" {
 test "siblings that differ by less than a float can show don't tie" {
   // Node 2 is the one worth opening, but it's lighter than node 1, so it can't be shown first.
   tree = tree_of([(none, 0), (0, (1 << 60) + 1), (0, 1 << 59), (0, 1), (2, 1 << 59)])
-  expect groups(tree, best_summary(tree, 4)) == [[0], [1], [2, 4], [3]]
+  expect groups(best_summary(tree, 4)) == [[0], [1], [2, 4], [3]]
 }
 
 test "a box isn't wasted on an empty node because other branches are far heavier" {
   // Opening node 3 gains nothing, and opening node 4 halves it.
   heavy = each(100, 1_000_000_000_000_000_000)
   tree = tree_of([(none, 0), (0, heavy), (0, heavy), (0, 21), (0, 10), (3, 0), (4, 10)])
-  expect groups(tree, best_summary(tree, 6)) == [[0], [1], [2], [3, 5], [4], [6]]
+  expect groups(best_summary(tree, 6)) == [[0], [1], [2], [3, 5], [4], [6]]
 }
 
 test "light nodes are divided in the best way beside heavy ones" (sprouts: Sprouts, seed: Int) {
@@ -70,10 +70,9 @@ test "light nodes are divided in the best way beside heavy ones" (sprouts: Sprou
 
 test "the best is found, within the rules, among huge siblings that nearly tie" (sprouts: Sprouts) {
   nodes = grow_near_ties(sprouts)
-  tree = Tree.new(nodes)
-  found = summarize(tree, nodes.size)
+  found = summarize(Tree.new(nodes), nodes.size)
   model.expect_best(nodes, found)
-  for summary in found { model.expect_rules_hold(nodes, tree, summary) }
+  for summary in found { model.expect_rules_hold(nodes, summary) }
 }
 
 expect Budget.of(0) is none
@@ -85,7 +84,7 @@ test "every summary keeps the rules" (sprouts: Sprouts, budget: Budget) {
   expect found.size == min(budget, nodes.size)
   for at, summary in found {
     expect summary.boxes.size == at + 1
-    model.expect_rules_hold(nodes, tree, summary)
+    model.expect_rules_hold(nodes, summary)
   }
 
   expect best_summary(tree, budget) == found[found.size - 1]
@@ -103,13 +102,22 @@ test "of two siblings that tie, the one that's worth opening is shown, whichever
   var rows: List<(Int?, Int)> = [(none, 0), (0, 100), (0, 100), (0, 1), (rich, 50)]
   rows[rich] = (0, 50)
   tree = tree_of(rows)
-  expect groups(tree, best_summary(tree, 4)) == [[0], [rich], [plain, 3], [4]]
+  expect groups(best_summary(tree, 4)) == [[0], [rich], [plain, 3], [4]]
+}
+
+test "a group lists the right siblings when one that ties with its heaviest is opened" {
+  summary = best_summary(tree_of([(none, 0), (0, 10), (0, 5), (0, 0), (2, 5)]), 4)
+  expect summary.boxes.map(box => box.weight) == [0, 5, 10, 5]
+  expect summary.boxes.map(box => box.contents)
+      is [:opened(0), :opened(2), :others(others), :folded(4)]
+    and others.siblings() == [1, 3]
+  expect summary.entropy() == 1.5
 }
 
 test "of a thousand siblings that tie, the last is shown if it's the one that's worth opening" {
   // Node 1000 is half its own weight and half its child's, and any other can be lumped with 1002.
   tree = tree_of([(none, 0)] + List.filled(999, (some(0), 100)) + [(0, 50), (1000, 50), (0, 1)])
-  found = groups(tree, best_summary(tree, 1002))
+  found = groups(best_summary(tree, 1002))
   expect found.has([1000]) and found.has([1001])
   expect found[..1000].map(ids => ids[0]).is_sorted()
 }
@@ -133,7 +141,7 @@ test "the best is found among up to four siblings that tie, with heavier and lig
   found = summarize(tree, nodes.size)
   model.expect_best(nodes, found)
   for at, summary in found {
-    model.expect_rules_hold(nodes, tree, summary)
+    model.expect_rules_hold(nodes, summary)
     expect best_summary(tree, at + 1) == summary
   }
 }
@@ -158,13 +166,13 @@ test "a budget that leaves most of a tree out of reach changes no summary" (seed
     expect best_summary(tree, budget) == found[budget - 1]
   }
 
-  model.expect_rules_hold(nodes, tree, found[19])
+  model.expect_rules_hold(nodes, found[19])
 }
 
 test "however many siblings tie, they're shown in order of id" (seed: Int) {
   nodes = draw(seed, 100, each(Shape.top_heavy, :two_levels), :tied)
   tree = Tree.new(nodes)
-  model.expect_rules_hold(nodes, tree, best_summary(tree, each(50, 100)))
+  model.expect_rules_hold(nodes, best_summary(tree, each(50, 100)))
 }
 
 type Thousands = Int where 1 <= it <= 5000

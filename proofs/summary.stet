@@ -4,6 +4,7 @@ part of summary
 
 spec fn is_folded_box(tree: Tree, box: SummaryBox, id: Int, parent: Int?) -> Bool {
   tree.has(id)
+    and identical(box.tree(), tree)
     and box.parent == parent
     and box.weight == tree.branch_weights[id]
     and box.contents is :folded(own)
@@ -17,6 +18,7 @@ spec fn are_folded_boxes(tree: Tree, boxes: [SummaryBox], ids: [Int], at: Int) -
 // What the boxes under an opened node have to be like, for the whole summary to keep the rules.
 spec fn are_child_boxes(tree: Tree, id: Int, at: Int, boxes: [SummaryBox]) -> Bool {
   tree.has(id)
+    and are_read_from(tree, boxes)
     and (every held in 0..tree.nodes.size {
       boxes.sum(box => box.times_holding(tree, held))
         == tree.branches_holding(tree.children[id], held)
@@ -85,7 +87,8 @@ proof fn lumping_some(
       + tree.children[id][others.cut.heaviest + 1..others.cut.rest]
   require are_folded_boxes(tree, boxes, shown, at)
   require others.count == tree.children[id].size - shown.size
-  require group.parent == at, group.contents == :others(others)
+  require group.parent == at, identical(group.contents, :others(others))
+  require identical(group.tree(), tree)
   require group.weight
     == tree.branch_weights[id] - tree.nodes[id].weight - boxes.sum(box => box.weight)
   claim are_child_boxes(tree, id, at, boxes + [group])
@@ -126,6 +129,7 @@ proof fn opening_keeps_the_rules(
   require 0 <= at < boxes.size, boxes[at].contents is :folded(top) and top == id
   require opened.parent == boxes[at].parent, opened.weight == tree.nodes[id].weight
   require opened.contents is :opened(own) and own == id, tree.children[id].size >= 1
+  require identical(opened.tree(), tree)
   claim keeps_the_rules(tree, boxes.with_item_at(at, opened) + under)
 
   after = boxes.with_item_at(at, opened) + under
@@ -264,11 +268,13 @@ proof fn opening_leaves_less(
     lumped = [children[cut.heaviest]] + children[cut.rest..]
     cut_divides(children, cut, shown, lumped)
     tree.branch_counts(children[cut.heaviest])
+    prove tree.size_within(children[cut.heaviest]) >= 1
+    prove children[cut.rest..].sum(child => tree.size_within(child)) >= 0
     prove children.sum(child => tree.size_within(child))
       == (shown + lumped).sum(child => tree.size_within(child))
     prove lumped.sum(child => tree.size_within(child)) >= 1
   }
 
   prove most_boxes(tree, under) < tree.size_within(id)
-  prove (boxes.with_item_at(at, opened) + under)[at + 1..] == boxes[at + 1..] + under
+  prove identical((boxes.with_item_at(at, opened) + under)[at + 1..], boxes[at + 1..] + under)
 }

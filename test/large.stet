@@ -56,7 +56,7 @@ fn check(holds: Bool, rule: Str) {
 fn check_members(tree: Tree, summary: Summary) {
   var times_placed = List.filled(tree.nodes.size, 0)
   for box in summary.boxes {
-    members = box.members(tree)
+    members = box.members()
     check(box.weight == members.sum(id => tree.nodes[id].weight), "a box weighs what it holds")
     for id in members { times_placed[id] += 1 }
   }

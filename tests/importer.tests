@@ -1,6 +1,6 @@
 // These see only what a program that imports the package does.
 
-import summary_tree { Node, Tree }
+import summary_tree { Node, Summary, Tree }
 
 // A root that weighs nothing, with a leaf for each of these weights.
 fn leaves(weights: [Int]) -> Tree {
@@ -25,6 +25,17 @@ test "an importer can tell why a tree was refused" {
 test "a box lists its own nodes, though another tree has the same hierarchy" {
   planned = summary_tree.best_summary(plan(), 4)
   spent = summary_tree.best_summary(actuals(), 4)
-  expect planned.boxes.map(box => box.members(actuals())) == [[0], [1], [2], [3, 4]]
-  expect spent.boxes.map(box => box.members(actuals())) == [[0], [4], [3], [2, 1]]
+  expect planned.boxes.map(box => box.members()) == [[0], [1], [2], [3, 4]]
+  expect spent.boxes.map(box => box.members()) == [[0], [4], [3], [2, 1]]
+}
+
+fn summary_alone() -> Summary {
+  rows: List<(Int?, Int)> = [(none, 0), (0, 50), (0, 30), (0, 10), (0, 5), (3, 5)]
+  summary_tree.best_summary(Tree.new(rows.map(((parent, weight)) => Node { parent, weight })), 4)
+}
+
+test "a box can be read after its tree and its summary are gone" {
+  box = copy summary_alone().boxes[3]
+  expect box.weight == 20 and box.members() == [3, 4, 5]
+  expect box.contents is :others(others) and others.siblings() == [3, 4]
 }
