@@ -39,3 +39,28 @@ test "a box can be read after its tree and its summary are gone" {
   expect box.weight == 20 and box.members() == [3, 4, 5]
   expect box.contents is :others(others) and others.siblings() == [3, 4]
 }
+
+test "boxes that lump different siblings aren't equal, though they weigh the same" {
+  planned = summary_tree.best_summary(plan(), 4).boxes[3]
+  spent = summary_tree.best_summary(actuals(), 4).boxes[3]
+  expect planned.weight == 20 and spent.weight == 20
+  expect planned.contents is :others(a)
+    and spent.contents is :others(b)
+    and a.count == 2
+    and b.count == 2
+    and a != b
+  expect planned != spent
+}
+
+test "summaries and boxes from different trees can be equal" {
+  planned = summary_tree.best_summary(plan(), 4)
+  expect summary_tree.best_summary(plan(), 4) == planned
+
+  raised = summary_tree.best_summary(leaves([60, 40, 15, 5]), 4)
+  expect raised != planned and raised.boxes[3] == planned.boxes[3]
+}
+
+test "groups that list the same siblings are equal, however many are shown beside them" {
+  longer = summary_tree.best_summary(leaves([50, 30, 15, 5, 90]), 5)
+  expect longer.boxes[4] == summary_tree.best_summary(plan(), 4).boxes[3]
+}
