@@ -45,6 +45,16 @@ pub fn grow_lopsided(sprouts: [Sprout], max_light: Int, seed: Int) -> List<Node>
   nodes
 }
 
+// Keeps the hierarchy, and gives about a third of the nodes a new small weight.
+pub fn reweigh(take nodes: List<Node>, seed: Int) -> List<Node> {
+  var rng = random.new(seed)
+  for edit node in nodes {
+    if rng.below(3) == 0 { node.weight = rng.below(5) }
+  }
+
+  nodes
+}
+
 pub type Shape = bushy | top_heavy | deep | two_levels
 pub type Weights = even | skewed | tied | near_ties
 

@@ -1,7 +1,7 @@
 // The spec's rules, written the slow and obvious way. They read only the caller's own list of nodes
 // and the summaries, and share no code with the package.
 
-import ./summary_tree { Node, Summary, Tree }
+import ./summary_tree { Contents, Node, Summary, SummaryBox }
 import ./test/reference
 
 fn children_of(nodes: [Node], id: Int) -> List<Int> {
@@ -68,6 +68,29 @@ pub fn expect_rules_hold(nodes: [Node], summary: Summary) {
 
   expect placed.sorted() == List.filled_by(nodes.size, id => id)
   expect summary.boxes.sum(box => box.weight) == nodes.sum(node => node.weight)
+}
+
+// All that counts when two boxes' contents are compared: their kind, a node, and any siblings.
+fn shown_by(contents: Contents) -> (Text, Int, List<Int>) {
+  match contents {
+    :opened(id) => ("opened", id, [])
+    :folded(id) => ("folded", id, [])
+    :others(others) => ("others", others.parent, others.siblings())
+  }
+}
+
+fn look_of(box: SummaryBox) -> (Int?, Int, (Text, Int, List<Int>)) {
+  (box.parent, box.weight, shown_by(box.contents))
+}
+
+pub fn expect_equal_just_if_alike(first: Summary, second: Summary) {
+  expect (first == second) == (first.boxes.map(look_of) == second.boxes.map(look_of))
+  for a in first.boxes {
+    for b in second.boxes {
+      expect (a == b) == (look_of(a) == look_of(b))
+      expect (a.contents == b.contents) == (shown_by(a.contents) == shown_by(b.contents))
+    }
+  }
 }
 
 // Returns the box weights of every summary of a branch that the spec allows. It tries each subset

@@ -1,6 +1,6 @@
 // Claims about several calls, each on a function that makes them.
 
-import ./summary_tree { Summary }
+import ./summary_tree { Others, Summary, SummaryBox }
 
 // Reads a summary in every way, and returns all the ids that its boxes list. Those are the nodes of
 // the tree that was summarized, once each.
@@ -26,4 +26,30 @@ pub fn read_all_of(summary: Summary) -> List<Int> {
   }
 
   listed
+}
+
+// The next three say what `==` means, whichever trees its two sides came from.
+
+pub fn compare_groups(a: Others, b: Others) -> Bool {
+  claim never panics
+  claim terminates
+  claim result == (a.parent == b.parent and a.siblings() == b.siblings())
+
+  a == b
+}
+
+pub fn compare_boxes(a: SummaryBox, b: SummaryBox) -> Bool {
+  claim never panics
+  claim terminates
+  claim result == (a.parent == b.parent and a.weight == b.weight and a.contents == b.contents)
+
+  a == b
+}
+
+pub fn compare_summaries(a: Summary, b: Summary) -> Bool {
+  claim never panics
+  claim terminates
+  claim result == (a.boxes == b.boxes)
+
+  a == b
 }

@@ -1,4 +1,6 @@
-import ./helpers { Shape, Sprouts, Weights, draw, grow, grow_lopsided, grow_near_ties, tree_of }
+import ./helpers {
+  Shape, Sprouts, Weights, draw, grow, grow_lopsided, grow_near_ties, reweigh, tree_of,
+}
 import ./model
 import ./test/reference
 
@@ -88,6 +90,20 @@ test "every summary keeps the rules" (sprouts: Sprouts, budget: Budget) {
   }
 
   expect best_summary(tree, budget) == found[found.size - 1]
+}
+
+test "two trees' summaries list their own nodes, and are equal just if they're alike" (
+  sprouts: Sprouts,
+  seed: Int,
+) {
+  planned = grow(sprouts, 4)
+  spent = reweigh(planned, seed)
+  (plans, actuals) = (summarize(Tree.new(planned), 10), summarize(Tree.new(spent), 10))
+  for actual in actuals { model.expect_rules_hold(spent, actual) }
+  for plan in plans {
+    model.expect_rules_hold(planned, plan)
+    for actual in actuals { model.expect_equal_just_if_alike(plan, actual) }
+  }
 }
 
 test "no allowed summary has more entropy" (sprouts: Sprouts) {
