@@ -11,6 +11,7 @@ None.
 5. A sibling that's shown separately is never lighter than one that was lumped.
 6. No summary of the same size that keeps these rules spreads the weight more evenly, to about 15 digits. The owner has settled that this precision is enough, and that it needs no proof.
 7. Input that isn't a weighted tree is refused, with the reason.
+8. Others groups that list different siblings are never equal.
 
 ## Other rules
 - An opened node uses a box, even if its own weight is 0.

@@ -52,6 +52,8 @@ An opened node has a box of its own, even if its own weight is 0. An others grou
 
 A box knows its own nodes, so you can read it after the tree and the summary are gone. It shares the tree's lists of children without copying them, and those stay in memory until the last box is dropped. You can't make a box yourself, or change its fields.
 
+`==` works across trees. Two others groups are equal just when they have the same parent node and list the same siblings in the same order. Two boxes are equal just when their `parent`, `weight` and `contents` are, and two summaries just when their boxes are. Nothing else counts, so if two hierarchies differ, equal boxes may hide different `members`. None of these types can be a Map's key or go in a Set, and nor can `contents`. Use a node's id or a group's `siblings()` for that.
+
 ## Speed
 
 After sorting, the search's time and memory grow at worst with nodes × budget. `summarize` also returns about budget² / 2 boxes, so prefer `best_summary` for a budget of many thousands. Even that isn't cheap if the budget is near the size of the tree: a chain of 20,000 nodes takes 2 GB at a budget of 20,000. These are the times for the slowest of the seven shapes of tree in test/large.stet, including `Tree.new`:

@@ -41,9 +41,14 @@ pub type Others {
 }
   claim @hierarchy.tree.has(@parent) and @cut.rest < @hierarchy.children[@parent].size
 
+// A cut only means something in its own tree, so this compares the siblings, without copying them.
 Others is Equal {
   fn equals(self, other: Self) -> Bool {
-    @parent == other.parent and @count == other.count and @cut == other.cut
+    ours = @hierarchy.children[@parent]
+    theirs = other.hierarchy.children[other.parent]
+    @parent == other.parent
+      and ours[@cut.heaviest] == theirs[other.cut.heaviest]
+      and ours[@cut.rest..] == theirs[other.cut.rest..]
   }
 }
 
