@@ -88,7 +88,41 @@ fn run(shape: Shape, size: Int, budget: Budget) {
   check_members(tree, summaries[budget - 1])
 }
 
+// Nearly every summary here lumps about a million siblings, and none may copy them.
+fn run_million_siblings() {
+  nodes =
+    List.filled_by(1_000_001, id => Node { parent: if id == 0 { none } else { 0 }, weight: id })
+  start = Clock.monotonic()
+  tree = Tree.new(nodes)
+  tree_time = Clock.monotonic() - start
+
+  // It takes under a hundredth of the tree's time. The best of five allows for a busy machine.
+  var summaries = List<Summary>(), fastest = tree_time
+  for _ in 0..5 {
+    began = Clock.monotonic()
+    summaries = summary_tree.summarize(tree, 100)
+    fastest = min(fastest, Clock.monotonic() - began)
+  }
+
+  Console.print("a million siblings, budget 100: tree {tree_time}, summaries {fastest}")
+  check(fastest < tree_time, "summarizing is quicker than making the tree")
+  check(summaries.size == 100, "there's a summary of each size")
+  box = summaries[99].boxes[99]
+  lumped = List.filled_by(999_902, at => 999_902 - at)
+  check(box.weight == 499_902_504_753, "a box weighs what it holds")
+  check(box.members() == lumped, "a box lists its nodes")
+  check(
+    box.contents is :others(others) and others.siblings() == lumped,
+    "a group lists its siblings",
+  )
+  check(
+    summaries == summary_tree.summarize(Tree.new(nodes), 100),
+    "like trees give equal summaries",
+  )
+}
+
 fn main() {
+  run_million_siblings()
   for shape in Shape.all {
     run(shape, 50_000, 20)
     run(shape, 50_000, 1000)
