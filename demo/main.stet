@@ -48,25 +48,31 @@ fn label(box: SummaryBox) -> Text {
   }
 }
 
-fn print_outline(tree: Tree, summary: Summary, at: Int, depth: Int) {
+// Names the siblings in an others box.
+fn caption(box: SummaryBox) -> Text {
+  :others(others) = box.contents else return ""
+  others.siblings().map(name_of).join(", ")
+}
+
+fn print_outline(summary: Summary, at: Int, depth: Int) {
   decreases summary.boxes.size - at
 
   box = summary.boxes[at]
   title = "  ".repeat(depth) + label(box)
-  bar = "#".repeat(box.weight * 50 / tree.total_weight())
-  Console.print("{title.pad_end(20)} {box.weight.with_commas().pad_start(6)} {bar}".trim_end())
+  bar = "#".repeat(box.weight * 50 / summary.boxes.sum(part => part.weight))
+  amount = box.weight.with_commas()
+  Console.print("{title.pad_end(20)} {amount.pad_start(6)} {bar} {caption(box)}".trim_end())
   for child in at + 1..summary.boxes.size {
     // allow(deep-input): a summary is no deeper than its budget.
-    if summary.boxes[child].parent == at { print_outline(tree, summary, child, depth + 1) }
+    if summary.boxes[child].parent == at { print_outline(summary, child, depth + 1) }
   }
 }
 
 fn main() {
-  tree = spending_tree()
-  summaries = summary_tree.summarize(tree, 10)
+  summaries = summary_tree.summarize(spending_tree(), 10)
   for size in [4, 7, 10] {
     summary = summaries[size - 1]
     Console.print("{size} boxes, {summary.entropy().to_fixed(2)} bits")
-    print_outline(tree, summary, 0, 1)
+    print_outline(summary, 0, 1)
   }
 }

@@ -9,25 +9,25 @@ test "the town's spending is charted at three sizes" {
       Town itself            40
         Schools           4,300 #####################
         Pensions          2,420 ############
-        5 others          3,240 ################
+        5 others          3,240 ################ Safety, Roads, Parks, Library, Elections
     7 boxes, 2.37 bits
       Town itself            40
         Schools itself      150
           Primary         1,900 #########
-          3 others        2,250 ###########
+          3 others        2,250 ########### Secondary, Meals, Buses
         Pensions          2,420 ############
         Safety            2,260 ###########
-        4 others            980 ####
+        4 others            980 #### Roads, Parks, Library, Elections
     10 boxes, 2.81 bits
       Town itself            40
         Schools itself      150
           Primary         1,900 #########
           Secondary       1,700 ########
-          2 others          550 ##
+          2 others          550 ## Meals, Buses
         Pensions          2,420 ############
         Safety itself        60
           Police          1,300 ######
           Fire              900 ####
-        4 others            980 ####
+        4 others            980 #### Roads, Parks, Library, Elections
     """
 }
