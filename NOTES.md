@@ -1,7 +1,7 @@
 # Notes
 
 ## Open questions about the spec
-None.
+- **Does anyone need a box as a key, or a tree as a constant?** Here neither is possible. In Stet, a type with its own `==` can't be a Map's key, and a constant can't hold shared data. To allow constants, each call of `summarize` would have to copy the tree's lists of children.
 
 ## Rules that must always hold
 1. However I read a summary, every node of the tree that was summarized is listed in exactly one box, and reading never panics. No call that reads one takes a tree, or pairs a summary with a box.

@@ -50,7 +50,7 @@ demo/main.stet charts a town's spending as an outline. Build it with `stet build
 
 An opened node has a box of its own, even if its own weight is 0. An others group has at least two siblings. Each size is chosen afresh, so a larger summary may fold a branch that a smaller one opened.
 
-A box knows its own nodes, so you can read it after the tree and the summary are gone. It shares the tree's lists of children without copying them, and those stay in memory until the last box is dropped. You can't make a box yourself, or change its fields.
+A box knows its own nodes, so you can read it after the tree and the summary are gone. It shares the tree's lists of children without copying them, and those stay in memory until the tree and its last box are dropped. Because of that sharing, `tree.children` is a `Frozen`, and neither a tree nor a summary can be a `const`, though a list of nodes can. You can't make a box yourself, or change its fields.
 
 `==` works across trees. Two others groups are equal just when they have the same parent node and list the same siblings in the same order. Two boxes are equal just when their `parent`, `weight` and `contents` are, and two summaries just when their boxes are. Nothing else counts, so if two hierarchies differ, equal boxes may hide different `members`. None of these types can be a Map's key or go in a Set, and nor can `contents`. Use a node's id or a group's `siblings()` for that.
 
@@ -72,14 +72,15 @@ After sorting, the search's time and memory grow at worst with nodes × budget. 
 - `Tree.new` always ends, and never panics.
 
 **Proved,** for every tree and budget:
-- `summarize` and `best_summary` always end, and never panic. The same goes for `entropy`, `members` and `siblings`, given the tree that was summarized.
+- `summarize` and `best_summary` always end, and never panic. The same goes for `entropy`, `members`, `siblings` and `==`.
 - There's one summary of each size, up to the budget or the number of nodes, and each has exactly that many boxes.
-- Every node is in exactly one box, and `members` lists just that box's nodes.
+- Every node is in exactly one box, and `members` lists just that box's nodes. So a summary's lists have each node of the tree that was summarized once, and nothing else.
 - A box weighs exactly what its nodes do, and the boxes add up to the tree's total.
 - Each box but the first hangs from the one in which its nodes' parent is opened. No leaf is opened.
 - No parent has two others groups. A group has at least two siblings, and `count` says how many.
 - Siblings' boxes are together, with the heaviest branch first and the others group last.
 - A sibling that's shown is never lighter than one that was lumped, going by their whole branches' exact weights.
+- Groups, boxes and summaries are equal just as described above, whichever trees they came from. So groups that list different siblings are never equal.
 
 **Where the proofs stop:**
 - They cover summaries of fewer than 2³² boxes. Asking for more, of a tree that has that many nodes, panics at once. That's the only rule that rests on a check at run time.
@@ -91,4 +92,6 @@ After sorting, the search's time and memory grow at worst with nodes × budget. 
   - Trees of up to about fifteen nodes are compared with a model that tries every allowed summary (model.tests). For trees that mix tiny weights with huge ones, it uses no floats.
   - Larger ones are compared with a plain search that takes none of the package's shortcuts (test/reference.stet), and which is itself compared with that model. They have to agree to 10⁻¹² bits. That covers every size of summary for generated trees of up to 150 nodes, including ties and weights that a float can't tell apart, and every summary of the large trees that are timed above.
 - That a summary of one size doesn't depend on the budget, so that `best_summary` agrees with `summarize`.
+- That code which passes a tree to `members`, or mixes two summaries' parts, doesn't compile (test/misuse.sh).
+- That summarizing stays quick when a million siblings are lumped.
 - The value of `entropy()`, the order of siblings that tie, the order in which `siblings` lists a group, and the wording of errors.
