@@ -270,9 +270,6 @@ proof fn opening_leaves_less(
     tree.branch_counts(children[cut.heaviest])
     prove tree.size_within(children[cut.heaviest]) >= 1
     prove children[cut.rest..].sum(child => tree.size_within(child)) >= 0
-    prove children.sum(child => tree.size_within(child))
-      == (shown + lumped).sum(child => tree.size_within(child))
-    prove lumped.sum(child => tree.size_within(child)) >= 1
   }
 
   prove most_boxes(tree, under) < tree.size_within(id)
