@@ -1,17 +1,21 @@
 # Notes
 
 ## Open questions about the spec
-- **Does anyone need a box as a key, or a tree as a constant?** Here neither is possible. In Stet, a type with its own `==` can't be a Map's key, and a constant can't hold shared data. To allow constants, each call of `summarize` would have to copy the tree's lists of children.
+None.
 
 ## Rules that must always hold
-1. However I read a summary, every node of the tree that was summarized is listed in exactly one box, and reading never panics. No call that reads one takes a tree, or pairs a summary with a box.
-2. A box weighs exactly what the nodes in it weigh, so the boxes add up to my tree's total.
-3. I get one summary of each size, up to my budget or the size of my tree, and none is larger.
-4. No parent has two others groups.
+A summary is of a *part*: my whole tree, or the branch or the group that I zoomed on. These hold after any series of zooms, expansions and folds.
+1. However I read a summary, every node of its part is listed in exactly one box, no other node is in any, and reading never panics. No call that reads or explores one takes a tree, or pairs a summary with a box.
+2. A box weighs exactly what the nodes in it weigh, so the boxes add up to the part's total.
+3. Summarizing or zooming gives me one summary of each size, up to my budget or the size of the part, and none is larger.
+4. No parent has two others groups. Boxes that have no parent are siblings, under this rule and every other.
 5. A sibling that's shown separately is never lighter than one that was lumped.
-6. No summary of the same size that keeps these rules spreads the weight more evenly, to about 15 digits. The owner has settled that this precision is enough, and that it needs no proof.
+6. No summary of the same size that keeps these rules spreads the weight more evenly, to about 15 digits. An expansion is only the best of those that keep rules 9 and 10 too, and a fold chooses nothing. The owner has settled that this precision is enough, and that it needs no proof.
 7. Input that isn't a weighted tree is refused, with the reason.
 8. Others groups that list different siblings are never equal.
+9. Expanding never hides anything: a node that had its own box keeps one, and an opened node stays opened. It uses exactly its budget, or less if the box's part runs out of nodes.
+10. Neither expanding nor folding changes what any box outside the chosen box's part holds.
+11. Zooming, expanding and folding never copy or go through all that a box hides. Their cost grows only with the budget and what it can reach.
 
 ## Other rules
 - An opened node uses a box, even if its own weight is 0.
@@ -24,3 +28,5 @@
 - A tree whose weights are all 0 still has a summary of each size, with an entropy of 0.
 - A `cycle` error names a node that's on the cycle, and not one that only hangs from it.
 - If the nodes have several faults, the error gives one of them. `too_heavy` leaves negative weights out of the total.
+- An expansion's budget may be any number. One of 0 or less is refused like any other that's too small.
+- If both the position and the budget of an expansion are wrong, the error is about the position.
