@@ -3,7 +3,7 @@
 
 part proofs/summary
 
-import ./tree { Hierarchy, Tree, weight_of }
+import ./tree { Tree, weight_of }
 
 // The numbers are the ids of the tree's nodes.
 pub type Contents =
@@ -11,15 +11,15 @@ pub type Contents =
   | folded(Int)     // This node and all that's below it. A leaf is always folded.
   | others(Others)  // Two or more siblings, and all that's below them.
 
-// The parent is a position in the summary's boxes. Only the first box has none. A box keeps its own
-// tree's hierarchy, and no other module can make or change one, so it can't be read with another.
+// The parent is a position in the summary's boxes. Only the first box has none. A box shares its
+// own tree, and no other module can make or change one, so it can't be read with another.
 pub type SummaryBox {
   pub readonly parent: Int?,
   pub readonly weight: Int,
   pub readonly contents: Contents,
-  hierarchy: Hierarchy,
+  source: Frozen<Tree>,
 }
-  claim @contents.is_of(@hierarchy.tree)
+  claim @contents.is_of(@source)
 
 SummaryBox is Equal {
   fn equals(self, other: Self) -> Bool {
@@ -37,15 +37,15 @@ pub type Others {
   pub readonly parent: Int,
   pub readonly count: Int,
   cut: Cut,
-  hierarchy: Hierarchy,
+  source: Frozen<Tree>,
 }
-  claim @hierarchy.tree.has(@parent) and @cut.rest < @hierarchy.children[@parent].size
+  claim @source.has(@parent) and @cut.rest < @source.children[@parent].size
 
 // A cut only means something in its own tree, so this compares the siblings, without copying them.
 Others is Equal {
   fn equals(self, other: Self) -> Bool {
-    ours = @hierarchy.children[@parent]
-    theirs = other.hierarchy.children[other.parent]
+    ours = @source.children[@parent]
+    theirs = other.source.children[other.parent]
     @parent == other.parent
       and ours[@cut.heaviest] == theirs[other.cut.heaviest]
       and ours[@cut.rest..] == theirs[other.cut.rest..]
@@ -68,7 +68,8 @@ internal fn lay_out(tree: Tree, plan: Plan) -> Summary {
   claim keeps_the_rules(tree, result.boxes) and is_in_order(tree, result.boxes)
   claim if spends_exactly(tree, plan) { result.boxes.size == 1 + plan.spares[tree.root] }
 
-  var boxes: List<SummaryBox> = [folded_box(tree, tree.root, none)], at = 0
+  source = Frozen.of(tree)
+  var boxes: List<SummaryBox> = [folded_box(source, tree.root, none)], at = 0
   proof one_box_keeps_the_rules(tree, boxes)
   while at < boxes.size {
     // The boxes are a whole summary all along, and each pass only opens one of them.
@@ -81,12 +82,12 @@ internal fn lay_out(tree: Tree, plan: Plan) -> Summary {
     decreases most_boxes(tree, boxes[at..])
 
     if boxes[at].contents is :folded(id) and plan.cuts.get(id) is some(cut) {
-      under = child_boxes(tree, id, cut, at)
+      under = child_boxes(source, id, cut, at)
       opened = SummaryBox {
         parent: boxes[at].parent,
         weight: tree.nodes[id].weight,
         contents: :opened(id),
-        hierarchy: tree.hierarchy(),
+        source,
       }
 
       proof opening_keeps_the_rules(tree, boxes, at, id, opened, under)
@@ -104,17 +105,12 @@ internal fn lay_out(tree: Tree, plan: Plan) -> Summary {
   Summary { boxes }
 }
 
-fn folded_box(tree: Tree, id: Int, parent: Int?) -> SummaryBox {
-  SummaryBox {
-    parent,
-    weight: tree.branch_weights[id],
-    contents: :folded(id),
-    hierarchy: tree.hierarchy(),
-  }
+fn folded_box(tree: Frozen<Tree>, id: Int, parent: Int?) -> SummaryBox {
+  SummaryBox { parent, weight: tree.branch_weights[id], contents: :folded(id), source: tree }
 }
 
 // Returns the boxes that go under the node `id`, whose own box is at the position `at`.
-fn child_boxes(tree: Tree, id: Int, lumping: Cut?, at: Int) -> List<SummaryBox> {
+fn child_boxes(tree: Frozen<Tree>, id: Int, lumping: Cut?, at: Int) -> List<SummaryBox> {
   proved require tree.has(id) and (lumping is not some(cut) or is_fair(tree, id, cut))
   claim tree.has(id) and are_child_boxes(tree, id, at, result)
   claim follows_the_cut(tree, id, lumping, at, result)
@@ -133,15 +129,10 @@ fn child_boxes(tree: Tree, id: Int, lumping: Cut?, at: Int) -> List<SummaryBox> 
 
   // Subtracting takes no longer when a million siblings are lumped.
   weight = tree.branch_weights[id] - tree.nodes[id].weight - boxes.sum(box => box.weight)
-  others = Others {
-    parent: id,
-    count: children.size - shown.size,
-    cut,
-    hierarchy: tree.hierarchy(),
-  }
+  others = Others { parent: id, count: children.size - shown.size, cut, source: tree }
 
   spec lumped = others
-  group = SummaryBox { parent: at, weight, contents: :others(others), hierarchy: tree.hierarchy() }
+  group = SummaryBox { parent: at, weight, contents: :others(others), source: tree }
   proof lumping_some(tree, id, at, lumped, shown, boxes, group)
   boxes.push(group)
   boxes
@@ -182,7 +173,7 @@ pub fn Others.siblings(self) -> List<Int> {
   claim never panics
   claim result == @lumped(@tree())
 
-  children = @hierarchy.children[@parent]
+  children = @source.children[@parent]
   [children[@cut.heaviest]] + children[@cut.rest..]
 }
 
@@ -194,15 +185,15 @@ pub fn SummaryBox.members(self) -> List<Int> {
 
   match @contents {
     :opened(id) => [id]
-    :folded(id) => @hierarchy.branch_members([id])
-    :others(others) => @hierarchy.branch_members(others.siblings())
+    :folded(id) => @source.branch_members([id])
+    :others(others) => @source.branch_members(others.siblings())
   }
 }
 
 // The tree that was summarized.
 pub spec fn Summary.tree(self) -> Tree { @boxes[0].tree() }
-pub spec fn SummaryBox.tree(self) -> Tree { @hierarchy.tree }
-pub spec fn Others.tree(self) -> Tree { @hierarchy.tree }
+pub spec fn SummaryBox.tree(self) -> Tree { @source.value }
+pub spec fn Others.tree(self) -> Tree { @source.value }
 
 spec fn Contents.is_of(self, tree: Tree) -> Bool {
   match self {

@@ -30,12 +30,13 @@ TreeError is Shown {
   }
 }
 
+// The lists are shared, so it costs the same to copy or keep a tree however large it is.
 pub type Tree {
-  pub readonly nodes: List<Node>,
+  pub readonly nodes: Frozen<List<Node>>,
   pub readonly root: Int,
   // Each node's children, with the heaviest branch first. Those that tie are in order of id.
   pub readonly children: Frozen<List<List<Int>>>,
-  pub readonly branch_weights: List<Int>,
+  pub readonly branch_weights: Frozen<List<Int>>,
   // Each node has a lower rank than its parent, which shows that there's no cycle.
   ranks: ProofOnly<List<Int>>,
 }
@@ -50,7 +51,7 @@ pub type Tree {
 // The nodes may be in any order, so a child can come before its parent.
 pub fn Tree.new(nodes: [Node]) -> Tree fails TreeError {
   claim if succeeds {
-    result.nodes == nodes and every node in nodes { node.weight >= 0 }
+    result.nodes.value == nodes and every node in nodes { node.weight >= 0 }
   }
 
   claim succeeds == is_weighted_tree(nodes)
@@ -67,7 +68,13 @@ pub fn Tree.new(nodes: [Node]) -> Tree fails TreeError {
   var children = children_by_parent(nodes)
   branch_weights = weigh_branches(nodes, children, order, ranks)
   sort_children(edit children, branch_weights)
-  Tree { nodes, root, children: Frozen.of(children), branch_weights, ranks }
+  Tree {
+    nodes: Frozen.of(copy nodes),
+    root,
+    children: Frozen.of(children),
+    branch_weights: Frozen.of(branch_weights),
+    ranks,
+  }
 }
 
 pub fn Tree.total_weight(self) -> Int {
@@ -76,41 +83,29 @@ pub fn Tree.total_weight(self) -> Int {
   @branch_weights[@root]
 }
 
-// What a summary keeps of its tree, so that it can list nodes. It shares the tree's own lists of
-// children, so it costs the same to make or to copy however large the tree is.
-pub type Hierarchy {
-  pub readonly children: Frozen<List<List<Int>>>,
-  pub readonly tree: ProofOnly<Tree>,
-}
-  claim identical(@children, @tree.children)
-
-internal fn Tree.hierarchy(self) -> Hierarchy {
-  Hierarchy { children: @children, tree: proof_only(self) }
-}
-
 // Returns the ids of these nodes, followed by those of all the nodes below them.
-internal fn Hierarchy.branch_members(self, tops: [Int]) -> List<Int> {
-  proved require every top in tops { @tree.has(top) }
+internal fn Tree.branch_members(self, tops: [Int]) -> List<Int> {
+  proved require every top in tops { @has(top) }
   claim never panics
   claim terminates
-  claim every id in result { @tree.has(id) }
-  claim every id in 0..@tree.nodes.size { result.count_of(id) == @tree.branches_holding(tops, id) }
+  claim every id in result { @has(id) }
+  claim every id in 0..@nodes.size { result.count_of(id) == @branches_holding(tops, id) }
 
   var members = copy tops, at = 0
   while at < members.size {
-    invariant every id in 0..@tree.nodes.size {
-      members[..at].count_of(id) + @tree.branches_holding(members[at..], id)
-        == @tree.branches_holding(tops, id)
+    invariant every id in 0..@nodes.size {
+      members[..at].count_of(id) + @branches_holding(members[at..], id)
+        == @branches_holding(tops, id)
     }
 
-    decreases members[at..].sum(top => @tree.size_within(top))
+    decreases members[at..].sum(top => @size_within(top))
 
-    proof @tree.branch_counts(members[at])
-    prove every id in 0..@tree.nodes.size {
-      Int(@tree.is_within(id, members[at]))
-        == Int(id == members[at]) + @tree.branches_holding(@tree.children[members[at]], id)
+    proof @branch_counts(members[at])
+    prove every id in 0..@nodes.size {
+      Int(@is_within(id, members[at]))
+        == Int(id == members[at]) + @branches_holding(@children[members[at]], id)
     } by {
-      @tree.branch_splits(id, members[at])
+      @branch_splits(id, members[at])
     }
 
     members.extend(@children[members[at]])

@@ -3,7 +3,7 @@ import ./helpers { tree_of }
 test "a branch weighs what all of its nodes do, in whatever order they come" {
   tree = tree_of([(3, 5), (2, 7), (none, 1), (2, 0), (3, 4)])
   expect tree.root == 2 and tree.total_weight() == 17
-  expect tree.branch_weights == [5, 7, 17, 9, 4]
+  expect tree.branch_weights.value == [5, 7, 17, 9, 4]
 }
 
 test "children are listed heaviest branch first, and then by id" {
