@@ -1,15 +1,22 @@
 // Claims about several calls, each on a function that makes them.
 
-import ./summary_tree { Others, Summary, SummaryBox }
+import ./summary_tree { Others, Summary, SummaryBox, is_of_all }
 
 // Reads a summary in every way, and returns all the ids that its boxes list. Those are the nodes of
-// the tree that was summarized, once each.
+// the part that's on show, once each.
 pub fn read_all_of(summary: Summary) -> List<Int> {
   spec summarized = summary.tree()
 
   claim never panics
   claim terminates
-  claim every id in 0..summarized.nodes.size { result.count_of(id) == 1 }
+  claim every id in 0..summarized.nodes.size {
+    result.count_of(id) == Int(summary.on_show().holds(summarized, id))
+  }
+
+  claim if is_of_all(summary, summarized) {
+    every id in 0..summarized.nodes.size { result.count_of(id) == 1 }
+  }
+
   claim every id in result { summarized.has(id) }
 
   proof summarized.root_weighs_all()

@@ -14,10 +14,8 @@
 
 part proofs/search
 
+import ./plan { Cut, Part, Plan, is_fair }
 import ./score { Score, max_gain, split_gain }
-import ./summary {
-  Cut, Plan, cost_of_opening, cuts_fairly, is_fair, shown_children, spends_exactly,
-}
 import ./tree { Tree, weight_of }
 
 // The root's branch is first. Branches that are too deep or too far down their parent's list to get
@@ -253,48 +251,21 @@ fn better_of(if_lumped: [Score], take if_shown: Best) -> Best {
 // Returns the best plan for exactly `size` boxes, which can't exceed the budget or the tree's size.
 internal fn Search.plan(self, tree: Tree, size: Int) -> Plan {
   proved require @is_of(tree) and 1 <= size <= min(@budget(), tree.nodes.size)
-  claim spends_exactly(tree, result) and result.spares[tree.root] == size - 1
-  claim cuts_fairly(tree, result.cuts)
+  claim result.is_of(tree) and result.part == Part.branch(tree, tree.root)
+  claim result.size(tree) == size
 
-  var cuts = Map<Int, Cut?>(), pending: List<(Int, Int)> = [(0, size - 1)], shares = List<Int>()
-
-  // For the proof: the ids of the branches in `pending`, and the spare boxes given to each node.
-  spec var waiting: List<Int> = [tree.root]
-  spec var spares = tree.nodes.map(_ => 0).with_item_at(tree.root, size - 1)
-  proof tree.root_counts_all()
+  var plan = Plan.new(Part.branch(tree, tree.root))
+  var pending: List<(Int, Int)> = [(0, size - 1)], shares = List<Int>()
   while pending.pop() is some((position, spare)) {
-    invariant is_under_way(tree, cuts, waiting, spares) and spares[tree.root] == size - 1
-    invariant are_pending(@branches, pending, waiting, spares)
-    invariant cuts_fairly(tree, cuts)
-    invariant every count in spares { 0 <= count <= max_boxes }
     decreases steps_left(pending)
 
-    if spare == 0 {
-      proof leaving_folded(tree, cuts, waiting, spares)
-      spec waiting = waiting[..pending.size]
-      continue
-    }
-
+    if spare == 0 { continue }
     branch = @branches[position]
-    cut = branch.divide(tree, spare, edit shares)
-    spec earlier_cuts = cuts
-    cuts[branch.id] = cut
-
-    proof opening_one(tree, earlier_cuts, cuts, waiting, spares, branch.id, cut, shares)
-    spec spares = handed_down(tree, branch.id, shares, spares)
-    spec waiting = waiting[..pending.size] + tree.children[branch.id][..shares.size]
-    spec other_steps = steps_left(pending)
-    for at, share in shares {
-      invariant steps_left(pending) == other_steps + at + shares[..at].sum()
-      invariant pending.size + shares.size - at == waiting.size
-      invariant are_pending(@branches, pending, waiting[..pending.size], spares)
-
-      proof child_is_pending(self, tree, position, at, share)
-      pending.push((branch.children_from + at, share))
-    }
+    plan.cuts[branch.id] = branch.divide(tree, spare, edit shares)
+    for at, share in shares { pending.push((branch.children_from + at, share)) }
   }
 
-  Plan { cuts, spares: proof_only(spares) }
+  plan
 }
 
 // Follows a branch's choices for `spare` boxes, and returns which children are lumped. It fills

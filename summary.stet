@@ -3,6 +3,7 @@
 
 part proofs/summary
 
+import ./plan { Cut, Part, Plan, is_fair }
 import ./tree { Tree, weight_of }
 
 // The numbers are the ids of the tree's nodes.
@@ -11,7 +12,7 @@ pub type Contents =
   | folded(Int)     // This node and all that's below it. A leaf is always folded.
   | others(Others)  // Two or more siblings, and all that's below them.
 
-// The parent is a position in the summary's boxes. Only the first box has none. A box shares its
+// The parent is a position in the summary's boxes. The boxes at the top have none. A box shares its
 // own tree, and no other module can make or change one, so it can't be read with another.
 pub type SummaryBox {
   pub readonly parent: Int?,
@@ -29,8 +30,13 @@ SummaryBox is Equal {
 
 // A box comes after its parent. Siblings are next to each other, with the heaviest branch first and
 // the others group last.
-pub type Summary { pub readonly boxes: List<SummaryBox> }
-  claim @boxes.size >= 1 and keeps_the_rules(@boxes[0].tree(), @boxes)
+pub type Summary { pub readonly boxes: List<SummaryBox>, part: Part }
+  claim @boxes.size >= 1 and keeps_the_rules(@boxes[0].tree(), @part, @boxes)
+  claim is_in_order(@boxes[0].tree(), @boxes)
+
+Summary is Equal {
+  fn equals(self, other: Self) -> Bool { @boxes == other.boxes }
+}
 
 // `count` of the children of the node `parent`. There may be very many, so they aren't listed.
 pub type Others {
@@ -52,37 +58,19 @@ Others is Equal {
   }
 }
 
-// Which of a node's children are lumped, by their positions in `Tree.children`: the one at
-// `heaviest`, and all from `rest` on. Any that lie between those two have to tie with the first.
-pub data Cut { heaviest: Int, rest: Int } where 0 <= heaviest < rest
-
-pub data Plan {
-  // The nodes to open, each with its cut, or with none if all of its children are shown.
-  cuts: Map<Int, Cut?>,
-  // How many boxes are meant to go below each node, which shows how large the summary will be.
-  spares: ProofOnly<List<Int>> = proof_only([]),
-}
-
 internal fn lay_out(tree: Tree, plan: Plan) -> Summary {
-  proved require cuts_fairly(tree, plan.cuts)
-  claim keeps_the_rules(tree, result.boxes) and is_in_order(tree, result.boxes)
-  claim if spends_exactly(tree, plan) { result.boxes.size == 1 + plan.spares[tree.root] }
+  proved require plan.is_of(tree)
+  claim result.is_of(tree, plan.part) and result.boxes.size == plan.size(tree)
 
   source = Frozen.of(tree)
-  var boxes: List<SummaryBox> = [folded_box(source, tree.root, none)], at = 0
-  proof one_box_keeps_the_rules(tree, boxes)
+  var boxes = top_boxes(source, plan), at = 0
   while at < boxes.size {
     // The boxes are a whole summary all along, and each pass only opens one of them.
-    invariant keeps_the_rules(tree, boxes)
+    invariant keeps_the_rules(tree, plan.part, boxes)
     invariant is_in_order(tree, boxes) and every box in boxes { box.above() < at }
-    invariant if spends_exactly(tree, plan) {
-      boxes.size + boxes_to_come(boxes[at..], plan.spares) == 1 + plan.spares[tree.root]
-    }
-
-    decreases most_boxes(tree, boxes[at..])
 
     if boxes[at].contents is :folded(id) and plan.cuts.get(id) is some(cut) {
-      under = child_boxes(source, id, cut, at)
+      under = child_boxes(source, Part.branch(tree, id), cut, at)
       opened = SummaryBox {
         parent: boxes[at].parent,
         weight: tree.nodes[id].weight,
@@ -90,11 +78,8 @@ internal fn lay_out(tree: Tree, plan: Plan) -> Summary {
         source,
       }
 
-      proof opening_keeps_the_rules(tree, boxes, at, id, opened, under)
-      proof cut_is_in_order(tree, id, cut, at, under)
+      proof opening_keeps_the_rules(tree, plan.part, boxes, at, id, opened, under)
       proof opening_keeps_the_order(tree, boxes, at, id, opened, under)
-      proof opening_costs(tree, id, cut, plan.spares, boxes, at, opened, under)
-      proof opening_leaves_less(tree, id, cut, boxes, at, opened, under)
       boxes[at] = opened
       boxes.append(under)
     }
@@ -102,47 +87,43 @@ internal fn lay_out(tree: Tree, plan: Plan) -> Summary {
     at += 1
   }
 
-  Summary { boxes }
+  Summary { boxes, part: plan.part }
+}
+
+// Returns the boxes that have no parent, before any is opened.
+fn top_boxes(tree: Frozen<Tree>, plan: Plan) -> List<SummaryBox> {
+  proved require plan.is_of(tree)
+  claim keeps_the_rules(tree, plan.part, result) and is_in_order(tree, result)
+
+  part = plan.part
+  if part.group is none { return [folded_box(tree, part.node, none)] }
+  child_boxes(tree, part, plan.cuts[part.node], none)
 }
 
 fn folded_box(tree: Frozen<Tree>, id: Int, parent: Int?) -> SummaryBox {
   SummaryBox { parent, weight: tree.branch_weights[id], contents: :folded(id), source: tree }
 }
 
-// Returns the boxes that go under the node `id`, whose own box is at the position `at`.
-fn child_boxes(tree: Frozen<Tree>, id: Int, lumping: Cut?, at: Int) -> List<SummaryBox> {
-  proved require tree.has(id) and (lumping is not some(cut) or is_fair(tree, id, cut))
-  claim tree.has(id) and are_child_boxes(tree, id, at, result)
-  claim follows_the_cut(tree, id, lumping, at, result)
+// Returns the boxes for a part's children, to go under the box at the position `parent`.
+fn child_boxes(tree: Frozen<Tree>, part: Part, lumping: Cut?, parent: Int?) -> List<SummaryBox> {
+  proved require part.is_of(tree) and part.allows(tree, lumping)
+  claim are_child_boxes(tree, part, parent, result) and is_in_order(tree, result)
 
-  children = tree.children[id]
-  cut = lumping else {
-    unlumped = children.map(child => folded_box(tree, child, at))
-    proof showing_all(tree, id, at, unlumped)
-    return unlumped
-  }
-
-  shown = children[..cut.heaviest] + children[cut.heaviest + 1..cut.rest]
-  var boxes = shown.map(child => folded_box(tree, child, at))
-
-  proof shown_weigh_no_more(tree, id, cut, at, boxes)
+  shown = part.shown_children(tree, lumping)
+  var boxes = shown.map(child => folded_box(tree, child, parent))
+  cut = lumping else return boxes
 
   // Subtracting takes no longer when a million siblings are lumped.
-  weight = tree.branch_weights[id] - tree.nodes[id].weight - boxes.sum(box => box.weight)
-  others = Others { parent: id, count: children.size - shown.size, cut, source: tree }
+  weight = part.weight - part.own_weight(tree) - boxes.sum(box => box.weight)
+  others = Others {
+    parent: part.node,
+    count: part.child_count(tree) - shown.size,
+    cut,
+    source: tree,
+  }
 
-  spec lumped = others
-  group = SummaryBox { parent: at, weight, contents: :others(others), source: tree }
-  proof lumping_some(tree, id, at, lumped, shown, boxes, group)
-  boxes.push(group)
+  boxes.push(SummaryBox { parent, weight, contents: :others(others), source: tree })
   boxes
-}
-
-// Whether a cut lumps at least two children, and leaves out none that's lighter than those.
-internal fn is_fair(tree: Tree, id: Int, cut: Cut) -> Bool {
-  children = tree.children[id]
-  cut.rest < children.size
-    and tree.branch_weights[children[cut.heaviest]] == tree.branch_weights[children[cut.rest - 1]]
 }
 
 // How evenly the weight is spread, in bits. That's 0 if it's all in one box or there is none, and
@@ -195,6 +176,13 @@ pub spec fn Summary.tree(self) -> Tree { @boxes[0].tree() }
 pub spec fn SummaryBox.tree(self) -> Tree { @source.value }
 pub spec fn Others.tree(self) -> Tree { @source.value }
 
+// The part of that tree that's on show.
+internal spec fn Summary.on_show(self) -> Part { @part }
+
+internal spec fn Summary.is_of(self, tree: Tree, part: Part) -> Bool {
+  identical(@tree(), tree) and @part == part
+}
+
 spec fn Contents.is_of(self, tree: Tree) -> Bool {
   match self {
     :opened(id) | :folded(id) => tree.has(id)
@@ -202,48 +190,22 @@ spec fn Contents.is_of(self, tree: Tree) -> Bool {
   }
 }
 
-// Only nodes with children are opened, and each cut is fair.
-pub spec fn cuts_fairly(tree: Tree, cuts: Map<Int, Cut?>) -> Bool {
-  every id in 0..tree.nodes.size {
-    if cuts.has(id) {
-      tree.children[id].size >= 1 and (cuts[id] is not some(cut) or is_fair(tree, id, cut))
-    }
-  }
-}
-
-// Whether the cuts put just as many boxes below each node as the plan means to.
-pub spec fn spends_exactly(tree: Tree, plan: Plan) -> Bool {
-  plan.spares.size == tree.nodes.size and every id, spare in plan.spares {
-    if plan.cuts.has(id) {
-      spare == cost_of_opening(tree.children[id], plan.cuts[id], plan.spares)
-    } else {
-      spare == 0
-    }
-  }
-}
-
-// Opening a node takes a box for each child that's shown, those below it, and one for any others.
-pub spec fn cost_of_opening(children: [Int], lumping: Cut?, spares: [Int]) -> Int {
-  shown = shown_children(children, lumping)
-  shown.size + weight_of(shown, spares) + Int(lumping is not none)
-}
-
-pub spec fn shown_children(children: [Int], lumping: Cut?) -> [Int] {
-  cut = lumping else return children
-  if cut.rest > children.size { return [] }
-  children[..cut.heaviest] + children[cut.heaviest + 1..cut.rest]
-}
-
 // The spec's rules. They go by the parents and weights that the caller gave.
 
-pub spec fn keeps_the_rules(tree: Tree, boxes: [SummaryBox]) -> Bool {
+pub spec fn keeps_the_rules(tree: Tree, part: Part, boxes: [SummaryBox]) -> Bool {
   are_read_from(tree, boxes)
-    and places_each_node_once(tree, boxes)
-    and weighs_exactly(tree, boxes)
-    and follows_the_tree(tree, boxes)
+    and places_each_node_once(tree, part, boxes)
+    and weighs_exactly(tree, part, boxes)
+    and follows_the_tree(tree, part, boxes)
     and has_one_others_per_parent(boxes)
     and lumps_the_lightest(tree, boxes)
     and is_well_formed(tree, boxes)
+}
+
+// What those rules come to when the part is the whole tree.
+pub spec fn covers_the_tree(tree: Tree, boxes: [SummaryBox]) -> Bool {
+  (every id in 0..tree.nodes.size { boxes.sum(box => box.times_holding(tree, id)) == 1 })
+    and boxes.sum(box => box.weight) == tree.nodes.sum(node => node.weight)
 }
 
 // It's this tree's nodes that `members` and `siblings` list.
@@ -251,24 +213,29 @@ pub spec fn are_read_from(tree: Tree, boxes: [SummaryBox]) -> Bool {
   every box in boxes { identical(box.tree(), tree) }
 }
 
-pub spec fn places_each_node_once(tree: Tree, boxes: [SummaryBox]) -> Bool {
-  every id in 0..tree.nodes.size { boxes.sum(box => box.times_holding(tree, id)) == 1 }
+pub spec fn places_each_node_once(tree: Tree, part: Part, boxes: [SummaryBox]) -> Bool {
+  every id in 0..tree.nodes.size {
+    boxes.sum(box => box.times_holding(tree, id)) == Int(part.holds(tree, id))
+  }
 }
 
-pub spec fn weighs_exactly(tree: Tree, boxes: [SummaryBox]) -> Bool {
+pub spec fn weighs_exactly(tree: Tree, part: Part, boxes: [SummaryBox]) -> Bool {
   (every box in boxes { box.weight == box.weight_held(tree) })
-    and boxes.sum(box => box.weight) == tree.nodes.sum(node => node.weight)
+    and boxes.sum(box => box.weight) == part.tops(tree).sum(top => tree.weight_within(top))
 }
 
-// Each box hangs from an earlier one, in which its nodes' parent is opened.
-pub spec fn follows_the_tree(tree: Tree, boxes: [SummaryBox]) -> Bool {
+// Each box is at the top of the part, or hangs from an earlier one in which its nodes' parent is
+// opened.
+pub spec fn follows_the_tree(tree: Tree, part: Part, boxes: [SummaryBox]) -> Bool {
   every at, box in boxes {
     if box.parent is some(above) {
       0 <= above < at
         and boxes[above].contents is :opened(parent)
         and every top in box.tops(tree) { tree.has(top) and tree.nodes[top].parent == parent }
+    } else if part.group is none {
+      at == 0 and box.tops(tree) == [part.node]
     } else {
-      at == 0 and box.tops(tree) == [tree.root]
+      every top in box.tops(tree) { tree.has(top) and tree.nodes[top].parent == part.node }
     }
   }
 }

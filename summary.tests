@@ -5,10 +5,16 @@ fn sample() -> Tree {
   tree_of([(none, 2), (0, 3), (0, 4), (0, 1), (0, 1), (1, 6), (3, 3)])
 }
 
-fn plan_of(cuts: [(Int, Cut?)]) -> Plan { Plan { cuts: Map.of_pairs(cuts) } }
+fn cut_up(tree: Tree, cuts: [(Int, Cut?)]) -> Summary {
+  lay_out(tree, Plan { part: Part.branch(tree, tree.root), cuts: Map.of_pairs(cuts) })
+}
+
+fn rows_of(summary: Summary) -> List<(Int?, Int, List<Int>)> {
+  summary.boxes.map(box => (box.parent, box.weight, box.members()))
+}
 
 fn outline(tree: Tree, cuts: [(Int, Cut?)]) -> List<(Int?, Int, List<Int>)> {
-  lay_out(tree, plan_of(cuts)).boxes.map(box => (box.parent, box.weight, box.members()))
+  rows_of(cut_up(tree, cuts))
 }
 
 test "with nothing opened, one box holds the whole tree" {
@@ -27,12 +33,31 @@ test "the lightest children are lumped with all that's below them" {
 
 test "a cut can lump the first of two siblings that tie, and show the second" {
   tree = sample()
-  boxes = lay_out(tree, plan_of([(0, some(Cut { heaviest: 1, rest: 3 }))])).boxes
+  boxes = cut_up(tree, [(0, some(Cut { heaviest: 1, rest: 3 }))]).boxes
   expect boxes[2].contents == :folded(3)
   expect boxes[3].contents is :others(others)
     and others.parent == 0
     and others.count == 2
     and others.siblings() == [2, 4]
+}
+
+test "a branch is laid out without the rest of its tree" {
+  plan = Plan { part: Part.branch(sample(), 3), cuts: Map.of_pairs([(3, none)]) }
+  expect rows_of(lay_out(sample(), plan)) == [(none, 1, [3]), (0, 3, [6])]
+}
+
+test "a group is laid out without its parent, or a sibling that it skips" {
+  var plan = Plan.new(Part { node: 0, group: Cut { heaviest: 1, rest: 3 }, weight: 5 })
+  expect rows_of(lay_out(sample(), plan)) == [(none, 5, [2, 4])]
+  plan.cuts[0] = none
+  expect rows_of(lay_out(sample(), plan)) == [(none, 4, [2]), (none, 1, [4])]
+}
+
+test "a group can be cut again, and the siblings that leave it opened" {
+  var plan = Plan.new(Part { node: 0, group: Cut { heaviest: 1, rest: 2 }, weight: 9 })
+  plan.cuts[0] = Cut { heaviest: 1, rest: 3 }
+  plan.cuts[3] = none
+  expect rows_of(lay_out(sample(), plan)) == [(none, 1, [3]), (none, 5, [2, 4]), (0, 3, [6])]
 }
 
 test "a cut is unfair if it lumps a heavier child than it shows, or only one" {
@@ -41,13 +66,12 @@ test "a cut is unfair if it lumps a heavier child than it shows, or only one" {
 }
 
 test "entropy is in bits, and boxes with no weight add none" {
-  plan = plan_of([(0, none)])
-  expect lay_out(tree_of([(none, 0), (0, 2), (0, 1), (0, 1)]), plan).entropy() == 1.5
-  expect lay_out(tree_of([(none, 0), (0, 7)]), plan).entropy() == 0.0
-  expect lay_out(tree_of([(none, 0), (0, 0)]), plan).entropy() == 0.0
+  expect cut_up(tree_of([(none, 0), (0, 2), (0, 1), (0, 1)]), [(0, none)]).entropy() == 1.5
+  expect cut_up(tree_of([(none, 0), (0, 7)]), [(0, none)]).entropy() == 0.0
+  expect cut_up(tree_of([(none, 0), (0, 0)]), [(0, none)]).entropy() == 0.0
 }
 
 test "fifty thousand equal boxes have an entropy of log2(50,000)" {
   tree = tree_of(List.filled_by(50_000, id => (if id == 0 { none } else { some(0) }, 1)))
-  expect (lay_out(tree, plan_of([(0, none)])).entropy() - F64(50_000).log2()).abs() < 1e-14
+  expect (cut_up(tree, [(0, none)]).entropy() - F64(50_000).log2()).abs() < 1e-14
 }

@@ -4,6 +4,7 @@
 
 pub module
 
+import ./plan { Part }
 import ./search { Search }
 import ./summary as summaries
 import ./tree as trees
@@ -26,11 +27,7 @@ pub fn summarize(tree: Tree, budget: Budget) -> List<Summary> {
   claim never panics
   claim terminates
   claim result.size == min(budget, tree.nodes.size)
-  claim every at, summary in result {
-    summary.boxes.size == at + 1 and summaries.keeps_the_rules(tree, summary.boxes)
-  }
-
-  claim every summary in result { summaries.is_in_order(tree, summary.boxes) }
+  claim every at, summary in result { summary.boxes.size == at + 1 and is_of_all(summary, tree) }
 
   largest = min(budget, tree.nodes.size)
   search = Search.new(tree, largest)
@@ -44,8 +41,7 @@ pub fn best_summary(tree: Tree, budget: Budget) -> Summary {
   claim never panics
   claim terminates
   claim result.boxes.size == min(budget, tree.nodes.size)
-  claim summaries.keeps_the_rules(tree, result.boxes)
-  claim summaries.is_in_order(tree, result.boxes)
+  claim is_of_all(result, tree)
 
   size = min(budget, tree.nodes.size)
   summary_of_size(tree, Search.new(tree, size), size)
@@ -53,8 +49,16 @@ pub fn best_summary(tree: Tree, budget: Budget) -> Summary {
 
 fn summary_of_size(tree: Tree, search: Search, size: Int) -> Summary {
   proved require search.is_of(tree) and 1 <= size <= min(search.budget(), tree.nodes.size)
-  claim result.boxes.size == size and summaries.keeps_the_rules(tree, result.boxes)
-  claim summaries.is_in_order(tree, result.boxes)
+  claim result.boxes.size == size and is_of_all(result, tree)
 
   summaries.lay_out(tree, search.plan(tree, size))
+}
+
+// Whether a summary shows a whole tree, by all of the rules.
+pub spec fn is_of_all(summary: Summary, tree: Tree) -> Bool {
+  whole = Part.branch(tree, tree.root)
+  summary.is_of(tree, whole)
+    and summaries.keeps_the_rules(tree, whole, summary.boxes)
+    and summaries.covers_the_tree(tree, summary.boxes)
+    and summaries.is_in_order(tree, summary.boxes)
 }

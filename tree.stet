@@ -315,6 +315,11 @@ pub spec fn Tree.is_within(self, id: Int, top: Int) -> Bool {
   @has(id) and (id == top or (@nodes[id].parent is some(parent) and @is_within(parent, top)))
 }
 
+// Where a node is among its parent's children.
+pub spec fn Tree.position_of(self, id: Int) -> Int {
+  if @has(id) and @nodes[id].parent is some(parent) { @children[parent].find(id) else 0 } else { 0 }
+}
+
 // How many of these nodes have `id` in their branch.
 pub spec fn Tree.branches_holding(self, tops: [Int], id: Int) -> Int {
   tops.count(top => @is_within(id, top))

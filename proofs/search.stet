@@ -175,158 +175,8 @@ spec fn is_division(tree: Tree, id: Int, spare: Int, lumping: Cut?, shares: [Int
     }
 }
 
-// `spends_exactly`, apart from the nodes that are waiting their turn. A node waits only after its
-// parent is opened, and only once, so no cut is ever replaced.
-spec fn is_under_way(tree: Tree, cuts: Map<Int, Cut?>, waiting: [Int], spares: [Int]) -> Bool {
-  spares.size == tree.nodes.size
-    and (every id in waiting {
-      tree.has(id) and not cuts.has(id) and waiting.count_of(id) == 1
-    })
-    and (every id, node in tree.nodes {
-      if node.parent is some(parent) and (cuts.has(id) or waiting.has(id)) { cuts.has(parent) }
-    })
-    and every id, spare in spares {
-      if cuts.has(id) {
-        spare == cost_of_opening(tree.children[id], cuts[id], spares)
-      } else {
-        spare == 0 or waiting.has(id)
-      }
-    }
-}
-
-// `pending` has the positions and the spare boxes of the nodes that are waiting.
-spec fn are_pending(
-  branches: [Branch],
-  pending: [(Int, Int)],
-  waiting: [Int],
-  spares: [Int],
-) -> Bool {
-  pending.size == waiting.size and every at, id in waiting {
-    (position, spare) = pending[at]
-    0 <= position < branches.size
-      and branches[position].id == id
-      and 0 <= spare < branches[position].choices.widths.size
-      and 0 <= id < spares.size
-      and spares[id] == spare
-  }
-}
-
 // Each box is taken from `pending` at most once.
 spec fn steps_left(pending: [(Int, Int)]) -> Int { pending.sum(entry => 1 + entry.1) }
-
-// The spare boxes of each node, once the children of `parent` have their shares.
-spec fn handed_down(tree: Tree, parent: Int, shares: [Int], spares: [Int]) -> [Int] {
-  decreases shares.size
-  claim result.size == spares.size
-  claim every count in result { spares.has(count) or shares.has(count) }
-
-  if not tree.has(parent) or spares.size != tree.nodes.size { return spares }
-  if not 1 <= shares.size <= tree.children[parent].size { return spares }
-  last = shares.size - 1
-  handed_down(tree, parent, shares[..last], spares)
-    .with_item_at(tree.children[parent][last], shares[last])
-}
-
-proof fn handing_down(tree: Tree, parent: Int, shares: [Int], spares: [Int]) {
-  require tree.has(parent),
-    spares.size == tree.nodes.size,
-    shares.size <= tree.children[parent].size
-  decreases shares.size
-
-  spec after = handed_down(tree, parent, shares, spares)
-  spec children = tree.children[parent][..shares.size]
-
-  claim every at, share in shares { after[children[at]] == share }
-  claim every id, spare in spares { children.has(id) or after[id] == spare }
-
-  if shares.size > 0 {
-    last = shares.size - 1
-    handing_down(tree, parent, shares[..last], spares)
-    prove tree.children[parent].count_of(children[last]) == 1
-  }
-}
-
-proof fn leaving_folded(tree: Tree, cuts: Map<Int, Cut?>, waiting: [Int], spares: [Int]) {
-  require is_under_way(tree, cuts, waiting, spares), waiting.size >= 1
-  require spares[waiting[waiting.size - 1]] == 0
-  claim is_under_way(tree, cuts, waiting[..waiting.size - 1], spares)
-}
-
-proof fn cost_ignores_others(tree: Tree, id: Int, lumping: Cut?, before: [Int], after: [Int]) {
-  require tree.has(id), every child in tree.children[id] { before.get(child) == after.get(child) }
-  claim cost_of_opening(tree.children[id], lumping, before)
-    == cost_of_opening(tree.children[id], lumping, after)
-}
-
-proof fn division_costs(
-  tree: Tree,
-  id: Int,
-  spare: Int,
-  lumping: Cut?,
-  shares: [Int],
-  spares: [Int],
-) {
-  require is_division(tree, id, spare, lumping, shares)
-  require every at, share in shares { spares.get(tree.children[id][at]) == share }
-  claim cost_of_opening(tree.children[id], lumping, spares) == spare
-
-  children = tree.children[id]
-  if lumping is some(cut) {
-    sum_join(
-      children[..cut.heaviest],
-      children[cut.heaviest + 1..cut.rest],
-      child => spares.get(child) else 0,
-    )
-  }
-}
-
-proof fn opening_one(
-  tree: Tree,
-  cuts: Map<Int, Cut?>,
-  new_cuts: Map<Int, Cut?>,
-  waiting: [Int],
-  spares: [Int],
-  id: Int,
-  lumping: Cut?,
-  shares: [Int],
-) {
-  require is_under_way(tree, cuts, waiting, spares), waiting.last() == id
-  require is_division(tree, id, spares[id], lumping, shares)
-  require new_cuts.has(id), new_cuts[id] == lumping
-  require every other in 0..tree.nodes.size {
-    other == id or new_cuts.get(other) == cuts.get(other)
-  }
-
-  spec after = handed_down(tree, id, shares, spares)
-  spec rest = waiting[..waiting.size - 1]
-  spec children = tree.children[id][..shares.size]
-
-  claim is_under_way(tree, new_cuts, rest + children, after)
-  claim every at, share in shares { after[children[at]] == share }
-  claim every other in rest { after[other] == spares[other] }
-  claim after[tree.root] == spares[tree.root]
-
-  handing_down(tree, id, shares, spares)
-  prove every child in children {
-    tree.nodes[child].parent == id and children.count_of(child) == 1
-  }
-
-  // The node wasn't open until now, so none of its children has had a turn.
-  prove every child in children { not cuts.has(child) and not waiting.has(child) }
-  prove not rest.has(id) and not children.has(id)
-  division_costs(tree, id, spares[id], lumping, shares, after)
-  prove every other in 0..tree.nodes.size {
-    if cuts.has(other) {
-      after[other] == cost_of_opening(tree.children[other], cuts[other], after)
-    }
-  } by {
-    cost_ignores_others(tree, other, cuts[other], spares, after)
-  }
-
-  prove every other in rest + children {
-    tree.has(other) and not new_cuts.has(other) and (rest + children).count_of(other) == 1
-  }
-}
 
 proof fn child_is_pending(search: Search, tree: Tree, position: Int, at: Int, share: Int) {
   require search.is_of(tree), 0 <= position < search.branches.size

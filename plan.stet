@@ -1,0 +1,146 @@
+// Which part of a tree is on show, and how it's divided into boxes.
+
+import ./tree { Tree, weight_of }
+
+// Which of a node's children are lumped, by their positions in `Tree.children`: the one at
+// `heaviest`, and all from `rest` on. Any that lie between those two have to tie with the first.
+pub data Cut { heaviest: Int, rest: Int } where 0 <= heaviest < rest
+
+// A node's whole branch, or just the branches of a group of its children. The weight is kept
+// because it would take too long to add up a large group's.
+pub data Part { node: Int, group: Cut?, weight: Int }
+
+pub data Plan {
+  part: Part,
+  // The nodes whose children are on show, each with its cut, or with none if no child is lumped.
+  cuts: Map<Int, Cut?>,
+}
+
+// The plan that has all of a part in one box.
+internal fn Plan.new(part: Part) -> Plan {
+  var cuts = Map<Int, Cut?>()
+  if part.group is not none { cuts[part.node] = part.group }
+  Plan { part, cuts }
+}
+
+internal fn Part.branch(tree: Tree, id: Int) -> Part {
+  Part { node: id, group: none, weight: tree.branch_weights[id] }
+}
+
+// A group's node isn't in the part, so it takes no box and adds no weight.
+internal fn Part.own_boxes(self) -> Int { Int(@group is none) }
+
+internal fn Part.own_weight(self, tree: Tree) -> Int {
+  if @group is none { tree.nodes[@node].weight } else { 0 }
+}
+
+// A part's children are those of its node that are in it. There may be very many, so they're read
+// one at a time.
+internal fn Part.child(self, tree: Tree, at: Int) -> Int { tree.children[@node][@position(at)] }
+
+internal fn Part.child_count(self, tree: Tree) -> Int { tree.children[@node].size - @skipped() }
+
+// How many of the node's children aren't in the part.
+internal fn Part.skipped(self) -> Int {
+  if @group is some(cut) { cut.rest - 1 } else { 0 }
+}
+
+// Where the part's child at `at` is in `Tree.children`.
+internal fn Part.position(self, at: Int) -> Int {
+  if at == 0 and @group is some(cut) { cut.heaviest } else { at + @skipped() }
+}
+
+// Returns the part's children that a cut doesn't lump.
+internal fn Part.shown_children(self, tree: Tree, lumping: Cut?) -> List<Int> {
+  proved require @is_of(tree) and @allows(tree, lumping)
+
+  cut = lumping else return List.filled_by(@child_count(tree), at => @child(tree, at))
+  heaviest = max(cut.heaviest - @skipped(), 0)
+  List.filled_by(cut.rest - @skipped() - 1, at => @child(tree, at + Int(at >= heaviest)))
+}
+
+// Whether a cut lumps at least two children, and leaves out none that's lighter than those.
+internal fn is_fair(tree: Tree, id: Int, cut: Cut) -> Bool {
+  children = tree.children[id]
+  cut.rest < children.size
+    and tree.branch_weights[children[cut.heaviest]] == tree.branch_weights[children[cut.rest - 1]]
+}
+
+// The claims are written in terms of these definitions.
+
+pub spec fn Part.children(self, tree: Tree) -> [Int] {
+  children = tree.children.get(@node) else return []
+  cut = @group else return children
+  if cut.rest > children.size { return [] }
+  [children[cut.heaviest]] + children[cut.rest..]
+}
+
+// The nodes whose branches make up the part.
+pub spec fn Part.tops(self, tree: Tree) -> [Int] {
+  if @group is none { [@node] } else { @children(tree) }
+}
+
+pub spec fn Part.holds(self, tree: Tree, id: Int) -> Bool {
+  tree.branches_holding(@tops(tree), id) > 0
+}
+
+// How many nodes there are in the part.
+pub spec fn Part.size(self, tree: Tree) -> Int { @tops(tree).sum(top => tree.size_within(top)) }
+
+pub spec fn Part.is_of(self, tree: Tree) -> Bool {
+  tree.has(@node)
+    and (@group is not some(cut) or is_fair(tree, @node, cut))
+    and @weight == weight_of(@tops(tree), tree.branch_weights)
+}
+
+// Whether the part has children to show, and the cut is fair and lumps no others.
+pub spec fn Part.allows(self, tree: Tree, lumping: Cut?) -> Bool {
+  cuts_fairly(tree, @node, lumping)
+    and if @group is some(outer) and lumping is some(cut) {
+      outer.lumps(cut.heaviest) and cut.rest >= outer.rest
+    }
+}
+
+pub spec fn Cut.lumps(self, position: Int) -> Bool { position == @heaviest or position >= @rest }
+
+pub spec fn cuts_fairly(tree: Tree, id: Int, lumping: Cut?) -> Bool {
+  tree.has(id)
+    and tree.children[id].size >= 1
+    and (lumping is not some(cut) or is_fair(tree, id, cut))
+}
+
+// Each cut is fair, and is reached from the top of the part.
+pub spec fn Plan.is_of(self, tree: Tree) -> Bool {
+  @part.is_of(tree)
+    and (@part.group is none or (@cuts.has(@part.node) and @part.allows(tree, @cuts[@part.node])))
+    and every id in 0..tree.nodes.size {
+      if @cuts.has(id) {
+        cuts_fairly(tree, id, @cuts[id]) and (id == @part.node or @shows(tree, id))
+      }
+    }
+}
+
+// Whether a node gets a box of its own.
+pub spec fn Plan.shows(self, tree: Tree, id: Int) -> Bool {
+  if not tree.has(id) { return false }
+  if id == @part.node { return @part.group is none }
+  parent = tree.nodes[id].parent else return false
+  position = tree.position_of(id)
+  @cuts.has(parent)
+    and (@cuts[parent] is not some(cut) or not cut.lumps(position))
+    and (parent != @part.node or @part.group is not some(group) or group.lumps(position))
+}
+
+// How many boxes the plan makes.
+pub spec fn Plan.size(self, tree: Tree) -> Int {
+  @part.own_boxes() - @part.skipped() + range_list(0, tree.nodes.size).sum(id => @width(tree, id))
+}
+
+// How many boxes a node's children take, counting one for each that isn't in the part.
+pub spec fn Plan.width(self, tree: Tree, id: Int) -> Int {
+  if @cuts.has(id) { width_of(tree, id, @cuts[id]) } else { 0 }
+}
+
+pub spec fn width_of(tree: Tree, id: Int, lumping: Cut?) -> Int {
+  if lumping is some(cut) { cut.rest } else { tree.children.get(id)?.size else 0 }
+}
