@@ -24,17 +24,31 @@ fn is_in_order(nodes: [Node], ids: [Int]) -> Bool {
   ids.map(id => (-branch_weight(nodes, id), id)).is_sorted()
 }
 
-pub fn expect_rules_hold(nodes: [Node], summary: Summary) {
-  // The nodes that each box stands for, not counting those that are hidden below them.
-  tops = summary.boxes.map(box => match box.contents {
+fn root_of(nodes: [Node]) -> Int {
+  nodes.find_where(node => node.parent is none) else panic("a tree has a root")
+}
+
+// The nodes that a box stands for, not counting those that are hidden below them.
+pub fn tops_of(box: SummaryBox) -> List<Int> {
+  match box.contents {
     :opened(id) | :folded(id) => [id]
     :others(others) => others.siblings()
-  })
+  }
+}
 
+// A part of the tree is given by the nodes at its top.
+fn nodes_in(nodes: [Node], part: [Int]) -> List<Int> { part.flat_map(id => branch_of(nodes, id)) }
+
+pub fn expect_rules_hold(nodes: [Node], summary: Summary) {
+  expect_rules_hold_in(nodes, [root_of(nodes)], summary)
+}
+
+pub fn expect_rules_hold_in(nodes: [Node], part: [Int], summary: Summary) {
+  tops = summary.boxes.map(tops_of)
   var placed = List<Int>()
   for at, box in summary.boxes {
     is_open = box.contents is :opened(_)
-    members = if is_open { tops[at] } else { tops[at].flat_map(id => branch_of(nodes, id)) }
+    members = if is_open { tops[at] } else { nodes_in(nodes, tops[at]) }
     expect box.members().sorted() == members.sorted()
     expect box.weight == weight_of(nodes, members)
     placed.extend(members)
@@ -45,7 +59,8 @@ pub fn expect_rules_hold(nodes: [Node], summary: Summary) {
       expect summary.boxes[above].contents is :opened(parent)
         and tops[at].all(id => nodes[id].parent == parent)
     } else {
-      expect at == 0 and tops[at].all(id => nodes[id].parent is none)
+      expect at == 0 or summary.boxes[at - 1].parent is none
+      expect tops[at].all(id => part.has(id))
     }
 
     // Siblings are together, with the heaviest branch first and those that tie in order of id.
@@ -57,6 +72,7 @@ pub fn expect_rules_hold(nodes: [Node], summary: Summary) {
     if box.contents is :opened(id) { expect not children_of(nodes, id).is_empty() }
     if box.contents is :others(others) {
       expect is_in_order(nodes, tops[at])
+      expect tops[at].all(id => nodes[id].parent == others.parent)
       expect others.count == tops[at].size and others.count >= 2
       for other_at, other in summary.boxes {
         if other_at == at or other.parent != box.parent { continue }
@@ -66,8 +82,8 @@ pub fn expect_rules_hold(nodes: [Node], summary: Summary) {
     }
   }
 
-  expect placed.sorted() == List.filled_by(nodes.size, id => id)
-  expect summary.boxes.sum(box => box.weight) == nodes.sum(node => node.weight)
+  expect placed.sorted() == nodes_in(nodes, part).sorted()
+  expect summary.boxes.sum(box => box.weight) == weight_of(nodes, nodes_in(nodes, part))
 }
 
 // All that counts when two boxes' contents are compared: their kind, a node, and any siblings.
@@ -93,28 +109,29 @@ pub fn expect_equal_just_if_alike(first: Summary, second: Summary) {
   }
 }
 
-// Returns the box weights of every summary of a branch that the spec allows. It tries each subset
-// of the children as the others group.
+// Returns the box weights of every summary of a branch that the spec allows.
 fn all_summaries(nodes: [Node], id: Int) -> List<List<Int>> {
-  var found: List<List<Int>> = [[branch_weight(nodes, id)]]
+  folded: List<List<Int>> = [[branch_weight(nodes, id)]]
   children = children_of(nodes, id)
-  if children.is_empty() { return found }
+  if children.is_empty() { return folded }
+  folded + all_divisions(nodes, children).map(way => [nodes[id].weight] + way)
+}
 
-  for subset in 0..1 << children.size {
+// The same for some siblings' branches. It tries each subset of them as the others group.
+fn all_divisions(nodes: [Node], siblings: [Int]) -> List<List<Int>> {
+  var found = List<List<Int>>()
+  for subset in 0..1 << siblings.size {
     var shown = List<Int>(), lumped = List<Int>()
-    for at, child in children {
-      if ((subset >> at) & 1) == 1 { lumped.push(child) } else { shown.push(child) }
+    for at, id in siblings {
+      if ((subset >> at) & 1) == 1 { lumped.push(id) } else { shown.push(id) }
     }
 
     if lumped.size == 1 or not is_never_lighter(nodes, shown, lumped) { continue }
-    var ways: List<List<Int>> = [[nodes[id].weight]]
-    if not lumped.is_empty() {
-      ways[0].push(lumped.sum(child => branch_weight(nodes, child)))
-    }
-
-    for child in shown {
-      child_ways = all_summaries(nodes, child)
-      ways = ways.flat_map(way => child_ways.map(child_way => way + child_way))
+    var ways: List<List<Int>> = [[]]
+    if not lumped.is_empty() { ways[0].push(lumped.sum(id => branch_weight(nodes, id))) }
+    for id in shown {
+      branch_ways = all_summaries(nodes, id)
+      ways = ways.flat_map(way => branch_ways.map(branch_way => way + branch_way))
     }
 
     found.append(ways)
@@ -137,10 +154,9 @@ fn entropy_of(weights: [Int]) -> F64 {
 const rounding = 1e-12
 
 // Returns the entropy of the best summary with one box, with two, and so on.
-fn best_of_all(nodes: [Node]) -> List<F64> {
-  root = nodes.find_where(node => node.parent is none) else panic("a tree has a root")
+fn best_of_all(nodes: [Node], part: [Int]) -> List<F64> {
   var best = List.filled(nodes.size, -1.0)
-  for weights in all_summaries(nodes, root) {
+  for weights in all_divisions(nodes, part) {
     best[weights.size - 1] = max(best[weights.size - 1], entropy_of(weights))
   }
 
@@ -157,12 +173,23 @@ pub fn expect_entropies(summaries: [Summary], best: [F64]) {
 
 // This also checks the reference, which larger trees are compared with.
 pub fn expect_best(nodes: [Node], summaries: [Summary]) {
-  best = best_of_all(nodes)
+  best = best_of_all(nodes, [root_of(nodes)])
   expect_entropies(summaries, best)
 
   referenced = reference.best_entropies(nodes, summaries.size)
   expect referenced.size == summaries.size
   for at, bits in referenced { expect (bits - best[at]).abs() < rounding }
+}
+
+pub fn expect_zoomed(nodes: [Node], box: SummaryBox, budget: Int, found: [Summary]) {
+  part = tops_of(box)
+  expect found.size == min(budget, nodes_in(nodes, part).size)
+  for at, summary in found {
+    expect summary.boxes.size == at + 1
+    expect_rules_hold_in(nodes, part, summary)
+  }
+
+  expect_entropies(found, best_of_all(nodes, part))
 }
 
 // Returns weight × log2(weight), in units of 2^-50. It uses no floats: each squaring of a number
@@ -201,9 +228,12 @@ fn unevenness(weights: [Int], edit known: Map<Int, i128>) -> i128 {
 // `expect_best` overlooks a mistake that's small beside the tree's total. This doesn't: halving a
 // box that weighs 2 gains two million times what it allows, however heavy the rest is.
 pub fn expect_exactly_best(nodes: [Node], summaries: [Summary]) {
-  root = nodes.find_where(node => node.parent is none) else panic("a tree has a root")
+  expect_exactly_best_in(nodes, [root_of(nodes)], summaries)
+}
+
+pub fn expect_exactly_best_in(nodes: [Node], part: [Int], summaries: [Summary]) {
   var known = Map<Int, i128>()
-  for weights in all_summaries(nodes, root) {
+  for weights in all_divisions(nodes, part) {
     found = summaries[weights.size - 1].boxes.map(box => box.weight)
     expect unevenness(found, edit known) - unevenness(weights, edit known) < 1 << 30
   }

@@ -14,16 +14,16 @@
 
 part proofs/search
 
-import ./plan { Cut, Part, Plan, is_fair }
+import ./plan { Cut, Part, Plan, width_of }
 import ./score { Score, max_gain, split_gain }
 import ./tree { Tree, weight_of }
 
-// The root's branch is first. Branches that are too deep or too far down their parent's list to get
-// a box are left out.
+// The part that's searched is first. Branches that are too deep or too far down their parent's list
+// to get a box are left out.
 internal type Search { branches: List<Branch> }
 
 type Branch {
-  id: Int,
+  part: Part,
   max_spare: Int,
   // The positions in `Search.branches` of the children that could get a box.
   children_from: Int = 0,
@@ -32,9 +32,9 @@ type Branch {
 }
 
 type Choices {
-  // How many boxes go directly under the node, for each number of spare ones. If that's fewer than
-  // it has children, the last of them is an others group.
-  widths: List<u32> = [],
+  // How many of the spare boxes go on the children themselves, for each number of them. A group's
+  // children also get the box that it had. If that's too few, the last box is an others group.
+  costs: List<u32> = [],
   // `shares[at][spare]` is what the child at `at` gets, if it and those before it share `spare`.
   shares: List<List<u32>> = [],
   // The same, if one of those children is lumped. It's `is_lumped` if that's the one at `at`, and
@@ -50,11 +50,13 @@ const max_boxes = Int(u32.max_value())
 // For each number of spare boxes from 0 up, the best score so far and the choice that gave it.
 type Best { scores: List<Score>, choices: List<u32> }
 
-internal fn Search.new(tree: Tree, budget: Int) -> Search {
-  proved require 1 <= budget <= max_boxes
-  claim result.is_of(tree) and result.budget() == budget
+internal fn Search.new(tree: Tree, part: Part, budget: Int) -> Search {
+  proved require part.is_of(tree) and 1 <= budget <= max_boxes
+  claim result.is_of(tree)
+    and result.part() == part
+    and result.largest() == min(budget, part.size(tree))
 
-  var branches = branches_in_reach(tree, budget)
+  var branches = branches_in_reach(tree, part, budget)
   spec reached = branches
   var scores = List.filled(branches.size, List<Score>())
   for at in reverse 0..branches.size {
@@ -63,7 +65,7 @@ internal fn Search.new(tree: Tree, budget: Int) -> Search {
 
     edit branch = branches[at]
     child_scores = scores[branch.children_from..branch.children_to]
-    (own_scores, choices) = solve(tree, branch.id, branch.max_spare, child_scores)
+    (own_scores, choices) = solve(tree, branch.part, branch.max_spare, child_scores, part.weight)
     branch.choices = choices
     scores[at] = own_scores
     for child in branch.children_from..branch.children_to { scores[child] = [] }
@@ -72,26 +74,21 @@ internal fn Search.new(tree: Tree, budget: Int) -> Search {
   Search { branches }
 }
 
-fn branches_in_reach(tree: Tree, budget: Int) -> List<Branch> {
+fn branches_in_reach(tree: Tree, part: Part, budget: Int) -> List<Branch> {
   proved require budget >= 1
   claim are_in_reach(tree, budget, result, result.size)
 
-  var branches: List<Branch> = [Branch { id: tree.root, max_spare: budget - 1 }], at = 0
+  var branches: List<Branch> = [Branch { part, max_spare: budget - 1 }], at = 0
   while at < branches.size {
     invariant are_in_reach(tree, budget, branches, at)
-    decreases nodes_in(tree, branches[at..].map(branch => branch.id))
+    decreases branches[at..].sum(branch => branch.part.size(tree))
 
-    proof tree.branch_counts(branches[at].id)
-    spec later_ids = branches[at + 1..].map(branch => branch.id)
-    children = tree.children[branches[at].id]
+    parent = branches[at].part
     max_spare = branches[at].max_spare
     branches[at].children_from = branches.size
-    for position, id in children.first_items(max_spare) {
-      invariant branches.size > at
-        and branches[at + 1..].map(branch => branch.id) == later_ids + children[..position]
-
-      // To show a child takes a box for it, and one for each sibling before it.
-      branches.push(Branch { id, max_spare: max_spare - position - 1 })
+    for position in 0..children_in_reach(tree, parent, max_spare) {
+      child = Part.branch(tree, parent.child(tree, position))
+      branches.push(Branch { part: child, max_spare: max_spare - cost_to_show(parent, position) })
     }
 
     branches[at].children_to = branches.size
@@ -101,63 +98,74 @@ fn branches_in_reach(tree: Tree, budget: Int) -> List<Branch> {
   branches
 }
 
-// Returns a branch's best score for each number of spare boxes, and the choices that give them.
+// To show a child takes a box for each sibling before it, and one for a parent that's in the part.
+fn cost_to_show(part: Part, at: Int) -> Int { at + part.own_boxes() }
+
+fn children_in_reach(tree: Tree, part: Part, max_spare: Int) -> Int {
+  min(part.child_count(tree), max_spare + 1 - part.own_boxes())
+}
+
+// Returns a part's best score for each number of spare boxes, and the choices that give them.
 fn solve(
   tree: Tree,
-  id: Int,
+  part: Part,
   max_spare: Int,
   child_scores: [List<Score>],
+  total: Int,
 ) -> (List<Score>, Choices) {
-  proved require tree.has(id) and 0 <= max_spare < max_boxes
-  proved require child_scores.size == min(tree.children[id].size, max_spare)
+  proved require part.is_of(tree) and 0 <= max_spare < max_boxes
+  proved require child_scores.size == children_in_reach(tree, part, max_spare)
   proved require every at, scores in child_scores {
-    scores.size == spare_counts(tree, tree.children[id][at], max_spare - at - 1)
+    scores.size == child_counts(tree, part, max_spare, at)
   }
 
   proved require every scores in child_scores { are_bounded(scores) }
-  claim result.0.size == spare_counts(tree, id, max_spare) and are_bounded(result.0)
-  claim result.1.can_be_followed(tree, id, max_spare)
+  claim result.0.size == spare_counts(tree, part, max_spare) and are_bounded(result.0)
+  claim result.1.can_be_followed(tree, part, max_spare)
 
-  proof tree.none_is_negative(id)
-  total = tree.total_weight()
-  children = tree.children[id]
+  spec children = part.children(tree)
+  child_count = part.child_count(tree)
   var best = Best { scores: [0], choices: [0] }
   var shares = List<List<u32>>(), tied_shares = List<List<u32>>()
 
   // The scores of the children so far if all are shown, and if one of the lightest is lumped.
   var all_shown: List<Score> = [0], one_lumped = List<Score>()
-  var remaining_weight = tree.branch_weights[id] - tree.nodes[id].weight
+  var remaining_weight = part.weight - part.own_weight(tree)
 
   // The gain from opening the node, and splitting each child so far from the remaining ones. It's
   // the same whichever of those that tie is lumped.
-  var opening_gain = split_gain(tree.nodes[id].weight, remaining_weight, total)
-  proof tree.branch_counts(id)
+  var opening_gain = split_gain(part.own_weight(tree), remaining_weight, total)
   for at, scores in child_scores {
-    invariant shares.size == at and are_shares(tree, id, max_spare, shares, tied_shares)
-    invariant are_widths(children.size, best.choices, shares, tied_shares)
+    invariant shares.size == at and are_shares(tree, part, max_spare, shares, tied_shares)
+    invariant are_costs(tree, part, best.choices, shares, tied_shares)
     invariant all_shown.size == all_shown_counts(shares, at)
     invariant min(at, 1) <= one_lumped.size <= one_lumped_counts(shares, tied_shares, at)
     invariant one_lumped.size <= all_shown.size
-    invariant at + all_shown.size == 1 + min(nodes_in(tree, children[..at]), max_spare)
-    invariant at < best.scores.size <= at + all_shown.size and best.choices.size == best.scores.size
-    invariant if at == children.size { best.scores.size == at + all_shown.size }
+    invariant at + all_shown.size
+      == 1 + min(nodes_in(tree, children[..at]), max_spare + 1 - part.own_boxes())
+    invariant max(cost_to_show(part, at), 1) <= best.scores.size == best.choices.size
+    invariant best.scores.size <= max(cost_to_show(part, at) - 1, 0) + all_shown.size
+    invariant if at == children.size {
+      best.scores.size == cost_to_show(part, at) - 1 + all_shown.size
+    }
+
     invariant are_bounded(best.scores) and are_bounded(all_shown) and are_bounded(one_lumped)
-    invariant 0 <= opening_gain <= (at + 1) * max_gain
+    invariant 0 <= opening_gain <= cost_to_show(part, at) * max_gain
     invariant remaining_weight == weight_of(children[at..], tree.branch_weights)
 
     proof tree.branch_counts(children[at])
-    width = at + 1
-    limit = max_spare - width
-    weight = tree.branch_weights[children[at]]
+    cost = cost_to_show(part, at)
+    limit = max_spare - cost
+    weight = tree.branch_weights[part.child(tree, at)]
     with_child = share_out(all_shown, scores, limit)
 
     var with_lumped = Best { scores: all_shown.first_items(limit + 1), choices: [] }
-    if at > 0 and weight == tree.branch_weights[children[at - 1]] {
+    if at > 0 and weight == tree.branch_weights[part.child(tree, at - 1)] {
       with_lumped = better_of(with_lumped.scores, share_out(one_lumped, scores, limit))
     }
 
-    shown = if width == children.size { with_child.scores } else { with_lumped.scores }
-    best.offer(width, opening_gain, shown)
+    shown = if at + 1 == child_count { with_child.scores } else { with_lumped.scores }
+    best.offer(cost, opening_gain, shown)
 
     all_shown = with_child.scores
     shares.push(with_child.choices)
@@ -167,28 +175,28 @@ fn solve(
     opening_gain += split_gain(weight, remaining_weight, total)
   }
 
-  (best.scores, Choices { widths: best.choices, shares, tied_shares })
+  (best.scores, Choices { costs: best.choices, shares, tied_shares })
 }
 
-// Tries opening a node with `width` boxes under it. `fixed` is the gain from making those boxes,
+// Tries spending `cost` boxes on the children. `fixed` is the gain from making those boxes,
 // and `shown` has the scores of what can be done inside them.
-fn Best.offer(edit self, width: Int, fixed: Score, shown: [Score]) {
-  proved require 0 <= width <= @scores.size == @choices.size and width + shown.size <= max_boxes
-  proved require are_bounded(@scores) and are_bounded(shown) and 0 <= fixed <= width * max_gain
+fn Best.offer(edit self, cost: Int, fixed: Score, shown: [Score]) {
+  proved require 0 <= cost <= @scores.size == @choices.size and cost + shown.size <= max_boxes
+  proved require are_bounded(@scores) and are_bounded(shown) and 0 <= fixed <= cost * max_gain
   claim are_bounded(@scores)
-  claim @scores.size == @choices.size == max(old @scores.size, width + shown.size)
-  claim keeps_or_sets(old @choices, @choices, width, shown.size)
-  claim keeps_the_better(old self, self, width, fixed, shown)
+  claim @scores.size == @choices.size == max(old @scores.size, cost + shown.size)
+  claim keeps_or_sets(old @choices, @choices, cost, shown.size)
+  claim keeps_the_better(old self, self, cost, fixed, shown)
 
   for shown_spare, shown_score in shown {
-    spare = width + shown_spare
+    spare = cost + shown_spare
     score = fixed + shown_score
     if spare == @scores.size {
       @scores.push(score)
-      @choices.push(u32(width))
+      @choices.push(u32(cost))
     } else if score > @scores[spare] {
       @scores[spare] = score
-      @choices[spare] = u32(width)
+      @choices[spare] = u32(cost)
     }
   }
 }
@@ -248,20 +256,25 @@ fn better_of(if_lumped: [Score], take if_shown: Best) -> Best {
   best
 }
 
-// Returns the best plan for exactly `size` boxes, which can't exceed the budget or the tree's size.
+// The most boxes that there's a plan for: the budget, or the part's number of nodes if that's less.
+internal fn Search.largest(self) -> Int { @branches[0].choices.costs.size }
+
+internal fn Search.part(self) -> Part { @branches[0].part }
+
+// Returns the best plan for exactly `size` boxes.
 internal fn Search.plan(self, tree: Tree, size: Int) -> Plan {
-  proved require @is_of(tree) and 1 <= size <= min(@budget(), tree.nodes.size)
-  claim result.is_of(tree) and result.part == Part.branch(tree, tree.root)
+  proved require @is_of(tree) and 1 <= size <= @largest()
+  claim result.is_of(tree) and result.part == @part()
   claim result.size(tree) == size
 
-  var plan = Plan.new(Part.branch(tree, tree.root))
+  var plan = Plan.new(@part())
   var pending: List<(Int, Int)> = [(0, size - 1)], shares = List<Int>()
   while pending.pop() is some((position, spare)) {
     decreases steps_left(pending)
 
     if spare == 0 { continue }
     branch = @branches[position]
-    plan.cuts[branch.id] = branch.divide(tree, spare, edit shares)
+    plan.cuts[branch.part.node] = branch.divide(tree, spare, edit shares)
     for at, share in shares { pending.push((branch.children_from + at, share)) }
   }
 
@@ -271,32 +284,33 @@ internal fn Search.plan(self, tree: Tree, size: Int) -> Plan {
 // Follows a branch's choices for `spare` boxes, and returns which children are lumped. It fills
 // `shares` with the spare boxes that each of the first children gets, which is 0 if it's lumped.
 fn Branch.divide(self, tree: Tree, spare: Int, edit shares: List<Int>) -> Cut? {
-  proved require @choices.can_be_followed(tree, @id, @max_spare) and @max_spare < max_boxes
-  proved require 1 <= spare < @choices.widths.size
-  claim is_division(tree, @id, spare, result, shares)
-  claim shares.size <= @choices.shares.size and fit_children(tree, @id, @max_spare, shares)
+  proved require @choices.can_be_followed(tree, @part, @max_spare) and @max_spare < max_boxes
+  proved require 1 <= spare < @choices.costs.size
+  claim is_division(tree, @part, spare, result, shares)
+  claim shares.size <= @choices.shares.size and fit_children(tree, @part, @max_spare, shares)
 
-  width = Int(@choices.widths[spare])
-  has_others = width < tree.children[@id].size
+  cost = Int(@choices.costs[spare])
+  width = cost + 1 - @part.own_boxes()
+  has_others = width < @part.child_count(tree)
   shares.clear()
   shares.grow_to(width, 0)
 
-  var left = spare - width, cut: Cut? = none
+  var left = spare - cost, cut: Cut? = none
   for at in reverse 0..width {
-    invariant shares.size == width and shares.sum() + left == spare - width
+    invariant shares.size == width and shares.sum() + left == spare - cost
     invariant if has_others and cut is none {
       0 <= left < one_lumped_counts(@choices.shares, @choices.tied_shares, at)
-        and tree.branch_weights[tree.children[@id][at - 1]]
-          == tree.branch_weights[tree.children[@id][width - 1]]
+        and tree.branch_weights[@part.children(tree)[at - 1]]
+          == tree.branch_weights[@part.children(tree)[width - 1]]
     } else {
       0 <= left < all_shown_counts(@choices.shares, at)
     }
 
     invariant if cut is some(made) {
-      made.heaviest >= at
-        and made.rest == width
-        and shares[made.heaviest] == 0
-        and is_fair(tree, @id, made)
+      made.heaviest >= @part.position(at)
+        and made.rest == width + @part.skipped()
+        and shares[max(made.heaviest - @part.skipped(), 0)] == 0
+        and @part.allows(tree, made)
     }
 
     share = if has_others and cut is none {
@@ -307,7 +321,7 @@ fn Branch.divide(self, tree: Tree, spare: Int, edit shares: List<Int>) -> Cut? {
     }
 
     if share == is_lumped {
-      cut = Cut { heaviest: at, rest: width }
+      cut = Cut { heaviest: @part.position(at), rest: @part.position(width) }
     } else {
       shares[at] = share
       left -= share

@@ -18,7 +18,7 @@ pub type SummaryBox {
   pub readonly parent: Int?,
   pub readonly weight: Int,
   pub readonly contents: Contents,
-  source: Frozen<Tree>,
+  internal readonly source: Frozen<Tree>,
 }
   claim @contents.is_of(@source)
 
@@ -168,6 +168,16 @@ pub fn SummaryBox.members(self) -> List<Int> {
     :opened(id) => [id]
     :folded(id) => @source.branch_members([id])
     :others(others) => @source.branch_members(others.siblings())
+  }
+}
+
+// The part of the tree that a box stands for. For an opened node, that's its whole branch.
+internal fn SummaryBox.part(self) -> Part {
+  claim result.is_of(@tree()) and result.tops(@tree()) == @tops(@tree())
+
+  match @contents {
+    :opened(id) | :folded(id) => Part.branch(@source, id)
+    :others(others) => Part { node: others.parent, group: others.cut, weight: @weight }
   }
 }
 

@@ -29,9 +29,7 @@ pub fn summarize(tree: Tree, budget: Budget) -> List<Summary> {
   claim result.size == min(budget, tree.nodes.size)
   claim every at, summary in result { summary.boxes.size == at + 1 and is_of_all(summary, tree) }
 
-  largest = min(budget, tree.nodes.size)
-  search = Search.new(tree, largest)
-  List.filled_by(largest, at => summary_of_size(tree, search, at + 1))
+  best_of_each_size(tree, Part.branch(tree, tree.root), budget)
 }
 
 // Returns the last summary that `summarize` would, without laying out the smaller ones. None of
@@ -43,15 +41,49 @@ pub fn best_summary(tree: Tree, budget: Budget) -> Summary {
   claim result.boxes.size == min(budget, tree.nodes.size)
   claim is_of_all(result, tree)
 
-  size = min(budget, tree.nodes.size)
-  summary_of_size(tree, Search.new(tree, size), size)
+  best_of_largest_size(tree, Part.branch(tree, tree.root), budget)
 }
 
-fn summary_of_size(tree: Tree, search: Search, size: Int) -> Summary {
-  proved require search.is_of(tree) and 1 <= size <= min(search.budget(), tree.nodes.size)
-  claim result.boxes.size == size and is_of_all(result, tree)
+// Like `summarize`, for just a box's part of its tree: the whole branch of a folded or opened node,
+// or the branches of a group's siblings without their parent.
+pub fn zoom(box: SummaryBox, budget: Budget) -> List<Summary> {
+  require min(budget, box.source.nodes.size) < 1 << 32
+  claim never panics
+  claim terminates
+  claim result.size == min(budget, box.part().size(box.tree()))
+  claim every at, summary in result {
+    summary.boxes.size == at + 1 and summary.is_of(box.tree(), box.part())
+  }
 
-  summaries.lay_out(tree, search.plan(tree, size))
+  best_of_each_size(box.source, box.part(), budget)
+}
+
+// Returns the last summary that `zoom` would, without laying out the smaller ones.
+pub fn best_zoom(box: SummaryBox, budget: Budget) -> Summary {
+  require min(budget, box.source.nodes.size) < 1 << 32
+  claim never panics
+  claim terminates
+  claim result.boxes.size == min(budget, box.part().size(box.tree()))
+  claim result.is_of(box.tree(), box.part())
+
+  best_of_largest_size(box.source, box.part(), budget)
+}
+
+fn best_of_each_size(tree: Tree, part: Part, budget: Budget) -> List<Summary> {
+  proved require part.is_of(tree) and min(budget, tree.nodes.size) < 1 << 32
+  claim result.size == min(budget, part.size(tree))
+  claim every at, summary in result { summary.boxes.size == at + 1 and summary.is_of(tree, part) }
+
+  search = Search.new(tree, part, min(budget, tree.nodes.size))
+  List.filled_by(search.largest(), at => summaries.lay_out(tree, search.plan(tree, at + 1)))
+}
+
+fn best_of_largest_size(tree: Tree, part: Part, budget: Budget) -> Summary {
+  proved require part.is_of(tree) and min(budget, tree.nodes.size) < 1 << 32
+  claim result.boxes.size == min(budget, part.size(tree)) and result.is_of(tree, part)
+
+  search = Search.new(tree, part, min(budget, tree.nodes.size))
+  summaries.lay_out(tree, search.plan(tree, search.largest()))
 }
 
 // Whether a summary shows a whole tree, by all of the rules.

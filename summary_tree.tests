@@ -201,3 +201,34 @@ test "entropy is as accurate for many boxes as for few" (sprouts: Sprouts, size:
   expect (summary.entropy() - model.exact_entropy(summary.boxes.map(box => box.weight))).abs()
     < 1e-14
 }
+
+// A box for each branch and each group that any summary of the tree has.
+fn parts_of(nodes: [Node]) -> List<SummaryBox> {
+  var parts = Map<List<Int>, SummaryBox>()
+  for summary in summarize(Tree.new(nodes), nodes.size) {
+    for box in summary.boxes { parts[model.tops_of(box)] = box }
+  }
+
+  parts.values()
+}
+
+test "a zoom gives the best summaries of just its box's part" (sprouts: Sprouts, budget: Budget) {
+  nodes = each(grow(sprouts, 1), grow(sprouts, 4), grow(sprouts, 65_535), grow_near_ties(sprouts))
+  for box in parts_of(nodes) {
+    found = zoom(box, budget)
+    model.expect_zoomed(nodes, box, budget, found)
+    for at, summary in found { expect best_zoom(box, at + 1) == summary }
+  }
+}
+
+test "a zoom divides light nodes in the best way beside heavy ones" (sprouts: Sprouts, seed: Int) {
+  nodes = grow_lopsided(sprouts, each(4, 65_535), seed)
+  for box in parts_of(nodes) {
+    model.expect_exactly_best_in(nodes, model.tops_of(box), zoom(box, nodes.size))
+  }
+}
+
+test "zooming on the root is summarizing the tree" (sprouts: Sprouts, budget: Budget) {
+  tree = Tree.new(grow(sprouts, 4))
+  expect zoom(best_summary(tree, each(1, 3)).boxes[0], budget) == summarize(tree, budget)
+}

@@ -3,9 +3,15 @@
 
 part of search
 
-// How many numbers of spare boxes, from 0 up, a branch has a use for.
-spec fn spare_counts(tree: Tree, id: Int, max_spare: Int) -> Int {
-  min(max_spare + 1, tree.size_within(id))
+// How many numbers of spare boxes, from 0 up, a part has a use for.
+spec fn spare_counts(tree: Tree, part: Part, max_spare: Int) -> Int {
+  min(max_spare + 1, part.size(tree))
+}
+
+// The same, for the part's child at `at`.
+spec fn child_counts(tree: Tree, part: Part, max_spare: Int, at: Int) -> Int {
+  child = part.children(tree).get(at) else return 0
+  min(max_spare - at - part.own_boxes() + 1, tree.size_within(child))
 }
 
 // How many the first `count` children have a use for, if all of them are shown.
@@ -23,10 +29,8 @@ spec fn one_lumped_counts(shares: [List<u32>], tied_shares: [List<u32>], count: 
 spec fn nodes_in(tree: Tree, tops: [Int]) -> Int { tops.sum(top => tree.size_within(top)) }
 
 // Each share leaves both a child and the siblings before it with a number that they can use.
-spec fn are_divisions(shares: [u32], child_counts: Int, siblings_counts: Int) -> Bool {
-  every spare, share in shares {
-    share < child_counts and 0 <= spare - share < siblings_counts
-  }
+spec fn are_divisions(shares: [u32], counts: Int, siblings_counts: Int) -> Bool {
+  every spare, share in shares { share < counts and 0 <= spare - share < siblings_counts }
 }
 
 spec fn keeps_or_lumps(before: [u32], after: [u32], lumped_counts: Int) -> Bool {
@@ -36,49 +40,51 @@ spec fn keeps_or_lumps(before: [u32], after: [u32], lumped_counts: Int) -> Bool 
   }
 }
 
-spec fn keeps_or_sets(before: [u32], after: [u32], width: Int, counts: Int) -> Bool {
+spec fn keeps_or_sets(before: [u32], after: [u32], cost: Int, counts: Int) -> Bool {
   every spare, choice in after {
-    (choice == width and 0 <= spare - width < counts)
+    (choice == cost and 0 <= spare - cost < counts)
       or (spare < before.size and choice == before[spare])
   }
 }
 
 spec fn are_shares(
   tree: Tree,
-  id: Int,
+  part: Part,
   max_spare: Int,
   shares: [List<u32>],
   tied_shares: [List<u32>],
 ) -> Bool {
-  if not tree.has(id) { return false }
-  children = tree.children[id]
+  if not tree.has(part.node) { return false }
+  children = part.children(tree)
   shares.size == tied_shares.size <= children.size and every at in 0..shares.size {
-    child_counts = spare_counts(tree, children[at], max_spare - at - 1)
-    are_divisions(shares[at], child_counts, all_shown_counts(shares, at))
+    counts = child_counts(tree, part, max_spare, at)
+    are_divisions(shares[at], counts, all_shown_counts(shares, at))
       and (tied_shares[at].size == 0
         or (at > 0 and tree.branch_weights[children[at]] == tree.branch_weights[children[at - 1]]))
       and every spare, share in tied_shares[at] {
         if share == is_lumped {
           spare < all_shown_counts(shares, at)
         } else {
-          share < child_counts and 0 <= spare - share < one_lumped_counts(shares, tied_shares, at)
+          share < counts and 0 <= spare - share < one_lumped_counts(shares, tied_shares, at)
         }
       }
   }
 }
 
-spec fn are_widths(
-  child_count: Int,
-  widths: [u32],
+spec fn are_costs(
+  tree: Tree,
+  part: Part,
+  costs: [u32],
   shares: [List<u32>],
   tied_shares: [List<u32>],
 ) -> Bool {
-  every spare in 1..widths.size {
-    width = Int(widths[spare])
+  every spare in 1..costs.size {
+    cost = Int(costs[spare])
+    width = cost + 1 - part.own_boxes()
     1 <= width <= shares.size
       and 0
-        <= spare - width
-        < if width == child_count {
+        <= spare - cost
+        < if width == part.children(tree).size {
           all_shown_counts(shares, width)
         } else {
           one_lumped_counts(shares, tied_shares, width)
@@ -86,25 +92,26 @@ spec fn are_widths(
   }
 }
 
-spec fn Choices.can_be_followed(self, tree: Tree, id: Int, max_spare: Int) -> Bool {
-  tree.has(id)
-    and @widths.size == spare_counts(tree, id, max_spare)
-    and @shares.size == min(tree.children[id].size, max_spare)
-    and are_shares(tree, id, max_spare, @shares, @tied_shares)
-    and are_widths(tree.children[id].size, @widths, @shares, @tied_shares)
+spec fn Choices.can_be_followed(self, tree: Tree, part: Part, max_spare: Int) -> Bool {
+  part.is_of(tree)
+    and @costs.size == spare_counts(tree, part, max_spare)
+    and @shares.size == min(part.children(tree).size, max_spare + 1 - part.own_boxes())
+    and are_shares(tree, part, max_spare, @shares, @tied_shares)
+    and are_costs(tree, part, @costs, @shares, @tied_shares)
 }
 
 // Whether the branch at `at` points to each of its children that could get a box.
 spec fn lists_children_at(tree: Tree, branches: [Branch], at: Int) -> Bool {
-  if not 0 <= at < branches.size or not tree.has(branches[at].id) { return false }
+  if not 0 <= at < branches.size or not tree.has(branches[at].part.node) { return false }
   branch = branches[at]
-  children = tree.children[branch.id]
+  children = branch.part.children(tree)
   at < branch.children_from <= branch.children_to <= branches.size
-    and branch.children_to - branch.children_from == min(children.size, branch.max_spare)
+    and branch.children_to - branch.children_from
+      == min(children.size, branch.max_spare + 1 - branch.part.own_boxes())
     and every child in branch.children_from..branch.children_to {
       position = child - branch.children_from
-      branches[child].id == children[position]
-        and branches[child].max_spare == branch.max_spare - position - 1
+      branches[child].part == Part.branch(tree, children[position])
+        and branches[child].max_spare == branch.max_spare - position - branch.part.own_boxes()
     }
 }
 
@@ -112,9 +119,8 @@ spec fn lists_children_at(tree: Tree, branches: [Branch], at: Int) -> Bool {
 spec fn are_in_reach(tree: Tree, budget: Int, branches: [Branch], done: Int) -> Bool {
   0 <= done <= branches.size
     and branches.size >= 1
-    and branches[0].id == tree.root
     and branches[0].max_spare == budget - 1
-    and (every branch in branches { tree.has(branch.id) and 0 <= branch.max_spare < budget })
+    and (every branch in branches { branch.part.is_of(tree) and 0 <= branch.max_spare < budget })
     and (every at in 0..done { lists_children_at(tree, branches, at) })
     and (every at in 1..done { branches[at].children_from == branches[at - 1].children_to })
     and (done == 0 or branches[done - 1].children_to == branches.size)
@@ -131,17 +137,17 @@ spec fn is_solved_from(
   0 <= from <= branches.size
     and branches.size == reached.size == scores.size
     and (every at, branch in branches {
-      branch.id == reached[at].id
+      branch.part == reached[at].part
         and branch.max_spare == reached[at].max_spare
         and branch.children_from == reached[at].children_from
         and branch.children_to == reached[at].children_to
     })
     and (every at in from..branches.size {
-      branches[at].choices.can_be_followed(tree, reached[at].id, reached[at].max_spare)
+      branches[at].choices.can_be_followed(tree, reached[at].part, reached[at].max_spare)
     })
     and every at in from..branches.size {
       if at < reached[from].children_from {
-        scores[at].size == spare_counts(tree, reached[at].id, reached[at].max_spare)
+        scores[at].size == spare_counts(tree, reached[at].part, reached[at].max_spare)
       }
     }
 }
@@ -152,48 +158,28 @@ internal spec fn Search.is_of(self, tree: Tree) -> Bool {
   @budget() <= max_boxes
     and are_in_reach(tree, @budget(), @branches, @branches.size)
     and every branch in @branches {
-      branch.choices.can_be_followed(tree, branch.id, branch.max_spare)
+      branch.choices.can_be_followed(tree, branch.part, branch.max_spare)
     }
 }
 
 // Each child has a use for its share.
-spec fn fit_children(tree: Tree, id: Int, max_spare: Int, shares: [Int]) -> Bool {
-  tree.has(id) and shares.size <= tree.children[id].size and every at, share in shares {
-    share == 0 or 0 < share < spare_counts(tree, tree.children[id][at], max_spare - at - 1)
+spec fn fit_children(tree: Tree, part: Part, max_spare: Int, shares: [Int]) -> Bool {
+  shares.size <= part.children(tree).size and every at, share in shares {
+    share == 0 or 0 < share < child_counts(tree, part, max_spare, at)
   }
 }
 
-// The boxes directly under a node and their shares use up all of its spare ones.
-spec fn is_division(tree: Tree, id: Int, spare: Int, lumping: Cut?, shares: [Int]) -> Bool {
-  tree.has(id)
+// The children's own boxes and their shares use up all the spare ones, and a lumped child has none.
+spec fn is_division(tree: Tree, part: Part, spare: Int, lumping: Cut?, shares: [Int]) -> Bool {
+  part.allows(tree, lumping)
     and shares.size >= 1
-    and shares.size + shares.sum() == spare
-    and if lumping is some(cut) {
-      cut.rest == shares.size and shares[cut.heaviest] == 0 and is_fair(tree, id, cut)
-    } else {
-      shares.size == tree.children[id].size
-    }
+    and shares.size == width_of(tree, part.node, lumping) - part.skipped()
+    and shares.size - 1 + part.own_boxes() + shares.sum() == spare
+    and if lumping is some(cut) { shares[max(cut.heaviest - part.skipped(), 0)] == 0 }
 }
 
 // Each box is taken from `pending` at most once.
 spec fn steps_left(pending: [(Int, Int)]) -> Int { pending.sum(entry => 1 + entry.1) }
-
-proof fn child_is_pending(search: Search, tree: Tree, position: Int, at: Int, share: Int) {
-  require search.is_of(tree), 0 <= position < search.branches.size
-
-  spec parent = search.branches[position]
-  spec child = parent.children_from + at
-
-  require 0 <= at < parent.choices.shares.size
-  require share == 0
-    or 0 < share < spare_counts(tree, tree.children[parent.id][at], parent.max_spare - at - 1)
-
-  claim 0 <= child < search.branches.size
-    and search.branches[child].id == tree.children[parent.id][at]
-  claim 0 <= share < search.branches[child].choices.widths.size
-
-  tree.branch_counts(search.branches[child].id)
-}
 
 // Each spare box pays for one split, which is why no sum of scores overflows.
 spec fn are_bounded(scores: [Score]) -> Bool {
@@ -228,15 +214,15 @@ spec fn Best.holds(self, spare: Int, score: Int, choice: Int) -> Bool {
 spec fn keeps_the_better(
   before: Best,
   after: Best,
-  width: Int,
+  cost: Int,
   fixed: Score,
   shown: [Score],
 ) -> Bool {
   before.scores.size == before.choices.size and every spare in 0..after.scores.size {
     is_new = spare >= before.scores.size
-    if 0 <= spare - width < shown.size
-        and (is_new or fixed + shown[spare - width] > before.scores[spare]) {
-      after.holds(spare, fixed + shown[spare - width], width)
+    if 0 <= spare - cost < shown.size
+        and (is_new or fixed + shown[spare - cost] > before.scores[spare]) {
+      after.holds(spare, fixed + shown[spare - cost], cost)
     } else {
       not is_new and after.holds(spare, before.scores[spare], before.choices[spare])
     }

@@ -1,0 +1,79 @@
+// Zooming, expanding and folding, as a program that imports the package sees them.
+
+import summary_tree { Node, Summary, SummaryBox, Tree, best_summary, best_zoom, zoom }
+
+fn tree_of(rows: [(Int?, Int)]) -> Tree {
+  Tree.new(rows.map(((parent, weight)) => Node { parent, weight }))
+}
+
+fn spending() -> Tree {
+  tree_of([
+    (none, 0),
+    (0, 4),
+    (0, 30),
+    (0, 0),
+    (0, 8),
+    (0, 2),
+    (1, 20),
+    (1, 12),
+    (1, 4),
+    (3, 11),
+    (3, 9),
+  ])
+}
+
+fn overview() -> Summary { best_summary(spending(), 4) }
+
+// Nodes 1 and 2 tie. The group has node 1, because node 2 is the one worth opening.
+fn tied() -> Summary {
+  best_summary(tree_of([(none, 0), (0, 10), (0, 5), (0, 0), (2, 5)]), 4)
+}
+
+fn label(box: SummaryBox) -> Text {
+  match box.contents {
+    :opened(id) => "opened {id} ({box.weight})"
+    :folded(id) => "{id} ({box.weight})"
+    :others(others) => "others {others.siblings()} ({box.weight})"
+  }
+}
+
+fn chart(summary: Summary) -> Text { summary.boxes.map(label).join(", ") }
+
+fn parents(summary: Summary) -> List<Int?> { summary.boxes.map(box => box.parent) }
+
+expect chart(overview()) == "opened 0 (0), 1 (40), 2 (30), others [3, 4, 5] (30)"
+
+test "zooming on a node summarizes its whole branch, whether it's folded or opened" {
+  found = zoom(overview().boxes[1], each(9, Int.max_value()))
+  expect found.size == 4
+  expect chart(found[2]) == "opened 1 (4), 6 (20), others [7, 8] (16)"
+  expect parents(found[2]) == [none, 0, 0]
+  expect found[2].entropy().to_fixed(3) == "1.361"
+  expect zoom(found[2].boxes[0], 9) == found
+}
+
+test "zooming on a group summarizes its siblings' branches, without their parent" {
+  found = zoom(overview().boxes[3], 4)
+  expect found.map(chart) == [
+    "others [3, 4, 5] (30)",
+    "3 (20), others [4, 5] (10)",
+    "3 (20), 4 (8), 5 (2)",
+    "opened 3 (0), others [4, 5] (10), 9 (11), 10 (9)",
+  ]
+  expect found.map(parents) == [[none], [none, none], [none, none, none], [none, none, 0, 0]]
+  expect found[0].boxes[0].contents == overview().boxes[3].contents
+  expect found[1].boxes[1].contents is :others(others) and others.parent == 0
+  expect found[3].entropy().to_fixed(3) == "1.580"
+  expect best_zoom(overview().boxes[3], 4) == found[3]
+}
+
+test "zooming on a group leaves out a shown sibling that ties with it" {
+  expect chart(tied()) == "opened 0 (0), opened 2 (5), others [1, 3] (10), 4 (5)"
+  expect zoom(tied().boxes[2], 9).map(chart) == ["others [1, 3] (10)", "1 (10), 3 (0)"]
+}
+
+test "summaries of different parts are equal if their boxes are" {
+  first = best_summary(tree_of([(none, 0), (0, 2), (0, 1)]), 2)
+  second = best_summary(tree_of([(none, 0), (0, 2), (0, 1), (0, 9)]), 3)
+  expect zoom(first.boxes[1], 2) == zoom(second.boxes[2], 2)
+}
