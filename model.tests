@@ -192,6 +192,23 @@ pub fn expect_zoomed(nodes: [Node], box: SummaryBox, budget: Int, found: [Summar
   expect_entropies(found, best_of_all(nodes, part))
 }
 
+// What each box outside a part holds and weighs, in their order.
+fn outside(nodes: [Node], part: [Int], summary: Summary) -> List<(Int, (Text, Int, List<Int>))> {
+  inside = nodes_in(nodes, part)
+  summary.boxes
+    .filter(box => tops_of(box).any(id => not inside.has(id)))
+    .map(box => (box.weight, shown_by(box.contents)))
+}
+
+pub fn expect_folded(nodes: [Node], before: Summary, position: Int, after: Summary) {
+  if before.boxes[position].contents is :opened(id) {
+    expect after.boxes[position].contents == :folded(id)
+    expect outside(nodes, [id], after) == outside(nodes, [id], before)
+  } else {
+    expect after == before
+  }
+}
+
 // Returns weight × log2(weight), in units of 2^-50. It uses no floats: each squaring of a number
 // from 1 to 2 gives the next binary digit of its logarithm.
 fn weight_bits(weight: Int) -> i128 {

@@ -181,6 +181,36 @@ internal fn SummaryBox.part(self) -> Part {
   }
 }
 
+// Reads back the plan that a summary was laid out from. Keeping it would take too much memory.
+internal fn Summary.plan(self) -> Plan {
+  claim result.is_of(@tree()) and result.part == @part and result.size(@tree()) == @boxes.size
+
+  var cuts = Map<Int, Cut?>()
+  if @part.group is not none { cuts[@part.node] = none }
+  for box in @boxes {
+    if box.contents is :opened(id) { cuts[id] = none }
+  }
+
+  for box in @boxes {
+    if box.contents is :others(others) { cuts[others.parent] = others.cut }
+  }
+
+  Plan { part: @part, cuts }
+}
+
+// Returns the box at a position, and all those that are under it.
+internal fn Summary.boxes_within(self, position: Int) -> List<SummaryBox> {
+  proved require 0 <= position < @boxes.size
+
+  var is_within = List<Bool>(), found = List<SummaryBox>()
+  for at, box in @boxes {
+    is_within.push(at == position or (box.parent is some(above) and is_within[above]))
+    if is_within[at] { found.push(box) }
+  }
+
+  found
+}
+
 // The tree that was summarized.
 pub spec fn Summary.tree(self) -> Tree { @boxes[0].tree() }
 pub spec fn SummaryBox.tree(self) -> Tree { @source.value }

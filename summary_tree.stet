@@ -20,6 +20,17 @@ pub type Others = summaries.Others
 // The most boxes that a summary may have. Check a number from outside with `Budget.of(n)`.
 pub type Budget = Int where it >= 1
 
+// Why a summary couldn't be folded.
+pub type ExploreError = | unknown_position(Int)
+
+ExploreError is Shown {
+  fn text(self) -> Text {
+    match self {
+      :unknown_position(position) => "the summary has no box at position {position}"
+    }
+  }
+}
+
 // Returns the best summary with one box, the best with two, and so on up to the budget. The list
 // ends sooner if the tree has fewer nodes than that. The search counts boxes in 32 bits.
 pub fn summarize(tree: Tree, budget: Budget) -> List<Summary> {
@@ -67,6 +78,25 @@ pub fn best_zoom(box: SummaryBox, budget: Budget) -> Summary {
   claim result.is_of(box.tree(), box.part())
 
   best_of_largest_size(box.source, box.part(), budget)
+}
+
+// Returns a summary in which the opened node at this position is one box, for its whole branch.
+// Nothing else is regrouped, and any other kind of box is left as it is.
+pub fn fold(summary: Summary, position: Int) -> Summary fails ExploreError {
+  claim never panics
+  claim terminates
+  claim succeeds == (0 <= position < summary.boxes.size)
+  claim if succeeds { result.is_of(summary.tree(), summary.on_show()) }
+
+  chosen = summary.boxes.get(position) else fail :unknown_position(position)
+  if chosen.contents is not :opened(_) { return summary }
+
+  var plan = summary.plan()
+  for box in summary.boxes_within(position) {
+    if box.contents is :opened(id) { _ = plan.cuts.swap_remove(id) }
+  }
+
+  summaries.lay_out(chosen.source, plan)
 }
 
 fn best_of_each_size(tree: Tree, part: Part, budget: Budget) -> List<Summary> {

@@ -232,3 +232,35 @@ test "zooming on the root is summarizing the tree" (sprouts: Sprouts, budget: Bu
   tree = Tree.new(grow(sprouts, 4))
   expect zoom(best_summary(tree, each(1, 3)).boxes[0], budget) == summarize(tree, budget)
 }
+
+// Any numbers make a click, since the position is only used to choose among the boxes.
+type Action = zoom | fold
+data Click { action: Action, position: u8, boxes: u8 }
+type Clicks = List<Click> where it.size <= 8
+
+test "any series of clicks agrees with the model" (sprouts: Sprouts, clicks: Clicks) {
+  set_time_limit(120s)
+  nodes = each(grow(sprouts, 1), grow(sprouts, 4), grow(sprouts, 65_535), grow_near_ties(sprouts))
+  var summary = best_summary(Tree.new(nodes), each(3, 6))
+  var part = model.tops_of(summary.boxes[0])
+  for click in clicks {
+    before = summary
+    position = Int(click.position) % before.boxes.size
+    match click.action {
+      :zoom => {
+        budget = 1 + Int(click.boxes) % 8
+        box = before.boxes[position]
+        model.expect_zoomed(nodes, box, budget, zoom(box, budget))
+        summary = best_zoom(box, budget)
+        part = model.tops_of(box)
+      }
+      :fold => {
+        summary = fold(before, position)
+        model.expect_folded(nodes, before, position, summary)
+      }
+    }
+
+    model.expect_rules_hold_in(nodes, part, summary)
+    model.expect_equal_just_if_alike(before, summary)
+  }
+}

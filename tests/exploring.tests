@@ -1,6 +1,8 @@
 // Zooming, expanding and folding, as a program that imports the package sees them.
 
-import summary_tree { Node, Summary, SummaryBox, Tree, best_summary, best_zoom, zoom }
+import summary_tree {
+  ExploreError, Node, Summary, SummaryBox, Tree, best_summary, best_zoom, fold, zoom,
+}
 
 fn tree_of(rows: [(Int?, Int)]) -> Tree {
   Tree.new(rows.map(((parent, weight)) => Node { parent, weight }))
@@ -76,4 +78,29 @@ test "summaries of different parts are equal if their boxes are" {
   first = best_summary(tree_of([(none, 0), (0, 2), (0, 1)]), 2)
   second = best_summary(tree_of([(none, 0), (0, 2), (0, 1), (0, 9)]), 3)
   expect zoom(first.boxes[1], 2) == zoom(second.boxes[2], 2)
+}
+
+test "folding an opened box makes one box of its branch" {
+  expect fold(best_summary(spending(), 6), 1) == overview()
+  expect chart(fold(best_summary(spending(), 11), 0)) == "0 (100)"
+
+  zoomed = zoom(overview().boxes[3], 4)
+  expect fold(zoomed[3], 0) == zoomed[1]
+}
+
+test "folding regroups nothing else" {
+  expect chart(fold(tied(), 1)) == "opened 0 (0), 2 (10), others [1, 3] (10)"
+}
+
+test "folding a box that isn't opened changes nothing" {
+  expect fold(overview(), each(1, 2, 3)) == overview()
+}
+
+test "a position that the summary doesn't have is refused" {
+  position = each(4, -1, Int.min_value(), Int.max_value())
+  expect fold(overview(), position) fails ExploreError.unknown_position(position)
+}
+
+test "each refusal says what's wrong" {
+  expect "{ExploreError.unknown_position(4)}" == "the summary has no box at position 4"
 }
