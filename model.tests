@@ -109,16 +109,20 @@ pub fn expect_equal_just_if_alike(first: Summary, second: Summary) {
   }
 }
 
+// The nodes that a summary has to give boxes of their own, and those that it has to open.
+data Kept { shown: List<Int> = [], opened: List<Int> = [] }
+
 // Returns the box weights of every summary of a branch that the spec allows.
-fn all_summaries(nodes: [Node], id: Int) -> List<List<Int>> {
+fn all_summaries(nodes: [Node], id: Int, kept: Kept) -> List<List<Int>> {
   folded: List<List<Int>> = [[branch_weight(nodes, id)]]
   children = children_of(nodes, id)
   if children.is_empty() { return folded }
-  folded + all_divisions(nodes, children).map(way => [nodes[id].weight] + way)
+  opened = all_divisions(nodes, children, kept).map(way => [nodes[id].weight] + way)
+  if kept.opened.has(id) { opened } else { folded + opened }
 }
 
 // The same for some siblings' branches. It tries each subset of them as the others group.
-fn all_divisions(nodes: [Node], siblings: [Int]) -> List<List<Int>> {
+fn all_divisions(nodes: [Node], siblings: [Int], kept: Kept = Kept {}) -> List<List<Int>> {
   var found = List<List<Int>>()
   for subset in 0..1 << siblings.size {
     var shown = List<Int>(), lumped = List<Int>()
@@ -127,10 +131,11 @@ fn all_divisions(nodes: [Node], siblings: [Int]) -> List<List<Int>> {
     }
 
     if lumped.size == 1 or not is_never_lighter(nodes, shown, lumped) { continue }
+    if lumped.any(id => kept.shown.has(id)) { continue }
     var ways: List<List<Int>> = [[]]
     if not lumped.is_empty() { ways[0].push(lumped.sum(id => branch_weight(nodes, id))) }
     for id in shown {
-      branch_ways = all_summaries(nodes, id)
+      branch_ways = all_summaries(nodes, id, kept)
       ways = ways.flat_map(way => branch_ways.map(branch_way => way + branch_way))
     }
 
@@ -209,6 +214,49 @@ pub fn expect_folded(nodes: [Node], before: Summary, position: Int, after: Summa
   }
 }
 
+fn kept_by(summary: Summary) -> Kept {
+  var kept = Kept {}
+  for box in summary.boxes {
+    if box.contents is :opened(id) | :folded(id) { kept.shown.push(id) }
+    if box.contents is :opened(id) { kept.opened.push(id) }
+  }
+
+  kept
+}
+
+pub fn expect_only_split(
+  nodes: [Node],
+  before: Summary,
+  position: Int,
+  budget: Int,
+  after: Summary,
+) {
+  part = tops_of(before.boxes[position])
+  untouched = outside(nodes, part, before)
+  expect outside(nodes, part, after) == untouched
+  expect after.boxes.size == min(budget, untouched.size + nodes_in(nodes, part).size)
+  if after.boxes.size == before.boxes.size { expect after == before }
+
+  (was, now) = (kept_by(before), kept_by(after))
+  expect was.shown.all(id => now.shown.has(id)) and was.opened.all(id => now.opened.has(id))
+}
+
+// Returns the box weights of every allowed expansion that has `size` boxes.
+fn all_expansions(nodes: [Node], before: Summary, position: Int, size: Int) -> List<List<Int>> {
+  part = tops_of(before.boxes[position])
+  untouched = outside(nodes, part, before).map(((weight, _)) => weight)
+  all_divisions(nodes, part, kept_by(before))
+    .map(way => untouched + way)
+    .filter(weights => weights.size == size)
+}
+
+pub fn expect_best_expansion(nodes: [Node], before: Summary, position: Int, after: Summary) {
+  best = all_expansions(nodes, before, position, after.boxes.size)
+    .map(weights => entropy_of(weights))
+    .max_by(bits => bits)
+  expect best is some(bits) and (after.entropy() - bits).abs() < rounding
+}
+
 // Returns weight × log2(weight), in units of 2^-50. It uses no floats: each squaring of a number
 // from 1 to 2 gives the next binary digit of its logarithm.
 fn weight_bits(weight: Int) -> i128 {
@@ -253,6 +301,19 @@ pub fn expect_exactly_best_in(nodes: [Node], part: [Int], summaries: [Summary]) 
   for weights in all_divisions(nodes, part) {
     found = summaries[weights.size - 1].boxes.map(box => box.weight)
     expect unevenness(found, edit known) - unevenness(weights, edit known) < 1 << 30
+  }
+}
+
+pub fn expect_exactly_best_expansion(
+  nodes: [Node],
+  before: Summary,
+  position: Int,
+  after: Summary,
+) {
+  var known = Map<Int, i128>()
+  found = unevenness(after.boxes.map(box => box.weight), edit known)
+  for weights in all_expansions(nodes, before, position, after.boxes.size) {
+    expect found - unevenness(weights, edit known) < 1 << 30
   }
 }
 

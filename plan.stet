@@ -131,6 +131,35 @@ pub spec fn Plan.shows(self, tree: Tree, id: Int) -> Bool {
     and (parent != @part.node or @part.group is not some(group) or group.lumps(position))
 }
 
+// Whether the plan has all of a part in one box, and nothing else in it.
+pub spec fn Plan.has_box_for(self, tree: Tree, part: Part) -> Bool {
+  part.is_of(tree)
+    and if part.group is none {
+      @shows(tree, part.node) and not @cuts.has(part.node)
+    } else {
+      @cuts.has(part.node) and @cuts[part.node] == part.group
+    }
+}
+
+// Whether it has a different box for each of these.
+pub spec fn Plan.has_boxes_for(self, tree: Tree, parts: [Part]) -> Bool {
+  every at, part in parts {
+    @has_box_for(tree, part) and every earlier in 0..at { parts[earlier].node != part.node }
+  }
+}
+
+// Whether the plan shows and opens all that an earlier one did, and changes only these nodes' cuts
+// and those of nodes that were hidden.
+pub spec fn Plan.only_splits(self, tree: Tree, before: Plan, split: [Int]) -> Bool {
+  @part == before.part and every id in 0..tree.nodes.size {
+    (not before.shows(tree, id) or @shows(tree, id))
+      and (not before.cuts.has(id) or @cuts.has(id))
+      and if (before.shows(tree, id) or before.cuts.has(id)) and not split.has(id) {
+        @cuts.get(id) == before.cuts.get(id)
+      }
+  }
+}
+
 // How many boxes the plan makes.
 pub spec fn Plan.size(self, tree: Tree) -> Int {
   @part.own_boxes() - @part.skipped() + range_list(0, tree.nodes.size).sum(id => @width(tree, id))

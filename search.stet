@@ -19,8 +19,8 @@ import ./score { Score, max_gain, split_gain }
 import ./tree { Tree, weight_of }
 
 // The part that's searched is first. Branches that are too deep or too far down their parent's list
-// to get a box are left out.
-internal type Search { branches: List<Branch> }
+// to get a box are left out. The scores are the whole part's, for each number of spare boxes.
+internal type Search { branches: List<Branch>, scores: List<Score> }
 
 type Branch {
   part: Part,
@@ -50,7 +50,8 @@ const max_boxes = Int(u32.max_value())
 // For each number of spare boxes from 0 up, the best score so far and the choice that gave it.
 type Best { scores: List<Score>, choices: List<u32> }
 
-internal fn Search.new(tree: Tree, part: Part, budget: Int) -> Search {
+// Scores are shares of `total`, so searches have to have the same one to be compared.
+internal fn Search.new(tree: Tree, part: Part, budget: Int, total: Int) -> Search {
   proved require part.is_of(tree) and 1 <= budget <= max_boxes
   claim result.is_of(tree)
     and result.part() == part
@@ -65,13 +66,13 @@ internal fn Search.new(tree: Tree, part: Part, budget: Int) -> Search {
 
     edit branch = branches[at]
     child_scores = scores[branch.children_from..branch.children_to]
-    (own_scores, choices) = solve(tree, branch.part, branch.max_spare, child_scores, part.weight)
+    (own_scores, choices) = solve(tree, branch.part, branch.max_spare, child_scores, total)
     branch.choices = choices
     scores[at] = own_scores
     for child in branch.children_from..branch.children_to { scores[child] = [] }
   }
 
-  Search { branches }
+  Search { branches, scores: scores[0] }
 }
 
 fn branches_in_reach(tree: Tree, part: Part, budget: Int) -> List<Branch> {
@@ -257,7 +258,7 @@ fn better_of(if_lumped: [Score], take if_shown: Best) -> Best {
 }
 
 // The most boxes that there's a plan for: the budget, or the part's number of nodes if that's less.
-internal fn Search.largest(self) -> Int { @branches[0].choices.costs.size }
+internal fn Search.largest(self) -> Int { @scores.size }
 
 internal fn Search.part(self) -> Part { @branches[0].part }
 
@@ -268,7 +269,45 @@ internal fn Search.plan(self, tree: Tree, size: Int) -> Plan {
   claim result.size(tree) == size
 
   var plan = Plan.new(@part())
-  var pending: List<(Int, Int)> = [(0, size - 1)], shares = List<Int>()
+  @split(tree, edit plan, size - 1)
+  plan
+}
+
+// Splits the boxes that a plan has for these parts, in the best way that adds `max_spare` more. It
+// adds fewer if the parts run out of nodes.
+internal fn split_all(tree: Tree, edit plan: Plan, parts: [Part], max_spare: Int, total: Int) {
+  proved require plan.is_of(tree) and 0 <= max_spare < max_boxes
+  proved require plan.has_boxes_for(tree, parts)
+  claim plan.is_of(tree) and plan.only_splits(tree, old plan, parts.map(part => part.node))
+  claim plan.size(tree)
+    == (old plan).size(tree) + min(max_spare, parts.sum(part => part.size(tree) - 1))
+
+  // The parts share the spare boxes just as siblings do.
+  var searches = List<Search>(), shares = List<List<u32>>(), scores: List<Score> = [0]
+  for part in parts {
+    search = Search.new(tree, part, max_spare + 1, total)
+    best = share_out(scores, search.scores, max_spare)
+    searches.push(search)
+    shares.push(best.choices)
+    scores = best.scores
+  }
+
+  var left = scores.size - 1
+  for at, search in reverse searches {
+    share = Int(shares[at][left])
+    search.split(tree, edit plan, share)
+    left -= share
+  }
+}
+
+// Splits the box that a plan has for this search's part, in the best way that adds `extra` more.
+fn Search.split(self, tree: Tree, edit plan: Plan, extra: Int) {
+  proved require @is_of(tree) and 0 <= extra < @largest()
+  proved require plan.is_of(tree) and plan.has_box_for(tree, @part())
+  claim plan.is_of(tree) and plan.only_splits(tree, old plan, [@part().node])
+  claim plan.size(tree) == (old plan).size(tree) + extra
+
+  var pending: List<(Int, Int)> = [(0, extra)], shares = List<Int>()
   while pending.pop() is some((position, spare)) {
     decreases steps_left(pending)
 
@@ -277,8 +316,6 @@ internal fn Search.plan(self, tree: Tree, size: Int) -> Plan {
     plan.cuts[branch.part.node] = branch.divide(tree, spare, edit shares)
     for at, share in shares { pending.push((branch.children_from + at, share)) }
   }
-
-  plan
 }
 
 // Follows a branch's choices for `spare` boxes, and returns which children are lumped. It fills

@@ -5,7 +5,7 @@
 pub module
 
 import ./plan { Part }
-import ./search { Search }
+import ./search { Search, split_all }
 import ./summary as summaries
 import ./tree as trees
 
@@ -20,13 +20,16 @@ pub type Others = summaries.Others
 // The most boxes that a summary may have. Check a number from outside with `Budget.of(n)`.
 pub type Budget = Int where it >= 1
 
-// Why a summary couldn't be folded.
-pub type ExploreError = | unknown_position(Int)
+// Why a summary couldn't be expanded or folded.
+pub type ExploreError =
+  | unknown_position(Int)
+  | budget_too_small(Int)  // The number is how many boxes the summary already has.
 
 ExploreError is Shown {
   fn text(self) -> Text {
     match self {
       :unknown_position(position) => "the summary has no box at position {position}"
+      :budget_too_small(size) => "the budget is less than the summary's size, which is {size}"
     }
   }
 }
@@ -80,6 +83,34 @@ pub fn best_zoom(box: SummaryBox, budget: Budget) -> Summary {
   best_of_largest_size(box.source, box.part(), budget)
 }
 
+// Returns the best summary with `budget` boxes that can be made by splitting the box at this
+// position, and those under it. It has fewer if they run out of nodes. Nothing on show is hidden.
+pub fn expand(summary: Summary, position: Int, budget: Int) -> Summary fails ExploreError {
+  require min(budget, summary.boxes[0].source.nodes.size) < 1 << 32
+  claim never panics
+  claim terminates
+  claim succeeds == (0 <= position < summary.boxes.size <= budget)
+  claim if succeeds { result.is_of(summary.tree(), summary.on_show()) }
+
+  size = summary.boxes.size
+  chosen = summary.boxes.get(position) else fail :unknown_position(position)
+  if budget < size { fail :budget_too_small(size) }
+
+  tree = chosen.source
+  var parts = List<Part>()
+  for box in summary.boxes_within(position) {
+    if box.contents is not :opened(_) and box.part().child_count(tree) > 0 {
+      parts.push(box.part())
+    }
+  }
+
+  if budget == size or parts.is_empty() { return summary }
+
+  var plan = summary.plan()
+  split_all(tree, edit plan, parts, min(budget, tree.nodes.size) - size, chosen.part().weight)
+  summaries.lay_out(tree, plan)
+}
+
 // Returns a summary in which the opened node at this position is one box, for its whole branch.
 // Nothing else is regrouped, and any other kind of box is left as it is.
 pub fn fold(summary: Summary, position: Int) -> Summary fails ExploreError {
@@ -104,7 +135,7 @@ fn best_of_each_size(tree: Tree, part: Part, budget: Budget) -> List<Summary> {
   claim result.size == min(budget, part.size(tree))
   claim every at, summary in result { summary.boxes.size == at + 1 and summary.is_of(tree, part) }
 
-  search = Search.new(tree, part, min(budget, tree.nodes.size))
+  search = Search.new(tree, part, min(budget, tree.nodes.size), part.weight)
   List.filled_by(search.largest(), at => summaries.lay_out(tree, search.plan(tree, at + 1)))
 }
 
@@ -112,7 +143,7 @@ fn best_of_largest_size(tree: Tree, part: Part, budget: Budget) -> Summary {
   proved require part.is_of(tree) and min(budget, tree.nodes.size) < 1 << 32
   claim result.boxes.size == min(budget, part.size(tree)) and result.is_of(tree, part)
 
-  search = Search.new(tree, part, min(budget, tree.nodes.size))
+  search = Search.new(tree, part, min(budget, tree.nodes.size), part.weight)
   summaries.lay_out(tree, search.plan(tree, search.largest()))
 }
 

@@ -1,3 +1,4 @@
+import random
 import ./helpers {
   Shape, Sprouts, Weights, draw, grow, grow_lopsided, grow_near_ties, reweigh, tree_of,
 }
@@ -141,18 +142,24 @@ test "of a thousand siblings that tie, the last is shown if it's the one that's 
 // Ways for a branch to weigh 12: its own weight, and then its children's.
 const twelves: List<List<Int>> = [[12], [6, 6], [0, 6, 6], [4, 4, 4]]
 
-// Generated trees seldom have ties among branches that can be opened.
-test "the best is found among up to four siblings that tie, with heavier and lighter ones" {
-  set_time_limit(120s)
-  tied = [each(0..4), each(0..4), each(0..4)].map(shape => twelves[shape])
+// A root with a branch of each of these shapes, and one of five sets of other children.
+fn tied_family(shapes: [Int], extra: Int) -> List<Node> {
+  tied = shapes.map(shape => twelves[shape])
   extras: [List<List<Int>>; 5] = [[], [[1]], [[1], [2]], [[7, 7], [1]], [[11, 1], [0]]]
   var nodes: List<Node> = [Node { parent: none, weight: 0 }]
-  for branch in tied + extras[each(0..5)] {
+  for branch in tied + extras[extra] {
     top = nodes.size
     nodes.push(Node { parent: 0, weight: branch[0] })
     for weight in branch[1..] { nodes.push(Node { parent: top, weight }) }
   }
 
+  nodes
+}
+
+// Generated trees seldom have ties among branches that can be opened.
+test "the best is found among up to four siblings that tie, with heavier and lighter ones" {
+  set_time_limit(120s)
+  nodes = tied_family([each(0..4), each(0..4), each(0..4)], each(0..5))
   tree = Tree.new(nodes)
   found = summarize(tree, nodes.size)
   model.expect_best(nodes, found)
@@ -234,7 +241,7 @@ test "zooming on the root is summarizing the tree" (sprouts: Sprouts, budget: Bu
 }
 
 // Any numbers make a click, since the position is only used to choose among the boxes.
-type Action = zoom | fold
+type Action = zoom | expand | fold
 data Click { action: Action, position: u8, boxes: u8 }
 type Clicks = List<Click> where it.size <= 8
 
@@ -254,6 +261,12 @@ test "any series of clicks agrees with the model" (sprouts: Sprouts, clicks: Cli
         summary = best_zoom(box, budget)
         part = model.tops_of(box)
       }
+      :expand => {
+        budget = before.boxes.size + Int(click.boxes) % 6
+        summary = expand(before, position, budget)
+        model.expect_only_split(nodes, before, position, budget, summary)
+        model.expect_best_expansion(nodes, before, position, summary)
+      }
       :fold => {
         summary = fold(before, position)
         model.expect_folded(nodes, before, position, summary)
@@ -262,5 +275,64 @@ test "any series of clicks agrees with the model" (sprouts: Sprouts, clicks: Cli
 
     model.expect_rules_hold_in(nodes, part, summary)
     model.expect_equal_just_if_alike(before, summary)
+  }
+}
+
+test "an expansion divides light nodes in the best way beside heavy ones" (
+  sprouts: Sprouts,
+  seed: Int,
+) {
+  set_time_limit(120s)
+  nodes = grow_lopsided(sprouts, each(4, 65_535), seed)
+  for before in summarize(Tree.new(nodes), nodes.size) {
+    for extra in 1..=3 {
+      model.expect_exactly_best_expansion(
+        nodes,
+        before,
+        0,
+        expand(before, 0, before.boxes.size + extra),
+      )
+    }
+  }
+}
+
+test "the best is found when a group of siblings that tie is zoomed or expanded" {
+  set_time_limit(120s)
+  nodes = tied_family([each(0..3), each(0..3), each(0..3)], each(0..5))
+  for before in summarize(Tree.new(nodes), 7) {
+    for position, box in before.boxes {
+      if position > 0 and box.contents is not :others(_) { continue }
+      model.expect_zoomed(nodes, box, 8, zoom(box, 8))
+      for budget in before.boxes.size + 1..=before.boxes.size + 3 {
+        after = expand(before, position, budget)
+        model.expect_rules_hold(nodes, after)
+        model.expect_only_split(nodes, before, position, budget, after)
+        model.expect_best_expansion(nodes, before, position, after)
+      }
+    }
+  }
+}
+
+test "the rules hold through a long series of clicks on a tree of dozens of nodes" (seed: Int) {
+  set_time_limit(120s)
+  var rng = random.new(seed)
+  nodes = draw(seed, 40, Shape.all[rng.below(4)], Weights.all[rng.below(4)])
+  var summary = best_summary(Tree.new(nodes), 10), part: List<Int> = [0]
+  for step in 1..=24 {
+    before = summary
+    position = rng.below(before.boxes.size)
+    if step % 12 == 0 {
+      summary = best_zoom(before.boxes[position], 4)
+      part = model.tops_of(before.boxes[position])
+    } else if step % 3 == 0 {
+      summary = fold(before, position)
+      model.expect_folded(nodes, before, position, summary)
+    } else {
+      budget = before.boxes.size + rng.below(6)
+      summary = expand(before, position, budget)
+      model.expect_only_split(nodes, before, position, budget, summary)
+    }
+
+    model.expect_rules_hold_in(nodes, part, summary)
   }
 }
