@@ -20,10 +20,13 @@ import ./tree { Tree, weight_of }
 
 // The part that's searched is first. Branches that are too deep or too far down their parent's list
 // to get a box are left out. The scores are the whole part's, for each number of spare boxes.
-internal type Search { branches: List<Branch>, scores: List<Score> }
+internal type Search { internal readonly part: Part, branches: List<Branch>, scores: List<Score> }
 
 type Branch {
-  part: Part,
+  // There may be a branch for every node, so `part_at` works its part out from this, to save
+  // memory.
+  id: Int,
+  part: ProofOnly<Part>,
   max_spare: Int,
   // The positions in `Search.branches` of the children that could get a box.
   children_from: Int = 0,
@@ -54,7 +57,7 @@ type Best { scores: List<Score>, choices: List<u32> }
 internal fn Search.new(tree: Tree, part: Part, budget: Int, total: Int) -> Search {
   proved require part.is_of(tree) and 1 <= budget <= max_boxes
   claim result.is_of(tree)
-    and result.part() == part
+    and result.part == part
     and result.largest() == min(budget, part.size(tree))
 
   var branches = branches_in_reach(tree, part, budget)
@@ -66,30 +69,38 @@ internal fn Search.new(tree: Tree, part: Part, budget: Int, total: Int) -> Searc
 
     edit branch = branches[at]
     child_scores = scores[branch.children_from..branch.children_to]
-    (own_scores, choices) = solve(tree, branch.part, branch.max_spare, child_scores, total)
+    own_part = part_at(tree, part, at, branch.id)
+    (own_scores, choices) = solve(tree, own_part, branch.max_spare, child_scores, total)
     branch.choices = choices
     scores[at] = own_scores
     for child in branch.children_from..branch.children_to { scores[child] = [] }
   }
 
-  Search { branches, scores: scores[0] }
+  Search { part, branches, scores: scores[0] }
 }
 
 fn branches_in_reach(tree: Tree, part: Part, budget: Int) -> List<Branch> {
-  proved require budget >= 1
-  claim are_in_reach(tree, budget, result, result.size)
+  proved require part.is_of(tree) and budget >= 1
+  claim are_in_reach(tree, part, budget, result, result.size)
 
-  var branches: List<Branch> = [Branch { part, max_spare: budget - 1 }], at = 0
+  var branches: List<Branch> = [
+    Branch { id: part.node, part: proof_only(part), max_spare: budget - 1 },
+  ]
+  var at = 0
   while at < branches.size {
-    invariant are_in_reach(tree, budget, branches, at)
+    invariant are_in_reach(tree, part, budget, branches, at)
     decreases branches[at..].sum(branch => branch.part.size(tree))
 
-    parent = branches[at].part
+    parent = part_at(tree, part, at, branches[at].id)
     max_spare = branches[at].max_spare
     branches[at].children_from = branches.size
     for position in 0..children_in_reach(tree, parent, max_spare) {
-      child = Part.branch(tree, parent.child(tree, position))
-      branches.push(Branch { part: child, max_spare: max_spare - cost_to_show(parent, position) })
+      id = parent.child(tree, position)
+      branches.push(Branch {
+        id,
+        part: proof_only(Part.branch(tree, id)),
+        max_spare: max_spare - cost_to_show(parent, position),
+      })
     }
 
     branches[at].children_to = branches.size
@@ -97,6 +108,11 @@ fn branches_in_reach(tree: Tree, part: Part, budget: Int) -> List<Branch> {
   }
 
   branches
+}
+
+// The part of the branch at `at`, in a search of the part `searched`.
+fn part_at(tree: Tree, searched: Part, at: Int, id: Int) -> Part {
+  if at == 0 { searched } else { Part.branch(tree, id) }
 }
 
 // To show a child takes a box for each sibling before it, and one for a parent that's in the part.
@@ -260,15 +276,13 @@ fn better_of(if_lumped: [Score], take if_shown: Best) -> Best {
 // The most boxes that there's a plan for: the budget, or the part's number of nodes if that's less.
 internal fn Search.largest(self) -> Int { @scores.size }
 
-internal fn Search.part(self) -> Part { @branches[0].part }
-
 // Returns the best plan for exactly `size` boxes.
 internal fn Search.plan(self, tree: Tree, size: Int) -> Plan {
   proved require @is_of(tree) and 1 <= size <= @largest()
-  claim result.is_of(tree) and result.part == @part()
+  claim result.is_of(tree) and result.part == @part
   claim result.size(tree) == size
 
-  var plan = Plan.new(@part())
+  var plan = Plan.new(@part)
   @split(tree, edit plan, size - 1)
   plan
 }
@@ -303,8 +317,8 @@ internal fn split_all(tree: Tree, edit plan: Plan, parts: [Part], max_spare: Int
 // Splits the box that a plan has for this search's part, in the best way that adds `extra` more.
 fn Search.split(self, tree: Tree, edit plan: Plan, extra: Int) {
   proved require @is_of(tree) and 0 <= extra < @largest()
-  proved require plan.is_of(tree) and plan.has_box_for(tree, @part())
-  claim plan.is_of(tree) and plan.only_splits(tree, old plan, [@part().node])
+  proved require plan.is_of(tree) and plan.has_box_for(tree, @part)
+  claim plan.is_of(tree) and plan.only_splits(tree, old plan, [@part.node])
   claim plan.size(tree) == (old plan).size(tree) + extra
 
   var pending: List<(Int, Int)> = [(0, extra)], shares = List<Int>()
@@ -313,22 +327,23 @@ fn Search.split(self, tree: Tree, edit plan: Plan, extra: Int) {
 
     if spare == 0 { continue }
     branch = @branches[position]
-    plan.cuts[branch.part.node] = branch.divide(tree, spare, edit shares)
+    part = part_at(tree, @part, position, branch.id)
+    plan.cuts[part.node] = branch.divide(tree, part, spare, edit shares)
     for at, share in shares { pending.push((branch.children_from + at, share)) }
   }
 }
 
 // Follows a branch's choices for `spare` boxes, and returns which children are lumped. It fills
 // `shares` with the spare boxes that each of the first children gets, which is 0 if it's lumped.
-fn Branch.divide(self, tree: Tree, spare: Int, edit shares: List<Int>) -> Cut? {
-  proved require @choices.can_be_followed(tree, @part, @max_spare) and @max_spare < max_boxes
+fn Branch.divide(self, tree: Tree, part: Part, spare: Int, edit shares: List<Int>) -> Cut? {
+  proved require @choices.can_be_followed(tree, part, @max_spare) and @max_spare < max_boxes
   proved require 1 <= spare < @choices.costs.size
-  claim is_division(tree, @part, spare, result, shares)
-  claim shares.size <= @choices.shares.size and fit_children(tree, @part, @max_spare, shares)
+  claim is_division(tree, part, spare, result, shares)
+  claim shares.size <= @choices.shares.size and fit_children(tree, part, @max_spare, shares)
 
   cost = Int(@choices.costs[spare])
-  width = cost + 1 - @part.own_boxes()
-  has_others = width < @part.child_count(tree)
+  width = cost + 1 - part.own_boxes()
+  has_others = width < part.child_count(tree)
   shares.clear()
   shares.grow_to(width, 0)
 
@@ -337,17 +352,17 @@ fn Branch.divide(self, tree: Tree, spare: Int, edit shares: List<Int>) -> Cut? {
     invariant shares.size == width and shares.sum() + left == spare - cost
     invariant if has_others and cut is none {
       0 <= left < one_lumped_counts(@choices.shares, @choices.tied_shares, at)
-        and tree.branch_weights[@part.children(tree)[at - 1]]
-          == tree.branch_weights[@part.children(tree)[width - 1]]
+        and tree.branch_weights[part.children(tree)[at - 1]]
+          == tree.branch_weights[part.children(tree)[width - 1]]
     } else {
       0 <= left < all_shown_counts(@choices.shares, at)
     }
 
     invariant if cut is some(made) {
-      made.heaviest >= @part.position(at)
-        and made.rest == width + @part.skipped()
-        and shares[max(made.heaviest - @part.skipped(), 0)] == 0
-        and @part.allows(tree, made)
+      made.heaviest >= part.position(at)
+        and made.rest == width + part.skipped()
+        and shares[max(made.heaviest - part.skipped(), 0)] == 0
+        and part.allows(tree, made)
     }
 
     share = if has_others and cut is none {
@@ -358,7 +373,7 @@ fn Branch.divide(self, tree: Tree, spare: Int, edit shares: List<Int>) -> Cut? {
     }
 
     if share == is_lumped {
-      cut = Cut { heaviest: @part.position(at), rest: @part.position(width) }
+      cut = Cut { heaviest: part.position(at), rest: part.position(width) }
     } else {
       shares[at] = share
       left -= share

@@ -116,9 +116,13 @@ spec fn lists_children_at(tree: Tree, branches: [Branch], at: Int) -> Bool {
 }
 
 // The first `done` branches have had their children listed, one run after another.
-spec fn are_in_reach(tree: Tree, budget: Int, branches: [Branch], done: Int) -> Bool {
+spec fn are_in_reach(tree: Tree, part: Part, budget: Int, branches: [Branch], done: Int) -> Bool {
   0 <= done <= branches.size
     and branches.size >= 1
+    and branches[0].part == part
+    and (every at in 1..branches.size {
+      branches[at].part.group is none and branches[at].part.node == branches[at].id
+    })
     and branches[0].max_spare == budget - 1
     and (every branch in branches { branch.part.is_of(tree) and 0 <= branch.max_spare < budget })
     and (every at in 0..done { lists_children_at(tree, branches, at) })
@@ -156,7 +160,9 @@ internal spec fn Search.budget(self) -> Int { (@branches.first()?.max_spare else
 
 internal spec fn Search.is_of(self, tree: Tree) -> Bool {
   @budget() <= max_boxes
-    and are_in_reach(tree, @budget(), @branches, @branches.size)
+    and are_in_reach(tree, @part, @budget(), @branches, @branches.size)
+    and @scores.size == @branches[0].choices.costs.size
+    and are_bounded(@scores)
     and every branch in @branches {
       branch.choices.can_be_followed(tree, branch.part, branch.max_spare)
     }
