@@ -336,3 +336,14 @@ test "the rules hold through a long series of clicks on a tree of dozens of node
     model.expect_rules_hold_in(nodes, part, summary)
   }
 }
+
+test "the best expansion is found in trees of dozens of nodes" (seed: Int, size: Dozens) {
+  set_time_limit(120s)
+  nodes = draw(seed, size, each(Shape.all), each(Weights.all))
+  var summary = best_summary(Tree.new(nodes), size / 5)
+  for budget in [size / 4, size / 2, size - 3] {
+    bits = reference.best_after_splitting(nodes, groups(summary), budget)
+    summary = expand(summary, 0, budget)
+    expect (summary.entropy() - bits).abs() < 1e-12
+  }
+}

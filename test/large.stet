@@ -1,7 +1,7 @@
 // Summarizes large trees of awkward shapes, checks the results, and prints how long each took.
 
 import random
-import summary_tree { Budget, Node, Summary, Tree }
+import summary_tree { Budget, ExploreError, Node, Summary, Tree }
 import ./reference
 
 type Shape = bushy | flat | chain | comb | tied | wide_ties | skewed
@@ -88,10 +88,41 @@ fn run(shape: Shape, size: Int, budget: Budget) {
   check_members(tree, summaries[budget - 1])
 }
 
+// Zooms on each box of a twenty-box summary, and expands its root to forty.
+fn run_clicks(shape: Shape, size: Int) {
+  nodes = grow(shape, size)
+  tree = Tree.new(nodes)
+  summary = summary_tree.best_summary(tree, 20)
+  var slowest = 0s
+  for box in summary.boxes {
+    start = Clock.monotonic()
+    zoomed = summary_tree.zoom(box, 20)
+    slowest = max(slowest, Clock.monotonic() - start)
+
+    best = reference.best_entropies_of(nodes, zoomed[0].boxes[0].members(), 20)
+    check(zoomed.size == best.size, "there's a zoom of each size")
+    for at, bits in best {
+      check((zoomed[at].entropy() - bits).abs() < 1e-12, "each zoom is the best of its size")
+    }
+  }
+
+  start = Clock.monotonic()
+  expanded = summary_tree.expand(summary, 0, 40)
+  times = "slowest zoom {slowest}, expansion {Clock.monotonic() - start}"
+  Console.print("{shape.name}, {size.with_commas()} nodes: {times}")
+
+  bits = reference.best_after_splitting(nodes, summary.boxes.map(box => box.members()), 40)
+  check((expanded.entropy() - bits).abs() < 1e-12, "an expansion is the best of its size")
+  check_members(tree, expanded)
+}
+
+fn million_siblings() -> List<Node> {
+  List.filled_by(1_000_001, id => Node { parent: if id == 0 { none } else { 0 }, weight: id })
+}
+
 // Nearly every summary here lumps about a million siblings, and none may copy them.
 fn run_million_siblings() {
-  nodes =
-    List.filled_by(1_000_001, id => Node { parent: if id == 0 { none } else { 0 }, weight: id })
+  nodes = million_siblings()
   start = Clock.monotonic()
   tree = Tree.new(nodes)
   tree_time = Clock.monotonic() - start
@@ -121,11 +152,54 @@ fn run_million_siblings() {
   )
 }
 
+fn million_siblings_summary() -> Summary {
+  summary_tree.best_summary(Tree.new(million_siblings()), 20)
+}
+
+// Each step starts from the last one's result, and none may go through the siblings that are
+// hidden. They take a few hundredths of a second in all. The best of five allows for a busy
+// machine.
+fn repeat_quickly(title: Str, step: fn(Summary) -> Summary fails ExploreError) -> Summary {
+  first = million_siblings_summary()
+  var summary = first, fastest = 1h
+  for _ in 0..5 {
+    start = Clock.monotonic()
+    summary = first
+    for _ in 0..1000 { summary = step(summary) }
+    fastest = min(fastest, Clock.monotonic() - start)
+  }
+
+  Console.print("a million siblings, 1,000 {title}: {fastest}")
+  check(fastest < 300ms, "a thousand clicks take well under a second")
+  summary
+}
+
+fn run_million_siblings_clicks() {
+  zoomed = repeat_quickly("zooms", summary => summary_tree.zoom(summary.boxes[19], 20)[19])
+  check(zoomed.boxes.size == 20, "a zoom has its size")
+  for at, box in zoomed.boxes[..19] {
+    check(box.contents == :folded(981_001 - at), "the heaviest leaves that are left are shown")
+  }
+
+  group = zoomed.boxes[19]
+  check(group.weight == 481_163_332_653, "a box weighs what it holds")
+  check(group.contents is :others(others) and others.count == 980_982, "the rest are lumped")
+
+  reopened = repeat_quickly("folds, each expanded twice", summary => {
+    opened = summary_tree.expand(summary_tree.fold(summary, 0), 0, 10)
+    summary_tree.expand(opened, 9, 20)
+  })
+
+  check(reopened == million_siblings_summary(), "expanding brings back what was folded")
+}
+
 fn main() {
   run_million_siblings()
+  run_million_siblings_clicks()
   for shape in Shape.all {
     run(shape, 50_000, 20)
     run(shape, 50_000, 1000)
     run(shape, 1_000_000, 100)
+    run_clicks(shape, 50_000)
   }
 }

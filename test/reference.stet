@@ -30,6 +30,36 @@ pub fn best_entropies(nodes: [Node], budget: Int) -> List<F64> {
   best[top_down[0]][1..]
 }
 
+// The same for just these nodes. They're hung from a new root, whose box weighs nothing and isn't
+// counted.
+pub fn best_entropies_of(nodes: [Node], members: [Int], budget: Int) -> List<F64> {
+  var new_ids = Map<Int, Int>()
+  for at, id in members { new_ids[id] = at + 1 }
+
+  var part: List<Node> = [Node { parent: none, weight: 0 }]
+  for id in members {
+    parent = if nodes[id].parent is some(above) { new_ids.get(above) else 0 } else { 0 }
+    part.push(Node { parent, weight: nodes[id].weight })
+  }
+
+  best_entropies(part, budget + 1)[1..]
+}
+
+// The most entropy that boxes with these members can have, once they're split into `budget`.
+pub fn best_after_splitting(nodes: [Node], boxes: [List<Int>], budget: Int) -> F64 {
+  weights = boxes.map(members => members.sum(id => nodes[id].weight))
+  total = weights.sum()
+  var best: Bits = [0.0]
+  for at, members in boxes {
+    share = if total == 0 { 0.0 } else { F64(weights[at]) / F64(total) }
+    unsplit = one_box(weights[at], total)[1]
+    split = best_entropies_of(nodes, members, budget).map(bits => unsplit + share * bits)
+    best = together(best, [impossible] + split, budget)
+  }
+
+  best[budget]
+}
+
 // The best for the boxes under an opened node. If a sibling is lumped, so are all lighter ones.
 fn best_under(siblings: [Int], weights: [Int], best: [Bits], total: Int, budget: Int) -> Bits {
   if siblings.is_empty() { return [] }
