@@ -68,11 +68,21 @@ fn print_outline(summary: Summary, at: Int, depth: Int) {
   }
 }
 
+fn print_chart(title: Str, summary: Summary) {
+  Console.print("{title}{summary.boxes.size} boxes, {summary.entropy().to_fixed(2)} bits")
+  for at, box in summary.boxes {
+    // After a zoom on a group, several boxes may have no parent.
+    if box.parent is none { print_outline(summary, at, 1) }
+  }
+}
+
 fn main() {
   summaries = summary_tree.summarize(spending_tree(), 10)
-  for size in [4, 7, 10] {
-    summary = summaries[size - 1]
-    Console.print("{size} boxes, {summary.entropy().to_fixed(2)} bits")
-    print_outline(summary, 0, 1)
-  }
+  for size in [4, 7, 10] { print_chart("", summaries[size - 1]) }
+
+  // A reader clicks the others box of the first chart, and then Schools in the last.
+  (first, last) = (summaries[3], summaries[9])
+  print_chart("Zoomed on the 5 others: ", summary_tree.best_zoom(first.boxes[3], 5))
+  print_chart("Expanded the 5 others: ", summary_tree.expand(first, 3, 6))
+  print_chart("Folded Schools: ", summary_tree.fold(last, 1))
 }

@@ -1,6 +1,6 @@
 import system { FakeLog, FakeStdout }
 
-test "the town's spending is charted at three sizes" {
+test "the town's spending is charted at three sizes, and explored" {
   var stdout = FakeStdout.new()
   code = with Console = edit stdout, Log = FakeLog.new() { main() }
   expect code == 0
@@ -24,6 +24,27 @@ test "the town's spending is charted at three sizes" {
           Primary         1,900 #########
           Secondary       1,700 ########
           2 others          550 ## Meals, Buses
+        Pensions          2,420 ############
+        Safety itself        60
+          Police          1,300 ######
+          Fire              900 ####
+        4 others            980 #### Roads, Parks, Library, Elections
+    Zoomed on the 5 others: 5 boxes, 1.91 bits
+      Safety itself          60
+        Police            1,300 ####################
+        Fire                900 #############
+      Roads                 750 ###########
+      3 others              230 ### Parks, Library, Elections
+    Expanded the 5 others: 6 boxes, 1.94 bits
+      Town itself            40
+        Schools           4,300 #####################
+        Pensions          2,420 ############
+        Safety            2,260 ###########
+        Roads               750 ###
+        3 others            230 # Parks, Library, Elections
+    Folded Schools: 7 boxes, 2.12 bits
+      Town itself            40
+        Schools           4,300 #####################
         Pensions          2,420 ############
         Safety itself        60
           Police          1,300 ######
