@@ -1,5 +1,7 @@
 // Which part of a tree is on show, and how it's divided into boxes.
 
+part proofs/plan
+
 import ./tree { Tree, weight_of }
 
 // Which of a node's children are lumped, by their positions in `Tree.children`: the one at
@@ -18,6 +20,8 @@ pub data Plan {
 
 // The plan that has all of a part in one box.
 internal fn Plan.new(part: Part) -> Plan {
+  claim result.part == part and result.is_one_box()
+
   var cuts = Map<Int, Cut?>()
   if part.group is not none { cuts[part.node] = part.group }
   Plan { part, cuts }
@@ -53,7 +57,9 @@ internal fn Part.position(self, at: Int) -> Int {
 // Returns the part's children that a cut doesn't lump.
 internal fn Part.shown_children(self, tree: Tree, lumping: Cut?) -> List<Int> {
   proved require @is_of(tree) and @allows(tree, lumping)
+  claim result == @shown(tree, lumping)
 
+  proof @listing_children(tree)
   cut = lumping else return List.filled_by(@child_count(tree), at => @child(tree, at))
   heaviest = max(cut.heaviest - @skipped(), 0)
   List.filled_by(cut.rest - @skipped() - 1, at => @child(tree, at + Int(at >= heaviest)))
@@ -61,7 +67,9 @@ internal fn Part.shown_children(self, tree: Tree, lumping: Cut?) -> List<Int> {
 
 // Whether a cut lumps at least two children, and leaves out none that's lighter than those.
 internal fn is_fair(tree: Tree, id: Int, cut: Cut) -> Bool {
-  children = tree.children[id]
+  claim never panics
+
+  children = tree.children.get(id) else return false
   cut.rest < children.size
     and tree.branch_weights[children[cut.heaviest]] == tree.branch_weights[children[cut.rest - 1]]
 }
@@ -69,8 +77,12 @@ internal fn is_fair(tree: Tree, id: Int, cut: Cut) -> Bool {
 // The claims are written in terms of these definitions.
 
 pub spec fn Part.children(self, tree: Tree) -> [Int] {
-  children = tree.children.get(@node) else return []
-  cut = @group else return children
+  if @group is some(cut) { return lumped_by(tree, @node, cut) }
+  if tree.has(@node) { tree.children[@node] } else { [] }
+}
+
+pub spec fn lumped_by(tree: Tree, parent: Int, cut: Cut) -> [Int] {
+  children = tree.children.get(parent) else return []
   if cut.rest > children.size { return [] }
   [children[cut.heaviest]] + children[cut.rest..]
 }
@@ -86,6 +98,9 @@ pub spec fn Part.holds(self, tree: Tree, id: Int) -> Bool {
 
 // How many nodes there are in the part.
 pub spec fn Part.size(self, tree: Tree) -> Int { @tops(tree).sum(top => tree.size_within(top)) }
+
+// How many boxes can be added to these parts, if each has one.
+pub spec fn room_in(tree: Tree, parts: [Part]) -> Int { parts.sum(part => part.size(tree) - 1) }
 
 pub spec fn Part.is_of(self, tree: Tree) -> Bool {
   tree.has(@node)
@@ -118,6 +133,16 @@ pub spec fn Plan.is_of(self, tree: Tree) -> Bool {
         cuts_fairly(tree, id, @cuts[id]) and (id == @part.node or @shows(tree, id))
       }
     }
+}
+
+pub spec fn Plan.is_one_box(self) -> Bool {
+  every id: Int {
+    if id == @part.node and @part.group is not none {
+      @cuts.has(id) and @cuts[id] == @part.group
+    } else {
+      not @cuts.has(id)
+    }
+  }
 }
 
 // Whether a node gets a box of its own.

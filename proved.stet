@@ -19,8 +19,7 @@ pub fn read_all_of(summary: Summary) -> List<Int> {
 
   claim every id in result { summarized.has(id) }
 
-  proof summarized.root_weighs_all()
-  prove every box in summary.boxes { box.weight >= 0 }
+  proof summary.weights_fit()
   _ = summary.entropy()
   var listed = List<Int>()
   for at, box in summary.boxes {
@@ -30,6 +29,10 @@ pub fn read_all_of(summary: Summary) -> List<Int> {
 
     listed.append(box.members())
     if box.contents is :others(others) { _ = others.siblings() }
+  }
+
+  prove every id in 0..summarized.nodes.size {
+    listed.count_of(id) == summary.boxes.sum(box => box.times_holding(summarized, id))
   }
 
   listed

@@ -14,6 +14,7 @@ pub const max_gain: Score = 1 << 95
 // It's right to about 15 digits, however unequal the two are.
 internal fn split_gain(a: Int, b: Int, total: Int) -> Score {
   claim 0 <= result <= max_gain
+  claim if a == 0 { result == 0 }
 
   if a == 0 or b == 0 { return 0 }
   (x, y) = (F64(a), F64(b))

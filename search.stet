@@ -14,7 +14,7 @@
 
 part proofs/search
 
-import ./plan { Cut, Part, Plan, width_of }
+import ./plan { Cut, Part, Plan, room_in, width_of }
 import ./score { Score, max_gain, split_gain }
 import ./tree { Tree, weight_of }
 
@@ -89,12 +89,21 @@ fn branches_in_reach(tree: Tree, part: Part, budget: Int) -> List<Branch> {
   var at = 0
   while at < branches.size {
     invariant are_in_reach(tree, part, budget, branches, at)
-    decreases branches[at..].sum(branch => branch.part.size(tree))
+    decreases nodes_in_branches(tree, branches[at..]) + Int(at == 0)
 
     parent = part_at(tree, part, at, branches[at].id)
+    proof parent.listing_children(tree)
+    proof parent.counts(tree)
+    spec later_nodes = nodes_in_branches(tree, branches[at + 1..])
     max_spare = branches[at].max_spare
-    branches[at].children_from = branches.size
+    children_from = branches.size
+    spec before = branches
     for position in 0..children_in_reach(tree, parent, max_spare) {
+      invariant adds_branches(tree, before, at, position, branches)
+      invariant branches.size > at
+        and nodes_in_branches(tree, branches[at + 1..])
+          == later_nodes + nodes_in(tree, parent.children(tree)[..position])
+
       id = parent.child(tree, position)
       branches.push(Branch {
         id,
@@ -103,7 +112,13 @@ fn branches_in_reach(tree: Tree, part: Part, budget: Int) -> List<Branch> {
       })
     }
 
+    spec added = branches
+    branches[at].children_from = children_from
     branches[at].children_to = branches.size
+    proof reaching_children(tree, part, budget, before, at, added, branches)
+    prove nodes_in_branches(tree, branches[at + 1..])
+      <= later_nodes + parent.size(tree) - parent.own_boxes()
+    prove nodes_in_branches(tree, before[at..]) == later_nodes + parent.size(tree)
     at += 1
   }
 
@@ -141,6 +156,9 @@ fn solve(
   claim result.1.can_be_followed(tree, part, max_spare)
 
   spec children = part.children(tree)
+  proof part.listing_children(tree)
+  proof part.weighs(tree)
+  proof part.counts(tree)
   child_count = part.child_count(tree)
   var best = Best { scores: [0], choices: [0] }
   var shares = List<List<u32>>(), tied_shares = List<List<u32>>()
@@ -283,6 +301,7 @@ internal fn Search.plan(self, tree: Tree, size: Int) -> Plan {
   claim result.size(tree) == size
 
   var plan = Plan.new(@part)
+  proof plan.starting(tree)
   @split(tree, edit plan, size - 1)
   plan
 }
@@ -293,12 +312,16 @@ internal fn split_all(tree: Tree, edit plan: Plan, parts: [Part], max_spare: Int
   proved require plan.is_of(tree) and 0 <= max_spare < max_boxes
   proved require plan.has_boxes_for(tree, parts)
   claim plan.is_of(tree) and plan.only_splits(tree, old plan, parts.map(part => part.node))
-  claim plan.size(tree)
-    == (old plan).size(tree) + min(max_spare, parts.sum(part => part.size(tree) - 1))
+  claim plan.size(tree) == (old plan).size(tree) + min(max_spare, room_in(tree, parts))
 
   // The parts share the spare boxes just as siblings do.
   var searches = List<Search>(), shares = List<List<u32>>(), scores: List<Score> = [0]
-  for part in parts {
+  for at, part in parts {
+    invariant searches.size == at and are_searches_of(tree, parts, searches, shares)
+    invariant scores.size == all_shown_counts(shares, at) and are_bounded(scores)
+    invariant 1 <= scores.size == 1 + min(max_spare, room_in(tree, parts[..at]))
+
+    proof part.counts(tree)
     search = Search.new(tree, part, max_spare + 1, total)
     best = share_out(scores, search.scores, max_spare)
     searches.push(search)
@@ -308,8 +331,15 @@ internal fn split_all(tree: Tree, edit plan: Plan, parts: [Part], max_spare: Int
 
   var left = scores.size - 1
   for at, search in reverse searches {
+    invariant 0 <= left < all_shown_counts(shares, at)
+    invariant plan.is_of(tree) and plan.has_boxes_for(tree, parts[..at])
+    invariant plan.only_splits(tree, old plan, parts.map(part => part.node))
+    invariant plan.size(tree) + left == (old plan).size(tree) + scores.size - 1
+
+    spec before = plan
     share = Int(shares[at][left])
     search.split(tree, edit plan, share)
+    proof splitting_the_last(tree, old plan, before, plan, parts, at)
     left -= share
   }
 }
@@ -323,13 +353,30 @@ fn Search.split(self, tree: Tree, edit plan: Plan, extra: Int) {
 
   var pending: List<(Int, Int)> = [(0, extra)], shares = List<Int>()
   while pending.pop() is some((position, spare)) {
-    decreases steps_left(pending)
+    invariant plan.is_of(tree) and plan.only_splits(tree, old plan, [@part.node])
+    invariant @are_pending(tree, old plan, plan, pending)
+    invariant plan.size(tree) + steps_left(pending) - pending.size == (old plan).size(tree) + extra
+    decreases steps_left(pending) + pending.count(entry => entry.0 == 0)
 
     if spare == 0 { continue }
     branch = @branches[position]
     part = part_at(tree, @part, position, branch.id)
-    plan.cuts[part.node] = branch.divide(tree, part, spare, edit shares)
-    for at, share in shares { pending.push((branch.children_from + at, share)) }
+    spec before = plan
+    spec others = pending
+    prove lists_children_at(tree, @branches, position)
+    cut = branch.divide(tree, part, spare, edit shares)
+    plan.cuts[part.node] = cut
+    for at, share in shares {
+      invariant steps_left(pending) == steps_left(others) + at + shares[..at].sum()
+      invariant pending.count(entry => entry.0 == 0) == others.count(entry => entry.0 == 0)
+      invariant adds_children(others, branch.children_from, shares[..at], pending)
+
+      pending.push((branch.children_from + at, share))
+    }
+
+    prove steps_left(others) >= 0
+    proof plan.splitting_one(tree, before, part, cut)
+    proof @handing_down(tree, old plan, before, plan, others, position, spare, cut, shares, pending)
   }
 }
 
@@ -341,6 +388,7 @@ fn Branch.divide(self, tree: Tree, part: Part, spare: Int, edit shares: List<Int
   claim is_division(tree, part, spare, result, shares)
   claim shares.size <= @choices.shares.size and fit_children(tree, part, @max_spare, shares)
 
+  proof part.listing_children(tree)
   cost = Int(@choices.costs[spare])
   width = cost + 1 - part.own_boxes()
   has_others = width < part.child_count(tree)

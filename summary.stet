@@ -1,9 +1,9 @@
 // Summaries, and how one is laid out from a plan. Nothing here depends on the plan being a good
 // one, so a mistake in the search can't lose a node or any weight.
 
-part proofs/summary
+part proofs/summary, proofs/exploring
 
-import ./plan { Cut, Part, Plan, is_fair }
+import ./plan { Cut, Part, Plan, is_fair, lumped_by, room_in, width_of }
 import ./tree { Tree, weight_of }
 
 // The numbers are the ids of the tree's nodes.
@@ -21,6 +21,9 @@ pub type SummaryBox {
   internal readonly source: Frozen<Tree>,
 }
   claim @contents.is_of(@source)
+  claim if @contents is :others(others) {
+    @weight == weight_of(others.lumped(@source), @source.branch_weights)
+  }
 
 SummaryBox is Equal {
   fn equals(self, other: Self) -> Bool {
@@ -30,9 +33,10 @@ SummaryBox is Equal {
 
 // A box comes after its parent. Siblings are next to each other, with the heaviest branch first and
 // the others group last.
-pub type Summary { pub readonly boxes: List<SummaryBox>, part: Part }
+pub type Summary { pub readonly boxes: List<SummaryBox>, part: Part, drawn: ProofOnly<Plan> }
   claim @boxes.size >= 1 and keeps_the_rules(@boxes[0].tree(), @part, @boxes)
   claim is_in_order(@boxes[0].tree(), @boxes)
+  claim @drawn.part == @part and follows_the_plan(@boxes[0].tree(), @drawn, @boxes)
 
 Summary is Equal {
   fn equals(self, other: Self) -> Bool { @boxes == other.boxes }
@@ -45,7 +49,7 @@ pub type Others {
   cut: Cut,
   source: Frozen<Tree>,
 }
-  claim @source.has(@parent) and @cut.rest < @source.children[@parent].size
+  claim @source.has(@parent) and is_fair(@source, @parent, @cut)
 
 // A cut only means something in its own tree, so this compares the siblings, without copying them.
 Others is Equal {
@@ -60,14 +64,22 @@ Others is Equal {
 
 internal fn lay_out(tree: Tree, plan: Plan) -> Summary {
   proved require plan.is_of(tree)
-  claim result.is_of(tree, plan.part) and result.boxes.size == plan.size(tree)
+  claim result.is_of(tree, plan.part) and follows_the_plan(tree, plan, result.boxes)
 
   source = Frozen.of(tree)
   var boxes = top_boxes(source, plan), at = 0
+
+  // For the proof: the nodes whose children have their boxes.
+  spec var is_done =
+    tree.nodes.map(_ => false).with_item_at(plan.part.node, plan.part.group is not none)
+  proof starting_the_plan(tree, plan, boxes, is_done)
   while at < boxes.size {
     // The boxes are a whole summary all along, and each pass only opens one of them.
     invariant keeps_the_rules(tree, plan.part, boxes)
     invariant is_in_order(tree, boxes) and every box in boxes { box.above() < at }
+    invariant is_under_way(tree, plan, boxes, is_done)
+    invariant every box in boxes[..at] { box.contents is not :folded(id) or not plan.cuts.has(id) }
+    decreases (is_done.count(done => not done), boxes.size - at)
 
     if boxes[at].contents is :folded(id) and plan.cuts.get(id) is some(cut) {
       under = child_boxes(source, Part.branch(tree, id), cut, at)
@@ -80,6 +92,8 @@ internal fn lay_out(tree: Tree, plan: Plan) -> Summary {
 
       proof opening_keeps_the_rules(tree, plan.part, boxes, at, id, opened, under)
       proof opening_keeps_the_order(tree, boxes, at, id, opened, under)
+      proof opening_follows_the_plan(tree, plan, boxes, is_done, at, id, opened, under)
+      spec is_done = is_done.with_item_at(id, true)
       boxes[at] = opened
       boxes.append(under)
     }
@@ -87,13 +101,14 @@ internal fn lay_out(tree: Tree, plan: Plan) -> Summary {
     at += 1
   }
 
-  Summary { boxes, part: plan.part }
+  proof finishing_the_plan(tree, plan, boxes, is_done)
+  Summary { boxes, part: plan.part, drawn: proof_only(plan) }
 }
 
 // Returns the boxes that have no parent, before any is opened.
 fn top_boxes(tree: Frozen<Tree>, plan: Plan) -> List<SummaryBox> {
   proved require plan.is_of(tree)
-  claim keeps_the_rules(tree, plan.part, result) and is_in_order(tree, result)
+  claim are_top_boxes(tree, plan, result) and is_in_order(tree, result)
 
   part = plan.part
   if part.group is none { return [folded_box(tree, part.node, none)] }
@@ -108,10 +123,14 @@ fn folded_box(tree: Frozen<Tree>, id: Int, parent: Int?) -> SummaryBox {
 fn child_boxes(tree: Frozen<Tree>, part: Part, lumping: Cut?, parent: Int?) -> List<SummaryBox> {
   proved require part.is_of(tree) and part.allows(tree, lumping)
   claim are_child_boxes(tree, part, parent, result) and is_in_order(tree, result)
+  claim follows_the_cut(tree, part, lumping, result)
 
   shown = part.shown_children(tree, lumping)
   var boxes = shown.map(child => folded_box(tree, child, parent))
+  proof showing_some(tree, part, lumping, parent, boxes)
   cut = lumping else return boxes
+
+  proof shown_weigh_no_more(tree, part, cut, parent, boxes)
 
   // Subtracting takes no longer when a million siblings are lumped.
   weight = part.weight - part.own_weight(tree) - boxes.sum(box => box.weight)
@@ -122,7 +141,9 @@ fn child_boxes(tree: Frozen<Tree>, part: Part, lumping: Cut?, parent: Int?) -> L
     source: tree,
   }
 
-  boxes.push(SummaryBox { parent, weight, contents: :others(others), source: tree })
+  group = SummaryBox { parent, weight, contents: :others(others), source: tree }
+  proof lumping_some(tree, part, cut, parent, boxes, group)
+  boxes.push(group)
   boxes
 }
 
@@ -183,32 +204,83 @@ internal fn SummaryBox.part(self) -> Part {
 
 // Reads back the plan that a summary was laid out from. Keeping it would take too much memory.
 internal fn Summary.plan(self) -> Plan {
-  claim result.is_of(@tree()) and result.part == @part and result.size(@tree()) == @boxes.size
+  claim result.part == @part and follows_the_plan(@tree(), result, @boxes)
+  claim result.is_same_as(@tree(), @drawn_plan())
 
   var cuts = Map<Int, Cut?>()
   if @part.group is not none { cuts[@part.node] = none }
-  for box in @boxes {
+  for at, box in @boxes {
+    invariant every id, cut in cuts { @tree().has(id) and @drawn.cuts.has(id) and cut is none }
+    invariant @part.group is none or cuts.has(@part.node)
+    invariant every done in @boxes[..at] { done.contents is not :opened(id) or cuts.has(id) }
+
     if box.contents is :opened(id) { cuts[id] = none }
   }
 
-  for box in @boxes {
+  for at, box in @boxes {
+    invariant every id in 0..@tree().nodes.size {
+      cuts.has(id) == @drawn.cuts.has(id)
+        and if cuts.has(id) { cuts[id] is none or cuts[id] == @drawn.cuts[id] }
+    }
+
+    invariant every done in @boxes[..at] {
+      not done.is_others() or cuts.get(done.node()) == @drawn.cuts.get(done.node())
+    }
+
     if box.contents is :others(others) { cuts[others.parent] = others.cut }
   }
 
-  Plan { part: @part, cuts }
+  plan = Plan { part: @part, cuts }
+  proof plan.matching(@tree(), @drawn)
+  plan
 }
 
 // Returns the box at a position, and all those that are under it.
 internal fn Summary.boxes_within(self, position: Int) -> List<SummaryBox> {
   proved require 0 <= position < @boxes.size
+  claim identical(result, @within(position))
 
   var is_within = List<Bool>(), found = List<SummaryBox>()
   for at, box in @boxes {
+    invariant is_within.size == at and every earlier in 0..at {
+      is_within[earlier] == @boxes[earlier].lies_within(@boxes[position])
+    }
+
+    invariant identical(found, @boxes[..at].filter(done => done.lies_within(@boxes[position])))
+
+    proof @hanging_within(position, at)
     is_within.push(at == position or (box.parent is some(above) and is_within[above]))
     if is_within[at] { found.push(box) }
   }
 
   found
+}
+
+// Returns the parts of those of them that hide any nodes.
+internal fn Summary.closed_parts_within(self, position: Int) -> List<Part> {
+  proved require 0 <= position < @boxes.size
+  claim @drawn_plan().has_boxes_for(@tree(), result) and @are_closed_within(position, result)
+  claim result.size <= room_in(@tree(), result) == @room_within(position)
+
+  within = @boxes_within(position)
+  proof @within_differ(position)
+  var parts = List<Part>()
+  for at, box in within {
+    invariant @drawn.has_boxes_for(@tree(), parts) and @are_closed_within(position, parts)
+    invariant every part in parts {
+      every later in at..within.size {
+        within[later].is_opened() or within[later].node() != part.node
+      }
+    }
+
+    invariant parts.size <= room_in(@tree(), parts) == within[..at].sum(done => done.room(@tree()))
+
+    proof @box_has_part(box)
+    part = box.part()
+    if box.contents is not :opened(_) and part.child_count(box.source) > 0 { parts.push(part) }
+  }
+
+  parts
 }
 
 // The tree that was summarized.
@@ -228,6 +300,87 @@ spec fn Contents.is_of(self, tree: Tree) -> Bool {
     :opened(id) | :folded(id) => tree.has(id)
     :others(others) => identical(others.tree(), tree)
   }
+}
+
+// What the claims about expanding and folding are written in terms of.
+
+// Whether this is the chosen box, or is in the branch that it opens.
+pub spec fn SummaryBox.lies_within(self, chosen: SummaryBox) -> Bool {
+  if chosen.contents is :opened(top) { return chosen.tree().is_within(@node(), top) }
+  @node() == chosen.node() and @is_others() == chosen.is_others()
+}
+
+pub spec fn Summary.within(self, position: Int) -> [SummaryBox] {
+  if not 0 <= position < @boxes.size { return [] }
+  @boxes.filter(box => box.lies_within(@boxes[position]))
+}
+
+// How many more boxes there would be if each of this one's nodes had its own.
+pub spec fn SummaryBox.room(self, tree: Tree) -> Int {
+  if @contents is :opened(_) { 0 } else { @tops(tree).sum(top => tree.size_within(top)) - 1 }
+}
+
+pub spec fn Summary.room_within(self, position: Int) -> Int {
+  @within(position).sum(box => box.room(@tree()))
+}
+
+// Each node that had a box of its own still has one, and each that was opened still is.
+pub spec fn Summary.hides_nothing_of(self, before: Summary) -> Bool {
+  every was in before.boxes {
+    was.is_others() or any box in @boxes {
+      not box.is_others() and box.node() == was.node() and (box.is_opened() or not was.is_opened())
+    }
+  }
+}
+
+// Each box that was outside the chosen one's part is still there.
+pub spec fn Summary.keeps_all_outside(self, before: Summary, position: Int) -> Bool {
+  0 <= position < before.boxes.size and every was in before.boxes {
+    was.lies_within(before.boxes[position]) or @has_box_like(was)
+  }
+}
+
+pub spec fn Summary.has_box_like(self, was: SummaryBox) -> Bool {
+  any box in @boxes {
+    box.is_opened() == was.is_opened()
+      and box.is_others() == was.is_others()
+      and box.tops(@tree()) == was.tops(@tree())
+      and box.weight == was.weight
+  }
+}
+
+pub spec fn Summary.has_folded(self, id: Int) -> Bool {
+  any box in @boxes { box.contents is :folded(own) and own == id }
+}
+
+// Whether these are just the boxes that a plan calls for.
+pub spec fn follows_the_plan(tree: Tree, plan: Plan, boxes: [SummaryBox]) -> Bool {
+  plan.is_of(tree)
+    and boxes.size == plan.size(tree)
+    and (every box in boxes {
+      box.is_planned(tree, plan) and (box.contents is :folded(_)) != plan.cuts.has(box.node())
+    })
+    and every id in 0..tree.nodes.size {
+      (not plan.shows(tree, id) or has_own_box(boxes, id))
+        and (not plan.cuts.has(id) or plan.cuts[id] is none or has_group(boxes, id))
+    }
+}
+
+spec fn SummaryBox.is_planned(self, tree: Tree, plan: Plan) -> Bool {
+  match @contents {
+    :opened(id) | :folded(id) => plan.shows(tree, id)
+    :others(others) => tree.has(others.parent)
+      and plan.cuts.has(others.parent)
+      and plan.cuts[others.parent] == others.cut
+  }
+}
+
+spec fn has_own_box(boxes: [SummaryBox], id: Int) -> Bool {
+  any box in boxes { not box.is_others() and box.node() == id }
+}
+
+spec fn has_group(boxes: [SummaryBox], parent: Int) -> Bool {
+  any box in boxes { box.is_others() and box.node() == parent }
 }
 
 // The spec's rules. They go by the parents and weights that the caller gave.
@@ -331,7 +484,16 @@ spec fn is_never_lighter(tree: Tree, shown: [Int], lumped: [Int]) -> Bool {
   }
 }
 
+spec fn SummaryBox.is_opened(self) -> Bool { @contents is :opened(_) }
 spec fn SummaryBox.is_others(self) -> Bool { @contents is :others(_) }
+
+// A box's own node, or its group's parent.
+spec fn SummaryBox.node(self) -> Int {
+  match @contents {
+    :opened(id) | :folded(id) => id
+    :others(others) => others.parent
+  }
+}
 
 // The nodes that a box stands for, not counting those that are hidden below them.
 pub spec fn SummaryBox.tops(self, tree: Tree) -> [Int] {
@@ -341,11 +503,7 @@ pub spec fn SummaryBox.tops(self, tree: Tree) -> [Int] {
   }
 }
 
-pub spec fn Others.lumped(self, tree: Tree) -> [Int] {
-  children = tree.children.get(@parent) else return []
-  if @cut.rest > children.size { return [] }
-  [children[@cut.heaviest]] + children[@cut.rest..]
-}
+pub spec fn Others.lumped(self, tree: Tree) -> [Int] { lumped_by(tree, @parent, @cut) }
 
 pub spec fn SummaryBox.times_holding(self, tree: Tree, id: Int) -> Int {
   if @contents is :opened(own) { Int(id == own) } else { tree.branches_holding(@tops(tree), id) }

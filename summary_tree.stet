@@ -4,7 +4,7 @@
 
 pub module
 
-import ./plan { Part }
+import ./plan { Part, root_is_all }
 import ./search { Search, split_all }
 import ./summary as summaries
 import ./tree as trees
@@ -43,6 +43,7 @@ pub fn summarize(tree: Tree, budget: Budget) -> List<Summary> {
   claim result.size == min(budget, tree.nodes.size)
   claim every at, summary in result { summary.boxes.size == at + 1 and is_of_all(summary, tree) }
 
+  proof root_is_all(tree)
   best_of_each_size(tree, Part.branch(tree, tree.root), budget)
 }
 
@@ -55,6 +56,7 @@ pub fn best_summary(tree: Tree, budget: Budget) -> Summary {
   claim result.boxes.size == min(budget, tree.nodes.size)
   claim is_of_all(result, tree)
 
+  proof root_is_all(tree)
   best_of_largest_size(tree, Part.branch(tree, tree.root), budget)
 }
 
@@ -90,25 +92,35 @@ pub fn expand(summary: Summary, position: Int, budget: Int) -> Summary fails Exp
   claim never panics
   claim terminates
   claim succeeds == (0 <= position < summary.boxes.size <= budget)
-  claim if succeeds { result.is_of(summary.tree(), summary.on_show()) }
+  claim if fails ExploreError(reason) { reason.is_true_of(summary, position) }
+  claim if succeeds {
+    result.boxes.size == min(budget, summary.boxes.size + summary.room_within(position))
+      and (result.boxes.size > summary.boxes.size or identical(result, summary))
+  }
+
+  claim if succeeds {
+    result.is_of(summary.tree(), summary.on_show())
+      and result.hides_nothing_of(summary)
+      and result.keeps_all_outside(summary, position)
+  }
 
   size = summary.boxes.size
   chosen = summary.boxes.get(position) else fail :unknown_position(position)
   if budget < size { fail :budget_too_small(size) }
 
-  tree = chosen.source
-  var parts = List<Part>()
-  for box in summary.boxes_within(position) {
-    if box.contents is not :opened(_) and box.part().child_count(tree) > 0 {
-      parts.push(box.part())
-    }
-  }
-
+  proof summary.having_room(position)
+  parts = summary.closed_parts_within(position)
   if budget == size or parts.is_empty() { return summary }
 
+  tree = chosen.source
+  prove identical(tree.value, summary.tree())
   var plan = summary.plan()
+  spec earlier = plan
+  proof plan.matching(tree, summary.drawn_plan())
   split_all(tree, edit plan, parts, min(budget, tree.nodes.size) - size, chosen.part().weight)
-  summaries.lay_out(tree, plan)
+  expanded = summaries.lay_out(tree, plan)
+  proof expanded.expanding(plan, summary, earlier, position, parts)
+  expanded
 }
 
 // Returns a summary in which the opened node at this position is one box, for its whole branch.
@@ -117,17 +129,40 @@ pub fn fold(summary: Summary, position: Int) -> Summary fails ExploreError {
   claim never panics
   claim terminates
   claim succeeds == (0 <= position < summary.boxes.size)
-  claim if succeeds { result.is_of(summary.tree(), summary.on_show()) }
+  claim if fails ExploreError(reason) { reason.is_true_of(summary, position) }
+  claim if succeeds {
+    result.is_of(summary.tree(), summary.on_show())
+      and if summary.boxes[position].contents is :opened(id) {
+        result.has_folded(id) and result.keeps_all_outside(summary, position)
+      } else {
+        identical(result, summary)
+      }
+  }
 
   chosen = summary.boxes.get(position) else fail :unknown_position(position)
-  if chosen.contents is not :opened(_) { return summary }
+  :opened(top) = chosen.contents else return summary
 
+  tree = chosen.source
+  within = summary.boxes_within(position)
   var plan = summary.plan()
-  for box in summary.boxes_within(position) {
+  spec earlier = plan
+  for at, box in within {
+    invariant plan.part == earlier.part and every id in 0..tree.nodes.size {
+      if summaries.opens(within[..at], id) {
+        not plan.cuts.has(id)
+      } else {
+        plan.cuts.get(id) == earlier.cuts.get(id)
+      }
+    }
+
     if box.contents is :opened(id) { _ = plan.cuts.swap_remove(id) }
   }
 
-  summaries.lay_out(chosen.source, plan)
+  proof summary.opened_within(earlier, position, top)
+  proof plan.folding(tree, earlier, top)
+  folded = summaries.lay_out(tree, plan)
+  proof folded.folding(plan, summary, earlier, position, top)
+  folded
 }
 
 fn best_of_each_size(tree: Tree, part: Part, budget: Budget) -> List<Summary> {
@@ -135,6 +170,7 @@ fn best_of_each_size(tree: Tree, part: Part, budget: Budget) -> List<Summary> {
   claim result.size == min(budget, part.size(tree))
   claim every at, summary in result { summary.boxes.size == at + 1 and summary.is_of(tree, part) }
 
+  proof part.counts(tree)
   search = Search.new(tree, part, min(budget, tree.nodes.size), part.weight)
   List.filled_by(search.largest(), at => summaries.lay_out(tree, search.plan(tree, at + 1)))
 }
@@ -143,6 +179,7 @@ fn best_of_largest_size(tree: Tree, part: Part, budget: Budget) -> Summary {
   proved require part.is_of(tree) and min(budget, tree.nodes.size) < 1 << 32
   claim result.boxes.size == min(budget, part.size(tree)) and result.is_of(tree, part)
 
+  proof part.counts(tree)
   search = Search.new(tree, part, min(budget, tree.nodes.size), part.weight)
   summaries.lay_out(tree, search.plan(tree, search.largest()))
 }
@@ -154,4 +191,12 @@ pub spec fn is_of_all(summary: Summary, tree: Tree) -> Bool {
     and summaries.keeps_the_rules(tree, whole, summary.boxes)
     and summaries.covers_the_tree(tree, summary.boxes)
     and summaries.is_in_order(tree, summary.boxes)
+}
+
+pub spec fn ExploreError.is_true_of(self, summary: Summary, position: Int) -> Bool {
+  is_known = 0 <= position < summary.boxes.size
+  match self {
+    :unknown_position(named) => named == position and not is_known
+    :budget_too_small(size) => size == summary.boxes.size and is_known
+  }
 }

@@ -317,6 +317,8 @@ pub spec fn Tree.is_within(self, id: Int, top: Int) -> Bool {
 
 // Where a node is among its parent's children.
 pub spec fn Tree.position_of(self, id: Int) -> Int {
+  claim if @has(id) and @nodes[id].parent is some(parent) { @children[parent].get(result) == id }
+
   if @has(id) and @nodes[id].parent is some(parent) { @children[parent].find(id) else 0 } else { 0 }
 }
 

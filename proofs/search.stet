@@ -28,6 +28,12 @@ spec fn one_lumped_counts(shares: [List<u32>], tied_shares: [List<u32>], count: 
 
 spec fn nodes_in(tree: Tree, tops: [Int]) -> Int { tops.sum(top => tree.size_within(top)) }
 
+spec fn nodes_in_branches(tree: Tree, branches: [Branch]) -> Int {
+  claim result >= 0
+
+  branches.sum(branch => branch.part.size(tree))
+}
+
 // Each share leaves both a child and the siblings before it with a number that they can use.
 spec fn are_divisions(shares: [u32], counts: Int, siblings_counts: Int) -> Bool {
   every spare, share in shares { share < counts and 0 <= spare - share < siblings_counts }
@@ -110,7 +116,7 @@ spec fn lists_children_at(tree: Tree, branches: [Branch], at: Int) -> Bool {
       == min(children.size, branch.max_spare + 1 - branch.part.own_boxes())
     and every child in branch.children_from..branch.children_to {
       position = child - branch.children_from
-      branches[child].part == Part.branch(tree, children[position])
+      is_branch_of(tree, branches[child].part, children[position])
         and branches[child].max_spare == branch.max_spare - position - branch.part.own_boxes()
     }
 }
@@ -128,6 +134,60 @@ spec fn are_in_reach(tree: Tree, part: Part, budget: Int, branches: [Branch], do
     and (every at in 0..done { lists_children_at(tree, branches, at) })
     and (every at in 1..done { branches[at].children_from == branches[at - 1].children_to })
     and (done == 0 or branches[done - 1].children_to == branches.size)
+}
+
+// The first `count` children of the branch at `at` have been added to the list.
+spec fn adds_branches(
+  tree: Tree,
+  before: [Branch],
+  at: Int,
+  count: Int,
+  branches: [Branch],
+) -> Bool {
+  parent = before.get(at) else return false
+  children = parent.part.children(tree)
+  branches.size == before.size + count
+    and 0 <= count <= children.size
+    and (every other, branch in before { identical(branches[other], branch) })
+    and every child in before.size..branches.size {
+      position = child - before.size
+      branches[child].id == children[position]
+        and is_branch_of(tree, branches[child].part, children[position])
+        and branches[child].max_spare == parent.max_spare - position - parent.part.own_boxes()
+    }
+}
+
+spec fn is_branch_of(tree: Tree, part: Part, id: Int) -> Bool {
+  tree.has(id) and part.node == id and part.group is none and part.weight == tree.branch_weights[id]
+}
+
+proof fn reaching_children(
+  tree: Tree,
+  part: Part,
+  budget: Int,
+  before: [Branch],
+  at: Int,
+  added: [Branch],
+  branches: [Branch],
+) {
+  require are_in_reach(tree, part, budget, before, at), 0 <= at < before.size
+
+  spec parent = before[at]
+  spec count = min(parent.part.children(tree).size, parent.max_spare + 1 - parent.part.own_boxes())
+
+  require adds_branches(tree, before, at, count, added), branches.size == added.size
+  require every other, branch in added { other == at or identical(branches[other], branch) }
+  require branches[at].id == parent.id,
+    branches[at].part == parent.part,
+    branches[at].max_spare == parent.max_spare
+  require branches[at].children_from == before.size, branches[at].children_to == branches.size
+
+  claim are_in_reach(tree, part, budget, branches, at + 1)
+
+  prove lists_children_at(tree, branches, at)
+  prove every done in 0..at { lists_children_at(tree, branches, done) } by {
+    prove lists_children_at(tree, before, done)
+  }
 }
 
 // The branches from `from` on are solved, and their scores are kept until their parents are too.
@@ -186,6 +246,171 @@ spec fn is_division(tree: Tree, part: Part, spare: Int, lumping: Cut?, shares: [
 
 // Each box is taken from `pending` at most once.
 spec fn steps_left(pending: [(Int, Int)]) -> Int { pending.sum(entry => 1 + entry.1) }
+
+// `pending` has branches' positions and their spare boxes. Each one that has any is a different box
+// of the plan, and is the searched part or was hidden in the plan at the start.
+spec fn Search.are_pending(
+  self,
+  tree: Tree,
+  start: Plan,
+  plan: Plan,
+  pending: [(Int, Int)],
+) -> Bool {
+  (every entry in pending { @is_pending(tree, start, plan, entry.0, entry.1) })
+    and every later in 0..pending.size {
+      every earlier in 0..later { @are_apart(pending[earlier], pending[later]) }
+    }
+}
+
+spec fn Search.is_pending(
+  self,
+  tree: Tree,
+  start: Plan,
+  plan: Plan,
+  position: Int,
+  spare: Int,
+) -> Bool {
+  branch = @branches.get(position) else return false
+  id = branch.part.node
+  spare == 0
+    or (0 < spare < branch.choices.costs.size
+      and plan.has_box_for(tree, branch.part)
+      and (id == @part.node or not (start.shows(tree, id) or start.cuts.has(id))))
+}
+
+spec fn Search.are_apart(self, a: (Int, Int), b: (Int, Int)) -> Bool {
+  a.1 == 0 or b.1 == 0 or @node_at(a.0) != @node_at(b.0)
+}
+
+spec fn Search.node_at(self, position: Int) -> Int {
+  if 0 <= position < @branches.size { @branches[position].part.node } else { 0 }
+}
+
+spec fn adds_children(
+  others: [(Int, Int)],
+  from: Int,
+  shares: [Int],
+  pending: [(Int, Int)],
+) -> Bool {
+  pending.size == others.size + shares.size and every at, entry in pending {
+    if at < others.size {
+      entry == others[at]
+    } else {
+      entry.0 == from + at - others.size and entry.1 == shares[at - others.size]
+    }
+  }
+}
+
+// A child that has a share is one that the cut shows.
+proof fn Search.sharing_with(
+  self,
+  tree: Tree,
+  position: Int,
+  spare: Int,
+  lumping: Cut?,
+  shares: [Int],
+  at: Int,
+) {
+  require @is_of(tree), 0 <= position < @branches.size
+
+  spec parent = @branches[position]
+  spec child = parent.children_from + at
+
+  require is_division(tree, parent.part, spare, lumping, shares), 0 <= at < shares.size
+  require shares.size <= parent.choices.shares.size,
+    fit_children(tree, parent.part, parent.max_spare, shares)
+
+  claim 0 <= child < @branches.size
+    and @branches[child].part.is_of(tree)
+    and @branches[child].part.group is none
+    and tree.position_of(@node_at(child)) == parent.part.place_of(at)
+  claim shares[at] == 0
+    or (0 < shares[at] < @branches[child].choices.costs.size
+      and parent.part.shows_child(tree, lumping, @node_at(child)))
+
+  prove lists_children_at(tree, @branches, position)
+  parent.part.listing_children(tree)
+  parent.part.placing_children(tree)
+  prove @node_at(child) == parent.part.children(tree)[at]
+}
+
+proof fn Search.handing_down(
+  self,
+  tree: Tree,
+  start: Plan,
+  before: Plan,
+  plan: Plan,
+  others: [(Int, Int)],
+  position: Int,
+  spare: Int,
+  lumping: Cut?,
+  shares: [Int],
+  pending: [(Int, Int)],
+) {
+  require @is_of(tree), 0 <= position < @branches.size, spare > 0
+
+  spec branch = @branches[position]
+
+  require before.only_splits(tree, start, [@part.node])
+  require @are_pending(tree, start, before, others),
+    @is_pending(tree, start, before, position, spare)
+  require every entry in others { @are_apart(entry, (position, spare)) }
+  require is_division(tree, branch.part, spare, lumping, shares)
+  require shares.size <= branch.choices.shares.size,
+    fit_children(tree, branch.part, branch.max_spare, shares)
+  require plan.part == before.part,
+    plan.cuts.has(branch.part.node),
+    plan.shows_more(tree, before, branch.part, lumping)
+  require every id in 0..tree.nodes.size {
+    id == branch.part.node or plan.cuts.get(id) == before.cuts.get(id)
+  }
+
+  require adds_children(others, branch.children_from, shares, pending)
+
+  claim plan.only_splits(tree, start, [@part.node]) and @are_pending(tree, start, plan, pending)
+
+  prove plan.only_splits(tree, start, [@part.node])
+  prove every entry in others { @is_pending(tree, start, plan, entry.0, entry.1) }
+  prove every at in others.size..pending.size {
+    @is_pending(tree, start, plan, pending[at].0, pending[at].1)
+      and tree.position_of(@node_at(pending[at].0)) == branch.part.place_of(at - others.size)
+      and every entry in others { @are_apart(entry, pending[at]) }
+  } by {
+    @sharing_with(tree, position, spare, lumping, shares, at - others.size)
+  }
+}
+
+// There's a search for each of the first parts, and each has a use for its shares.
+spec fn are_searches_of(
+  tree: Tree,
+  parts: [Part],
+  searches: [Search],
+  shares: [List<u32>],
+) -> Bool {
+  shares.size == searches.size <= parts.size and every at, search in searches {
+    search.is_of(tree)
+      and search.part == parts[at]
+      and are_divisions(shares[at], search.scores.size, all_shown_counts(shares, at))
+  }
+}
+
+proof fn splitting_the_last(
+  tree: Tree,
+  start: Plan,
+  before: Plan,
+  plan: Plan,
+  parts: [Part],
+  at: Int,
+) {
+  spec nodes = parts.map(part => part.node)
+
+  require 0 <= at < parts.size, before.has_boxes_for(tree, parts[..at + 1])
+  require before.only_splits(tree, start, nodes), plan.only_splits(tree, before, [parts[at].node])
+
+  claim plan.has_boxes_for(tree, parts[..at]) and plan.only_splits(tree, start, nodes)
+
+  prove nodes[at] == parts[at].node
+}
 
 // Each spare box pays for one split, which is why no sum of scores overflows.
 spec fn are_bounded(scores: [Score]) -> Bool {

@@ -50,6 +50,109 @@ proof fn folding_each(tree: Tree, ids: [Int], at: Int?, boxes: [SummaryBox]) {
   }
 }
 
+// The boxes for a part's children are the shown ones', and any others group.
+spec fn follows_the_cut(tree: Tree, part: Part, lumping: Cut?, boxes: [SummaryBox]) -> Bool {
+  boxes.size == width_of(tree, part.node, lumping) - part.skipped()
+    and (every box in boxes {
+      match box.contents {
+        :opened(_) => false
+        :folded(id) => part.shows_child(tree, lumping, id)
+        :others(others) => others.parent == part.node and lumping == others.cut
+      }
+    })
+    and (every id in 0..tree.nodes.size {
+      not part.shows_child(tree, lumping, id) or has_own_box(boxes, id)
+    })
+    and (lumping is none or has_group(boxes, part.node))
+}
+
+proof fn showing_some(tree: Tree, part: Part, lumping: Cut?, at: Int?, boxes: [SummaryBox]) {
+  require part.is_of(tree), part.allows(tree, lumping)
+  require are_folded_boxes(tree, boxes, part.shown(tree, lumping), at)
+  claim is_in_order(tree, boxes)
+  claim every box in boxes { part.shows_child(tree, lumping, box.node()) }
+  claim every id in 0..tree.nodes.size {
+    not part.shows_child(tree, lumping, id) or has_own_box(boxes, id)
+  }
+
+  claim if lumping is none {
+    are_child_boxes(tree, part, at, boxes) and follows_the_cut(tree, part, none, boxes)
+  }
+
+  shown = part.shown(tree, lumping)
+  part.showing(tree, lumping)
+  part.weighs(tree)
+  tree.branches_weigh(shown)
+  folding_each(tree, shown, at, boxes)
+  prove every i, id in shown { boxes[i].node() == id and has_own_box(boxes, id) }
+}
+
+proof fn shown_weigh_no_more(tree: Tree, part: Part, cut: Cut, at: Int?, boxes: [SummaryBox]) {
+  require part.is_of(tree), part.allows(tree, cut)
+  require are_folded_boxes(tree, boxes, part.shown(tree, cut), at)
+
+  spec lumped_weight = weight_of(lumped_by(tree, part.node, cut), tree.branch_weights)
+
+  claim part.own_weight(tree) >= 0 and lumped_weight >= 0 and every box in boxes { box.weight >= 0 }
+  claim part.weight == part.own_weight(tree) + boxes.sum(box => box.weight) + lumped_weight
+
+  tree.none_is_negative(part.node)
+  part.listing_children(tree)
+  part.weighs(tree)
+  part.dividing(tree, cut)
+  folding_each(tree, part.shown(tree, cut), at, boxes)
+}
+
+proof fn lumping_the_lightest(tree: Tree, part: Part, cut: Cut, shown: Int) {
+  require part.allows(tree, cut), part.shows_child(tree, cut, shown)
+  claim is_never_lighter(tree, [shown], lumped_by(tree, part.node, cut))
+
+  children = tree.children[part.node]
+  tree.branches_weigh(children)
+  prove tree.weight_within(shown) >= tree.weight_within(children[cut.heaviest])
+}
+
+proof fn lumping_some(
+  tree: Tree,
+  part: Part,
+  cut: Cut,
+  at: Int?,
+  boxes: [SummaryBox],
+  group: SummaryBox,
+) {
+  require part.is_of(tree), part.allows(tree, cut)
+  require are_folded_boxes(tree, boxes, part.shown(tree, cut), at)
+  require group.parent == at, identical(group.tree(), tree)
+  require group.contents is :others(others)
+    and others.parent == part.node
+    and others.cut == cut
+    and others.count == part.child_count(tree) - boxes.size
+  claim are_child_boxes(tree, part, at, boxes + [group])
+  claim is_in_order(tree, boxes + [group]) and follows_the_cut(tree, part, cut, boxes + [group])
+
+  shown = part.shown(tree, cut)
+  lumped = lumped_by(tree, part.node, cut)
+  all = boxes + [group]
+  showing_some(tree, part, cut, at, boxes)
+  prove is_in_order(tree, all)
+  prove every i, box in boxes { all[i].node() == box.node() and has_own_box(all, box.node()) }
+  prove all[boxes.size].is_others()
+  prove follows_the_cut(tree, part, cut, all)
+  prove every box in boxes { is_never_lighter(tree, [box.node()], lumped) } by {
+    lumping_the_lightest(tree, part, cut, box.node())
+  }
+
+  prove lumps_the_lightest(tree, all)
+  folding_each(tree, shown, at, boxes)
+  shown_weigh_no_more(tree, part, cut, at, boxes)
+  tree.branches_weigh(lumped)
+  prove every held in 0..tree.nodes.size {
+    tree.branches_holding(part.children(tree), held) == tree.branches_holding(shown + lumped, held)
+  } by {
+    part.dividing(tree, cut)
+  }
+}
+
 proof fn opening_keeps_the_rules(
   tree: Tree,
   part: Part,
@@ -94,4 +197,198 @@ proof fn opening_keeps_the_order(
   require 0 <= at < boxes.size, boxes[at].contents is :folded(top) and top == id
   require opened.parent == boxes[at].parent, opened.contents is :opened(own) and own == id
   claim is_in_order(tree, boxes.with_item_at(at, opened) + under)
+}
+
+spec fn are_top_boxes(tree: Tree, plan: Plan, boxes: [SummaryBox]) -> Bool {
+  part = plan.part
+  if part.group is none {
+    return boxes.size == 1 and is_folded_box(tree, boxes[0], part.node, none)
+  }
+
+  plan.cuts.has(part.node)
+    and are_child_boxes(tree, part, none, boxes)
+    and follows_the_cut(tree, part, plan.cuts[part.node], boxes)
+}
+
+// `follows_the_plan`, for just the cuts that are done.
+spec fn is_under_way(tree: Tree, plan: Plan, boxes: [SummaryBox], is_done: [Bool]) -> Bool {
+  is_done.size == tree.nodes.size
+    and boxes.size
+      == plan.part.own_boxes()
+        - plan.part.skipped()
+        + range_list(0, tree.nodes.size).sum(id => width_done(tree, plan, is_done, id))
+    and (every box in boxes {
+      box.is_planned(tree, plan)
+        and is_reached(tree, plan, is_done, box.node())
+        and (box.contents is :folded(_)) != is_done[box.node()]
+    })
+    and (plan.part.group is none or is_done.get(plan.part.node) == true)
+    and every id in 0..tree.nodes.size { is_in_hand(tree, plan, boxes, is_done, id) }
+}
+
+spec fn is_reached(tree: Tree, plan: Plan, is_done: [Bool], id: Int) -> Bool {
+  id == plan.part.node
+    or (tree.nodes.get(id)?.parent is some(parent) and is_done.get(parent) == true)
+}
+
+spec fn is_in_hand(tree: Tree, plan: Plan, boxes: [SummaryBox], is_done: [Bool], id: Int) -> Bool {
+  if not is_reached(tree, plan, is_done, id) { return is_done.get(id) == false }
+  (not plan.shows(tree, id) or has_own_box(boxes, id))
+    and if is_done.get(id) == true {
+      plan.cuts.has(id) and (plan.cuts[id] is none or has_group(boxes, id))
+    }
+}
+
+spec fn width_done(tree: Tree, plan: Plan, is_done: [Bool], id: Int) -> Int {
+  if is_done.get(id) == true { plan.width(tree, id) } else { 0 }
+}
+
+proof fn starting_the_plan(tree: Tree, plan: Plan, boxes: [SummaryBox], is_done: [Bool]) {
+  require plan.is_of(tree), are_top_boxes(tree, plan, boxes), is_done.size == tree.nodes.size
+  require every id, done in is_done {
+    done == (id == plan.part.node and plan.part.group is not none)
+  }
+
+  claim boxes.size >= 1 and keeps_the_rules(tree, plan.part, boxes)
+  claim is_under_way(tree, plan, boxes, is_done)
+
+  part = plan.part
+  part.weighs(tree)
+  prove every id in 0..tree.nodes.size {
+    boxes.sum(box => box.times_holding(tree, id)) == Int(part.holds(tree, id))
+  } by {
+    part.holds_once(tree, id)
+  }
+
+  sum_differs_at(
+    range_list(0, tree.nodes.size),
+    part.node,
+    id => width_done(tree, plan, is_done, id),
+    _ => 0,
+  )
+}
+
+// No node has two boxes of its own.
+proof fn own_boxes_differ(tree: Tree, part: Part, boxes: [SummaryBox], a: Int, b: Int) {
+  require places_each_node_once(tree, part, boxes), 0 <= a < boxes.size, 0 <= b < boxes.size
+  require tree.has(boxes[a].node()), not boxes[a].is_others(), not boxes[b].is_others()
+  claim a == b or boxes[a].node() != boxes[b].node()
+
+  one_box_holds(tree, part, boxes, a, b, boxes[a].node())
+}
+
+proof fn one_box_holds(tree: Tree, part: Part, boxes: [SummaryBox], a: Int, b: Int, id: Int) {
+  require places_each_node_once(tree, part, boxes), 0 <= a < boxes.size, 0 <= b < boxes.size
+  require tree.has(id)
+  claim a == b or boxes[a].times_holding(tree, id) == 0 or boxes[b].times_holding(tree, id) == 0
+
+  if a != b {
+    rest = boxes.without(max(a, b))
+    sum_without(boxes, max(a, b), box => box.times_holding(tree, id))
+    sum_without(rest, min(a, b), box => box.times_holding(tree, id))
+    prove rest.without(min(a, b)).sum(box => box.times_holding(tree, id)) >= 0
+  }
+}
+
+proof fn opening_follows_the_plan(
+  tree: Tree,
+  plan: Plan,
+  boxes: [SummaryBox],
+  is_done: [Bool],
+  at: Int,
+  id: Int,
+  opened: SummaryBox,
+  under: [SummaryBox],
+) {
+  require plan.is_of(tree), places_each_node_once(tree, plan.part, boxes)
+  require is_under_way(tree, plan, boxes, is_done), tree.has(id), plan.cuts.has(id)
+  require 0 <= at < boxes.size, boxes[at].contents is :folded(top) and top == id
+  require opened.contents is :opened(own) and own == id
+  require follows_the_cut(tree, Part.branch(tree, id), plan.cuts[id], under)
+
+  spec after = boxes.with_item_at(at, opened) + under
+  spec now_done = is_done.with_item_at(id, true)
+
+  claim not is_done[id] and is_under_way(tree, plan, after, now_done)
+
+  plan.stays_within(tree, id)
+  prove tree.nodes[plan.part.node].parent != id
+  prove every i, box in boxes {
+    if i != at and not box.is_others() { box.node() != id }
+  } by {
+    own_boxes_differ(tree, plan.part, boxes, at, i)
+  }
+
+  prove every box in under {
+    box.is_planned(tree, plan) and (box.contents is :folded(_)) != now_done[box.node()]
+  }
+
+  prove every other in 0..tree.nodes.size { is_in_hand(tree, plan, after, now_done, other) } by {
+    prove is_in_hand(tree, plan, boxes, is_done, other)
+    opening_loses_no_box(boxes, at, opened, under, other)
+  }
+
+  sum_differs_at(
+    range_list(0, tree.nodes.size),
+    id,
+    other => width_done(tree, plan, now_done, other),
+    other => width_done(tree, plan, is_done, other),
+  )
+}
+
+proof fn opening_loses_no_box(
+  boxes: [SummaryBox],
+  at: Int,
+  opened: SummaryBox,
+  under: [SummaryBox],
+  id: Int,
+) {
+  require 0 <= at < boxes.size, opened.node() == boxes[at].node()
+  require opened.is_others() == boxes[at].is_others()
+
+  spec after = boxes.with_item_at(at, opened) + under
+
+  claim if has_own_box(boxes, id) or has_own_box(under, id) { has_own_box(after, id) }
+  claim if has_group(boxes, id) or has_group(under, id) { has_group(after, id) }
+
+  prove every i, box in boxes {
+    after[i].node() == box.node() and after[i].is_others() == box.is_others()
+  }
+
+  prove every i, box in under { identical(after[boxes.size + i], box) }
+}
+
+proof fn finishing_the_plan(tree: Tree, plan: Plan, boxes: [SummaryBox], is_done: [Bool]) {
+  require plan.is_of(tree), is_under_way(tree, plan, boxes, is_done)
+  require every box in boxes { box.contents is not :folded(id) or not plan.cuts.has(id) }
+  claim follows_the_plan(tree, plan, boxes)
+
+  prove every id in 0..tree.nodes.size { is_done[id] == plan.cuts.has(id) } by {
+    cut_is_done(tree, plan, boxes, is_done, id)
+  }
+}
+
+proof fn cut_is_done(tree: Tree, plan: Plan, boxes: [SummaryBox], is_done: [Bool], id: Int) {
+  require plan.is_of(tree), is_under_way(tree, plan, boxes, is_done), tree.has(id)
+  require every box in boxes { box.contents is not :folded(own) or not plan.cuts.has(own) }
+  decreases tree.nodes.size - tree.rank_of(id)
+  claim is_done[id] == plan.cuts.has(id)
+
+  prove is_in_hand(tree, plan, boxes, is_done, id)
+
+  if tree.nodes[id].parent is some(parent) { cut_is_done(tree, plan, boxes, is_done, parent) }
+}
+
+internal proof fn Summary.weights_fit(self) {
+  claim every box in @boxes { box.weight >= 0 }
+  claim @boxes.sum(box => box.weight) <= Int.max_value()
+
+  @part.weighs(@tree())
+  prove every box in @boxes { box.weight >= 0 } by { box.is_not_negative(@tree()) }
+}
+
+proof fn SummaryBox.is_not_negative(self, tree: Tree) {
+  claim @weight_held(tree) >= 0
+
+  prove every top in @tops(tree) { tree.weight_within(top) >= 0 }
 }

@@ -156,10 +156,12 @@ proof fn passing_up(
   sum_same(children[id], child => held.get(child) else 0, child => weights.get(child) else 0)
 }
 
-proof fn Tree.ranks_rise(self, id: Int, top: Int) {
+pub spec fn Tree.rank_of(self, id: Int) -> Int { @ranks.get(id) else 0 }
+
+pub proof fn Tree.ranks_rise(self, id: Int, top: Int) {
   require @is_within(id, top)
   decreases @nodes.size - @ranks[id]
-  claim @has(top) and @ranks[id] <= @ranks[top]
+  claim @has(top) and (id == top or @rank_of(id) < @rank_of(top))
 
   if id != top and @nodes[id].parent is some(parent) { @ranks_rise(parent, top) }
 }
@@ -206,6 +208,14 @@ pub proof fn Tree.branch_weighs(self, top: Int) {
     child => @branch_weights.get(child) else 0,
     child => @weight_before(child, @nodes.size),
   )
+}
+
+pub proof fn Tree.branches_weigh(self, tops: [Int]) {
+  require every top in tops { @has(top) }
+  claim every top in tops { @branch_weights[top] == @weight_within(top) }
+  claim weight_of(tops, @branch_weights) == tops.sum(top => @weight_within(top))
+
+  prove every top in tops { @branch_weights[top] == @weight_within(top) } by { @branch_weighs(top) }
 }
 
 pub proof fn Tree.none_is_negative(self, top: Int) {
@@ -281,8 +291,28 @@ proof fn Tree.counts_one_more(self, tops: [Int], id: Int) {
     == tops.sum(top => @size_before(top, id)) + @branches_holding(tops, id)
 }
 
+// Adding up some branches' sizes counts each node once for each of them that holds it.
+pub proof fn Tree.branches_count(self, tops: [Int], end: Int) {
+  require 0 <= end <= @nodes.size
+  decreases end
+  claim tops.sum(top => @size_before(top, end))
+    == range_list(0, end).sum(id => @branches_holding(tops, id))
+
+  if end > 0 {
+    @branches_count(tops, end - 1)
+    @counts_one_more(tops, end - 1)
+  }
+}
+
 pub proof fn Tree.root_counts_all(self) {
   claim @size_within(@root) == @nodes.size
 
   prove every id in 0..@nodes.size { @is_within(id, @root) } by { @root_holds(id) }
+}
+
+pub proof fn Tree.child_is_at(self, parent: Int, at: Int) {
+  require @has(parent), 0 <= at < @children[parent].size
+  claim @position_of(@children[parent][at]) == at
+
+  prove @children[parent].count_of(@children[parent][at]) == 1
 }
