@@ -59,7 +59,6 @@ internal fn Part.shown_children(self, tree: Tree, lumping: Cut?) -> List<Int> {
   proved require @is_of(tree) and @allows(tree, lumping)
   claim result == @shown(tree, lumping)
 
-  proof @listing_children(tree)
   cut = lumping else return List.filled_by(@child_count(tree), at => @child(tree, at))
   heaviest = max(cut.heaviest - @skipped(), 0)
   List.filled_by(cut.rest - @skipped() - 1, at => @child(tree, at + Int(at >= heaviest)))

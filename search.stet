@@ -333,7 +333,6 @@ internal fn split_all(tree: Tree, edit plan: Plan, parts: [Part], max_spare: Int
   for at, search in reverse searches {
     invariant 0 <= left < all_shown_counts(shares, at)
     invariant plan.is_of(tree) and plan.has_boxes_for(tree, parts[..at])
-    invariant plan.only_splits(tree, old plan, parts.map(part => part.node))
     invariant plan.size(tree) + left == (old plan).size(tree) + scores.size - 1
 
     spec before = plan

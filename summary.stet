@@ -246,8 +246,6 @@ internal fn Summary.boxes_within(self, position: Int) -> List<SummaryBox> {
       is_within[earlier] == @boxes[earlier].lies_within(@boxes[position])
     }
 
-    invariant identical(found, @boxes[..at].filter(done => done.lies_within(@boxes[position])))
-
     proof @hanging_within(position, at)
     is_within.push(at == position or (box.parent is some(above) and is_within[above]))
     if is_within[at] { found.push(box) }

@@ -76,7 +76,6 @@ proof fn some_differ(boxes: [SummaryBox], chosen: SummaryBox) {
   if boxes.last() is some(last) {
     rest = boxes[..boxes.size - 1]
     some_differ(rest, chosen)
-    prove every kept in rest.filter(box => box.lies_within(chosen)) { not is_same_box(kept, last) }
   }
 }
 
@@ -185,16 +184,11 @@ internal proof fn Summary.expanding(
   require plan.only_splits(@tree(), earlier, parts.map(part => part.node))
   claim @hides_nothing_of(before) and @keeps_all_outside(before, position)
 
-  prove @hides_nothing_of(before)
   prove every at, was in before.boxes {
     if not was.lies_within(before.boxes[position]) { @has_box_like(was) }
   } by {
-    prove was.is_planned(@tree(), earlier)
     prove was.is_opened() or every part in parts { part.node != was.node() }
     prove was.is_opened() or not parts.map(part => part.node).has(was.node())
-    prove was.is_others() or plan.shows(@tree(), was.node())
-    prove not was.is_opened() or plan.cuts.has(was.node())
-    prove was.is_opened() or plan.cuts.get(was.node()) == earlier.cuts.get(was.node())
     @keeping(plan, before, earlier, at)
   }
 }
@@ -239,7 +233,6 @@ internal proof fn Summary.folding(
   prove every at, was in before.boxes {
     if not was.lies_within(before.boxes[position]) { @has_box_like(was) }
   } by {
-    prove was.is_planned(@tree(), earlier)
     @keeping(plan, before, earlier, at)
   }
 }

@@ -31,7 +31,6 @@ pub proof fn Part.placing_children(self, tree: Tree) {
   require @is_of(tree)
   claim every at, child in @children(tree) { tree.position_of(child) == @place_of(at) }
 
-  @listing_children(tree)
   prove every at, child in @children(tree) { tree.position_of(child) == @place_of(at) } by {
     tree.child_is_at(@node, @place_of(at))
   }
@@ -54,7 +53,6 @@ pub proof fn Part.counts(self, tree: Tree) {
 
   @listing_children(tree)
   tree.branch_counts(@node)
-  prove tree.size_within(@node) <= tree.nodes.size
   if @group is some(cut) {
     children = tree.children[@node]
     tree.branch_counts(children[cut.heaviest])
@@ -82,9 +80,6 @@ pub proof fn root_is_all(tree: Tree) {
   claim every id in 0..tree.nodes.size { whole.holds(tree, id) }
 
   tree.root_counts_all()
-  tree.root_weighs_all()
-  tree.branch_weighs(tree.root)
-  prove every id in 0..tree.nodes.size { whole.holds(tree, id) } by { tree.root_holds(id) }
 }
 
 pub spec fn shown_among(ids: [Int], heaviest: Int, rest: Int) -> [Int] {
@@ -109,7 +104,6 @@ pub proof fn Part.dividing(self, tree: Tree, cut: Cut) {
   children = @children(tree)
   (heaviest, rest) = (max(cut.heaviest - @skipped(), 0), cut.rest - @skipped())
   prove lumped_by(tree, @node, cut) == [children[heaviest]] + children[rest..]
-  cut_divides(children, heaviest, rest)
 }
 
 // `ids` has just the children that a cut shows, heaviest first.
@@ -135,13 +129,11 @@ pub proof fn Part.showing(self, tree: Tree, lumping: Cut?) {
   @listing_children(tree)
   @placing_children(tree)
   shown = @shown(tree, lumping)
-  prove every id in shown { @shows_child(tree, lumping, id) }
   prove every id in 0..tree.nodes.size {
     if @shows_child(tree, lumping, id) { shown.has(id) }
   } by {
     at = max(tree.position_of(id) - @skipped(), 0)
     prove @children(tree)[at] == id
-    prove shown[at - Int(lumping is some(cut) and cut.heaviest < tree.position_of(id))] == id
   }
 }
 
@@ -178,7 +170,6 @@ pub proof fn Plan.splitting_one(self, tree: Tree, before: Plan, split: Part, lum
 
   before.stays_within(tree, split.node)
   prove tree.nodes[@part.node].parent != split.node
-  prove @shows_more(tree, before, split, lumping)
   sum_differs_at(
     range_list(0, tree.nodes.size),
     split.node,
@@ -231,9 +222,5 @@ pub proof fn Plan.folding(self, tree: Tree, before: Plan, top: Int) {
   if tree.is_within(@part.node, top) { tree.ranks_rise(@part.node, top) }
   if tree.nodes[top].parent is some(parent) and tree.is_within(parent, top) {
     tree.ranks_rise(parent, top)
-  }
-
-  prove every id in 0..tree.nodes.size {
-    tree.is_within(id, top) or @shows(tree, id) == before.shows(tree, id)
   }
 }

@@ -185,9 +185,6 @@ proof fn reaching_children(
   claim are_in_reach(tree, part, budget, branches, at + 1)
 
   prove lists_children_at(tree, branches, at)
-  prove every done in 0..at { lists_children_at(tree, branches, done) } by {
-    prove lists_children_at(tree, before, done)
-  }
 }
 
 // The branches from `from` on are solved, and their scores are kept until their parents are too.
@@ -369,7 +366,6 @@ proof fn Search.handing_down(
 
   claim plan.only_splits(tree, start, [@part.node]) and @are_pending(tree, start, plan, pending)
 
-  prove plan.only_splits(tree, start, [@part.node])
   prove every entry in others { @is_pending(tree, start, plan, entry.0, entry.1) }
   prove every at in others.size..pending.size {
     @is_pending(tree, start, plan, pending[at].0, pending[at].1)
@@ -408,8 +404,6 @@ proof fn splitting_the_last(
   require before.only_splits(tree, start, nodes), plan.only_splits(tree, before, [parts[at].node])
 
   claim plan.has_boxes_for(tree, parts[..at]) and plan.only_splits(tree, start, nodes)
-
-  prove nodes[at] == parts[at].node
 }
 
 // Each spare box pays for one split, which is why no sum of scores overflows.

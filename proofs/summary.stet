@@ -81,8 +81,6 @@ proof fn showing_some(tree: Tree, part: Part, lumping: Cut?, at: Int?, boxes: [S
 
   shown = part.shown(tree, lumping)
   part.showing(tree, lumping)
-  part.weighs(tree)
-  tree.branches_weigh(shown)
   folding_each(tree, shown, at, boxes)
   prove every i, id in shown { boxes[i].node() == id and has_own_box(boxes, id) }
 }
@@ -97,7 +95,6 @@ proof fn shown_weigh_no_more(tree: Tree, part: Part, cut: Cut, at: Int?, boxes: 
   claim part.weight == part.own_weight(tree) + boxes.sum(box => box.weight) + lumped_weight
 
   tree.none_is_negative(part.node)
-  part.listing_children(tree)
   part.weighs(tree)
   part.dividing(tree, cut)
   folding_each(tree, part.shown(tree, cut), at, boxes)
@@ -109,7 +106,6 @@ proof fn lumping_the_lightest(tree: Tree, part: Part, cut: Cut, shown: Int) {
 
   children = tree.children[part.node]
   tree.branches_weigh(children)
-  prove tree.weight_within(shown) >= tree.weight_within(children[cut.heaviest])
 }
 
 proof fn lumping_some(
@@ -283,10 +279,7 @@ proof fn one_box_holds(tree: Tree, part: Part, boxes: [SummaryBox], a: Int, b: I
   claim a == b or boxes[a].times_holding(tree, id) == 0 or boxes[b].times_holding(tree, id) == 0
 
   if a != b {
-    rest = boxes.without(max(a, b))
     sum_without(boxes, max(a, b), box => box.times_holding(tree, id))
-    sum_without(rest, min(a, b), box => box.times_holding(tree, id))
-    prove rest.without(min(a, b)).sum(box => box.times_holding(tree, id)) >= 0
   }
 }
 
@@ -312,15 +305,13 @@ proof fn opening_follows_the_plan(
   claim not is_done[id] and is_under_way(tree, plan, after, now_done)
 
   plan.stays_within(tree, id)
+
+  // So none of the new boxes is for the part's own node, which is shown by a rule of its own.
   prove tree.nodes[plan.part.node].parent != id
   prove every i, box in boxes {
     if i != at and not box.is_others() { box.node() != id }
   } by {
     own_boxes_differ(tree, plan.part, boxes, at, i)
-  }
-
-  prove every box in under {
-    box.is_planned(tree, plan) and (box.contents is :folded(_)) != now_done[box.node()]
   }
 
   prove every other in 0..tree.nodes.size { is_in_hand(tree, plan, after, now_done, other) } by {
@@ -350,12 +341,6 @@ proof fn opening_loses_no_box(
 
   claim if has_own_box(boxes, id) or has_own_box(under, id) { has_own_box(after, id) }
   claim if has_group(boxes, id) or has_group(under, id) { has_group(after, id) }
-
-  prove every i, box in boxes {
-    after[i].node() == box.node() and after[i].is_others() == box.is_others()
-  }
-
-  prove every i, box in under { identical(after[boxes.size + i], box) }
 }
 
 proof fn finishing_the_plan(tree: Tree, plan: Plan, boxes: [SummaryBox], is_done: [Bool]) {
@@ -374,8 +359,6 @@ proof fn cut_is_done(tree: Tree, plan: Plan, boxes: [SummaryBox], is_done: [Bool
   decreases tree.nodes.size - tree.rank_of(id)
   claim is_done[id] == plan.cuts.has(id)
 
-  prove is_in_hand(tree, plan, boxes, is_done, id)
-
   if tree.nodes[id].parent is some(parent) { cut_is_done(tree, plan, boxes, is_done, parent) }
 }
 
@@ -387,8 +370,4 @@ internal proof fn Summary.weights_fit(self) {
   prove every box in @boxes { box.weight >= 0 } by { box.is_not_negative(@tree()) }
 }
 
-proof fn SummaryBox.is_not_negative(self, tree: Tree) {
-  claim @weight_held(tree) >= 0
-
-  prove every top in @tops(tree) { tree.weight_within(top) >= 0 }
-}
+proof fn SummaryBox.is_not_negative(self, tree: Tree) { claim @weight_held(tree) >= 0 }
