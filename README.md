@@ -1,6 +1,6 @@
 # summary_tree
 
-Condenses a huge weighted hierarchy to a chosen number of boxes. Say that a chart has room for twenty, and the spending behind it has fifty thousand lines. This package decides which branches to open, and how many of each node's lightest children to lump together as others, so that the weight is spread as evenly as it can be, as measured by entropy. It returns the best summary of every size up to your budget.
+Condenses a huge weighted hierarchy to a chosen number of boxes. Say that a chart has room for twenty, and the spending behind it has fifty thousand lines. This package decides which branches to open, and how many of each node's lightest children to lump together as others, so that the weight is spread as evenly as it can be, as measured by entropy. It returns the best summary of every size up to your budget, and lets a reader zoom on, expand or fold any box.
 
 ## Using it
 
@@ -36,23 +36,45 @@ node 2 and all below it: 30
 others [3, 4]: 20
 ```
 
-demo/main.stet charts a town's spending as an outline. Build it with `stet build demo/main.stet -o tmp/demo`, and run `tmp/demo`.
+demo/main.stet charts a town's spending as an outline, and then zooms, expands and folds it. Build it with `stet build demo/main.stet -o tmp/demo`, and run `tmp/demo`.
 
 | Call | What it does |
 |-|-|
 | `Tree.new(nodes)` | Makes a tree from nodes in any order. A node's weight is its own, without its children's. It fails with a `TreeError` if there are no nodes, or for a negative weight, a total that's too large for an Int, an unknown parent, a second root or a cycle. |
 | `summarize(tree, budget)` | Returns the best summary with 1 box, with 2, and so on up to the budget, or to the number of nodes if that's less. A budget is at least 1, so check one from outside with `Budget.of(n)`. |
 | `best_summary(tree, budget)` | Returns just the last of those. |
-| `summary.boxes` | The boxes, root first. Each has a `weight`, its `contents`, and a `parent`, which is a position in this list. Siblings are together, heaviest branch first and others last. |
+| `zoom(box, budget)`, `best_zoom(box, budget)` | The same two, for just a box's part of the tree. |
+| `expand(summary, position, budget)` | Splits the box at that position, until the whole summary has `budget` boxes. |
+| `fold(summary, position)` | Makes one box of an opened node's whole branch. |
+| `summary.boxes` | The boxes, top first. Each has a `weight`, its `contents`, and a `parent`, which is a position in this list, or none at the top. Siblings are together, heaviest branch first and others last. |
 | `summary.entropy()` | How evenly the weight is spread, in bits, to within about 10⁻¹⁴. See where it levels off to choose a size. |
 | `box.members()` | The ids of all the nodes in a box. |
 | `others.count`, `others.siblings()` | How many siblings were lumped, and their ids. |
 
 An opened node has a box of its own, even if its own weight is 0. An others group has at least two siblings. Each size is chosen afresh, so a larger summary may fold a branch that a smaller one opened.
 
-A box knows its own nodes, so you can read it after the tree and the summary are gone. It shares the tree's lists of children without copying them, and those stay in memory until the tree and its last box are dropped. Because of that sharing, `tree.children` is a `Frozen`, and neither a tree nor a summary can be a `const`, though a list of nodes can. You can't make a box yourself, or change its fields.
+A box knows its own nodes, so you can read it after the tree and the summary are gone. It shares the whole tree without copying it, so that stays in memory until the tree and its last box are dropped. Because of that sharing, `tree.nodes`, `tree.children` and `tree.branch_weights` are each a `Frozen`. They read as lists do, but add `.value` to compare all of one with a list, or to copy it for editing. Neither a tree nor a summary can be a `const`, though a list of nodes can. You can't make a box yourself, or change its fields.
 
 `==` works across trees. Two others groups are equal just when they have the same parent node and list the same siblings in the same order. Two boxes are equal just when their `parent`, `weight` and `contents` are, and two summaries just when their boxes are. Nothing else counts, so if two hierarchies differ, equal boxes may hide different `members`. None of these types can be a Map's key or go in a Set, and nor can `contents`. Use a node's id or a group's `siblings()` for that.
+
+## Exploring
+
+Each call returns a new summary, which you can read, compare and explore like any other. None takes a tree, and ids stay those of yours. Positions may shift, to keep the usual order. The same steps always give the same result. To go on from the example above:
+
+```stet
+summary = summaries[2]                                // opened 0, 1, others [2, 3, 4]
+zoomed = summary_tree.best_zoom(summary.boxes[2], 2)  // 2, others [3, 4]
+expanded = summary_tree.expand(summary, 2, 4)         // opened 0, 1, 2, others [3, 4]
+folded = summary_tree.fold(expanded, 0)               // 0
+```
+
+**Zoom** summarizes only a box's *part*, and its entropy goes by that part's own total. For a folded or opened box, the part is that node's whole branch. For an others group, it's the siblings' branches. Their parent node isn't in it and uses no box, so **several boxes may have no parent**. Those come first, and are siblings under every rule. Size 1 is the whole group.
+
+**Expand** spends all the extra boxes within the box's part, and changes nothing outside it. It only splits: a node that had its own box keeps one, and an opened node stays opened. So expanding the root's box adds detail anywhere and hides nothing, though a fresh summary of that size may have more entropy. Siblings that leave a group join those already shown, and may be opened in turn. You get the best such summary with exactly `budget` boxes, or with fewer if the part runs out of nodes. If the budget is the present size, or nothing there can be split, you get an equal summary.
+
+**Fold** turns an opened box into a folded one, and the boxes under it go. Nothing else is regrouped. For any other box, you get an equal summary.
+
+`expand` and `fold` fail with an `ExploreError`. It's `unknown_position` if the summary has no such box, and otherwise `budget_too_small` if the budget is less than its size. `expand` takes any Int as its budget.
 
 ## Speed
 
@@ -64,6 +86,14 @@ After sorting, the search's time and memory grow at worst with nodes × budget. 
 | 50,000 | 1,000 | 0.3 s |
 | 1,000,000 | 100 | 1.3 s |
 
+A click never copies or goes through all that a box hides. It costs what summarizing the nodes within its budget's reach does, and `expand` and `fold` also lay the summary's own boxes out again.
+
+| Click | Time |
+|-|-:|
+| Zoom at budget 20, or expand from 20 boxes to 40, on the slowest of those trees of 50,000 nodes | 0.02 s |
+| That expansion, on a bushy tree of 1,000,000 nodes, most of them within reach | 0.6 s |
+| 1,000 zooms at budget 20, each on a group of about a million siblings | 0.02 s in all |
+
 ## What's proved, and what isn't
 
 **Proved,** for every list of nodes:
@@ -71,12 +101,18 @@ After sorting, the search's time and memory grow at worst with nodes × budget. 
 - A refusal's reason is true. For instance, `cycle` names a node that is its own ancestor.
 - `Tree.new` always ends, and never panics.
 
-**Proved,** for every tree and budget:
-- `summarize` and `best_summary` always end, and never panic. The same goes for `entropy`, `members`, `siblings` and `==`.
-- There's one summary of each size, up to the budget or the number of nodes, and each has exactly that many boxes.
-- Every node is in exactly one box, and `members` lists just that box's nodes. So a summary's lists have each node of the tree that was summarized once, and nothing else.
-- A box weighs exactly what its nodes do, and the boxes add up to the tree's total.
-- Each box but the first hangs from the one in which its nodes' parent is opened. No leaf is opened.
+**Proved,** for every tree, budget and position:
+- `summarize`, `best_summary`, `zoom`, `best_zoom`, `expand` and `fold` always end, and never panic. The same goes for `entropy`, `members`, `siblings` and `==`.
+- Summarizing shows the whole tree, and zooming shows the box's part. There's one summary of each size, up to the budget or that part's number of nodes, and each has exactly that many boxes.
+- Expanding and folding keep the same part on show. Each box outside the chosen box's part is still there, with the same nodes and weight.
+- An expansion has exactly its budget of boxes, or fewer just if each node in the chosen part then has its own. A node that had its own box keeps one, and an opened node stays opened. If no box is added, the summary is unchanged.
+- Folding an opened box gives a folded box for its node. Folding any other changes nothing.
+- They're refused just if the position is unknown or the budget is less than the summary's size, and the reason is true.
+
+**Proved,** for every summary, after any series of those calls:
+- Every node of the part on show is in exactly one box, no other node is in any, and `members` lists just that box's nodes. So a summary's lists have each node of its part once, and nothing else.
+- A box weighs exactly what its nodes do, and the boxes add up to the part's total.
+- Each box hangs from the one in which its nodes' parent is opened, unless they're at the top of the part. No leaf is opened.
 - No parent has two others groups. A group has at least two siblings, and `count` says how many.
 - Siblings' boxes are together, with the heaviest branch first and the others group last.
 - A sibling that's shown is never lighter than one that was lumped, going by their whole branches' exact weights.
@@ -85,13 +121,15 @@ After sorting, the search's time and memory grow at worst with nodes × budget. 
 **Where the proofs stop:**
 - They cover summaries of fewer than 2³² boxes. Asking for more, of a tree that has that many nodes, panics at once. That's the only rule that rests on a check at run time.
 - They suppose that memory doesn't run out. They also rely on the standard library's claims, one of which is assumed and not proved: that a sort only asks for the keys of the items that it's sorting.
-- They don't show that a summary is the best. Each step of the search is proved to keep the best of the scores that it's given, such as by trying every way to divide boxes between siblings. But the scores themselves, how the steps are combined, and the argument that one choice among tied siblings is enough are only tested.
+- They don't show that a summary, a zoom or an expansion is the best. Each step of the search is proved to keep the best of the scores that it's given, such as by trying every way to divide boxes between siblings. But the scores themselves, how the steps are combined, and the argument that one choice among tied siblings is enough are only tested.
 
 **Only tested:**
 - That each summary is the best. What each split of a box gains is worked out to about 15 digits, and the gains are added exactly. So two summaries can only be mistaken for each other if the splits in which they differ gain the same to about that many digits. Weights are never rounded.
   - Trees of up to about fifteen nodes are compared with a model that tries every allowed summary (model.tests). For trees that mix tiny weights with huge ones, it uses no floats.
   - Larger ones are compared with a plain search that takes none of the package's shortcuts (test/reference.stet), and which is itself compared with that model. They have to agree to 10⁻¹² bits. That covers every size of summary for generated trees of up to 150 nodes, including ties and weights that a float can't tell apart, and every summary of the large trees that are timed above.
-- That a summary of one size doesn't depend on the budget, so that `best_summary` agrees with `summarize`.
+- That each zoom and expansion is the best, to the same precision. Generated series of clicks on small trees are compared with the model, which tries every allowed result. Expansions of trees of up to 150 nodes, and the clicks on trees of 50,000 that are timed above, are compared with the plain search.
+- That a summary of one size doesn't depend on the budget, so that `best_summary` agrees with `summarize`, and `best_zoom` with `zoom`.
+- That zooming on the root gives just what `summarize` does.
 - That code which passes a tree to `members`, or mixes two summaries' parts, doesn't compile (test/misuse.sh).
-- That summarizing stays quick when a million siblings are lumped.
+- That summarizing and exploring stay quick when a million siblings are lumped.
 - The value of `entropy()`, the order of siblings that tie, the order in which `siblings` lists a group, and the wording of errors.

@@ -64,3 +64,12 @@ test "groups that list the same siblings are equal, however many are shown besid
   longer = summary_tree.best_summary(leaves([50, 30, 15, 5, 90]), 5)
   expect longer.boxes[4] == summary_tree.best_summary(plan(), 4).boxes[3]
 }
+
+test "the README's example of exploring gives the boxes that it says" {
+  summary = summary_tree.summarize(plan(), 4)[2]
+  zoomed = summary_tree.best_zoom(summary.boxes[2], 2)
+  expanded = summary_tree.expand(summary, 2, 4)
+  expect zoomed.boxes.map(box => box.members()) == [[2], [3, 4]]
+  expect expanded.boxes.map(box => box.members()) == [[0], [1], [2], [3, 4]]
+  expect summary_tree.fold(expanded, 0).boxes is [box] and box.contents == :folded(0)
+}
