@@ -254,7 +254,7 @@ internal fn Summary.boxes_within(self, position: Int) -> List<SummaryBox> {
   found
 }
 
-// Returns the parts of those of them that hide any nodes.
+// Returns the parts that an expansion can split: those of the boxes there that hide any nodes.
 internal fn Summary.closed_parts_within(self, position: Int) -> List<Part> {
   proved require 0 <= position < @boxes.size
   claim @drawn_plan().has_boxes_for(@tree(), result) and @are_closed_within(position, result)
