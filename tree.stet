@@ -115,6 +115,28 @@ internal fn Tree.branch_members(self, tops: [Int]) -> List<Int> {
   members
 }
 
+// Returns the nodes on the way down from `top` to `id`, without `top` itself. There's no way if
+// `id` isn't in that branch.
+internal fn Tree.way_down(self, top: Int, id: Int) -> List<Int>? {
+  var way = List<Int>(), reached = id
+  while reached != top {
+    way.push(reached)
+    reached = try @nodes[reached].parent
+  }
+
+  way.reverse()
+  way
+}
+
+// Where a child is among its parent's children. There may be very many, so it's a binary search.
+internal fn Tree.find_child(self, parent: Int, child: Int) -> Int {
+  weight = @branch_weights[child]
+  @children[parent].partition_point(
+    sibling => @branch_weights[sibling] > weight
+      or (@branch_weights[sibling] == weight and sibling < child)
+  )
+}
+
 // Once this has passed, no sum of some of the weights can overflow.
 fn check_weights(nodes: [Node]) fails TreeError {
   claim succeeds == has_usable_weights(nodes)

@@ -1,4 +1,4 @@
-import ./helpers { tree_of }
+import ./helpers { Sprouts, grow, tree_of }
 
 test "a branch weighs what all of its nodes do, in whatever order they come" {
   tree = tree_of([(3, 5), (2, 7), (none, 1), (2, 0), (3, 4)])
@@ -9,6 +9,20 @@ test "a branch weighs what all of its nodes do, in whatever order they come" {
 test "children are listed heaviest branch first, and then by id" {
   tree = tree_of([(none, 0), (0, 3), (0, 1), (0, 3), (2, 8)])
   expect tree.children[0] == [2, 1, 3]
+}
+
+test "each child is found where it's listed, however many tie" (sprouts: Sprouts) {
+  tree = Tree.new(grow(sprouts, each(0, 1, 65_535)))
+  for parent, children in tree.children {
+    for at, child in children { expect tree.find_child(parent, child) == at }
+  }
+}
+
+test "there's a way down to just the nodes in a branch" {
+  tree = tree_of([(3, 5), (2, 7), (none, 1), (2, 0), (3, 4)])
+  expect tree.way_down(2, 4) == [3, 4]
+  expect tree.way_down(3, 3) == []
+  expect tree.way_down(3, each(1, 2)) is none
 }
 
 test "the weights may add up to the largest Int, and no more" {
