@@ -73,6 +73,51 @@ internal fn is_fair(tree: Tree, id: Int, cut: Cut) -> Bool {
     and tree.branch_weights[children[cut.heaviest]] == tree.branch_weights[children[cut.rest - 1]]
 }
 
+// Returns the nodes on the way down from the part's node to `id`, or none if that isn't in the
+// part.
+internal fn Part.way_to(self, tree: Tree, id: Int) -> List<Int>? {
+  way = try tree.way_down(@node, id)
+  group = @group else return way
+  top = try way.first()
+  if group.has(tree.find_child(@node, top)) { way } else { none }
+}
+
+// Gives a box to each node on a way down from the part's node.
+internal fn Plan.show(edit self, tree: Tree, way: [Int]) {
+  var parent = @part.node
+  for child in way {
+    @show_child(tree, parent, child)
+    parent = child
+  }
+}
+
+fn Plan.show_child(edit self, tree: Tree, parent: Int, child: Int) {
+  // A folded node hides all of its children, as one group of them would.
+  lumping = @cuts.get(parent) else some(Cut { heaviest: 0, rest: 1 })
+  hidden = lumping else return
+  position = tree.find_child(parent, child)
+  if hidden.has(position) { @cuts[parent] = hidden.without(tree, parent, position) }
+}
+
+fn Cut.has(self, position: Int) -> Bool { position == @heaviest or position >= @rest }
+
+// Returns the cut that lumps the most of this one's children, but not the one at `position`. Those
+// before it have to leave too, except that a cut can keep one that ties with it.
+fn Cut.without(self, tree: Tree, parent: Int, position: Int) -> Cut? {
+  children = tree.children[parent]
+  previous = if position > @rest { position - 1 } else { @heaviest }
+  next = max(position + 1, @rest)
+  keeps_previous = previous < position
+    and tree.branch_weights[children[previous]] == tree.branch_weights[children[position]]
+  cut = if keeps_previous {
+    Cut { heaviest: previous, rest: next }
+  } else {
+    Cut { heaviest: next, rest: next + 1 }
+  }
+
+  if cut.rest < children.size { cut } else { none }  // One sibling is no group.
+}
+
 // The claims are written in terms of these definitions.
 
 pub spec fn Part.children(self, tree: Tree) -> [Int] {

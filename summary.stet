@@ -235,6 +235,11 @@ internal fn Summary.plan(self) -> Plan {
   plan
 }
 
+// Returns the position of a node's own box, if it has one.
+internal fn Summary.find_node(self, id: Int) -> Int? {
+  @boxes.find_where(box => box.contents is :opened(own) | :folded(own) and own == id)
+}
+
 // Returns the box at a position, and all those that are under it.
 internal fn Summary.boxes_within(self, position: Int) -> List<SummaryBox> {
   proved require 0 <= position < @boxes.size

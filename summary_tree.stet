@@ -34,6 +34,20 @@ ExploreError is Shown {
   }
 }
 
+// Why a node couldn't be revealed. The number is the id that was asked for.
+pub type RevealError =
+  | unknown_node(Int)
+  | outside_part(Int)  // The tree has this node, but the summary is zoomed on another part.
+
+RevealError is Shown {
+  fn text(self) -> Text {
+    match self {
+      :unknown_node(id) => "the tree has no node {id}"
+      :outside_part(id) => "node {id} is outside the part of the tree that's on show"
+    }
+  }
+}
+
 // Returns the best summary with one box, the best with two, and so on up to the budget. The list
 // ends sooner if the tree has fewer nodes than that. The search counts boxes in 32 bits.
 pub fn summarize(tree: Tree, budget: Budget) -> List<Summary> {
@@ -163,6 +177,22 @@ pub fn fold(summary: Summary, position: Int) -> Summary fails ExploreError {
   folded = summaries.lay_out(tree, plan)
   proof folded.folding(plan, summary, earlier, position, top)
   folded
+}
+
+// Returns a summary in which this node has a box of its own, and that box's position. It opens the
+// branches on the way down, and takes each node on the way out of its group. Heavier siblings come
+// out with it, and so may those that tie. Nothing on show is hidden.
+pub fn reveal_node(summary: Summary, id: Int) -> (Summary, Int) fails RevealError {
+  tree = summary.boxes[0].source
+  if not 0 <= id < tree.nodes.size { fail :unknown_node(id) }
+  if summary.find_node(id) is some(position) { return (summary, position) }
+
+  var plan = summary.plan()
+  way = plan.part.way_to(tree, id) else fail :outside_part(id)
+  plan.show(tree, way)
+  revealed = summaries.lay_out(tree, plan)
+  position = revealed.find_node(id) else panic("the plan shows the node")
+  (revealed, position)
 }
 
 fn best_of_each_size(tree: Tree, part: Part, budget: Budget) -> List<Summary> {

@@ -1,7 +1,8 @@
-// Zooming, expanding and folding, as a program that imports the package sees them.
+// Zooming, expanding, folding and revealing, as a program that imports the package sees them.
 
 import summary_tree {
-  ExploreError, Node, Summary, SummaryBox, Tree, best_summary, best_zoom, expand, fold, zoom,
+  ExploreError, Node, RevealError, Summary, SummaryBox, Tree, best_summary, best_zoom, expand, fold,
+  reveal_node, zoom,
 }
 
 fn tree_of(rows: [(Int?, Int)]) -> Tree {
@@ -146,4 +147,93 @@ test "each refusal says what's wrong" {
   expect "{ExploreError.unknown_position(4)}" == "the summary has no box at position 4"
   expect "{ExploreError.budget_too_small(4)}"
     == "the budget is less than the summary's size, which is 4"
+}
+
+test "revealing a lumped node takes it out of its group, and doing it again changes nothing" {
+  (revealed, position) = reveal_node(overview(), 3)
+  expect chart(revealed) == "opened 0 (0), 1 (40), 2 (30), 3 (20), others [4, 5] (10)"
+  expect position == 3
+  expect reveal_node(revealed, 3) == (revealed, 3)
+}
+
+test "revealing a node in a folded branch opens it, and lumps the lighter siblings" {
+  (revealed, position) = reveal_node(overview(), 6)
+  expect chart(revealed)
+    == "opened 0 (0), opened 1 (4), 2 (30), others [3, 4, 5] (30), 6 (20), others [7, 8] (16)"
+  expect position == 4
+  expect fold(revealed, 1) == overview()
+}
+
+test "a sibling that a reveal leaves alone gets a box too" {
+  (revealed, position) = reveal_node(overview(), 9)
+  expect chart(revealed)
+    == "opened 0 (0), 1 (40), 2 (30), opened 3 (0), others [4, 5] (10), 9 (11), 10 (9)"
+  expect position == 5
+}
+
+test "revealing a node that has a box changes nothing, whether it's folded or opened" {
+  id = each(0, 1, 2)
+  expect reveal_node(overview(), id) == (overview(), id)
+}
+
+test "a reveal opens each branch on the way down" {
+  (revealed, position) = reveal_node(best_summary(spending(), 1), 6)
+  expect chart(revealed)
+    == "opened 0 (0), opened 1 (4), others [2, 3, 4, 5] (60), 6 (20), others [7, 8] (16)"
+  expect position == 3
+}
+
+// Reveals one of a root's leaves, which have these weights and the ids from 1 up.
+fn chart_revealing(weights: [Int], id: Int) -> Text {
+  tree = tree_of([(none, 0)] + weights.map(weight => (some(0), weight)))
+  chart(reveal_node(best_summary(tree, 1), id).0)
+}
+
+test "heavier siblings come out with a revealed node" {
+  expect chart_revealing([1, 2, 3, 4, 5], 3)
+    == "opened 0 (0), 5 (5), 4 (4), 3 (3), others [2, 1] (3)"
+}
+
+test "of the siblings that tie with a revealed node, later ones and one earlier one stay lumped" {
+  expect chart_revealing([5, 5, 5, 1], 1) == "opened 0 (0), 1 (5), others [2, 3, 4] (11)"
+  expect chart_revealing([5, 5, 5, 1], 2) == "opened 0 (0), 2 (5), others [1, 3, 4] (11)"
+  expect chart_revealing([5, 5, 5, 1], 3) == "opened 0 (0), 1 (5), 3 (5), others [2, 4] (6)"
+}
+
+test "a revealed node takes its usual place among the shown siblings that it ties with" {
+  (revealed, position) = reveal_node(tied(), 1)
+  expect chart(revealed) == "opened 0 (0), 1 (10), opened 2 (5), 3 (0), 4 (5)"
+  expect position == 1
+}
+
+test "a reveal keeps a zoomed summary's part on show, and refuses a node outside it" {
+  zoomed = best_zoom(overview().boxes[3], 1)
+  (revealed, position) = reveal_node(zoomed, 9)
+  expect chart(revealed) == "opened 3 (0), others [4, 5] (10), 9 (11), 10 (9)"
+  expect parents(revealed) == [none, none, 0, 0]
+  expect position == 2
+
+  summary = each(zoomed, revealed)
+  for id in [0, 1, 6] {
+    expect reveal_node(summary, id) fails RevealError.outside_part(id)
+  }
+
+  for id in [11, -1] {
+    expect reveal_node(summary, id) fails RevealError.unknown_node(id)
+  }
+}
+
+test "a sibling that ties with a zoomed group, but isn't in it, can't be revealed there" {
+  id = each(2, 4)
+  expect reveal_node(best_zoom(tied().boxes[2], 1), id) fails RevealError.outside_part(id)
+}
+
+test "an id that the tree doesn't have is refused" {
+  id = each(11, -1, Int.min_value(), Int.max_value())
+  expect reveal_node(overview(), id) fails RevealError.unknown_node(id)
+}
+
+test "each refusal to reveal says what's wrong" {
+  expect "{RevealError.unknown_node(11)}" == "the tree has no node 11"
+  expect "{RevealError.outside_part(6)}" == "node 6 is outside the part of the tree that's on show"
 }
