@@ -37,7 +37,9 @@ pub fn tops_of(box: SummaryBox) -> List<Int> {
 }
 
 // A part of the tree is given by the nodes at its top.
-fn nodes_in(nodes: [Node], part: [Int]) -> List<Int> { part.flat_map(id => branch_of(nodes, id)) }
+pub fn nodes_in(nodes: [Node], part: [Int]) -> List<Int> {
+  part.flat_map(id => branch_of(nodes, id))
+}
 
 pub fn expect_rules_hold(nodes: [Node], summary: Summary) {
   expect_rules_hold_in(nodes, [root_of(nodes)], summary)
@@ -255,6 +257,50 @@ pub fn expect_best_expansion(nodes: [Node], before: Summary, position: Int, afte
     .map(weights => entropy_of(weights))
     .max_by(bits => bits)
   expect best is some(bits) and (after.entropy() - bits).abs() < rounding
+}
+
+// A node and all that are above it.
+fn way_to(nodes: [Node], id: Int) -> List<Int> {
+  List.filled_by(nodes.size, top => top).filter(top => branch_of(nodes, top).has(id))
+}
+
+pub fn expect_revealed(nodes: [Node], before: Summary, id: Int, after: Summary, position: Int) {
+  (was, now) = (kept_by(before), kept_by(after))
+  if was.shown.has(id) {
+    expect after == before
+    expect after.boxes[position].contents is :opened(own) | :folded(own) and own == id
+  } else {
+    expect after.boxes[position].contents == :folded(id)
+  }
+
+  expect was.shown.all(shown => now.shown.has(shown))
+  expect now.opened.sorted()
+    == now.shown.filter(top => was.opened.has(top) or is_above(nodes, top, id)).sorted()
+  for old_box in before.boxes {
+    if old_box.members().has(id) { continue }
+    expect after.boxes.any(box => box.contents == old_box.contents and box.weight == old_box.weight)
+  }
+}
+
+fn is_above(nodes: [Node], top: Int, id: Int) -> Bool {
+  top != id and branch_of(nodes, top).has(id)
+}
+
+// No allowed summary shows the node with fewer boxes, given the ties that came out.
+pub fn expect_fewest_boxes(nodes: [Node], part: [Int], before: Summary, id: Int, after: Summary) {
+  was = kept_by(before)
+  taken_out = way_to(nodes, id).filter(top => not was.shown.has(top))
+  ties = kept_by(after).shown.filter(shown => taken_out.any(top => are_tied(nodes, shown, top)))
+  kept = Kept {
+    shown: was.shown + taken_out + ties,
+    opened: was.opened + way_to(nodes, id).filter(top => top != id),
+  }
+
+  expect all_divisions(nodes, part, kept).map(weights => weights.size).min() == after.boxes.size
+}
+
+fn are_tied(nodes: [Node], a: Int, b: Int) -> Bool {
+  nodes[a].parent == nodes[b].parent and branch_weight(nodes, a) == branch_weight(nodes, b)
 }
 
 // Returns weight × log2(weight), in units of 2^-50. It uses no floats: each squaring of a number

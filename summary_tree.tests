@@ -240,8 +240,34 @@ test "zooming on the root is summarizing the tree" (sprouts: Sprouts, budget: Bu
   expect zoom(best_summary(tree, each(1, 3)).boxes[0], budget) == summarize(tree, budget)
 }
 
-// Any numbers make a click, since the position is only used to choose among the boxes.
-type Action = zoom | expand | fold
+fn checked_reveal(nodes: [Node], part: [Int], before: Summary, id: Int) -> Summary {
+  (after, position) = reveal_node(before, id)
+  model.expect_rules_hold_in(nodes, part, after)
+  model.expect_revealed(nodes, before, id, after, position)
+  after
+}
+
+test "each node of a part is revealed with the fewest boxes, and any other is refused" (
+  sprouts: Sprouts,
+  budget: Budget,
+) {
+  set_time_limit(120s)
+  nodes = each(grow(sprouts, 1), grow(sprouts, 4), grow(sprouts, 65_535), grow_near_ties(sprouts))
+  for box in parts_of(nodes) {
+    part = model.tops_of(box)
+    before = best_zoom(box, 1 + budget % 5)
+    for id in 0..nodes.size {
+      if model.nodes_in(nodes, part).has(id) {
+        model.expect_fewest_boxes(nodes, part, before, id, checked_reveal(nodes, part, before, id))
+      } else {
+        expect reveal_node(before, id) fails :outside_part(id)
+      }
+    }
+  }
+}
+
+// Any numbers make a click, since the position is only used to choose among the boxes or the nodes.
+type Action = zoom | expand | fold | reveal_node
 data Click { action: Action, position: u8, boxes: u8 }
 type Clicks = List<Click> where it.size <= 8
 
@@ -270,6 +296,12 @@ test "any series of clicks agrees with the model" (sprouts: Sprouts, clicks: Cli
       :fold => {
         summary = fold(before, position)
         model.expect_folded(nodes, before, position, summary)
+      }
+      :reveal_node => {
+        ids = model.nodes_in(nodes, part)
+        id = ids[Int(click.position) % ids.size]
+        summary = checked_reveal(nodes, part, before, id)
+        model.expect_fewest_boxes(nodes, part, before, id, summary)
       }
     }
 
@@ -313,6 +345,17 @@ test "the best is found when a group of siblings that tie is zoomed or expanded"
   }
 }
 
+test "siblings that tie can be revealed in any order, and the rest expanded in the best way" {
+  set_time_limit(120s)
+  nodes = tied_family([each(0..3), 1, 2], each(0..5))
+  first = checked_reveal(nodes, [0], best_summary(Tree.new(nodes), each(1, 4)), each(0..nodes.size))
+  for id in 0..nodes.size {
+    second = checked_reveal(nodes, [0], first, id)
+    model.expect_fewest_boxes(nodes, [0], first, id, second)
+    model.expect_best_expansion(nodes, second, 0, expand(second, 0, second.boxes.size + 1))
+  }
+}
+
 test "the rules hold through a long series of clicks on a tree of dozens of nodes" (seed: Int) {
   set_time_limit(120s)
   var rng = random.new(seed)
@@ -334,6 +377,10 @@ test "the rules hold through a long series of clicks on a tree of dozens of node
     }
 
     model.expect_rules_hold_in(nodes, part, summary)
+    ids = model.nodes_in(nodes, part)
+    if step % 4 == 0 {
+      summary = checked_reveal(nodes, part, summary, ids[rng.below(ids.size)])
+    }
   }
 }
 
