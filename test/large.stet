@@ -1,7 +1,7 @@
 // Summarizes large trees of awkward shapes, checks the results, and prints how long each took.
 
 import random
-import summary_tree { Budget, ExploreError, Node, Summary, Tree }
+import summary_tree { Budget, ExploreError, Node, RevealError, Summary, Tree }
 import ./reference
 
 type Shape = bushy | flat | chain | comb | tied | wide_ties | skewed
@@ -193,13 +193,92 @@ fn run_million_siblings_clicks() {
   check(reopened == million_siblings_summary(), "expanding brings back what was folded")
 }
 
+// Reveals a node many times from the same summary. The best of five allows for a busy machine.
+fn reveal_quickly(title: Str, times: Int, summary: Summary, id: Int) -> (Summary, Int) {
+  var revealed = (summary, 0), fastest = 1h
+  for _ in 0..5 {
+    start = Clock.monotonic()
+    for _ in 0..times { revealed = summary_tree.reveal_node(summary, id) }
+    fastest = min(fastest, Clock.monotonic() - start)
+  }
+
+  Console.print("{title}, {times.with_noun("reveal", "reveals")}: {fastest}")
+  check(fastest < 300ms, "the reveals take well under a second")
+  check(revealed.0.boxes[revealed.1].contents == :folded(id), "the node is at its position")
+  revealed
+}
+
+fn run_million_siblings_reveals() {
+  summary = million_siblings_summary()
+  check(summary.boxes[18].contents == :folded(999_983), "the heaviest leaves are shown")
+  (revealed, position) = reveal_quickly("a million siblings", 1000, summary, 999_982)
+  check(revealed.boxes.size == 21 and position == 19, "a reveal adds one box")
+  group = revealed.boxes[20]
+  check(group.weight == 499_981_500_171, "a box weighs what it holds")
+  check(group.contents is :others(others) and others.count == 999_981, "the rest are lumped")
+
+  // Nor may a reveal go through the siblings that are outside the part, to find a node or refuse
+  // it.
+  (opened, _) = summary_tree.reveal_node(summary, 500_001)
+  lighter_half = summary_tree.best_zoom(opened.boxes[500_001], 1)
+  _ = reveal_quickly("the lighter half of those", 1000, lighter_half, 500_000)
+  start = Clock.monotonic()
+  for id in 500_001..=501_000 {
+    _ = summary_tree.reveal_node(lighter_half, id) catch RevealError.outside_part(_) { continue }
+    panic("broken: a node outside the part is refused")
+  }
+
+  check(Clock.monotonic() - start < 300ms, "a thousand refusals take well under a second")
+}
+
+fn run_million_ties_reveals() {
+  nodes = million_siblings().map(node => Node { ..node, weight: 1 })
+  summary = summary_tree.best_summary(Tree.new(nodes), 1)
+  (revealed, _) = reveal_quickly("a million siblings that tie", 1000, summary, 2)
+  check(revealed.boxes.size == 3, "the later siblings stay lumped")
+}
+
+fn run_chain_reveal() {
+  nodes = grow(:chain, 100_000).map(node => Node { ..node, weight: 1 })
+  summary = summary_tree.best_summary(Tree.new(nodes), 1)
+  (revealed, position) = reveal_quickly("a chain of 100,000", 1, summary, 99_999)
+  check(revealed.boxes.size == 100_000 and position == 99_999, "each node has a box")
+  check(revealed.boxes[..position].all(box => box.contents is :opened(_)), "the rest are opened")
+}
+
+// Reveals a hundred nodes from all over a tree, each in its twenty-box summary.
+fn run_reveals(shape: Shape, size: Int) {
+  tree = Tree.new(grow(shape, size))
+  summary = summary_tree.best_summary(tree, 20)
+  var slowest = 0s, largest = summary
+  for id in 0..size by size / 100 {
+    start = Clock.monotonic()
+    (revealed, position) = summary_tree.reveal_node(summary, id)
+    slowest = max(slowest, Clock.monotonic() - start)
+
+    check(
+      revealed.boxes[position].contents is :opened(own) | :folded(own) and own == id,
+      "the node is at its position",
+    )
+    if revealed.boxes.size > largest.boxes.size { largest = revealed }
+  }
+
+  results = "slowest reveal {slowest}, most boxes {largest.boxes.size.with_commas()}"
+  Console.print("{shape.name}, {size.with_commas()} nodes: {results}")
+  check_members(tree, largest)
+}
+
 fn main() {
   run_million_siblings()
   run_million_siblings_clicks()
+  run_million_siblings_reveals()
+  run_million_ties_reveals()
+  run_chain_reveal()
   for shape in Shape.all {
     run(shape, 50_000, 20)
     run(shape, 50_000, 1000)
     run(shape, 1_000_000, 100)
     run_clicks(shape, 50_000)
+    run_reveals(shape, 50_000)
   }
 }
