@@ -54,26 +54,37 @@ fn caption(box: SummaryBox) -> Text {
   others.siblings().map(name_of).join(", ")
 }
 
-fn print_outline(summary: Summary, at: Int, depth: Int) {
+fn print_outline(summary: Summary, at: Int, depth: Int, highlighted: Int?) {
   decreases summary.boxes.size - at
 
   box = summary.boxes[at]
-  title = "  ".repeat(depth) + label(box)
+  marker = if highlighted == at { "> " } else { "  " }
+  title = "  ".repeat(depth) + marker + label(box)
   bar = "#".repeat(box.weight * 50 / summary.boxes.sum(part => part.weight))
   amount = box.weight.with_commas()
   Console.print("{title.pad_end(20)} {amount.pad_start(6)} {bar} {caption(box)}".trim_end())
   for child in at + 1..summary.boxes.size {
-    // allow(deep-input): a summary is no deeper than its budget.
-    if summary.boxes[child].parent == at { print_outline(summary, child, depth + 1) }
+    // allow(deep-input): a summary is no deeper than its tree, and the town's has three levels.
+    if summary.boxes[child].parent == at { print_outline(summary, child, depth + 1, highlighted) }
   }
 }
 
-fn print_chart(title: Str, summary: Summary) {
+fn print_chart(title: Str, summary: Summary, highlighted: Int? = none) {
   Console.print("{title}{summary.boxes.size} boxes, {summary.entropy().to_fixed(2)} bits")
   for at, box in summary.boxes {
     // After a zoom on a group, several boxes may have no parent.
-    if box.parent is none { print_outline(summary, at, 1) }
+    if box.parent is none { print_outline(summary, at, 0, highlighted) }
   }
+}
+
+fn print_search(summary: Summary, name: Str) {
+  id = spending.find_where(((path, _)) => path.ends_with("/{name}")) else panic("it's in the list")
+  (revealed, position) = summary_tree.reveal_node(summary, id) catch reason {
+    Console.print("Can't show {name}: {reason}")
+    return
+  }
+
+  print_chart("Revealed {name}: ", revealed, position)
 }
 
 fn main() {
@@ -82,7 +93,12 @@ fn main() {
 
   // A reader clicks the others box of the first chart, and then Schools in the last.
   (first, last) = (summaries[3], summaries[9])
-  print_chart("Zoomed on the 5 others: ", summary_tree.best_zoom(first.boxes[3], 5))
+  zoomed = summary_tree.best_zoom(first.boxes[3], 5)
+  print_chart("Zoomed on the 5 others: ", zoomed)
   print_chart("Expanded the 5 others: ", summary_tree.expand(first, 3, 6))
   print_chart("Folded Schools: ", summary_tree.fold(last, 1))
+
+  // The reader searches for a line that's hidden, and then for one that the zoom left out.
+  print_search(first, "Lighting")
+  print_search(zoomed, "Meals")
 }

@@ -50,5 +50,15 @@ test "the town's spending is charted at three sizes, and explored" {
           Police          1,300 ######
           Fire              900 ####
         4 others            980 #### Roads, Parks, Library, Elections
+    Revealed Lighting: 8 boxes, 2.01 bits
+      Town itself            40
+        Schools           4,300 #####################
+        Pensions          2,420 ############
+        Safety            2,260 ###########
+        Roads itself         30
+          Repairs           600 ###
+        > Lighting          120
+        3 others            230 # Parks, Library, Elections
+    Can't show Meals: node 4 is outside the part of the tree that's on show
     """
 }
