@@ -76,6 +76,11 @@ internal fn is_fair(tree: Tree, id: Int, cut: Cut) -> Bool {
 // Returns the nodes on the way down from the part's node to `id`, or none if that isn't in the
 // part.
 internal fn Part.way_to(self, tree: Tree, id: Int) -> List<Int>? {
+  proved require @is_of(tree) and tree.has(id)
+  claim (result is not none) == @holds(tree, id)
+  claim if result is some(way) { @has_way(tree, way, id) }
+
+  proof @holding(tree, id)
   way = try tree.way_down(@node, id)
   group = @group else return way
   top = try way.first()
@@ -84,14 +89,38 @@ internal fn Part.way_to(self, tree: Tree, id: Int) -> List<Int>? {
 
 // Gives a box to each node on a way down from the part's node.
 internal fn Plan.show(edit self, tree: Tree, way: [Int]) {
+  spec id = way.last() else (old @part).node
+
+  proved require @is_of(tree) and @part.has_way(tree, way, id)
+  claim @is_of(tree) and @shows(tree, id) and @only_reveals(tree, old self, id)
+
   var parent = @part.node
-  for child in way {
+  for at, child in way {
+    invariant @is_of(tree) and @only_reveals(tree, old self, id)
+    invariant if at == 0 {
+      parent == @part.node
+    } else {
+      parent == way[at - 1] and @shows(tree, parent)
+    }
+
+    spec before = self
     @show_child(tree, parent, child)
+    proof @revealing_more(tree, old self, before, parent, child, id)
     parent = child
   }
 }
 
 fn Plan.show_child(edit self, tree: Tree, parent: Int, child: Int) {
+  proved require @is_of(tree) and (parent == @part.node or @shows(tree, parent))
+  proved require tree.has(child) and tree.nodes[child].parent == parent
+  proved require parent != @part.node
+    or @part.group is not some(group)
+    or group.lumps(tree.position_of(child))
+  claim @is_of(tree) and @shows(tree, child) and @takes_out(tree, old self, parent, child)
+
+  proof @stays_within(tree, parent)
+  prove child != @part.node
+
   // A folded node hides all of its children, as one group of them would.
   lumping = @cuts.get(parent) else some(Cut { heaviest: 0, rest: 1 })
   hidden = lumping else return
@@ -104,6 +133,23 @@ fn Cut.has(self, position: Int) -> Bool { position == @heaviest or position >= @
 // Returns the cut that lumps the most of this one's children, but not the one at `position`. Those
 // before it have to leave too, except that a cut can keep one that ties with it.
 fn Cut.without(self, tree: Tree, parent: Int, position: Int) -> Cut? {
+  proved require tree.has(parent)
+    and 0 <= position < tree.children[parent].size
+    and @lumps(position)
+  proved require @rest == 1 or is_fair(tree, parent, self)
+  claim if result is some(cut) {
+    is_fair(tree, parent, cut)
+      and not cut.lumps(position)
+      and @lumps(cut.heaviest)
+      and cut.rest >= @rest
+  }
+
+  claim every at, child in tree.children[parent] {
+    if @lumps(at) and (result is not some(cut) or not cut.lumps(at)) {
+      tree.comes_out_beside(child, tree.children[parent][position])
+    }
+  }
+
   children = tree.children[parent]
   previous = if position > @rest { position - 1 } else { @heaviest }
   next = max(position + 1, @rest)
@@ -227,6 +273,31 @@ pub spec fn Plan.only_splits(self, tree: Tree, before: Plan, split: [Int]) -> Bo
         @cuts.get(id) == before.cuts.get(id)
       }
   }
+}
+
+// Whether `way` leads down from the part's node to `id`, and stays in the part.
+pub spec fn Part.has_way(self, tree: Tree, way: [Int], id: Int) -> Bool {
+  tree.leads_down(@node, way, id)
+    and if @group is some(cut) { way.size >= 1 and cut.lumps(tree.position_of(way[0])) }
+}
+
+// Whether the plan shows all that an earlier one did, and only more where that hid `id`.
+pub spec fn Plan.only_reveals(self, tree: Tree, before: Plan, id: Int) -> Bool {
+  @part == before.part and every other in 0..tree.nodes.size {
+    (if before.shows(tree, other) {
+      @shows(tree, other)
+    } else {
+      not @shows(tree, other) or tree.comes_out_with(other, id)
+    })
+      and (@cuts.get(other) == before.cuts.get(other)
+        or (@cuts.has(other) and before.hides_under(tree, other, id)))
+  }
+}
+
+// Whether `id` is below a node that the plan doesn't open, or in that node's others group.
+pub spec fn Plan.hides_under(self, tree: Tree, parent: Int, id: Int) -> Bool {
+  if not @cuts.has(parent) { return tree.is_below(id, parent) }
+  @cuts[parent] is some(cut) and tree.branches_holding(lumped_by(tree, parent, cut), id) > 0
 }
 
 // How many boxes the plan makes.

@@ -237,6 +237,9 @@ internal fn Summary.plan(self) -> Plan {
 
 // Returns the position of a node's own box, if it has one.
 internal fn Summary.find_node(self, id: Int) -> Int? {
+  claim (result is not none) == @shows(id)
+  claim if result is some(position) { @shows_at(id, position) }
+
   @boxes.find_where(box => box.contents is :opened(own) | :folded(own) and own == id)
 }
 
@@ -305,7 +308,7 @@ spec fn Contents.is_of(self, tree: Tree) -> Bool {
   }
 }
 
-// What the claims about expanding and folding are written in terms of.
+// What the claims about expanding, folding and revealing are written in terms of.
 
 // Whether this is the chosen box, or is in the branch that it opens.
 pub spec fn SummaryBox.lies_within(self, chosen: SummaryBox) -> Bool {
@@ -354,6 +357,30 @@ pub spec fn Summary.has_box_like(self, was: SummaryBox) -> Bool {
 
 pub spec fn Summary.has_folded(self, id: Int) -> Bool {
   any box in @boxes { box.contents is :folded(own) and own == id }
+}
+
+// Whether a node has a box of its own.
+pub spec fn Summary.shows(self, id: Int) -> Bool { has_own_box(@boxes, id) }
+
+pub spec fn Summary.shows_at(self, id: Int, position: Int) -> Bool {
+  0 <= position < @boxes.size and not @boxes[position].is_others() and @boxes[position].node() == id
+}
+
+// Each box that didn't hold this node is still there.
+pub spec fn Summary.keeps_all_without(self, before: Summary, id: Int) -> Bool {
+  every was in before.boxes {
+    was.times_holding(before.tree(), id) > 0 or @has_box_like(was)
+  }
+}
+
+// Each node that's newly opened is above this one, and each that's newly shown comes out with it.
+pub spec fn Summary.adds_only_for(self, before: Summary, id: Int) -> Bool {
+  every box in @boxes {
+    (box.is_others() or before.shows(box.node()) or @tree().comes_out_with(box.node(), id))
+      and (not box.is_opened()
+        or opens(before.boxes, box.node())
+        or @tree().is_below(id, box.node()))
+  }
 }
 
 // Whether these are just the boxes that a plan calls for.

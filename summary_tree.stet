@@ -183,14 +183,38 @@ pub fn fold(summary: Summary, position: Int) -> Summary fails ExploreError {
 // branches on the way down, and takes each node on the way out of its group. Heavier siblings come
 // out with it, and so may those that tie. Nothing on show is hidden.
 pub fn reveal_node(summary: Summary, id: Int) -> (Summary, Int) fails RevealError {
+  claim never panics
+  claim terminates
+  claim succeeds == (summary.tree().has(id) and summary.on_show().holds(summary.tree(), id))
+  claim if fails RevealError(reason) { reason.is_true_of(summary, id) }
+  claim if succeeds {
+    result.0.shows_at(id, result.1)
+      and if summary.shows(id) {
+        identical(result.0, summary)
+      } else {
+        result.0.boxes[result.1].contents is :folded(_)
+      }
+  }
+
+  claim if succeeds {
+    result.0.is_of(summary.tree(), summary.on_show())
+      and result.0.hides_nothing_of(summary)
+      and result.0.keeps_all_without(summary, id)
+      and result.0.adds_only_for(summary, id)
+  }
+
   tree = summary.boxes[0].source
   if not 0 <= id < tree.nodes.size { fail :unknown_node(id) }
+  proof summary.showing_within(id)
   if summary.find_node(id) is some(position) { return (summary, position) }
 
   var plan = summary.plan()
+  spec earlier = plan
+  proof plan.matching(tree, summary.drawn_plan())
   way = plan.part.way_to(tree, id) else fail :outside_part(id)
   plan.show(tree, way)
   revealed = summaries.lay_out(tree, plan)
+  proof revealed.revealing(plan, summary, earlier, id)
   position = revealed.find_node(id) else panic("the plan shows the node")
   (revealed, position)
 }
@@ -228,5 +252,13 @@ pub spec fn ExploreError.is_true_of(self, summary: Summary, position: Int) -> Bo
   match self {
     :unknown_position(named) => named == position and not is_known
     :budget_too_small(size) => size == summary.boxes.size and is_known
+  }
+}
+
+pub spec fn RevealError.is_true_of(self, summary: Summary, id: Int) -> Bool {
+  tree = summary.tree()
+  match self {
+    :unknown_node(named) => named == id and not tree.has(id)
+    :outside_part(named) => named == id and tree.has(id) and not summary.on_show().holds(tree, id)
   }
 }

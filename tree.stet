@@ -47,6 +47,7 @@ pub type Tree {
   claim lists_children(@nodes, @children)
   claim adds_up(@nodes, @children, @branch_weights)
   claim every siblings in @children { is_heaviest_first(siblings, @branch_weights) }
+  claim every siblings in @children { has_ties_by_id(siblings, @branch_weights) }
 
 // The nodes may be in any order, so a child can come before its parent.
 pub fn Tree.new(nodes: [Node]) -> Tree fails TreeError {
@@ -118,8 +119,18 @@ internal fn Tree.branch_members(self, tops: [Int]) -> List<Int> {
 // Returns the nodes on the way down from `top` to `id`, without `top` itself. There's no way if
 // `id` isn't in that branch.
 internal fn Tree.way_down(self, top: Int, id: Int) -> List<Int>? {
+  proved require @has(id)
+  claim (result is not none) == @is_within(id, top)
+  claim if result is some(way) { @leads_down(top, way, id) }
+
   var way = List<Int>(), reached = id
   while reached != top {
+    invariant @has(reached) and @is_within(id, reached)
+    invariant @is_within(id, top) == @is_within(reached, top)
+    invariant @leads_down(reached, way.reversed(), id)
+    decreases @nodes.size - @rank_of(reached)
+
+    proof @within_parent(id, reached)
     way.push(reached)
     reached = try @nodes[reached].parent
   }
@@ -130,6 +141,9 @@ internal fn Tree.way_down(self, top: Int, id: Int) -> List<Int>? {
 
 // Where a child is among its parent's children. There may be very many, so it's a binary search.
 internal fn Tree.find_child(self, parent: Int, child: Int) -> Int {
+  proved require @has(child) and @nodes[child].parent == parent
+  claim result == @position_of(child)
+
   weight = @branch_weights[child]
   @children[parent].partition_point(
     sibling => @branch_weights[sibling] > weight
@@ -221,13 +235,15 @@ fn bottom_up(nodes: [Node]) -> (List<Int>, ProofOnly<List<Int>>) fails TreeError
 
 fn children_by_parent(nodes: [Node]) -> List<List<Int>> {
   proved require has_known_parents(nodes)
-  claim lists_children(nodes, result)
+  claim lists_children(nodes, result) and every siblings in result { is_rising(siblings) }
 
   var children = List.filled(nodes.size, List<Int>())
   for id, node in nodes {
     invariant every parent, siblings in children {
       every child in siblings { 0 <= child < id and nodes[child].parent == parent }
     }
+
+    invariant every siblings in children { is_rising(siblings) }
 
     if node.parent is some(parent) { children[parent].push(id) }
   }
@@ -270,6 +286,8 @@ fn sort_children(edit children: [List<Int>], weights: [Int]) {
   }
 
   proved require every weight in weights { weight >= 0 }
+  proved require every siblings in children { is_rising(siblings) }
+  claim every siblings in children { has_ties_by_id(siblings, weights) }
   claim every id, siblings in children {
     is_permutation(siblings, (old children)[id]) and is_heaviest_first(siblings, weights)
   }
@@ -279,7 +297,9 @@ fn sort_children(edit children: [List<Int>], weights: [Int]) {
 
 fn sort_heaviest_first(edit ids: [Int], weights: [Int]) {
   proved require every id in ids { 0 <= id < weights.size and weights[id] >= 0 }
+  proved require is_rising(ids)
   claim is_permutation(ids, old ids) and is_heaviest_first(ids, weights)
+  claim has_ties_by_id(ids, weights)
 
   ids.sort_by(id => -weights[id])
 }
@@ -335,6 +355,38 @@ pub spec fn Tree.is_within(self, id: Int, top: Int) -> Bool {
   decreases if @has(id) { @nodes.size - @ranks[id] } else { 0 }
 
   @has(id) and (id == top or (@nodes[id].parent is some(parent) and @is_within(parent, top)))
+}
+
+// Whether `way` starts at a child of `top`, and goes from child to child until it ends at `id`.
+pub spec fn Tree.leads_down(self, top: Int, way: [Int], id: Int) -> Bool {
+  (way.last() else top) == id and every at, child in way {
+    @has(child)
+      and @is_within(id, child)
+      and @nodes[child].parent == if at == 0 { top } else { way[at - 1] }
+  }
+}
+
+// Whether `id` lies below `top`.
+pub spec fn Tree.is_below(self, id: Int, top: Int) -> Bool { id != top and @is_within(id, top) }
+
+// Whether showing `id` is a reason to show `other`, which has to be on the way down to it or be a
+// sibling of a node that is. Such a sibling is no lighter, or else it's the only one that's
+// lighter.
+pub spec fn Tree.comes_out_with(self, other: Int, id: Int) -> Bool {
+  any on_way in 0..@nodes.size { @is_within(id, on_way) and @comes_out_beside(other, on_way) }
+}
+
+pub spec fn Tree.comes_out_beside(self, other: Int, id: Int) -> Bool {
+  @are_siblings(other, id)
+    and (@branch_weights[other] >= @branch_weights[id] or every third in 0..@nodes.size {
+      third == other
+        or not @are_siblings(third, id)
+        or @branch_weights[third] >= @branch_weights[id]
+    })
+}
+
+pub spec fn Tree.are_siblings(self, a: Int, b: Int) -> Bool {
+  @has(a) and @has(b) and @nodes[a].parent == @nodes[b].parent
 }
 
 // Where a node is among its parent's children.
@@ -399,5 +451,19 @@ spec fn adds_up(nodes: [Node], children: [List<Int>], weights: [Int]) -> Bool {
 spec fn is_heaviest_first(ids: [Int], weights: [Int]) -> Bool {
   (every id in ids { 0 <= id < weights.size }) and every later in 0..ids.size {
     every earlier in 0..later { weights[ids[earlier]] >= weights[ids[later]] }
+  }
+}
+
+spec fn has_ties_by_id(ids: [Int], weights: [Int]) -> Bool {
+  every later in 0..ids.size {
+    every earlier in 0..later {
+      weights.get(ids[earlier]) != weights.get(ids[later]) or ids[earlier] < ids[later]
+    }
+  }
+}
+
+spec fn is_rising(ids: [Int]) -> Bool {
+  every later in 0..ids.size {
+    every earlier in 0..later { ids[earlier] < ids[later] }
   }
 }

@@ -236,3 +236,28 @@ internal proof fn Summary.folding(
     @keeping(plan, before, earlier, at)
   }
 }
+
+// A node that has a box of its own is in the part.
+internal proof fn Summary.showing_within(self, id: Int) {
+  require @tree().has(id)
+  claim if @shows(id) { @on_show().holds(@tree(), id) }
+
+  if @boxes.find_where(box => not box.is_others() and box.node() == id) is some(at) {
+    prove @boxes[at].times_holding(@tree(), id) == 1
+    sum_without(@boxes, at, box => box.times_holding(@tree(), id))
+  }
+}
+
+internal proof fn Summary.revealing(self, plan: Plan, before: Summary, earlier: Plan, id: Int) {
+  require @is_of(before.tree(), before.on_show()), not before.shows(id)
+  require follows_the_plan(@tree(), plan, @boxes), follows_the_plan(@tree(), earlier, before.boxes)
+  require plan.only_reveals(@tree(), earlier, id), plan.shows(@tree(), id)
+  claim @shows(id) and not opens(@boxes, id)
+  claim @hides_nothing_of(before) and @keeps_all_without(before, id) and @adds_only_for(before, id)
+
+  prove every at, was in before.boxes {
+    if was.times_holding(@tree(), id) == 0 { @has_box_like(was) }
+  } by {
+    @keeping(plan, before, earlier, at)
+  }
+}

@@ -224,3 +224,81 @@ pub proof fn Plan.folding(self, tree: Tree, before: Plan, top: Int) {
     tree.ranks_rise(parent, top)
   }
 }
+
+// A group holds a node just if it lumps the child that the node is under.
+proof fn lumping_holds(tree: Tree, parent: Int, cut: Cut, child: Int, id: Int) {
+  require tree.has(parent), is_fair(tree, parent, cut)
+  require tree.has(child), tree.nodes[child].parent == parent, tree.is_within(id, child)
+  claim (tree.branches_holding(lumped_by(tree, parent, cut), id) > 0)
+    == cut.lumps(tree.position_of(child))
+
+  children = tree.children[parent]
+  tree.branch_splits(id, parent)
+  cut_divides(children, cut.heaviest, cut.rest)
+  if cut.lumps(tree.position_of(child)) {
+    prove lumped_by(tree, parent, cut).has(child)
+  } else {
+    prove shown_among(children, cut.heaviest, cut.rest).has(child)
+  }
+}
+
+proof fn Part.holding(self, tree: Tree, id: Int) {
+  require @is_of(tree), tree.has(id)
+  claim if @group is some(cut) {
+    (not @holds(tree, id) or tree.is_below(id, @node)) and every child in 0..tree.nodes.size {
+      if tree.nodes[child].parent == @node and tree.is_within(id, child) {
+        @holds(tree, id) == cut.lumps(tree.position_of(child))
+      }
+    }
+  } else {
+    @holds(tree, id) == tree.is_within(id, @node)
+  }
+
+  if @group is some(cut) {
+    tree.branch_splits(id, @node)
+    cut_divides(tree.children[@node], cut.heaviest, cut.rest)
+    prove every child in 0..tree.nodes.size {
+      if tree.nodes[child].parent == @node and tree.is_within(id, child) {
+        @holds(tree, id) == cut.lumps(tree.position_of(child))
+      }
+    } by {
+      lumping_holds(tree, @node, cut, child, id)
+    }
+  }
+}
+
+// The plan is an earlier one, but for a parent that hid this child, and now shows more children.
+spec fn Plan.takes_out(self, tree: Tree, before: Plan, parent: Int, child: Int) -> Bool {
+  @part == before.part and @cuts.has(parent) and every other in 0..tree.nodes.size {
+    (if before.shows(tree, other) {
+      @shows(tree, other)
+    } else {
+      not @shows(tree, other) or tree.comes_out_beside(other, child)
+    })
+      and (@cuts.get(other) == before.cuts.get(other)
+        or (other == parent
+          and (not before.cuts.has(parent)
+            or (before.cuts[parent] is some(cut) and cut.lumps(tree.position_of(child))))))
+  }
+}
+
+proof fn Plan.revealing_more(
+  self,
+  tree: Tree,
+  start: Plan,
+  before: Plan,
+  parent: Int,
+  child: Int,
+  id: Int,
+) {
+  require before.is_of(tree),
+    before.only_reveals(tree, start, id),
+    @takes_out(tree, before, parent, child)
+  require tree.has(child), tree.nodes[child].parent == parent, tree.is_within(id, child)
+  claim @only_reveals(tree, start, id)
+
+  tree.within_parent(id, child)
+  if before.cuts.has(parent) and before.cuts[parent] is some(cut) {
+    lumping_holds(tree, parent, cut, child, id)
+  }
+}

@@ -166,6 +166,15 @@ pub proof fn Tree.ranks_rise(self, id: Int, top: Int) {
   if id != top and @nodes[id].parent is some(parent) { @ranks_rise(parent, top) }
 }
 
+pub proof fn Tree.within_parent(self, id: Int, top: Int) {
+  require @is_within(id, top), @has(top)
+  decreases @nodes.size - @ranks[id]
+  claim if @nodes[top].parent is some(above) { @is_below(id, above) }
+
+  @ranks_rise(id, top)
+  if id != top and @nodes[id].parent is some(parent) { @within_parent(parent, top) }
+}
+
 pub proof fn Tree.root_holds(self, id: Int) {
   require @has(id)
   decreases @nodes.size - @ranks[id]
