@@ -96,6 +96,7 @@ internal fn Plan.show(edit self, tree: Tree, way: [Int]) {
 
   var parent = @part.node
   for at, child in way {
+    // The plan is a whole one all along, since each child is shown after its parent.
     invariant @is_of(tree) and @only_reveals(tree, old self, id)
     invariant if at == 0 {
       parent == @part.node

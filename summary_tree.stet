@@ -210,7 +210,6 @@ pub fn reveal_node(summary: Summary, id: Int) -> (Summary, Int) fails RevealErro
 
   var plan = summary.plan()
   spec earlier = plan
-  proof plan.matching(tree, summary.drawn_plan())
   way = plan.part.way_to(tree, id) else fail :outside_part(id)
   plan.show(tree, way)
   revealed = summaries.lay_out(tree, plan)

@@ -125,8 +125,6 @@ internal fn Tree.way_down(self, top: Int, id: Int) -> List<Int>? {
 
   var way = List<Int>(), reached = id
   while reached != top {
-    invariant @has(reached) and @is_within(id, reached)
-    invariant @is_within(id, top) == @is_within(reached, top)
     invariant @leads_down(reached, way.reversed(), id)
     decreases @nodes.size - @rank_of(reached)
 

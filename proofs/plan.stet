@@ -31,6 +31,7 @@ pub proof fn Part.placing_children(self, tree: Tree) {
   require @is_of(tree)
   claim every at, child in @children(tree) { tree.position_of(child) == @place_of(at) }
 
+  // A child is listed only once, so that's where it's found.
   prove every at, child in @children(tree) { tree.position_of(child) == @place_of(at) } by {
     tree.child_is_at(@node, @place_of(at))
   }
@@ -126,7 +127,6 @@ pub proof fn Part.showing(self, tree: Tree, lumping: Cut?) {
   require @is_of(tree), @allows(tree, lumping)
   claim @shows_just(tree, lumping, @shown(tree, lumping))
 
-  @listing_children(tree)
   @placing_children(tree)
   shown = @shown(tree, lumping)
   prove every id in 0..tree.nodes.size {
@@ -256,7 +256,6 @@ proof fn Part.holding(self, tree: Tree, id: Int) {
 
   if @group is some(cut) {
     tree.branch_splits(id, @node)
-    cut_divides(tree.children[@node], cut.heaviest, cut.rest)
     prove every child in 0..tree.nodes.size {
       if tree.nodes[child].parent == @node and tree.is_within(id, child) {
         @holds(tree, id) == cut.lumps(tree.position_of(child))

@@ -315,7 +315,6 @@ proof fn opening_follows_the_plan(
   }
 
   prove every other in 0..tree.nodes.size { is_in_hand(tree, plan, after, now_done, other) } by {
-    prove is_in_hand(tree, plan, boxes, is_done, other)
     opening_loses_no_box(boxes, at, opened, under, other)
   }
 

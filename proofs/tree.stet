@@ -322,6 +322,4 @@ pub proof fn Tree.root_counts_all(self) {
 pub proof fn Tree.child_is_at(self, parent: Int, at: Int) {
   require @has(parent), 0 <= at < @children[parent].size
   claim @position_of(@children[parent][at]) == at
-
-  prove @children[parent].count_of(@children[parent][at]) == 1
 }
