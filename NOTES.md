@@ -33,4 +33,4 @@ A summary is of a *part*: my whole tree, or the branch or the group that I zoome
 - If the nodes have several faults, the error gives one of them. `too_heavy` leaves negative weights out of the total.
 - An expansion's budget may be any number. One of 0 or less is refused like any other that's too small.
 - If both the position and the budget of an expansion are wrong, the error is about the position.
-- When a reveal takes a node out of a group, the siblings that tie with it stay lumped if their ids are higher. Of those whose ids are lower, the last stays and the rest come out. A sibling that would be left alone comes out too.
+- Of the lumped siblings that tie with a revealed node and have lower ids, the one that stays lumped has the highest id.

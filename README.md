@@ -1,6 +1,6 @@
 # summary_tree
 
-Condenses a huge weighted hierarchy to a chosen number of boxes. Say that a chart has room for twenty, and the spending behind it has fifty thousand lines. This package decides which branches to open, and how many of each node's lightest children to lump together as others, so that the weight is spread as evenly as it can be, as measured by entropy. It returns the best summary of every size up to your budget, and lets a reader zoom on, expand or fold any box.
+Condenses a huge weighted hierarchy to a chosen number of boxes. Say that a chart has room for twenty, and the spending behind it has fifty thousand lines. This package decides which branches to open, and how many of each node's lightest children to lump together as others, so that the weight is spread as evenly as it can be, as measured by entropy. It returns the best summary of every size up to your budget, and lets a reader zoom on, expand or fold any box, or reveal any node.
 
 ## Using it
 
@@ -36,7 +36,7 @@ node 2 and all below it: 30
 others [3, 4]: 20
 ```
 
-demo/main.stet charts a town's spending as an outline, and then zooms, expands and folds it. Build it with `stet build demo/main.stet -o tmp/demo`, and run `tmp/demo`.
+demo/main.stet charts a town's spending as an outline, and then zooms, expands and folds it, and reveals a line. Build it with `stet build demo/main.stet -o tmp/demo`, and run `tmp/demo`.
 
 | Call | What it does |
 |-|-|
@@ -46,6 +46,7 @@ demo/main.stet charts a town's spending as an outline, and then zooms, expands a
 | `zoom(box, budget)`, `best_zoom(box, budget)` | The same two, for just a box's part of the tree. |
 | `expand(summary, position, budget)` | Splits the box at that position, until the whole summary has `budget` boxes. |
 | `fold(summary, position)` | Makes one box of an opened node's whole branch. |
+| `reveal_node(summary, id)` | Gives a node a box of its own, and returns the new summary and that box's position. |
 | `summary.boxes` | The boxes, top first. Each has a `weight`, its `contents`, and a `parent`, which is a position in this list, or none at the top. Siblings are together, heaviest branch first and others last. |
 | `summary.entropy()` | How evenly the weight is spread, in bits, to within about 10⁻¹⁴. See where it levels off to choose a size. |
 | `box.members()` | The ids of all the nodes in a box. |
@@ -62,10 +63,11 @@ A box knows its own nodes, so you can read it after the tree and the summary are
 Each call returns a new summary, which you can read, compare and explore like any other. None takes a tree, and ids stay those of yours. Positions may shift, to keep the usual order. The same steps always give the same result. To go on from the example above:
 
 ```stet
-summary = summaries[2]                                // opened 0, 1, others [2, 3, 4]
-zoomed = summary_tree.best_zoom(summary.boxes[2], 2)  // 2, others [3, 4]
-expanded = summary_tree.expand(summary, 2, 4)         // opened 0, 1, 2, others [3, 4]
-folded = summary_tree.fold(expanded, 0)               // 0
+summary = summaries[2]                                 // opened 0, 1, others [2, 3, 4]
+zoomed = summary_tree.best_zoom(summary.boxes[2], 2)   // 2, others [3, 4]
+expanded = summary_tree.expand(summary, 2, 4)          // opened 0, 1, 2, others [3, 4]
+folded = summary_tree.fold(expanded, 0)                // 0
+(revealed, at) = summary_tree.reveal_node(summary, 2)  // opened 0, 1, 2, others [3, 4], and at is 2
 ```
 
 **Zoom** summarizes only a box's *part*, and its entropy goes by that part's own total. For a folded or opened box, the part is that node's whole branch. For an others group, it's the siblings' branches. Their parent node isn't in it and uses no box, so **several boxes may have no parent**. Those come first, and are siblings under every rule. Size 1 is the whole group.
@@ -75,6 +77,12 @@ folded = summary_tree.fold(expanded, 0)               // 0
 **Fold** turns an opened box into a folded one, and the boxes under it go. Nothing else is regrouped. For any other box, you get an equal summary.
 
 `expand` and `fold` fail with an `ExploreError`. It's `unknown_position` if the summary has no such box, and otherwise `budget_too_small` if the budget is less than its size. `expand` takes any Int as its budget.
+
+**Reveal** shows the node that a reader searched for. The call is `reveal_node`, since `reveal` is a reserved word in Stet. It opens the branches on the way down to the node, takes each node on the way out of its group, and leaves the node's new box folded. Nothing is hidden, and entropy plays no part. If the node already has a box, folded or opened, you get an equal summary.
+
+It takes no budget, and adds few boxes besides those on the way. A node's heavier siblings have to come out with it, and so does a sibling that would be left alone in its group. Of the lumped siblings that tie with it, those with higher ids stay lumped, and those with lower ids come out, all but one. So **the result can be large**: revealing the lightest of a thousand siblings, or the last of a thousand that tie, shows them all. Check `boxes.size` before you draw it.
+
+`reveal_node` takes any Int as its id, and fails with a `RevealError`. It's `unknown_node` if the tree has no such id, and `outside_part` if the summary is zoomed on a part that doesn't have the node. A zoomed group's parent is outside its part.
 
 ## Speed
 
@@ -86,13 +94,15 @@ After sorting, the search's time and memory grow at worst with nodes × budget. 
 | 50,000 | 1,000 | 0.3 s |
 | 1,000,000 | 100 | 1.3 s |
 
-A click never copies or goes through all that a box hides. It costs what summarizing the nodes within its budget's reach does, and `expand` and `fold` also lay the summary's own boxes out again.
+A click never copies or goes through all that a box hides. A zoom or an expansion costs what summarizing the nodes within its budget's reach does, and a reveal takes a binary search among siblings for each level of the node's depth. Expanding, folding and revealing also lay the summary's own boxes out again.
 
 | Click | Time |
 |-|-:|
 | Zoom at budget 20, or expand from 20 boxes to 40, on the slowest of those trees of 50,000 nodes | 0.02 s |
 | That expansion, on a bushy tree of 1,000,000 nodes, most of them within reach | 0.6 s |
 | 1,000 zooms at budget 20, each on a group of about a million siblings | 0.02 s in all |
+| 1,000 reveals, each of the heaviest in such a group | 0.001 s in all |
+| Revealing the last node in a chain of 100,000, which gives as many boxes | 0.02 s |
 
 ## What's proved, and what isn't
 
@@ -108,6 +118,12 @@ A click never copies or goes through all that a box hides. It costs what summari
 - An expansion has exactly its budget of boxes, or fewer just if each node in the chosen part then has its own. A node that had its own box keeps one, and an opened node stays opened. If no box is added, the summary is unchanged.
 - Folding an opened box gives a folded box for its node. Folding any other changes nothing.
 - They're refused just if the position is unknown or the budget is less than the summary's size, and the reason is true.
+
+**Proved,** for every summary and id:
+- `reveal_node` always ends, and never panics. It's refused just if the tree has no such node or the node is outside the part on show, and the reason is true.
+- The node has its own box at the position that's returned, and the same part is on show. If it already had one, the summary is unchanged. Otherwise that box is folded.
+- A node that had its own box keeps one, and an opened node stays opened. Each box that didn't hold the node is still there, with the same nodes and weight.
+- It only opens nodes that are above the node. It only gives a new box to a node on the way, or to a sibling of one. That sibling is at least as heavy, or else is the only one that's lighter.
 
 **Proved,** for every summary, after any series of those calls:
 - Every node of the part on show is in exactly one box, no other node is in any, and `members` lists just that box's nodes. So a summary's lists have each node of its part once, and nothing else.
@@ -128,8 +144,9 @@ A click never copies or goes through all that a box hides. It costs what summari
   - Trees of up to about fifteen nodes are compared with a model that tries every allowed summary (model.tests). For trees that mix tiny weights with huge ones, it uses no floats.
   - Larger ones are compared with a plain search that takes none of the package's shortcuts (test/reference.stet), and which is itself compared with that model. They have to agree to 10⁻¹² bits. That covers every size of summary for generated trees of up to 150 nodes, including ties and weights that a float can't tell apart, and every summary of the large trees that are timed above.
 - That each zoom and expansion is the best, to the same precision. Generated series of clicks on small trees are compared with the model, which tries every allowed result. Expansions of trees of up to 150 nodes, and the clicks on trees of 50,000 that are timed above, are compared with the plain search.
+- That no allowed summary reveals the node with fewer boxes, given the tied siblings that came out. That's compared with the model on small trees, and examples check which tied siblings stay lumped.
 - That a summary of one size doesn't depend on the budget, so that `best_summary` agrees with `summarize`, and `best_zoom` with `zoom`.
 - That zooming on the root gives just what `summarize` does.
 - That code which passes a tree to `members`, or mixes two summaries' parts, doesn't compile (test/misuse.sh).
-- That summarizing and exploring stay quick when a million siblings are lumped.
+- That summarizing and exploring stay quick when a million siblings are lumped, and revealing when a node is 100,000 deep.
 - The value of `entropy()`, the order of siblings that tie, the order in which `siblings` lists a group, and the wording of errors.

@@ -72,4 +72,5 @@ test "the README's example of exploring gives the boxes that it says" {
   expect zoomed.boxes.map(box => box.members()) == [[2], [3, 4]]
   expect expanded.boxes.map(box => box.members()) == [[0], [1], [2], [3, 4]]
   expect summary_tree.fold(expanded, 0).boxes is [box] and box.contents == :folded(0)
+  expect summary_tree.reveal_node(summary, 2) == (expanded, 2)
 }
