@@ -78,7 +78,7 @@ folded = summary_tree.fold(expanded, 0)                // 0
 
 `expand` and `fold` fail with an `ExploreError`. It's `unknown_position` if the summary has no such box, and otherwise `budget_too_small` if the budget is less than its size. `expand` takes any Int as its budget.
 
-**Reveal** shows the node that a reader searched for. The call is `reveal_node`, since `reveal` is a reserved word in Stet. It opens the branches on the way down to the node, takes each node on the way out of its group, and leaves the node's new box folded. Nothing is hidden, and entropy plays no part. If the node already has a box, folded or opened, you get an equal summary.
+**Reveal** shows the node that a reader searched for. The call is `reveal_node`, since `reveal` is a reserved word in Stet. It opens the branches on the way down to the node, takes each node on the way out of its group, and leaves the node's new box folded. Nothing on show is hidden, and entropy plays no part. If the node already has a box, folded or opened, you get an equal summary.
 
 It takes no budget, and adds few boxes besides those on the way. A node's heavier siblings have to come out with it, and so does a sibling that would be left alone in its group. Of the lumped siblings that tie with it, those with higher ids stay lumped, and those with lower ids come out, all but one. So **the result can be large**: revealing the lightest of a thousand siblings, or the last of a thousand that tie, shows them all. Check `boxes.size` before you draw it.
 
@@ -136,7 +136,7 @@ A click never copies or goes through all that a box hides. A zoom or an expansio
 
 **Where the proofs stop:**
 - They cover summaries of fewer than 2³² boxes. Asking for more, of a tree that has that many nodes, panics at once. That's the only rule that rests on a check at run time.
-- They suppose that memory doesn't run out. They also rely on the standard library's claims, one of which is assumed and not proved: that a sort only asks for the keys of the items that it's sorting.
+- They suppose that memory doesn't run out. They also rely on the standard library's claims, one of which is assumed and not proved: that a sort only asks for the keys of the items that it's sorting. The proofs about revealing also rely on that sort being stable.
 - They don't show that a summary, a zoom or an expansion is the best. Each step of the search is proved to keep the best of the scores that it's given, such as by trying every way to divide boxes between siblings. But the scores themselves, how the steps are combined, and the argument that one choice among tied siblings is enough are only tested.
 
 **Only tested:**
