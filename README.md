@@ -111,19 +111,19 @@ A click never copies or goes through all that a box hides. A zoom or an expansio
 - A refusal's reason is true. For instance, `cycle` names a node that is its own ancestor.
 - `Tree.new` always ends, and never panics.
 
-**Proved,** for every tree, budget and position:
+**Proved,** for every tree and position, and every budget that's allowed (see "Where the proofs stop"):
 - `summarize`, `best_summary`, `zoom`, `best_zoom`, `expand` and `fold` always end, and never panic. The same goes for `entropy`, `members`, `siblings` and `==`.
 - Summarizing shows the whole tree, and zooming shows the box's part. There's one summary of each size, up to the budget or that part's number of nodes, and each has exactly that many boxes.
-- Expanding and folding keep the same part on show. Each box outside the chosen box's part is still there, with the same nodes and weight.
-- An expansion has exactly its budget of boxes, or fewer just if each node in the chosen part then has its own. A node that had its own box keeps one, and an opened node stays opened. If no box is added, the summary is unchanged.
+- Expanding and folding keep the same part on show. Each box outside the chosen box's part is still there, with the same nodes and weight, though its position may change.
+- An expansion has exactly its budget of boxes, or fewer only if each node in the chosen part then has its own. A node that had its own box keeps one, and an opened node stays opened. If no box is added, the summary is unchanged.
 - Folding an opened box gives a folded box for its node. Folding any other changes nothing.
-- They're refused just if the position is unknown or the budget is less than the summary's size, and the reason is true.
+- `expand` and `fold` are refused just if the position is unknown, or an expansion's budget is less than the summary's size. The reason is true.
 
 **Proved,** for every summary and id:
 - `reveal_node` always ends, and never panics. It's refused just if the tree has no such node or the node is outside the part on show, and the reason is true.
 - The node has its own box at the position that's returned, and the same part is on show. If it already had one, the summary is unchanged. Otherwise that box is folded.
 - A node that had its own box keeps one, and an opened node stays opened. Each box that didn't hold the node is still there, with the same nodes and weight.
-- It only opens nodes that are above the node. It only gives a new box to a node on the way, or to a sibling of one. That sibling is at least as heavy, or else is the only one that's lighter.
+- Only the revealed node's ancestors are newly opened. The only nodes that get new boxes are those on the way down to it, and their siblings. Such a sibling is at least as heavy as the node on the way, or else is the only one that's lighter. That sets no limit on the number of boxes.
 
 **Proved,** for every summary, after any series of those calls:
 - Every node of the part on show is in exactly one box, no other node is in any, and `members` lists just that box's nodes. So a summary's lists have each node of its part once, and nothing else.
@@ -132,12 +132,13 @@ A click never copies or goes through all that a box hides. A zoom or an expansio
 - No parent has two others groups. A group has at least two siblings, and `count` says how many.
 - Siblings' boxes are together, with the heaviest branch first and the others group last.
 - A sibling that's shown is never lighter than one that was lumped, going by their whole branches' exact weights.
-- Groups, boxes and summaries are equal just as described above, whichever trees they came from. So groups that list different siblings are never equal.
+- Groups, boxes and summaries are equal just as "Using it" describes, whichever trees they came from. So groups that list different siblings are never equal.
 
 **Where the proofs stop:**
-- They cover summaries of fewer than 2³² boxes. Asking for more, of a tree that has that many nodes, panics at once. That's the only rule that rests on a check at run time.
-- They suppose that memory doesn't run out. They also rely on the standard library's claims, one of which is assumed and not proved: that a sort only asks for the keys of the items that it's sorting. The proofs about revealing also rely on that sort being stable.
-- They don't show that a summary, a zoom or an expansion is the best. Each step of the search is proved to keep the best of the scores that it's given, such as by trying every way to divide boxes between siblings. But the scores themselves, how the steps are combined, and the argument that one choice among tied siblings is enough are only tested.
+- Two limits on a budget are checked at run time, and **breaking either one panics**. The budget for summarizing or zooming must be at least 1, so check one from outside with `Budget.of(n)`. And any budget must be less than 2³², if the tree has that many nodes.
+- They say nothing about time or memory, and suppose that neither runs out. A budget near the size of a large tree can take minutes or gigabytes, in an expansion too.
+- They rely on the standard library, some of which is assumed to work and isn't proved. In particular, they rely on its sort, and those about revealing need that to be stable.
+- They don't show that a summary, a zoom or an expansion is the best, or that a reveal adds the fewest boxes. Single steps of the search are proved to keep the highest score that they're offered, but that those steps lead to the most entropy is only tested.
 
 **Only tested:**
 - That each summary is the best. What each split of a box gains is worked out to about 15 digits, and the gains are added exactly. So two summaries can only be mistaken for each other if the splits in which they differ gain the same to about that many digits. Weights are never rounded.
