@@ -136,7 +136,7 @@ A click never copies or goes through all that a box hides. A zoom or an expansio
 
 **Where the proofs stop:**
 - Two limits on a budget are checked at run time, and **breaking either one panics**. The budget for summarizing or zooming must be at least 1, so check one from outside with `Budget.of(n)`. And any budget must be less than 2³², if the tree has that many nodes.
-- They say nothing about time or memory, and suppose that neither runs out. A budget near the size of a large tree can take minutes or gigabytes, in an expansion too.
+- The proofs say nothing about time or memory, and suppose that neither runs out. A budget near the size of a large tree can take minutes or gigabytes, in an expansion too.
 - They rely on the standard library, some of which is assumed to work and isn't proved. In particular, they rely on its sort, and those about revealing need that to be stable.
 - They don't show that a summary, a zoom or an expansion is the best, or that a reveal adds the fewest boxes. Single steps of the search are proved to keep the highest score that they're offered, but that those steps lead to the most entropy is only tested.
 
