@@ -194,10 +194,75 @@ test "heavier siblings come out with a revealed node" {
     == "opened 0 (0), 5 (5), 4 (4), 3 (3), others [2, 1] (3)"
 }
 
-test "of the siblings that tie with a revealed node, later ones and one earlier one stay lumped" {
+test "the siblings that tie with a revealed node stay lumped, unless one would be left alone" {
   expect chart_revealing([5, 5, 5, 1], 1) == "opened 0 (0), 1 (5), others [2, 3, 4] (11)"
   expect chart_revealing([5, 5, 5, 1], 2) == "opened 0 (0), 2 (5), others [1, 3, 4] (11)"
-  expect chart_revealing([5, 5, 5, 1], 3) == "opened 0 (0), 1 (5), 3 (5), others [2, 4] (6)"
+  expect chart_revealing([5, 5, 5, 1], 3) == "opened 0 (0), 3 (5), others [1, 2, 4] (11)"
+  expect chart_revealing([9, 5, 5, 5], 4) == "opened 0 (0), 1 (9), 4 (5), others [2, 3] (10)"
+  expect chart_revealing([9, 5, 5], 3) == "opened 0 (0), 1 (9), 2 (5), 3 (5)"
+}
+
+test "revealing one of 5,000 equal leaves adds one box, and so does revealing another" {
+  weight = each(1, 0)
+  summary = best_summary(tree_of([(none, 0)] + List.filled(5000, (some(0), weight))), 20)
+  expect summary.boxes[18].contents == :folded(18)
+
+  (first, position) = reveal_node(summary, 5000)
+  expect first.boxes.size == 21 and position == 19
+  expect first.boxes[20].weight == 4981 * weight
+  expect first.boxes[20].contents is :others(others)
+    and others.siblings() == List.filled_by(4981, at => 19 + at)
+
+  (second, second_position) = reveal_node(first, 2500)
+  expect second.boxes.size == 22 and second_position == 19
+  expect second.boxes[20].contents == :folded(5000)
+  expect second.boxes[21].contents is :others(rest) and rest.count == 4980
+}
+
+// Nodes 2 to 5 tie.
+fn four_ties() -> Summary {
+  rows: List<(Int?, Int)> = [
+    (none, 0),
+    (0, 9),
+    (0, 5),
+    (0, 5),
+    (0, 5),
+    (0, 0),
+    (0, 2),
+    (5, 3),
+    (5, 2),
+  ]
+  best_summary(tree_of(rows), 2)
+}
+
+test "reveals among siblings that tie give the same summary in either order" {
+  (first, position) = reveal_node(four_ties(), 8)
+  expect chart(first) == "opened 0 (0), 1 (9), opened 5 (0), others [2, 3, 4, 6] (17), 7 (3), 8 (2)"
+  expect position == 5
+
+  (second, second_position) = reveal_node(first, 3)
+  expect chart(second)
+    == "opened 0 (0), 1 (9), 3 (5), opened 5 (0), others [2, 4, 6] (12), 7 (3), 8 (2)"
+  expect second_position == 2
+  expect reveal_node(reveal_node(four_ties(), 3).0, 8).0 == second
+}
+
+test "the group that reveals leave can be zoomed, expanded and revealed from" {
+  (summary, _) = reveal_node(reveal_node(four_ties(), 8).0, 3)
+  zoomed = best_zoom(summary.boxes[4], 9)
+  expect chart(zoomed) == "2 (5), 4 (5), 6 (2)"
+  for id in [3, 5] {
+    expect reveal_node(zoomed, id) fails RevealError.outside_part(id)
+  }
+
+  (eight, _) = reveal_node(summary, 4)
+  expect chart(eight)
+    == "opened 0 (0), 1 (9), 3 (5), 4 (5), opened 5 (0), others [2, 6] (7), 7 (3), 8 (2)"
+
+  (nine, _) = reveal_node(eight, 2)
+  expect chart(nine)
+    == "opened 0 (0), 1 (9), 2 (5), 3 (5), 4 (5), opened 5 (0), 6 (2), 7 (3), 8 (2)"
+  expect nine == expand(summary, 4, 9)
 }
 
 test "a revealed node takes its usual place among the shown siblings that it ties with" {
