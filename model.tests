@@ -286,21 +286,16 @@ fn is_above(nodes: [Node], top: Int, id: Int) -> Bool {
   top != id and branch_of(nodes, top).has(id)
 }
 
-// No allowed summary shows the node with fewer boxes, given the ties that came out.
+// Every other allowed summary that shows the node has more boxes.
 pub fn expect_fewest_boxes(nodes: [Node], part: [Int], before: Summary, id: Int, after: Summary) {
   was = kept_by(before)
-  taken_out = way_to(nodes, id).filter(top => not was.shown.has(top))
-  ties = kept_by(after).shown.filter(shown => taken_out.any(top => are_tied(nodes, shown, top)))
   kept = Kept {
-    shown: was.shown + taken_out + ties,
+    shown: was.shown + way_to(nodes, id),
     opened: was.opened + way_to(nodes, id).filter(top => top != id),
   }
 
-  expect all_divisions(nodes, part, kept).map(weights => weights.size).min() == after.boxes.size
-}
-
-fn are_tied(nodes: [Node], a: Int, b: Int) -> Bool {
-  nodes[a].parent == nodes[b].parent and branch_weight(nodes, a) == branch_weight(nodes, b)
+  smallest = all_divisions(nodes, part, kept).filter(weights => weights.size <= after.boxes.size)
+  expect smallest.map(weights => weights.sorted()) == [after.boxes.map(box => box.weight).sorted()]
 }
 
 // Returns weight × log2(weight), in units of 2^-50. It uses no floats: each squaring of a number

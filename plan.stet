@@ -147,7 +147,7 @@ fn Cut.without(self, tree: Tree, parent: Int, position: Int) -> Cut? {
 
   claim every at, child in tree.children[parent] {
     if @lumps(at) and (result is not some(cut) or not cut.lumps(at)) {
-      tree.comes_out_beside(child, tree.children[parent][position])
+      tree.comes_out_beside(child, tree.children[parent][position], other => @lumps(tree.position_of(other)))
     }
   }
 
@@ -247,6 +247,10 @@ pub spec fn Plan.shows(self, tree: Tree, id: Int) -> Bool {
     and (parent != @part.node or @part.group is not some(group) or group.lumps(position))
 }
 
+pub spec fn Plan.hides(self, tree: Tree, id: Int) -> Bool {
+  @part.holds(tree, id) and not @shows(tree, id)
+}
+
 // Whether the plan has all of a part in one box, and nothing else in it.
 pub spec fn Plan.has_box_for(self, tree: Tree, part: Part) -> Bool {
   part.is_of(tree)
@@ -288,7 +292,7 @@ pub spec fn Plan.only_reveals(self, tree: Tree, before: Plan, id: Int) -> Bool {
     (if before.shows(tree, other) {
       @shows(tree, other)
     } else {
-      not @shows(tree, other) or tree.comes_out_with(other, id)
+      not @shows(tree, other) or tree.comes_out_with(other, id, third => before.hides(tree, third))
     })
       and (@cuts.get(other) == before.cuts.get(other)
         or (@cuts.has(other) and before.hides_under(tree, other, id)))

@@ -373,15 +373,20 @@ pub spec fn Summary.keeps_all_without(self, before: Summary, id: Int) -> Bool {
   }
 }
 
-// Each node that's newly opened is above this one, and each that's newly shown comes out with it.
+// Each node that's newly opened is above this one, and each that's newly shown had to be.
 pub spec fn Summary.adds_only_for(self, before: Summary, id: Int) -> Bool {
   every box in @boxes {
-    (box.is_others() or before.shows(box.node()) or @tree().comes_out_with(box.node(), id))
+    (box.is_others()
+      or before.shows(box.node())
+      or @tree().comes_out_with(box.node(), id, other => before.hides(other)))
       and (not box.is_opened()
         or opens(before.boxes, box.node())
         or @tree().is_below(id, box.node()))
   }
 }
+
+// Whether a node is in the part on show, and has no box of its own.
+pub spec fn Summary.hides(self, id: Int) -> Bool { @part.holds(@tree(), id) and not @shows(id) }
 
 // Whether these are just the boxes that a plan calls for.
 pub spec fn follows_the_plan(tree: Tree, plan: Plan, boxes: [SummaryBox]) -> Bool {

@@ -356,6 +356,36 @@ test "siblings that tie can be revealed in any order, and the rest expanded in t
   }
 }
 
+type Family = List<u8> where 2 <= it.size <= 9
+
+// Generated trees seldom have many siblings that tie.
+test "any series of reveals and zooms among ties adds the fewest boxes" (
+  family: Family,
+  seed: Int,
+) {
+  set_time_limit(120s)
+  var rng = random.new(seed)
+  levels = each(1, 2, 3)
+  nodes = [Node { parent: none, weight: 0 }]
+    + family.map(weight => Node { parent: 0, weight: Int(weight) % levels })
+  var summary = best_summary(Tree.new(nodes), 1), part: List<Int> = [0]
+  while summary.boxes.size < model.nodes_in(nodes, part).size {
+    before = summary
+    group = before.boxes[before.boxes.size - 1]
+    if rng.below(3) == 0 {
+      model.expect_zoomed(nodes, group, 9, zoom(group, 9))
+      summary = best_zoom(group, 1 + rng.below(2))
+      part = model.tops_of(group)
+    } else {
+      id = group.members()[rng.below(group.members().size)]
+      summary = checked_reveal(nodes, part, before, id)
+      model.expect_fewest_boxes(nodes, part, before, id, summary)
+    }
+
+    model.expect_equal_just_if_alike(before, summary)
+  }
+}
+
 test "the rules hold through a long series of clicks on a tree of dozens of nodes" (seed: Int) {
   set_time_limit(120s)
   var rng = random.new(seed)

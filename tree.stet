@@ -367,20 +367,23 @@ pub spec fn Tree.leads_down(self, top: Int, way: [Int], id: Int) -> Bool {
 // Whether `id` lies below `top`.
 pub spec fn Tree.is_below(self, id: Int, top: Int) -> Bool { id != top and @is_within(id, top) }
 
-// Whether showing `id` is a reason to show `other`, which has to be on the way down to it or be a
-// sibling of a node that is. Such a sibling is no lighter, or else it's the only one that's
-// lighter.
-pub spec fn Tree.comes_out_with(self, other: Int, id: Int) -> Bool {
-  any on_way in 0..@nodes.size { @is_within(id, on_way) and @comes_out_beside(other, on_way) }
+// Whether `id` can't be shown without showing `other` too.
+pub spec fn Tree.comes_out_with(self, other: Int, id: Int, is_hidden: fn(Int) -> Bool) -> Bool {
+  any on_way in 0..@nodes.size {
+    @is_within(id, on_way) and @comes_out_beside(other, on_way, is_hidden)
+  }
 }
 
-pub spec fn Tree.comes_out_beside(self, other: Int, id: Int) -> Bool {
+// The same for a sibling. Either it can't stay lumped, or it's the only hidden one that can.
+pub spec fn Tree.comes_out_beside(self, other: Int, id: Int, is_hidden: fn(Int) -> Bool) -> Bool {
   @are_siblings(other, id)
-    and (@branch_weights[other] >= @branch_weights[id] or every third in 0..@nodes.size {
-      third == other
-        or not @are_siblings(third, id)
-        or @branch_weights[third] >= @branch_weights[id]
+    and (not @may_be_lumped_beside(other, id) or every third in 0..@nodes.size {
+      third == other or not @may_be_lumped_beside(third, id) or not is_hidden(third)
     })
+}
+
+pub spec fn Tree.may_be_lumped_beside(self, other: Int, shown: Int) -> Bool {
+  @are_siblings(other, shown) and other != shown and @branch_weights[other] <= @branch_weights[shown]
 }
 
 pub spec fn Tree.are_siblings(self, a: Int, b: Int) -> Bool {
