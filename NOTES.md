@@ -18,7 +18,7 @@ A summary is of a *part*: my whole tree, or the branch or the group that I zoome
 11. Zooming, expanding and folding never copy or go through all that a box hides. Their cost grows only with the budget and what it can reach. A reveal's grows only with the node's depth and the boxes that it returns.
 12. After a reveal, the node has its own box, at the position that I'm given, and the same part is on show.
 13. Revealing hides nothing: a node that had its own box keeps one, an opened node stays opened, and each box that didn't hold the node holds what it did.
-14. A reveal adds as few boxes as rule 5 allows, except that a sibling that ties with a node on the way may come out too.
+14. A reveal adds the fewest boxes that the other rules allow, so it has just one right answer. A lumped sibling that ties with a node on the way stays lumped, unless it would be left alone in its group.
 
 ## Other rules
 - An opened node uses a box, even if its own weight is 0.
@@ -33,4 +33,3 @@ A summary is of a *part*: my whole tree, or the branch or the group that I zoome
 - If the nodes have several faults, the error gives one of them. `too_heavy` leaves negative weights out of the total.
 - An expansion's budget may be any number. One of 0 or less is refused like any other that's too small.
 - If both the position and the budget of an expansion are wrong, the error is about the position.
-- Of the lumped siblings that tie with a revealed node and have lower ids, the one that stays lumped has the highest id.

@@ -50,7 +50,7 @@ demo/main.stet charts a town's spending as an outline, and then zooms, expands a
 | `summary.boxes` | The boxes, top first. Each has a `weight`, its `contents`, and a `parent`, which is a position in this list, or none at the top. Siblings are together, heaviest branch first and others last. |
 | `summary.entropy()` | How evenly the weight is spread, in bits, to within about 10⁻¹⁴. See where it levels off to choose a size. |
 | `box.members()` | The ids of all the nodes in a box. |
-| `others.count`, `others.siblings()` | How many siblings were lumped, and their ids. |
+| `others.count`, `others.siblings()` | How many siblings were lumped, and their ids, heaviest first and ties in order of id. |
 
 An opened node has a box of its own, even if its own weight is 0. An others group has at least two siblings. Each size is chosen afresh, so a larger summary may fold a branch that a smaller one opened.
 
@@ -80,7 +80,7 @@ folded = summary_tree.fold(expanded, 0)                // 0
 
 **Reveal** shows the node that a reader searched for. The call is `reveal_node`, since `reveal` is a reserved word in Stet. It opens the branches on the way down to the node, takes each node on the way out of its group, and leaves the node's new box folded. Nothing on show is hidden, and entropy plays no part. If the node already has a box, folded or opened, you get an equal summary.
 
-It takes no budget, and adds few boxes besides those on the way. A node's heavier siblings have to come out with it, and so does a sibling that would be left alone in its group. Of the lumped siblings that tie with it, those with higher ids stay lumped, and those with lower ids come out, all but one. So **the result can be large**: revealing the lightest of a thousand siblings, or the last of a thousand that tie, shows them all. Check `boxes.size` before you draw it.
+It takes no budget, and adds the fewest boxes that it can. A node's heavier siblings have to come out with it, and so does a sibling that would be left alone in its group. The rest stay lumped, including those that tie with it, and their group is like any other. But **the result can be large**: revealing the lightest of a thousand siblings that all differ shows them all. Check `boxes.size` before you draw it.
 
 `reveal_node` takes any Int as its id, and fails with a `RevealError`. It's `unknown_node` if the tree has no such id, and `outside_part` if the summary is zoomed on a part that doesn't have the node. A zoomed group's parent is outside its part.
 

@@ -2,11 +2,14 @@
 
 part proofs/plan
 
+import ./position_set { PositionSet }
 import ./tree { Tree, weight_of }
 
 // Which of a node's children are lumped, by their positions in `Tree.children`: the one at
-// `heaviest`, and all from `rest` on. Any that lie between those two have to tie with the first.
-pub data Cut { heaviest: Int, rest: Int } where 0 <= heaviest < rest
+// `heaviest`, and all from `rest` on that haven't been `revealed`. Any that come after the first
+// and aren't lumped have to tie with it.
+pub data Cut { heaviest: Int, rest: Int, revealed: PositionSet = PositionSet.new() }
+  where 0 <= heaviest < rest
 
 // A node's whole branch, or just the branches of a group of its children. The weight is kept
 // because it would take too long to add up a large group's.
@@ -40,18 +43,37 @@ internal fn Part.own_weight(self, tree: Tree) -> Int {
 
 // A part's children are those of its node that are in it. There may be very many, so they're read
 // one at a time.
-internal fn Part.child(self, tree: Tree, at: Int) -> Int { tree.children[@node][@position(at)] }
+internal fn Part.child(self, tree: Tree, at: Int) -> Int {
+  proved require @is_of(tree) and 0 <= at < @children(tree).size
+  claim result == @children(tree)[at]
 
-internal fn Part.child_count(self, tree: Tree) -> Int { tree.children[@node].size - @skipped() }
+  tree.children[@node][@position(at)]
+}
 
-// How many of the node's children aren't in the part.
-internal fn Part.skipped(self) -> Int {
-  if @group is some(cut) { cut.rest - 1 } else { 0 }
+internal fn Part.child_count(self, tree: Tree) -> Int {
+  proved require @is_of(tree)
+  claim result == @children(tree).size
+
+  @count_before(tree.children[@node].size)
 }
 
 // Where the part's child at `at` is in `Tree.children`.
-internal fn Part.position(self, at: Int) -> Int {
-  if at == 0 and @group is some(cut) { cut.heaviest } else { at + @skipped() }
+fn Part.position(self, at: Int) -> Int {
+  if @group is some(cut) { cut.position(at) } else { at }
+}
+
+// How many of the part's children come before this position in `Tree.children`.
+fn Part.count_before(self, position: Int) -> Int {
+  if @group is some(cut) { cut.count_before(position) } else { position }
+}
+
+fn Part.revealed(self) -> PositionSet {
+  if @group is some(cut) { cut.revealed } else { PositionSet.new() }
+}
+
+// Returns the cut that lumps the part's child at `heaviest`, and all its children from `rest` on.
+internal fn Part.cut(self, heaviest: Int, rest: Int) -> Cut {
+  Cut { heaviest: @position(heaviest), rest: @position(rest), revealed: @revealed() }
 }
 
 // Returns the part's children that a cut doesn't lump.
@@ -60,17 +82,18 @@ internal fn Part.shown_children(self, tree: Tree, lumping: Cut?) -> List<Int> {
   claim result == @shown(tree, lumping)
 
   cut = lumping else return List.filled_by(@child_count(tree), at => @child(tree, at))
-  heaviest = max(cut.heaviest - @skipped(), 0)
-  List.filled_by(cut.rest - @skipped() - 1, at => @child(tree, at + Int(at >= heaviest)))
-}
+  heaviest = @count_before(cut.heaviest)
+  var shown =
+    List.filled_by(@count_before(cut.rest) - 1, at => @child(tree, at + Int(at >= heaviest)))
 
-// Whether a cut lumps at least two children, and leaves out none that's lighter than those.
-internal fn is_fair(tree: Tree, id: Int, cut: Cut) -> Bool {
-  claim never panics
+  // Those that were revealed before this part was zoomed on aren't in it.
+  outside = @revealed()
+  passed = cut.revealed.count_below(cut.rest) - outside.count_below(cut.rest)
+  for index in passed..cut.revealed.size() - outside.size() {
+    shown.push(tree.children[@node][cut.revealed.nth_added(outside, index)])
+  }
 
-  children = tree.children.get(id) else return false
-  cut.rest < children.size
-    and tree.branch_weights[children[cut.heaviest]] == tree.branch_weights[children[cut.rest - 1]]
+  shown
 }
 
 // Returns the nodes on the way down from the part's node to `id`, or none if that isn't in the
@@ -129,40 +152,56 @@ fn Plan.show_child(edit self, tree: Tree, parent: Int, child: Int) {
   if hidden.has(position) { @cuts[parent] = hidden.without(tree, parent, position) }
 }
 
-fn Cut.has(self, position: Int) -> Bool { position == @heaviest or position >= @rest }
+fn Cut.has(self, position: Size) -> Bool {
+  position == @heaviest or (position >= @rest and not @revealed.has(position))
+}
 
-// Returns the cut that lumps the most of this one's children, but not the one at `position`. Those
-// before it have to leave too, except that a cut can keep one that ties with it.
+// How many lumped children come before this position.
+fn Cut.count_before(self, position: Int) -> Int {
+  if position <= @rest { return Int(@heaviest < position) }
+  1 + position - @rest - (@revealed.count_below(position) - @revealed.count_below(@rest))
+}
+
+// The position of the lumped child that has `at` others before it.
+fn Cut.position(self, at: Int) -> Int {
+  if at == 0 { return @heaviest }
+  @revealed.nth_absent(@rest - @revealed.count_below(@rest) + at - 1)
+}
+
+// Returns the lumped child at `at`, and some that follow it. It's all that can be read in one
+// piece.
+internal fn Cut.run_from(self, children: [Int], at: Int) -> [Int] {
+  from children
+
+  start = @position(at)
+  if at == 0 { return children[start..start + 1] }
+  passed = @revealed.count_below(start)
+  if passed == @revealed.size() { return children[start..] }
+  children[start..@revealed.nth_added(PositionSet.new(), passed)]
+}
+
+// Returns the cut that lumps the most of this one's children, but not the one at `position`.
 fn Cut.without(self, tree: Tree, parent: Int, position: Int) -> Cut? {
-  proved require tree.has(parent)
-    and 0 <= position < tree.children[parent].size
-    and @lumps(position)
-  proved require @rest == 1 or is_fair(tree, parent, self)
-  claim if result is some(cut) {
-    is_fair(tree, parent, cut)
-      and not cut.lumps(position)
-      and @lumps(cut.heaviest)
-      and cut.rest >= @rest
-  }
-
-  claim every at, child in tree.children[parent] {
-    if @lumps(at) and (result is not some(cut) or not cut.lumps(at)) {
-      tree.comes_out_beside(child, tree.children[parent][position], other => @lumps(tree.position_of(other)))
-    }
-  }
-
   children = tree.children[parent]
-  previous = if position > @rest { position - 1 } else { @heaviest }
-  next = max(position + 1, @rest)
-  keeps_previous = previous < position
-    and tree.branch_weights[children[previous]] == tree.branch_weights[children[position]]
-  cut = if keeps_previous {
-    Cut { heaviest: previous, rest: next }
+  weight = tree.branch_weights[children[position]]
+  heavier = children[..position].partition_point(child => tree.branch_weights[child] > weight)
+
+  var cut = self
+  if heavier > cut.heaviest { cut.start_at(heavier) }
+  if position == cut.heaviest {
+    cut.start_at(cut.position(1))
+  } else if position == cut.rest {
+    cut.rest += 1
   } else {
-    Cut { heaviest: next, rest: next + 1 }
+    cut.revealed = cut.revealed.adding(position, children.size)
   }
 
-  if cut.rest < children.size { cut } else { none }  // One sibling is no group.
+  if cut.count_before(children.size) >= 2 { cut } else { none }  // One sibling is no group.
+}
+
+// Stops lumping the children before this position.
+fn Cut.start_at(edit self, position: Int) {
+  self = Cut { heaviest: position, rest: position + 1, revealed: @revealed }
 }
 
 // The claims are written in terms of these definitions.
@@ -174,9 +213,15 @@ pub spec fn Part.children(self, tree: Tree) -> [Int] {
 
 pub spec fn lumped_by(tree: Tree, parent: Int, cut: Cut) -> [Int] {
   children = tree.children.get(parent) else return []
-  if cut.rest > children.size { return [] }
-  [children[cut.heaviest]] + children[cut.rest..]
+  children.filter(child => cut.lumps(tree.position_of(child)))
 }
+
+// How many of the node's children aren't in the part.
+pub spec fn Part.skipped(self) -> Int {
+  if @group is some(cut) { cut.skipped() } else { 0 }
+}
+
+pub spec fn Cut.skipped(self) -> Int { @rest - 1 + @revealed.size() - @revealed.below(@rest) }
 
 // The nodes whose branches make up the part.
 pub spec fn Part.tops(self, tree: Tree) -> [Int] {
@@ -202,12 +247,28 @@ pub spec fn Part.is_of(self, tree: Tree) -> Bool {
 // Whether the part has children to show, and the cut is fair and lumps no others.
 pub spec fn Part.allows(self, tree: Tree, lumping: Cut?) -> Bool {
   cuts_fairly(tree, @node, lumping)
-    and if @group is some(outer) and lumping is some(cut) {
-      outer.lumps(cut.heaviest) and cut.rest >= outer.rest
-    }
+    and if @group is some(outer) and lumping is some(cut) { cut.narrows(outer) }
 }
 
-pub spec fn Cut.lumps(self, position: Int) -> Bool { position == @heaviest or position >= @rest }
+pub spec fn Cut.lumps(self, position: Int) -> Bool {
+  position == @heaviest or (position >= @rest and not @revealed.holds(position))
+}
+
+pub spec fn Cut.narrows(self, outer: Cut) -> Bool {
+  outer.lumps(@heaviest) and @rest >= outer.rest and @revealed.includes(outer.revealed)
+}
+
+// Whether a cut lumps at least two children, and leaves out none that's lighter than those.
+pub spec fn is_fair(tree: Tree, id: Int, cut: Cut) -> Bool {
+  children = tree.children.get(id) else return false
+  cut.rest < children.size
+    and cut.revealed.fits(0, children.size)
+    and children.size - cut.skipped() >= 2
+    and every at in cut.heaviest..children.size {
+      cut.lumps(at)
+        or tree.branch_weights[children[at]] == tree.branch_weights[children[cut.heaviest]]
+    }
+}
 
 pub spec fn cuts_fairly(tree: Tree, id: Int, lumping: Cut?) -> Bool {
   tree.has(id)
@@ -316,5 +377,5 @@ pub spec fn Plan.width(self, tree: Tree, id: Int) -> Int {
 }
 
 pub spec fn width_of(tree: Tree, id: Int, lumping: Cut?) -> Int {
-  if lumping is some(cut) { cut.rest } else { tree.children.get(id)?.size else 0 }
+  if lumping is some(cut) { cut.skipped() + 1 } else { tree.children.get(id)?.size else 0 }
 }

@@ -212,6 +212,10 @@ pub spec fn PositionSet.holds(self, position: Int) -> Bool {
   @below(position + 1) > @below(position)
 }
 
+pub spec fn PositionSet.includes(self, other: PositionSet) -> Bool {
+  every position: Int { not other.holds(position) or @holds(position) }
+}
+
 // Whether the set is for the positions in `from..to`. An empty one is for any.
 pub spec fn PositionSet.fits(self, from: Int, to: Int) -> Bool {
   @span is none or (@start() == from and @end() == to)

@@ -364,6 +364,7 @@ fn Search.split(self, tree: Tree, edit plan: Plan, extra: Int) {
     spec others = pending
     prove lists_children_at(tree, @branches, position)
     cut = branch.divide(tree, part, spare, edit shares)
+    spec made = cut
     plan.cuts[part.node] = cut
     for at, share in shares {
       invariant steps_left(pending) == steps_left(others) + at + shares[..at].sum()
@@ -374,8 +375,19 @@ fn Search.split(self, tree: Tree, edit plan: Plan, extra: Int) {
     }
 
     prove steps_left(others) >= 0
-    proof plan.splitting_one(tree, before, part, cut)
-    proof @handing_down(tree, old plan, before, plan, others, position, spare, cut, shares, pending)
+    proof plan.splitting_one(tree, before, part, made)
+    proof @handing_down(
+      tree,
+      old plan,
+      before,
+      plan,
+      others,
+      position,
+      spare,
+      made,
+      shares,
+      pending,
+    )
   }
 }
 
@@ -406,7 +418,7 @@ fn Branch.divide(self, tree: Tree, part: Part, spare: Int, edit shares: List<Int
     }
 
     invariant if cut is some(made) {
-      made.heaviest >= part.position(at)
+      made.heaviest >= part.place_of(at)
         and made.rest == width + part.skipped()
         and shares[max(made.heaviest - part.skipped(), 0)] == 0
         and part.allows(tree, made)
@@ -420,7 +432,7 @@ fn Branch.divide(self, tree: Tree, part: Part, spare: Int, edit shares: List<Int
     }
 
     if share == is_lumped {
-      cut = Cut { heaviest: part.position(at), rest: part.position(width) }
+      cut = part.cut(at, width)
     } else {
       shares[at] = share
       left -= share

@@ -54,13 +54,20 @@ pub type Others {
 // A cut only means something in its own tree, so this compares the siblings, without copying them.
 Others is Equal {
   fn equals(self, other: Self) -> Bool {
-    ours = @source.children[@parent]
-    theirs = other.source.children[other.parent]
-    @parent == other.parent
-      and ours[@cut.heaviest] == theirs[other.cut.heaviest]
-      and ours[@cut.rest..] == theirs[other.cut.rest..]
+    if @parent != other.parent or @count != other.count { return false }
+    var at = 0
+    while at < @count {
+      (ours, theirs) = (@run_from(at), other.run_from(at))
+      size = min(ours.size, theirs.size)
+      if ours[..size] != theirs[..size] { return false }
+      at += size
+    }
+
+    true
   }
 }
+
+fn Others.run_from(self, at: Int) -> [Int] { @cut.run_from(@source.children[@parent], at) }
 
 internal fn lay_out(tree: Tree, plan: Plan) -> Summary {
   proved require plan.is_of(tree)
@@ -175,8 +182,9 @@ pub fn Others.siblings(self) -> List<Int> {
   claim never panics
   claim result == @lumped(@tree())
 
-  children = @source.children[@parent]
-  [children[@cut.heaviest]] + children[@cut.rest..]
+  var siblings = List<Int>()
+  while siblings.size < @count { siblings.extend(@run_from(siblings.size)) }
+  siblings
 }
 
 // Returns the ids of all the nodes in this box.
@@ -377,8 +385,8 @@ pub spec fn Summary.keeps_all_without(self, before: Summary, id: Int) -> Bool {
 pub spec fn Summary.adds_only_for(self, before: Summary, id: Int) -> Bool {
   every box in @boxes {
     (box.is_others()
-      or before.shows(box.node())
-      or @tree().comes_out_with(box.node(), id, other => before.hides(other)))
+        or before.shows(box.node())
+        or @tree().comes_out_with(box.node(), id, other => before.hides(other)))
       and (not box.is_opened()
         or opens(before.boxes, box.node())
         or @tree().is_below(id, box.node()))

@@ -1,4 +1,5 @@
 import ./helpers { tree_of }
+import ./position_set { PositionSet }
 
 // The root's branches weigh 9 (node 1), 4 (nodes 2 and 3) and 1 (node 4).
 fn sample() -> Tree {
@@ -41,6 +42,16 @@ test "a cut can lump the first of two siblings that tie, and show the second" {
     and others.siblings() == [2, 4]
 }
 
+test "a cut can skip any of the siblings that tie, and so can the part that it's made in" {
+  tree = tree_of([(none, 0)] + List.filled(6, (some(0), 1)))
+  group = Cut { heaviest: 0, rest: 1, revealed: PositionSet.new().adding(3, 6) }
+  expect outline(tree, [(0, group)]) == [(none, 0, [0]), (0, 1, [4]), (0, 5, [1, 2, 3, 5, 6])]
+
+  var plan = Plan.new(Part { node: 0, group, weight: 5 })
+  plan.cuts[0] = Cut { heaviest: 1, rest: 2, revealed: group.revealed.adding(4, 6) }
+  expect rows_of(lay_out(tree, plan)) == [(none, 1, [1]), (none, 1, [5]), (none, 3, [2, 3, 6])]
+}
+
 test "a branch is laid out without the rest of its tree" {
   plan = Plan { part: Part.branch(sample(), 3), cuts: Map.of_pairs([(3, none)]) }
   expect rows_of(lay_out(sample(), plan)) == [(none, 1, [3]), (0, 3, [6])]
@@ -58,11 +69,6 @@ test "a group can be cut again, and the siblings that leave it opened" {
   plan.cuts[0] = Cut { heaviest: 1, rest: 3 }
   plan.cuts[3] = none
   expect rows_of(lay_out(sample(), plan)) == [(none, 1, [3]), (none, 5, [2, 4]), (0, 3, [6])]
-}
-
-test "a cut is unfair if it lumps a heavier child than it shows, or only one" {
-  expect not is_fair(sample(), 0, Cut { heaviest: 0, rest: 2 })
-  expect not is_fair(sample(), 0, Cut { heaviest: 3, rest: 4 })
 }
 
 test "entropy is in bits, and boxes with no weight add none" {

@@ -181,7 +181,7 @@ pub fn fold(summary: Summary, position: Int) -> Summary fails ExploreError {
 
 // Returns a summary in which this node has a box of its own, and that box's position. It opens the
 // branches on the way down, and takes each node on the way out of its group. Heavier siblings come
-// out with it, and so may those that tie. Nothing on show is hidden.
+// out with it, and so does one that would be left alone. Nothing on show is hidden.
 pub fn reveal_node(summary: Summary, id: Int) -> (Summary, Int) fails RevealError {
   claim never panics
   claim terminates

@@ -383,7 +383,9 @@ pub spec fn Tree.comes_out_beside(self, other: Int, id: Int, is_hidden: fn(Int) 
 }
 
 pub spec fn Tree.may_be_lumped_beside(self, other: Int, shown: Int) -> Bool {
-  @are_siblings(other, shown) and other != shown and @branch_weights[other] <= @branch_weights[shown]
+  @are_siblings(other, shown)
+    and other != shown
+    and @branch_weights[other] <= @branch_weights[shown]
 }
 
 pub spec fn Tree.are_siblings(self, a: Int, b: Int) -> Bool {

@@ -272,7 +272,8 @@ spec fn Plan.takes_out(self, tree: Tree, before: Plan, parent: Int, child: Int) 
     (if before.shows(tree, other) {
       @shows(tree, other)
     } else {
-      not @shows(tree, other) or tree.comes_out_beside(other, child, third => before.hides(tree, third))
+      not @shows(tree, other)
+        or tree.comes_out_beside(other, child, third => before.hides(tree, third))
     })
       and (@cuts.get(other) == before.cuts.get(other)
         or (other == parent

@@ -1,7 +1,7 @@
 // Summarizes large trees of awkward shapes, checks the results, and prints how long each took.
 
 import random
-import summary_tree { Budget, ExploreError, Node, RevealError, Summary, Tree }
+import summary_tree { Budget, ExploreError, Node, RevealError, Summary, SummaryBox, Tree }
 import ./reference
 
 type Shape = bushy | flat | chain | comb | tied | wide_ties | skewed
@@ -157,25 +157,31 @@ fn million_siblings_summary() -> Summary {
 }
 
 // Each step starts from the last one's result, and none may go through the siblings that are
-// hidden. They take a few hundredths of a second in all. The best of five allows for a busy
+// hidden. Most take a few hundredths of a second in all. The best of five allows for a busy
 // machine.
-fn repeat_quickly(title: Str, step: fn(Summary) -> Summary fails ExploreError) -> Summary {
-  first = million_siblings_summary()
+fn repeat_quickly(
+  title: Str,
+  first: Summary,
+  click: fn(Summary, Int) -> Summary fails ExploreError | RevealError,
+  limit: Duration = 300ms,
+) -> Summary {
   var summary = first, fastest = 1h
   for _ in 0..5 {
     start = Clock.monotonic()
     summary = first
-    for _ in 0..1000 { summary = step(summary) }
+    for step in 0..1000 { summary = click(summary, step) }
     fastest = min(fastest, Clock.monotonic() - start)
   }
 
   Console.print("a million siblings, 1,000 {title}: {fastest}")
-  check(fastest < 300ms, "a thousand clicks take well under a second")
+  check(fastest < limit, "a thousand clicks take well under a second")
   summary
 }
 
 fn run_million_siblings_clicks() {
-  zoomed = repeat_quickly("zooms", summary => summary_tree.zoom(summary.boxes[19], 20)[19])
+  first = million_siblings_summary()
+  zoomed =
+    repeat_quickly("zooms", first, (summary, _) => summary_tree.zoom(summary.boxes[19], 20)[19])
   check(zoomed.boxes.size == 20, "a zoom has its size")
   for at, box in zoomed.boxes[..19] {
     check(box.contents == :folded(981_001 - at), "the heaviest leaves that are left are shown")
@@ -185,7 +191,7 @@ fn run_million_siblings_clicks() {
   check(group.weight == 481_163_332_653, "a box weighs what it holds")
   check(group.contents is :others(others) and others.count == 980_982, "the rest are lumped")
 
-  reopened = repeat_quickly("folds, each expanded twice", summary => {
+  reopened = repeat_quickly("folds, each expanded twice", first, (summary, _) => {
     opened = summary_tree.expand(summary_tree.fold(summary, 0), 0, 10)
     summary_tree.expand(opened, 9, 20)
   })
@@ -231,12 +237,54 @@ fn run_million_siblings_reveals() {
   check(Clock.monotonic() - start < 300ms, "a thousand refusals take well under a second")
 }
 
-fn run_million_ties_reveals() {
+fn million_ties_summary(budget: Budget) -> Summary {
   nodes = million_siblings().map(node => Node { ..node, weight: 1 })
-  summary = summary_tree.best_summary(Tree.new(nodes), 1)
-  (revealed, _) = reveal_quickly("a million siblings that tie", 1000, summary, 2)
-  check(revealed.boxes.size == 3, "the later siblings stay lumped")
+  summary_tree.best_summary(Tree.new(nodes), budget)
 }
+
+fn run_million_ties_reveals() {
+  (revealed, _) = reveal_quickly("a million siblings that tie", 1000, million_ties_summary(1), 2)
+  check(revealed.boxes.size == 3, "the later siblings stay lumped")
+
+  first = million_ties_summary(20)
+  (last, _) = reveal_quickly("the last of those", 1000, first, 1_000_000)
+  check(last.boxes.size == 21, "the earlier siblings stay lumped")
+
+  // These return half a million boxes in all, and take about 0.15 s.
+  scattered = repeat_quickly(
+    "reveals among ties",
+    first,
+    (summary, step) => summary_tree.reveal_node(summary, 1000 * (step + 1)).0,
+    limit: 700ms,
+  )
+
+  check(scattered.boxes.size == 1020, "each reveal adds one box")
+  _ = repeat_quickly("zooms on the ties that are left", scattered, (summary, _) => {
+    summary_tree.best_zoom(last_box(summary), 20)
+  })
+}
+
+// The siblings that were revealed before a zoom are outside its part, so no click may go through
+// those either. There are a quarter of a million here.
+fn run_clicks_after_many_reveals() {
+  var first = million_ties_summary(2)
+  start = Clock.monotonic()
+  for id in 4..=1_000_000 by 4 { first = reveal_and_zoom(first, id) }
+  Console.print("a million siblings, 250,000 reveals and zooms: {Clock.monotonic() - start}")
+
+  last = repeat_quickly("more of those", first, (summary, step) => {
+    reveal_and_zoom(summary_tree.expand(summary, 0, 10), 999_998 - 4 * step)
+  })
+
+  check(last_box(last).weight == 740_000, "a box weighs what it holds")
+  check(last_box(last).members().size == 740_000, "a box lists its nodes")
+}
+
+fn reveal_and_zoom(summary: Summary, id: Int) -> Summary {
+  summary_tree.best_zoom(last_box(summary_tree.reveal_node(summary, id).0), 1)
+}
+
+fn last_box(summary: Summary) -> SummaryBox { summary.boxes[summary.boxes.size - 1] }
 
 fn run_chain_reveal() {
   nodes = grow(:chain, 100_000).map(node => Node { ..node, weight: 1 })
@@ -273,6 +321,7 @@ fn main() {
   run_million_siblings_clicks()
   run_million_siblings_reveals()
   run_million_ties_reveals()
+  run_clicks_after_many_reveals()
   run_chain_reveal()
   for shape in Shape.all {
     run(shape, 50_000, 20)

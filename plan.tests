@@ -1,0 +1,10 @@
+import ./helpers { tree_of }
+
+test "a cut is unfair if it lumps a heavier child than it shows, or only one" {
+  tree = tree_of([(none, 0), (0, 9), (0, 4), (0, 4), (0, 1)])
+  third = PositionSet.new().adding(2, 4)
+  claim not is_fair(tree, 0, Cut { heaviest: 0, rest: 2 })
+  claim not is_fair(tree, 0, Cut { heaviest: 0, rest: 1, revealed: third })
+  claim not is_fair(tree, 0, Cut { heaviest: 3, rest: 4 })
+  claim is_fair(tree, 0, Cut { heaviest: 1, rest: 2, revealed: third })
+}
