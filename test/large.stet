@@ -269,19 +269,21 @@ fn run_million_ties_reveals() {
 fn run_clicks_after_many_reveals() {
   var first = million_ties_summary(2)
   start = Clock.monotonic()
-  for id in 4..=1_000_000 by 4 { first = reveal_and_zoom(first, id) }
+  for id in 4..=1_000_000 by 4 { first = reveal_and_zoom(last_box(first), id) }
   Console.print("a million siblings, 250,000 reveals and zooms: {Clock.monotonic() - start}")
 
   last = repeat_quickly("more of those", first, (summary, step) => {
-    reveal_and_zoom(summary_tree.expand(summary, 0, 10), 999_998 - 4 * step)
+    reveal_and_zoom(last_box(summary_tree.expand(summary, 0, 10)), 999_998 - 4 * step)
   })
 
   check(last_box(last).weight == 740_000, "a box weighs what it holds")
   check(last_box(last).members().size == 740_000, "a box lists its nodes")
 }
 
-fn reveal_and_zoom(summary: Summary, id: Int) -> Summary {
-  summary_tree.best_zoom(last_box(summary_tree.reveal_node(summary, id).0), 1)
+// Returns a zoom on the group that's left.
+fn reveal_and_zoom(group: SummaryBox, id: Int) -> Summary {
+  (revealed, _) = summary_tree.reveal_node(summary_tree.best_zoom(group, 1), id)
+  summary_tree.best_zoom(last_box(revealed), 1)
 }
 
 fn last_box(summary: Summary) -> SummaryBox { summary.boxes[summary.boxes.size - 1] }
@@ -316,7 +318,53 @@ fn run_reveals(shape: Shape, size: Int) {
   check_members(tree, largest)
 }
 
+// Times a call whose budget lets every node of its part have a box. It takes well under a
+// microsecond for each. The best of five allows for a busy machine.
+fn show_quickly(title: Str, size: Int, call: fn() -> Summary fails ExploreError) -> Summary {
+  limit = 1ms + 4us * size
+  for _ in 0..5 {
+    start = Clock.monotonic()
+    summary = call()
+    took = Clock.monotonic() - start
+    check(summary.boxes.size == size, "{title} gives {size} boxes")
+    if took < limit { return summary }
+    Console.print("{title}, {size.with_commas()} boxes: {took}")
+  }
+
+  panic("broken: showing everything takes time in step with the boxes")
+}
+
+fn unit_tree(size: Int, parent_of: fn(Int) -> Int) -> Tree {
+  Tree.new(List.filled_by(size, id => Node {
+    parent: if id == 0 { none } else { parent_of(id) },
+    weight: 1,
+  }))
+}
+
+fn run_expand_all(title: Str, tree: Tree) {
+  size = tree.nodes.size
+  summary = summary_tree.best_summary(tree, 20)
+  expanded = show_quickly(title, size, () => summary_tree.expand(summary, 0, Int.max_value()))
+  best = show_quickly(title, size, () => summary_tree.best_summary(tree, size))
+  check(expanded == best, "there's only one way to show everything")
+  check_members(tree, best)
+}
+
+fn run_showing_everything() {
+  run_expand_all("a chain", unit_tree(20_000, id => id - 1))
+  run_expand_all("children of one leaf each", unit_tree(50_001, id => max(id - 25_000, 0)))
+
+  tree = unit_tree(500_000, id => (id - 1) / 10)
+  (summary, _) = summary_tree.reveal_node(summary_tree.best_summary(tree, 1), 1)
+  check(summary.boxes.map(box => box.weight) == [1, 111_111, 388_888], "a reveal adds two boxes")
+  _ = show_quickly("expanding the root", 500_000, () => summary_tree.expand(summary, 0, 500_000))
+  _ = show_quickly("expanding a group", 388_890, () => summary_tree.expand(summary, 2, 500_000))
+  _ = show_quickly("expanding a node", 111_113, () => summary_tree.expand(summary, 1, 111_113))
+  _ = show_quickly("a zoom", 111_111, () => summary_tree.best_zoom(summary.boxes[1], 111_111))
+}
+
 fn main() {
+  run_showing_everything()
   run_million_siblings()
   run_million_siblings_clicks()
   run_million_siblings_reveals()
