@@ -363,7 +363,35 @@ fn run_showing_everything() {
   _ = show_quickly("a zoom", 111_111, () => summary_tree.best_zoom(summary.boxes[1], 111_111))
 }
 
+// Shows all of each box's part in every way, with a budget that just covers it and with the
+// largest. Some of the parts are tiny, so this also catches a cost that grows with the rest of the
+// tree.
+fn run_whole_parts(shape: Shape, size: Int) {
+  tree = Tree.new(grow(shape, size))
+  for budget in [size, Int.max_value()] {
+    _ = show_quickly(shape.name, size, () => summary_tree.best_summary(tree, budget))
+  }
+
+  (summary, _) = summary_tree.reveal_node(summary_tree.best_summary(tree, 12), 30)
+  for position, box in summary.boxes {
+    part_size = summary_tree.best_zoom(box, 1).boxes[0].members().size
+    for budget in [part_size, Int.max_value()] {
+      _ = show_quickly(shape.name, part_size, () => summary_tree.best_zoom(box, budget))
+    }
+
+    expanded_size = summary_tree.fold(summary, position).boxes.size - 1 + part_size
+    for budget in [expanded_size, Int.max_value()] {
+      _ = show_quickly(
+        shape.name,
+        expanded_size,
+        () => summary_tree.expand(summary, position, budget),
+      )
+    }
+  }
+}
+
 fn main() {
+  for shape in Shape.all { run_whole_parts(shape, 50_000) }
   run_showing_everything()
   run_million_siblings()
   run_million_siblings_clicks()
