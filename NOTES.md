@@ -19,12 +19,12 @@ A summary is of a *part*: my whole tree, or the branch or the group that I zoome
 12. After a reveal, the node has its own box, at the position that I'm given, and the same part is on show.
 13. Revealing hides nothing: a node that had its own box keeps one, an opened node stays opened, and each box that didn't hold the node holds what it did.
 14. A reveal adds the fewest boxes that the other rules allow, so it has just one right answer. A lumped sibling that ties with a node on the way stays lumped, unless it would be left alone in its group.
+15. If the budget lets every node of the part have its own box, the best summary, the best zoom and an expansion show them all, in time and memory that grow only in step with the boxes returned.
 
 ## Other rules
 - An opened node uses a box, even if its own weight is 0.
 - Either of two equally heavy siblings may be lumped, whichever gives more entropy.
 - "Lighter" goes by the whole branch: the sibling and all that's below it.
-- Memory may grow with nodes × budget.
 - The same nodes in the same order always give the same summaries, and a summary of one size doesn't depend on the budget.
 - Siblings whose branches weigh the same are shown in order of id.
 - A leaf's box is `folded`, never `opened`.

@@ -86,7 +86,11 @@ It takes no budget, and adds the fewest boxes that it can. A node's heavier sibl
 
 ## Speed
 
-After sorting, the search's time and memory grow at worst with nodes × budget. `summarize` also returns about budget² / 2 boxes, so prefer `best_summary` for a budget of many thousands. Even that isn't cheap if the budget is near the size of the tree: a chain of 20,000 nodes takes 2 GB at a budget of 20,000. These are the times for the slowest of the seven shapes of tree in test/large.stet, including `Tree.new`:
+**Showing everything is cheap.** If the budget lets every node of the part have its own box, `best_summary`, `best_zoom` and `expand` take time and memory in step with the boxes that they return.
+
+**Any smaller budget needs a search,** whose time and memory grow at worst with the part's nodes × budget. That goes for expansions too. So a budget just short of a large part's size can take minutes or gigabytes: a chain of 20,000 nodes takes 2 GB at a budget of 19,999. `summarize` and `zoom` search whatever the budget is, and also return about budget² / 2 boxes, so prefer `best_summary` and `best_zoom` for a budget of many thousands.
+
+These are the times for the slowest of the seven shapes of tree in test/large.stet, including `Tree.new`:
 
 | Nodes | Budget | Time |
 |-:|-:|-:|
@@ -136,7 +140,7 @@ A click never copies or goes through all that a box hides. A zoom or an expansio
 
 **Where the proofs stop:**
 - Two limits on a budget are checked at run time, and **breaking either one panics**. The budget for summarizing or zooming must be at least 1, so check one from outside with `Budget.of(n)`. And any budget must be less than 2³², if the tree has that many nodes.
-- The proofs say nothing about time or memory, and suppose that neither runs out. A budget near the size of a large tree can take minutes or gigabytes, in an expansion too.
+- The proofs say nothing about time or memory, and suppose that neither runs out. "Speed" says which budgets can take minutes or gigabytes.
 - They rely on the standard library, some of which is assumed to work and isn't proved. In particular, they rely on its sort, and those about revealing need that to be stable.
 - They don't show that a summary, a zoom or an expansion is the best, or that a reveal adds the fewest boxes. Single steps of the search are proved to keep the highest score that they're offered, but that those steps lead to the most entropy is only tested.
 

@@ -96,6 +96,44 @@ internal fn Part.shown_children(self, tree: Tree, lumping: Cut?) -> List<Int> {
   shown
 }
 
+// Whether `max_spare` more boxes would give each node of these parts its own. It stops counting at
+// that number, so it never goes through all that a box hides.
+internal fn can_show_all(tree: Tree, parts: [Part], max_spare: Int) -> Bool {
+  proved require max_spare >= 0 and every part in parts { part.is_of(tree) }
+  claim result == (room_in(tree, parts) <= max_spare)
+
+  var spare = max_spare, pending = List<Int>()
+  for part in parts {
+    count = part.child_count(tree)
+    spare -= count + part.own_boxes() - 1
+    if spare < 0 { return false }
+    for at in 0..count { pending.push(part.child(tree, at)) }
+  }
+
+  while pending.pop() is some(id) {
+    spare -= tree.children[id].size
+    if spare < 0 { return false }
+    pending.extend(tree.children[id])
+  }
+
+  true
+}
+
+// Splits the boxes that the plan has for these parts, until each of their nodes has its own.
+internal fn Plan.show_all(edit self, tree: Tree, parts: [Part]) {
+  proved require @is_of(tree) and @has_boxes_for(tree, parts)
+  claim @is_of(tree) and @only_splits(tree, old self, parts.map(part => part.node))
+  claim @size(tree) == (old self).size(tree) + room_in(tree, parts)
+
+  var pending = copy parts
+  while pending.pop() is some(part) {
+    count = part.child_count(tree)
+    if count == 0 { continue }
+    @cuts[part.node] = none
+    for at in 0..count { pending.push(Part.branch(tree, part.child(tree, at))) }
+  }
+}
+
 // Returns the nodes on the way down from the part's node to `id`, or none if that isn't in the
 // part.
 internal fn Part.way_to(self, tree: Tree, id: Int) -> List<Int>? {

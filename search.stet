@@ -14,7 +14,7 @@
 
 part proofs/search
 
-import ./plan { Cut, Part, Plan, room_in, width_of }
+import ./plan { Cut, Part, Plan, can_show_all, room_in, width_of }
 import ./score { Score, max_gain, split_gain }
 import ./tree { Tree, weight_of }
 
@@ -313,6 +313,9 @@ internal fn split_all(tree: Tree, edit plan: Plan, parts: [Part], max_spare: Int
   proved require plan.has_boxes_for(tree, parts)
   claim plan.is_of(tree) and plan.only_splits(tree, old plan, parts.map(part => part.node))
   claim plan.size(tree) == (old plan).size(tree) + min(max_spare, room_in(tree, parts))
+
+  // There's nothing to choose then, and a search would take nodes × budget.
+  if can_show_all(tree, parts, max_spare) { return plan.show_all(tree, parts) }
 
   // The parts share the spare boxes just as siblings do.
   var searches = List<Search>(), shares = List<List<u32>>(), scores: List<Score> = [0]

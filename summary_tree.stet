@@ -4,7 +4,7 @@
 
 pub module
 
-import ./plan { Part, root_is_all }
+import ./plan { Part, Plan, root_is_all }
 import ./search { Search, split_all }
 import ./summary as summaries
 import ./tree as trees
@@ -233,8 +233,10 @@ fn best_of_largest_size(tree: Tree, part: Part, budget: Budget) -> Summary {
   claim result.boxes.size == min(budget, part.size(tree)) and result.is_of(tree, part)
 
   proof part.counts(tree)
-  search = Search.new(tree, part, min(budget, tree.nodes.size), part.weight)
-  summaries.lay_out(tree, search.plan(tree, search.largest()))
+  var plan = Plan.new(part)
+  proof plan.starting(tree)
+  split_all(tree, edit plan, [part], min(budget, tree.nodes.size) - 1, part.weight)
+  summaries.lay_out(tree, plan)
 }
 
 // Whether a summary shows a whole tree, by all of the rules.
