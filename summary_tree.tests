@@ -66,6 +66,32 @@ test "a box isn't wasted on an empty node because other branches are far heavier
   expect groups(best_summary(tree, 6)) == [[0], [1], [2], [3, 5], [4], [6]]
 }
 
+test "beside a huge weight, the better of two branches is opened, though they gain alike to 12 digits" {
+  root = each(9_000_000_000_000_000_000, 1_000_000_000_000_000_000)
+  leaves: List<(Int?, Int)> = [(1, 301), (1, 289), (1, 38), (2, 199), (2, 189), (2, 124)]
+  summary = best_summary(tree_of([(none, root), (0, 0), (0, 0)] + leaves), 6)
+  expect groups(summary) == [[0], [1, 3, 4, 5], [2], [6], [7], [8]]
+  expect summary.boxes.map(box => box.weight) == [root, 628, 0, 199, 189, 124]
+}
+
+// A root with two chains of seven nodes that weigh nothing, from nodes 1 and 8. They end in leaves
+// of these weights.
+fn two_chains(root: Int, first: [Int], second: [Int]) -> Tree {
+  chains = List.filled_by(14, at => (some(if at % 7 == 0 { 0 } else { at }), 0))
+  leaves = first.map(weight => (some(7), weight)) + second.map(weight => (some(14), weight))
+  tree_of([(none, root)] + chains + leaves)
+}
+
+test "beside a huge weight, the better of two long branches is opened" {
+  (first, second) = ([32, 18, 6, 4, 4, 3, 2, 1, 1], [33, 7, 7, 7, 5, 5, 2, 1, 1])
+  summary = best_summary(two_chains(9_000_000_000_000_000_000, first, second), 18)
+  expect summary.boxes[1].weight == 71
+  expect summary.boxes.map(box => box.contents)
+    == [Contents.opened(0), :folded(1)]
+      + List.filled_by(7, at => Contents.opened(8 + at))
+      + List.filled_by(9, at => Contents.folded(24 + at))
+}
+
 test "light nodes are divided in the best way beside heavy ones" (sprouts: Sprouts, seed: Int) {
   nodes = grow_lopsided(sprouts, each(4, 100, 65_535), seed)
   model.expect_exactly_best(nodes, summarize(Tree.new(nodes), nodes.size))
