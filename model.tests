@@ -358,10 +358,15 @@ pub fn expect_exactly_best_expansion(
   }
 }
 
+// What splitting one box into these adds to the entropy, in bits times weight.
+pub fn exact_gain(weights: [Int]) -> F64 {
+  var known = Map<Int, i128>()
+  F64(weight_bits(weights.sum()) - unevenness(weights, edit known)).ldexp(-50)
+}
+
 // This only rounds at the end, so it's as accurate for many boxes as for few.
 pub fn exact_entropy(weights: [Int]) -> F64 {
   total = weights.sum()
   if total == 0 { return 0.0 }
-  var known = Map<Int, i128>()
-  F64(weight_bits(total) - unevenness(weights, edit known)).ldexp(-50) / F64(total)
+  exact_gain(weights) / F64(total)
 }

@@ -1,3 +1,6 @@
+import random
+import ./model
+
 fn bits_of(gain: Score) -> F64 { F64(gain).ldexp(-94) / F64(2).ln() }
 
 test "halving a box gains its share of one bit, however small that is" {
@@ -16,4 +19,15 @@ test "splitting 1 from a huge box gains the right amount" {
   (a, b) = each((1, heavy), (heavy, 1))
   gained = bits_of(split_gain(a, b, heavy + 1)) * F64(heavy)
   expect (gained - (60.0 + 1.0 / F64(2).ln())).abs() < 1e-9
+}
+
+test "a gain is right to about 15 digits, whatever the weights and the total are" (seed: Int) {
+  var rng = random.new(seed)
+  is_largest = each(false, true)
+  for _ in 0..10 {
+    (a, b) = (1 + rng.below(1 << rng.below(62)), 1 + rng.below(1 << rng.below(63)))
+    total = if is_largest { Int.max_value() } else { a + b }
+    gained = bits_of(split_gain(a, b, total)) * F64(total)
+    expect (gained / model.exact_gain([a, b]) - 1.0).abs() < 2e-15
+  }
 }
