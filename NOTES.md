@@ -10,7 +10,7 @@ A summary is of a *part*: my whole tree, or the branch or the group that I zoome
 3. Summarizing or zooming gives me one summary of each size, up to my budget or the size of the part, and none is larger.
 4. No parent has two others groups. Boxes that have no parent are siblings, under this rule and every other.
 5. A sibling that's shown separately is never lighter than one that was lumped.
-6. No summary of the same size that keeps these rules spreads the weight more evenly, to about 15 digits. An expansion is only the best of those that keep rules 9 and 10 too, a fold chooses nothing, and a reveal goes by rule 14 instead. The owner has settled that this precision is enough, and that it needs no proof.
+6. No summary of the same size that keeps these rules spreads the weight more evenly, to about 15 digits, whatever the total is. An expansion is only the best of those that keep rules 9 and 10 too, a fold chooses nothing, and a reveal goes by rule 14 instead. The owner has settled that this precision is enough, and that it needs no proof.
 7. Input that isn't a weighted tree is refused, with the reason.
 8. Others groups that list different siblings are never equal.
 9. Expanding never hides anything: a node that had its own box keeps one, and an opened node stays opened. It uses exactly its budget, or less if the box's part runs out of nodes.

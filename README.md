@@ -145,7 +145,7 @@ A click never copies or goes through all that a box hides. A zoom or an expansio
 - They don't show that a summary, a zoom or an expansion is the best, or that a reveal adds the fewest boxes. Single steps of the search are proved to keep the highest score that they're offered, but that those steps lead to the most entropy is only tested.
 
 **Only tested:**
-- That each summary is the best. What each split of a box gains is worked out to about 15 digits, and the gains are added exactly. So two summaries can only be mistaken for each other if the splits in which they differ gain the same to about that many digits. Weights are never rounded.
+- That each summary is the best. What each split of a box gains is worked out to about 15 digits, whatever the total is, and the gains are added exactly. So two summaries can only be mistaken for each other if the splits in which they differ gain the same to about that many digits. Weights are never rounded.
   - Trees of up to about fifteen nodes are compared with a model that tries every allowed summary (model.tests). For trees that mix tiny weights with huge ones, it uses no floats.
   - Larger ones are compared with a plain search that takes none of the package's shortcuts (test/reference.stet), and which is itself compared with that model. They have to agree to 10⁻¹² bits. That covers every size of summary for generated trees of up to 150 nodes, including ties and weights that a float can't tell apart, and every summary of the large trees that are timed above.
 - That each zoom and expansion is the best, to the same precision. Generated series of clicks on small trees are compared with the model, which tries every allowed result. Expansions of trees of up to 150 nodes, and the clicks on trees of 50,000 that are timed above, are compared with the plain search.

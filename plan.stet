@@ -276,6 +276,8 @@ pub spec fn Part.size(self, tree: Tree) -> Int { @tops(tree).sum(top => tree.siz
 // How many boxes can be added to these parts, if each has one.
 pub spec fn room_in(tree: Tree, parts: [Part]) -> Int { parts.sum(part => part.size(tree) - 1) }
 
+pub spec fn weight_in(parts: [Part]) -> Int { parts.sum(part => part.weight) }
+
 pub spec fn Part.is_of(self, tree: Tree) -> Bool {
   tree.has(@node)
     and (@group is not some(cut) or is_fair(tree, @node, cut))

@@ -14,8 +14,8 @@
 
 part proofs/search
 
-import ./plan { Cut, Part, Plan, can_show_all, room_in, width_of }
-import ./score { Score, max_gain, split_gain }
+import ./plan { Cut, Part, Plan, can_show_all, room_in, weight_in, width_of }
+import ./score { Score, max_score, scores_fit, split_gain }
 import ./tree { Tree, weight_of }
 
 // The part that's searched is first. Branches that are too deep or too far down their parent's list
@@ -53,8 +53,7 @@ const max_boxes = Int(u32.max_value())
 // For each number of spare boxes from 0 up, the best score so far and the choice that gave it.
 type Best { scores: List<Score>, choices: List<u32> }
 
-// Scores are shares of `total`, so searches have to have the same one to be compared.
-internal fn Search.new(tree: Tree, part: Part, budget: Int, total: Int) -> Search {
+internal fn Search.new(tree: Tree, part: Part, budget: Int) -> Search {
   proved require part.is_of(tree) and 1 <= budget <= max_boxes
   claim result.is_of(tree)
     and result.part == part
@@ -65,12 +64,12 @@ internal fn Search.new(tree: Tree, part: Part, budget: Int, total: Int) -> Searc
   var scores = List.filled(branches.size, List<Score>())
   for at in reverse 0..branches.size {
     invariant is_solved_from(tree, reached, branches, scores, at)
-    invariant every solved in scores { are_bounded(solved) }
+    invariant every i, solved in scores { are_bounded(solved, max_score(reached[i].part.weight)) }
 
     edit branch = branches[at]
     child_scores = scores[branch.children_from..branch.children_to]
     own_part = part_at(tree, part, at, branch.id)
-    (own_scores, choices) = solve(tree, own_part, branch.max_spare, child_scores, total)
+    (own_scores, choices) = solve(tree, own_part, branch.max_spare, child_scores)
     branch.choices = choices
     scores[at] = own_scores
     for child in branch.children_from..branch.children_to { scores[child] = [] }
@@ -143,7 +142,6 @@ fn solve(
   part: Part,
   max_spare: Int,
   child_scores: [List<Score>],
-  total: Int,
 ) -> (List<Score>, Choices) {
   proved require part.is_of(tree) and 0 <= max_spare < max_boxes
   proved require child_scores.size == children_in_reach(tree, part, max_spare)
@@ -151,8 +149,12 @@ fn solve(
     scores.size == child_counts(tree, part, max_spare, at)
   }
 
-  proved require every scores in child_scores { are_bounded(scores) }
-  claim result.0.size == spare_counts(tree, part, max_spare) and are_bounded(result.0)
+  proved require every at, scores in child_scores {
+    are_bounded(scores, max_score(tree.branch_weights[part.children(tree)[at]]))
+  }
+
+  claim result.0.size == spare_counts(tree, part, max_spare)
+  claim are_bounded(result.0, max_score(part.weight))
   claim result.1.can_be_followed(tree, part, max_spare)
 
   spec children = part.children(tree)
@@ -169,7 +171,9 @@ fn solve(
 
   // The gain from opening the node, and splitting each child so far from the remaining ones. It's
   // the same whichever of those that tie is lumped.
-  var opening_gain = split_gain(part.own_weight(tree), remaining_weight, total)
+  var opening_gain = split_gain(part.own_weight(tree), remaining_weight)
+  spec var max_shown = 0
+  proof scores_fit(part.own_weight(tree), remaining_weight)
   for at, scores in child_scores {
     invariant shares.size == at and are_shares(tree, part, max_spare, shares, tied_shares)
     invariant are_costs(tree, part, best.choices, shares, tied_shares)
@@ -184,14 +188,18 @@ fn solve(
       best.scores.size == cost_to_show(part, at) - 1 + all_shown.size
     }
 
-    invariant are_bounded(best.scores) and are_bounded(all_shown) and are_bounded(one_lumped)
-    invariant 0 <= opening_gain <= cost_to_show(part, at) * max_gain
+    invariant are_bounded(best.scores, max_score(part.weight))
+    invariant are_bounded(all_shown, max_shown) and are_bounded(one_lumped, max_shown)
+    invariant opening_gain >= 0 and max_shown >= 0
+    invariant opening_gain + max_shown + max_score(remaining_weight) <= max_score(part.weight)
     invariant remaining_weight == weight_of(children[at..], tree.branch_weights)
 
     proof tree.branch_counts(children[at])
     cost = cost_to_show(part, at)
     limit = max_spare - cost
     weight = tree.branch_weights[part.child(tree, at)]
+    proof scores_fit(weight, remaining_weight - weight)
+    spec max_shown += max_score(weight)
     with_child = share_out(all_shown, scores, limit)
 
     var with_lumped = Best { scores: all_shown.first_items(limit + 1), choices: [] }
@@ -207,7 +215,7 @@ fn solve(
     one_lumped = with_lumped.scores
     tied_shares.push(with_lumped.choices)
     remaining_weight -= weight
-    opening_gain += split_gain(weight, remaining_weight, total)
+    opening_gain += split_gain(weight, remaining_weight)
   }
 
   (best.scores, Choices { costs: best.choices, shares, tied_shares })
@@ -217,8 +225,7 @@ fn solve(
 // and `shown` has the scores of what can be done inside them.
 fn Best.offer(edit self, cost: Int, fixed: Score, shown: [Score]) {
   proved require 0 <= cost <= @scores.size == @choices.size and cost + shown.size <= max_boxes
-  proved require are_bounded(@scores) and are_bounded(shown) and 0 <= fixed <= cost * max_gain
-  claim are_bounded(@scores)
+  proved require fixed >= 0 and are_bounded(shown, i128.max_value() - fixed)
   claim @scores.size == @choices.size == max(old @scores.size, cost + shown.size)
   claim keeps_or_sets(old @choices, @choices, cost, shown.size)
   claim keeps_the_better(old self, self, cost, fixed, shown)
@@ -241,8 +248,7 @@ fn Best.offer(edit self, cost: Int, fixed: Score, shown: [Score]) {
 // may only open the way to a rich branch, so every division has to be tried.
 fn share_out(siblings: [Score], child: [Score], limit: Int) -> Best {
   proved require siblings.size >= 1 and child.size >= 1 and 0 <= limit < max_boxes
-  proved require are_bounded(siblings) and are_bounded(child)
-  claim are_bounded(result.scores)
+  proved require can_be_added(siblings, child)
   claim result.scores.size == result.choices.size == min(siblings.size + child.size - 1, limit + 1)
   claim are_divisions(result.choices, child.size, siblings.size)
   claim are_scores_of(result.scores, result.choices, child, siblings)
@@ -272,8 +278,7 @@ fn share_out(siblings: [Score], child: [Score], limit: Int) -> Best {
 // Chooses between lumping a child, and showing it while an earlier one that ties with it is lumped.
 fn better_of(if_lumped: [Score], take if_shown: Best) -> Best {
   proved require if_shown.scores.size == if_shown.choices.size
-  proved require are_bounded(if_lumped) and are_bounded(if_shown.scores)
-  claim are_bounded(result.scores)
+  proved require every score in if_lumped { score >= 0 }
   claim result.scores.size == result.choices.size == max(if_lumped.size, if_shown.scores.size)
   claim keeps_or_lumps(if_shown.choices, result.choices, if_lumped.size)
   claim lumps_if_no_worse(if_lumped, if_shown, result)
@@ -308,9 +313,9 @@ internal fn Search.plan(self, tree: Tree, size: Int) -> Plan {
 
 // Splits the boxes that a plan has for these parts, in the best way that adds `max_spare` more. It
 // adds fewer if the parts run out of nodes.
-internal fn split_all(tree: Tree, edit plan: Plan, parts: [Part], max_spare: Int, total: Int) {
+internal fn split_all(tree: Tree, edit plan: Plan, parts: [Part], max_spare: Int) {
   proved require plan.is_of(tree) and 0 <= max_spare < max_boxes
-  proved require plan.has_boxes_for(tree, parts)
+  proved require plan.has_boxes_for(tree, parts) and weight_in(parts) <= Int.max_value()
   claim plan.is_of(tree) and plan.only_splits(tree, old plan, parts.map(part => part.node))
   claim plan.size(tree) == (old plan).size(tree) + min(max_spare, room_in(tree, parts))
 
@@ -321,11 +326,13 @@ internal fn split_all(tree: Tree, edit plan: Plan, parts: [Part], max_spare: Int
   var searches = List<Search>(), shares = List<List<u32>>(), scores: List<Score> = [0]
   for at, part in parts {
     invariant searches.size == at and are_searches_of(tree, parts, searches, shares)
-    invariant scores.size == all_shown_counts(shares, at) and are_bounded(scores)
+    invariant scores.size == all_shown_counts(shares, at)
+    invariant are_bounded(scores, max_score(weight_in(parts[..at])))
     invariant 1 <= scores.size == 1 + min(max_spare, room_in(tree, parts[..at]))
 
     proof part.counts(tree)
-    search = Search.new(tree, part, max_spare + 1, total)
+    proof scores_fit(weight_in(parts[..at]), part.weight)
+    search = Search.new(tree, part, max_spare + 1)
     best = share_out(scores, search.scores, max_spare)
     searches.push(search)
     shares.push(best.choices)

@@ -131,7 +131,7 @@ pub fn expand(summary: Summary, position: Int, budget: Int) -> Summary fails Exp
   var plan = summary.plan()
   spec earlier = plan
   proof plan.matching(tree, summary.drawn_plan())
-  split_all(tree, edit plan, parts, min(budget, tree.nodes.size) - size, chosen.part().weight)
+  split_all(tree, edit plan, parts, min(budget, tree.nodes.size) - size)
   expanded = summaries.lay_out(tree, plan)
   proof expanded.expanding(plan, summary, earlier, position, parts)
   expanded
@@ -224,7 +224,7 @@ fn best_of_each_size(tree: Tree, part: Part, budget: Budget) -> List<Summary> {
   claim every at, summary in result { summary.boxes.size == at + 1 and summary.is_of(tree, part) }
 
   proof part.counts(tree)
-  search = Search.new(tree, part, min(budget, tree.nodes.size), part.weight)
+  search = Search.new(tree, part, min(budget, tree.nodes.size))
   List.filled_by(search.largest(), at => summaries.lay_out(tree, search.plan(tree, at + 1)))
 }
 
@@ -235,7 +235,7 @@ fn best_of_largest_size(tree: Tree, part: Part, budget: Budget) -> Summary {
   proof part.counts(tree)
   var plan = Plan.new(part)
   proof plan.starting(tree)
-  split_all(tree, edit plan, [part], min(budget, tree.nodes.size) - 1, part.weight)
+  split_all(tree, edit plan, [part], min(budget, tree.nodes.size) - 1)
   summaries.lay_out(tree, plan)
 }
 

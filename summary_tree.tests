@@ -98,18 +98,20 @@ type Hundreds = Int where 100 <= it <= 700
 // their powers up to the fifth, so their gains are alike to between 9 and 14 digits.
 test "of two branches that nearly tie, the better is opened whatever the total is" (
   base: Hundreds,
+  is_swapped: Bool,
 ) {
-  sets = [[0, 5, 6, 16, 17, 22], [1, 2, 10, 12, 20, 21]]
-  which = each(0, 1)
-  (first, second) =
-    (sets[which].map(extra => base + extra), sets[1 - which].map(extra => base + extra))
-  tree = two_chains((Int.max_value() - 2 * first.sum()) >> each(0, 1, 4, 20, 63), first, second)
+  set_time_limit(120s)
+  var first = [0, 5, 6, 16, 17, 22].map(extra => base + extra)
+  var second = [1, 2, 10, 12, 20, 21].map(extra => base + extra)
+  if is_swapped { swap(edit first, edit second) }
   worse = if model.exact_gain(first) < model.exact_gain(second) { 1 } else { 8 }
-
-  summary = summarize(tree, 15)[14]
-  expect summary.boxes.any(box => box.contents == :folded(worse))
-  expect best_zoom(summary.boxes[0], 15) == summary
-  expect expand(best_summary(tree, 3), 0, 15) == summary
+  for shift in [0, 1, 4, 20, 63] {
+    tree = two_chains((Int.max_value() - 2 * first.sum()) >> shift, first, second)
+    summary = summarize(tree, 15)[14]
+    expect summary.boxes.any(box => box.contents == :folded(worse))
+    expect best_zoom(summary.boxes[0], 15) == summary
+    expect expand(best_summary(tree, 3), 0, 15) == summary
+  }
 }
 
 test "light nodes are divided in the best way beside heavy ones" (sprouts: Sprouts, seed: Int) {

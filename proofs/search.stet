@@ -219,7 +219,7 @@ internal spec fn Search.is_of(self, tree: Tree) -> Bool {
   @budget() <= max_boxes
     and are_in_reach(tree, @part, @budget(), @branches, @branches.size)
     and @scores.size == @branches[0].choices.costs.size
-    and are_bounded(@scores)
+    and are_bounded(@scores, max_score(@part.weight))
     and every branch in @branches {
       branch.choices.can_be_followed(tree, branch.part, branch.max_spare)
     }
@@ -406,9 +406,14 @@ proof fn splitting_the_last(
   claim plan.has_boxes_for(tree, parts[..at]) and plan.only_splits(tree, start, nodes)
 }
 
-// Each spare box pays for one split, which is why no sum of scores overflows.
-spec fn are_bounded(scores: [Score]) -> Bool {
-  every spare, score in scores { 0 <= score <= spare * max_gain }
+spec fn are_bounded(scores: [Score], limit: Int) -> Bool {
+  every score in scores { 0 <= score <= limit }
+}
+
+spec fn can_be_added(first: [Score], second: [Score]) -> Bool {
+  every a in first {
+    every b in second { 0 <= a + b <= i128.max_value() }
+  }
 }
 
 // What each step of the search does with its scores. These don't add up to a proof that a summary
