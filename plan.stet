@@ -58,12 +58,12 @@ internal fn Part.child_count(self, tree: Tree) -> Int {
 }
 
 // Where the part's child at `at` is in `Tree.children`.
-fn Part.position(self, at: Int) -> Int {
+inline fn Part.position(self, at: Int) -> Int {
   if @group is some(cut) { cut.position(at) } else { at }
 }
 
 // How many of the part's children come before this position in `Tree.children`.
-fn Part.count_before(self, position: Int) -> Int {
+inline fn Part.count_before(self, position: Int) -> Int {
   if @group is some(cut) { cut.count_before(position) } else { position }
 }
 
@@ -85,6 +85,8 @@ internal fn Part.shown_children(self, tree: Tree, lumping: Cut?) -> List<Int> {
   heaviest = @count_before(cut.heaviest)
   var shown =
     List.filled_by(@count_before(cut.rest) - 1, at => @child(tree, at + Int(at >= heaviest)))
+
+  if cut.revealed.size() == 0 { return shown }
 
   // Those that were revealed before this part was zoomed on aren't in it.
   outside = @revealed()
@@ -195,14 +197,15 @@ fn Cut.has(self, position: Size) -> Bool {
 }
 
 // How many lumped children come before this position.
-fn Cut.count_before(self, position: Int) -> Int {
+inline fn Cut.count_before(self, position: Int) -> Int {
   if position <= @rest { return Int(@heaviest < position) }
   1 + position - @rest - (@revealed.count_below(position) - @revealed.count_below(@rest))
 }
 
 // The position of the lumped child that has `at` others before it.
-fn Cut.position(self, at: Int) -> Int {
+inline fn Cut.position(self, at: Int) -> Int {
   if at == 0 { return @heaviest }
+  if @revealed.size() == 0 { return @rest + at - 1 }  // Most cuts are like this.
   @revealed.nth_absent(@rest - @revealed.count_below(@rest) + at - 1)
 }
 
@@ -224,6 +227,9 @@ fn Cut.without(self, tree: Tree, parent: Int, position: Int) -> Cut? {
   weight = tree.branch_weights[children[position]]
   heavier = children[..position].partition_point(child => tree.branch_weights[child] > weight)
 
+  // One sibling is no group.
+  if @count_before(children.size) - @count_before(heavier) <= 2 { return none }
+
   var cut = self
   if heavier > cut.heaviest { cut.start_at(heavier) }
   if position == cut.heaviest {
@@ -234,13 +240,11 @@ fn Cut.without(self, tree: Tree, parent: Int, position: Int) -> Cut? {
     cut.revealed = cut.revealed.adding(position, children.size)
   }
 
-  if cut.count_before(children.size) >= 2 { cut } else { none }  // One sibling is no group.
+  cut
 }
 
 // Stops lumping the children before this position.
-fn Cut.start_at(edit self, position: Int) {
-  self = Cut { heaviest: position, rest: position + 1, revealed: @revealed }
-}
+fn Cut.start_at(edit self, position: Int) { (@heaviest, @rest) = (position, position + 1) }
 
 // The claims are written in terms of these definitions.
 

@@ -46,7 +46,7 @@ Summary is Equal {
 pub type Others {
   pub readonly parent: Int,
   pub readonly count: Int,
-  cut: Cut,
+  cut: Frozen<Cut>,  // Every box is as large as a group's, so this is kept apart.
   source: Frozen<Tree>,
 }
   claim @source.has(@parent) and is_fair(@source, @parent, @cut)
@@ -133,7 +133,9 @@ fn child_boxes(tree: Frozen<Tree>, part: Part, lumping: Cut?, parent: Int?) -> L
   claim follows_the_cut(tree, part, lumping, result)
 
   shown = part.shown_children(tree, lumping)
-  var boxes = shown.map(child => folded_box(tree, child, parent))
+  var boxes = List<SummaryBox>()
+  boxes.reserve(shown.size + 1)  // Adding the group would else copy them all.
+  for child in shown { boxes.push(folded_box(tree, child, parent)) }
   proof showing_some(tree, part, lumping, parent, boxes)
   cut = lumping else return boxes
 
@@ -144,7 +146,7 @@ fn child_boxes(tree: Frozen<Tree>, part: Part, lumping: Cut?, parent: Int?) -> L
   others = Others {
     parent: part.node,
     count: part.child_count(tree) - shown.size,
-    cut,
+    cut: Frozen.of(cut),
     source: tree,
   }
 
@@ -206,7 +208,7 @@ internal fn SummaryBox.part(self) -> Part {
 
   match @contents {
     :opened(id) | :folded(id) => Part.branch(@source, id)
-    :others(others) => Part { node: others.parent, group: others.cut, weight: @weight }
+    :others(others) => Part { node: others.parent, group: others.cut.value, weight: @weight }
   }
 }
 
@@ -235,7 +237,7 @@ internal fn Summary.plan(self) -> Plan {
       not done.is_others() or cuts.get(done.node()) == @drawn.cuts.get(done.node())
     }
 
-    if box.contents is :others(others) { cuts[others.parent] = others.cut }
+    if box.contents is :others(others) { cuts[others.parent] = others.cut.value }
   }
 
   plan = Plan { part: @part, cuts }
@@ -414,7 +416,7 @@ spec fn SummaryBox.is_planned(self, tree: Tree, plan: Plan) -> Bool {
     :opened(id) | :folded(id) => plan.shows(tree, id)
     :others(others) => tree.has(others.parent)
       and plan.cuts.has(others.parent)
-      and plan.cuts[others.parent] == others.cut
+      and plan.cuts[others.parent] == others.cut.value
   }
 }
 

@@ -57,7 +57,7 @@ spec fn follows_the_cut(tree: Tree, part: Part, lumping: Cut?, boxes: [SummaryBo
       match box.contents {
         :opened(_) => false
         :folded(id) => part.shows_child(tree, lumping, id)
-        :others(others) => others.parent == part.node and lumping == others.cut
+        :others(others) => others.parent == part.node and lumping == others.cut.value
       }
     })
     and (every id in 0..tree.nodes.size {
@@ -121,7 +121,7 @@ proof fn lumping_some(
   require group.parent == at, identical(group.tree(), tree)
   require group.contents is :others(others)
     and others.parent == part.node
-    and others.cut == cut
+    and others.cut.value == cut
     and others.count == part.child_count(tree) - boxes.size
   claim are_child_boxes(tree, part, at, boxes + [group])
   claim is_in_order(tree, boxes + [group]) and follows_the_cut(tree, part, cut, boxes + [group])
