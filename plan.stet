@@ -1,6 +1,6 @@
 // Which part of a tree is on show, and how it's divided into boxes.
 
-part proofs/plan
+part proofs/cut, proofs/plan
 
 import ./position_set { PositionSet }
 import ./tree { Tree, weight_of }
@@ -47,23 +47,34 @@ internal fn Part.child(self, tree: Tree, at: Int) -> Int {
   proved require @is_of(tree) and 0 <= at < @children(tree).size
   claim result == @children(tree)[at]
 
-  tree.children[@node][@position(at)]
+  proof @placing_children(tree)
+  tree.children[@node][@position(tree, at)]
 }
 
 internal fn Part.child_count(self, tree: Tree) -> Int {
   proved require @is_of(tree)
   claim result == @children(tree).size
 
+  proof @placing_children(tree)
   @count_before(tree.children[@node].size)
 }
 
 // Where the part's child at `at` is in `Tree.children`.
-inline fn Part.position(self, at: Int) -> Int {
-  if @group is some(cut) { cut.position(at) } else { at }
+inline fn Part.position(self, tree: Tree, at: Int) -> Int {
+  proved require @is_of(tree) and 0 <= at < @children(tree).size
+  claim result == tree.position_of(@children(tree)[at])
+
+  proof @placing_children(tree)
+  cut = @group else return at
+  position = cut.position(at)
+  proof cut.ordering(position, tree.position_of(@children(tree)[at]))
+  position
 }
 
 // How many of the part's children come before this position in `Tree.children`.
-inline fn Part.count_before(self, position: Int) -> Int {
+inline fn Part.count_before(self, position: Size) -> Int {
+  claim result == @before(position)
+
   if @group is some(cut) { cut.count_before(position) } else { position }
 }
 
@@ -72,8 +83,23 @@ fn Part.revealed(self) -> PositionSet {
 }
 
 // Returns the cut that lumps the part's child at `heaviest`, and all its children from `rest` on.
-internal fn Part.cut(self, heaviest: Int, rest: Int) -> Cut {
-  Cut { heaviest: @position(heaviest), rest: @position(rest), revealed: @revealed() }
+internal fn Part.cut(self, tree: Tree, heaviest: Int, rest: Int) -> Cut {
+  spec children = @children(tree)
+
+  proved require @is_of(tree) and 0 <= heaviest < rest < children.size
+  proved require tree.branch_weights[children[heaviest]] == tree.branch_weights[children[rest - 1]]
+  claim @is_cut_at(tree, result, heaviest, rest)
+
+  proof @placing_children(tree)
+  proof @ordering(tree.position_of(children[heaviest]), tree.position_of(children[rest]))
+  cut = Cut {
+    heaviest: @position(tree, heaviest),
+    rest: @position(tree, rest),
+    revealed: @revealed(),
+  }
+
+  proof @cutting(tree, cut, heaviest, rest)
+  cut
 }
 
 // Returns the part's children that a cut doesn't lump.
@@ -82,6 +108,7 @@ internal fn Part.shown_children(self, tree: Tree, lumping: Cut?) -> List<Int> {
   claim result == @shown(tree, lumping)
 
   cut = lumping else return List.filled_by(@child_count(tree), at => @child(tree, at))
+  proof @showing_first(tree, cut)
   heaviest = @count_before(cut.heaviest)
   var shown =
     List.filled_by(@count_before(cut.rest) - 1, at => @child(tree, at + Int(at >= heaviest)))
@@ -92,7 +119,12 @@ internal fn Part.shown_children(self, tree: Tree, lumping: Cut?) -> List<Int> {
   outside = @revealed()
   passed = cut.revealed.count_below(cut.rest) - outside.count_below(cut.rest)
   for index in passed..cut.revealed.size() - outside.size() {
-    shown.push(tree.children[@node][cut.revealed.nth_added(outside, index)])
+    invariant shown.size == @before(cut.rest) - 1 + index - passed
+    invariant shown.is_prefix_of(@shown(tree, cut))
+
+    position = cut.revealed.nth_added(outside, index)
+    proof @showing_revealed(tree, cut, position)
+    shown.push(tree.children[@node][position])
   }
 
   shown
@@ -104,15 +136,34 @@ internal fn can_show_all(tree: Tree, parts: [Part], max_spare: Int) -> Bool {
   proved require max_spare >= 0 and every part in parts { part.is_of(tree) }
   claim result == (room_in(tree, parts) <= max_spare)
 
+  prove every part in parts { part.size(tree) >= 1 } by { part.counts(tree) }
   var spare = max_spare, pending = List<Int>()
-  for part in parts {
+  for done, part in parts {
+    invariant 0 <= spare <= max_spare and every id in pending { tree.has(id) }
+    invariant max_spare - spare + room_below(tree, pending) == room_in(tree, parts[..done])
+
+    proof part.counts(tree)
+    proof part.listing_children(tree)
+    proof having_room_below(tree, pending + part.children(tree))
+    prove room_in(tree, parts[done + 1..]) >= 0
     count = part.child_count(tree)
     spare -= count + part.own_boxes() - 1
     if spare < 0 { return false }
-    for at in 0..count { pending.push(part.child(tree, at)) }
+    spec others = pending
+    for at in 0..count {
+      invariant pending == others + part.children(tree)[..at]
+
+      pending.push(part.child(tree, at))
+    }
   }
 
   while pending.pop() is some(id) {
+    invariant 0 <= spare <= max_spare and every other in pending { tree.has(other) }
+    invariant max_spare - spare + room_below(tree, pending) == room_in(tree, parts)
+    decreases (spare, pending.size)
+
+    proof tree.branch_counts(id)
+    proof having_room_below(tree, pending + tree.children[id])
     spare -= tree.children[id].size
     if spare < 0 { return false }
     pending.extend(tree.children[id])
@@ -127,12 +178,27 @@ internal fn Plan.show_all(edit self, tree: Tree, parts: [Part]) {
   claim @is_of(tree) and @only_splits(tree, old self, parts.map(part => part.node))
   claim @size(tree) == (old self).size(tree) + room_in(tree, parts)
 
+  spec nodes = parts.map(part => part.node)
   var pending = copy parts
   while pending.pop() is some(part) {
+    invariant @is_showing_all(tree, old self, nodes, pending)
+    invariant @size(tree) + room_in(tree, pending) == (old self).size(tree) + room_in(tree, parts)
+    decreases (room_in(tree, pending), pending.size)
+
+    proof part.counts(tree)
+    proof part.listing_children(tree)
     count = part.child_count(tree)
     if count == 0 { continue }
+    spec before = self
+    spec others = pending
     @cuts[part.node] = none
-    for at in 0..count { pending.push(Part.branch(tree, part.child(tree, at))) }
+    for at in 0..count {
+      invariant adds_branches_of(tree, others, part.children(tree)[..at], pending)
+
+      pending.push(Part.branch(tree, part.child(tree, at)))
+    }
+
+    proof @showing_children(tree, old self, nodes, before, others, part, pending)
   }
 }
 
@@ -161,6 +227,10 @@ internal fn Plan.show(edit self, tree: Tree, way: [Int]) {
   for at, child in way {
     // The plan is a whole one all along, since each child is shown after its parent.
     invariant @is_of(tree) and @only_reveals(tree, old self, id)
+    invariant every other in 0..tree.nodes.size {
+      tree.rank_of(other) > tree.rank_of(parent) or @cuts.get(other) == (old self).cuts.get(other)
+    }
+
     invariant if at == 0 {
       parent == @part.node
     } else {
@@ -189,7 +259,12 @@ fn Plan.show_child(edit self, tree: Tree, parent: Int, child: Int) {
   lumping = @cuts.get(parent) else some(Cut { heaviest: 0, rest: 1 })
   hidden = lumping else return
   position = tree.find_child(parent, child)
-  if hidden.has(position) { @cuts[parent] = hidden.without(tree, parent, position) }
+  if not hidden.has(position) { return }
+  cut = hidden.without(tree, parent, position)
+  spec made = cut
+  spec was = hidden
+  @cuts[parent] = cut
+  proof @taking_out(tree, old self, parent, child, was, made)
 }
 
 fn Cut.has(self, position: Size) -> Bool {
@@ -197,41 +272,83 @@ fn Cut.has(self, position: Size) -> Bool {
 }
 
 // How many lumped children come before this position.
-inline fn Cut.count_before(self, position: Int) -> Int {
+inline fn Cut.count_before(self, position: Size) -> Int {
+  claim result == @before(position)
+
   if position <= @rest { return Int(@heaviest < position) }
   1 + position - @rest - (@revealed.count_below(position) - @revealed.count_below(@rest))
 }
 
 // The position of the lumped child that has `at` others before it.
 inline fn Cut.position(self, at: Int) -> Int {
+  proved require at >= 0 and @rest + at <= 1 << 56
+  claim @lumps(result) and @before(result) == at
+
+  proof @revealed.counting_between(0, @rest)
   if at == 0 { return @heaviest }
   if @revealed.size() == 0 { return @rest + at - 1 }  // Most cuts are like this.
-  @revealed.nth_absent(@rest - @revealed.count_below(@rest) + at - 1)
+  position = @revealed.nth_absent(@rest - @revealed.count_below(@rest) + at - 1)
+  proof @revealed.counting_between(min(position + 1, @rest), @rest)
+  proof @revealed.counting_between(position, position + 1)
+  position
 }
 
 // Returns the lumped child at `at`, and some that follow it. It's all that can be read in one
 // piece.
-internal fn Cut.run_from(self, children: [Int], at: Int) -> [Int] {
-  from children
+internal fn Cut.run_from(self, tree: Tree, parent: Int, at: Int) -> [Int] {
+  from tree
 
+  spec lumped = lumped_by(tree, parent, self)
+
+  proved require is_fair(tree, parent, self) and 0 <= at < lumped.size
+  claim 1 <= result.size <= lumped.size - at and result == lumped[at..at + result.size]
+
+  proof @placing(tree, parent)
   start = @position(at)
-  if at == 0 { return children[start..start + 1] }
+  proof @ordering(start, tree.position_of(lumped[at]))
+  end = @run_end(start, tree.children[parent].size)
+  proof @running(tree, parent, start, end)
+  tree.children[parent][start..end]
+}
+
+fn Cut.run_end(self, start: Int, child_count: Size) -> Int {
+  proved require @revealed.fits(0, child_count) and 0 <= start < child_count and @lumps(start)
+  claim start < result <= child_count and @before(result) - @before(start) == result - start
+
+  if start == @heaviest { return start + 1 }
   passed = @revealed.count_below(start)
-  if passed == @revealed.size() { return children[start..] }
-  children[start..@revealed.nth_added(PositionSet.new(), passed)]
+  if passed == @revealed.size() { return child_count }
+  end = @revealed.nth_added(PositionSet.new(), passed)
+  proof @revealed.counting_between(min(end + 1, start), start)
+  end
 }
 
 // Returns the cut that lumps the most of this one's children, but not the one at `position`.
 fn Cut.without(self, tree: Tree, parent: Int, position: Int) -> Cut? {
+  spec child_count = tree.children[parent].size
+
+  proved require tree.has(parent) and 0 <= position < child_count and @lumps(position)
+  proved require @lumps_the_lightest(tree, parent)
+  claim if result is some(cut) {
+    is_fair(tree, parent, cut) and not cut.lumps(position) and cut.narrows(self)
+  }
+
+  claim @keeps_all_it_can(tree, parent, position, result)
+
   children = tree.children[parent]
   weight = tree.branch_weights[children[position]]
   heavier = children[..position].partition_point(child => tree.branch_weights[child] > weight)
 
   // One sibling is no group.
-  if @count_before(children.size) - @count_before(heavier) <= 2 { return none }
+  if @count_before(children.size) - @count_before(heavier) <= 2 {
+    proof @leaving_one(heavier, position, child_count)
+    return none
+  }
 
   var cut = self
   if heavier > cut.heaviest { cut.start_at(heavier) }
+  spec tied = cut
+  proof tied.dropping_the_heavier(tree, parent, self, heavier, position)
   if position == cut.heaviest {
     cut.start_at(cut.position(1))
   } else if position == cut.rest {
@@ -240,6 +357,7 @@ fn Cut.without(self, tree: Tree, parent: Int, position: Int) -> Cut? {
     cut.revealed = cut.revealed.adding(position, children.size)
   }
 
+  proof cut.dropping_one(tree, parent, tied, position)
   cut
 }
 
@@ -254,6 +372,8 @@ pub spec fn Part.children(self, tree: Tree) -> [Int] {
 }
 
 pub spec fn lumped_by(tree: Tree, parent: Int, cut: Cut) -> [Int] {
+  opaque
+
   children = tree.children.get(parent) else return []
   children.filter(child => cut.lumps(tree.position_of(child)))
 }
@@ -304,13 +424,17 @@ pub spec fn Cut.narrows(self, outer: Cut) -> Bool {
 
 // Whether a cut lumps at least two children, and leaves out none that's lighter than those.
 pub spec fn is_fair(tree: Tree, id: Int, cut: Cut) -> Bool {
+  cut.lumps_the_lightest(tree, id)
+    and cut.rest < tree.children[id].size
+    and tree.children[id].size - cut.skipped() >= 2
+}
+
+pub spec fn Cut.lumps_the_lightest(self, tree: Tree, id: Int) -> Bool {
   children = tree.children.get(id) else return false
-  cut.rest < children.size
-    and cut.revealed.fits(0, children.size)
-    and children.size - cut.skipped() >= 2
-    and every at in cut.heaviest..children.size {
-      cut.lumps(at)
-        or tree.branch_weights[children[at]] == tree.branch_weights[children[cut.heaviest]]
+  @rest <= children.size
+    and @revealed.fits(0, children.size)
+    and every at in @heaviest..children.size {
+      @lumps(at) or tree.branch_weights[children[at]] == tree.branch_weights[children[@heaviest]]
     }
 }
 

@@ -221,5 +221,6 @@ pub spec fn PositionSet.fits(self, from: Int, to: Int) -> Bool {
   @span is none or (@start() == from and @end() == to)
 }
 
+pub spec fn PositionSet.is_new(self) -> Bool { @span is none }
 pub spec fn PositionSet.start(self) -> Int { @span?.from else 0 }
 pub spec fn PositionSet.end(self) -> Int { @span?.to else 0 }

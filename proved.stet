@@ -1,5 +1,6 @@
 // Claims about several calls, each on a function that makes them.
 
+import ./summary as summaries { places_each_node_once }
 import ./summary_tree { Others, Summary, SummaryBox, is_of_all }
 
 // Reads a summary in every way, and returns all the ids that its boxes list. Those are the nodes of
@@ -35,6 +36,8 @@ pub fn read_all_of(summary: Summary) -> List<Int> {
     listed.count_of(id) == summary.boxes.sum(box => box.times_holding(summarized, id))
   }
 
+  // Saying this first keeps the search short.
+  prove places_each_node_once(summarized, summary.on_show(), summary.boxes)
   listed
 }
 

@@ -133,6 +133,8 @@ fn part_at(tree: Tree, searched: Part, at: Int, id: Int) -> Part {
 fn cost_to_show(part: Part, at: Int) -> Int { at + part.own_boxes() }
 
 fn children_in_reach(tree: Tree, part: Part, max_spare: Int) -> Int {
+  proved require part.is_of(tree)
+
   min(part.child_count(tree), max_spare + 1 - part.own_boxes())
 }
 
@@ -322,6 +324,8 @@ internal fn split_all(tree: Tree, edit plan: Plan, parts: [Part], max_spare: Int
   // There's nothing to choose then, and a search would take nodes × budget.
   if can_show_all(tree, parts, max_spare) { return plan.show_all(tree, parts) }
 
+  prove every part in parts { part.weight >= 0 } by { part.weighs(tree) }
+
   // The parts share the spare boxes just as siblings do.
   var searches = List<Search>(), shares = List<List<u32>>(), scores: List<Score> = [0]
   for at, part in parts {
@@ -331,6 +335,7 @@ internal fn split_all(tree: Tree, edit plan: Plan, parts: [Part], max_spare: Int
     invariant 1 <= scores.size == 1 + min(max_spare, room_in(tree, parts[..at]))
 
     proof part.counts(tree)
+    prove weight_in(parts[..at]) >= 0 and weight_in(parts[at + 1..]) >= 0
     proof scores_fit(weight_in(parts[..at]), part.weight)
     search = Search.new(tree, part, max_spare + 1)
     best = share_out(scores, search.scores, max_spare)
@@ -428,10 +433,12 @@ fn Branch.divide(self, tree: Tree, part: Part, spare: Int, edit shares: List<Int
     }
 
     invariant if cut is some(made) {
-      made.heaviest >= part.place_of(at)
-        and made.rest == width + part.skipped()
-        and shares[max(made.heaviest - part.skipped(), 0)] == 0
-        and part.allows(tree, made)
+      part.allows(tree, made)
+        and width_of(tree, part.node, made) - part.skipped() == width
+        and every other in 0..width {
+          (other >= at and shares[other] == 0)
+            or part.shows_child(tree, made, part.children(tree)[other])
+        }
     }
 
     share = if has_others and cut is none {
@@ -442,7 +449,7 @@ fn Branch.divide(self, tree: Tree, part: Part, spare: Int, edit shares: List<Int
     }
 
     if share == is_lumped {
-      cut = part.cut(at, width)
+      cut = part.cut(tree, at, width)
     } else {
       shares[at] = share
       left -= share

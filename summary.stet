@@ -3,7 +3,7 @@
 
 part proofs/summary, proofs/exploring
 
-import ./plan { Cut, Part, Plan, is_fair, lumped_by, room_in, width_of }
+import ./plan { Cut, Part, Plan, is_fair, lumped_by, room_in, weight_in, width_of }
 import ./tree { Tree, weight_of }
 
 // The numbers are the ids of the tree's nodes.
@@ -50,14 +50,21 @@ pub type Others {
   source: Frozen<Tree>,
 }
   claim @source.has(@parent) and is_fair(@source, @parent, @cut)
+  claim @count == lumped_by(@source, @parent, @cut).size
 
 // A cut only means something in its own tree, so this compares the siblings, without copying them.
 Others is Equal {
   fn equals(self, other: Self) -> Bool {
+    claim result == (@parent == other.parent and @lumped(@tree()) == other.lumped(other.tree()))
+
     if @parent != other.parent or @count != other.count { return false }
     var at = 0
     while at < @count {
-      (ours, theirs) = (@run_from(at), other.run_from(at))
+      invariant 0 <= at <= @count and @lumped(@tree())[..at] == other.lumped(other.tree())[..at]
+      decreases @count - at
+
+      ours = @cut.run_from(@source, @parent, at)
+      theirs = other.cut.run_from(other.source, other.parent, at)
       size = min(ours.size, theirs.size)
       if ours[..size] != theirs[..size] { return false }
       at += size
@@ -66,8 +73,6 @@ Others is Equal {
     true
   }
 }
-
-fn Others.run_from(self, at: Int) -> [Int] { @cut.run_from(@source.children[@parent], at) }
 
 internal fn lay_out(tree: Tree, plan: Plan) -> Summary {
   proved require plan.is_of(tree)
@@ -185,7 +190,13 @@ pub fn Others.siblings(self) -> List<Int> {
   claim result == @lumped(@tree())
 
   var siblings = List<Int>()
-  while siblings.size < @count { siblings.extend(@run_from(siblings.size)) }
+  while siblings.size < @count {
+    invariant siblings.is_prefix_of(@lumped(@tree()))
+    decreases @count - siblings.size
+
+    siblings.extend(@cut.run_from(@source, @parent, siblings.size))
+  }
+
   siblings
 }
 
@@ -277,8 +288,12 @@ internal fn Summary.closed_parts_within(self, position: Int) -> List<Part> {
   proved require 0 <= position < @boxes.size
   claim @drawn_plan().has_boxes_for(@tree(), result) and @are_closed_within(position, result)
   claim result.size <= room_in(@tree(), result) == @room_within(position)
+  claim weight_in(result) <= Int.max_value()
 
   within = @boxes_within(position)
+  proof @weights_fit()
+  proof filter_sum(@boxes, box => box.lies_within(@boxes[position]), box => box.weight)
+  prove within.sum(box => box.weight) <= Int.max_value()
   proof @within_differ(position)
   var parts = List<Part>()
   for at, box in within {
@@ -290,8 +305,10 @@ internal fn Summary.closed_parts_within(self, position: Int) -> List<Part> {
     }
 
     invariant parts.size <= room_in(@tree(), parts) == within[..at].sum(done => done.room(@tree()))
+    invariant weight_in(parts) <= within[..at].sum(done => done.weight)
 
     proof @box_has_part(box)
+    prove box.is_opened() or box.part().weight == box.weight
     part = box.part()
     if box.contents is not :opened(_) and part.child_count(box.source) > 0 { parts.push(part) }
   }

@@ -87,12 +87,14 @@ proof fn Summary.box_has_part(self, box: SummaryBox) {
     @drawn.has_box_for(@tree(), box.part())
       and box.room(@tree()) == box.part().size(@tree()) - 1
       and box.room(@tree()) >= 0
+      and box.part().weight == box.weight
       and (box.part().children(@tree()).size > 0) == (box.room(@tree()) > 0)
   }
 
   tree = @tree()
   children = box.part().children(tree)
   box.part().counts(tree)
+  box.part().weighs(tree)
   box.part().listing_children(tree)
   prove every child in children { tree.size_within(child) >= 1 } by { tree.branch_counts(child) }
   prove children.sum(child => tree.size_within(child)) >= children.size
@@ -249,11 +251,21 @@ internal proof fn Summary.showing_within(self, id: Int) {
 }
 
 internal proof fn Summary.revealing(self, plan: Plan, before: Summary, earlier: Plan, id: Int) {
-  require @is_of(before.tree(), before.on_show()), not before.shows(id)
+  require @is_of(before.tree(), before.on_show()),
+    earlier.part == before.on_show(),
+    not before.shows(id)
   require follows_the_plan(@tree(), plan, @boxes), follows_the_plan(@tree(), earlier, before.boxes)
   require plan.only_reveals(@tree(), earlier, id), plan.shows(@tree(), id)
   claim @shows(id) and not opens(@boxes, id)
   claim @hides_nothing_of(before) and @keeps_all_without(before, id) and @adds_only_for(before, id)
+
+  tree = @tree()
+  prove every other in 0..tree.nodes.size { earlier.hides(tree, other) == before.hides(other) }
+  prove every other in 0..tree.nodes.size {
+    if tree.comes_out_with(other, id, third => earlier.hides(tree, third)) {
+      tree.comes_out_with(other, id, third => before.hides(third))
+    }
+  }
 
   prove every at, was in before.boxes {
     if was.times_holding(@tree(), id) == 0 { @has_box_like(was) }

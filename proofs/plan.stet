@@ -2,9 +2,20 @@
 
 part of plan
 
-// `position`, for numbers of any size.
-pub spec fn Part.place_of(self, at: Int) -> Int {
-  if at == 0 and @group is some(cut) { cut.heaviest } else { at + @skipped() }
+pub spec fn Part.includes(self, position: Int) -> Bool {
+  @group is not some(cut) or cut.lumps(position)
+}
+
+// How many of the part's children come before a position.
+pub spec fn Part.before(self, position: Int) -> Int {
+  if @group is some(cut) { cut.before(position) } else { position }
+}
+
+proof fn Part.ordering(self, a: Int, b: Int) {
+  claim if a <= b { @before(a) + Int(a < b and @includes(a)) <= @before(b) }
+  claim if b <= a { @before(b) + Int(b < a and @includes(b)) <= @before(a) }
+
+  if @group is some(cut) { cut.ordering(a, b) }
 }
 
 // A part's children are as they'd be if it were a whole node.
@@ -12,11 +23,9 @@ pub spec fn Part.has_listed_children(self, tree: Tree) -> Bool {
   children = @children(tree)
   @is_of(tree)
     and children.size == tree.children[@node].size - @skipped()
-    and every at, child in children {
-      child == tree.children[@node][@place_of(at)]
-        and tree.has(child)
-        and tree.nodes[child].parent == @node
-        and tree.branch_weights[child] >= 0
+    and @skipped() >= 0
+    and every child in children {
+      tree.has(child) and tree.nodes[child].parent == @node and tree.branch_weights[child] >= 0
     }
 }
 
@@ -25,15 +34,67 @@ pub proof fn Part.listing_children(self, tree: Tree) {
   claim @has_listed_children(tree)
 
   tree.none_is_negative(@node)
+  if @group is some(cut) { cut.placing(tree, @node) }
 }
 
 pub proof fn Part.placing_children(self, tree: Tree) {
   require @is_of(tree)
-  claim every at, child in @children(tree) { tree.position_of(child) == @place_of(at) }
 
-  // A child is listed only once, so that's where it's found.
-  prove every at, child in @children(tree) { tree.position_of(child) == @place_of(at) } by {
-    tree.child_is_at(@node, @place_of(at))
+  spec all = tree.children[@node]
+
+  claim @children(tree).size == @before(all.size) == all.size - @skipped() and @skipped() >= 0
+  claim every at, child in @children(tree) {
+    position = tree.position_of(child)
+    all.get(position) == child and @includes(position) and @before(position) == at
+  }
+
+  tree.children_are_placed(@node)
+  if @group is some(cut) { cut.placing(tree, @node) }
+}
+
+// The cut shows the part's first `rest` children, but for the one at `heaviest`.
+pub spec fn Part.is_cut_at(self, tree: Tree, cut: Cut, heaviest: Int, rest: Int) -> Bool {
+  @allows(tree, cut)
+    and width_of(tree, @node, cut) - @skipped() == rest <= @children(tree).size
+    and every at in 0..rest {
+      at == heaviest or @shows_child(tree, cut, @children(tree)[at])
+    }
+}
+
+proof fn Part.cutting(self, tree: Tree, cut: Cut, heaviest: Int, rest: Int) {
+  spec children = @children(tree)
+
+  require @is_of(tree), 0 <= heaviest < rest < children.size
+  require tree.branch_weights[children[heaviest]] == tree.branch_weights[children[rest - 1]]
+  require cut.heaviest == tree.position_of(children[heaviest])
+  require cut.rest == tree.position_of(children[rest])
+  require if @group is some(outer) {
+    identical(cut.revealed, outer.revealed)
+  } else {
+    cut.revealed.is_new()
+  }
+
+  claim @is_cut_at(tree, cut, heaviest, rest)
+
+  all = tree.children[@node]
+  last = tree.position_of(children[rest - 1])
+  @placing_children(tree)
+  @listing_children(tree)
+  prove @includes(last) and @before(last) == rest - 1 and all.get(last) == children[rest - 1]
+  prove @includes(cut.rest) and @before(cut.rest) == rest and cut.rest < all.size
+  prove @includes(cut.heaviest) and all.get(cut.heaviest) == children[heaviest]
+  prove if @group is some(outer) { cut.narrows(outer) }
+  prove cut.skipped() + 1 - @skipped() == rest
+  prove every at in cut.heaviest..all.size {
+    cut.lumps(at) or tree.branch_weights[all[at]] == tree.branch_weights[all[cut.heaviest]]
+  } by {
+    @ordering(last, at)
+    @ordering(at, cut.rest)
+  }
+
+  prove @allows(tree, cut)
+  prove every at in 0..rest { at == heaviest or @shows_child(tree, cut, children[at]) } by {
+    @ordering(tree.position_of(children[at]), cut.rest)
   }
 }
 
@@ -55,11 +116,11 @@ pub proof fn Part.counts(self, tree: Tree) {
   @listing_children(tree)
   tree.branch_counts(@node)
   if @group is some(cut) {
-    children = tree.children[@node]
-    tree.branch_counts(children[cut.heaviest])
-    cut_divides(children, cut.heaviest, cut.rest)
-    prove shown_among(children, cut.heaviest, cut.rest).sum(top => tree.size_within(top)) >= 0
-    prove children[cut.rest..].sum(top => tree.size_within(top)) >= 0
+    tree.branch_counts(@children(tree)[0])
+    whole = Part.branch(tree, @node)
+    whole.dividing(tree, cut)
+    prove whole.shown(tree, cut).sum(top => tree.size_within(top)) >= 0
+    prove @children(tree)[1..].sum(top => tree.size_within(top)) >= 0
   }
 }
 
@@ -69,7 +130,7 @@ pub proof fn Part.holds_once(self, tree: Tree, id: Int) {
 
   if @group is some(cut) {
     tree.branch_splits(id, @node)
-    cut_divides(tree.children[@node], cut.heaviest, cut.rest)
+    Part.branch(tree, @node).dividing(tree, cut)
   }
 }
 
@@ -83,18 +144,18 @@ pub proof fn root_is_all(tree: Tree) {
   tree.root_counts_all()
 }
 
-pub spec fn shown_among(ids: [Int], heaviest: Int, rest: Int) -> [Int] {
-  if 0 <= heaviest < rest <= ids.size { ids[..heaviest] + ids[heaviest + 1..rest] } else { [] }
-}
-
-proof fn cut_divides(ids: [Int], heaviest: Int, rest: Int) {
-  require 0 <= heaviest < rest <= ids.size
-  claim is_permutation(ids, shown_among(ids, heaviest, rest) + ([ids[heaviest]] + ids[rest..]))
-}
-
 pub spec fn Part.shown(self, tree: Tree, lumping: Cut?) -> [Int] {
   cut = lumping else return @children(tree)
-  shown_among(@children(tree), max(cut.heaviest - @skipped(), 0), cut.rest - @skipped())
+  @shown_by(tree, cut)
+}
+
+spec fn Part.shown_by(self, tree: Tree, cut: Cut) -> [Int] {
+  opaque
+
+  children = tree.children.get(@node) else return []
+  children.filter(
+    child => @includes(tree.position_of(child)) and not cut.lumps(tree.position_of(child))
+  )
 }
 
 // Each of a part's children is either shown or lumped.
@@ -102,9 +163,96 @@ pub proof fn Part.dividing(self, tree: Tree, cut: Cut) {
   require @is_of(tree), @allows(tree, cut)
   claim is_permutation(@children(tree), @shown(tree, cut) + lumped_by(tree, @node, cut))
 
-  children = @children(tree)
-  (heaviest, rest) = (max(cut.heaviest - @skipped(), 0), cut.rest - @skipped())
-  prove lumped_by(tree, @node, cut) == [children[heaviest]] + children[rest..]
+  all = tree.children[@node]
+  filters_divide(
+    all,
+    child => @includes(tree.position_of(child)),
+    child => @includes(tree.position_of(child)) and not cut.lumps(tree.position_of(child)),
+    child => cut.lumps(tree.position_of(child)),
+  )
+  prove @children(tree) == all.filter(child => @includes(tree.position_of(child)))
+}
+
+proof fn Part.placing_shown(self, tree: Tree, cut: Cut) {
+  require @is_of(tree), @allows(tree, cut)
+
+  spec all = tree.children[@node]
+  spec shown = @shown(tree, cut)
+
+  claim shown.size == @before(all.size) - cut.before(all.size) == cut.skipped() - @skipped()
+  claim every position, child in all {
+    if @includes(position) and not cut.lumps(position) {
+      shown.get(@before(position) - cut.before(position)) == child
+    }
+  }
+
+  tree.children_are_placed(@node)
+  prove every position in 0..all.size {
+    @before(position + 1) - cut.before(position + 1)
+      == @before(position)
+        - cut.before(position)
+        + Int(@includes(position) and not cut.lumps(position))
+  } by {
+    cut.stepping(position)
+    if @group is some(outer) { outer.stepping(position) }
+  }
+
+  filter_places(
+    all,
+    child => @includes(tree.position_of(child)) and not cut.lumps(tree.position_of(child)),
+    position => @before(position) - cut.before(position),
+  )
+}
+
+// The shown children start with those before `rest`, and the others were revealed.
+proof fn Part.showing_first(self, tree: Tree, cut: Cut) {
+  require @is_of(tree), @allows(tree, cut)
+
+  spec shown = @shown(tree, cut)
+  spec heaviest = @before(cut.heaviest)
+  spec rest = @before(cut.rest)
+  spec outside = @revealed()
+
+  claim 0 <= heaviest < rest <= @children(tree).size and rest - 1 <= shown.size
+  claim every at in 0..rest - 1 { shown[at] == @children(tree)[at + Int(at >= heaviest)] }
+  claim cut.revealed.below(cut.rest) >= outside.below(cut.rest)
+  claim shown.size - (rest - 1)
+    == cut.revealed.size() - cut.revealed.below(cut.rest) - outside.size() + outside.below(cut.rest)
+
+  count = tree.children[@node].size
+  @placing_children(tree)
+  @placing_shown(tree, cut)
+  @ordering(0, cut.heaviest)
+  @ordering(cut.heaviest, cut.rest)
+  @ordering(cut.rest, count)
+  cut.revealed.including(outside, 0, cut.rest)
+  cut.revealed.including(outside, cut.rest, count)
+  prove every at in 0..rest - 1 { shown.get(at) == @children(tree)[at + Int(at >= heaviest)] } by {
+    position = tree.position_of(@children(tree)[at + Int(at >= heaviest)])
+    @ordering(position, cut.heaviest)
+    @ordering(position, cut.rest)
+    prove position < cut.rest and position != cut.heaviest
+    prove @before(position) - cut.before(position) == at
+  }
+}
+
+proof fn Part.showing_revealed(self, tree: Tree, cut: Cut, position: Int) {
+  require @is_of(tree), @allows(tree, cut), 0 <= position < tree.children[@node].size
+
+  spec outside = @revealed()
+  spec added = cut.revealed.below(position)
+    - outside.below(position)
+    - (cut.revealed.below(cut.rest) - outside.below(cut.rest))
+
+  require cut.revealed.holds(position), not outside.holds(position), added >= 0
+
+  claim @shown(tree, cut).get(@before(cut.rest) - 1 + added) == tree.children[@node][position]
+
+  @placing_shown(tree, cut)
+  outside.counting_between(position, position + 1)
+  if position < cut.rest { cut.revealed.including(outside, position + 1, cut.rest) }
+  prove position >= cut.rest and @includes(position) and not cut.lumps(position)
+  prove @before(position) - cut.before(position) == @before(cut.rest) - 1 + added
 }
 
 // `ids` has just the children that a cut shows, heaviest first.
@@ -126,15 +274,15 @@ pub spec fn Part.shows_child(self, tree: Tree, lumping: Cut?, id: Int) -> Bool {
 pub proof fn Part.showing(self, tree: Tree, lumping: Cut?) {
   require @is_of(tree), @allows(tree, lumping)
   claim @shows_just(tree, lumping, @shown(tree, lumping))
+  claim @shown(tree, lumping).size + Int(lumping is not none)
+    == width_of(tree, @node, lumping) - @skipped()
 
-  @placing_children(tree)
-  shown = @shown(tree, lumping)
-  prove every id in 0..tree.nodes.size {
-    if @shows_child(tree, lumping, id) { shown.has(id) }
-  } by {
-    at = max(tree.position_of(id) - @skipped(), 0)
-    prove @children(tree)[at] == id
-  }
+  @listing_children(tree)
+  if lumping is some(cut) { @placing_shown(tree, cut) }
+  all = tree.children[@node]
+  tree.children_are_placed(@node)
+  tree.keeping_order(@node, child => @shows_child(tree, lumping, child))
+  prove @shown(tree, lumping) == all.filter(child => @shows_child(tree, lumping, child))
 }
 
 // All that a plan shows is in its part, so the part's node doesn't hang from any of it.
@@ -232,13 +380,14 @@ proof fn lumping_holds(tree: Tree, parent: Int, cut: Cut, child: Int, id: Int) {
   claim (tree.branches_holding(lumped_by(tree, parent, cut), id) > 0)
     == cut.lumps(tree.position_of(child))
 
-  children = tree.children[parent]
   tree.branch_splits(id, parent)
-  cut_divides(children, cut.heaviest, cut.rest)
+  whole = Part.branch(tree, parent)
+  whole.dividing(tree, cut)
+  whole.showing(tree, cut)
   if cut.lumps(tree.position_of(child)) {
     prove lumped_by(tree, parent, cut).has(child)
   } else {
-    prove shown_among(children, cut.heaviest, cut.rest).has(child)
+    prove whole.shown(tree, cut).has(child)
   }
 }
 
@@ -282,6 +431,65 @@ spec fn Plan.takes_out(self, tree: Tree, before: Plan, parent: Int, child: Int) 
   }
 }
 
+proof fn Plan.taking_out(
+  self,
+  tree: Tree,
+  before: Plan,
+  parent: Int,
+  child: Int,
+  was: Cut,
+  lumping: Cut?,
+) {
+  spec position = tree.position_of(child)
+
+  require before.is_of(tree), parent == before.part.node or before.shows(tree, parent)
+  require tree.has(child), tree.nodes[child].parent == parent
+  require if before.cuts.has(parent) {
+    before.cuts[parent] == was
+  } else {
+    every at in 0..tree.children[parent].size { was.lumps(at) }
+  }
+
+  require was.lumps(position), was.keeps_all_it_can(tree, parent, position, lumping)
+  require if lumping is some(cut) {
+    is_fair(tree, parent, cut) and not cut.lumps(position) and cut.narrows(was)
+  }
+
+  require @part == before.part, @cuts.has(parent), @cuts[parent] == lumping
+  require every id in 0..tree.nodes.size { id == parent or @cuts.get(id) == before.cuts.get(id) }
+
+  claim @is_of(tree) and @shows(tree, child) and @takes_out(tree, before, parent, child)
+
+  before.stays_within(tree, parent)
+  prove tree.nodes[@part.node].parent != parent
+  prove if lumping is some(cut) {
+    every at: Int { not cut.lumps(at) or was.lumps(at) }
+  }
+
+  prove every other in 0..tree.nodes.size { not before.shows(tree, other) or @shows(tree, other) }
+  prove @is_of(tree) and @shows(tree, child)
+  prove every third in 0..tree.nodes.size {
+    if tree.may_be_lumped_beside(third, child) and before.hides(tree, third) {
+      was.may_stay(tree, parent, tree.position_of(third), position)
+    }
+  } by {
+    before.part.holding(tree, third)
+    prove tree.is_within(third, third)
+  }
+
+  prove every other in 0..tree.nodes.size {
+    if @shows(tree, other) and not before.shows(tree, other) {
+      tree.comes_out_beside(other, child, third => before.hides(tree, third))
+    }
+  } by {
+    prove tree.nodes[other].parent == parent and was.lumps(tree.position_of(other))
+    if tree.may_be_lumped_beside(other, child) {
+      prove was.may_stay(tree, parent, tree.position_of(other), position)
+      prove lumping is none
+    }
+  }
+}
+
 proof fn Plan.revealing_more(
   self,
   tree: Tree,
@@ -295,10 +503,84 @@ proof fn Plan.revealing_more(
     before.only_reveals(tree, start, id),
     @takes_out(tree, before, parent, child)
   require tree.has(child), tree.nodes[child].parent == parent, tree.is_within(id, child)
+  require before.cuts.get(parent) == start.cuts.get(parent)
   claim @only_reveals(tree, start, id)
 
   tree.within_parent(id, child)
   if before.cuts.has(parent) and before.cuts[parent] is some(cut) {
     lumping_holds(tree, parent, cut, child, id)
   }
+}
+
+// How many nodes there are below these.
+spec fn room_below(tree: Tree, ids: [Int]) -> Int { ids.sum(id => tree.size_within(id)) - ids.size }
+
+proof fn having_room_below(tree: Tree, ids: [Int]) {
+  require every id in ids { tree.has(id) }
+  claim room_below(tree, ids) >= 0
+
+  prove every id in ids { tree.size_within(id) >= 1 } by { tree.branch_counts(id) }
+}
+
+// Each part that's left to split is a box of the plan. It's one of those chosen, or it was hidden.
+spec fn Plan.is_showing_all(self, tree: Tree, start: Plan, chosen: [Int], pending: [Part]) -> Bool {
+  @is_of(tree)
+    and @only_splits(tree, start, chosen)
+    and @has_boxes_for(tree, pending)
+    and every part in pending {
+      chosen.has(part.node) or not (start.shows(tree, part.node) or start.cuts.has(part.node))
+    }
+}
+
+spec fn adds_branches_of(tree: Tree, others: [Part], ids: [Int], parts: [Part]) -> Bool {
+  parts.size == others.size + ids.size
+    and room_in(tree, parts) == room_in(tree, others) + room_below(tree, ids)
+    and every at, part in parts {
+      if at < others.size {
+        identical(part, others[at])
+      } else {
+        part.node == ids[at - others.size] and part.group is none and part.is_of(tree)
+      }
+    }
+}
+
+proof fn Plan.showing_children(
+  self,
+  tree: Tree,
+  start: Plan,
+  chosen: [Int],
+  before: Plan,
+  others: [Part],
+  split: Part,
+  pending: [Part],
+) {
+  spec children = split.children(tree)
+
+  require before.is_showing_all(tree, start, chosen, others + [split])
+  require children.size >= 1, adds_branches_of(tree, others, children, pending)
+  require @part == before.part, @cuts.has(split.node), @cuts[split.node] is none
+  require every id in 0..tree.nodes.size {
+    id == split.node or @cuts.get(id) == before.cuts.get(id)
+  }
+
+  claim @is_showing_all(tree, start, chosen, pending)
+  claim @size(tree) + room_in(tree, pending) == before.size(tree) + room_in(tree, others + [split])
+  claim 0 <= room_in(tree, pending) < room_in(tree, others + [split])
+
+  prove identical((others + [split])[others.size], split) and before.has_box_for(tree, split)
+  split.counts(tree)
+  split.listing_children(tree)
+  split.placing_children(tree)
+  @splitting_one(tree, before, split, none)
+  prove every at, part in others {
+    identical((others + [split])[at], part)
+      and part.node != split.node
+      and before.has_box_for(tree, part)
+  }
+
+  prove every child in children { split.shows_child(tree, none, child) }
+  prove @only_splits(tree, start, chosen)
+  prove every part in pending { @has_box_for(tree, part) }
+  prove @has_boxes_for(tree, pending)
+  prove every part in pending { part.size(tree) >= 1 } by { part.counts(tree) }
 }

@@ -16,6 +16,19 @@ pub proof fn PositionSet.counting_between(self, low: Int, high: Int) {
   }
 }
 
+pub proof fn PositionSet.including(self, other: PositionSet, low: Int, high: Int) {
+  require @includes(other), low <= high
+  decreases high - low
+  claim @below(high) - @below(low) >= other.below(high) - other.below(low)
+
+  if low < high {
+    @including(other, low, high - 1)
+    @counting_between(high - 1, high)
+    other.counting_between(high - 1, high)
+    prove not other.holds(high - 1) or @holds(high - 1)
+  }
+}
+
 spec fn Span.below(self, position: Int) -> Int {
   @low.below(position) + Int(@has_middle and @middle() < position) + @high.below(position)
 }

@@ -238,7 +238,12 @@ spec fn is_division(tree: Tree, part: Part, spare: Int, lumping: Cut?, shares: [
     and shares.size >= 1
     and shares.size == width_of(tree, part.node, lumping) - part.skipped()
     and shares.size - 1 + part.own_boxes() + shares.sum() == spare
-    and if lumping is some(cut) { shares[max(cut.heaviest - part.skipped(), 0)] == 0 }
+    and shares.size <= part.children(tree).size
+    and if lumping is not none {
+      every at, share in shares {
+        share == 0 or part.shows_child(tree, lumping, part.children(tree)[at])
+      }
+    }
 }
 
 // Each box is taken from `pending` at most once.
@@ -320,7 +325,7 @@ proof fn Search.sharing_with(
   claim 0 <= child < @branches.size
     and @branches[child].part.is_of(tree)
     and @branches[child].part.group is none
-    and tree.position_of(@node_at(child)) == parent.part.place_of(at)
+    and parent.part.before(tree.position_of(@node_at(child))) == at
   claim shares[at] == 0
     or (0 < shares[at] < @branches[child].choices.costs.size
       and parent.part.shows_child(tree, lumping, @node_at(child)))
@@ -369,7 +374,7 @@ proof fn Search.handing_down(
   prove every entry in others { @is_pending(tree, start, plan, entry.0, entry.1) }
   prove every at in others.size..pending.size {
     @is_pending(tree, start, plan, pending[at].0, pending[at].1)
-      and tree.position_of(@node_at(pending[at].0)) == branch.part.place_of(at - others.size)
+      and branch.part.before(tree.position_of(@node_at(pending[at].0))) == at - others.size
       and every entry in others { @are_apart(entry, pending[at]) }
   } by {
     @sharing_with(tree, position, spare, lumping, shares, at - others.size)

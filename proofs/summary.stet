@@ -130,6 +130,8 @@ proof fn lumping_some(
   lumped = lumped_by(tree, part.node, cut)
   all = boxes + [group]
   showing_some(tree, part, cut, at, boxes)
+  part.showing(tree, cut)
+  cut.placing(tree, part.node)
   prove is_in_order(tree, all)
   prove every i, box in boxes { all[i].node() == box.node() and has_own_box(all, box.node()) }
   prove all[boxes.size].is_others()
