@@ -7,7 +7,8 @@ import ./tree { Tree, weight_of }
 
 // Which of a node's children are lumped, by their positions in `Tree.children`: the one at
 // `heaviest`, and all from `rest` on that haven't been `revealed`. Any that come after the first
-// and aren't lumped have to tie with it.
+// and aren't lumped have to tie with it. A cut shares its set with those that are made from it, so
+// that may also have positions before `rest`, which don't count.
 pub data Cut { heaviest: Int, rest: Int, revealed: PositionSet = PositionSet.new() }
   where 0 <= heaviest < rest
 
@@ -47,7 +48,6 @@ internal fn Part.child(self, tree: Tree, at: Int) -> Int {
   proved require @is_of(tree) and 0 <= at < @children(tree).size
   claim result == @children(tree)[at]
 
-  proof @placing_children(tree)
   tree.children[@node][@position(tree, at)]
 }
 
@@ -90,7 +90,6 @@ internal fn Part.cut(self, tree: Tree, heaviest: Int, rest: Int) -> Cut {
   proved require tree.branch_weights[children[heaviest]] == tree.branch_weights[children[rest - 1]]
   claim @is_cut_at(tree, result, heaviest, rest)
 
-  proof @placing_children(tree)
   proof @ordering(tree.position_of(children[heaviest]), tree.position_of(children[rest]))
   cut = Cut {
     heaviest: @position(tree, heaviest),
@@ -145,7 +144,6 @@ internal fn can_show_all(tree: Tree, parts: [Part], max_spare: Int) -> Bool {
     proof part.counts(tree)
     proof part.listing_children(tree)
     proof having_room_below(tree, pending + part.children(tree))
-    prove room_in(tree, parts[done + 1..]) >= 0
     count = part.child_count(tree)
     spare -= count + part.own_boxes() - 1
     if spare < 0 { return false }
@@ -253,7 +251,6 @@ fn Plan.show_child(edit self, tree: Tree, parent: Int, child: Int) {
   claim @is_of(tree) and @shows(tree, child) and @takes_out(tree, old self, parent, child)
 
   proof @stays_within(tree, parent)
-  prove child != @part.node
 
   // A folded node hides all of its children, as one group of them would.
   lumping = @cuts.get(parent) else some(Cut { heaviest: 0, rest: 1 })
@@ -289,12 +286,10 @@ inline fn Cut.position(self, at: Int) -> Int {
   if @revealed.size() == 0 { return @rest + at - 1 }  // Most cuts are like this.
   position = @revealed.nth_absent(@rest - @revealed.count_below(@rest) + at - 1)
   proof @revealed.counting_between(min(position + 1, @rest), @rest)
-  proof @revealed.counting_between(position, position + 1)
   position
 }
 
-// Returns the lumped child at `at`, and some that follow it. It's all that can be read in one
-// piece.
+// Returns a run of lumped children that lie together in `Tree.children`, from the one at `at`.
 internal fn Cut.run_from(self, tree: Tree, parent: Int, at: Int) -> [Int] {
   from tree
 
@@ -305,7 +300,6 @@ internal fn Cut.run_from(self, tree: Tree, parent: Int, at: Int) -> [Int] {
 
   proof @placing(tree, parent)
   start = @position(at)
-  proof @ordering(start, tree.position_of(lumped[at]))
   end = @run_end(start, tree.children[parent].size)
   proof @running(tree, parent, start, end)
   tree.children[parent][start..end]

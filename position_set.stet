@@ -86,7 +86,6 @@ internal fn PositionSet.nth_added(self, earlier: PositionSet, index: Int) -> Int
   var ours: read PositionSet = self, theirs: read PositionSet = earlier, left = index
   loop {
     invariant theirs.fits(ours.start(), ours.end()) and 0 <= left < ours.size() - theirs.size()
-    invariant @start() <= ours.start() and ours.end() <= @end()
     invariant every position in ours.start()..=ours.end() {
       @below(position) - earlier.below(position)
         == index - left + ours.below(position) - theirs.below(position)

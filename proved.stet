@@ -24,6 +24,7 @@ pub fn read_all_of(summary: Summary) -> List<Int> {
   _ = summary.entropy()
   var listed = List<Int>()
   for at, box in summary.boxes {
+    // Each node is listed once for each box so far that holds it.
     invariant every id in 0..summarized.nodes.size {
       listed.count_of(id) == summary.boxes[..at].sum(done => done.times_holding(summarized, id))
     }

@@ -161,7 +161,6 @@ fn solve(
 
   spec children = part.children(tree)
   proof part.listing_children(tree)
-  proof part.weighs(tree)
   proof part.counts(tree)
   child_count = part.child_count(tree)
   var best = Best { scores: [0], choices: [0] }
@@ -263,6 +262,7 @@ fn share_out(siblings: [Score], child: [Score], limit: Int) -> Best {
   var scores =
     List.filled_by(size, spare => child[choices[spare]] + siblings[spare - choices[spare]])
   for share, child_score in child.first_items(size) {
+    // The scores are the best of those that give the child a smaller share.
     invariant no_division_beats(scores, child[..share], siblings)
 
     for siblings_share, siblings_score in siblings.first_items(size - share) {
@@ -335,7 +335,6 @@ internal fn split_all(tree: Tree, edit plan: Plan, parts: [Part], max_spare: Int
     invariant 1 <= scores.size == 1 + min(max_spare, room_in(tree, parts[..at]))
 
     proof part.counts(tree)
-    prove weight_in(parts[..at]) >= 0 and weight_in(parts[at + 1..]) >= 0
     proof scores_fit(weight_in(parts[..at]), part.weight)
     search = Search.new(tree, part, max_spare + 1)
     best = share_out(scores, search.scores, max_spare)

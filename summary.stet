@@ -60,6 +60,7 @@ Others is Equal {
     if @parent != other.parent or @count != other.count { return false }
     var at = 0
     while at < @count {
+      // The two groups' runs may end in different places, but they agree as far as `at`.
       invariant 0 <= at <= @count and @lumped(@tree())[..at] == other.lumped(other.tree())[..at]
       decreases @count - at
 
@@ -191,7 +192,6 @@ pub fn Others.siblings(self) -> List<Int> {
 
   var siblings = List<Int>()
   while siblings.size < @count {
-    invariant siblings.is_prefix_of(@lumped(@tree()))
     decreases @count - siblings.size
 
     siblings.extend(@cut.run_from(@source, @parent, siblings.size))

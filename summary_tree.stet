@@ -130,7 +130,6 @@ pub fn expand(summary: Summary, position: Int, budget: Int) -> Summary fails Exp
   prove identical(tree.value, summary.tree())
   var plan = summary.plan()
   spec earlier = plan
-  proof plan.matching(tree, summary.drawn_plan())
   split_all(tree, edit plan, parts, min(budget, tree.nodes.size) - size)
   expanded = summaries.lay_out(tree, plan)
   proof expanded.expanding(plan, summary, earlier, position, parts)

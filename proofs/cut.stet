@@ -47,19 +47,6 @@ proof fn filter_places(ids: [Int], is_kept: fn(Int) -> Bool, count: fn(Int) -> I
   if ids.size > 0 { filter_places(ids[..ids.size - 1], is_kept, count) }
 }
 
-proof fn filters_divide(
-  ids: [Int],
-  all: fn(Int) -> Bool,
-  first: fn(Int) -> Bool,
-  second: fn(Int) -> Bool,
-) {
-  require every id in ids { Int(all(id)) == Int(first(id)) + Int(second(id)) }
-  decreases ids.size
-  claim is_permutation(ids.filter(all), ids.filter(first) + ids.filter(second))
-
-  if ids.size > 0 { filters_divide(ids[..ids.size - 1], all, first, second) }
-}
-
 pub proof fn Cut.placing(self, tree: Tree, parent: Int) {
   require is_fair(tree, parent, self)
 
@@ -97,13 +84,10 @@ proof fn Cut.running(self, tree: Tree, parent: Int, start: Int, end: Int) {
   claim tree.children[parent][start..end] == lumped[@before(start)..@before(end)]
 
   @placing(tree, parent)
-  @rising(0, start)
-  @rising(end, tree.children[parent].size)
   prove every position in start..end {
     @lumps(position) and @before(position) == @before(start) + position - start
   } by {
     @rising(start, position)
-    @stepping(position)
     @rising(position + 1, end)
   }
 }
@@ -191,10 +175,7 @@ proof fn Cut.dropping_the_heavier(
   claim tree.branch_weights[children[@heaviest]] == tree.branch_weights[children[position]]
   claim @before(children.size) == was.before(children.size) - was.before(heavier)
 
-  if heavier > was.heaviest {
-    prove was.lumps(heavier)
-    was.stepping(heavier)
-  }
+  if heavier > was.heaviest { was.stepping(heavier) }
 }
 
 // The cut is an earlier one, less a child that ties with its heaviest.
@@ -225,22 +206,10 @@ proof fn Cut.dropping_one(self, tree: Tree, parent: Int, was: Cut, position: Int
 
   was.stepping(position)
   was.stepping(@heaviest)
-  was.ordering(@heaviest, children.size)
   prove every at in 0..children.size { @lumps(at) == (was.lumps(at) and at != position) } by {
-    was.revealed.counting_between(at, at + 1)
     if position == was.heaviest {
       was.ordering(at, @heaviest)
       was.ordering(at, position)
-      was.ordering(position, @heaviest)
-      prove @heaviest >= was.rest
-      prove if at < @heaviest and at != position { not was.lumps(at) }
-    } else if position != was.rest {
-      prove @revealed.below(at + 1) == was.revealed.below(at + 1) + Int(position <= at)
-      prove @revealed.holds(at) == (was.revealed.holds(at) or at == position)
     }
   }
-
-  prove @before(children.size) == was.before(children.size) - 1
-  prove @rest < children.size
-  prove every other: Int { not was.revealed.holds(other) or @revealed.holds(other) }
 }

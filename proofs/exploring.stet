@@ -167,7 +167,6 @@ proof fn Summary.keeping(self, plan: Plan, before: Summary, earlier: Plan, at: I
   prove any box in @boxes { is_same_box(box, was) }
   if @boxes.find_where(box => is_same_box(box, was)) is some(found) {
     box = @boxes[found]
-    prove box.is_opened() == was.is_opened() and box.tops(@tree()) == was.tops(@tree())
     prove box.weight_held(@tree()) == was.weight_held(@tree())
     prove box.weight == was.weight
   }

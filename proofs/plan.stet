@@ -48,7 +48,6 @@ pub proof fn Part.placing_children(self, tree: Tree) {
     all.get(position) == child and @includes(position) and @before(position) == at
   }
 
-  tree.children_are_placed(@node)
   if @group is some(cut) { cut.placing(tree, @node) }
 }
 
@@ -79,12 +78,6 @@ proof fn Part.cutting(self, tree: Tree, cut: Cut, heaviest: Int, rest: Int) {
   all = tree.children[@node]
   last = tree.position_of(children[rest - 1])
   @placing_children(tree)
-  @listing_children(tree)
-  prove @includes(last) and @before(last) == rest - 1 and all.get(last) == children[rest - 1]
-  prove @includes(cut.rest) and @before(cut.rest) == rest and cut.rest < all.size
-  prove @includes(cut.heaviest) and all.get(cut.heaviest) == children[heaviest]
-  prove if @group is some(outer) { cut.narrows(outer) }
-  prove cut.skipped() + 1 - @skipped() == rest
   prove every at in cut.heaviest..all.size {
     cut.lumps(at) or tree.branch_weights[all[at]] == tree.branch_weights[all[cut.heaviest]]
   } by {
@@ -92,7 +85,6 @@ proof fn Part.cutting(self, tree: Tree, cut: Cut, heaviest: Int, rest: Int) {
     @ordering(at, cut.rest)
   }
 
-  prove @allows(tree, cut)
   prove every at in 0..rest { at == heaviest or @shows_child(tree, cut, children[at]) } by {
     @ordering(tree.position_of(children[at]), cut.rest)
   }
@@ -105,7 +97,6 @@ pub proof fn Part.weighs(self, tree: Tree) {
   claim 0 <= @own_weight(tree) <= @weight
 
   @listing_children(tree)
-  tree.branches_weigh(@tops(tree))
 }
 
 pub proof fn Part.counts(self, tree: Tree) {
@@ -128,10 +119,7 @@ pub proof fn Part.holds_once(self, tree: Tree, id: Int) {
   require @is_of(tree), tree.has(id)
   claim tree.branches_holding(@tops(tree), id) == Int(@holds(tree, id))
 
-  if @group is some(cut) {
-    tree.branch_splits(id, @node)
-    Part.branch(tree, @node).dividing(tree, cut)
-  }
+  if @group is some(cut) { tree.branch_splits(id, @node) }
 }
 
 pub proof fn root_is_all(tree: Tree) {
@@ -162,15 +150,6 @@ spec fn Part.shown_by(self, tree: Tree, cut: Cut) -> [Int] {
 pub proof fn Part.dividing(self, tree: Tree, cut: Cut) {
   require @is_of(tree), @allows(tree, cut)
   claim is_permutation(@children(tree), @shown(tree, cut) + lumped_by(tree, @node, cut))
-
-  all = tree.children[@node]
-  filters_divide(
-    all,
-    child => @includes(tree.position_of(child)),
-    child => @includes(tree.position_of(child)) and not cut.lumps(tree.position_of(child)),
-    child => cut.lumps(tree.position_of(child)),
-  )
-  prove @children(tree) == all.filter(child => @includes(tree.position_of(child)))
 }
 
 proof fn Part.placing_shown(self, tree: Tree, cut: Cut) {
@@ -186,7 +165,6 @@ proof fn Part.placing_shown(self, tree: Tree, cut: Cut) {
     }
   }
 
-  tree.children_are_placed(@node)
   prove every position in 0..all.size {
     @before(position + 1) - cut.before(position + 1)
       == @before(position)
@@ -194,7 +172,6 @@ proof fn Part.placing_shown(self, tree: Tree, cut: Cut) {
         + Int(@includes(position) and not cut.lumps(position))
   } by {
     cut.stepping(position)
-    if @group is some(outer) { outer.stepping(position) }
   }
 
   filter_places(
@@ -224,15 +201,12 @@ proof fn Part.showing_first(self, tree: Tree, cut: Cut) {
   @placing_shown(tree, cut)
   @ordering(0, cut.heaviest)
   @ordering(cut.heaviest, cut.rest)
-  @ordering(cut.rest, count)
   cut.revealed.including(outside, 0, cut.rest)
   cut.revealed.including(outside, cut.rest, count)
   prove every at in 0..rest - 1 { shown.get(at) == @children(tree)[at + Int(at >= heaviest)] } by {
     position = tree.position_of(@children(tree)[at + Int(at >= heaviest)])
     @ordering(position, cut.heaviest)
     @ordering(position, cut.rest)
-    prove position < cut.rest and position != cut.heaviest
-    prove @before(position) - cut.before(position) == at
   }
 }
 
@@ -249,10 +223,7 @@ proof fn Part.showing_revealed(self, tree: Tree, cut: Cut, position: Int) {
   claim @shown(tree, cut).get(@before(cut.rest) - 1 + added) == tree.children[@node][position]
 
   @placing_shown(tree, cut)
-  outside.counting_between(position, position + 1)
   if position < cut.rest { cut.revealed.including(outside, position + 1, cut.rest) }
-  prove position >= cut.rest and @includes(position) and not cut.lumps(position)
-  prove @before(position) - cut.before(position) == @before(cut.rest) - 1 + added
 }
 
 // `ids` has just the children that a cut shows, heaviest first.
@@ -367,7 +338,6 @@ pub proof fn Plan.folding(self, tree: Tree, before: Plan, top: Int) {
   }
 
   before.stays_within(tree, top)
-  if tree.is_within(@part.node, top) { tree.ranks_rise(@part.node, top) }
   if tree.nodes[top].parent is some(parent) and tree.is_within(parent, top) {
     tree.ranks_rise(parent, top)
   }
@@ -382,7 +352,6 @@ proof fn lumping_holds(tree: Tree, parent: Int, cut: Cut, child: Int, id: Int) {
 
   tree.branch_splits(id, parent)
   whole = Part.branch(tree, parent)
-  whole.dividing(tree, cut)
   whole.showing(tree, cut)
   if cut.lumps(tree.position_of(child)) {
     prove lumped_by(tree, parent, cut).has(child)
@@ -462,9 +431,6 @@ proof fn Plan.taking_out(
 
   before.stays_within(tree, parent)
   prove tree.nodes[@part.node].parent != parent
-  prove if lumping is some(cut) {
-    every at: Int { not cut.lumps(at) or was.lumps(at) }
-  }
 
   prove every other in 0..tree.nodes.size { not before.shows(tree, other) or @shows(tree, other) }
   prove @is_of(tree) and @shows(tree, child)
@@ -474,7 +440,6 @@ proof fn Plan.taking_out(
     }
   } by {
     before.part.holding(tree, third)
-    prove tree.is_within(third, third)
   }
 
   prove every other in 0..tree.nodes.size {
@@ -483,10 +448,6 @@ proof fn Plan.taking_out(
     }
   } by {
     prove tree.nodes[other].parent == parent and was.lumps(tree.position_of(other))
-    if tree.may_be_lumped_beside(other, child) {
-      prove was.may_stay(tree, parent, tree.position_of(other), position)
-      prove lumping is none
-    }
   }
 }
 
@@ -567,16 +528,9 @@ proof fn Plan.showing_children(
   claim @size(tree) + room_in(tree, pending) == before.size(tree) + room_in(tree, others + [split])
   claim 0 <= room_in(tree, pending) < room_in(tree, others + [split])
 
-  prove identical((others + [split])[others.size], split) and before.has_box_for(tree, split)
   split.counts(tree)
-  split.listing_children(tree)
   split.placing_children(tree)
   @splitting_one(tree, before, split, none)
-  prove every at, part in others {
-    identical((others + [split])[at], part)
-      and part.node != split.node
-      and before.has_box_for(tree, part)
-  }
 
   prove every child in children { split.shows_child(tree, none, child) }
   prove @only_splits(tree, start, chosen)

@@ -25,7 +25,6 @@ pub proof fn PositionSet.including(self, other: PositionSet, low: Int, high: Int
     @including(other, low, high - 1)
     @counting_between(high - 1, high)
     other.counting_between(high - 1, high)
-    prove not other.holds(high - 1) or @holds(high - 1)
   }
 }
 

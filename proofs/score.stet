@@ -21,11 +21,8 @@ proof fn splitting_has_room(lighter: Int, heavier: Int) {
   claim max_score(lighter) + max_score(heavier) + lighter * max_gain_per_weight
     <= max_score(lighter + heavier)
 
-  digits = binary_digits(lighter + heavier)
   digits_rise(2 * lighter, lighter + heavier)
   digits_rise(heavier, lighter + heavier)
-  prove lighter * (binary_digits(lighter) + 1) <= lighter * digits
-  prove heavier * binary_digits(heavier) <= heavier * digits
 }
 
 // The limits of two boxes that share a weight fit in a Score together.
@@ -36,5 +33,4 @@ pub proof fn scores_fit(a: Int, b: Int) {
 
   splitting_has_room(min(a, b), max(a, b))
   digits_below(a + b, 63)
-  prove (a + b) * binary_digits(a + b) <= (a + b) * 63
 }

@@ -319,32 +319,13 @@ pub proof fn Tree.root_counts_all(self) {
   prove every id in 0..@nodes.size { @is_within(id, @root) } by { @root_holds(id) }
 }
 
-pub proof fn Tree.child_is_at(self, parent: Int, at: Int) {
-  require @has(parent), 0 <= at < @children[parent].size
-  claim @position_of(@children[parent][at]) == at
-}
-
 // A child is listed only once, so that's where it's found.
 pub proof fn Tree.children_are_placed(self, parent: Int) {
   require @has(parent)
   claim every at, child in @children[parent] { @position_of(child) == at }
-
-  prove every at, child in @children[parent] { @position_of(child) == at } by {
-    @child_is_at(parent, at)
-  }
 }
 
 pub proof fn Tree.keeping_order(self, parent: Int, is_kept: fn(Int) -> Bool) {
   require @has(parent)
   claim is_heaviest_first(@children[parent].filter(is_kept), @branch_weights)
-
-  filter_keeps_order(@children[parent], @branch_weights, is_kept)
-}
-
-proof fn filter_keeps_order(ids: [Int], weights: [Int], is_kept: fn(Int) -> Bool) {
-  require is_heaviest_first(ids, weights)
-  decreases ids.size
-  claim is_heaviest_first(ids.filter(is_kept), weights)
-
-  if ids.size > 0 { filter_keeps_order(ids[..ids.size - 1], weights, is_kept) }
 }
