@@ -472,3 +472,27 @@ test "the best expansion is found in trees of dozens of nodes" (seed: Int, size:
     expect (summary.entropy() - bits).abs() < 1e-12
   }
 }
+
+test "the best zoom and expansion are found in a group that many reveals have left" (seed: Int) {
+  set_time_limit(120s)
+  var rng = random.new(seed)
+  nodes = draw(seed, 70, :two_levels, :tied)
+  tree = Tree.new(nodes)
+  var summary = best_summary(tree, 2)
+  for _ in 0..4 {
+    :others(others) = summary.boxes[summary.boxes.size - 1].contents else return
+    ties = others.siblings().chunks_by(id => tree.branch_weights[id])[0]
+    (summary, _) = reveal_node(summary, ties[rng.below(ties.size)])
+  }
+
+  position = summary.boxes.size - 1
+  group = summary.boxes[position]
+  model.expect_entropies(zoom(group, 12), reference.best_entropies_of(nodes, group.members(), 12))
+  budget = summary.boxes.size + 1 + rng.below(12)
+  model.expect_only_split(nodes, summary, position, budget, expand(summary, position, budget))
+
+  expanded = expand(summary, 0, budget)
+  model.expect_rules_hold(nodes, expanded)
+  bits = reference.best_after_splitting(nodes, groups(summary), budget)
+  expect (expanded.entropy() - bits).abs() < 1e-12
+}

@@ -65,6 +65,14 @@ test "groups that list the same siblings are equal, however many are shown besid
   expect longer.boxes[4] == summary_tree.best_summary(plan(), 4).boxes[3]
 }
 
+test "groups that list the same siblings are equal, whichever were revealed from among them" {
+  (revealed, _) = summary_tree.reveal_node(summary_tree.best_summary(leaves([1, 1, 1, 1, 1]), 2), 3)
+  (other, _) = summary_tree.reveal_node(summary_tree.best_summary(leaves([1, 1, 1, 1, 1]), 2), 4)
+  outweighed = summary_tree.best_summary(leaves([1, 1, 2, 1, 1]), 3)
+  expect revealed.boxes[2] == outweighed.boxes[2] and outweighed.boxes[2] == revealed.boxes[2]
+  expect revealed.boxes[2] != other.boxes[2]
+}
+
 test "the README's example of exploring gives the boxes that it says" {
   summary = summary_tree.summarize(plan(), 4)[2]
   zoomed = summary_tree.best_zoom(summary.boxes[2], 2)
