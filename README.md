@@ -86,11 +86,11 @@ It takes no budget, and adds the fewest boxes that it can. A node's heavier sibl
 
 ## Speed
 
-**Showing everything is cheap.** If the budget lets every node of the part have its own box, `best_summary`, `best_zoom` and `expand` take time and memory in step with the boxes that they return.
+**Showing everything is cheap.** If the budget lets every node of the part have its own box, `best_summary`, `best_zoom` and `expand` take time and memory in step with the boxes that they return. A million take under 0.2 s.
 
 **Any smaller budget needs a search,** whose time and memory grow at worst with the part's nodes × budget. That goes for expansions too. So a budget just short of a large part's size can take minutes or gigabytes: a chain of 20,000 nodes takes 2 GB at a budget of 19,999. `summarize` and `zoom` search whatever the budget is, and also return about budget² / 2 boxes, so prefer `best_summary` and `best_zoom` for a budget of many thousands.
 
-These are the times for the slowest of the seven shapes of tree in test/large.stet, including `Tree.new`:
+These are `summarize`'s times for the slowest of the seven shapes of tree in test/large.stet, including `Tree.new`:
 
 | Nodes | Budget | Time |
 |-:|-:|-:|
@@ -98,7 +98,7 @@ These are the times for the slowest of the seven shapes of tree in test/large.st
 | 50,000 | 1,000 | 0.3 s |
 | 1,000,000 | 100 | 1.3 s |
 
-A click never copies or goes through all that a box hides. A zoom or an expansion costs what summarizing the nodes within its budget's reach does, and a reveal takes a binary search among siblings for each level of the node's depth. Expanding, folding and revealing also lay the summary's own boxes out again.
+A click never copies or goes through all that a box hides. A zoom or an expansion costs what summarizing the nodes within its budget's reach does, and a reveal takes a binary search among siblings for each level of the node's depth. Expanding, folding and revealing also lay the summary's own boxes out again. If ties have been revealed from a group, finding one of its siblings takes a binary search too, however many were revealed.
 
 | Click | Time |
 |-|-:|
@@ -106,6 +106,8 @@ A click never copies or goes through all that a box hides. A zoom or an expansio
 | That expansion, on a bushy tree of 1,000,000 nodes, most of them within reach | 0.6 s |
 | 1,000 zooms at budget 20, each on a group of about a million siblings | 0.02 s in all |
 | 1,000 reveals, each of the heaviest in such a group | 0.001 s in all |
+| 1,000 reveals, each of the last of a million siblings that tie | 0.002 s in all |
+| Revealing 1,000 of those, each in the result of the one before | 0.15 s in all |
 | Revealing the last node in a chain of 100,000, which gives as many boxes | 0.02 s |
 
 ## What's proved, and what isn't
@@ -127,7 +129,7 @@ A click never copies or goes through all that a box hides. A zoom or an expansio
 - `reveal_node` always ends, and never panics. It's refused just if the tree has no such node or the node is outside the part on show, and the reason is true.
 - The node has its own box at the position that's returned, and the same part is on show. If it already had one, the summary is unchanged. Otherwise that box is folded.
 - A node that had its own box keeps one, and an opened node stays opened. Each box that didn't hold the node is still there, with the same nodes and weight.
-- Only the revealed node's ancestors are newly opened. The only nodes that get new boxes are those on the way down to it, and their siblings. Such a sibling is at least as heavy as the node on the way, or else is the only one that's lighter. That sets no limit on the number of boxes.
+- Only the revealed node's ancestors are newly opened. The only nodes that get new boxes are those on the way down to it, and their siblings. Such a sibling is heavier than the node on the way, or else it would have been left alone in its group.
 
 **Proved,** for every summary, after any series of those calls:
 - Every node of the part on show is in exactly one box, no other node is in any, and `members` lists just that box's nodes. So a summary's lists have each node of its part once, and nothing else.
@@ -146,12 +148,13 @@ A click never copies or goes through all that a box hides. A zoom or an expansio
 
 **Only tested:**
 - That each summary is the best. What each split of a box gains is worked out to about 15 digits, whatever the total is, and the gains are added exactly. So two summaries can only be mistaken for each other if the splits in which they differ gain the same to about that many digits. Weights are never rounded.
-  - Trees of up to about fifteen nodes are compared with a model that tries every allowed summary (model.tests). For trees that mix tiny weights with huge ones, it uses no floats.
+  - Trees of up to about fifteen nodes are compared with a model that tries every allowed summary (model.tests). For trees that mix tiny weights with huge ones, it uses no floats. That model also checks gains of every size to 15 digits, and the choice between branches that nearly tie, beside totals of up to 2⁶³ − 1.
   - Larger ones are compared with a plain search that takes none of the package's shortcuts (test/reference.stet), and which is itself compared with that model. They have to agree to 10⁻¹² bits. That covers every size of summary for generated trees of up to 150 nodes, including ties and weights that a float can't tell apart, and every summary of the large trees that are timed above.
 - That each zoom and expansion is the best, to the same precision. Generated series of clicks on small trees are compared with the model, which tries every allowed result. Expansions of trees of up to 150 nodes, and the clicks on trees of 50,000 that are timed above, are compared with the plain search.
-- That no allowed summary reveals the node with fewer boxes, given the tied siblings that came out. That's compared with the model on small trees, and examples check which tied siblings stay lumped.
+- That every other allowed summary that reveals the node has more boxes. That's compared with the model on small trees, and on series of reveals and zooms among ties.
 - That a summary of one size doesn't depend on the budget, so that `best_summary` agrees with `summarize`, and `best_zoom` with `zoom`.
 - That zooming on the root gives just what `summarize` does.
 - That code which passes a tree to `members`, or mixes two summaries' parts, doesn't compile (test/misuse.sh).
-- That summarizing and exploring stay quick when a million siblings are lumped, and revealing when a node is 100,000 deep.
+- That summarizing and exploring stay quick when a million siblings are lumped, and revealing when a node is 100,000 deep or a quarter of a million ties have been revealed.
+- That showing a whole part takes time in step with its boxes. Its memory was only measured by hand.
 - The value of `entropy()`, the order of siblings that tie, the order in which `siblings` lists a group, and the wording of errors.

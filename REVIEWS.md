@@ -53,3 +53,6 @@ These came from a search of millions of sets of weights for near ties. The entro
 
 ### Noticed
 - A wrapper's `export fn` that lets a `TreeError` through isn't accepted for Python (`not-exportable`), though it is for JavaScript, and `ExploreError` and `RevealError` are for both. Catching it in the wrapper works. README.md only promises use from Stet.
+
+## Since then
+The owner settled the four points, and nothing above is still open. Showing everything is now cheap, ties stay lumped in a reveal, and the bug is fixed. Points 3 and 4 stay as built, and use from other languages isn't promised.
