@@ -8,6 +8,11 @@ pub fn tree_of(rows: [(Int?, Int)]) -> Tree {
   Tree.new(rows.map(((parent, weight)) => Node { parent, weight }))
 }
 
+// The root is node 0, and has a leaf for each of these weights, with ids from 1 up.
+pub fn root_with_leaves(weights: [Int], root_weight: Int = 0) -> Tree {
+  tree_of([(none, root_weight)] + weights.map(weight => (some(0), weight)))
+}
+
 // Any numbers make a tree, since they're only used to choose among the valid ones.
 pub data Sprout { parent: u8, weight: u16 }
 pub type Sprouts = List<Sprout> where 1 <= it.size <= 10
@@ -32,6 +37,12 @@ pub fn grow_near_ties(sprouts: [Sprout]) -> List<Node> {
   var nodes = grow(sprouts, 8)
   for edit node in nodes { node.weight = ((node.weight / 3) << 58) + node.weight % 3 }
   nodes
+}
+
+// A test that calls this runs four times, with weights that nearly all tie, often tie, seldom tie,
+// and differ by less than a float can show.
+pub fn grow_each_way(sprouts: [Sprout]) -> List<Node> {
+  each(grow(sprouts, 1), grow(sprouts, 4), grow(sprouts, 65_535), grow_near_ties(sprouts))
 }
 
 // Makes about a third of the nodes up to 2^59 times heavier than the rest. Their weights are drawn

@@ -1,7 +1,7 @@
-import ./helpers { tree_of }
+import ./helpers { root_with_leaves }
 
 test "a cut is unfair if it lumps a heavier child than it shows, or only one" {
-  tree = tree_of([(none, 0), (0, 9), (0, 4), (0, 4), (0, 1)])
+  tree = root_with_leaves([9, 4, 4, 1])
   third = PositionSet.new().adding(2, 4)
   claim not is_fair(tree, 0, Cut { heaviest: 0, rest: 2 })
   claim not is_fair(tree, 0, Cut { heaviest: 0, rest: 1, revealed: third })

@@ -1,4 +1,4 @@
-import ./helpers { tree_of }
+import ./helpers { root_with_leaves, tree_of }
 import ./position_set { PositionSet }
 
 // The root's branches weigh 9 (node 1), 4 (nodes 2 and 3) and 1 (node 4).
@@ -43,7 +43,7 @@ test "a cut can lump the first of two siblings that tie, and show the second" {
 }
 
 test "a cut can skip any of the siblings that tie, and so can the part that it's made in" {
-  tree = tree_of([(none, 0)] + List.filled(6, (some(0), 1)))
+  tree = root_with_leaves(List.filled(6, 1))
   group = Cut { heaviest: 0, rest: 1, revealed: PositionSet.new().adding(3, 6) }
   expect outline(tree, [(0, group)]) == [(none, 0, [0]), (0, 1, [4]), (0, 5, [1, 2, 3, 5, 6])]
 
@@ -72,12 +72,12 @@ test "a group can be cut again, and the siblings that leave it opened" {
 }
 
 test "entropy is in bits, and boxes with no weight add none" {
-  expect cut_up(tree_of([(none, 0), (0, 2), (0, 1), (0, 1)]), [(0, none)]).entropy() == 1.5
-  expect cut_up(tree_of([(none, 0), (0, 7)]), [(0, none)]).entropy() == 0.0
-  expect cut_up(tree_of([(none, 0), (0, 0)]), [(0, none)]).entropy() == 0.0
+  expect cut_up(root_with_leaves([2, 1, 1]), [(0, none)]).entropy() == 1.5
+  expect cut_up(root_with_leaves([7]), [(0, none)]).entropy() == 0.0
+  expect cut_up(root_with_leaves([0]), [(0, none)]).entropy() == 0.0
 }
 
 test "fifty thousand equal boxes have an entropy of log2(50,000)" {
-  tree = tree_of(List.filled_by(50_000, id => (if id == 0 { none } else { some(0) }, 1)))
+  tree = root_with_leaves(List.filled(49_999, 1), root_weight: 1)
   expect (cut_up(tree, [(0, none)]).entropy() - F64(50_000).log2()).abs() < 1e-14
 }

@@ -1,6 +1,7 @@
 import random
 import ./helpers {
-  Shape, Sprouts, Weights, draw, grow, grow_lopsided, grow_near_ties, reweigh, tree_of,
+  Shape, Sprouts, Weights, draw, grow, grow_each_way, grow_lopsided, grow_near_ties, reweigh,
+  root_with_leaves, tree_of,
 }
 import ./model
 import ./test/reference
@@ -9,7 +10,7 @@ import ./test/reference
 fn groups(summary: Summary) -> List<List<Int>> { summary.boxes.map(box => box.members().sorted()) }
 
 test "there's a summary of each size, with the lightest children lumped" {
-  tree = tree_of([(none, 0), (0, 1), (0, 8), (0, 2), (0, 4)])
+  tree = root_with_leaves([1, 8, 2, 4])
   expect summarize(tree, 4).map(summary => groups(summary))
     == [[[0, 1, 2, 3, 4]], [[0], [1, 2, 3, 4]], [[0], [2], [1, 3, 4]], [[0], [2], [4], [1, 3]]]
 }
@@ -49,7 +50,7 @@ test "a tree with no weight still has a summary of each size" {
 
 test "weights that a float can't tell apart stay exact, and in order" {
   large = 1 << 61
-  tree = tree_of([(none, 1), (0, large), (0, large + 2), (0, large + 1)])
+  tree = root_with_leaves([large, large + 2, large + 1], root_weight: 1)
   expect best_summary(tree, 3).boxes.map(box => box.weight) == [1, large + 2, 2 * large + 1]
 }
 
@@ -251,7 +252,7 @@ type Thousands = Int where 1 <= it <= 5000
 // Rounding piles up fastest where the same few weights are repeated.
 test "entropy is as accurate for many boxes as for few" (sprouts: Sprouts, size: Thousands) {
   weights = each(grow(sprouts, 4), grow_near_ties(sprouts)).map(node => node.weight / size + 1)
-  tree = tree_of([(none, 0)] + List.filled_by(size, at => (some(0), weights[at % weights.size])))
+  tree = root_with_leaves(List.filled_by(size, at => weights[at % weights.size]))
   summary = best_summary(tree, tree.nodes.size)
   expect (summary.entropy() - model.exact_entropy(summary.boxes.map(box => box.weight))).abs()
     < 1e-14
@@ -268,7 +269,7 @@ fn parts_of(nodes: [Node]) -> List<SummaryBox> {
 }
 
 test "a zoom gives the best summaries of just its box's part" (sprouts: Sprouts, budget: Budget) {
-  nodes = each(grow(sprouts, 1), grow(sprouts, 4), grow(sprouts, 65_535), grow_near_ties(sprouts))
+  nodes = grow_each_way(sprouts)
   for box in parts_of(nodes) {
     found = zoom(box, budget)
     model.expect_zoomed(nodes, box, budget, found)
@@ -300,7 +301,7 @@ test "each node of a part is revealed with the fewest boxes, and any other is re
   budget: Budget,
 ) {
   set_time_limit(120s)
-  nodes = each(grow(sprouts, 1), grow(sprouts, 4), grow(sprouts, 65_535), grow_near_ties(sprouts))
+  nodes = grow_each_way(sprouts)
   for box in parts_of(nodes) {
     part = model.tops_of(box)
     before = best_zoom(box, 1 + budget % 5)
@@ -321,7 +322,7 @@ type Clicks = List<Click> where it.size <= 8
 
 test "any series of clicks agrees with the model" (sprouts: Sprouts, clicks: Clicks) {
   set_time_limit(120s)
-  nodes = each(grow(sprouts, 1), grow(sprouts, 4), grow(sprouts, 65_535), grow_near_ties(sprouts))
+  nodes = grow_each_way(sprouts)
   var summary = best_summary(Tree.new(nodes), each(3, 6))
   var part = model.tops_of(summary.boxes[0])
   for click in clicks {
@@ -414,9 +415,9 @@ test "any series of reveals and zooms among ties adds the fewest boxes" (
   set_time_limit(120s)
   var rng = random.new(seed)
   levels = each(1, 2, 3)
-  nodes = [Node { parent: none, weight: 0 }]
-    + family.map(weight => Node { parent: 0, weight: Int(weight) % levels })
-  var summary = best_summary(Tree.new(nodes), 1), part: List<Int> = [0]
+  tree = root_with_leaves(family.map(weight => Int(weight) % levels))
+  nodes = tree.nodes.value
+  var summary = best_summary(tree, 1), part: List<Int> = [0]
   while summary.boxes.size < model.nodes_in(nodes, part).size {
     before = summary
     group = before.boxes[before.boxes.size - 1]

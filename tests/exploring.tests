@@ -1,13 +1,10 @@
 // Zooming, expanding, folding and revealing, as a program that imports the package sees them.
 
 import summary_tree {
-  ExploreError, Node, RevealError, Summary, SummaryBox, Tree, best_summary, best_zoom, expand, fold,
+  ExploreError, RevealError, Summary, SummaryBox, Tree, best_summary, best_zoom, expand, fold,
   reveal_node, zoom,
 }
-
-fn tree_of(rows: [(Int?, Int)]) -> Tree {
-  Tree.new(rows.map(((parent, weight)) => Node { parent, weight }))
-}
+import ../helpers { root_with_leaves, tree_of }
 
 fn spending() -> Tree {
   tree_of([
@@ -76,8 +73,8 @@ test "zooming on a group leaves out a shown sibling that ties with it" {
 }
 
 test "summaries of different parts are equal if their boxes are" {
-  first = best_summary(tree_of([(none, 0), (0, 2), (0, 1)]), 2)
-  second = best_summary(tree_of([(none, 0), (0, 2), (0, 1), (0, 9)]), 3)
+  first = best_summary(root_with_leaves([2, 1]), 2)
+  second = best_summary(root_with_leaves([2, 1, 9]), 3)
   expect zoom(first.boxes[1], 2) == zoom(second.boxes[2], 2)
 }
 
@@ -185,8 +182,7 @@ test "a reveal opens each branch on the way down" {
 
 // Reveals one of a root's leaves, which have these weights and the ids from 1 up.
 fn chart_revealing(weights: [Int], id: Int) -> Text {
-  tree = tree_of([(none, 0)] + weights.map(weight => (some(0), weight)))
-  chart(reveal_node(best_summary(tree, 1), id).0)
+  chart(reveal_node(best_summary(root_with_leaves(weights), 1), id).0)
 }
 
 test "heavier siblings come out with a revealed node" {
@@ -204,7 +200,7 @@ test "the siblings that tie with a revealed node stay lumped, unless one would b
 
 test "revealing one of 5,000 equal leaves adds one box, and so does revealing another" {
   weight = each(1, 0)
-  summary = best_summary(tree_of([(none, 0)] + List.filled(5000, (some(0), weight))), 20)
+  summary = best_summary(root_with_leaves(List.filled(5000, weight)), 20)
   expect summary.boxes[18].contents == :folded(18)
 
   (first, position) = reveal_node(summary, 5000)

@@ -1,15 +1,11 @@
 // These see only what a program that imports the package does.
 
 import summary_tree { Node, Summary, Tree }
+import ../helpers { root_with_leaves, tree_of }
 
-// A root that weighs nothing, with a leaf for each of these weights.
-fn leaves(weights: [Int]) -> Tree {
-  Tree.new([Node { parent: none, weight: 0 }] + weights.map(weight => Node { parent: 0, weight }))
-}
+fn plan() -> Tree { root_with_leaves([50, 30, 15, 5]) }
 
-fn plan() -> Tree { leaves([50, 30, 15, 5]) }
-
-fn actuals() -> Tree { leaves([5, 15, 30, 50]) }
+fn actuals() -> Tree { root_with_leaves([5, 15, 30, 50]) }
 
 test "an importer can compare summaries and what their boxes hold" {
   summaries = summary_tree.summarize(plan(), 4)
@@ -30,8 +26,7 @@ test "a box lists its own nodes, though another tree has the same hierarchy" {
 }
 
 fn summary_alone() -> Summary {
-  rows: List<(Int?, Int)> = [(none, 0), (0, 50), (0, 30), (0, 10), (0, 5), (3, 5)]
-  summary_tree.best_summary(Tree.new(rows.map(((parent, weight)) => Node { parent, weight })), 4)
+  summary_tree.best_summary(tree_of([(none, 0), (0, 50), (0, 30), (0, 10), (0, 5), (3, 5)]), 4)
 }
 
 test "a box can be read after its tree and its summary are gone" {
@@ -56,19 +51,21 @@ test "summaries and boxes from different trees can be equal" {
   planned = summary_tree.best_summary(plan(), 4)
   expect summary_tree.best_summary(plan(), 4) == planned
 
-  raised = summary_tree.best_summary(leaves([60, 40, 15, 5]), 4)
+  raised = summary_tree.best_summary(root_with_leaves([60, 40, 15, 5]), 4)
   expect raised != planned and raised.boxes[3] == planned.boxes[3]
 }
 
 test "groups that list the same siblings are equal, however many are shown beside them" {
-  longer = summary_tree.best_summary(leaves([50, 30, 15, 5, 90]), 5)
+  longer = summary_tree.best_summary(root_with_leaves([50, 30, 15, 5, 90]), 5)
   expect longer.boxes[4] == summary_tree.best_summary(plan(), 4).boxes[3]
 }
 
 test "groups that list the same siblings are equal, whichever were revealed from among them" {
-  (revealed, _) = summary_tree.reveal_node(summary_tree.best_summary(leaves([1, 1, 1, 1, 1]), 2), 3)
-  (other, _) = summary_tree.reveal_node(summary_tree.best_summary(leaves([1, 1, 1, 1, 1]), 2), 4)
-  outweighed = summary_tree.best_summary(leaves([1, 1, 2, 1, 1]), 3)
+  (revealed, _) =
+    summary_tree.reveal_node(summary_tree.best_summary(root_with_leaves([1, 1, 1, 1, 1]), 2), 3)
+  (other, _) =
+    summary_tree.reveal_node(summary_tree.best_summary(root_with_leaves([1, 1, 1, 1, 1]), 2), 4)
+  outweighed = summary_tree.best_summary(root_with_leaves([1, 1, 2, 1, 1]), 3)
   expect revealed.boxes[2] == outweighed.boxes[2] and outweighed.boxes[2] == revealed.boxes[2]
   expect revealed.boxes[2] != other.boxes[2]
 }
