@@ -101,7 +101,6 @@ test "of two branches that nearly tie, the better is opened whatever the total i
   base: Hundreds,
   is_swapped: Bool,
 ) {
-  set_time_limit(120s)
   var first = [0, 5, 6, 16, 17, 22].map(extra => base + extra)
   var second = [1, 2, 10, 12, 20, 21].map(extra => base + extra)
   if is_swapped { swap(edit first, edit second) }
@@ -207,7 +206,6 @@ fn tied_family(shapes: [Int], extra: Int) -> List<Node> {
 
 // Generated trees seldom have ties among branches that can be opened.
 test "the best is found among up to four siblings that tie, with heavier and lighter ones" {
-  set_time_limit(120s)
   nodes = tied_family([each(0..4), each(0..4), each(0..4)], each(0..5))
   tree = Tree.new(nodes)
   found = summarize(tree, nodes.size)
@@ -221,7 +219,6 @@ test "the best is found among up to four siblings that tie, with heavier and lig
 type Dozens = Int where 20 <= it <= 150
 
 test "the best is found at every size, in trees of dozens of nodes" (seed: Int, size: Dozens) {
-  set_time_limit(120s)
   nodes = draw(seed, size, each(Shape.all), each(Weights.all))
   tree = Tree.new(nodes)
   best = reference.best_entropies(nodes, size)
@@ -229,7 +226,6 @@ test "the best is found at every size, in trees of dozens of nodes" (seed: Int, 
 }
 
 test "a budget that leaves most of a tree out of reach changes no summary" (seed: Int) {
-  set_time_limit(120s)
   nodes = draw(seed, 60, each(Shape.all), each(Weights.all))
   tree = Tree.new(nodes)
   found = summarize(tree, nodes.size)
@@ -300,7 +296,6 @@ test "each node of a part is revealed with the fewest boxes, and any other is re
   sprouts: Sprouts,
   budget: Budget,
 ) {
-  set_time_limit(120s)
   nodes = grow_each_way(sprouts)
   for box in parts_of(nodes) {
     part = model.tops_of(box)
@@ -321,7 +316,6 @@ data Click { action: Action, position: u8, boxes: u8 }
 type Clicks = List<Click> where it.size <= 8
 
 test "any series of clicks agrees with the model" (sprouts: Sprouts, clicks: Clicks) {
-  set_time_limit(120s)
   nodes = grow_each_way(sprouts)
   var summary = best_summary(Tree.new(nodes), each(3, 6))
   var part = model.tops_of(summary.boxes[0])
@@ -363,7 +357,6 @@ test "an expansion divides light nodes in the best way beside heavy ones" (
   sprouts: Sprouts,
   seed: Int,
 ) {
-  set_time_limit(120s)
   nodes = grow_lopsided(sprouts, each(4, 65_535), seed)
   for before in summarize(Tree.new(nodes), nodes.size) {
     for extra in 1..=3 {
@@ -378,7 +371,6 @@ test "an expansion divides light nodes in the best way beside heavy ones" (
 }
 
 test "the best is found when a group of siblings that tie is zoomed or expanded" {
-  set_time_limit(120s)
   nodes = tied_family([each(0..3), each(0..3), each(0..3)], each(0..5))
   for before in summarize(Tree.new(nodes), 7) {
     for position, box in before.boxes {
@@ -395,7 +387,6 @@ test "the best is found when a group of siblings that tie is zoomed or expanded"
 }
 
 test "siblings that tie can be revealed in any order, and the rest expanded in the best way" {
-  set_time_limit(120s)
   nodes = tied_family([each(0..3), 1, 2], each(0..5))
   first = checked_reveal(nodes, [0], best_summary(Tree.new(nodes), each(1, 4)), each(0..nodes.size))
   for id in 0..nodes.size {
@@ -412,7 +403,6 @@ test "any series of reveals and zooms among ties adds the fewest boxes" (
   family: Family,
   seed: Int,
 ) {
-  set_time_limit(120s)
   var rng = random.new(seed)
   levels = each(1, 2, 3)
   tree = root_with_leaves(family.map(weight => Int(weight) % levels))
@@ -436,7 +426,6 @@ test "any series of reveals and zooms among ties adds the fewest boxes" (
 }
 
 test "the rules hold through a long series of clicks on a tree of dozens of nodes" (seed: Int) {
-  set_time_limit(120s)
   var rng = random.new(seed)
   nodes = draw(seed, 40, Shape.all[rng.below(4)], Weights.all[rng.below(4)])
   var summary = best_summary(Tree.new(nodes), 10), part: List<Int> = [0]
@@ -464,7 +453,6 @@ test "the rules hold through a long series of clicks on a tree of dozens of node
 }
 
 test "the best expansion is found in trees of dozens of nodes" (seed: Int, size: Dozens) {
-  set_time_limit(120s)
   nodes = draw(seed, size, each(Shape.all), each(Weights.all))
   var summary = best_summary(Tree.new(nodes), size / 5)
   for budget in [size / 4, size / 2, size - 3] {
@@ -475,7 +463,6 @@ test "the best expansion is found in trees of dozens of nodes" (seed: Int, size:
 }
 
 test "the best zoom and expansion are found in a group that many reveals have left" (seed: Int) {
-  set_time_limit(120s)
   var rng = random.new(seed)
   nodes = draw(seed, 70, :two_levels, :tied)
   tree = Tree.new(nodes)
