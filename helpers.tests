@@ -1,4 +1,4 @@
-// Ways for the tests to make trees.
+// Ways for the tests to make trees: first by hand, then from generated numbers, then from a seed.
 
 import random
 import ./tree { Node, Tree }
@@ -11,6 +11,31 @@ pub fn tree_of(rows: [(Int?, Int)]) -> Tree {
 // The root is node 0, and has a leaf for each of these weights, with ids from 1 up.
 pub fn root_with_leaves(weights: [Int], root_weight: Int = 0) -> Tree {
   tree_of([(none, root_weight)] + weights.map(weight => (some(0), weight)))
+}
+
+// A root with two chains of seven nodes that weigh nothing, from nodes 1 and 8. They end in leaves
+// of these weights.
+pub fn two_chains(root: Int, first: [Int], second: [Int]) -> Tree {
+  chains = List.filled_by(14, at => (some(if at % 7 == 0 { 0 } else { at }), 0))
+  leaves = first.map(weight => (some(7), weight)) + second.map(weight => (some(14), weight))
+  tree_of([(none, root)] + chains + leaves)
+}
+
+// Ways for a branch to weigh 12: its own weight, and then its children's.
+const twelves: List<List<Int>> = [[12], [6, 6], [0, 6, 6], [4, 4, 4]]
+
+// A root with a branch of each of these shapes, and one of five sets of other children.
+pub fn tied_family(shapes: [Int], extra: Int) -> List<Node> {
+  tied = shapes.map(shape => twelves[shape])
+  extras: [List<List<Int>>; 5] = [[], [[1]], [[1], [2]], [[7, 7], [1]], [[11, 1], [0]]]
+  var nodes: List<Node> = [Node { parent: none, weight: 0 }]
+  for branch in tied + extras[extra] {
+    top = nodes.size
+    nodes.push(Node { parent: 0, weight: branch[0] })
+    for weight in branch[1..] { nodes.push(Node { parent: top, weight }) }
+  }
+
+  nodes
 }
 
 // Any numbers make a tree, since they're only used to choose among the valid ones.
@@ -68,6 +93,7 @@ pub fn reweigh(take nodes: List<Node>, seed: Int) -> List<Node> {
 
 pub type Shape = bushy | top_heavy | deep | two_levels
 pub type Weights = even | skewed | tied | near_ties
+pub type Dozens = Int where 20 <= it <= 150
 
 // Returns a tree that's too large to shrink usefully, so it's drawn from a seed.
 pub fn draw(seed: Int, size: Int, shape: Shape, weights: Weights) -> List<Node> {
