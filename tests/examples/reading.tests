@@ -1,15 +1,17 @@
-// These see only what a program that imports the package does.
+// Worked examples of reading and comparing what the package returns.
 
-import summary_tree { Node, Summary, Tree }
-import ../helpers { root_with_leaves, tree_of }
+import summary_tree {
+  Node, Summary, Tree, best_summary, best_zoom, expand, fold, reveal_node, summarize, zoom,
+}
+import /helpers { root_with_leaves, tree_of }
 
 fn plan() -> Tree { root_with_leaves([50, 30, 15, 5]) }
 
 fn actuals() -> Tree { root_with_leaves([5, 15, 30, 50]) }
 
 test "an importer can compare summaries and what their boxes hold" {
-  summaries = summary_tree.summarize(plan(), 4)
-  expect summaries[3] == summary_tree.best_summary(plan(), 4)
+  summaries = summarize(plan(), 4)
+  expect summaries[3] == best_summary(plan(), 4)
   expect summaries[3].boxes[1].contents == :folded(1)
   expect summaries[2].boxes[2].contents != summaries[3].boxes[3].contents
 }
@@ -19,14 +21,14 @@ test "an importer can tell why a tree was refused" {
 }
 
 test "a box lists its own nodes, though another tree has the same hierarchy" {
-  planned = summary_tree.best_summary(plan(), 4)
-  spent = summary_tree.best_summary(actuals(), 4)
+  planned = best_summary(plan(), 4)
+  spent = best_summary(actuals(), 4)
   expect planned.boxes.map(box => box.members()) == [[0], [1], [2], [3, 4]]
   expect spent.boxes.map(box => box.members()) == [[0], [4], [3], [2, 1]]
 }
 
 fn summary_alone() -> Summary {
-  summary_tree.best_summary(tree_of([(none, 0), (0, 50), (0, 30), (0, 10), (0, 5), (3, 5)]), 4)
+  best_summary(tree_of([(none, 0), (0, 50), (0, 30), (0, 10), (0, 5), (3, 5)]), 4)
 }
 
 test "a box can be read after its tree and its summary are gone" {
@@ -36,8 +38,8 @@ test "a box can be read after its tree and its summary are gone" {
 }
 
 test "boxes that lump different siblings aren't equal, though they weigh the same" {
-  planned = summary_tree.best_summary(plan(), 4).boxes[3]
-  spent = summary_tree.best_summary(actuals(), 4).boxes[3]
+  planned = best_summary(plan(), 4).boxes[3]
+  spent = best_summary(actuals(), 4).boxes[3]
   expect planned.weight == 20 and spent.weight == 20
   expect planned.contents is :others(a)
     and spent.contents is :others(b)
@@ -48,34 +50,38 @@ test "boxes that lump different siblings aren't equal, though they weigh the sam
 }
 
 test "summaries and boxes from different trees can be equal" {
-  planned = summary_tree.best_summary(plan(), 4)
-  expect summary_tree.best_summary(plan(), 4) == planned
+  planned = best_summary(plan(), 4)
+  expect best_summary(plan(), 4) == planned
 
-  raised = summary_tree.best_summary(root_with_leaves([60, 40, 15, 5]), 4)
+  raised = best_summary(root_with_leaves([60, 40, 15, 5]), 4)
   expect raised != planned and raised.boxes[3] == planned.boxes[3]
 }
 
 test "groups that list the same siblings are equal, however many are shown beside them" {
-  longer = summary_tree.best_summary(root_with_leaves([50, 30, 15, 5, 90]), 5)
-  expect longer.boxes[4] == summary_tree.best_summary(plan(), 4).boxes[3]
+  longer = best_summary(root_with_leaves([50, 30, 15, 5, 90]), 5)
+  expect longer.boxes[4] == best_summary(plan(), 4).boxes[3]
 }
 
 test "groups that list the same siblings are equal, whichever were revealed from among them" {
-  (revealed, _) =
-    summary_tree.reveal_node(summary_tree.best_summary(root_with_leaves([1, 1, 1, 1, 1]), 2), 3)
-  (other, _) =
-    summary_tree.reveal_node(summary_tree.best_summary(root_with_leaves([1, 1, 1, 1, 1]), 2), 4)
-  outweighed = summary_tree.best_summary(root_with_leaves([1, 1, 2, 1, 1]), 3)
+  (revealed, _) = reveal_node(best_summary(root_with_leaves([1, 1, 1, 1, 1]), 2), 3)
+  (other, _) = reveal_node(best_summary(root_with_leaves([1, 1, 1, 1, 1]), 2), 4)
+  outweighed = best_summary(root_with_leaves([1, 1, 2, 1, 1]), 3)
   expect revealed.boxes[2] == outweighed.boxes[2] and outweighed.boxes[2] == revealed.boxes[2]
   expect revealed.boxes[2] != other.boxes[2]
 }
 
 test "the README's example of exploring gives the boxes that it says" {
-  summary = summary_tree.summarize(plan(), 4)[2]
-  zoomed = summary_tree.best_zoom(summary.boxes[2], 2)
-  expanded = summary_tree.expand(summary, 2, 4)
+  summary = summarize(plan(), 4)[2]
+  zoomed = best_zoom(summary.boxes[2], 2)
+  expanded = expand(summary, 2, 4)
   expect zoomed.boxes.map(box => box.members()) == [[2], [3, 4]]
   expect expanded.boxes.map(box => box.members()) == [[0], [1], [2], [3, 4]]
-  expect summary_tree.fold(expanded, 0).boxes is [box] and box.contents == :folded(0)
-  expect summary_tree.reveal_node(summary, 2) == (expanded, 2)
+  expect fold(expanded, 0).boxes is [box] and box.contents == :folded(0)
+  expect reveal_node(summary, 2) == (expanded, 2)
+}
+
+test "summaries of different parts are equal if their boxes are" {
+  first = best_summary(root_with_leaves([2, 1]), 2)
+  second = best_summary(root_with_leaves([2, 1, 9]), 3)
+  expect zoom(first.boxes[1], 2) == zoom(second.boxes[2], 2)
 }

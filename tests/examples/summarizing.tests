@@ -1,4 +1,7 @@
-import ./helpers { root_with_leaves, tree_of, two_chains }
+// Worked examples of `summarize` and `best_summary`.
+
+import summary_tree { Budget, Contents, Summary, best_summary, summarize }
+import /helpers { root_with_leaves, tree_of, two_chains }
 
 // Lists the nodes in each box.
 fn groups(summary: Summary) -> List<List<Int>> { summary.boxes.map(box => box.members().sorted()) }
@@ -11,8 +14,8 @@ test "there's a summary of each size, with the lightest children lumped" {
 
 test "the summaries stop when every node has its own box" {
   tree = tree_of([(none, 1), (0, 1), (1, 1)])
-  summaries_found = summarize(tree, each(3, 4, Int.max_value()))
-  expect summaries_found.map(summary => summary.boxes.size) == [1, 2, 3]
+  found = summarize(tree, each(3, 4, Int.max_value()))
+  expect found.map(summary => summary.boxes.size) == [1, 2, 3]
   expect groups(best_summary(tree, Int.max_value())) == [[0], [1], [2]]
 }
 
