@@ -26,6 +26,11 @@ pub fn tied() -> Summary {
   best_summary(tree_of([(none, 0), (0, 10), (0, 5), (0, 0), (2, 5)]), 4)
 }
 
+// The root is node 5, in the middle of the list.
+pub fn scrambled() -> Tree {
+  tree_of([(4, 7), (4, 3), (5, 20), (5, 1), (5, 2), (none, 1), (2, 6), (4, 5)])
+}
+
 pub fn label(box: SummaryBox) -> Text {
   match box.contents {
     :opened(id) => "opened {id} ({box.weight})"

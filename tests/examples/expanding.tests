@@ -1,7 +1,7 @@
 // Worked examples of `expand`.
 
-import summary_tree { ExploreError, best_summary, expand, fold, zoom }
-import ./common { chart, label, overview, spending, tied }
+import summary_tree { ExploreError, best_summary, expand, fold, reveal_node, zoom }
+import ./common { chart, label, overview, scrambled, spending, tied }
 
 test "expanding a group spends all the extra boxes on its siblings" {
   expect chart(expand(overview(), 3, 6)) == "opened 0 (0), 1 (40), 2 (30), 3 (20), 4 (8), 5 (2)"
@@ -23,6 +23,19 @@ test "expanding the root hides nothing, though a fresh summary would" {
   six = best_summary(spending(), 6)
   expect six.entropy().to_fixed(3) == "2.115"
   expect label(six.boxes[3]) == "others [3, 4, 5] (30)"
+}
+
+test "a box outside the chosen part stays folded, though there's budget left" {
+  (revealed, _) = reveal_node(best_summary(scrambled(), 1), 0)
+  expect chart(expand(revealed, 2, 99))
+    == "opened 5 (1), 2 (26), opened 4 (2), 3 (1), 0 (7), 7 (5), 1 (3)"
+}
+
+test "a summary that's one box short of everything can be expanded to show it all" {
+  seven = best_summary(scrambled(), 7)
+  expect chart(seven)
+    == "opened 5 (1), opened 2 (20), opened 4 (2), 3 (1), 6 (6), 0 (7), others [7, 1] (8)"
+  expect expand(seven, 0, 8) == best_summary(scrambled(), 8)
 }
 
 test "a group that has no parent can be expanded" {

@@ -152,6 +152,14 @@ test "an id that the tree doesn't have is refused" {
   expect reveal_node(overview(), id) fails RevealError.unknown_node(id)
 }
 
+test "equal summaries refuse a node for different reasons, if only one's tree has it" {
+  first = best_zoom(best_summary(root_with_leaves([2, 1]), 2).boxes[1], 2)
+  second = best_zoom(best_summary(root_with_leaves([2, 1, 9]), 3).boxes[2], 2)
+  expect first == second and chart(first) == "1 (2), 2 (1)"
+  expect reveal_node(first, 3) fails RevealError.unknown_node(3)
+  expect reveal_node(second, 3) fails RevealError.outside_part(3)
+}
+
 test "each refusal to reveal says what's wrong" {
   expect "{RevealError.unknown_node(11)}" == "the tree has no node 11"
   expect "{RevealError.outside_part(6)}" == "node 6 is outside the part of the tree that's on show"
