@@ -1,53 +1,8 @@
 // Summarizes large trees of awkward shapes, checks the results, and prints how long each took.
 
-import random
-import summary_tree { Budget, ExploreError, Node, RevealError, Summary, SummaryBox, Tree }
+import summary_tree { Budget, ExploreError, RevealError, Summary, SummaryBox, Tree }
+import ./large_trees { Pattern, million_siblings, nodes_of, unit_tree }
 import ./reference
-
-type Shape = bushy | flat | chain | comb | tied | wide_ties | skewed
-
-const wide = 60
-
-fn grow(shape: Shape, size: Int) -> List<Node> {
-  var rng = random.new(1), nodes: List<Node> = [Node { parent: none, weight: 1 }]
-  for id in 1..size {
-    parent = match shape {
-      :bushy | :skewed => rng.below(id)
-      :flat => 0
-      :chain => id - 1
-      :comb => (id - 1) / 2 * 2  // This is a chain with a leaf at each link.
-      :tied => (id - 1) / 4
-      :wide_ties => (id - 1) / wide
-    }
-
-    weight = match shape {
-      :bushy | :flat | :chain | :comb => rng.below(1_000_000)
-      :tied => 1
-      :wide_ties => 0  // These are filled in below.
-      :skewed => rng.below(1 << rng.below(40))
-    }
-
-    nodes.push(Node { parent, weight })
-  }
-
-  if shape == :wide_ties { divide_evenly(edit nodes, edit rng) }
-  nodes
-}
-
-// Makes the children of each node tie, apart from a light one that any of them could be lumped
-// with. Each keeps a different part of its branch's weight, so some are more worth opening than
-// others.
-fn divide_evenly(edit nodes: [Node], edit rng: random.Rng) {
-  nodes[0].weight = 1 << 60
-  for first_child in 1..nodes.size by wide {
-    parent = (first_child - 1) / wide
-    share = nodes[parent].weight / 100 * rng.between(50, 100) / wide
-    for id in first_child..min(first_child + wide, nodes.size) {
-      nodes[id].weight = if id == first_child { share / 1000 } else { share }
-      nodes[parent].weight -= nodes[id].weight
-    }
-  }
-}
 
 fn check(holds: Bool, rule: Str) {
   if not holds { panic("broken: {rule}") }
@@ -64,14 +19,14 @@ fn check_members(tree: Tree, summary: Summary) {
   check(times_placed.all(times => times == 1), "each node is in one box")
 }
 
-fn run(shape: Shape, size: Int, budget: Budget) {
-  nodes = grow(shape, size)
+fn run(pattern: Pattern, size: Int, budget: Budget) {
+  nodes = nodes_of(pattern, size)
   start = Clock.monotonic()
   tree = Tree.new(nodes)
   built = Clock.monotonic()
   summaries = summary_tree.summarize(tree, budget)
   times = "tree {built - start}, summaries {Clock.monotonic() - built}"
-  Console.print("{shape.name}, {size.with_commas()} nodes, budget {budget}: {times}")
+  Console.print("{pattern.name}, {size.with_commas()} nodes, budget {budget}: {times}")
 
   check(summaries.size == budget, "there's a summary of each size")
   total = nodes.sum(node => node.weight)
@@ -89,8 +44,8 @@ fn run(shape: Shape, size: Int, budget: Budget) {
 }
 
 // Zooms on each box of a twenty-box summary, and expands its root to forty.
-fn run_clicks(shape: Shape, size: Int) {
-  nodes = grow(shape, size)
+fn run_clicks(pattern: Pattern, size: Int) {
+  nodes = nodes_of(pattern, size)
   tree = Tree.new(nodes)
   summary = summary_tree.best_summary(tree, 20)
   var slowest = 0s
@@ -109,15 +64,11 @@ fn run_clicks(shape: Shape, size: Int) {
   start = Clock.monotonic()
   expanded = summary_tree.expand(summary, 0, 40)
   times = "slowest zoom {slowest}, expansion {Clock.monotonic() - start}"
-  Console.print("{shape.name}, {size.with_commas()} nodes: {times}")
+  Console.print("{pattern.name}, {size.with_commas()} nodes: {times}")
 
   bits = reference.best_after_splitting(nodes, summary.boxes.map(box => box.members()), 40)
   check((expanded.entropy() - bits).abs() < 1e-12, "an expansion is the best of its size")
   check_members(tree, expanded)
-}
-
-fn million_siblings() -> List<Node> {
-  List.filled_by(1_000_001, id => Node { parent: if id == 0 { none } else { 0 }, weight: id })
 }
 
 // Nearly every summary here lumps about a million siblings, and none may copy them.
@@ -238,8 +189,7 @@ fn run_million_siblings_reveals() {
 }
 
 fn million_ties_summary(budget: Budget) -> Summary {
-  nodes = million_siblings().map(node => Node { ..node, weight: 1 })
-  summary_tree.best_summary(Tree.new(nodes), budget)
+  summary_tree.best_summary(unit_tree(1_000_001, _ => 0), budget)
 }
 
 fn run_million_ties_reveals() {
@@ -289,16 +239,15 @@ fn reveal_and_zoom(group: SummaryBox, id: Int) -> Summary {
 fn last_box(summary: Summary) -> SummaryBox { summary.boxes[summary.boxes.size - 1] }
 
 fn run_chain_reveal() {
-  nodes = grow(:chain, 100_000).map(node => Node { ..node, weight: 1 })
-  summary = summary_tree.best_summary(Tree.new(nodes), 1)
+  summary = summary_tree.best_summary(unit_tree(100_000, id => id - 1), 1)
   (revealed, position) = reveal_quickly("a chain of 100,000", 1, summary, 99_999)
   check(revealed.boxes.size == 100_000 and position == 99_999, "each node has a box")
   check(revealed.boxes[..position].all(box => box.contents is :opened(_)), "the rest are opened")
 }
 
 // Reveals a hundred nodes from all over a tree, each in its twenty-box summary.
-fn run_reveals(shape: Shape, size: Int) {
-  tree = Tree.new(grow(shape, size))
+fn run_reveals(pattern: Pattern, size: Int) {
+  tree = Tree.new(nodes_of(pattern, size))
   summary = summary_tree.best_summary(tree, 20)
   var slowest = 0s, largest = summary
   for id in 0..size by size / 100 {
@@ -314,7 +263,7 @@ fn run_reveals(shape: Shape, size: Int) {
   }
 
   results = "slowest reveal {slowest}, most boxes {largest.boxes.size.with_commas()}"
-  Console.print("{shape.name}, {size.with_commas()} nodes: {results}")
+  Console.print("{pattern.name}, {size.with_commas()} nodes: {results}")
   check_members(tree, largest)
 }
 
@@ -332,13 +281,6 @@ fn show_quickly(title: Str, size: Int, call: fn() -> Summary fails ExploreError)
   }
 
   panic("broken: showing everything takes time in step with the boxes")
-}
-
-fn unit_tree(size: Int, parent_of: fn(Int) -> Int) -> Tree {
-  Tree.new(List.filled_by(size, id => Node {
-    parent: if id == 0 { none } else { parent_of(id) },
-    weight: 1,
-  }))
 }
 
 fn run_expand_all(title: Str, tree: Tree) {
@@ -366,23 +308,23 @@ fn run_showing_everything() {
 // Shows all of each box's part in every way, with a budget that just covers it and with the
 // largest. Some of the parts are tiny, so this also catches a cost that grows with the rest of the
 // tree.
-fn run_whole_parts(shape: Shape, size: Int) {
-  tree = Tree.new(grow(shape, size))
+fn run_whole_parts(pattern: Pattern, size: Int) {
+  tree = Tree.new(nodes_of(pattern, size))
   for budget in [size, Int.max_value()] {
-    _ = show_quickly(shape.name, size, () => summary_tree.best_summary(tree, budget))
+    _ = show_quickly(pattern.name, size, () => summary_tree.best_summary(tree, budget))
   }
 
   (summary, _) = summary_tree.reveal_node(summary_tree.best_summary(tree, 12), 30)
   for position, box in summary.boxes {
     part_size = summary_tree.best_zoom(box, 1).boxes[0].members().size
     for budget in [part_size, Int.max_value()] {
-      _ = show_quickly(shape.name, part_size, () => summary_tree.best_zoom(box, budget))
+      _ = show_quickly(pattern.name, part_size, () => summary_tree.best_zoom(box, budget))
     }
 
     expanded_size = summary_tree.fold(summary, position).boxes.size - 1 + part_size
     for budget in [expanded_size, Int.max_value()] {
       _ = show_quickly(
-        shape.name,
+        pattern.name,
         expanded_size,
         () => summary_tree.expand(summary, position, budget),
       )
@@ -391,7 +333,7 @@ fn run_whole_parts(shape: Shape, size: Int) {
 }
 
 fn main() {
-  for shape in Shape.all { run_whole_parts(shape, 50_000) }
+  for pattern in Pattern.all { run_whole_parts(pattern, 50_000) }
   run_showing_everything()
   run_million_siblings()
   run_million_siblings_clicks()
@@ -399,11 +341,11 @@ fn main() {
   run_million_ties_reveals()
   run_clicks_after_many_reveals()
   run_chain_reveal()
-  for shape in Shape.all {
-    run(shape, 50_000, 20)
-    run(shape, 50_000, 1000)
-    run(shape, 1_000_000, 100)
-    run_clicks(shape, 50_000)
-    run_reveals(shape, 50_000)
+  for pattern in Pattern.all {
+    run(pattern, 50_000, 20)
+    run(pattern, 50_000, 1000)
+    run(pattern, 1_000_000, 100)
+    run_clicks(pattern, 50_000)
+    run_reveals(pattern, 50_000)
   }
 }
