@@ -14,7 +14,9 @@
 
 part proofs/search
 
-import ./plan { Cut, Part, Plan, can_show_all, room_in, weight_in, width_of }
+import ./cut { Cut, width_of }
+import ./part { Part, can_show_all, room_in, weight_in }
+import ./plan { Plan }
 import ./score { Score, max_score, scores_fit, split_gain }
 import ./tree { Tree, weight_of }
 

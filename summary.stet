@@ -3,7 +3,9 @@
 
 part proofs/summary, proofs/exploring
 
-import ./plan { Cut, Part, Plan, is_fair, lumped_by, room_in, weight_in, width_of }
+import ./cut { Cut, is_fair, lumped_by, width_of }
+import ./part { Part, room_in, weight_in }
+import ./plan { Plan }
 import ./tree { Tree, weight_of }
 
 // The numbers are the ids of the tree's nodes.

@@ -4,7 +4,8 @@
 
 pub module
 
-import ./plan { Part, Plan, root_is_all }
+import ./part { Part, root_is_all }
+import ./plan { Plan }
 import ./search { Search, split_all }
 import ./summary as summaries
 import ./tree as trees

@@ -1,6 +1,6 @@
 // Facts about which children a cut lumps, and how to count them.
 
-part of plan
+part of cut
 
 // How many lumped children come before a position.
 pub spec fn Cut.before(self, position: Int) -> Int {
@@ -8,7 +8,7 @@ pub spec fn Cut.before(self, position: Int) -> Int {
   1 + position - @rest - (@revealed.below(position) - @revealed.below(@rest))
 }
 
-proof fn Cut.stepping(self, position: Int) {
+pub proof fn Cut.stepping(self, position: Int) {
   claim @before(position + 1) == @before(position) + Int(@lumps(position))
 
   @revealed.counting_between(position, position + 1)
@@ -21,7 +21,7 @@ proof fn Cut.rising(self, low: Int, high: Int) {
   @revealed.counting_between(max(low, @rest), max(high, @rest))
 }
 
-proof fn Cut.ordering(self, a: Int, b: Int) {
+pub proof fn Cut.ordering(self, a: Int, b: Int) {
   claim if a <= b { @before(a) + Int(a < b and @lumps(a)) <= @before(b) }
   claim if b <= a { @before(b) + Int(b < a and @lumps(b)) <= @before(a) }
 
@@ -32,7 +32,7 @@ proof fn Cut.ordering(self, a: Int, b: Int) {
 }
 
 // `count` says how many of the ids before a position are kept, which is where the next one goes.
-proof fn filter_places(ids: [Int], is_kept: fn(Int) -> Bool, count: fn(Int) -> Int) {
+pub proof fn filter_places(ids: [Int], is_kept: fn(Int) -> Bool, count: fn(Int) -> Int) {
   require count(0) == 0, every at, id in ids { count(at + 1) == count(at) + Int(is_kept(id)) }
   decreases ids.size
 
@@ -93,7 +93,7 @@ proof fn Cut.running(self, tree: Tree, parent: Int, start: Int, end: Int) {
 }
 
 // Whether the child at `at` is lumped, and can still be once the one at `shown` isn't.
-spec fn Cut.may_stay(self, tree: Tree, parent: Int, at: Int, shown: Int) -> Bool {
+pub spec fn Cut.may_stay(self, tree: Tree, parent: Int, at: Int, shown: Int) -> Bool {
   children = tree.children.get(parent) else return false
   0 <= at < children.size
     and 0 <= shown < children.size
@@ -103,7 +103,7 @@ spec fn Cut.may_stay(self, tree: Tree, parent: Int, at: Int, shown: Int) -> Bool
 }
 
 // Each child that may stay lumped does, unless it's the only one.
-spec fn Cut.keeps_all_it_can(self, tree: Tree, parent: Int, shown: Int, after: Cut?) -> Bool {
+pub spec fn Cut.keeps_all_it_can(self, tree: Tree, parent: Int, shown: Int, after: Cut?) -> Bool {
   children = tree.children.get(parent) else return false
   every at in 0..children.size {
     if @may_stay(tree, parent, at, shown) {

@@ -1,260 +1,6 @@
-// Facts about parts and plans, for the proofs of the code that uses them.
+// Facts about plans, for the proofs of the code that uses them.
 
 part of plan
-
-pub spec fn Part.includes(self, position: Int) -> Bool {
-  @group is not some(cut) or cut.lumps(position)
-}
-
-// How many of the part's children come before a position.
-pub spec fn Part.before(self, position: Int) -> Int {
-  if @group is some(cut) { cut.before(position) } else { position }
-}
-
-proof fn Part.ordering(self, a: Int, b: Int) {
-  claim if a <= b { @before(a) + Int(a < b and @includes(a)) <= @before(b) }
-  claim if b <= a { @before(b) + Int(b < a and @includes(b)) <= @before(a) }
-
-  if @group is some(cut) { cut.ordering(a, b) }
-}
-
-// A part's children are as they'd be if it were a whole node.
-pub spec fn Part.has_listed_children(self, tree: Tree) -> Bool {
-  children = @children(tree)
-  @is_of(tree)
-    and children.size == tree.children[@node].size - @skipped()
-    and @skipped() >= 0
-    and every child in children {
-      tree.has(child) and tree.nodes[child].parent == @node and tree.branch_weights[child] >= 0
-    }
-}
-
-pub proof fn Part.listing_children(self, tree: Tree) {
-  require @is_of(tree)
-  claim @has_listed_children(tree)
-
-  tree.none_is_negative(@node)
-  if @group is some(cut) { cut.placing(tree, @node) }
-}
-
-pub proof fn Part.placing_children(self, tree: Tree) {
-  require @is_of(tree)
-
-  spec all = tree.children[@node]
-
-  claim @children(tree).size == @before(all.size) == all.size - @skipped() and @skipped() >= 0
-  claim every at, child in @children(tree) {
-    position = tree.position_of(child)
-    all.get(position) == child and @includes(position) and @before(position) == at
-  }
-
-  if @group is some(cut) { cut.placing(tree, @node) }
-}
-
-// The cut shows the part's first `rest` children, but for the one at `heaviest`.
-pub spec fn Part.is_cut_at(self, tree: Tree, cut: Cut, heaviest: Int, rest: Int) -> Bool {
-  @allows(tree, cut)
-    and width_of(tree, @node, cut) - @skipped() == rest <= @children(tree).size
-    and every at in 0..rest {
-      at == heaviest or @shows_child(tree, cut, @children(tree)[at])
-    }
-}
-
-proof fn Part.cutting(self, tree: Tree, cut: Cut, heaviest: Int, rest: Int) {
-  spec children = @children(tree)
-
-  require @is_of(tree), 0 <= heaviest < rest < children.size
-  require tree.branch_weights[children[heaviest]] == tree.branch_weights[children[rest - 1]]
-  require cut.heaviest == tree.position_of(children[heaviest])
-  require cut.rest == tree.position_of(children[rest])
-  require if @group is some(outer) {
-    identical(cut.revealed, outer.revealed)
-  } else {
-    cut.revealed.is_new()
-  }
-
-  claim @is_cut_at(tree, cut, heaviest, rest)
-
-  all = tree.children[@node]
-  last = tree.position_of(children[rest - 1])
-  @placing_children(tree)
-  prove every at in cut.heaviest..all.size {
-    cut.lumps(at) or tree.branch_weights[all[at]] == tree.branch_weights[all[cut.heaviest]]
-  } by {
-    @ordering(last, at)
-    @ordering(at, cut.rest)
-  }
-
-  prove every at in 0..rest { at == heaviest or @shows_child(tree, cut, children[at]) } by {
-    @ordering(tree.position_of(children[at]), cut.rest)
-  }
-}
-
-pub proof fn Part.weighs(self, tree: Tree) {
-  require @is_of(tree)
-  claim @weight == @own_weight(tree) + weight_of(@children(tree), tree.branch_weights)
-  claim @weight == @tops(tree).sum(top => tree.weight_within(top))
-  claim 0 <= @own_weight(tree) <= @weight
-
-  @listing_children(tree)
-}
-
-pub proof fn Part.counts(self, tree: Tree) {
-  require @is_of(tree)
-  claim @size(tree) == @own_boxes() + @children(tree).sum(child => tree.size_within(child))
-  claim 1 <= @size(tree) <= tree.nodes.size
-
-  @listing_children(tree)
-  tree.branch_counts(@node)
-  if @group is some(cut) {
-    tree.branch_counts(@children(tree)[0])
-    whole = Part.branch(tree, @node)
-    whole.dividing(tree, cut)
-    prove whole.shown(tree, cut).sum(top => tree.size_within(top)) >= 0
-    prove @children(tree)[1..].sum(top => tree.size_within(top)) >= 0
-  }
-}
-
-pub proof fn Part.holds_once(self, tree: Tree, id: Int) {
-  require @is_of(tree), tree.has(id)
-  claim tree.branches_holding(@tops(tree), id) == Int(@holds(tree, id))
-
-  if @group is some(cut) { tree.branch_splits(id, @node) }
-}
-
-pub proof fn root_is_all(tree: Tree) {
-  spec whole = Part.branch(tree, tree.root)
-
-  claim whole.is_of(tree) and whole.size(tree) == tree.nodes.size
-  claim tree.weight_within(tree.root) == tree.nodes.sum(node => node.weight)
-  claim every id in 0..tree.nodes.size { whole.holds(tree, id) }
-
-  tree.root_counts_all()
-}
-
-pub spec fn Part.shown(self, tree: Tree, lumping: Cut?) -> [Int] {
-  cut = lumping else return @children(tree)
-  @shown_by(tree, cut)
-}
-
-spec fn Part.shown_by(self, tree: Tree, cut: Cut) -> [Int] {
-  opaque
-
-  children = tree.children.get(@node) else return []
-  children.filter(
-    child => @includes(tree.position_of(child)) and not cut.lumps(tree.position_of(child))
-  )
-}
-
-// Each of a part's children is either shown or lumped.
-pub proof fn Part.dividing(self, tree: Tree, cut: Cut) {
-  require @is_of(tree), @allows(tree, cut)
-  claim is_permutation(@children(tree), @shown(tree, cut) + lumped_by(tree, @node, cut))
-}
-
-proof fn Part.placing_shown(self, tree: Tree, cut: Cut) {
-  require @is_of(tree), @allows(tree, cut)
-
-  spec all = tree.children[@node]
-  spec shown = @shown(tree, cut)
-
-  claim shown.size == @before(all.size) - cut.before(all.size) == cut.skipped() - @skipped()
-  claim every position, child in all {
-    if @includes(position) and not cut.lumps(position) {
-      shown.get(@before(position) - cut.before(position)) == child
-    }
-  }
-
-  prove every position in 0..all.size {
-    @before(position + 1) - cut.before(position + 1)
-      == @before(position)
-        - cut.before(position)
-        + Int(@includes(position) and not cut.lumps(position))
-  } by {
-    cut.stepping(position)
-  }
-
-  filter_places(
-    all,
-    child => @includes(tree.position_of(child)) and not cut.lumps(tree.position_of(child)),
-    position => @before(position) - cut.before(position),
-  )
-}
-
-// The shown children start with those before `rest`, and the others were revealed.
-proof fn Part.showing_first(self, tree: Tree, cut: Cut) {
-  require @is_of(tree), @allows(tree, cut)
-
-  spec shown = @shown(tree, cut)
-  spec heaviest = @before(cut.heaviest)
-  spec rest = @before(cut.rest)
-  spec outside = @revealed()
-
-  claim 0 <= heaviest < rest <= @children(tree).size and rest - 1 <= shown.size
-  claim every at in 0..rest - 1 { shown[at] == @children(tree)[at + Int(at >= heaviest)] }
-  claim cut.revealed.below(cut.rest) >= outside.below(cut.rest)
-  claim shown.size - (rest - 1)
-    == cut.revealed.size() - cut.revealed.below(cut.rest) - outside.size() + outside.below(cut.rest)
-
-  count = tree.children[@node].size
-  @placing_children(tree)
-  @placing_shown(tree, cut)
-  @ordering(0, cut.heaviest)
-  @ordering(cut.heaviest, cut.rest)
-  cut.revealed.including(outside, 0, cut.rest)
-  cut.revealed.including(outside, cut.rest, count)
-  prove every at in 0..rest - 1 { shown.get(at) == @children(tree)[at + Int(at >= heaviest)] } by {
-    position = tree.position_of(@children(tree)[at + Int(at >= heaviest)])
-    @ordering(position, cut.heaviest)
-    @ordering(position, cut.rest)
-  }
-}
-
-proof fn Part.showing_revealed(self, tree: Tree, cut: Cut, position: Int) {
-  require @is_of(tree), @allows(tree, cut), 0 <= position < tree.children[@node].size
-
-  spec outside = @revealed()
-  spec added = cut.revealed.below(position)
-    - outside.below(position)
-    - (cut.revealed.below(cut.rest) - outside.below(cut.rest))
-
-  require cut.revealed.holds(position), not outside.holds(position), added >= 0
-
-  claim @shown(tree, cut).get(@before(cut.rest) - 1 + added) == tree.children[@node][position]
-
-  @placing_shown(tree, cut)
-  if position < cut.rest { cut.revealed.including(outside, position + 1, cut.rest) }
-}
-
-// `ids` has just the children that a cut shows, heaviest first.
-pub spec fn Part.shows_just(self, tree: Tree, lumping: Cut?, ids: [Int]) -> Bool {
-  (every id in ids { @shows_child(tree, lumping, id) })
-    and (every id in 0..tree.nodes.size { not @shows_child(tree, lumping, id) or ids.has(id) })
-    and every at in 1..ids.size {
-      tree.branch_weights[ids[at - 1]] >= tree.branch_weights[ids[at]]
-    }
-}
-
-pub spec fn Part.shows_child(self, tree: Tree, lumping: Cut?, id: Int) -> Bool {
-  tree.has(id)
-    and tree.nodes[id].parent == @node
-    and (lumping is not some(cut) or not cut.lumps(tree.position_of(id)))
-    and (@group is not some(group) or group.lumps(tree.position_of(id)))
-}
-
-pub proof fn Part.showing(self, tree: Tree, lumping: Cut?) {
-  require @is_of(tree), @allows(tree, lumping)
-  claim @shows_just(tree, lumping, @shown(tree, lumping))
-  claim @shown(tree, lumping).size + Int(lumping is not none)
-    == width_of(tree, @node, lumping) - @skipped()
-
-  @listing_children(tree)
-  if lumping is some(cut) { @placing_shown(tree, cut) }
-  all = tree.children[@node]
-  tree.children_are_placed(@node)
-  tree.keeping_order(@node, child => @shows_child(tree, lumping, child))
-  prove @shown(tree, lumping) == all.filter(child => @shows_child(tree, lumping, child))
-}
 
 // All that a plan shows is in its part, so the part's node doesn't hang from any of it.
 pub proof fn Plan.stays_within(self, tree: Tree, id: Int) {
@@ -340,47 +86,6 @@ pub proof fn Plan.folding(self, tree: Tree, before: Plan, top: Int) {
   before.stays_within(tree, top)
   if tree.nodes[top].parent is some(parent) and tree.is_within(parent, top) {
     tree.ranks_rise(parent, top)
-  }
-}
-
-// A group holds a node just if it lumps the child that the node is under.
-proof fn lumping_holds(tree: Tree, parent: Int, cut: Cut, child: Int, id: Int) {
-  require tree.has(parent), is_fair(tree, parent, cut)
-  require tree.has(child), tree.nodes[child].parent == parent, tree.is_within(id, child)
-  claim (tree.branches_holding(lumped_by(tree, parent, cut), id) > 0)
-    == cut.lumps(tree.position_of(child))
-
-  tree.branch_splits(id, parent)
-  whole = Part.branch(tree, parent)
-  whole.showing(tree, cut)
-  if cut.lumps(tree.position_of(child)) {
-    prove lumped_by(tree, parent, cut).has(child)
-  } else {
-    prove whole.shown(tree, cut).has(child)
-  }
-}
-
-proof fn Part.holding(self, tree: Tree, id: Int) {
-  require @is_of(tree), tree.has(id)
-  claim if @group is some(cut) {
-    (not @holds(tree, id) or tree.is_below(id, @node)) and every child in 0..tree.nodes.size {
-      if tree.nodes[child].parent == @node and tree.is_within(id, child) {
-        @holds(tree, id) == cut.lumps(tree.position_of(child))
-      }
-    }
-  } else {
-    @holds(tree, id) == tree.is_within(id, @node)
-  }
-
-  if @group is some(cut) {
-    tree.branch_splits(id, @node)
-    prove every child in 0..tree.nodes.size {
-      if tree.nodes[child].parent == @node and tree.is_within(id, child) {
-        @holds(tree, id) == cut.lumps(tree.position_of(child))
-      }
-    } by {
-      lumping_holds(tree, @node, cut, child, id)
-    }
   }
 }
 
@@ -471,16 +176,6 @@ proof fn Plan.revealing_more(
   if before.cuts.has(parent) and before.cuts[parent] is some(cut) {
     lumping_holds(tree, parent, cut, child, id)
   }
-}
-
-// How many nodes there are below these.
-spec fn room_below(tree: Tree, ids: [Int]) -> Int { ids.sum(id => tree.size_within(id)) - ids.size }
-
-proof fn having_room_below(tree: Tree, ids: [Int]) {
-  require every id in ids { tree.has(id) }
-  claim room_below(tree, ids) >= 0
-
-  prove every id in ids { tree.size_within(id) >= 1 } by { tree.branch_counts(id) }
 }
 
 // Each part that's left to split is a box of the plan. It's one of those chosen, or it was hidden.
