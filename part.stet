@@ -6,19 +6,22 @@ import ./cut { Cut, cuts_fairly, filter_places, is_fair, lumped_by, width_of }
 import ./position_set { PositionSet }
 import ./tree { Tree, weight_of }
 
-// A node's whole branch, or just the branches of a group of its children. The weight is kept
-// because it would take too long to add up a large group's.
-pub data Part { node: Int, group: Cut?, weight: Int }
+// The weight is kept because it would take too long to add up a large group's.
+pub data Part { node: Int, scope: Scope, weight: Int }
+
+pub type Scope =
+  | branch      // The node, and all that's below it.
+  | group(Cut)  // Just the branches of the children that this cut lumps, without the node.
 
 internal fn Part.branch(tree: Tree, id: Int) -> Part {
-  Part { node: id, group: none, weight: tree.branch_weights[id] }
+  Part { node: id, scope: :branch, weight: tree.branch_weights[id] }
 }
 
 // A group's node isn't in the part, so it takes no box and adds no weight.
-internal fn Part.own_boxes(self) -> Int { Int(@group is none) }
+internal fn Part.own_boxes(self) -> Int { Int(@scope is :branch) }
 
 internal fn Part.own_weight(self, tree: Tree) -> Int {
-  if @group is none { tree.nodes[@node].weight } else { 0 }
+  if @scope is :branch { tree.nodes[@node].weight } else { 0 }
 }
 
 // A part's children are those of its node that are in it. There may be very many, so they're read
@@ -44,7 +47,7 @@ inline fn Part.position(self, tree: Tree, at: Int) -> Int {
   claim result == tree.position_of(@children(tree)[at])
 
   proof @placing_children(tree)
-  cut = @group else return at
+  :group(cut) = @scope else return at
   position = cut.position(at)
   proof cut.ordering(position, tree.position_of(@children(tree)[at]))
   position
@@ -54,11 +57,11 @@ inline fn Part.position(self, tree: Tree, at: Int) -> Int {
 inline fn Part.count_before(self, position: Size) -> Int {
   claim result == @before(position)
 
-  if @group is some(cut) { cut.count_before(position) } else { position }
+  if @scope is :group(cut) { cut.count_before(position) } else { position }
 }
 
 fn Part.revealed(self) -> PositionSet {
-  if @group is some(cut) { cut.revealed } else { PositionSet.new() }
+  if @scope is :group(cut) { cut.revealed } else { PositionSet.new() }
 }
 
 // Returns the cut that lumps the part's child at `heaviest`, and all its children from `rest` on.
@@ -117,7 +120,7 @@ internal fn Part.way_to(self, tree: Tree, id: Int) -> List<Int>? {
 
   proof @holding(tree, id)
   way = try tree.way_down(@node, id)
-  group = @group else return way
+  :group(group) = @scope else return way
   top = try way.first()
   if group.has(tree.find_child(@node, top)) { way } else { none }
 }
@@ -166,18 +169,18 @@ internal fn can_show_all(tree: Tree, parts: [Part], max_spare: Int) -> Bool {
 // The claims are written in terms of these definitions.
 
 pub spec fn Part.children(self, tree: Tree) -> [Int] {
-  if @group is some(cut) { return lumped_by(tree, @node, cut) }
+  if @scope is :group(cut) { return lumped_by(tree, @node, cut) }
   if tree.has(@node) { tree.children[@node] } else { [] }
 }
 
 // How many of the node's children aren't in the part.
 pub spec fn Part.skipped(self) -> Int {
-  if @group is some(cut) { cut.skipped() } else { 0 }
+  if @scope is :group(cut) { cut.skipped() } else { 0 }
 }
 
 // The nodes whose branches make up the part.
 pub spec fn Part.tops(self, tree: Tree) -> [Int] {
-  if @group is none { [@node] } else { @children(tree) }
+  if @scope is :branch { [@node] } else { @children(tree) }
 }
 
 pub spec fn Part.holds(self, tree: Tree, id: Int) -> Bool {
@@ -194,18 +197,18 @@ pub spec fn weight_in(parts: [Part]) -> Int { parts.sum(part => part.weight) }
 
 pub spec fn Part.is_of(self, tree: Tree) -> Bool {
   tree.has(@node)
-    and (@group is not some(cut) or is_fair(tree, @node, cut))
+    and (@scope is not :group(cut) or is_fair(tree, @node, cut))
     and @weight == weight_of(@tops(tree), tree.branch_weights)
 }
 
 // Whether the part has children to show, and the cut is fair and lumps no others.
 pub spec fn Part.allows(self, tree: Tree, lumping: Cut?) -> Bool {
   cuts_fairly(tree, @node, lumping)
-    and if @group is some(outer) and lumping is some(cut) { cut.narrows(outer) }
+    and if @scope is :group(outer) and lumping is some(cut) { cut.narrows(outer) }
 }
 
 // Whether `way` leads down from the part's node to `id`, and stays in the part.
 pub spec fn Part.has_way(self, tree: Tree, way: [Int], id: Int) -> Bool {
   tree.leads_down(@node, way, id)
-    and if @group is some(cut) { way.size >= 1 and cut.lumps(tree.position_of(way[0])) }
+    and if @scope is :group(cut) { way.size >= 1 and cut.lumps(tree.position_of(way[0])) }
 }

@@ -17,7 +17,7 @@ internal fn Plan.new(part: Part) -> Plan {
   claim result.part == part and result.is_one_box()
 
   var cuts = Map<Int, Cut?>()
-  if part.group is not none { cuts[part.node] = part.group }
+  if part.scope is :group(cut) { cuts[part.node] = cut }
   Plan { part, cuts }
 }
 
@@ -83,7 +83,7 @@ fn Plan.show_child(edit self, tree: Tree, parent: Int, child: Int) {
   proved require @is_of(tree) and (parent == @part.node or @shows(tree, parent))
   proved require tree.has(child) and tree.nodes[child].parent == parent
   proved require parent != @part.node
-    or @part.group is not some(group)
+    or @part.scope is not :group(group)
     or group.lumps(tree.position_of(child))
   claim @is_of(tree) and @shows(tree, child) and @takes_out(tree, old self, parent, child)
 
@@ -106,7 +106,8 @@ fn Plan.show_child(edit self, tree: Tree, parent: Int, child: Int) {
 // Each cut is fair, and is reached from the top of the part.
 pub spec fn Plan.is_of(self, tree: Tree) -> Bool {
   @part.is_of(tree)
-    and (@part.group is none or (@cuts.has(@part.node) and @part.allows(tree, @cuts[@part.node])))
+    and (@part.scope is :branch
+      or (@cuts.has(@part.node) and @part.allows(tree, @cuts[@part.node])))
     and every id in 0..tree.nodes.size {
       if @cuts.has(id) {
         cuts_fairly(tree, id, @cuts[id]) and (id == @part.node or @shows(tree, id))
@@ -116,8 +117,8 @@ pub spec fn Plan.is_of(self, tree: Tree) -> Bool {
 
 pub spec fn Plan.is_one_box(self) -> Bool {
   every id: Int {
-    if id == @part.node and @part.group is not none {
-      @cuts.has(id) and @cuts[id] == @part.group
+    if id == @part.node and @part.scope is :group(cut) {
+      @cuts.has(id) and @cuts[id] == cut
     } else {
       not @cuts.has(id)
     }
@@ -127,12 +128,12 @@ pub spec fn Plan.is_one_box(self) -> Bool {
 // Whether a node gets a box of its own.
 pub spec fn Plan.shows(self, tree: Tree, id: Int) -> Bool {
   if not tree.has(id) { return false }
-  if id == @part.node { return @part.group is none }
+  if id == @part.node { return @part.scope is :branch }
   parent = tree.nodes[id].parent else return false
   position = tree.position_of(id)
   @cuts.has(parent)
     and (@cuts[parent] is not some(cut) or not cut.lumps(position))
-    and (parent != @part.node or @part.group is not some(group) or group.lumps(position))
+    and (parent != @part.node or @part.scope is not :group(group) or group.lumps(position))
 }
 
 pub spec fn Plan.hides(self, tree: Tree, id: Int) -> Bool {
@@ -141,12 +142,10 @@ pub spec fn Plan.hides(self, tree: Tree, id: Int) -> Bool {
 
 // Whether the plan has all of a part in one box, and nothing else in it.
 pub spec fn Plan.has_box_for(self, tree: Tree, part: Part) -> Bool {
-  part.is_of(tree)
-    and if part.group is none {
-      @shows(tree, part.node) and not @cuts.has(part.node)
-    } else {
-      @cuts.has(part.node) and @cuts[part.node] == part.group
-    }
+  part.is_of(tree) and match part.scope {
+    :branch => @shows(tree, part.node) and not @cuts.has(part.node)
+    :group(cut) => @cuts.has(part.node) and @cuts[part.node] == cut
+  }
 }
 
 // Whether it has a different box for each of these.

@@ -86,7 +86,7 @@ internal fn lay_out(tree: Tree, plan: Plan) -> Summary {
 
   // For the proof: the nodes whose children have their boxes.
   spec var is_done =
-    tree.nodes.map(_ => false).with_item_at(plan.part.node, plan.part.group is not none)
+    tree.nodes.map(_ => false).with_item_at(plan.part.node, plan.part.scope is :group(_))
   proof starting_the_plan(tree, plan, boxes, is_done)
   while at < boxes.size {
     // The boxes are a whole summary all along, and each pass only opens one of them.
@@ -126,7 +126,7 @@ fn top_boxes(tree: Frozen<Tree>, plan: Plan) -> List<SummaryBox> {
   claim are_top_boxes(tree, plan, result) and is_in_order(tree, result)
 
   part = plan.part
-  if part.group is none { return [folded_box(tree, part.node, none)] }
+  if part.scope is :branch { return [folded_box(tree, part.node, none)] }
   child_boxes(tree, part, plan.cuts[part.node], none)
 }
 
@@ -221,7 +221,11 @@ internal fn SummaryBox.part(self) -> Part {
 
   match @contents {
     :opened(id) | :folded(id) => Part.branch(@source, id)
-    :others(others) => Part { node: others.parent, group: others.cut.value, weight: @weight }
+    :others(others) => Part {
+      node: others.parent,
+      scope: :group(others.cut.value),
+      weight: @weight,
+    }
   }
 }
 
@@ -231,10 +235,10 @@ internal fn Summary.plan(self) -> Plan {
   claim result.is_same_as(@tree(), @drawn_plan())
 
   var cuts = Map<Int, Cut?>()
-  if @part.group is not none { cuts[@part.node] = none }
+  if @part.scope is :group(_) { cuts[@part.node] = none }
   for at, box in @boxes {
     invariant every id, cut in cuts { @tree().has(id) and @drawn.cuts.has(id) and cut is none }
-    invariant @part.group is none or cuts.has(@part.node)
+    invariant @part.scope is :branch or cuts.has(@part.node)
     invariant every done in @boxes[..at] { done.contents is not :opened(id) or cuts.has(id) }
 
     if box.contents is :opened(id) { cuts[id] = none }
@@ -489,7 +493,7 @@ pub spec fn follows_the_tree(tree: Tree, part: Part, boxes: [SummaryBox]) -> Boo
       0 <= above < at
         and boxes[above].contents is :opened(parent)
         and every top in box.tops(tree) { tree.has(top) and tree.nodes[top].parent == parent }
-    } else if part.group is none {
+    } else if part.scope is :branch {
       at == 0 and box.tops(tree) == [part.node]
     } else {
       every top in box.tops(tree) { tree.has(top) and tree.nodes[top].parent == part.node }

@@ -47,7 +47,7 @@ test "a cut can skip any of the siblings that tie, and so can the part that it's
   group = Cut { heaviest: 0, rest: 1, revealed: PositionSet.new().adding(3, 6) }
   expect outline(tree, [(0, group)]) == [(none, 0, [0]), (0, 1, [4]), (0, 5, [1, 2, 3, 5, 6])]
 
-  var plan = Plan.new(Part { node: 0, group, weight: 5 })
+  var plan = Plan.new(Part { node: 0, scope: :group(group), weight: 5 })
   plan.cuts[0] = Cut { heaviest: 1, rest: 2, revealed: group.revealed.adding(4, 6) }
   expect rows_of(lay_out(tree, plan)) == [(none, 1, [1]), (none, 1, [5]), (none, 3, [2, 3, 6])]
 }
@@ -58,14 +58,14 @@ test "a branch is laid out without the rest of its tree" {
 }
 
 test "a group is laid out without its parent, or a sibling that it skips" {
-  var plan = Plan.new(Part { node: 0, group: Cut { heaviest: 1, rest: 3 }, weight: 5 })
+  var plan = Plan.new(Part { node: 0, scope: :group(Cut { heaviest: 1, rest: 3 }), weight: 5 })
   expect rows_of(lay_out(sample(), plan)) == [(none, 5, [2, 4])]
   plan.cuts[0] = none
   expect rows_of(lay_out(sample(), plan)) == [(none, 4, [2]), (none, 1, [4])]
 }
 
 test "a group can be cut again, and the siblings that leave it opened" {
-  var plan = Plan.new(Part { node: 0, group: Cut { heaviest: 1, rest: 2 }, weight: 9 })
+  var plan = Plan.new(Part { node: 0, scope: :group(Cut { heaviest: 1, rest: 2 }), weight: 9 })
   plan.cuts[0] = Cut { heaviest: 1, rest: 3 }
   plan.cuts[3] = none
   expect rows_of(lay_out(sample(), plan)) == [(none, 1, [3]), (none, 5, [2, 4]), (0, 3, [6])]

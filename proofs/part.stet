@@ -3,19 +3,19 @@
 part of part
 
 pub spec fn Part.includes(self, position: Int) -> Bool {
-  @group is not some(cut) or cut.lumps(position)
+  @scope is not :group(cut) or cut.lumps(position)
 }
 
 // How many of the part's children come before a position.
 pub spec fn Part.before(self, position: Int) -> Int {
-  if @group is some(cut) { cut.before(position) } else { position }
+  if @scope is :group(cut) { cut.before(position) } else { position }
 }
 
 proof fn Part.ordering(self, a: Int, b: Int) {
   claim if a <= b { @before(a) + Int(a < b and @includes(a)) <= @before(b) }
   claim if b <= a { @before(b) + Int(b < a and @includes(b)) <= @before(a) }
 
-  if @group is some(cut) { cut.ordering(a, b) }
+  if @scope is :group(cut) { cut.ordering(a, b) }
 }
 
 // A part's children are as they'd be if it were a whole node.
@@ -34,7 +34,7 @@ pub proof fn Part.listing_children(self, tree: Tree) {
   claim @has_listed_children(tree)
 
   tree.none_is_negative(@node)
-  if @group is some(cut) { cut.placing(tree, @node) }
+  if @scope is :group(cut) { cut.placing(tree, @node) }
 }
 
 pub proof fn Part.placing_children(self, tree: Tree) {
@@ -48,7 +48,7 @@ pub proof fn Part.placing_children(self, tree: Tree) {
     all.get(position) == child and @includes(position) and @before(position) == at
   }
 
-  if @group is some(cut) { cut.placing(tree, @node) }
+  if @scope is :group(cut) { cut.placing(tree, @node) }
 }
 
 // The cut shows the part's first `rest` children, but for the one at `heaviest`.
@@ -67,7 +67,7 @@ proof fn Part.cutting(self, tree: Tree, cut: Cut, heaviest: Int, rest: Int) {
   require tree.branch_weights[children[heaviest]] == tree.branch_weights[children[rest - 1]]
   require cut.heaviest == tree.position_of(children[heaviest])
   require cut.rest == tree.position_of(children[rest])
-  require if @group is some(outer) {
+  require if @scope is :group(outer) {
     identical(cut.revealed, outer.revealed)
   } else {
     cut.revealed.is_new()
@@ -106,7 +106,7 @@ pub proof fn Part.counts(self, tree: Tree) {
 
   @listing_children(tree)
   tree.branch_counts(@node)
-  if @group is some(cut) {
+  if @scope is :group(cut) {
     tree.branch_counts(@children(tree)[0])
     whole = Part.branch(tree, @node)
     whole.dividing(tree, cut)
@@ -119,7 +119,7 @@ pub proof fn Part.holds_once(self, tree: Tree, id: Int) {
   require @is_of(tree), tree.has(id)
   claim tree.branches_holding(@tops(tree), id) == Int(@holds(tree, id))
 
-  if @group is some(cut) { tree.branch_splits(id, @node) }
+  if @scope is :group(cut) { tree.branch_splits(id, @node) }
 }
 
 pub proof fn root_is_all(tree: Tree) {
@@ -239,7 +239,7 @@ pub spec fn Part.shows_child(self, tree: Tree, lumping: Cut?, id: Int) -> Bool {
   tree.has(id)
     and tree.nodes[id].parent == @node
     and (lumping is not some(cut) or not cut.lumps(tree.position_of(id)))
-    and (@group is not some(group) or group.lumps(tree.position_of(id)))
+    and (@scope is not :group(group) or group.lumps(tree.position_of(id)))
 }
 
 pub proof fn Part.showing(self, tree: Tree, lumping: Cut?) {
@@ -275,7 +275,7 @@ pub proof fn lumping_holds(tree: Tree, parent: Int, cut: Cut, child: Int, id: In
 
 pub proof fn Part.holding(self, tree: Tree, id: Int) {
   require @is_of(tree), tree.has(id)
-  claim if @group is some(cut) {
+  claim if @scope is :group(cut) {
     (not @holds(tree, id) or tree.is_below(id, @node)) and every child in 0..tree.nodes.size {
       if tree.nodes[child].parent == @node and tree.is_within(id, child) {
         @holds(tree, id) == cut.lumps(tree.position_of(child))
@@ -285,7 +285,7 @@ pub proof fn Part.holding(self, tree: Tree, id: Int) {
     @holds(tree, id) == tree.is_within(id, @node)
   }
 
-  if @group is some(cut) {
+  if @scope is :group(cut) {
     tree.branch_splits(id, @node)
     prove every child in 0..tree.nodes.size {
       if tree.nodes[child].parent == @node and tree.is_within(id, child) {

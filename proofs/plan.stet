@@ -195,7 +195,7 @@ spec fn adds_branches_of(tree: Tree, others: [Part], ids: [Int], parts: [Part]) 
       if at < others.size {
         identical(part, others[at])
       } else {
-        part.node == ids[at - others.size] and part.group is none and part.is_of(tree)
+        part.node == ids[at - others.size] and part.scope is :branch and part.is_of(tree)
       }
     }
 }

@@ -127,7 +127,7 @@ spec fn are_in_reach(tree: Tree, part: Part, budget: Int, branches: [Branch], do
     and branches.size >= 1
     and branches[0].part == part
     and (every at in 1..branches.size {
-      branches[at].part.group is none and branches[at].part.node == branches[at].id
+      branches[at].part.scope is :branch and branches[at].part.node == branches[at].id
     })
     and branches[0].max_spare == budget - 1
     and (every branch in branches { branch.part.is_of(tree) and 0 <= branch.max_spare < budget })
@@ -158,7 +158,10 @@ spec fn adds_branches(
 }
 
 spec fn is_branch_of(tree: Tree, part: Part, id: Int) -> Bool {
-  tree.has(id) and part.node == id and part.group is none and part.weight == tree.branch_weights[id]
+  tree.has(id)
+    and part.node == id
+    and part.scope is :branch
+    and part.weight == tree.branch_weights[id]
 }
 
 proof fn reaching_children(
@@ -324,7 +327,7 @@ proof fn Search.sharing_with(
 
   claim 0 <= child < @branches.size
     and @branches[child].part.is_of(tree)
-    and @branches[child].part.group is none
+    and @branches[child].part.scope is :branch
     and parent.part.before(tree.position_of(@node_at(child))) == at
   claim shares[at] == 0
     or (0 < shares[at] < @branches[child].choices.costs.size

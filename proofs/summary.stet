@@ -199,7 +199,7 @@ proof fn opening_keeps_the_order(
 
 spec fn are_top_boxes(tree: Tree, plan: Plan, boxes: [SummaryBox]) -> Bool {
   part = plan.part
-  if part.group is none {
+  if part.scope is :branch {
     return boxes.size == 1 and is_folded_box(tree, boxes[0], part.node, none)
   }
 
@@ -220,7 +220,7 @@ spec fn is_under_way(tree: Tree, plan: Plan, boxes: [SummaryBox], is_done: [Bool
         and is_reached(tree, plan, is_done, box.node())
         and (box.contents is :folded(_)) != is_done[box.node()]
     })
-    and (plan.part.group is none or is_done.get(plan.part.node) == true)
+    and (plan.part.scope is :branch or is_done.get(plan.part.node) == true)
     and every id in 0..tree.nodes.size { is_in_hand(tree, plan, boxes, is_done, id) }
 }
 
@@ -244,7 +244,7 @@ spec fn width_done(tree: Tree, plan: Plan, is_done: [Bool], id: Int) -> Int {
 proof fn starting_the_plan(tree: Tree, plan: Plan, boxes: [SummaryBox], is_done: [Bool]) {
   require plan.is_of(tree), are_top_boxes(tree, plan, boxes), is_done.size == tree.nodes.size
   require every id, done in is_done {
-    done == (id == plan.part.node and plan.part.group is not none)
+    done == (id == plan.part.node and plan.part.scope is :group(_))
   }
 
   claim boxes.size >= 1 and keeps_the_rules(tree, plan.part, boxes)
