@@ -5,12 +5,21 @@ part proofs/cut
 import ./position_set { PositionSet }
 import ./tree { Tree }
 
+// How an opened node's children are shown.
+pub type Opening =
+  | all_shown     // Each has a box of its own.
+  | lumping(Cut)  // These share an others box, and each of the rest has its own.
+
 // Which of a node's children are lumped, by their positions in `Tree.children`: the one at
 // `heaviest`, and all from `rest` on that haven't been `revealed`. Any that come after the first
 // and aren't lumped have to tie with it. A cut shares its set with those that are made from it, so
 // that may also have positions before `rest`, which don't count.
 pub data Cut { heaviest: Int, rest: Int, revealed: PositionSet = PositionSet.new() }
   where 0 <= heaviest < rest
+
+// Lumps all of a node's children. That's no group if it has only one, but `without` can still take
+// that one out.
+internal fn Cut.of_all() -> Cut { Cut { heaviest: 0, rest: 1 } }
 
 internal fn Cut.has(self, position: Size) -> Bool {
   position == @heaviest or (position >= @rest and not @revealed.has(position))
@@ -65,13 +74,13 @@ fn Cut.run_end(self, start: Int, child_count: Size) -> Int {
   end
 }
 
-// Returns the cut that lumps the most of this one's children, but not the one at `position`.
-internal fn Cut.without(self, tree: Tree, parent: Int, position: Int) -> Cut? {
+// Takes the child at `position` out of the group, and keeps as many of the rest lumped as it can.
+internal fn Cut.without(self, tree: Tree, parent: Int, position: Int) -> Opening {
   spec child_count = tree.children[parent].size
 
   proved require tree.has(parent) and 0 <= position < child_count and @lumps(position)
   proved require @lumps_the_lightest(tree, parent)
-  claim if result is some(cut) {
+  claim if result is :lumping(cut) {
     is_fair(tree, parent, cut) and not cut.lumps(position) and cut.narrows(self)
   }
 
@@ -84,7 +93,7 @@ internal fn Cut.without(self, tree: Tree, parent: Int, position: Int) -> Cut? {
   // One sibling is no group.
   if @count_before(children.size) - @count_before(heavier) <= 2 {
     proof @leaving_one(heavier, position, child_count)
-    return none
+    return :all_shown
   }
 
   var cut = self
@@ -100,7 +109,7 @@ internal fn Cut.without(self, tree: Tree, parent: Int, position: Int) -> Cut? {
   }
 
   proof cut.dropping_one(tree, parent, tied, position)
-  cut
+  :lumping(cut)
 }
 
 // Stops lumping the children before this position.
@@ -141,12 +150,12 @@ pub spec fn Cut.lumps_the_lightest(self, tree: Tree, id: Int) -> Bool {
     }
 }
 
-pub spec fn cuts_fairly(tree: Tree, id: Int, lumping: Cut?) -> Bool {
+pub spec fn opens_fairly(tree: Tree, id: Int, opening: Opening) -> Bool {
   tree.has(id)
     and tree.children[id].size >= 1
-    and (lumping is not some(cut) or is_fair(tree, id, cut))
+    and (opening is not :lumping(cut) or is_fair(tree, id, cut))
 }
 
-pub spec fn width_of(tree: Tree, id: Int, lumping: Cut?) -> Int {
-  if lumping is some(cut) { cut.skipped() + 1 } else { tree.children.get(id)?.size else 0 }
+pub spec fn width_of(tree: Tree, id: Int, opening: Opening) -> Int {
+  if opening is :lumping(cut) { cut.skipped() + 1 } else { tree.children.get(id)?.size else 0 }
 }

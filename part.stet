@@ -2,7 +2,7 @@
 
 part proofs/part
 
-import ./cut { Cut, cuts_fairly, filter_places, is_fair, lumped_by, width_of }
+import ./cut { Cut, Opening, filter_places, is_fair, lumped_by, opens_fairly, width_of }
 import ./position_set { PositionSet }
 import ./tree { Tree, weight_of }
 
@@ -84,11 +84,11 @@ internal fn Part.cut(self, tree: Tree, heaviest: Int, rest: Int) -> Cut {
 }
 
 // Returns the part's children that a cut doesn't lump.
-internal fn Part.shown_children(self, tree: Tree, lumping: Cut?) -> List<Int> {
-  proved require @is_of(tree) and @allows(tree, lumping)
-  claim result == @shown(tree, lumping)
+internal fn Part.shown_children(self, tree: Tree, opening: Opening) -> List<Int> {
+  proved require @is_of(tree) and @allows(tree, opening)
+  claim result == @shown(tree, opening)
 
-  cut = lumping else return List.filled_by(@child_count(tree), at => @child(tree, at))
+  :lumping(cut) = opening else return List.filled_by(@child_count(tree), at => @child(tree, at))
   proof @showing_first(tree, cut)
   heaviest = @count_before(cut.heaviest)
   var shown =
@@ -101,7 +101,7 @@ internal fn Part.shown_children(self, tree: Tree, lumping: Cut?) -> List<Int> {
   passed = cut.revealed.count_below(cut.rest) - outside.count_below(cut.rest)
   for index in passed..cut.revealed.size() - outside.size() {
     invariant shown.size == @before(cut.rest) - 1 + index - passed
-    invariant shown.is_prefix_of(@shown(tree, cut))
+    invariant shown.is_prefix_of(@shown(tree, :lumping(cut)))
 
     position = cut.revealed.nth_added(outside, index)
     proof @showing_revealed(tree, cut, position)
@@ -202,9 +202,9 @@ pub spec fn Part.is_of(self, tree: Tree) -> Bool {
 }
 
 // Whether the part has children to show, and the cut is fair and lumps no others.
-pub spec fn Part.allows(self, tree: Tree, lumping: Cut?) -> Bool {
-  cuts_fairly(tree, @node, lumping)
-    and if @scope is :group(outer) and lumping is some(cut) { cut.narrows(outer) }
+pub spec fn Part.allows(self, tree: Tree, opening: Opening) -> Bool {
+  opens_fairly(tree, @node, opening)
+    and if @scope is :group(outer) and opening is :lumping(cut) { cut.narrows(outer) }
 }
 
 // Whether `way` leads down from the part's node to `id`, and stays in the part.

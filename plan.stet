@@ -2,23 +2,24 @@
 
 part proofs/plan
 
-import ./cut { Cut, cuts_fairly, is_fair, lumped_by, width_of }
+import ./cut { Cut, Opening, is_fair, lumped_by, opens_fairly, width_of }
 import ./part { Part, lumping_holds, room_below, room_in }
 import ./tree { Tree }
 
 pub data Plan {
   part: Part,
-  // The nodes whose children are on show, each with its cut, or with none if no child is lumped.
-  cuts: Map<Int, Cut?>,
+  // The nodes whose children are on show. Any other node that has a box is folded. If the part is a
+  // group, its node is always here, though it has no box.
+  opened: Map<Int, Opening>,
 }
 
 // The plan that has all of a part in one box.
 internal fn Plan.new(part: Part) -> Plan {
   claim result.part == part and result.is_one_box()
 
-  var cuts = Map<Int, Cut?>()
-  if part.scope is :group(cut) { cuts[part.node] = cut }
-  Plan { part, cuts }
+  var opened = Map<Int, Opening>()
+  if part.scope is :group(cut) { opened[part.node] = :lumping(cut) }
+  Plan { part, opened }
 }
 
 // Splits the boxes that the plan has for these parts, until each of their nodes has its own.
@@ -40,7 +41,7 @@ internal fn Plan.show_all(edit self, tree: Tree, parts: [Part]) {
     if count == 0 { continue }
     spec before = self
     spec others = pending
-    @cuts[part.node] = none
+    @opened[part.node] = :all_shown
     for at in 0..count {
       invariant adds_branches_of(tree, others, part.children(tree)[..at], pending)
 
@@ -63,7 +64,8 @@ internal fn Plan.show(edit self, tree: Tree, way: [Int]) {
     // The plan is a whole one all along, since each child is shown after its parent.
     invariant @is_of(tree) and @only_reveals(tree, old self, id)
     invariant every other in 0..tree.nodes.size {
-      tree.rank_of(other) > tree.rank_of(parent) or @cuts.get(other) == (old self).cuts.get(other)
+      tree.rank_of(other) > tree.rank_of(parent)
+        or @opened.get(other) == (old self).opened.get(other)
     }
 
     invariant if at == 0 {
@@ -89,15 +91,18 @@ fn Plan.show_child(edit self, tree: Tree, parent: Int, child: Int) {
 
   proof @stays_within(tree, parent)
 
-  // A folded node hides all of its children, as one group of them would.
-  lumping = @cuts.get(parent) else some(Cut { heaviest: 0, rest: 1 })
-  hidden = lumping else return
+  hidden = match @opened.get(parent) {
+    none => Cut.of_all()  // The parent is folded, so this opens it.
+    some(:lumping(cut)) => cut
+    some(:all_shown) => return
+  }
+
   position = tree.find_child(parent, child)
   if not hidden.has(position) { return }
-  cut = hidden.without(tree, parent, position)
-  spec made = cut
+  opening = hidden.without(tree, parent, position)
+  spec made = opening
   spec was = hidden
-  @cuts[parent] = cut
+  @opened[parent] = opening
   proof @taking_out(tree, old self, parent, child, was, made)
 }
 
@@ -107,10 +112,10 @@ fn Plan.show_child(edit self, tree: Tree, parent: Int, child: Int) {
 pub spec fn Plan.is_of(self, tree: Tree) -> Bool {
   @part.is_of(tree)
     and (@part.scope is :branch
-      or (@cuts.has(@part.node) and @part.allows(tree, @cuts[@part.node])))
+      or (@opened.has(@part.node) and @part.allows(tree, @opened[@part.node])))
     and every id in 0..tree.nodes.size {
-      if @cuts.has(id) {
-        cuts_fairly(tree, id, @cuts[id]) and (id == @part.node or @shows(tree, id))
+      if @opened.has(id) {
+        opens_fairly(tree, id, @opened[id]) and (id == @part.node or @shows(tree, id))
       }
     }
 }
@@ -118,9 +123,9 @@ pub spec fn Plan.is_of(self, tree: Tree) -> Bool {
 pub spec fn Plan.is_one_box(self) -> Bool {
   every id: Int {
     if id == @part.node and @part.scope is :group(cut) {
-      @cuts.has(id) and @cuts[id] == cut
+      @opened.has(id) and @opened[id] == :lumping(cut)
     } else {
-      not @cuts.has(id)
+      not @opened.has(id)
     }
   }
 }
@@ -131,8 +136,8 @@ pub spec fn Plan.shows(self, tree: Tree, id: Int) -> Bool {
   if id == @part.node { return @part.scope is :branch }
   parent = tree.nodes[id].parent else return false
   position = tree.position_of(id)
-  @cuts.has(parent)
-    and (@cuts[parent] is not some(cut) or not cut.lumps(position))
+  @opened.has(parent)
+    and (@opened[parent] is not :lumping(cut) or not cut.lumps(position))
     and (parent != @part.node or @part.scope is not :group(group) or group.lumps(position))
 }
 
@@ -143,8 +148,8 @@ pub spec fn Plan.hides(self, tree: Tree, id: Int) -> Bool {
 // Whether the plan has all of a part in one box, and nothing else in it.
 pub spec fn Plan.has_box_for(self, tree: Tree, part: Part) -> Bool {
   part.is_of(tree) and match part.scope {
-    :branch => @shows(tree, part.node) and not @cuts.has(part.node)
-    :group(cut) => @cuts.has(part.node) and @cuts[part.node] == cut
+    :branch => @shows(tree, part.node) and not @opened.has(part.node)
+    :group(cut) => @opened.has(part.node) and @opened[part.node] == :lumping(cut)
   }
 }
 
@@ -160,9 +165,9 @@ pub spec fn Plan.has_boxes_for(self, tree: Tree, parts: [Part]) -> Bool {
 pub spec fn Plan.only_splits(self, tree: Tree, before: Plan, split: [Int]) -> Bool {
   @part == before.part and every id in 0..tree.nodes.size {
     (not before.shows(tree, id) or @shows(tree, id))
-      and (not before.cuts.has(id) or @cuts.has(id))
-      and if (before.shows(tree, id) or before.cuts.has(id)) and not split.has(id) {
-        @cuts.get(id) == before.cuts.get(id)
+      and (not before.opened.has(id) or @opened.has(id))
+      and if (before.shows(tree, id) or before.opened.has(id)) and not split.has(id) {
+        @opened.get(id) == before.opened.get(id)
       }
   }
 }
@@ -175,15 +180,15 @@ pub spec fn Plan.only_reveals(self, tree: Tree, before: Plan, id: Int) -> Bool {
     } else {
       not @shows(tree, other) or tree.comes_out_with(other, id, third => before.hides(tree, third))
     })
-      and (@cuts.get(other) == before.cuts.get(other)
-        or (@cuts.has(other) and before.hides_under(tree, other, id)))
+      and (@opened.get(other) == before.opened.get(other)
+        or (@opened.has(other) and before.hides_under(tree, other, id)))
   }
 }
 
 // Whether `id` is below a node that the plan doesn't open, or in that node's others group.
 pub spec fn Plan.hides_under(self, tree: Tree, parent: Int, id: Int) -> Bool {
-  if not @cuts.has(parent) { return tree.is_below(id, parent) }
-  @cuts[parent] is some(cut) and tree.branches_holding(lumped_by(tree, parent, cut), id) > 0
+  if not @opened.has(parent) { return tree.is_below(id, parent) }
+  @opened[parent] is :lumping(cut) and tree.branches_holding(lumped_by(tree, parent, cut), id) > 0
 }
 
 // How many boxes the plan makes.
@@ -193,5 +198,5 @@ pub spec fn Plan.size(self, tree: Tree) -> Int {
 
 // How many boxes a node's children take, counting one for each that isn't in the part.
 pub spec fn Plan.width(self, tree: Tree, id: Int) -> Int {
-  if @cuts.has(id) { width_of(tree, id, @cuts[id]) } else { 0 }
+  if @opened.has(id) { width_of(tree, id, @opened[id]) } else { 0 }
 }

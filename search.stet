@@ -14,7 +14,7 @@
 
 part proofs/search
 
-import ./cut { Cut, width_of }
+import ./cut { Opening, width_of }
 import ./part { Part, can_show_all, room_in, weight_in }
 import ./plan { Plan }
 import ./score { Score, max_score, scores_fit, split_gain }
@@ -379,9 +379,9 @@ fn Search.split(self, tree: Tree, edit plan: Plan, extra: Int) {
     spec before = plan
     spec others = pending
     prove lists_children_at(tree, @branches, position)
-    cut = branch.divide(tree, part, spare, edit shares)
-    spec made = cut
-    plan.cuts[part.node] = cut
+    opening = branch.divide(tree, part, spare, edit shares)
+    spec made = opening
+    plan.opened[part.node] = opening
     for at, share in shares {
       invariant steps_left(pending) == steps_left(others) + at + shares[..at].sum()
       invariant pending.count(entry => entry.0 == 0) == others.count(entry => entry.0 == 0)
@@ -409,7 +409,7 @@ fn Search.split(self, tree: Tree, edit plan: Plan, extra: Int) {
 
 // Follows a branch's choices for `spare` boxes, and returns which children are lumped. It fills
 // `shares` with the spare boxes that each of the first children gets, which is 0 if it's lumped.
-fn Branch.divide(self, tree: Tree, part: Part, spare: Int, edit shares: List<Int>) -> Cut? {
+fn Branch.divide(self, tree: Tree, part: Part, spare: Int, edit shares: List<Int>) -> Opening {
   proved require @choices.can_be_followed(tree, part, @max_spare) and @max_spare < max_boxes
   proved require 1 <= spare < @choices.costs.size
   claim is_division(tree, part, spare, result, shares)
@@ -422,10 +422,10 @@ fn Branch.divide(self, tree: Tree, part: Part, spare: Int, edit shares: List<Int
   shares.clear()
   shares.grow_to(width, 0)
 
-  var left = spare - cost, cut: Cut? = none
+  var left = spare - cost, opening = Opening.all_shown
   for at in reverse 0..width {
     invariant shares.size == width and shares.sum() + left == spare - cost
-    invariant if has_others and cut is none {
+    invariant if has_others and opening is :all_shown {
       0 <= left < one_lumped_counts(@choices.shares, @choices.tied_shares, at)
         and tree.branch_weights[part.children(tree)[at - 1]]
           == tree.branch_weights[part.children(tree)[width - 1]]
@@ -433,16 +433,16 @@ fn Branch.divide(self, tree: Tree, part: Part, spare: Int, edit shares: List<Int
       0 <= left < all_shown_counts(@choices.shares, at)
     }
 
-    invariant if cut is some(made) {
-      part.allows(tree, made)
-        and width_of(tree, part.node, made) - part.skipped() == width
+    invariant if opening is :lumping(_) {
+      part.allows(tree, opening)
+        and width_of(tree, part.node, opening) - part.skipped() == width
         and every other in 0..width {
           (other >= at and shares[other] == 0)
-            or part.shows_child(tree, made, part.children(tree)[other])
+            or part.shows_child(tree, opening, part.children(tree)[other])
         }
     }
 
-    share = if has_others and cut is none {
+    share = if has_others and opening is :all_shown {
       tied_shares = @choices.tied_shares[at]
       if tied_shares.is_empty() { is_lumped } else { tied_shares[left] }
     } else {
@@ -450,12 +450,12 @@ fn Branch.divide(self, tree: Tree, part: Part, spare: Int, edit shares: List<Int
     }
 
     if share == is_lumped {
-      cut = part.cut(tree, at, width)
+      opening = :lumping(part.cut(tree, at, width))
     } else {
       shares[at] = share
       left -= share
     }
   }
 
-  cut
+  opening
 }

@@ -3,7 +3,7 @@
 
 part proofs/summary, proofs/exploring
 
-import ./cut { Cut, is_fair, lumped_by, width_of }
+import ./cut { Cut, Opening, is_fair, lumped_by, width_of }
 import ./part { Part, room_in, weight_in }
 import ./plan { Plan }
 import ./tree { Tree, weight_of }
@@ -93,11 +93,14 @@ internal fn lay_out(tree: Tree, plan: Plan) -> Summary {
     invariant keeps_the_rules(tree, plan.part, boxes)
     invariant is_in_order(tree, boxes) and every box in boxes { box.above() < at }
     invariant is_under_way(tree, plan, boxes, is_done)
-    invariant every box in boxes[..at] { box.contents is not :folded(id) or not plan.cuts.has(id) }
+    invariant every box in boxes[..at] {
+      box.contents is not :folded(id) or not plan.opened.has(id)
+    }
+
     decreases (is_done.count(done => not done), boxes.size - at)
 
-    if boxes[at].contents is :folded(id) and plan.cuts.get(id) is some(cut) {
-      under = child_boxes(source, Part.branch(tree, id), cut, at)
+    if boxes[at].contents is :folded(id) and plan.opened.get(id) is some(opening) {
+      under = child_boxes(source, Part.branch(tree, id), opening, at)
       opened = SummaryBox {
         parent: boxes[at].parent,
         weight: tree.nodes[id].weight,
@@ -127,7 +130,7 @@ fn top_boxes(tree: Frozen<Tree>, plan: Plan) -> List<SummaryBox> {
 
   part = plan.part
   if part.scope is :branch { return [folded_box(tree, part.node, none)] }
-  child_boxes(tree, part, plan.cuts[part.node], none)
+  child_boxes(tree, part, plan.opened[part.node], none)
 }
 
 fn folded_box(tree: Frozen<Tree>, id: Int, parent: Int?) -> SummaryBox {
@@ -135,17 +138,17 @@ fn folded_box(tree: Frozen<Tree>, id: Int, parent: Int?) -> SummaryBox {
 }
 
 // Returns the boxes for a part's children, to go under the box at the position `parent`.
-fn child_boxes(tree: Frozen<Tree>, part: Part, lumping: Cut?, parent: Int?) -> List<SummaryBox> {
-  proved require part.is_of(tree) and part.allows(tree, lumping)
+fn child_boxes(tree: Frozen<Tree>, part: Part, opening: Opening, parent: Int?) -> List<SummaryBox> {
+  proved require part.is_of(tree) and part.allows(tree, opening)
   claim are_child_boxes(tree, part, parent, result) and is_in_order(tree, result)
-  claim follows_the_cut(tree, part, lumping, result)
+  claim follows_the_opening(tree, part, opening, result)
 
-  shown = part.shown_children(tree, lumping)
+  shown = part.shown_children(tree, opening)
   var boxes = List<SummaryBox>()
   boxes.reserve(shown.size + 1)  // Adding the group would else copy them all.
   for child in shown { boxes.push(folded_box(tree, child, parent)) }
-  proof showing_some(tree, part, lumping, parent, boxes)
-  cut = lumping else return boxes
+  proof showing_some(tree, part, opening, parent, boxes)
+  :lumping(cut) = opening else return boxes
 
   proof shown_weigh_no_more(tree, part, cut, parent, boxes)
 
@@ -234,30 +237,33 @@ internal fn Summary.plan(self) -> Plan {
   claim result.part == @part and follows_the_plan(@tree(), result, @boxes)
   claim result.is_same_as(@tree(), @drawn_plan())
 
-  var cuts = Map<Int, Cut?>()
-  if @part.scope is :group(_) { cuts[@part.node] = none }
+  var opened = Map<Int, Opening>()
+  if @part.scope is :group(_) { opened[@part.node] = :all_shown }
   for at, box in @boxes {
-    invariant every id, cut in cuts { @tree().has(id) and @drawn.cuts.has(id) and cut is none }
-    invariant @part.scope is :branch or cuts.has(@part.node)
-    invariant every done in @boxes[..at] { done.contents is not :opened(id) or cuts.has(id) }
+    invariant every id, opening in opened {
+      @tree().has(id) and @drawn.opened.has(id) and opening is :all_shown
+    }
 
-    if box.contents is :opened(id) { cuts[id] = none }
+    invariant @part.scope is :branch or opened.has(@part.node)
+    invariant every done in @boxes[..at] { done.contents is not :opened(id) or opened.has(id) }
+
+    if box.contents is :opened(id) { opened[id] = :all_shown }
   }
 
   for at, box in @boxes {
     invariant every id in 0..@tree().nodes.size {
-      cuts.has(id) == @drawn.cuts.has(id)
-        and if cuts.has(id) { cuts[id] is none or cuts[id] == @drawn.cuts[id] }
+      opened.has(id) == @drawn.opened.has(id)
+        and if opened.has(id) { opened[id] is :all_shown or opened[id] == @drawn.opened[id] }
     }
 
     invariant every done in @boxes[..at] {
-      not done.is_others() or cuts.get(done.node()) == @drawn.cuts.get(done.node())
+      not done.is_others() or opened.get(done.node()) == @drawn.opened.get(done.node())
     }
 
-    if box.contents is :others(others) { cuts[others.parent] = others.cut.value }
+    if box.contents is :others(others) { opened[others.parent] = :lumping(others.cut.value) }
   }
 
-  plan = Plan { part: @part, cuts }
+  plan = Plan { part: @part, opened }
   proof plan.matching(@tree(), @drawn)
   plan
 }
@@ -426,11 +432,11 @@ pub spec fn follows_the_plan(tree: Tree, plan: Plan, boxes: [SummaryBox]) -> Boo
   plan.is_of(tree)
     and boxes.size == plan.size(tree)
     and (every box in boxes {
-      box.is_planned(tree, plan) and (box.contents is :folded(_)) != plan.cuts.has(box.node())
+      box.is_planned(tree, plan) and (box.contents is :folded(_)) != plan.opened.has(box.node())
     })
     and every id in 0..tree.nodes.size {
       (not plan.shows(tree, id) or has_own_box(boxes, id))
-        and (not plan.cuts.has(id) or plan.cuts[id] is none or has_group(boxes, id))
+        and (not plan.opened.has(id) or plan.opened[id] is :all_shown or has_group(boxes, id))
     }
 }
 
@@ -438,8 +444,8 @@ spec fn SummaryBox.is_planned(self, tree: Tree, plan: Plan) -> Bool {
   match @contents {
     :opened(id) | :folded(id) => plan.shows(tree, id)
     :others(others) => tree.has(others.parent)
-      and plan.cuts.has(others.parent)
-      and plan.cuts[others.parent] == others.cut.value
+      and plan.opened.has(others.parent)
+      and plan.opened[others.parent] == :lumping(others.cut.value)
   }
 }
 

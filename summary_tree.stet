@@ -163,13 +163,13 @@ pub fn fold(summary: Summary, position: Int) -> Summary fails ExploreError {
   for at, box in within {
     invariant plan.part == earlier.part and every id in 0..tree.nodes.size {
       if summaries.opens(within[..at], id) {
-        not plan.cuts.has(id)
+        not plan.opened.has(id)
       } else {
-        plan.cuts.get(id) == earlier.cuts.get(id)
+        plan.opened.get(id) == earlier.opened.get(id)
       }
     }
 
-    if box.contents is :opened(id) { _ = plan.cuts.swap_remove(id) }
+    if box.contents is :opened(id) { _ = plan.opened.swap_remove(id) }
   }
 
   proof summary.opened_within(earlier, position, top)

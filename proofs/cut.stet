@@ -103,11 +103,17 @@ pub spec fn Cut.may_stay(self, tree: Tree, parent: Int, at: Int, shown: Int) -> 
 }
 
 // Each child that may stay lumped does, unless it's the only one.
-pub spec fn Cut.keeps_all_it_can(self, tree: Tree, parent: Int, shown: Int, after: Cut?) -> Bool {
+pub spec fn Cut.keeps_all_it_can(
+  self,
+  tree: Tree,
+  parent: Int,
+  shown: Int,
+  after: Opening,
+) -> Bool {
   children = tree.children.get(parent) else return false
   every at in 0..children.size {
     if @may_stay(tree, parent, at, shown) {
-      if after is some(cut) {
+      if after is :lumping(cut) {
         cut.lumps(at)
       } else {
         every third in 0..children.size { third == at or not @may_stay(tree, parent, third, shown) }

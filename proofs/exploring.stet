@@ -155,9 +155,9 @@ proof fn Summary.keeping(self, plan: Plan, before: Summary, earlier: Plan, at: I
   spec was = before.boxes[at]
 
   require if was.is_opened() {
-    plan.cuts.has(was.node())
+    plan.opened.has(was.node())
   } else {
-    plan.cuts.get(was.node()) == earlier.cuts.get(was.node())
+    plan.opened.get(was.node()) == earlier.opened.get(was.node())
   }
 
   require was.is_others() or plan.shows(@tree(), was.node())
@@ -200,14 +200,14 @@ internal proof fn Summary.opened_within(self, plan: Plan, position: Int, top: In
   require @boxes[position].contents is :opened(own) and own == top
   claim plan.shows(@tree(), top)
   claim every id in 0..@tree().nodes.size {
-    opens(@within(position), id) == (plan.cuts.has(id) and @tree().is_within(id, top))
+    opens(@within(position), id) == (plan.opened.has(id) and @tree().is_within(id, top))
   }
 
   tree = @tree()
   plan.stays_within(tree, top)
   if tree.is_within(plan.part.node, top) { tree.ranks_rise(plan.part.node, top) }
   prove every id in 0..tree.nodes.size {
-    if plan.cuts.has(id) and tree.is_within(id, top) { opens(@boxes, id) }
+    if plan.opened.has(id) and tree.is_within(id, top) { opens(@boxes, id) }
   }
 }
 

@@ -53,10 +53,10 @@ pub proof fn Part.placing_children(self, tree: Tree) {
 
 // The cut shows the part's first `rest` children, but for the one at `heaviest`.
 pub spec fn Part.is_cut_at(self, tree: Tree, cut: Cut, heaviest: Int, rest: Int) -> Bool {
-  @allows(tree, cut)
-    and width_of(tree, @node, cut) - @skipped() == rest <= @children(tree).size
+  @allows(tree, :lumping(cut))
+    and width_of(tree, @node, :lumping(cut)) - @skipped() == rest <= @children(tree).size
     and every at in 0..rest {
-      at == heaviest or @shows_child(tree, cut, @children(tree)[at])
+      at == heaviest or @shows_child(tree, :lumping(cut), @children(tree)[at])
     }
 }
 
@@ -85,7 +85,9 @@ proof fn Part.cutting(self, tree: Tree, cut: Cut, heaviest: Int, rest: Int) {
     @ordering(at, cut.rest)
   }
 
-  prove every at in 0..rest { at == heaviest or @shows_child(tree, cut, children[at]) } by {
+  prove every at in 0..rest {
+    at == heaviest or @shows_child(tree, :lumping(cut), children[at])
+  } by {
     @ordering(tree.position_of(children[at]), cut.rest)
   }
 }
@@ -110,7 +112,7 @@ pub proof fn Part.counts(self, tree: Tree) {
     tree.branch_counts(@children(tree)[0])
     whole = Part.branch(tree, @node)
     whole.dividing(tree, cut)
-    prove whole.shown(tree, cut).sum(top => tree.size_within(top)) >= 0
+    prove whole.shown(tree, :lumping(cut)).sum(top => tree.size_within(top)) >= 0
     prove @children(tree)[1..].sum(top => tree.size_within(top)) >= 0
   }
 }
@@ -132,8 +134,8 @@ pub proof fn root_is_all(tree: Tree) {
   tree.root_counts_all()
 }
 
-pub spec fn Part.shown(self, tree: Tree, lumping: Cut?) -> [Int] {
-  cut = lumping else return @children(tree)
+pub spec fn Part.shown(self, tree: Tree, opening: Opening) -> [Int] {
+  :lumping(cut) = opening else return @children(tree)
   @shown_by(tree, cut)
 }
 
@@ -148,15 +150,15 @@ spec fn Part.shown_by(self, tree: Tree, cut: Cut) -> [Int] {
 
 // Each of a part's children is either shown or lumped.
 pub proof fn Part.dividing(self, tree: Tree, cut: Cut) {
-  require @is_of(tree), @allows(tree, cut)
-  claim is_permutation(@children(tree), @shown(tree, cut) + lumped_by(tree, @node, cut))
+  require @is_of(tree), @allows(tree, :lumping(cut))
+  claim is_permutation(@children(tree), @shown(tree, :lumping(cut)) + lumped_by(tree, @node, cut))
 }
 
 proof fn Part.placing_shown(self, tree: Tree, cut: Cut) {
-  require @is_of(tree), @allows(tree, cut)
+  require @is_of(tree), @allows(tree, :lumping(cut))
 
   spec all = tree.children[@node]
-  spec shown = @shown(tree, cut)
+  spec shown = @shown(tree, :lumping(cut))
 
   claim shown.size == @before(all.size) - cut.before(all.size) == cut.skipped() - @skipped()
   claim every position, child in all {
@@ -183,9 +185,9 @@ proof fn Part.placing_shown(self, tree: Tree, cut: Cut) {
 
 // The shown children start with those before `rest`, and the others were revealed.
 proof fn Part.showing_first(self, tree: Tree, cut: Cut) {
-  require @is_of(tree), @allows(tree, cut)
+  require @is_of(tree), @allows(tree, :lumping(cut))
 
-  spec shown = @shown(tree, cut)
+  spec shown = @shown(tree, :lumping(cut))
   spec heaviest = @before(cut.heaviest)
   spec rest = @before(cut.rest)
   spec outside = @revealed()
@@ -211,7 +213,7 @@ proof fn Part.showing_first(self, tree: Tree, cut: Cut) {
 }
 
 proof fn Part.showing_revealed(self, tree: Tree, cut: Cut, position: Int) {
-  require @is_of(tree), @allows(tree, cut), 0 <= position < tree.children[@node].size
+  require @is_of(tree), @allows(tree, :lumping(cut)), 0 <= position < tree.children[@node].size
 
   spec outside = @revealed()
   spec added = cut.revealed.below(position)
@@ -220,40 +222,41 @@ proof fn Part.showing_revealed(self, tree: Tree, cut: Cut, position: Int) {
 
   require cut.revealed.holds(position), not outside.holds(position), added >= 0
 
-  claim @shown(tree, cut).get(@before(cut.rest) - 1 + added) == tree.children[@node][position]
+  claim @shown(tree, :lumping(cut)).get(@before(cut.rest) - 1 + added)
+    == tree.children[@node][position]
 
   @placing_shown(tree, cut)
   if position < cut.rest { cut.revealed.including(outside, position + 1, cut.rest) }
 }
 
 // `ids` has just the children that a cut shows, heaviest first.
-pub spec fn Part.shows_just(self, tree: Tree, lumping: Cut?, ids: [Int]) -> Bool {
-  (every id in ids { @shows_child(tree, lumping, id) })
-    and (every id in 0..tree.nodes.size { not @shows_child(tree, lumping, id) or ids.has(id) })
+pub spec fn Part.shows_just(self, tree: Tree, opening: Opening, ids: [Int]) -> Bool {
+  (every id in ids { @shows_child(tree, opening, id) })
+    and (every id in 0..tree.nodes.size { not @shows_child(tree, opening, id) or ids.has(id) })
     and every at in 1..ids.size {
       tree.branch_weights[ids[at - 1]] >= tree.branch_weights[ids[at]]
     }
 }
 
-pub spec fn Part.shows_child(self, tree: Tree, lumping: Cut?, id: Int) -> Bool {
+pub spec fn Part.shows_child(self, tree: Tree, opening: Opening, id: Int) -> Bool {
   tree.has(id)
     and tree.nodes[id].parent == @node
-    and (lumping is not some(cut) or not cut.lumps(tree.position_of(id)))
+    and (opening is not :lumping(cut) or not cut.lumps(tree.position_of(id)))
     and (@scope is not :group(group) or group.lumps(tree.position_of(id)))
 }
 
-pub proof fn Part.showing(self, tree: Tree, lumping: Cut?) {
-  require @is_of(tree), @allows(tree, lumping)
-  claim @shows_just(tree, lumping, @shown(tree, lumping))
-  claim @shown(tree, lumping).size + Int(lumping is not none)
-    == width_of(tree, @node, lumping) - @skipped()
+pub proof fn Part.showing(self, tree: Tree, opening: Opening) {
+  require @is_of(tree), @allows(tree, opening)
+  claim @shows_just(tree, opening, @shown(tree, opening))
+  claim @shown(tree, opening).size + Int(opening is :lumping(_))
+    == width_of(tree, @node, opening) - @skipped()
 
   @listing_children(tree)
-  if lumping is some(cut) { @placing_shown(tree, cut) }
+  if opening is :lumping(cut) { @placing_shown(tree, cut) }
   all = tree.children[@node]
   tree.children_are_placed(@node)
-  tree.keeping_order(@node, child => @shows_child(tree, lumping, child))
-  prove @shown(tree, lumping) == all.filter(child => @shows_child(tree, lumping, child))
+  tree.keeping_order(@node, child => @shows_child(tree, opening, child))
+  prove @shown(tree, opening) == all.filter(child => @shows_child(tree, opening, child))
 }
 
 // A group holds a node just if it lumps the child that the node is under.
@@ -265,11 +268,11 @@ pub proof fn lumping_holds(tree: Tree, parent: Int, cut: Cut, child: Int, id: In
 
   tree.branch_splits(id, parent)
   whole = Part.branch(tree, parent)
-  whole.showing(tree, cut)
+  whole.showing(tree, :lumping(cut))
   if cut.lumps(tree.position_of(child)) {
     prove lumped_by(tree, parent, cut).has(child)
   } else {
-    prove whole.shown(tree, cut).has(child)
+    prove whole.shown(tree, :lumping(cut)).has(child)
   }
 }
 

@@ -4,7 +4,7 @@ part of plan
 
 // All that a plan shows is in its part, so the part's node doesn't hang from any of it.
 pub proof fn Plan.stays_within(self, tree: Tree, id: Int) {
-  require @is_of(tree), tree.has(id), @cuts.has(id) or @shows(tree, id)
+  require @is_of(tree), tree.has(id), @opened.has(id) or @shows(tree, id)
   decreases tree.nodes.size - tree.rank_of(id)
   claim tree.rank_of(id) <= tree.rank_of(@part.node)
 
@@ -18,17 +18,17 @@ pub proof fn Plan.starting(self, tree: Tree) {
   sum_differs_at(range_list(0, tree.nodes.size), @part.node, id => @width(tree, id), _ => 0)
 }
 
-pub proof fn Plan.splitting_one(self, tree: Tree, before: Plan, split: Part, lumping: Cut?) {
-  require before.is_of(tree), before.has_box_for(tree, split), split.allows(tree, lumping)
-  require @part == before.part, @cuts.has(split.node), @cuts[split.node] == lumping
+pub proof fn Plan.splitting_one(self, tree: Tree, before: Plan, split: Part, opening: Opening) {
+  require before.is_of(tree), before.has_box_for(tree, split), split.allows(tree, opening)
+  require @part == before.part, @opened.has(split.node), @opened[split.node] == opening
   require every id in 0..tree.nodes.size {
-    id == split.node or @cuts.get(id) == before.cuts.get(id)
+    id == split.node or @opened.get(id) == before.opened.get(id)
   }
 
-  claim @is_of(tree) and @shows_more(tree, before, split, lumping)
+  claim @is_of(tree) and @shows_more(tree, before, split, opening)
   claim @size(tree)
     == before.size(tree)
-      + width_of(tree, split.node, lumping)
+      + width_of(tree, split.node, opening)
       - split.skipped()
       - 1
       + split.own_boxes()
@@ -44,13 +44,13 @@ pub proof fn Plan.splitting_one(self, tree: Tree, before: Plan, split: Part, lum
 }
 
 // The plan shows what an earlier one did, and the children that a new cut takes out of hiding.
-pub spec fn Plan.shows_more(self, tree: Tree, before: Plan, split: Part, lumping: Cut?) -> Bool {
+pub spec fn Plan.shows_more(self, tree: Tree, before: Plan, split: Part, opening: Opening) -> Bool {
   every id in 0..tree.nodes.size {
-    if split.shows_child(tree, lumping, id) {
+    if split.shows_child(tree, opening, id) {
       @shows(tree, id)
-        and not @cuts.has(id)
+        and not @opened.has(id)
         and not before.shows(tree, id)
-        and not before.cuts.has(id)
+        and not before.opened.has(id)
     } else {
       @shows(tree, id) == before.shows(tree, id)
     }
@@ -58,7 +58,7 @@ pub spec fn Plan.shows_more(self, tree: Tree, before: Plan, split: Part, lumping
 }
 
 pub spec fn Plan.is_same_as(self, tree: Tree, other: Plan) -> Bool {
-  @part == other.part and every id in 0..tree.nodes.size { @cuts.get(id) == other.cuts.get(id) }
+  @part == other.part and every id in 0..tree.nodes.size { @opened.get(id) == other.opened.get(id) }
 }
 
 pub proof fn Plan.matching(self, tree: Tree, other: Plan) {
@@ -72,7 +72,11 @@ pub proof fn Plan.matching(self, tree: Tree, other: Plan) {
 // The plan is an earlier one, less the cuts in the branch of `top`.
 pub spec fn Plan.folds(self, tree: Tree, before: Plan, top: Int) -> Bool {
   @part == before.part and every id in 0..tree.nodes.size {
-    if tree.is_within(id, top) { not @cuts.has(id) } else { @cuts.get(id) == before.cuts.get(id) }
+    if tree.is_within(id, top) {
+      not @opened.has(id)
+    } else {
+      @opened.get(id) == before.opened.get(id)
+    }
   }
 }
 
@@ -91,17 +95,17 @@ pub proof fn Plan.folding(self, tree: Tree, before: Plan, top: Int) {
 
 // The plan is an earlier one, but for a parent that hid this child, and now shows more children.
 spec fn Plan.takes_out(self, tree: Tree, before: Plan, parent: Int, child: Int) -> Bool {
-  @part == before.part and @cuts.has(parent) and every other in 0..tree.nodes.size {
+  @part == before.part and @opened.has(parent) and every other in 0..tree.nodes.size {
     (if before.shows(tree, other) {
       @shows(tree, other)
     } else {
       not @shows(tree, other)
         or tree.comes_out_beside(other, child, third => before.hides(tree, third))
     })
-      and (@cuts.get(other) == before.cuts.get(other)
+      and (@opened.get(other) == before.opened.get(other)
         or (other == parent
-          and (not before.cuts.has(parent)
-            or (before.cuts[parent] is some(cut) and cut.lumps(tree.position_of(child))))))
+          and (not before.opened.has(parent)
+            or (before.opened[parent] is :lumping(cut) and cut.lumps(tree.position_of(child))))))
   }
 }
 
@@ -112,25 +116,27 @@ proof fn Plan.taking_out(
   parent: Int,
   child: Int,
   was: Cut,
-  lumping: Cut?,
+  opening: Opening,
 ) {
   spec position = tree.position_of(child)
 
   require before.is_of(tree), parent == before.part.node or before.shows(tree, parent)
   require tree.has(child), tree.nodes[child].parent == parent
-  require if before.cuts.has(parent) {
-    before.cuts[parent] == was
+  require if before.opened.has(parent) {
+    before.opened[parent] == :lumping(was)
   } else {
     every at in 0..tree.children[parent].size { was.lumps(at) }
   }
 
-  require was.lumps(position), was.keeps_all_it_can(tree, parent, position, lumping)
-  require if lumping is some(cut) {
+  require was.lumps(position), was.keeps_all_it_can(tree, parent, position, opening)
+  require if opening is :lumping(cut) {
     is_fair(tree, parent, cut) and not cut.lumps(position) and cut.narrows(was)
   }
 
-  require @part == before.part, @cuts.has(parent), @cuts[parent] == lumping
-  require every id in 0..tree.nodes.size { id == parent or @cuts.get(id) == before.cuts.get(id) }
+  require @part == before.part, @opened.has(parent), @opened[parent] == opening
+  require every id in 0..tree.nodes.size {
+    id == parent or @opened.get(id) == before.opened.get(id)
+  }
 
   claim @is_of(tree) and @shows(tree, child) and @takes_out(tree, before, parent, child)
 
@@ -169,11 +175,11 @@ proof fn Plan.revealing_more(
     before.only_reveals(tree, start, id),
     @takes_out(tree, before, parent, child)
   require tree.has(child), tree.nodes[child].parent == parent, tree.is_within(id, child)
-  require before.cuts.get(parent) == start.cuts.get(parent)
+  require before.opened.get(parent) == start.opened.get(parent)
   claim @only_reveals(tree, start, id)
 
   tree.within_parent(id, child)
-  if before.cuts.has(parent) and before.cuts[parent] is some(cut) {
+  if before.opened.has(parent) and before.opened[parent] is :lumping(cut) {
     lumping_holds(tree, parent, cut, child, id)
   }
 }
@@ -184,7 +190,7 @@ spec fn Plan.is_showing_all(self, tree: Tree, start: Plan, chosen: [Int], pendin
     and @only_splits(tree, start, chosen)
     and @has_boxes_for(tree, pending)
     and every part in pending {
-      chosen.has(part.node) or not (start.shows(tree, part.node) or start.cuts.has(part.node))
+      chosen.has(part.node) or not (start.shows(tree, part.node) or start.opened.has(part.node))
     }
 }
 
@@ -214,9 +220,9 @@ proof fn Plan.showing_children(
 
   require before.is_showing_all(tree, start, chosen, others + [split])
   require children.size >= 1, adds_branches_of(tree, others, children, pending)
-  require @part == before.part, @cuts.has(split.node), @cuts[split.node] is none
+  require @part == before.part, @opened.has(split.node), @opened[split.node] is :all_shown
   require every id in 0..tree.nodes.size {
-    id == split.node or @cuts.get(id) == before.cuts.get(id)
+    id == split.node or @opened.get(id) == before.opened.get(id)
   }
 
   claim @is_showing_all(tree, start, chosen, pending)
@@ -225,9 +231,9 @@ proof fn Plan.showing_children(
 
   split.counts(tree)
   split.placing_children(tree)
-  @splitting_one(tree, before, split, none)
+  @splitting_one(tree, before, split, :all_shown)
 
-  prove every child in children { split.shows_child(tree, none, child) }
+  prove every child in children { split.shows_child(tree, :all_shown, child) }
   prove @only_splits(tree, start, chosen)
   prove every part in pending { @has_box_for(tree, part) }
   prove @has_boxes_for(tree, pending)

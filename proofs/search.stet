@@ -236,15 +236,15 @@ spec fn fit_children(tree: Tree, part: Part, max_spare: Int, shares: [Int]) -> B
 }
 
 // The children's own boxes and their shares use up all the spare ones, and a lumped child has none.
-spec fn is_division(tree: Tree, part: Part, spare: Int, lumping: Cut?, shares: [Int]) -> Bool {
-  part.allows(tree, lumping)
+spec fn is_division(tree: Tree, part: Part, spare: Int, opening: Opening, shares: [Int]) -> Bool {
+  part.allows(tree, opening)
     and shares.size >= 1
-    and shares.size == width_of(tree, part.node, lumping) - part.skipped()
+    and shares.size == width_of(tree, part.node, opening) - part.skipped()
     and shares.size - 1 + part.own_boxes() + shares.sum() == spare
     and shares.size <= part.children(tree).size
-    and if lumping is not none {
+    and if opening is :lumping(_) {
       every at, share in shares {
-        share == 0 or part.shows_child(tree, lumping, part.children(tree)[at])
+        share == 0 or part.shows_child(tree, opening, part.children(tree)[at])
       }
     }
 }
@@ -280,7 +280,7 @@ spec fn Search.is_pending(
   spare == 0
     or (0 < spare < branch.choices.costs.size
       and plan.has_box_for(tree, branch.part)
-      and (id == @part.node or not (start.shows(tree, id) or start.cuts.has(id))))
+      and (id == @part.node or not (start.shows(tree, id) or start.opened.has(id))))
 }
 
 spec fn Search.are_apart(self, a: (Int, Int), b: (Int, Int)) -> Bool {
@@ -312,7 +312,7 @@ proof fn Search.sharing_with(
   tree: Tree,
   position: Int,
   spare: Int,
-  lumping: Cut?,
+  opening: Opening,
   shares: [Int],
   at: Int,
 ) {
@@ -321,7 +321,7 @@ proof fn Search.sharing_with(
   spec parent = @branches[position]
   spec child = parent.children_from + at
 
-  require is_division(tree, parent.part, spare, lumping, shares), 0 <= at < shares.size
+  require is_division(tree, parent.part, spare, opening, shares), 0 <= at < shares.size
   require shares.size <= parent.choices.shares.size,
     fit_children(tree, parent.part, parent.max_spare, shares)
 
@@ -331,7 +331,7 @@ proof fn Search.sharing_with(
     and parent.part.before(tree.position_of(@node_at(child))) == at
   claim shares[at] == 0
     or (0 < shares[at] < @branches[child].choices.costs.size
-      and parent.part.shows_child(tree, lumping, @node_at(child)))
+      and parent.part.shows_child(tree, opening, @node_at(child)))
 
   prove lists_children_at(tree, @branches, position)
   parent.part.listing_children(tree)
@@ -348,7 +348,7 @@ proof fn Search.handing_down(
   others: [(Int, Int)],
   position: Int,
   spare: Int,
-  lumping: Cut?,
+  opening: Opening,
   shares: [Int],
   pending: [(Int, Int)],
 ) {
@@ -360,14 +360,14 @@ proof fn Search.handing_down(
   require @are_pending(tree, start, before, others),
     @is_pending(tree, start, before, position, spare)
   require every entry in others { @are_apart(entry, (position, spare)) }
-  require is_division(tree, branch.part, spare, lumping, shares)
+  require is_division(tree, branch.part, spare, opening, shares)
   require shares.size <= branch.choices.shares.size,
     fit_children(tree, branch.part, branch.max_spare, shares)
   require plan.part == before.part,
-    plan.cuts.has(branch.part.node),
-    plan.shows_more(tree, before, branch.part, lumping)
+    plan.opened.has(branch.part.node),
+    plan.shows_more(tree, before, branch.part, opening)
   require every id in 0..tree.nodes.size {
-    id == branch.part.node or plan.cuts.get(id) == before.cuts.get(id)
+    id == branch.part.node or plan.opened.get(id) == before.opened.get(id)
   }
 
   require adds_children(others, branch.children_from, shares, pending)
@@ -380,7 +380,7 @@ proof fn Search.handing_down(
       and branch.part.before(tree.position_of(@node_at(pending[at].0))) == at - others.size
       and every entry in others { @are_apart(entry, pending[at]) }
   } by {
-    @sharing_with(tree, position, spare, lumping, shares, at - others.size)
+    @sharing_with(tree, position, spare, opening, shares, at - others.size)
   }
 }
 

@@ -51,43 +51,43 @@ proof fn folding_each(tree: Tree, ids: [Int], at: Int?, boxes: [SummaryBox]) {
 }
 
 // The boxes for a part's children are the shown ones', and any others group.
-spec fn follows_the_cut(tree: Tree, part: Part, lumping: Cut?, boxes: [SummaryBox]) -> Bool {
-  boxes.size == width_of(tree, part.node, lumping) - part.skipped()
+spec fn follows_the_opening(tree: Tree, part: Part, opening: Opening, boxes: [SummaryBox]) -> Bool {
+  boxes.size == width_of(tree, part.node, opening) - part.skipped()
     and (every box in boxes {
       match box.contents {
         :opened(_) => false
-        :folded(id) => part.shows_child(tree, lumping, id)
-        :others(others) => others.parent == part.node and lumping == others.cut.value
+        :folded(id) => part.shows_child(tree, opening, id)
+        :others(others) => others.parent == part.node and opening == :lumping(others.cut.value)
       }
     })
     and (every id in 0..tree.nodes.size {
-      not part.shows_child(tree, lumping, id) or has_own_box(boxes, id)
+      not part.shows_child(tree, opening, id) or has_own_box(boxes, id)
     })
-    and (lumping is none or has_group(boxes, part.node))
+    and (opening is :all_shown or has_group(boxes, part.node))
 }
 
-proof fn showing_some(tree: Tree, part: Part, lumping: Cut?, at: Int?, boxes: [SummaryBox]) {
-  require part.is_of(tree), part.allows(tree, lumping)
-  require are_folded_boxes(tree, boxes, part.shown(tree, lumping), at)
+proof fn showing_some(tree: Tree, part: Part, opening: Opening, at: Int?, boxes: [SummaryBox]) {
+  require part.is_of(tree), part.allows(tree, opening)
+  require are_folded_boxes(tree, boxes, part.shown(tree, opening), at)
   claim is_in_order(tree, boxes)
-  claim every box in boxes { part.shows_child(tree, lumping, box.node()) }
+  claim every box in boxes { part.shows_child(tree, opening, box.node()) }
   claim every id in 0..tree.nodes.size {
-    not part.shows_child(tree, lumping, id) or has_own_box(boxes, id)
+    not part.shows_child(tree, opening, id) or has_own_box(boxes, id)
   }
 
-  claim if lumping is none {
-    are_child_boxes(tree, part, at, boxes) and follows_the_cut(tree, part, none, boxes)
+  claim if opening is :all_shown {
+    are_child_boxes(tree, part, at, boxes) and follows_the_opening(tree, part, :all_shown, boxes)
   }
 
-  shown = part.shown(tree, lumping)
-  part.showing(tree, lumping)
+  shown = part.shown(tree, opening)
+  part.showing(tree, opening)
   folding_each(tree, shown, at, boxes)
   prove every i, id in shown { boxes[i].node() == id and has_own_box(boxes, id) }
 }
 
 proof fn shown_weigh_no_more(tree: Tree, part: Part, cut: Cut, at: Int?, boxes: [SummaryBox]) {
-  require part.is_of(tree), part.allows(tree, cut)
-  require are_folded_boxes(tree, boxes, part.shown(tree, cut), at)
+  require part.is_of(tree), part.allows(tree, :lumping(cut))
+  require are_folded_boxes(tree, boxes, part.shown(tree, :lumping(cut)), at)
 
   spec lumped_weight = weight_of(lumped_by(tree, part.node, cut), tree.branch_weights)
 
@@ -97,11 +97,11 @@ proof fn shown_weigh_no_more(tree: Tree, part: Part, cut: Cut, at: Int?, boxes: 
   tree.none_is_negative(part.node)
   part.weighs(tree)
   part.dividing(tree, cut)
-  folding_each(tree, part.shown(tree, cut), at, boxes)
+  folding_each(tree, part.shown(tree, :lumping(cut)), at, boxes)
 }
 
 proof fn lumping_the_lightest(tree: Tree, part: Part, cut: Cut, shown: Int) {
-  require part.allows(tree, cut), part.shows_child(tree, cut, shown)
+  require part.allows(tree, :lumping(cut)), part.shows_child(tree, :lumping(cut), shown)
   claim is_never_lighter(tree, [shown], lumped_by(tree, part.node, cut))
 
   children = tree.children[part.node]
@@ -116,26 +116,27 @@ proof fn lumping_some(
   boxes: [SummaryBox],
   group: SummaryBox,
 ) {
-  require part.is_of(tree), part.allows(tree, cut)
-  require are_folded_boxes(tree, boxes, part.shown(tree, cut), at)
+  require part.is_of(tree), part.allows(tree, :lumping(cut))
+  require are_folded_boxes(tree, boxes, part.shown(tree, :lumping(cut)), at)
   require group.parent == at, identical(group.tree(), tree)
   require group.contents is :others(others)
     and others.parent == part.node
     and others.cut.value == cut
     and others.count == part.child_count(tree) - boxes.size
   claim are_child_boxes(tree, part, at, boxes + [group])
-  claim is_in_order(tree, boxes + [group]) and follows_the_cut(tree, part, cut, boxes + [group])
+  claim is_in_order(tree, boxes + [group])
+    and follows_the_opening(tree, part, :lumping(cut), boxes + [group])
 
-  shown = part.shown(tree, cut)
+  shown = part.shown(tree, :lumping(cut))
   lumped = lumped_by(tree, part.node, cut)
   all = boxes + [group]
-  showing_some(tree, part, cut, at, boxes)
-  part.showing(tree, cut)
+  showing_some(tree, part, :lumping(cut), at, boxes)
+  part.showing(tree, :lumping(cut))
   cut.placing(tree, part.node)
   prove is_in_order(tree, all)
   prove every i, box in boxes { all[i].node() == box.node() and has_own_box(all, box.node()) }
   prove all[boxes.size].is_others()
-  prove follows_the_cut(tree, part, cut, all)
+  prove follows_the_opening(tree, part, :lumping(cut), all)
   prove every box in boxes { is_never_lighter(tree, [box.node()], lumped) } by {
     lumping_the_lightest(tree, part, cut, box.node())
   }
@@ -203,9 +204,9 @@ spec fn are_top_boxes(tree: Tree, plan: Plan, boxes: [SummaryBox]) -> Bool {
     return boxes.size == 1 and is_folded_box(tree, boxes[0], part.node, none)
   }
 
-  plan.cuts.has(part.node)
+  plan.opened.has(part.node)
     and are_child_boxes(tree, part, none, boxes)
-    and follows_the_cut(tree, part, plan.cuts[part.node], boxes)
+    and follows_the_opening(tree, part, plan.opened[part.node], boxes)
 }
 
 // `follows_the_plan`, for just the cuts that are done.
@@ -233,7 +234,7 @@ spec fn is_in_hand(tree: Tree, plan: Plan, boxes: [SummaryBox], is_done: [Bool],
   if not is_reached(tree, plan, is_done, id) { return is_done.get(id) == false }
   (not plan.shows(tree, id) or has_own_box(boxes, id))
     and if is_done.get(id) == true {
-      plan.cuts.has(id) and (plan.cuts[id] is none or has_group(boxes, id))
+      plan.opened.has(id) and (plan.opened[id] is :all_shown or has_group(boxes, id))
     }
 }
 
@@ -296,10 +297,10 @@ proof fn opening_follows_the_plan(
   under: [SummaryBox],
 ) {
   require plan.is_of(tree), places_each_node_once(tree, plan.part, boxes)
-  require is_under_way(tree, plan, boxes, is_done), tree.has(id), plan.cuts.has(id)
+  require is_under_way(tree, plan, boxes, is_done), tree.has(id), plan.opened.has(id)
   require 0 <= at < boxes.size, boxes[at].contents is :folded(top) and top == id
   require opened.contents is :opened(own) and own == id
-  require follows_the_cut(tree, Part.branch(tree, id), plan.cuts[id], under)
+  require follows_the_opening(tree, Part.branch(tree, id), plan.opened[id], under)
 
   spec after = boxes.with_item_at(at, opened) + under
   spec now_done = is_done.with_item_at(id, true)
@@ -346,19 +347,19 @@ proof fn opening_loses_no_box(
 
 proof fn finishing_the_plan(tree: Tree, plan: Plan, boxes: [SummaryBox], is_done: [Bool]) {
   require plan.is_of(tree), is_under_way(tree, plan, boxes, is_done)
-  require every box in boxes { box.contents is not :folded(id) or not plan.cuts.has(id) }
+  require every box in boxes { box.contents is not :folded(id) or not plan.opened.has(id) }
   claim follows_the_plan(tree, plan, boxes)
 
-  prove every id in 0..tree.nodes.size { is_done[id] == plan.cuts.has(id) } by {
+  prove every id in 0..tree.nodes.size { is_done[id] == plan.opened.has(id) } by {
     cut_is_done(tree, plan, boxes, is_done, id)
   }
 }
 
 proof fn cut_is_done(tree: Tree, plan: Plan, boxes: [SummaryBox], is_done: [Bool], id: Int) {
   require plan.is_of(tree), is_under_way(tree, plan, boxes, is_done), tree.has(id)
-  require every box in boxes { box.contents is not :folded(own) or not plan.cuts.has(own) }
+  require every box in boxes { box.contents is not :folded(own) or not plan.opened.has(own) }
   decreases tree.nodes.size - tree.rank_of(id)
-  claim is_done[id] == plan.cuts.has(id)
+  claim is_done[id] == plan.opened.has(id)
 
   if tree.nodes[id].parent is some(parent) { cut_is_done(tree, plan, boxes, is_done, parent) }
 }
