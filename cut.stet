@@ -1,4 +1,16 @@
 // Which of a node's children are lumped together as others.
+//
+// A child's position is its place in `Tree.children`, where the heaviest branch is first. No child
+// that's shown may be lighter than one that's lumped, so a group is usually all the children from
+// some position on. Ties are the exception: any child that ties with the group's heaviest may be
+// shown, because the search finds it worth opening or because it's revealed. A cut describes such a
+// group without listing it, since it may have millions of children. For example:
+//
+//   position   0      1       2      3       4      5
+//   weight     9      5       5      5       5      2
+//              shown  lumped  shown  lumped  shown  lumped
+//
+// That's `heaviest: 1, rest: 3`, with position 4 in `revealed`.
 
 part proofs/cut
 
@@ -10,12 +22,15 @@ pub type Opening =
   | all_shown     // Each has a box of its own.
   | lumping(Cut)  // These share an others box, and each of the rest has its own.
 
-// Which of a node's children are lumped, by their positions in `Tree.children`: the one at
-// `heaviest`, and all from `rest` on that haven't been `revealed`. Any that come after the first
-// and aren't lumped have to tie with it. A cut shares its set with those that are made from it, so
-// that may also have positions before `rest`, which don't count.
-pub data Cut { heaviest: Int, rest: Int, revealed: PositionSet = PositionSet.new() }
-  where 0 <= heaviest < rest
+pub data Cut {
+  // The first child that's lumped.
+  heaviest: Int,
+  // All the children from here on are lumped too, unless they've been revealed.
+  rest: Int,
+  // A cut shares this set with those that are made from it, so it may also have positions before
+  // `rest`, which don't count.
+  revealed: PositionSet = PositionSet.new(),
+} where 0 <= heaviest < rest
 
 // Lumps all of a node's children. That's no group if it has only one, but `without` can still take
 // that one out.
@@ -35,7 +50,8 @@ internal inline fn Cut.count_before(self, position: Size) -> Int {
 
 // The position of the lumped child that has `at` others before it.
 internal inline fn Cut.position(self, at: Int) -> Int {
-  proved require at >= 0 and @rest + at <= 1 << 56
+  // The set counts positions in a Size, as any list does, so a real child always meets this.
+  proved require at >= 0 and @rest + at <= Size.largest()
   claim @lumps(result) and @before(result) == at
 
   proof @revealed.counting_between(0, @rest)
@@ -90,21 +106,27 @@ internal fn Cut.without(self, tree: Tree, parent: Int, position: Int) -> Opening
   weight = tree.branch_weights[children[position]]
   heavier = children[..position].partition_point(child => tree.branch_weights[child] > weight)
 
-  // One sibling is no group.
+  // Just one of the others could stay lumped, or none, and that's no group.
   if @count_before(children.size) - @count_before(heavier) <= 2 {
     proof @leaving_one(heavier, position, child_count)
     return :all_shown
   }
 
+  // The heavier children have to come out too, or one that's shown would be lighter than them.
   var cut = self
   if heavier > cut.heaviest { cut.start_at(heavier) }
   spec tied = cut
   proof tied.dropping_the_heavier(tree, parent, self, heavier, position)
+
+  // Now the child ties with the heaviest that's left, so it can come out alone.
   if position == cut.heaviest {
+    // `heaviest` is always lumped, so the next lumped child takes its place.
     cut.start_at(cut.position(1))
   } else if position == cut.rest {
+    // This saves adding to the set, and a cut is quickest to read while that's empty.
     cut.rest += 1
   } else {
+    // It may have lumped children on both sides, so only the set can leave it out.
     cut.revealed = cut.revealed.adding(position, children.size)
   }
 
