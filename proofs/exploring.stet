@@ -211,10 +211,6 @@ internal proof fn Summary.opened_within(self, plan: Plan, position: Int, top: In
   }
 }
 
-pub spec fn opens(boxes: [SummaryBox], id: Int) -> Bool {
-  any box in boxes { box.is_opened() and box.node() == id }
-}
-
 internal proof fn Summary.folding(
   self,
   plan: Plan,

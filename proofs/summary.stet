@@ -1,4 +1,4 @@
-// The steps of summary.stet's proofs that its callers don't need to read.
+// The steps that show that a summary is laid out by the rules, and as its plan says.
 
 part of summary
 
