@@ -52,6 +52,31 @@ internal fn Plan.show_all(edit self, tree: Tree, parts: [Part]) {
   }
 }
 
+// Makes one box of the branch of `top`. `within` lists the opened nodes there, which the caller can
+// find without going through those that are hidden.
+internal fn Plan.fold(edit self, tree: Tree, top: Int, within: [Int]) {
+  proved require @is_of(tree) and @shows(tree, top)
+  proved require every id in 0..tree.nodes.size {
+    within.has(id) == (@opened.has(id) and tree.is_within(id, top))
+  }
+
+  claim @is_of(tree) and @folds(tree, old self, top)
+
+  for at, done in within {
+    invariant @part == old @part and every id in 0..tree.nodes.size {
+      if within[..at].has(id) {
+        not @opened.has(id)
+      } else {
+        @opened.get(id) == (old self).opened.get(id)
+      }
+    }
+
+    _ = @opened.swap_remove(done)
+  }
+
+  proof @folding(tree, old self, top)
+}
+
 // Gives a box to each node on a way down from the part's node.
 internal fn Plan.show(edit self, tree: Tree, way: [Int]) {
   spec id = way.last() else (old @part).node
@@ -169,6 +194,17 @@ pub spec fn Plan.only_splits(self, tree: Tree, before: Plan, split: [Int]) -> Bo
       and if (before.shows(tree, id) or before.opened.has(id)) and not split.has(id) {
         @opened.get(id) == before.opened.get(id)
       }
+  }
+}
+
+// Whether the plan is an earlier one, less the opened nodes in the branch of `top`.
+pub spec fn Plan.folds(self, tree: Tree, before: Plan, top: Int) -> Bool {
+  @part == before.part and every id in 0..tree.nodes.size {
+    if tree.is_within(id, top) {
+      not @opened.has(id)
+    } else {
+      @opened.get(id) == before.opened.get(id)
+    }
   }
 }
 

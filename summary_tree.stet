@@ -157,23 +157,10 @@ pub fn fold(summary: Summary, position: Int) -> Summary fails ExploreError {
   :opened(top) = chosen.contents else return summary
 
   tree = chosen.source
-  within = summary.boxes_within(position)
   var plan = summary.plan()
   spec earlier = plan
-  for at, box in within {
-    invariant plan.part == earlier.part and every id in 0..tree.nodes.size {
-      if summaries.opens(within[..at], id) {
-        not plan.opened.has(id)
-      } else {
-        plan.opened.get(id) == earlier.opened.get(id)
-      }
-    }
-
-    if box.contents is :opened(id) { _ = plan.opened.swap_remove(id) }
-  }
-
-  proof summary.opened_within(earlier, position, top)
-  proof plan.folding(tree, earlier, top)
+  proof summary.opening_within(earlier, position, top)
+  plan.fold(tree, top, summary.opened_within(position))
   folded = summaries.lay_out(tree, plan)
   proof folded.folding(plan, summary, earlier, position, top)
   folded

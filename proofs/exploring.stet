@@ -4,6 +4,13 @@ part of summary
 
 internal spec fn Summary.drawn_plan(self) -> Plan { @drawn }
 
+// Whether these are the boxes at those positions.
+spec fn Summary.are_at(self, positions: [Int], boxes: [SummaryBox]) -> Bool {
+  positions.size == boxes.size and every at, position in positions {
+    0 <= position < @boxes.size and identical(@boxes[position], boxes[at])
+  }
+}
+
 proof fn Summary.boxes_differ(self, a: Int, b: Int) {
   require 0 <= a < @boxes.size, 0 <= b < @boxes.size
   claim a == b or not is_same_box(@boxes[a], @boxes[b])
@@ -195,7 +202,7 @@ internal proof fn Summary.expanding(
 }
 
 // The nodes that a plan opens in a branch are those whose boxes are opened there.
-internal proof fn Summary.opened_within(self, plan: Plan, position: Int, top: Int) {
+internal proof fn Summary.opening_within(self, plan: Plan, position: Int, top: Int) {
   require follows_the_plan(@tree(), plan, @boxes), 0 <= position < @boxes.size
   require @boxes[position].contents is :opened(own) and own == top
   claim plan.shows(@tree(), top)

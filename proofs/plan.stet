@@ -69,17 +69,6 @@ pub proof fn Plan.matching(self, tree: Tree, other: Plan) {
   sum_same(range_list(0, tree.nodes.size), id => @width(tree, id), id => other.width(tree, id))
 }
 
-// The plan is an earlier one, less the cuts in the branch of `top`.
-pub spec fn Plan.folds(self, tree: Tree, before: Plan, top: Int) -> Bool {
-  @part == before.part and every id in 0..tree.nodes.size {
-    if tree.is_within(id, top) {
-      not @opened.has(id)
-    } else {
-      @opened.get(id) == before.opened.get(id)
-    }
-  }
-}
-
 pub proof fn Plan.folding(self, tree: Tree, before: Plan, top: Int) {
   require before.is_of(tree), before.shows(tree, top), @folds(tree, before, top)
   claim @is_of(tree) and @shows(tree, top)

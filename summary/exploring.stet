@@ -25,23 +25,34 @@ internal fn Summary.find_node(self, id: Int) -> Int? {
   @boxes.find_where(box => box.contents is :opened(own) | :folded(own) and own == id)
 }
 
-// Returns the box at a position, and all those that are under it.
-internal fn Summary.boxes_within(self, position: Int) -> List<SummaryBox> {
+// Returns a box's position, and those of all the boxes that are under it.
+fn Summary.positions_within(self, position: Int) -> List<Int> {
   proved require 0 <= position < @boxes.size
-  claim identical(result, @within(position))
+  claim @are_at(result, @within(position))
 
-  var is_within = List<Bool>(), found = List<SummaryBox>()
+  var is_within = List<Bool>(), found = List<Int>()
   for at, box in @boxes {
     invariant is_within.size == at and every earlier in 0..at {
       is_within[earlier] == @boxes[earlier].lies_within(@boxes[position])
     }
 
+    invariant @are_at(found, @boxes[..at].filter(done => done.lies_within(@boxes[position])))
+
     proof @hanging_within(position, at)
     is_within.push(at == position or (box.parent is some(above) and is_within[above]))
-    if is_within[at] { found.push(box) }
+    if is_within[at] { found.push(at) }
   }
 
   found
+}
+
+// Returns the nodes that a fold closes: those whose boxes are opened there.
+internal fn Summary.opened_within(self, position: Int) -> List<Int> {
+  proved require 0 <= position < @boxes.size
+  claim every id in 0..@tree().nodes.size { result.has(id) == opens(@within(position), id) }
+
+  @positions_within(position)
+    .filter_map(at => if @boxes[at].contents is :opened(id) { id } else { none })
 }
 
 // Returns the parts that an expansion can split: those of the boxes there that hide any nodes.
@@ -51,13 +62,14 @@ internal fn Summary.closed_parts_within(self, position: Int) -> List<Part> {
   claim result.size <= room_in(@tree(), result) == @room_within(position)
   claim weight_in(result) <= Int.max_value()
 
-  within = @boxes_within(position)
+  spec within = @within(position)
+  positions = @positions_within(position)
   proof @weights_fit()
   proof filter_sum(@boxes, box => box.lies_within(@boxes[position]), box => box.weight)
   prove within.sum(box => box.weight) <= Int.max_value()
   proof @within_differ(position)
   var parts = List<Part>()
-  for at, box in within {
+  for at, found in positions {
     invariant @drawn.has_boxes_for(@tree(), parts) and @are_closed_within(position, parts)
     invariant every part in parts {
       every later in at..within.size {
@@ -68,6 +80,7 @@ internal fn Summary.closed_parts_within(self, position: Int) -> List<Part> {
     invariant parts.size <= room_in(@tree(), parts) == within[..at].sum(done => done.room(@tree()))
     invariant weight_in(parts) <= within[..at].sum(done => done.weight)
 
+    box = @boxes[found]
     proof @box_has_part(box)
     prove box.is_opened() or box.part().weight == box.weight
     part = box.part()
