@@ -1,9 +1,14 @@
-// Finds the plans whose summaries have the most entropy.
+// Decides how to split a plan's boxes, so that its summary has the most entropy.
+//
+// A `Search` is of one part, which is a node's branch or a group of siblings, and it can give a
+// plan of each size. `spend_boxes` is for a single size. It takes several parts, since an expansion
+// may split several boxes, and shares the budget among a search of each. If the budget lets every
+// node have its own box, there's nothing to choose, so it makes no search.
 //
 // A score is a sum with one term for each split, so the best way to spend some boxes on a branch
-// doesn't depend on the rest of the tree. The search works up from the leaves. For each branch, it
+// doesn't depend on the rest of the tree. A search works up from the leaves. For each branch, it
 // finds the best score for each number of spare boxes, which are those beyond the one that the
-// branch needs anyway. It records its choices, and a plan follows those back down from the root.
+// branch needs anyway. It records its choices, and a plan follows those back down from the top.
 //
 // Children are taken heaviest first, and an others group has all from some point on. Where siblings
 // tie, though, it matters which are lumped, since one may be worth opening and another not. So the
@@ -11,6 +16,10 @@
 // two that tie at weight w, taking one out gains at least 2w, counting in bits times weight, and a
 // box that's spent inside a third gains at most w. So none of them is opened, and any order will
 // do.
+//
+// A group that reveals have left has gaps among its node's children, but the search never sees
+// them: a `Part` counts just its own children, and makes the cuts. So here `at` is a place among a
+// part's children, or among the parts that share a budget. `index` is a place in `Search.branches`.
 
 part proofs/search
 
@@ -30,7 +39,7 @@ type Branch {
   id: Int,
   part: ProofOnly<Part>,
   max_spare: Int,
-  // The positions in `Search.branches` of the children that could get a box.
+  // The indexes in `Search.branches` of the children that could get a box.
   children_from: Int = 0,
   children_to: Int = 0,
   choices: Choices = Choices {},
@@ -64,16 +73,16 @@ internal fn Search.new(tree: Tree, part: Part, budget: Int) -> Search {
   var branches = branches_in_reach(tree, part, budget)
   spec reached = branches
   var scores = List.filled(branches.size, List<Score>())
-  for at in reverse 0..branches.size {
-    invariant is_solved_from(tree, reached, branches, scores, at)
+  for index in reverse 0..branches.size {
+    invariant is_solved_from(tree, reached, branches, scores, index)
     invariant every i, solved in scores { are_bounded(solved, max_score(reached[i].part.weight)) }
 
-    edit branch = branches[at]
+    edit branch = branches[index]
     child_scores = scores[branch.children_from..branch.children_to]
-    own_part = part_at(tree, part, at, branch.id)
+    own_part = part_at(tree, part, index, branch.id)
     (own_scores, choices) = solve(tree, own_part, branch.max_spare, child_scores)
     branch.choices = choices
-    scores[at] = own_scores
+    scores[index] = own_scores
     for child in branch.children_from..branch.children_to { scores[child] = [] }
   }
 
@@ -87,48 +96,48 @@ fn branches_in_reach(tree: Tree, part: Part, budget: Int) -> List<Branch> {
   var branches: List<Branch> = [
     Branch { id: part.node, part: proof_only(part), max_spare: budget - 1 },
   ]
-  var at = 0
-  while at < branches.size {
-    invariant are_in_reach(tree, part, budget, branches, at)
-    decreases nodes_in_branches(tree, branches[at..]) + Int(at == 0)
+  var index = 0
+  while index < branches.size {
+    invariant are_in_reach(tree, part, budget, branches, index)
+    decreases nodes_in_branches(tree, branches[index..]) + Int(index == 0)
 
-    parent = part_at(tree, part, at, branches[at].id)
+    parent = part_at(tree, part, index, branches[index].id)
     proof parent.listing_children(tree)
     proof parent.counts(tree)
-    spec later_nodes = nodes_in_branches(tree, branches[at + 1..])
-    max_spare = branches[at].max_spare
+    spec later_nodes = nodes_in_branches(tree, branches[index + 1..])
+    max_spare = branches[index].max_spare
     children_from = branches.size
     spec before = branches
-    for position in 0..children_in_reach(tree, parent, max_spare) {
-      invariant adds_branches(tree, before, at, position, branches)
-      invariant branches.size > at
-        and nodes_in_branches(tree, branches[at + 1..])
-          == later_nodes + nodes_in(tree, parent.children(tree)[..position])
+    for at in 0..children_in_reach(tree, parent, max_spare) {
+      invariant adds_branches(tree, before, index, at, branches)
+      invariant branches.size > index
+        and nodes_in_branches(tree, branches[index + 1..])
+          == later_nodes + nodes_in(tree, parent.children(tree)[..at])
 
-      id = parent.child(tree, position)
+      id = parent.child(tree, at)
       branches.push(Branch {
         id,
         part: proof_only(Part.branch(tree, id)),
-        max_spare: max_spare - cost_to_show(parent, position),
+        max_spare: max_spare - cost_to_show(parent, at),
       })
     }
 
     spec added = branches
-    branches[at].children_from = children_from
-    branches[at].children_to = branches.size
-    proof reaching_children(tree, part, budget, before, at, added, branches)
-    prove nodes_in_branches(tree, branches[at + 1..])
+    branches[index].children_from = children_from
+    branches[index].children_to = branches.size
+    proof reaching_children(tree, part, budget, before, index, added, branches)
+    prove nodes_in_branches(tree, branches[index + 1..])
       <= later_nodes + parent.size(tree) - parent.own_boxes()
-    prove nodes_in_branches(tree, before[at..]) == later_nodes + parent.size(tree)
-    at += 1
+    prove nodes_in_branches(tree, before[index..]) == later_nodes + parent.size(tree)
+    index += 1
   }
 
   branches
 }
 
-// The part of the branch at `at`, in a search of the part `searched`.
-fn part_at(tree: Tree, searched: Part, at: Int, id: Int) -> Part {
-  if at == 0 { searched } else { Part.branch(tree, id) }
+// The part of the branch at `index`, in a search of the part `searched`.
+fn part_at(tree: Tree, searched: Part, index: Int, id: Int) -> Part {
+  if index == 0 { searched } else { Part.branch(tree, id) }
 }
 
 // To show a child takes a box for each sibling before it, and one for a parent that's in the part.
@@ -210,8 +219,9 @@ fn solve(
       with_lumped = better_of(with_lumped.scores, share_out(one_lumped, scores, limit))
     }
 
-    shown = if at + 1 == child_count { with_child.scores } else { with_lumped.scores }
-    best.offer(cost, opening_gain, shown)
+    // After the last child there's none left to lump with, so all of them are shown.
+    inner_scores = if at + 1 == child_count { with_child.scores } else { with_lumped.scores }
+    best.offer(cost, opening_gain, inner_scores)
 
     all_shown = with_child.scores
     shares.push(with_child.choices)
@@ -224,18 +234,19 @@ fn solve(
   (best.scores, Choices { costs: best.choices, shares, tied_shares })
 }
 
-// Tries spending `cost` boxes on the children. `fixed` is the gain from making those boxes,
-// and `shown` has the scores of what can be done inside them.
-fn Best.offer(edit self, cost: Int, fixed: Score, shown: [Score]) {
-  proved require 0 <= cost <= @scores.size == @choices.size and cost + shown.size <= max_boxes
-  proved require fixed >= 0 and are_bounded(shown, i128.max_value() - fixed)
-  claim @scores.size == @choices.size == max(old @scores.size, cost + shown.size)
-  claim keeps_or_sets(old @choices, @choices, cost, shown.size)
-  claim keeps_the_better(old self, self, cost, fixed, shown)
+// Tries spending `cost` boxes on the children. `opening_gain` comes from making those boxes, and
+// `inner_scores` from each number of spare boxes that's spent inside them.
+fn Best.offer(edit self, cost: Int, opening_gain: Score, inner_scores: [Score]) {
+  proved require 0 <= cost <= @scores.size == @choices.size
+    and cost + inner_scores.size <= max_boxes
+  proved require opening_gain >= 0 and are_bounded(inner_scores, i128.max_value() - opening_gain)
+  claim @scores.size == @choices.size == max(old @scores.size, cost + inner_scores.size)
+  claim keeps_or_sets(old @choices, @choices, cost, inner_scores.size)
+  claim keeps_the_better(old self, self, cost, opening_gain, inner_scores)
 
-  for shown_spare, shown_score in shown {
-    spare = cost + shown_spare
-    score = fixed + shown_score
+  for inner_spare, inner_score in inner_scores {
+    spare = cost + inner_spare
+    score = opening_gain + inner_score
     if spare == @scores.size {
       @scores.push(score)
       @choices.push(u32(cost))
@@ -315,9 +326,9 @@ internal fn Search.plan(self, tree: Tree, size: Int) -> Plan {
   plan
 }
 
-// Splits the boxes that a plan has for these parts, in the best way that adds `max_spare` more. It
-// adds fewer if the parts run out of nodes.
-internal fn split_all(tree: Tree, edit plan: Plan, parts: [Part], max_spare: Int) {
+// Shares `max_spare` more boxes among these parts, which have one each in the plan, in the way that
+// scores best. It spends fewer if the parts run out of nodes.
+internal fn spend_boxes(tree: Tree, edit plan: Plan, parts: [Part], max_spare: Int) {
   proved require plan.is_of(tree) and 0 <= max_spare < max_boxes
   proved require plan.has_boxes_for(tree, parts) and weight_in(parts) <= Int.max_value()
   claim plan.is_of(tree) and plan.only_splits(tree, old plan, parts.map(part => part.node))
@@ -367,18 +378,18 @@ fn Search.split(self, tree: Tree, edit plan: Plan, extra: Int) {
   claim plan.size(tree) == (old plan).size(tree) + extra
 
   var pending: List<(Int, Int)> = [(0, extra)], shares = List<Int>()
-  while pending.pop() is some((position, spare)) {
+  while pending.pop() is some((index, spare)) {
     invariant plan.is_of(tree) and plan.only_splits(tree, old plan, [@part.node])
     invariant @are_pending(tree, old plan, plan, pending)
     invariant plan.size(tree) + steps_left(pending) - pending.size == (old plan).size(tree) + extra
     decreases steps_left(pending) + pending.count(entry => entry.0 == 0)
 
     if spare == 0 { continue }
-    branch = @branches[position]
-    part = part_at(tree, @part, position, branch.id)
+    branch = @branches[index]
+    part = part_at(tree, @part, index, branch.id)
     spec before = plan
     spec others = pending
-    prove lists_children_at(tree, @branches, position)
+    prove lists_children_at(tree, @branches, index)
     opening = branch.divide(tree, part, spare, edit shares)
     spec made = opening
     plan.opened[part.node] = opening
@@ -392,18 +403,7 @@ fn Search.split(self, tree: Tree, edit plan: Plan, extra: Int) {
 
     prove steps_left(others) >= 0
     proof plan.splitting_one(tree, before, part, made)
-    proof @handing_down(
-      tree,
-      old plan,
-      before,
-      plan,
-      others,
-      position,
-      spare,
-      made,
-      shares,
-      pending,
-    )
+    proof @handing_down(tree, old plan, before, plan, others, index, spare, made, shares, pending)
   }
 }
 

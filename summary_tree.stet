@@ -6,7 +6,7 @@ pub module
 
 import ./part { Part, root_is_all }
 import ./plan { Plan }
-import ./search { Search, split_all }
+import ./search { Search, spend_boxes }
 import ./summary as summaries
 import ./tree as trees
 
@@ -131,7 +131,7 @@ pub fn expand(summary: Summary, position: Int, budget: Int) -> Summary fails Exp
   prove identical(tree.value, summary.tree())
   var plan = summary.plan()
   spec earlier = plan
-  split_all(tree, edit plan, parts, min(budget, tree.nodes.size) - size)
+  spend_boxes(tree, edit plan, parts, min(budget, tree.nodes.size) - size)
   expanded = summaries.lay_out(tree, plan)
   proof expanded.expanding(plan, summary, earlier, position, parts)
   expanded
@@ -222,7 +222,7 @@ fn best_of_largest_size(tree: Tree, part: Part, budget: Budget) -> Summary {
   proof part.counts(tree)
   var plan = Plan.new(part)
   proof plan.starting(tree)
-  split_all(tree, edit plan, [part], min(budget, tree.nodes.size) - 1)
+  spend_boxes(tree, edit plan, [part], min(budget, tree.nodes.size) - 1)
   summaries.lay_out(tree, plan)
 }
 

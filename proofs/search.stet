@@ -106,18 +106,18 @@ spec fn Choices.can_be_followed(self, tree: Tree, part: Part, max_spare: Int) ->
     and are_costs(tree, part, @costs, @shares, @tied_shares)
 }
 
-// Whether the branch at `at` points to each of its children that could get a box.
-spec fn lists_children_at(tree: Tree, branches: [Branch], at: Int) -> Bool {
-  if not 0 <= at < branches.size or not tree.has(branches[at].part.node) { return false }
-  branch = branches[at]
+// Whether the branch at `index` points to each of its children that could get a box.
+spec fn lists_children_at(tree: Tree, branches: [Branch], index: Int) -> Bool {
+  if not 0 <= index < branches.size or not tree.has(branches[index].part.node) { return false }
+  branch = branches[index]
   children = branch.part.children(tree)
-  at < branch.children_from <= branch.children_to <= branches.size
+  index < branch.children_from <= branch.children_to <= branches.size
     and branch.children_to - branch.children_from
       == min(children.size, branch.max_spare + 1 - branch.part.own_boxes())
     and every child in branch.children_from..branch.children_to {
-      position = child - branch.children_from
-      is_branch_of(tree, branches[child].part, children[position])
-        and branches[child].max_spare == branch.max_spare - position - branch.part.own_boxes()
+      at = child - branch.children_from
+      is_branch_of(tree, branches[child].part, children[at])
+        and branches[child].max_spare == branch.max_spare - at - branch.part.own_boxes()
     }
 }
 
@@ -126,34 +126,36 @@ spec fn are_in_reach(tree: Tree, part: Part, budget: Int, branches: [Branch], do
   0 <= done <= branches.size
     and branches.size >= 1
     and branches[0].part == part
-    and (every at in 1..branches.size {
-      branches[at].part.scope is :branch and branches[at].part.node == branches[at].id
+    and (every index in 1..branches.size {
+      branches[index].part.scope is :branch and branches[index].part.node == branches[index].id
     })
     and branches[0].max_spare == budget - 1
     and (every branch in branches { branch.part.is_of(tree) and 0 <= branch.max_spare < budget })
-    and (every at in 0..done { lists_children_at(tree, branches, at) })
-    and (every at in 1..done { branches[at].children_from == branches[at - 1].children_to })
+    and (every index in 0..done { lists_children_at(tree, branches, index) })
+    and (every index in 1..done {
+      branches[index].children_from == branches[index - 1].children_to
+    })
     and (done == 0 or branches[done - 1].children_to == branches.size)
 }
 
-// The first `count` children of the branch at `at` have been added to the list.
+// The first `count` children of the branch at `index` have been added to the list.
 spec fn adds_branches(
   tree: Tree,
   before: [Branch],
-  at: Int,
+  index: Int,
   count: Int,
   branches: [Branch],
 ) -> Bool {
-  parent = before.get(at) else return false
+  parent = before.get(index) else return false
   children = parent.part.children(tree)
   branches.size == before.size + count
     and 0 <= count <= children.size
     and (every other, branch in before { identical(branches[other], branch) })
     and every child in before.size..branches.size {
-      position = child - before.size
-      branches[child].id == children[position]
-        and is_branch_of(tree, branches[child].part, children[position])
-        and branches[child].max_spare == parent.max_spare - position - parent.part.own_boxes()
+      at = child - before.size
+      branches[child].id == children[at]
+        and is_branch_of(tree, branches[child].part, children[at])
+        and branches[child].max_spare == parent.max_spare - at - parent.part.own_boxes()
     }
 }
 
@@ -169,25 +171,25 @@ proof fn reaching_children(
   part: Part,
   budget: Int,
   before: [Branch],
-  at: Int,
+  index: Int,
   added: [Branch],
   branches: [Branch],
 ) {
-  require are_in_reach(tree, part, budget, before, at), 0 <= at < before.size
+  require are_in_reach(tree, part, budget, before, index), 0 <= index < before.size
 
-  spec parent = before[at]
+  spec parent = before[index]
   spec count = min(parent.part.children(tree).size, parent.max_spare + 1 - parent.part.own_boxes())
 
-  require adds_branches(tree, before, at, count, added), branches.size == added.size
-  require every other, branch in added { other == at or identical(branches[other], branch) }
-  require branches[at].id == parent.id,
-    branches[at].part == parent.part,
-    branches[at].max_spare == parent.max_spare
-  require branches[at].children_from == before.size, branches[at].children_to == branches.size
+  require adds_branches(tree, before, index, count, added), branches.size == added.size
+  require every other, branch in added { other == index or identical(branches[other], branch) }
+  require branches[index].id == parent.id,
+    branches[index].part == parent.part,
+    branches[index].max_spare == parent.max_spare
+  require branches[index].children_from == before.size, branches[index].children_to == branches.size
 
-  claim are_in_reach(tree, part, budget, branches, at + 1)
+  claim are_in_reach(tree, part, budget, branches, index + 1)
 
-  prove lists_children_at(tree, branches, at)
+  prove lists_children_at(tree, branches, index)
 }
 
 // The branches from `from` on are solved, and their scores are kept until their parents are too.
@@ -200,18 +202,18 @@ spec fn is_solved_from(
 ) -> Bool {
   0 <= from <= branches.size
     and branches.size == reached.size == scores.size
-    and (every at, branch in branches {
-      branch.part == reached[at].part
-        and branch.max_spare == reached[at].max_spare
-        and branch.children_from == reached[at].children_from
-        and branch.children_to == reached[at].children_to
+    and (every index, branch in branches {
+      branch.part == reached[index].part
+        and branch.max_spare == reached[index].max_spare
+        and branch.children_from == reached[index].children_from
+        and branch.children_to == reached[index].children_to
     })
-    and (every at in from..branches.size {
-      branches[at].choices.can_be_followed(tree, reached[at].part, reached[at].max_spare)
+    and (every index in from..branches.size {
+      branches[index].choices.can_be_followed(tree, reached[index].part, reached[index].max_spare)
     })
-    and every at in from..branches.size {
-      if at < reached[from].children_from {
-        scores[at].size == spare_counts(tree, reached[at].part, reached[at].max_spare)
+    and every index in from..branches.size {
+      if index < reached[from].children_from {
+        scores[index].size == spare_counts(tree, reached[index].part, reached[index].max_spare)
       }
     }
 }
@@ -252,7 +254,7 @@ spec fn is_division(tree: Tree, part: Part, spare: Int, opening: Opening, shares
 // Each box is taken from `pending` at most once.
 spec fn steps_left(pending: [(Int, Int)]) -> Int { pending.sum(entry => 1 + entry.1) }
 
-// `pending` has branches' positions and their spare boxes. Each one that has any is a different box
+// `pending` has branches' indexes and their spare boxes. Each one that has any is a different box
 // of the plan, and is the searched part or was hidden in the plan at the start.
 spec fn Search.are_pending(
   self,
@@ -272,10 +274,10 @@ spec fn Search.is_pending(
   tree: Tree,
   start: Plan,
   plan: Plan,
-  position: Int,
+  index: Int,
   spare: Int,
 ) -> Bool {
-  branch = @branches.get(position) else return false
+  branch = @branches.get(index) else return false
   id = branch.part.node
   spare == 0
     or (0 < spare < branch.choices.costs.size
@@ -287,8 +289,8 @@ spec fn Search.are_apart(self, a: (Int, Int), b: (Int, Int)) -> Bool {
   a.1 == 0 or b.1 == 0 or @node_at(a.0) != @node_at(b.0)
 }
 
-spec fn Search.node_at(self, position: Int) -> Int {
-  if 0 <= position < @branches.size { @branches[position].part.node } else { 0 }
+spec fn Search.node_at(self, index: Int) -> Int {
+  if 0 <= index < @branches.size { @branches[index].part.node } else { 0 }
 }
 
 spec fn adds_children(
@@ -310,15 +312,15 @@ spec fn adds_children(
 proof fn Search.sharing_with(
   self,
   tree: Tree,
-  position: Int,
+  index: Int,
   spare: Int,
   opening: Opening,
   shares: [Int],
   at: Int,
 ) {
-  require @is_of(tree), 0 <= position < @branches.size
+  require @is_of(tree), 0 <= index < @branches.size
 
-  spec parent = @branches[position]
+  spec parent = @branches[index]
   spec child = parent.children_from + at
 
   require is_division(tree, parent.part, spare, opening, shares), 0 <= at < shares.size
@@ -333,7 +335,7 @@ proof fn Search.sharing_with(
     or (0 < shares[at] < @branches[child].choices.costs.size
       and parent.part.shows_child(tree, opening, @node_at(child)))
 
-  prove lists_children_at(tree, @branches, position)
+  prove lists_children_at(tree, @branches, index)
   parent.part.listing_children(tree)
   parent.part.placing_children(tree)
   prove @node_at(child) == parent.part.children(tree)[at]
@@ -346,20 +348,19 @@ proof fn Search.handing_down(
   before: Plan,
   plan: Plan,
   others: [(Int, Int)],
-  position: Int,
+  index: Int,
   spare: Int,
   opening: Opening,
   shares: [Int],
   pending: [(Int, Int)],
 ) {
-  require @is_of(tree), 0 <= position < @branches.size, spare > 0
+  require @is_of(tree), 0 <= index < @branches.size, spare > 0
 
-  spec branch = @branches[position]
+  spec branch = @branches[index]
 
   require before.only_splits(tree, start, [@part.node])
-  require @are_pending(tree, start, before, others),
-    @is_pending(tree, start, before, position, spare)
-  require every entry in others { @are_apart(entry, (position, spare)) }
+  require @are_pending(tree, start, before, others), @is_pending(tree, start, before, index, spare)
+  require every entry in others { @are_apart(entry, (index, spare)) }
   require is_division(tree, branch.part, spare, opening, shares)
   require shares.size <= branch.choices.shares.size,
     fit_children(tree, branch.part, branch.max_spare, shares)
@@ -380,7 +381,7 @@ proof fn Search.handing_down(
       and branch.part.before(tree.position_of(@node_at(pending[at].0))) == at - others.size
       and every entry in others { @are_apart(entry, pending[at]) }
   } by {
-    @sharing_with(tree, position, spare, opening, shares, at - others.size)
+    @sharing_with(tree, index, spare, opening, shares, at - others.size)
   }
 }
 
@@ -453,14 +454,14 @@ spec fn keeps_the_better(
   before: Best,
   after: Best,
   cost: Int,
-  fixed: Score,
-  shown: [Score],
+  opening_gain: Score,
+  inner_scores: [Score],
 ) -> Bool {
   before.scores.size == before.choices.size and every spare in 0..after.scores.size {
     is_new = spare >= before.scores.size
-    if 0 <= spare - cost < shown.size
-        and (is_new or fixed + shown[spare - cost] > before.scores[spare]) {
-      after.holds(spare, fixed + shown[spare - cost], cost)
+    if 0 <= spare - cost < inner_scores.size
+        and (is_new or opening_gain + inner_scores[spare - cost] > before.scores[spare]) {
+      after.holds(spare, opening_gain + inner_scores[spare - cost], cost)
     } else {
       not is_new and after.holds(spare, before.scores[spare], before.choices[spare])
     }
