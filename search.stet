@@ -51,14 +51,20 @@ type Choices {
   costs: List<u32> = [],
   // `shares[at][spare]` is what the child at `at` gets, if it and those before it share `spare`.
   shares: List<List<u32>> = [],
-  // The same, if one of those children is lumped. It's `is_lumped` if that's the one at `at`, and
-  // the list is empty if it has to be, because that child is lighter than the one before.
-  tied_shares: List<List<u32>> = [],
+  // The same, if one of those children is lumped.
+  ties: List<Tie> = [],
 }
 
-const is_lumped = u32.max_value()
+// How a child's weight compares with the one before, which decides if there's a choice of which
+// one to lump.
+type Tie =
+  | lighter          // Or it's the first. Either way, no earlier one can be lumped in its place.
+  | tied(List<u32>)  // Its share of each number of spare boxes, which `Tie.share` reads.
 
-// Choices are kept in 32 bits, and no share may be mistaken for `is_lumped`.
+// How `tied` stores a share of none. These lists are much of a search's memory, so they're packed.
+const no_share = u32.max_value()
+
+// Choices are kept in 32 bits, and no share may be mistaken for `no_share`.
 const max_boxes = Int(u32.max_value())
 
 // For each number of spare boxes from 0 up, the best score so far and the choice that gave it.
@@ -175,7 +181,7 @@ fn solve(
   proof part.counts(tree)
   child_count = part.child_count(tree)
   var best = Best { scores: [0], choices: [0] }
-  var shares = List<List<u32>>(), tied_shares = List<List<u32>>()
+  var shares = List<List<u32>>(), ties = List<Tie>()
 
   // The scores of the children so far if all are shown, and if one of the lightest is lumped.
   var all_shown: List<Score> = [0], one_lumped = List<Score>()
@@ -187,10 +193,10 @@ fn solve(
   spec var max_shown = 0
   proof scores_fit(part.own_weight(tree), remaining_weight)
   for at, scores in child_scores {
-    invariant shares.size == at and are_shares(tree, part, max_spare, shares, tied_shares)
-    invariant are_costs(tree, part, best.choices, shares, tied_shares)
+    invariant shares.size == at and are_shares(tree, part, max_spare, shares, ties)
+    invariant are_costs(tree, part, best.choices, shares, ties)
     invariant all_shown.size == all_shown_counts(shares, at)
-    invariant min(at, 1) <= one_lumped.size <= one_lumped_counts(shares, tied_shares, at)
+    invariant min(at, 1) <= one_lumped.size <= one_lumped_counts(shares, ties, at)
     invariant one_lumped.size <= all_shown.size
     invariant at + all_shown.size
       == 1 + min(nodes_in(tree, children[..at]), max_spare + 1 - part.own_boxes())
@@ -214,24 +220,26 @@ fn solve(
     spec max_shown += max_score(weight)
     with_child = share_out(all_shown, scores, limit)
 
-    var with_lumped = Best { scores: all_shown.first_items(limit + 1), choices: [] }
+    var with_lumped: List<Score> = all_shown.first_items(limit + 1), tie = Tie.lighter
     if at > 0 and weight == tree.branch_weights[part.child(tree, at - 1)] {
-      with_lumped = better_of(with_lumped.scores, share_out(one_lumped, scores, limit))
+      better = better_of(with_lumped, share_out(one_lumped, scores, limit))
+      with_lumped = better.scores
+      tie = :tied(better.choices)
     }
 
     // After the last child there's none left to lump with, so all of them are shown.
-    inner_scores = if at + 1 == child_count { with_child.scores } else { with_lumped.scores }
+    inner_scores = if at + 1 == child_count { with_child.scores } else { with_lumped }
     best.offer(cost, opening_gain, inner_scores)
 
     all_shown = with_child.scores
     shares.push(with_child.choices)
-    one_lumped = with_lumped.scores
-    tied_shares.push(with_lumped.choices)
+    one_lumped = with_lumped
+    ties.push(tie)
     remaining_weight -= weight
     opening_gain += split_gain(weight, remaining_weight)
   }
 
-  (best.scores, Choices { costs: best.choices, shares, tied_shares })
+  (best.scores, Choices { costs: best.choices, shares, ties })
 }
 
 // Tries spending `cost` boxes on the children. `opening_gain` comes from making those boxes, and
@@ -300,15 +308,24 @@ fn better_of(if_lumped: [Score], take if_shown: Best) -> Best {
 
   var best = if_shown
   best.scores.grow_to(if_lumped.size, 0)
-  best.choices.grow_to(if_lumped.size, is_lumped)
+  best.choices.grow_to(if_lumped.size, no_share)
   for spare, score in if_lumped {
     if score >= best.scores[spare] {
       best.scores[spare] = score
-      best.choices[spare] = is_lumped
+      best.choices[spare] = no_share
     }
   }
 
   best
+}
+
+// What a child gets of `spare` boxes, if it or a sibling before it is lumped. That's none if it's
+// the lumped one itself.
+fn Tie.share(self, spare: Int) -> u32? {
+  proved require if self is :tied(shares) { 0 <= spare < shares.size }
+
+  :tied(shares) = self else return none
+  if shares[spare] == no_share { none } else { shares[spare] }
 }
 
 // The most boxes that there's a plan for: the budget, or the part's number of nodes if that's less.
@@ -426,7 +443,7 @@ fn Branch.divide(self, tree: Tree, part: Part, spare: Int, edit shares: List<Int
   for at in reverse 0..width {
     invariant shares.size == width and shares.sum() + left == spare - cost
     invariant if has_others and opening is :all_shown {
-      0 <= left < one_lumped_counts(@choices.shares, @choices.tied_shares, at)
+      0 <= left < one_lumped_counts(@choices.shares, @choices.ties, at)
         and tree.branch_weights[part.children(tree)[at - 1]]
           == tree.branch_weights[part.children(tree)[width - 1]]
     } else {
@@ -442,18 +459,18 @@ fn Branch.divide(self, tree: Tree, part: Part, spare: Int, edit shares: List<Int
         }
     }
 
-    share = if has_others and opening is :all_shown {
-      tied_shares = @choices.tied_shares[at]
-      if tied_shares.is_empty() { is_lumped } else { tied_shares[left] }
+    // Until the group's heaviest member is found, any of these children may be that one.
+    chosen = if has_others and opening is :all_shown {
+      @choices.ties[at].share(left)
     } else {
-      @choices.shares[at][left]
+      some(@choices.shares[at][left])
     }
 
-    if share == is_lumped {
-      opening = :lumping(part.cut(tree, at, width))
-    } else {
+    if chosen is some(share) {
       shares[at] = share
       left -= share
+    } else {
+      opening = :lumping(part.cut(tree, at, width))
     }
   }
 

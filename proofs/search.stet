@@ -20,10 +20,12 @@ spec fn all_shown_counts(shares: [List<u32>], count: Int) -> Int {
 }
 
 // The same, if one of those children is lumped.
-spec fn one_lumped_counts(shares: [List<u32>], tied_shares: [List<u32>], count: Int) -> Int {
-  if not 1 <= count <= tied_shares.size { return 0 }
-  last = tied_shares[count - 1]
-  if last.size == 0 { all_shown_counts(shares, count - 1) } else { last.size }
+spec fn one_lumped_counts(shares: [List<u32>], ties: [Tie], count: Int) -> Int {
+  if not 1 <= count <= ties.size { return 0 }
+  match ties[count - 1] {
+    :lighter => all_shown_counts(shares, count - 1)
+    :tied(tied_shares) => tied_shares.size
+  }
 }
 
 spec fn nodes_in(tree: Tree, tops: [Int]) -> Int { tops.sum(top => tree.size_within(top)) }
@@ -41,7 +43,7 @@ spec fn are_divisions(shares: [u32], counts: Int, siblings_counts: Int) -> Bool 
 
 spec fn keeps_or_lumps(before: [u32], after: [u32], lumped_counts: Int) -> Bool {
   every spare, share in after {
-    (share == is_lumped and spare < lumped_counts)
+    (share == no_share and spare < lumped_counts)
       or (spare < before.size and share == before[spare])
   }
 }
@@ -58,32 +60,28 @@ spec fn are_shares(
   part: Part,
   max_spare: Int,
   shares: [List<u32>],
-  tied_shares: [List<u32>],
+  ties: [Tie],
 ) -> Bool {
   if not tree.has(part.node) { return false }
   children = part.children(tree)
-  shares.size == tied_shares.size <= children.size and every at in 0..shares.size {
+  shares.size == ties.size <= children.size and every at in 0..shares.size {
     counts = child_counts(tree, part, max_spare, at)
     are_divisions(shares[at], counts, all_shown_counts(shares, at))
-      and (tied_shares[at].size == 0
-        or (at > 0 and tree.branch_weights[children[at]] == tree.branch_weights[children[at - 1]]))
-      and every spare, share in tied_shares[at] {
-        if share == is_lumped {
-          spare < all_shown_counts(shares, at)
-        } else {
-          share < counts and 0 <= spare - share < one_lumped_counts(shares, tied_shares, at)
-        }
+      and if ties[at] is :tied(tied_shares) {
+        at > 0
+          and tree.branch_weights[children[at]] == tree.branch_weights[children[at - 1]]
+          and every spare, share in tied_shares {
+            if share == no_share {
+              spare < all_shown_counts(shares, at)
+            } else {
+              share < counts and 0 <= spare - share < one_lumped_counts(shares, ties, at)
+            }
+          }
       }
   }
 }
 
-spec fn are_costs(
-  tree: Tree,
-  part: Part,
-  costs: [u32],
-  shares: [List<u32>],
-  tied_shares: [List<u32>],
-) -> Bool {
+spec fn are_costs(tree: Tree, part: Part, costs: [u32], shares: [List<u32>], ties: [Tie]) -> Bool {
   every spare in 1..costs.size {
     cost = Int(costs[spare])
     width = cost + 1 - part.own_boxes()
@@ -93,7 +91,7 @@ spec fn are_costs(
         < if width == part.children(tree).size {
           all_shown_counts(shares, width)
         } else {
-          one_lumped_counts(shares, tied_shares, width)
+          one_lumped_counts(shares, ties, width)
         }
   }
 }
@@ -102,8 +100,8 @@ spec fn Choices.can_be_followed(self, tree: Tree, part: Part, max_spare: Int) ->
   part.is_of(tree)
     and @costs.size == spare_counts(tree, part, max_spare)
     and @shares.size == min(part.children(tree).size, max_spare + 1 - part.own_boxes())
-    and are_shares(tree, part, max_spare, @shares, @tied_shares)
-    and are_costs(tree, part, @costs, @shares, @tied_shares)
+    and are_shares(tree, part, max_spare, @shares, @ties)
+    and are_costs(tree, part, @costs, @shares, @ties)
 }
 
 // Whether the branch at `index` points to each of its children that could get a box.
@@ -472,9 +470,9 @@ spec fn lumps_if_no_worse(if_lumped: [Score], if_shown: Best, best: Best) -> Boo
   every spare in 0..best.scores.size {
     shown_score = if_shown.scores.get(spare) else 0
     if spare < if_lumped.size and if_lumped[spare] >= shown_score {
-      best.holds(spare, if_lumped[spare], is_lumped)
+      best.holds(spare, if_lumped[spare], no_share)
     } else {
-      best.holds(spare, shown_score, if_shown.choices.get(spare) else is_lumped)
+      best.holds(spare, shown_score, if_shown.choices.get(spare) else no_share)
     }
   }
 }
