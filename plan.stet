@@ -116,12 +116,9 @@ fn Plan.show_child(edit self, tree: Tree, parent: Int, child: Int) {
 
   proof @stays_within(tree, parent)
 
-  hidden = match @opened.get(parent) {
-    none => Cut.of_all()  // The parent is folded, so this opens it.
-    some(:lumping(cut)) => cut
-    some(:all_shown) => return
-  }
-
+  // Opening a folded parent starts from all of its children in one group.
+  so_far = @opened.get(parent) else Opening.lumping(Cut.of_all())
+  :lumping(hidden) = so_far else return
   position = tree.find_child(parent, child)
   if not hidden.has(position) { return }
   opening = hidden.without(tree, parent, position)
