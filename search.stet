@@ -55,11 +55,10 @@ type Choices {
   ties: List<Tie> = [],
 }
 
-// How a child's weight compares with the one before, which decides if there's a choice of which
-// one to lump.
+// Whether a child ties with the one before it. Only then is there a choice of which one to lump.
 type Tie =
-  | lighter          // Or it's the first. Either way, no earlier one can be lumped in its place.
-  | tied(List<u32>)  // Its share of each number of spare boxes, which `Tie.share` reads.
+  | lighter          // The first child counts as lighter too.
+  | tied(List<u32>)  // Its share of each number of spare boxes. Read it with `Tie.share`.
 
 // How `tied` stores a share of none. These lists are much of a search's memory, so they're packed.
 const no_share = u32.max_value()
