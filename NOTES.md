@@ -18,7 +18,8 @@ A summary is of a *part*: my whole tree, or the branch or the group that I zoome
 11. Exploring never copies or goes through all that a box hides. The cost of a zoom, an expansion or a fold grows only with the budget and what it can reach, and a reveal's only with the node's depth and the boxes that it returns. If the budget lets every node of the part have its own box, the best summary, the best zoom and an expansion take time and memory in step with those boxes.
 
 ## Other rules
-- Either of two equally heavy siblings may be lumped, whichever gives more entropy. Those that are shown are in order of id.
+- Either of two equally heavy siblings may be lumped, whichever gives more entropy.
 - A tree whose weights are all 0 still has a summary of each size, with an entropy of 0.
+- A `cycle` error names a node that's on the cycle, and not one that only hangs from it.
 - If the nodes have several faults, the error gives one of them. `too_heavy` leaves negative weights out of the total.
-- If both the position and the budget of an expansion are wrong, the error is about the position.
+- An expansion's budget may be any number, so one of 0 or less is refused and doesn't panic. If both the position and the budget are wrong, the error is about the position.

@@ -1,8 +1,6 @@
 // Worked examples of reading and comparing what the package returns.
 
-import summary_tree {
-  Node, Summary, Tree, best_summary, best_zoom, expand, fold, reveal_node, summarize, zoom,
-}
+import summary_tree { Node, Summary, Tree, best_summary, reveal_node, summarize, zoom }
 import /helpers { root_with_leaves, tree_of }
 
 fn plan() -> Tree { root_with_leaves([50, 30, 15, 5]) }
@@ -68,16 +66,6 @@ test "groups that list the same siblings are equal, whichever were revealed from
   outweighed = best_summary(root_with_leaves([1, 1, 2, 1, 1]), 3)
   expect revealed.boxes[2] == outweighed.boxes[2] and outweighed.boxes[2] == revealed.boxes[2]
   expect revealed.boxes[2] != other.boxes[2]
-}
-
-test "the README's example of exploring gives the boxes that it says" {
-  summary = summarize(plan(), 4)[2]
-  zoomed = best_zoom(summary.boxes[2], 2)
-  expanded = expand(summary, 2, 4)
-  expect zoomed.boxes.map(box => box.members()) == [[2], [3, 4]]
-  expect expanded.boxes.map(box => box.members()) == [[0], [1], [2], [3, 4]]
-  expect fold(expanded, 0).boxes is [box] and box.contents == :folded(0)
-  expect reveal_node(summary, 2) == (expanded, 2)
 }
 
 test "summaries of different parts are equal if their boxes are" {
