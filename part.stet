@@ -83,7 +83,7 @@ internal fn Part.cut(self, tree: Tree, heaviest: Int, rest: Int) -> Cut {
   cut
 }
 
-// Returns the part's children that a cut doesn't lump.
+// Returns the part's children that an opening doesn't lump.
 internal fn Part.shown_children(self, tree: Tree, opening: Opening) -> List<Int> {
   proved require @is_of(tree) and @allows(tree, opening)
   claim result == @shown(tree, opening)
@@ -201,7 +201,7 @@ pub spec fn Part.is_of(self, tree: Tree) -> Bool {
     and @weight == weight_of(@tops(tree), tree.branch_weights)
 }
 
-// Whether the part has children to show, and the cut is fair and lumps no others.
+// Whether the part has children to show, and any cut is fair and lumps no others.
 pub spec fn Part.allows(self, tree: Tree, opening: Opening) -> Bool {
   opens_fairly(tree, @node, opening)
     and if @scope is :group(outer) and opening is :lumping(cut) { cut.narrows(outer) }

@@ -130,7 +130,7 @@ fn Plan.show_child(edit self, tree: Tree, parent: Int, child: Int) {
 
 // The claims are written in terms of these definitions.
 
-// Each cut is fair, and is reached from the top of the part.
+// Each opening is fair, and is reached from the top of the part.
 pub spec fn Plan.is_of(self, tree: Tree) -> Bool {
   @part.is_of(tree)
     and (@part.scope is :branch
@@ -182,8 +182,8 @@ pub spec fn Plan.has_boxes_for(self, tree: Tree, parts: [Part]) -> Bool {
   }
 }
 
-// Whether the plan shows and opens all that an earlier one did, and changes only these nodes' cuts
-// and those of nodes that were hidden.
+// Whether the plan shows and opens all that an earlier one did, and changes only how these nodes
+// and hidden ones are opened.
 pub spec fn Plan.only_splits(self, tree: Tree, before: Plan, split: [Int]) -> Bool {
   @part == before.part and every id in 0..tree.nodes.size {
     (not before.shows(tree, id) or @shows(tree, id))

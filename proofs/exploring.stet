@@ -154,7 +154,7 @@ proof fn SummaryBox.counting_nodes(self, tree: Tree) {
   }
 }
 
-// An opened box stays as it was while its node has any cut, and others while it has the same one.
+// An opened box stays as it was while its node is opened at all, and others while that's unchanged.
 proof fn Summary.keeping(self, plan: Plan, before: Summary, earlier: Plan, at: Int) {
   require @is_of(before.tree(), before.part), 0 <= at < before.boxes.size
   require follows_the_plan(@tree(), plan, @boxes), follows_the_plan(@tree(), earlier, before.boxes)

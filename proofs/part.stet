@@ -229,7 +229,7 @@ proof fn Part.showing_revealed(self, tree: Tree, cut: Cut, position: Int) {
   if position < cut.rest { cut.revealed.including(outside, position + 1, cut.rest) }
 }
 
-// `ids` has just the children that a cut shows, heaviest first.
+// `ids` has just the children that an opening shows, heaviest first.
 pub spec fn Part.shows_just(self, tree: Tree, opening: Opening, ids: [Int]) -> Bool {
   (every id in ids { @shows_child(tree, opening, id) })
     and (every id in 0..tree.nodes.size { not @shows_child(tree, opening, id) or ids.has(id) })

@@ -43,7 +43,7 @@ pub proof fn Plan.splitting_one(self, tree: Tree, before: Plan, split: Part, ope
   )
 }
 
-// The plan shows what an earlier one did, and the children that a new cut takes out of hiding.
+// The plan shows what an earlier one did, and the children that a new opening takes out of hiding.
 pub spec fn Plan.shows_more(self, tree: Tree, before: Plan, split: Part, opening: Opening) -> Bool {
   every id in 0..tree.nodes.size {
     if split.shows_child(tree, opening, id) {

@@ -306,7 +306,7 @@ spec fn adds_children(
   }
 }
 
-// A child that has a share is one that the cut shows.
+// A child that has a share is one that the opening shows.
 proof fn Search.sharing_with(
   self,
   tree: Tree,

@@ -209,7 +209,7 @@ spec fn are_top_boxes(tree: Tree, plan: Plan, boxes: [SummaryBox]) -> Bool {
     and follows_the_opening(tree, part, plan.opened[part.node], boxes)
 }
 
-// `follows_the_plan`, for just the cuts that are done.
+// `follows_the_plan`, for just the opened nodes that are done.
 spec fn is_under_way(tree: Tree, plan: Plan, boxes: [SummaryBox], is_done: [Bool]) -> Bool {
   is_done.size == tree.nodes.size
     and boxes.size
