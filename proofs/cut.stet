@@ -87,7 +87,6 @@ proof fn Cut.running(self, tree: Tree, parent: Int, start: Int, end: Int) {
   prove every position in start..end {
     @lumps(position) and @before(position) == @before(start) + position - start
   } by {
-    @rising(start, position)
     @rising(position + 1, end)
   }
 }

@@ -267,13 +267,6 @@ pub proof fn lumping_holds(tree: Tree, parent: Int, cut: Cut, child: Int, id: In
     == cut.lumps(tree.position_of(child))
 
   tree.branch_splits(id, parent)
-  whole = Part.branch(tree, parent)
-  whole.showing(tree, :lumping(cut))
-  if cut.lumps(tree.position_of(child)) {
-    prove lumped_by(tree, parent, cut).has(child)
-  } else {
-    prove whole.shown(tree, :lumping(cut)).has(child)
-  }
 }
 
 pub proof fn Part.holding(self, tree: Tree, id: Int) {
