@@ -107,7 +107,7 @@ The first four times are for the slowest of the seven patterns of tree in test/l
 | The same at a budget of 1,000 | 0.3 s |
 | The same for 1,000,000 nodes at a budget of 100 | 1.3 s |
 | Zooming at a budget of 20, or expanding from 20 boxes to 40, among 50,000 nodes | 0.02 s |
-| Showing all of a tree of 1,000,000 nodes | 0.2 s |
+| Showing all of a bushy tree of 1,000,000 nodes | 0.7 s |
 | Zooming 1,000 times on a group of a million siblings | 0.02 s |
 | Revealing the last node in a chain of 100,000 | 0.02 s |
 
